@@ -1,0 +1,161 @@
+// Splits a template's source into text and tags, and parses what's inside each tag.
+import scan { Scanner }
+import ./template { Path, Start }
+import ./value
+
+// These two bound the work of evaluating one tag, during which nothing else on the server runs.
+const max_tag_size = 1024
+const max_path_steps = 16
+
+const name_bytes = ascii_set_where(c => c is 'a'..='z' | 'A'..='Z' | '0'..='9' | '_')
+const number_bytes = ascii_set("0123456789+-.eE")
+const blanks = ascii_set(" \t")
+const keywords: List<Text> = ["true", "false", "null"]
+
+pub data Token { line: Int, tag: Tag }
+pub type Tag = text(Text) | comment | print(Path)
+
+pub data SyntaxError { line: Int, message: Text }
+
+pub fn split(source: Str) -> List<Token> fails SyntaxError {
+  lines = scan.LineIndex.new(source)
+  var input = scan.new(source), tokens = List<Token>()
+  while not input.is_at_end() {
+    text_line = lines.line_at(input.offset())
+    var text = input.eat_until_text("\{\{")
+    if input.is_at_end() {
+      tokens.push(Token { line: text_line, tag: :text(text) })
+      break
+    }
+
+    start = input.offset()
+    line = lines.line_at(start)
+    tag = parse_tag(edit input) catch e {
+      fail SyntaxError {
+        line,
+        message: match e {
+          scan.ParseError(error) => error.message
+          TooDeep(_) => "the tag is nested too deeply"
+        },
+      }
+    }
+
+    // A tag that prints nothing and has a line to itself takes that line with it.
+    if tag.is_silent() and is_line_start(source[..start]) and eat_line_end(edit input) {
+      text = text[..blanks_start(text)]
+    }
+
+    if not text.is_empty() { tokens.push(Token { line: text_line, tag: :text(text) }) }
+    tokens.push(Token { line, tag })
+  }
+
+  tokens
+}
+
+fn Tag.is_silent(self) -> Bool {
+  match self {
+    :text(_) | :print(_) => false
+    :comment => true
+  }
+}
+
+// Returns where the blanks at the end of `text` begin.
+fn blanks_start(text: Str) -> Size {
+  (text.bytes.find_last_where(byte => not blanks.has(byte)) else return 0) + 1
+}
+
+fn is_line_start(before: Str) -> Bool {
+  end = blanks_start(before)
+  end == 0 or before[end - 1] == '\n'
+}
+
+// Consumes the rest of the line if it's blank, and returns whether it did.
+fn eat_line_end(edit input: Scanner) -> Bool {
+  var ahead = copy input
+  ahead.skip_while(blanks)
+  if not (ahead.is_at_end() or ahead.eat("\n") or ahead.eat("\r\n")) { return false }
+  input = ahead
+  true
+}
+
+fn parse_tag(edit input: Scanner) -> Tag {
+  start = input.offset()
+  input.expect_token("\{\{")
+  if input.eat_token("#") {
+    _ = input.eat_until_text("}}")
+    input.expect_token("}}")
+    return :comment
+  }
+
+  tag = parse_command(edit input)
+  input.expect_token("}}")
+  if input.offset() - start > max_tag_size {
+    fail input.error("the tag is longer than {max_tag_size} bytes")
+  }
+
+  tag
+}
+
+fn parse_command(edit input: Scanner) -> Tag { :print(parse_path(edit input)) }
+
+fn parse_path(edit input: Scanner) -> Path {
+  max_depth 32
+
+  var path = Path { start: parse_start(edit input), steps: [] }
+  if path.start is :name(record) and input.eat_token("(") {
+    var key = parse_path(edit input)
+    input.expect_token(")")
+    key.steps.push(:lookup(record))
+    path = key
+  }
+
+  while path.steps.size <= max_path_steps and input.eat_token(".") {
+    path.steps.push(:field(parse_field(edit input)))
+  }
+
+  if path.steps.size > max_path_steps {
+    fail input.error("a path has more than {max_path_steps} fields and lookups")
+  }
+
+  path
+}
+
+fn parse_start(edit input: Scanner) -> Start {
+  match input.skip_to_token() {
+    some('"') => :constant(:text(Frozen.of(parse_quoted(edit input))))
+    some('0'..='9' | '-') => {
+      number = value.parse_number(input.eat_while(number_bytes))
+      :constant(number else fail input.error("expected a number"))
+    }
+    else => {
+      if input.eat_keyword("true", name_bytes) { return :constant(:bool(true)) }
+      if input.eat_keyword("false", name_bytes) { return :constant(:bool(false)) }
+      if input.eat_keyword("null", name_bytes) { return :constant(:null) }
+      :name(parse_name(edit input))
+    }
+  }
+}
+
+fn parse_name(edit input: Scanner) -> Text {
+  name = input.eat_word(name_bytes)
+  if name.is_empty() or name[0].is_digit() or keywords.has(name) {
+    fail input.error("expected a name")
+  }
+
+  name
+}
+
+// Quotes reach a field whose name isn't a plain word.
+fn parse_field(edit input: Scanner) -> Text {
+  if input.skip_to_token() == '"' { return parse_quoted(edit input) }
+  name = input.eat_word(name_bytes)
+  if name.is_empty() { fail input.error("expected a field's name") }
+  name
+}
+
+fn parse_quoted(edit input: Scanner) -> Text {
+  input.expect_token("\"")
+  text = input.eat_until('"')
+  if not input.eat("\"") { fail input.error("a quote isn't closed") }
+  text
+}

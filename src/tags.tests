@@ -1,0 +1,39 @@
+fn tags_of(source: Str) -> List<Tag> { split(source).map(token => token.tag) }
+
+// Returns the text that's left between the tags.
+fn text_of(source: Str) -> Text {
+  tags_of(source).filter_map(tag => if tag is :text(text) { copy text } else { none }).join("")
+}
+
+expect tags_of("") == []
+expect tags_of(`a } { }} b`) == [:text(`a } { }} b`)]
+
+expect tags_of(`{{ customer(order.buyer)."first name" }}`) == [
+  :print(Path {
+    start: :name("order"),
+    steps: [:field("buyer"), :lookup("customer"), :field("first name")],
+  }),
+]
+
+expect tags_of(`{{"}}"}}`) == [:print(Path { start: :constant(:text(Frozen.of("}}"))), steps: [] })]
+
+test "a silent tag takes its line with it, but only if it's alone there" {
+  expect text_of("a\n \t\{\{# note }} \nb") == "a\nb"
+  expect text_of("\{\{#}}\r\n \{\{#}}\r\né\n \{\{#}}") == "é\n"
+  expect text_of("é \{\{#}}\nb") == "é \nb"
+  expect text_of("a\n\{\{#}} b") == "a\n b"
+  expect text_of("a\n \{\{name}}\nb") == "a\n \nb"
+}
+
+test "a mistake is reported on the line where its tag begins" {
+  tag = each(`{{`, `{{}}`, `{{a b}}`, `{{a.}}`, `{{a(b}}`, `{{"a}}`, `{{01}}`, `{{# a`, `{{é}}`)
+  expect split("one\ntwo {tag}\nthree") fails SyntaxError { line: 2, .. }
+}
+
+test "a tag's size and a path's length are limited" {
+  expect split(`{{` + "a".repeat(1020) + `}}`).size == 1
+  expect split(`{{` + "a".repeat(1021) + `}}`) fails SyntaxError { .. }
+  expect split(`{{a` + ".b".repeat(16) + `}}`).size == 1
+  expect split(`{{a` + ".b".repeat(17) + `}}`) fails SyntaxError { .. }
+  expect split(`{{` + "a(".repeat(100_000)) fails SyntaxError { .. }
+}

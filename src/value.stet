@@ -1,0 +1,89 @@
+// The data that templates work on. It's JSON whose parts are shared, so that any part can be kept
+// for a later step of a render without being copied.
+import json
+
+// Comparing numbers takes time in proportion to their length.
+const max_number_size = 100
+
+// A number keeps its spelling, so that a price of 12.50 is printed as it was sent.
+pub type Value =
+  | null
+  | bool(Bool)
+  | number(Frozen<json.Number>)
+  | text(Frozen<Text>)
+  | list(Frozen<List<Value>>)
+  | object(Frozen<Map<Text, Value>>)
+
+pub table Kind | phrase: Str {
+  null         | "null"
+  bool         | "true or false"
+  number       | "a number"
+  text         | "a text"
+  list         | "a list"
+  object       | "an object"
+}
+
+pub fn Value.kind(self) -> Kind {
+  match self {
+    :null => :null
+    :bool(_) => :bool
+    :number(_) => :number
+    :text(_) => :text
+    :list(_) => :list
+    :object(_) => :object
+  }
+}
+
+// Returns none for null, a list or an object, since a letter with one of those in it is a mistake.
+pub fn Value.printed(self) -> Frozen<Text>? {
+  match self {
+    :text(text) => text
+    :number(number) => Frozen.of(copy number.source)
+    :bool(is_true) => Frozen.of("{is_true}")
+    :null | :list(_) | :object(_) => none
+  }
+}
+
+// Returns none if `source` isn't a JSON number, or is too long.
+pub fn parse_number(source: Str) -> Value? {
+  if source.size > max_number_size { return none }
+  :number(Frozen.of(try json.Number.of(source)))
+}
+
+// Valid JSON that can't be a Value.
+pub data Unusable { reason: Text }
+
+pub fn from_json(source: Str) -> Value fails Unusable {
+  {
+    document = json.parse(source)
+    from_node(document.root())
+  } catch json.Error(e) {
+    fail Unusable { reason: "{e}" }
+  }
+}
+
+// The JSON parser's limit on depth bounds this recursion.
+fn from_node(node: json.Node) -> Value {
+  match node.value() {
+    :null => :null
+    :bool(is_true) => :bool(is_true)
+    :text(text) => :text(Frozen.of(copy text))
+    :number(source) => parse_number(source)
+      else fail node.error("is a number of more than {max_number_size} characters")
+    :list(items) => :list(Frozen.of(items.map(item => from_node(item))))
+    :object(members) => {
+      var fields = Map<Text, Value>()
+      for member in members { fields[member.name] = from_node(member.value) }
+      :object(Frozen.of(fields))
+    }
+    :raw => fail node.error("is nested too deeply")
+    :missing => panic("a node that was found by walking its document exists")
+  }
+}
+
+expect from_json("12.50").printed()?.value == "12.50"
+expect from_json(`"a\nb"`).printed()?.value == "a\nb"
+expect from_json(each("null", "[]", "\{}")).printed() is none
+expect from_json("1".repeat(101)) fails Unusable { .. }
+expect from_json("[".repeat(5000) + "]".repeat(5000)) fails Unusable { .. }
+expect from_json(`{"a":1,"a":2}`) fails Unusable { .. }
