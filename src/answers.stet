@@ -1,0 +1,37 @@
+// What one render has been told by its application.
+import json
+import ./problem { Fault }
+import ./value { Value }
+
+// A key may come from data, and is copied into every ask.
+pub const max_name_size = 1024
+
+// Something that a render can ask for.
+pub type Need = record(RecordName)
+
+// A template's `invoice` has no key, and its `customer(7)` has one.
+pub data RecordName { name: Text, key: Key? = none }
+pub type Key = text(Text) | number(json.Number)
+
+pub fn Need.description(self) -> Text {
+  match self {
+    :record(RecordName { name, key }) => match key {
+      none => "the record {name}"
+      some(:text(text)) => "the record {name}({json.quote(text)})"
+      some(:number(number)) => "the record {name}({number.source})"
+    }
+  }
+}
+
+// A bad answer is kept like a good one, so that it fails the render at the first place that uses
+// it.
+pub type Answer<T> = given(T) | unusable(Fault)
+
+pub type Answers { pub readonly records: Map<RecordName, Answer<Value>> = Map() }
+
+pub fn Answers.new() -> Answers { Answers {} }
+
+// The first answer stays, or two parts of a document could disagree.
+pub fn Answers.add_record(edit self, name: RecordName, take answer: Answer<Value>) {
+  if not @records.has(name) { @records[name] = answer }
+}

@@ -1,0 +1,47 @@
+// Works out what a path leads to, from the answers that have arrived so far.
+import ./answers { Answers, Key, Need, RecordName }
+import ./problem { Fault }
+import ./template { Path, Step }
+import ./value { Value }
+
+// Why there's no value. After `needs`, the same call is made again once that answer has arrived.
+pub type Stop = needs(Need) | fault(Fault)
+
+pub fn follow(path: Path, known: Answers) -> Value fails Stop {
+  var found = match path.start {
+    :constant(constant) => constant
+    :name(name) => record(RecordName { name }, known)
+  }
+
+  for step in path.steps { found = take_step(found, step, known) }
+  found
+}
+
+// Null leads to null, so that a template can test for something that's absent at any depth.
+fn take_step(from: Value, step: Step, known: Answers) -> Value fails Stop {
+  if from is :null { return :null }
+  match step {
+    :field(field) => {
+      :object(fields) = from else fail Stop.fault(:no_fields(field, from.kind()))
+      fields.get(field) else :null
+    }
+    :lookup(name) => record(RecordName { name, key: key_of(from) }, known)
+  }
+}
+
+fn key_of(value: Value) -> Key fails Stop {
+  match value {
+    :text(text) if text.size > answers.max_name_size => fail Stop.fault(:long_name)
+    :text(text) => :text(text.value)
+    :number(number) => :number(number.value)
+    else => fail Stop.fault(:bad_key(value.kind()))
+  }
+}
+
+fn record(name: RecordName, known: Answers) -> Value fails Stop {
+  match known.records.get(name) {
+    none => fail Stop.needs(:record(name))
+    some(:given(value)) => value
+    some(:unusable(fault)) => fail Stop.fault(fault)
+  }
+}
