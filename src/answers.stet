@@ -23,6 +23,9 @@ pub fn Need.description(self) -> Text {
   }
 }
 
+// What the application says to an ask.
+pub type Reply = json(Text) | refusal(reason: Text)
+
 // A bad answer is kept like a good one, so that it fails the render at the first place that uses
 // it.
 pub type Answer<T> = given(T) | unusable(Fault)
@@ -34,4 +37,23 @@ pub fn Answers.new() -> Answers { Answers {} }
 // The first answer stays, or two parts of a document could disagree.
 pub fn Answers.add_record(edit self, name: RecordName, take answer: Answer<Value>) {
   if not @records.has(name) { @records[name] = answer }
+}
+
+pub fn Answers.add(edit self, need: Need, reply: Reply) {
+  match need {
+    :record(name) => @add_record(name, record_answer(need, reply))
+  }
+}
+
+fn record_answer(need: Need, reply: Reply) -> Answer<Value> {
+  :given(value_of(need, reply) catch fault { return :unusable(fault) })
+}
+
+fn value_of(need: Need, reply: Reply) -> Value fails Fault {
+  match reply {
+    :refusal(reason) => fail Fault.refused(need, Frozen.of(reason))
+    :json(source) => value.from_json(source) catch e {
+      fail Fault.bad_answer(need, Frozen.of(e.reason))
+    }
+  }
 }

@@ -1,0 +1,65 @@
+import ./answers { RecordName }
+import ./parse
+
+fn start(source: Str) -> Render { Render.new(parse.parse(source), Answers.new()) }
+
+fn record(name: Str) -> Need { :record(RecordName { name }) }
+
+// Takes turns until the render ends or has to wait, and returns them as one.
+fn Render.settle(edit self) -> Turn {
+  var all = Turn {}
+  while all.ending is none and @has_work() {
+    turn = @take_turn()
+    all.text.add(turn.text)
+    all.needs.extend(turn.needs)
+    all.ending = turn.ending
+  }
+
+  all
+}
+
+fn Render.give(edit self, name: Str, json: Str) -> Turn {
+  @fill(record(name), :json(json))
+  @settle()
+}
+
+fn Render.refuse(edit self, name: Str) -> Turn {
+  @fill(record(name), :refusal("no"))
+  @settle()
+}
+
+test "an empty template is done at once" {
+  var render = start("")
+  expect render.settle() == Turn { ending: :done }
+}
+
+test "every hole is asked about at once, and text leaves in reading order" {
+  var render = start(`1 {{a}} 2 {{b}} 3 {{c}} 4 {{a}}`)
+  expect render.settle() == Turn { text: "1 ", needs: [record("a"), record("b"), record("c")] }
+  expect render.give("b", `"B"`) == Turn {}
+  expect render.give("a", `"A"`) == Turn { text: "A 2 B 3 " }
+  expect render.give("c", `"C"`) == Turn { text: "C 4 A", ending: :done }
+}
+
+test "a later hole makes its next ask while the first one waits" {
+  var render = start(`{{a}}{{price(b)}}`)
+  _ = render.settle()
+  price: Need = :record(RecordName { name: "price", key: :text("pear") })
+  expect render.give("b", `"pear"`) == Turn { needs: [price] }
+}
+
+test "a failure waits for the text before it, and an earlier one takes its place" {
+  var render = start("\{\{a}}\n\{\{b}}\n\{\{c}}")
+  _ = render.settle()
+  expect render.refuse("c") == Turn {}
+  expect render.give("b", "[]") == Turn {}
+  expect render.give("a", "1")
+    == Turn { text: "1\n", ending: :failed(Problem { fault: :unprintable(:list), line: 2 }) }
+}
+
+test "nothing more is asked for once it's known to come after a failure" {
+  var render = start(`{{a}}{{b}}{{price(c)}}`)
+  _ = render.settle()
+  expect render.refuse("b") == Turn {}
+  expect render.give("c", "1") == Turn {}
+}

@@ -1,0 +1,34 @@
+type Change = insert_after(u8) | remove_all_after(u8) | remove_first
+
+test "a sequence agrees with a plain list" (changes: List<Change>) {
+  var sequence = of_one(-1)
+  var model = List<(Id<Int>, Int)>()
+  model.push((sequence.first else panic("it has one item"), -1))
+  for number, change in changes {
+    if model.is_empty() { break }
+    match change {
+      :insert_after(choice) => {
+        at = Int(choice) % model.size
+        model.insert(at + 1, (sequence.insert_after(model[at].0, number), number))
+      }
+      :remove_all_after(choice) => {
+        at = Int(choice) % model.size
+        sequence.remove_all_after(model[at].0)
+        for (id, _) in model.split_off(at + 1) { expect not sequence.has(id) }
+      }
+      :remove_first => {
+        sequence.remove_first()
+        expect not sequence.has(model.remove(0).0)
+      }
+    }
+
+    expect sequence.size() == model.size
+  }
+
+  for (id, item) in model {
+    expect sequence.first == id and sequence.at(id) == item
+    sequence.remove_first()
+  }
+
+  expect sequence.first is none
+}
