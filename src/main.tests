@@ -1,6 +1,8 @@
 // These tests run the real main on a simulated network and clock, so a wait takes no time and a
 // race can be repeated.
-import server/scenarios { checkpoint, send_sigterm, write_bytes }
+import json
+import tasks
+import server/scenarios { checkpoint, send_sigterm, wait, write_bytes }
 
 fn with_server(scenario: fn()) {
   scenarios.run(main, settings: ["--listen", "127.0.0.1:8090"], scenario)
@@ -13,6 +15,26 @@ fn receive(connection: Str) -> List<Text> { exchange(connection, "") }
 
 fn exchange(connection: Str, text: Str) -> List<Text> {
   write_bytes(connection, text, 1s).bytes().utf8_lossy().lines().map(line => copy line)
+}
+
+fn start(connection: Str, render: Str, template: Str) -> List<Text> {
+  request = json.object().text("type", "render").text("render", render).text("template", template)
+  send(connection, request.finish())
+}
+
+fn answer(connection: Str, ask: Int, value: Str) -> List<Text> {
+  send(
+    connection,
+    json.object().text("type", "answer").int("ask", ask).raw("value", value).finish(),
+  )
+}
+
+fn text(render: Str, text: Str) -> Text {
+  json.object().text("type", "text").text("render", render).text("text", text).finish()
+}
+
+fn done(render: Str) -> Text {
+  json.object().text("type", "done").text("render", render).finish()
 }
 
 test "a template's text comes back, and then the render is done" with scenarios {
@@ -39,5 +61,104 @@ test "a shutdown doesn't wait for an idle application" with scenarios {
     elapsed_ms = checkpoint().at - since.at
     expect elapsed_ms < 1000
     expect receive("app") == [`{"type":"error","message":"the server is shutting down"}`]
+  })
+}
+
+test "two renders share a connection, and each has its own records" with scenarios {
+  with_server(() => {
+    expect start("app", "a", `Dear {{name}}, you owe {{debt("ann")}}.`) == [
+      text("a", "Dear "),
+      `{"type":"ask","render":"a","ask":1,"record":"name"}`,
+      `{"type":"ask","render":"a","ask":2,"record":"debt","key":"ann"}`,
+    ]
+    expect start("app", "b", `{{name}}`) == [`{"type":"ask","render":"b","ask":3,"record":"name"}`]
+
+    expect answer("app", 2, "12.50") == []
+    expect answer("app", 3, `"Bo"`) == [text("b", "Bo"), done("b")]
+    expect answer("app", 1, `"{{Ann}}"`) == [text("a", `{{Ann}}, you owe 12.50.`), done("a")]
+  })
+}
+
+test "records that come with the request aren't asked for" with scenarios {
+  with_server(() => {
+    request = `{"type":"render","render":"a","template":"{{price(sku)}}","records":{"sku":7}}`
+    expect send("app", request) == [`{"type":"ask","render":"a","ask":1,"record":"price","key":7}`]
+  })
+}
+
+test "a refusal or a mistake fails one render, and the connection carries on" with scenarios {
+  with_server(() => {
+    _ = start("app", "a", `{{name}}`)
+    expect start("app", "b", "Hello\n\{\{}}")
+      == [`{"type":"failed","render":"b","code":"syntax","message":"expected a name","line":2}`]
+    expect send("app", `{"type":"refuse","ask":1,"reason":"private"}`) == [
+      `{"type":"failed","render":"a","code":"refused","message":"the record name was refused: private","line":1}`,
+    ]
+    expect start("app", "c", "fine") == [text("c", "fine"), done("c")]
+  })
+}
+
+test "a late or repeated answer is ignored, even by a new render of the same name" with scenarios {
+  with_server(() => {
+    _ = start("app", "a", `{{first}}{{name}}`)
+    expect answer("app", 1, "null")[0].contains("wrong_type")
+
+    expect start("app", "a", `{{title}} {{name}}`).size == 2
+    expect answer("app", 2, `"Ann"`) == []
+    expect answer("app", 4, `"Bo"`) == []
+    expect answer("app", 4, `"Cy"`) == []
+    expect answer("app", 3, `"Dr"`) == [text("a", "Dr Bo"), done("a")]
+  })
+}
+
+test "a name that's in use, or an answer to no ask, closes the connection" with scenarios {
+  with_server(() => {
+    _ = start("one", "a", `{{name}}`)
+    expect answer("two", 1, "1") == [`{"type":"error","message":"there has been no ask 1"}`]
+    expect start("one", "a", "")
+      == [`{"type":"error","message":"the render \"a\" is still running"}`]
+  })
+}
+
+test "a render goes on while only part of the next line has arrived" with scenarios {
+  with_server(() => {
+    request = `{"type":"render","render":"a","template":"` + `{{1}}`.repeat(5000) + `"}`
+    expect exchange("app", request + "\n" + `{"type":"render","rend`).last() == done("a")
+    expect send("app", `er":"b","template":""}`) == [done("b")]
+  })
+}
+
+test "applications that use the same names at once each get their own text" with scenarios {
+  with_server(() => {
+    replies = simulate(only: [], () => tasks.map_index(3, i => {
+      _ = start("app-{i}", "a", `{{number}}`)
+      answer("app-{i}", 1, "{i}")
+    }))
+
+    for i, reply in replies { expect reply == [text("a", "{i}"), done("a")] }
+  })
+}
+
+test "a connection that's silent for five minutes is closed" with scenarios {
+  with_server(() => {
+    _ = start("app", "a", `{{name}}`)
+    wait(298s)
+    expect receive("app") == []
+    wait(2s)
+    expect receive("app") == [`{"type":"error","message":"the connection was silent for too long"}`]
+  })
+}
+
+test "a shutdown gives a render time to finish" with scenarios {
+  with_server(() => {
+    _ = start("app", "a", `{{name}}`)
+    request = `{"type":"answer","ask":1,"value":"Ann"}`
+    (_, reply) = tasks.all(send_sigterm, () => {
+      _ = tasks.sleep(500ms)
+      send("app", request)
+    })
+
+    expect reply
+      == [text("a", "Ann"), done("a"), `{"type":"error","message":"the server is shutting down"}`]
   })
 }

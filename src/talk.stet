@@ -1,26 +1,102 @@
-// Moves messages between one connection and its renders.
+// Moves messages between one connection and its session. One task does both the reading and the
+// rendering, in short rounds, so a session needs no locks.
 import net
-import server/listener
-import ./protocol { Chunk, Done, Goodbye, Violation }
+import tasks
+import server/listener { Connection }
+import ./protocol { Goodbye, Message, Violation }
+import ./session { Session }
 
-pub const options: listener.Options = listener.Options { shutdown_timeout: 4s }
+// An application may be this slow to answer, or leave a connection unused for this long.
+const idle_timeout = 5m
 
-pub fn handle_connection(edit connection: listener.Connection) {
+// An application may send this much before it reads anything.
+const max_unread_input_size = 32 << 20
+
+// A round ends after this many turns or bytes, to send what it made and let other connections run.
+const max_round_turns = 16
+const max_round_size = 64 << 10
+
+// The listener's wait takes something that another task may wake, and here none does.
+const never_woken = tasks.Notify.new()
+
+pub const options: listener.Options = listener.Options { idle_timeout, shutdown_timeout: 4s }
+
+pub fn handle_connection(edit connection: Connection) {
+  var session = Session.new(), lines = LineReader {}, output = ""
   loop {
-    connection.mark_idle()
-    line = connection.read_line(protocol.max_line_size)
-    :render(start) = protocol.parse_request(line) catch Violation(violation) {
-      return connection.send(goodbye(violation.message))
+    if session.is_idle() { connection.mark_idle() }  // A shutdown doesn't wait for this one.
+    if not lines.has_line(connection) { wait_for_input(edit connection, session.has_work()) }
+    run_round(edit connection, edit lines, edit session, edit output) catch Violation(violation) {
+      return connection.send(output + goodbye(violation.message))
     }
 
-    connection.send(protocol.encode([
-      :text(Chunk { render: start.render, text: start.template }),
-      :done(Done { render: start.render }),
-    ]))
+    if not output.is_empty() {
+      connection.send_while_reading(replace(edit output, ""), max_unread_input_size)
+    }
+
+    if session.has_work() and not tasks.yield_now() { fail listener.EndReason.aborted }
   }
 }
 
-fn goodbye(message: Str) -> Text { protocol.encode([:error(Goodbye { message })]) }
+// While there's work to do, this only takes the input that has already arrived.
+fn wait_for_input(edit connection: Connection, has_work: Bool) {
+  timeout = if has_work { 0s } else { idle_timeout }
+  event = connection.wait_for_more_input_or(never_woken, timeout, () => false)
+  if event is :timed_out and not has_work { fail listener.EndReason.idle }
+}
+
+// Requests and turns alternate, so that neither a flood of one nor the other holds everything up.
+fn run_round(
+  edit connection: Connection,
+  edit lines: LineReader,
+  edit session: Session,
+  edit output: Text,
+) {
+  var input_size = 0
+  for _ in 0..max_round_turns {
+    if lines.has_line(connection) {
+      line = lines.take_line(edit connection)
+      input_size += line.size
+      write_all(session.receive(protocol.parse_request(line)), edit output)
+    }
+
+    write_all(session.work(), edit output)
+    if input_size + output.size >= max_round_size { return }
+  }
+}
+
+fn write_all(messages: [Message], edit output: Text) {
+  for message in messages { message.write_line(edit output) }
+}
+
+// Finds lines in the connection's buffer. The listener's own `read_line` would wait for the rest of
+// a line, and hold up the renders. The first `searched` bytes are known to have no line break.
+type LineReader { searched: Size = 0 }
+
+// A line that's too long counts without its end, so that `take_line` can reject it.
+fn LineReader.has_line(edit self, connection: Connection) -> Bool {
+  input = connection.buffered()
+  @searched += input[@searched..].find_or_end('\n')
+  @searched < input.size or @searched > protocol.max_line_size
+}
+
+// Call this once `has_line` has returned true.
+fn LineReader.take_line(edit self, edit connection: Connection) -> List<u8> fails Violation {
+  if @searched > protocol.max_line_size {
+    fail Violation { message: "a line is longer than {protocol.max_line_size} bytes" }
+  }
+
+  line = copy connection.buffered()[..@searched]
+  connection.skip(@searched + 1)
+  @searched = 0
+  line
+}
+
+fn goodbye(message: Str) -> Text {
+  var line = ""
+  Message.error(Goodbye { message }).write_line(edit line)
+  line
+}
 
 // The listener calls this whenever a connection ends, unless handle_connection returned normally.
 pub fn send_goodbye(socket: net.Conn, reason: listener.EndReason) {
@@ -28,7 +104,7 @@ pub fn send_goodbye(socket: net.Conn, reason: listener.EndReason) {
     :full => "the server is full"
     :draining => "the server is shutting down"
     :idle => "the connection was silent for too long"
-    :too_long => "a line is longer than {protocol.max_line_size} bytes"
+    :too_long => "there's no room for a line of that size"
     :stopped(_) | :closed | :aborted => return
   }
 

@@ -1,0 +1,116 @@
+// The renders of one connection. This routes each answer to the render that asked, and gives turns
+// to those that have work. It never waits.
+import idmap { IdMap }
+import ./answers { Answers, Need, RecordName, Reply }
+import ./parse
+import ./problem { Problem }
+import ./protocol { Chunk, Done, Message, Request, Start, Violation }
+import ./render { Render }
+
+type Active { name: Text, render: Render, asks: Set<Int> = Set(), is_queued: Bool = false }
+type ActiveId = idmap.Id<Active>
+
+data OpenAsk { asker: ActiveId, need: Need }
+
+pub type Session {
+  renders: IdMap<Active> = IdMap(),
+  by_name: Map<Text, ActiveId> = Map(),
+
+  // Whose turn is next. A render that ends while it's here is skipped.
+  queue: Deque<ActiveId> = Deque(),
+
+  // Asks are numbered for the whole connection, so a late answer to a render that has ended can't
+  // reach a new one with the same name.
+  asks: Map<Int, OpenAsk> = Map(),
+  last_ask: Int = 0,
+}
+
+pub fn Session.new() -> Session { Session {} }
+
+pub fn Session.is_idle(self) -> Bool { @renders.size() == 0 }
+
+pub fn Session.has_work(self) -> Bool { not @queue.is_empty() }
+
+pub fn Session.receive(edit self, request: Request) -> List<Message> fails Violation {
+  match request {
+    :render(start) => @start(start)
+    :answer(answer) => @reply(answer.ask, :json(answer.value.text()))
+    :refuse(refusal) => @reply(refusal.ask, :refusal(refusal.reason))
+  }
+}
+
+fn Session.start(edit self, start: Start) -> List<Message> fails Violation {
+  name = start.render
+  if @by_name.has(name) {
+    fail Violation { message: "the render \"{name}\" is still running" }
+  }
+
+  block = parse.parse(start.template) catch e {
+    return [protocol.failure(name, Problem { fault: :syntax(e.message), line: e.line })]
+  }
+
+  var known = Answers.new()
+  for record, value in start.records {
+    known.add(:record(RecordName { name: record }), :json(value.text()))
+  }
+
+  id = @renders.add(Active { name, render: Render.new(block, known) })
+  @by_name[name] = id
+  @schedule(id)
+  []
+}
+
+fn Session.reply(edit self, number: Int, reply: Reply) -> List<Message> fails Violation {
+  if not 1 <= number <= @last_ask { fail Violation { message: "there has been no ask {number}" } }
+
+  // The application can't know that a render ended while its answer was on the way.
+  ask = @asks.swap_remove(number) else return []
+  edit active = @renders.at(ask.asker)
+  active.asks.swap_remove(number)
+  active.render.fill(ask.need, reply)
+  @schedule(ask.asker)
+  []
+}
+
+fn Session.schedule(edit self, id: ActiveId) {
+  edit active = @renders.at(id)
+  if active.is_queued or not active.render.has_work() { return }
+  active.is_queued = true
+  @queue.push_back(id)
+}
+
+// Gives the next render a turn.
+pub fn Session.work(edit self) -> List<Message> {
+  id = @queue.pop_front() else return []
+  edit active = @renders.get(id) else return []
+  active.is_queued = false
+  turn = active.render.take_turn()
+
+  var messages = List<Message>()
+  if not turn.text.is_empty() {
+    messages.push(:text(Chunk { render: active.name, text: turn.text }))
+  }
+
+  for need in turn.needs {
+    @last_ask += 1
+    @asks[@last_ask] = OpenAsk { asker: id, need }
+    active.asks.add(@last_ask)
+    messages.push(protocol.ask(active.name, @last_ask, need))
+  }
+
+  match turn.ending {
+    none => @schedule(id)
+    some(:done) => messages.push(:done(Done { render: @remove(id) }))
+    some(:failed(problem)) => messages.push(protocol.failure(@remove(id), problem))
+  }
+
+  messages
+}
+
+// Forgets a render and its open asks, and returns its name.
+fn Session.remove(edit self, id: ActiveId) -> Text {
+  active = @renders.remove(id) else panic("a render ends once")
+  @by_name.swap_remove(active.name)
+  for number in active.asks { @asks.swap_remove(number) }
+  active.name
+}
