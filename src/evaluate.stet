@@ -1,11 +1,39 @@
-// Works out what a path leads to, from the answers that have arrived so far.
+// Works out what a path leads to and whether a condition holds, from the answers that have arrived
+// so far.
 import ./answers { Answers, Key, Need, RecordName }
 import ./problem { Fault }
-import ./template { Path, Step }
+import ./template { Comparison, Condition, Path, Step }
 import ./value { Value }
 
 // Why there's no value. After `needs`, the same call is made again once that answer has arrived.
 pub type Stop = needs(Need) | fault(Fault)
+
+// The right side of an `and` or an `or` is only looked at, and so only asked for, if the left side
+// doesn't decide it.
+pub fn holds(condition: Condition, known: Answers) -> Bool fails Stop {
+  match condition {
+    :is_set(path) => follow(path, known).is_set()
+    :compare(left, comparison, right) => {
+      a = follow(left, known)
+      b = follow(right, known)
+      compare(a, comparison, b) else fail Stop.fault(:incomparable(a.kind(), b.kind()))
+    }
+    :negation(inner) => not holds(inner, known)
+    :both(left, right) => holds(left, known) and holds(right, known)
+    :either(left, right) => holds(left, known) or holds(right, known)
+  }
+}
+
+fn compare(a: Value, comparison: Comparison, b: Value) -> Bool? {
+  match comparison {
+    :equal => a.equals(b)
+    :unequal => not (try a.equals(b))
+    :at_most => (try a.order(b)) <= 0
+    :at_least => (try a.order(b)) >= 0
+    :less => (try a.order(b)) < 0
+    :greater => (try a.order(b)) > 0
+  }
+}
 
 pub fn follow(path: Path, known: Answers) -> Value fails Stop {
   var found = match path.start {

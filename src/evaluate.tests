@@ -10,17 +10,18 @@ fn sample_answers() -> Answers {
   known
 }
 
+fn Stop.description(self) -> Text {
+  match self {
+    :needs(need) => "needs {need.description()}"
+    :fault(fault) => fault.message()
+  }
+}
+
 // Returns what `{{source}}` prints, or else what it needs or why it fails.
 fn outcome(source: Str) -> Text {
   :print(path) = tags.split("\{\{{source}}}")[0].tag else panic("not a path")
   known = sample_answers()
-  found = follow(path, known) catch stop {
-    return match stop {
-      :needs(need) => "needs {need.description()}"
-      :fault(fault) => fault.message()
-    }
-  }
-
+  found = follow(path, known) catch stop { return stop.description() }
   found.printed()?.value else copy found.kind().phrase
 }
 
@@ -39,3 +40,26 @@ test "a second answer doesn't replace the first" {
   known.add_record(RecordName { name: "order" }, :given(:null))
   expect record(RecordName { name: "order" }, known) is :object(_)
 }
+
+// Returns whether `{{if source}}` is taken, or else what it needs or why it fails.
+fn verdict(source: Str) -> Text {
+  :open_if(condition) = tags.split("\{\{if {source}}}")[0].tag else panic("not a condition")
+  known = sample_answers()
+  is_taken = holds(condition, known) catch stop { return stop.description() }
+  "{is_taken}"
+}
+
+expect verdict(each("order", "order.lines", `"0"`, "0.01", "-1", "1e-999", "true")) == "true"
+expect verdict(each("order.note", `""`, "0", "-0.00", "0e15", "false")) == "false"
+expect verdict(each("order.total == 12.5", `1 != "1"`, "null == null")) == "true"
+expect verdict(each("9 < 10", `"9" > "10"`, "2 <= 2", "2 >= 2")) == "true"
+expect verdict(each("order == null", "0 == false", "2 < 2", "2 > 2", "3 <= 2", "2 >= 3")) == "false"
+expect verdict("9007199254740993 > 9007199254740992") == "true"
+expect verdict(each("true or true and false", "not 1 == 2", "not (true and false)")) == "true"
+expect verdict(each("not false and false", "(true or true) and false")) == "false"
+expect verdict(`1 < "2"`) == "can't compare a number with a text"
+expect verdict("order == order") == "can't compare an object with an object"
+
+expect verdict("true or shop") == "true"
+expect verdict("false and shop") == "false"
+expect verdict(each("false or shop", "true and shop", "shop or other")) == "needs the record shop"

@@ -1,18 +1,75 @@
 // Builds a template's blocks from its tags.
-import ./tags { SyntaxError }
-import ./template { Action, Block, Node }
+import ./tags { SyntaxError, Token }
+import ./template { Action, Block, Branch, Choice, Condition, Node }
+
+const max_nesting = 32
+
+// The tokens that haven't been used, with the next one at the end.
+type Parser { tokens: List<Token> }
 
 pub fn parse(source: Str) -> Block fails SyntaxError {
+  var parser = Parser { tokens: tags.split(source) }
+  parser.tokens.reverse()
+  (block, closer) = parser.block(0)
+  if closer is some(token) {
+    fail SyntaxError { line: token.line, message: "no block is open here" }
+  }
+
+  block
+}
+
+// Returns the nodes up to an `else` or an `end`, and that tag unless the template ended first.
+fn Parser.block(edit self, depth: Int) -> (Block, Token?) fails SyntaxError {
   var nodes = List<Node>()
-  for token in take tags.split(source) {
+  while @tokens.pop() is some(token) {
+    line = token.line
     action: Action = match token.tag {
       :comment => continue
       :text(text) => :text(Frozen.of(text))
       :print(path) => :print(path)
+      :open_if(condition) => :choose(Frozen.of(@choice(condition, line, depth)))
+      :else_if(_) | :otherwise | :end => return (Frozen.of(nodes), token)
     }
 
-    nodes.push(Node { line: token.line, action })
+    nodes.push(Node { line, action })
   }
 
-  Frozen.of(nodes)
+  (Frozen.of(nodes), none)
+}
+
+// Returns the inside of a block that opened on `line`, and the tag that comes after it.
+fn Parser.body(edit self, line: Int, depth: Int) -> (Block, Token) fails SyntaxError {
+  if depth >= max_nesting {
+    fail SyntaxError { line, message: "blocks are nested more than {max_nesting} deep" }
+  }
+
+  (block, closer) = @block(depth + 1)
+  (block, closer else fail SyntaxError { line, message: "this block has no end" })
+}
+
+// Like `body`, for one that only an `end` may follow.
+fn Parser.last_body(edit self, line: Int, depth: Int) -> Block fails SyntaxError {
+  (block, closer) = @body(line, depth)
+  if closer.tag is not :end {
+    fail SyntaxError { line: closer.line, message: "expected `end`" }
+  }
+
+  block
+}
+
+fn Parser.choice(edit self, first: Condition, first_line: Int, depth: Int) -> Choice
+    fails SyntaxError {
+  var branches = List<Branch>(), condition = first, line = first_line
+  loop {
+    (body, closer) = @body(first_line, depth)
+    branches.push(Branch { line, condition, body })
+    match closer.tag {
+      :else_if(next) => {
+        condition = next
+        line = closer.line
+      }
+      :otherwise => return Choice { branches, otherwise: @last_body(first_line, depth) }
+      else => return Choice { branches, otherwise: Frozen.of(List<Node>()) }
+    }
+  }
 }

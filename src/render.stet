@@ -76,6 +76,10 @@ fn Render.run(edit self, id: PieceId, edit needs: List<Need>) {
 
   match take job.step(@known) {
     :text(text) => @pieces.at(id) = :text(text)
+    :becomes(next) => {
+      @pieces.at(id) = :ready(next)
+      @ready.push(id)
+    }
     :needs(need) => {
       if not @holes.has(need) { needs.push(need) }
       @holes.get_or_insert(need, []).push(id)

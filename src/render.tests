@@ -63,3 +63,12 @@ test "nothing more is asked for once it's known to come after a failure" {
   expect render.refuse("b") == Turn {}
   expect render.give("c", "1") == Turn {}
 }
+
+test "only the branch that's taken is asked about, and the rest goes on meanwhile" {
+  var render = start(`{{if a}}{{x}}{{else if b}}{{y}}{{else}}{{z}}{{end}} {{c}}`)
+  expect render.settle() == Turn { needs: [record("a"), record("c")] }
+  expect render.give("c", "3") == Turn {}
+  expect render.give("a", "false") == Turn { needs: [record("b")] }
+  expect render.give("b", "true") == Turn { needs: [record("y")] }
+  expect render.give("y", "2") == Turn { text: "2 3", ending: :done }
+}

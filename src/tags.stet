@@ -1,6 +1,6 @@
 // Splits a template's source into text and tags, and parses what's inside each tag.
 import scan { Scanner }
-import ./template { Path, Start }
+import ./template { Comparison, Condition, Path, Start }
 import ./value
 
 // These two bound the work of evaluating one tag, during which nothing else on the server runs.
@@ -10,10 +10,18 @@ const max_path_steps = 16
 const name_bytes = ascii_set_where(c => c is 'a'..='z' | 'A'..='Z' | '0'..='9' | '_')
 const number_bytes = ascii_set("0123456789+-.eE")
 const blanks = ascii_set(" \t")
-const keywords: List<Text> = ["true", "false", "null"]
+const keywords: List<Text> = ["true", "false", "null", "not", "and", "or", "if", "else", "end"]
 
 pub data Token { line: Int, tag: Tag }
-pub type Tag = text(Text) | comment | print(Path)
+
+pub type Tag =
+  | text(Text)
+  | comment
+  | print(Path)
+  | open_if(Condition)
+  | else_if(Condition)
+  | otherwise
+  | end
 
 pub data SyntaxError { line: Int, message: Text }
 
@@ -55,7 +63,7 @@ pub fn split(source: Str) -> List<Token> fails SyntaxError {
 fn Tag.is_silent(self) -> Bool {
   match self {
     :text(_) | :print(_) => false
-    :comment => true
+    :comment | :open_if(_) | :else_if(_) | :otherwise | :end => true
   }
 }
 
@@ -96,7 +104,59 @@ fn parse_tag(edit input: Scanner) -> Tag {
   tag
 }
 
-fn parse_command(edit input: Scanner) -> Tag { :print(parse_path(edit input)) }
+fn parse_command(edit input: Scanner) -> Tag {
+  if input.eat_keyword("if", name_bytes) { return :open_if(parse_condition(edit input)) }
+  if input.eat_keyword("else", name_bytes) {
+    if input.eat_keyword("if", name_bytes) { return :else_if(parse_condition(edit input)) }
+    return :otherwise
+  }
+
+  if input.eat_keyword("end", name_bytes) { return :end }
+  :print(parse_path(edit input))
+}
+
+// `not` binds most tightly, then `and`, and then `or`.
+fn parse_condition(edit input: Scanner) -> Condition {
+  max_depth 256
+
+  left = parse_conjunction(edit input)
+  if input.eat_keyword("or", name_bytes) {
+    :either(left, parse_condition(edit input))
+  } else {
+    left
+  }
+}
+
+fn parse_conjunction(edit input: Scanner) -> Condition {
+  max_depth 256
+
+  left = parse_test(edit input)
+  if input.eat_keyword("and", name_bytes) {
+    :both(left, parse_conjunction(edit input))
+  } else {
+    left
+  }
+}
+
+fn parse_test(edit input: Scanner) -> Condition {
+  max_depth 256
+
+  if input.eat_keyword("not", name_bytes) { return :negation(parse_test(edit input)) }
+  if input.eat_token("(") {
+    inner = parse_condition(edit input)
+    input.expect_token(")")
+    return inner
+  }
+
+  left = parse_path(edit input)
+  for comparison in Comparison.all {
+    if input.eat_token(comparison.symbol) {
+      return :compare(left, comparison, parse_path(edit input))
+    }
+  }
+
+  :is_set(left)
+}
 
 fn parse_path(edit input: Scanner) -> Path {
   max_depth 32

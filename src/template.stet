@@ -6,7 +6,28 @@ pub type Block = Frozen<List<Node>>
 
 pub data Node { line: Int, action: Action }
 
-pub type Action = text(Frozen<Text>) | print(Path)
+pub type Action = text(Frozen<Text>) | print(Path) | choose(Frozen<Choice>)
+
+// The first branch whose condition holds is taken, and `otherwise` if none does.
+pub data Choice { branches: List<Branch>, otherwise: Block }
+pub data Branch { line: Int, condition: Condition, body: Block }
+
+pub type Condition =
+  | is_set(Path)
+  | compare(Path, Comparison, Path)
+  | negation(Condition)
+  | both(Condition, Condition)
+  | either(Condition, Condition)
+
+// A longer symbol comes before one that it starts with, since the parser tries them in order.
+pub table Comparison | symbol: Str {
+  equal              | "=="
+  unequal            | "!="
+  at_most            | "<="
+  at_least           | ">="
+  less               | "<"
+  greater            | ">"
+}
 
 // Leads to a value. `customer(order.buyer).name` starts at `order`, takes the field `buyer`, looks
 // that up as the key of a `customer`, and takes the field `name`.

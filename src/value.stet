@@ -4,6 +4,7 @@ import json
 
 // Comparing numbers takes time in proportion to their length.
 const max_number_size = 100
+const exponent_marks = ascii_set("eE")
 
 // A number keeps its spelling, so that a price of 12.50 is printed as it was sent.
 pub type Value =
@@ -41,6 +42,43 @@ pub fn Value.printed(self) -> Frozen<Text>? {
     :number(number) => Frozen.of(copy number.source)
     :bool(is_true) => Frozen.of("{is_true}")
     :null | :list(_) | :object(_) => none
+  }
+}
+
+// What a condition makes of a value: null, false, zero and anything empty aren't set.
+pub fn Value.is_set(self) -> Bool {
+  match self {
+    :null => false
+    :bool(is_true) => is_true
+    :number(number) => not is_zero(number.source)
+    :text(text) => not text.is_empty()
+    :list(items) => not items.is_empty()
+    :object(fields) => not fields.is_empty()
+  }
+}
+
+fn is_zero(number: Str) -> Bool {
+  mantissa = number[..number.find_in(exponent_marks) else number.size]
+  not mantissa.bytes.any(byte => byte is '1'..='9')
+}
+
+// Values of different kinds are unequal. Returns none for two lists or two objects.
+pub fn Value.equals(self, other: Value) -> Bool? {
+  if @kind() != other.kind() { return false }
+  match self {
+    :null | :bool(_) => self == other
+    :number(_) | :text(_) => (try @order(other)) == 0
+    :list(_) | :object(_) => none
+  }
+}
+
+// Returns -1, 0 or 1 for two numbers, by their exact values, or for two texts, by their code
+// points.
+pub fn Value.order(self, other: Value) -> Int? {
+  match (self, other) {
+    (:number(a), :number(b)) => a.compare(b.value)
+    (:text(a), :text(b)) => if a.value == b.value { 0 } else if a.value < b.value { -1 } else { 1 }
+    else => none
   }
 }
 
