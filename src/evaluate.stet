@@ -2,6 +2,7 @@
 // so far.
 import ./answers { Answers, Key, Need, RecordName }
 import ./problem { Fault }
+import ./scope { Scope }
 import ./template { Comparison, Condition, Path, Step }
 import ./value { Value }
 
@@ -10,17 +11,17 @@ pub type Stop = needs(Need) | fault(Fault)
 
 // The right side of an `and` or an `or` is only looked at, and so only asked for, if the left side
 // doesn't decide it.
-pub fn holds(condition: Condition, known: Answers) -> Bool fails Stop {
+pub fn holds(condition: Condition, scope: Scope, known: Answers) -> Bool fails Stop {
   match condition {
-    :is_set(path) => follow(path, known).is_set()
+    :is_set(path) => follow(path, scope, known).is_set()
     :compare(left, comparison, right) => {
-      a = follow(left, known)
-      b = follow(right, known)
+      a = follow(left, scope, known)
+      b = follow(right, scope, known)
       compare(a, comparison, b) else fail Stop.fault(:incomparable(a.kind(), b.kind()))
     }
-    :negation(inner) => not holds(inner, known)
-    :both(left, right) => holds(left, known) and holds(right, known)
-    :either(left, right) => holds(left, known) or holds(right, known)
+    :negation(inner) => not holds(inner, scope, known)
+    :both(left, right) => holds(left, scope, known) and holds(right, scope, known)
+    :either(left, right) => holds(left, scope, known) or holds(right, scope, known)
   }
 }
 
@@ -35,14 +36,24 @@ fn compare(a: Value, comparison: Comparison, b: Value) -> Bool? {
   }
 }
 
-pub fn follow(path: Path, known: Answers) -> Value fails Stop {
+pub fn follow(path: Path, scope: Scope, known: Answers) -> Value fails Stop {
   var found = match path.start {
     :constant(constant) => constant
-    :name(name) => record(RecordName { name }, known)
+    :name(name) => look_up(name, scope, known)
   }
 
   for step in path.steps { found = take_step(found, step, known) }
   found
+}
+
+// A name that isn't a variable is a record.
+fn look_up(name: Str, scope: Scope, known: Answers) -> Value fails Stop {
+  :inner(binding) = scope else return record(RecordName { name }, known)
+  if binding.name.value != name { return look_up(name, binding.outer, known) }
+  match binding.meaning {
+    :value(value) => value
+    :alias(path) => follow(path.value, binding.outer, known)
+  }
 }
 
 // Null leads to null, so that a template can test for something that's absent at any depth.

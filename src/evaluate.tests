@@ -21,7 +21,7 @@ fn Stop.description(self) -> Text {
 fn outcome(source: Str) -> Text {
   :print(path) = tags.split("\{\{{source}}}")[0].tag else panic("not a path")
   known = sample_answers()
-  found = follow(path, known) catch stop { return stop.description() }
+  found = follow(path, :empty, known) catch stop { return stop.description() }
   found.printed()?.value else copy found.kind().phrase
 }
 
@@ -45,7 +45,7 @@ test "a second answer doesn't replace the first" {
 fn verdict(source: Str) -> Text {
   :open_if(condition) = tags.split("\{\{if {source}}}")[0].tag else panic("not a condition")
   known = sample_answers()
-  is_taken = holds(condition, known) catch stop { return stop.description() }
+  is_taken = holds(condition, :empty, known) catch stop { return stop.description() }
   "{is_taken}"
 }
 

@@ -1,29 +1,44 @@
 // A job is a stretch of a document that hasn't been rendered yet. It holds all that it needs apart
 // from the answers, so jobs can run in any order.
+import json
 import ./answers { Answers, Need }
 import ./evaluate { Stop }
 import ./problem { Problem }
-import ./template { Block, Choice, Node }
+import ./scope { Scope }
+import ./template { Block, Choice, Loop, Node }
+import ./value { Value }
 
-pub type Job { work: Work }
+pub type Job { work: Work, scope: Scope }
 
-type Work = nodes(block: Block, from: Size, to: Size) | branches(choice: Frozen<Choice>, from: Size)
+// Nodes and passes run for the positions `from..to`. Branches are tried starting at `from`.
+type Work =
+  | nodes(block: Block, from: Size, to: Size)
+  | passes(repeated: Frozen<Loop>, items: Frozen<List<Value>>, from: Size, to: Size)
+  | branches(choice: Frozen<Choice>, from: Size)
 
 // What one step turns a job into. After `needs`, the job is as it was.
 pub type Outcome = text(Frozen<Text>) | becomes(Job) | needs(Need) | failed(Problem)
 
-pub fn Job.new(block: Block) -> Job { Job { work: all_of(block) } }
+pub fn Job.new(block: Block) -> Job { Job { work: all_of(block), scope: :empty } }
 
 fn all_of(block: Block) -> Work { :nodes(block, 0, block.size) }
 
 // Leaves this job with just its first part, and returns a job for the others if there are any.
 // That's what lets a render go on past a hole.
 pub fn Job.split_off_rest(edit self) -> Job? {
-  :nodes(block, from, to) = @work else return none
-  if to - from <= 1 { return none }
-  rest = Job { work: :nodes(block, from + 1, to) }
-  @work = :nodes(block, from, from + 1)
-  rest
+  (first, rest) = try @work.split()
+  @work = first
+  Job { ..self, work: rest }
+}
+
+fn Work.split(self) -> (Work, Work)? {
+  match self {
+    :nodes(block, from, to) if to - from > 1 =>
+      (:nodes(block, from, from + 1), :nodes(block, from + 1, to))
+    :passes(repeated, items, from, to) if to - from > 1 =>
+      (:passes(repeated, items, from, from + 1), :passes(repeated, items, from + 1, to))
+    else => none
+  }
 }
 
 // Takes one step of the job's first part, so call `split_off_rest` first.
@@ -34,16 +49,30 @@ pub fn Job.step(self, known: Answers) -> Outcome {
       node = block[from]
       @run_node(node, known) catch stop { @stopped(stop, node.line) }
     }
+    :passes(repeated, items, from, _) => @start_pass(repeated, items[from], from + 1)
     :branches(choice, from) => @try_branch(choice, from, known)
   }
 }
 
-fn Job.continued_with(self, take work: Work) -> Outcome { :becomes(Job { work }) }
+fn Job.continued_with(self, take work: Work) -> Outcome { :becomes(Job { ..self, work }) }
+
+fn Job.entering(self, block: Block, take scope: Scope) -> Outcome {
+  :becomes(Job { ..self, work: all_of(block), scope })
+}
+
+fn Job.start_pass(self, repeated: Frozen<Loop>, item: Value, position: Int) -> Outcome {
+  var scope = @scope.bind(repeated.header.item, :value(item))
+  if repeated.header.position is some(name) {
+    scope = scope.bind(name, :value(:number(Frozen.of(json.Number.from_int(position)))))
+  }
+
+  @entering(repeated.body, scope)
+}
 
 // A branch only becomes a job once it's known to be taken, so nothing in another is asked for.
 fn Job.try_branch(self, choice: Frozen<Choice>, at: Size, known: Answers) -> Outcome {
   branch = choice.branches.get(at) else return @continued_with(all_of(choice.otherwise))
-  is_taken = evaluate.holds(branch.condition, known) catch stop {
+  is_taken = evaluate.holds(branch.condition, @scope, known) catch stop {
     return @stopped(stop, branch.line)
   }
 
@@ -61,9 +90,16 @@ fn Job.run_node(self, node: Node, known: Answers) -> Outcome fails Stop {
   match node.action {
     :text(text) => :text(text)
     :print(path) => {
-      found = evaluate.follow(path, known)
+      found = evaluate.follow(path, @scope, known)
       :text(found.printed() else fail Stop.fault(:unprintable(found.kind())))
     }
     :choose(choice) => @continued_with(:branches(choice, 0))
+    :repeat(repeated) => {
+      found = evaluate.follow(repeated.header.list, @scope, known)
+      :list(items) = found else fail Stop.fault(:not_a_list(found.kind()))
+      if items.is_empty() { return @continued_with(all_of(repeated.otherwise)) }
+      @continued_with(:passes(repeated, items, 0, items.size))
+    }
+    :bind(alias, body) => @entering(body, @scope.bind(alias.name, :alias(alias.path)))
   }
 }

@@ -1,6 +1,6 @@
 // Builds a template's blocks from its tags.
 import ./tags { SyntaxError, Token }
-import ./template { Action, Block, Branch, Choice, Condition, Node }
+import ./template { Action, Block, Branch, Choice, Condition, Loop, LoopHeader, Node }
 
 const max_nesting = 32
 
@@ -28,6 +28,8 @@ fn Parser.block(edit self, depth: Int) -> (Block, Token?) fails SyntaxError {
       :text(text) => :text(Frozen.of(text))
       :print(path) => :print(path)
       :open_if(condition) => :choose(Frozen.of(@choice(condition, line, depth)))
+      :open_for(header) => :repeat(Frozen.of(@for_loop(header, line, depth)))
+      :open_with(alias) => :bind(alias, @last_body(line, depth))
       :else_if(_) | :otherwise | :end => return (Frozen.of(nodes), token)
     }
 
@@ -69,7 +71,18 @@ fn Parser.choice(edit self, first: Condition, first_line: Int, depth: Int) -> Ch
         line = closer.line
       }
       :otherwise => return Choice { branches, otherwise: @last_body(first_line, depth) }
-      else => return Choice { branches, otherwise: Frozen.of(List<Node>()) }
+      else => return Choice { branches, otherwise: empty_block() }
     }
   }
 }
+
+fn Parser.for_loop(edit self, header: LoopHeader, line: Int, depth: Int) -> Loop fails SyntaxError {
+  (body, closer) = @body(line, depth)
+  match closer.tag {
+    :otherwise => Loop { header, body, otherwise: @last_body(line, depth) }
+    :end => Loop { header, body, otherwise: empty_block() }
+    else => fail SyntaxError { line: closer.line, message: "expected `else` or `end`" }
+  }
+}
+
+fn empty_block() -> Block { Frozen.of(List<Node>()) }

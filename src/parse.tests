@@ -16,3 +16,8 @@ test "nesting is limited, and a chain of `else if` isn't nesting" {
   endless = each("(", "not ", "a and ", "a or ").repeat(100_000)
   expect parse(`{{if ` + endless) fails SyntaxError { .. }
 }
+
+expect parse(`{{for a in b}}{{else if c}}{{end}}`) fails SyntaxError { .. }
+expect parse(`{{with a = b}}{{else}}{{end}}`) fails SyntaxError { .. }
+expect parse(`{{for a, a in b}}{{end}}`) fails SyntaxError { .. }
+expect parse(`{{for end in b}}{{end}}`) fails SyntaxError { .. }

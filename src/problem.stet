@@ -12,6 +12,7 @@ pub type Fault =
   | unprintable(found: Kind)
   | no_fields(field: Text, found: Kind)
   | bad_key(found: Kind)
+  | not_a_list(found: Kind)
   | incomparable(left: Kind, right: Kind)
   | long_name
 
@@ -21,7 +22,8 @@ pub fn Fault.code(self) -> Str {
     :syntax(_) => "syntax"
     :refused(_, _) => "refused"
     :bad_answer(_, _) => "bad_answer"
-    :unprintable(_) | :no_fields(_, _) | :bad_key(_) | :incomparable(_, _) => "wrong_type"
+    :unprintable(_) | :no_fields(_, _) | :bad_key(_) | :not_a_list(_) | :incomparable(_, _) =>
+      "wrong_type"
     :long_name => "limit"
   }
 }
@@ -35,6 +37,7 @@ pub fn Fault.message(self) -> Text {
     :no_fields(field, found) => "can't take the field \"{field}\" of {found.phrase}"
     :bad_key(found) => "a key has to be a text or a number, and not {found.phrase}"
     :incomparable(left, right) => "can't compare {left.phrase} with {right.phrase}"
+    :not_a_list(found) => "can't loop over {found.phrase}"
     :long_name => "a key is longer than {answers.max_name_size} bytes"
   }
 }

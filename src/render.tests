@@ -44,8 +44,7 @@ test "every hole is asked about at once, and text leaves in reading order" {
 test "a later hole makes its next ask while the first one waits" {
   var render = start(`{{a}}{{price(b)}}`)
   _ = render.settle()
-  price: Need = :record(RecordName { name: "price", key: :text("pear") })
-  expect render.give("b", `"pear"`) == Turn { needs: [price] }
+  expect render.give("b", `"pear"`) == Turn { needs: [keyed("price", "pear")] }
 }
 
 test "a failure waits for the text before it, and an earlier one takes its place" {
@@ -71,4 +70,37 @@ test "only the branch that's taken is asked about, and the rest goes on meanwhil
   expect render.give("a", "false") == Turn { needs: [record("b")] }
   expect render.give("b", "true") == Turn { needs: [record("y")] }
   expect render.give("y", "2") == Turn { text: "2 3", ending: :done }
+}
+
+fn keyed(name: Str, key: Str) -> Need { :record(RecordName { name, key: :text(key) }) }
+
+test "every pass of a loop asks at once, and a record is asked for once" {
+  var render = start(`{{for n, sku in skus}}{{n}}:{{price(sku)}} {{end}}`)
+  _ = render.settle()
+  expect render.give("skus", `["fig","pear","fig"]`)
+    == Turn { text: "1:", needs: [keyed("price", "fig"), keyed("price", "pear")] }
+
+  render.fill(keyed("price", "pear"), :json("5"))
+  expect render.settle() == Turn {}
+  render.fill(keyed("price", "fig"), :json("9"))
+  expect render.settle() == Turn { text: "9 2:5 3:9 ", ending: :done }
+}
+
+test "an empty list asks for nothing in its loop, and a missing one is a mistake" {
+  var render = start(`{{for a in list}}{{b}}{{else}}none{{end}}{{for a in typo}}{{end}}`)
+  _ = render.settle()
+  expect render.give("list", "[]") == Turn { text: "none" }
+  expect render.give("typo", "null").ending
+    == :failed(Problem { fault: :not_a_list(:null), line: 1 })
+}
+
+test "a `with` asks for nothing until its variable is used" {
+  var render = start(`{{with c = customer(order.buyer)}}a{{if false}}{{c.name}}{{end}}b{{end}}`)
+  expect render.settle() == Turn { text: "ab", ending: :done }
+}
+
+test "a variable hides outer ones inside its block, but not from an earlier `with`" {
+  var render =
+    start(`{{with a = 1}}{{with b = a}}{{with a = 2}}{{a}}{{b}}{{end}}{{a}}{{end}}{{end}}{{a}}`)
+  expect render.settle() == Turn { text: "211", needs: [record("a")] }
 }

@@ -1,6 +1,6 @@
 // Splits a template's source into text and tags, and parses what's inside each tag.
 import scan { Scanner }
-import ./template { Comparison, Condition, Path, Start }
+import ./template { Alias, Comparison, Condition, LoopHeader, Path, Start }
 import ./value
 
 // These two bound the work of evaluating one tag, during which nothing else on the server runs.
@@ -10,7 +10,9 @@ const max_path_steps = 16
 const name_bytes = ascii_set_where(c => c is 'a'..='z' | 'A'..='Z' | '0'..='9' | '_')
 const number_bytes = ascii_set("0123456789+-.eE")
 const blanks = ascii_set(" \t")
-const keywords: List<Text> = ["true", "false", "null", "not", "and", "or", "if", "else", "end"]
+
+const keywords: List<Text> =
+  "true false null not and or if else for in with end".words().map(word => copy word)
 
 pub data Token { line: Int, tag: Tag }
 
@@ -20,6 +22,8 @@ pub type Tag =
   | print(Path)
   | open_if(Condition)
   | else_if(Condition)
+  | open_for(LoopHeader)
+  | open_with(Alias)
   | otherwise
   | end
 
@@ -63,7 +67,7 @@ pub fn split(source: Str) -> List<Token> fails SyntaxError {
 fn Tag.is_silent(self) -> Bool {
   match self {
     :text(_) | :print(_) => false
-    :comment | :open_if(_) | :else_if(_) | :otherwise | :end => true
+    :comment | :open_if(_) | :else_if(_) | :open_for(_) | :open_with(_) | :otherwise | :end => true
   }
 }
 
@@ -111,8 +115,31 @@ fn parse_command(edit input: Scanner) -> Tag {
     return :otherwise
   }
 
+  if input.eat_keyword("for", name_bytes) { return :open_for(parse_loop_header(edit input)) }
+  if input.eat_keyword("with", name_bytes) { return :open_with(parse_alias(edit input)) }
   if input.eat_keyword("end", name_bytes) { return :end }
   :print(parse_path(edit input))
+}
+
+fn parse_loop_header(edit input: Scanner) -> LoopHeader {
+  var position: Frozen<Text>? = none
+  var item = Frozen.of(parse_name(edit input))
+  if input.eat_token(",") {
+    position = replace(edit item, Frozen.of(parse_name(edit input)))
+  }
+
+  if position == item {
+    fail input.error("a loop's two variables have the same name")
+  }
+
+  if not input.eat_keyword("in", name_bytes) { fail input.error("expected `in`") }
+  LoopHeader { position, item, list: parse_path(edit input) }
+}
+
+fn parse_alias(edit input: Scanner) -> Alias {
+  name = Frozen.of(parse_name(edit input))
+  input.expect_token("=")
+  Alias { name, path: Frozen.of(parse_path(edit input)) }
 }
 
 // `not` binds most tightly, then `and`, and then `or`.

@@ -6,7 +6,19 @@ pub type Block = Frozen<List<Node>>
 
 pub data Node { line: Int, action: Action }
 
-pub type Action = text(Frozen<Text>) | print(Path) | choose(Frozen<Choice>)
+pub type Action =
+  | text(Frozen<Text>)
+  | print(Path)
+  | choose(Frozen<Choice>)
+  | repeat(Frozen<Loop>)
+  | bind(Alias, body: Block)
+
+// `for position, item in list`, where the position is optional. `otherwise` is for an empty list.
+pub data LoopHeader { position: Frozen<Text>?, item: Frozen<Text>, list: Path }
+pub data Loop { header: LoopHeader, body: Block, otherwise: Block }
+
+// `with name = path`
+pub data Alias { name: Frozen<Text>, path: Frozen<Path> }
 
 // The first branch whose condition holds is taken, and `otherwise` if none does.
 pub data Choice { branches: List<Branch>, otherwise: Block }

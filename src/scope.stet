@@ -1,0 +1,16 @@
+// The variables that one place in a document can see. Scopes share their outer parts, so each
+// waiting piece can keep its own.
+import ./template { Path }
+import ./value { Value }
+
+pub type Scope = empty | inner(Frozen<Binding>)
+
+pub data Binding { name: Frozen<Text>, meaning: Meaning, outer: Scope }
+
+// An alias is followed, in the outer scope, each time that it's used. So one that's never used asks
+// for nothing.
+pub type Meaning = value(Value) | alias(Frozen<Path>)
+
+pub fn Scope.bind(self, name: Frozen<Text>, take meaning: Meaning) -> Scope {
+  :inner(Frozen.of(Binding { name, meaning, outer: self }))
+}
