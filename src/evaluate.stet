@@ -1,6 +1,6 @@
 // Works out what a path leads to and whether a condition holds, from the answers that have arrived
 // so far.
-import ./answers { Answers, Key, Need, RecordName }
+import ./answers { Answers, Fragment, Key, Need, RecordName }
 import ./problem { Fault }
 import ./scope { Scope }
 import ./template { Comparison, Condition, Path, Step }
@@ -81,6 +81,21 @@ fn record(name: RecordName, known: Answers) -> Value fails Stop {
   match known.records.get(name) {
     none => fail Stop.needs(:record(name))
     some(:given(value)) => value
+    some(:unusable(fault)) => fail Stop.fault(fault)
+  }
+}
+
+pub fn fragment_name(path: Path, scope: Scope, known: Answers) -> Frozen<Text> fails Stop {
+  found = follow(path, scope, known)
+  :text(name) = found else fail Stop.fault(:bad_fragment_name(found.kind()))
+  if name.size > answers.max_name_size { fail Stop.fault(:long_name) }
+  name
+}
+
+pub fn fragment(name: Str, known: Answers) -> Fragment fails Stop {
+  match known.fragments.get(name) {
+    none => fail Stop.needs(:fragment(name))
+    some(:given(given)) => given
     some(:unusable(fault)) => fail Stop.fault(fault)
   }
 }

@@ -3,12 +3,17 @@
 import json
 import ./answers { Answers, Need }
 import ./evaluate { Stop }
+import ./includes { IncludeLoop, Includes }
 import ./problem { Problem }
 import ./scope { Scope }
-import ./template { Block, Choice, Loop, Node }
+import ./template { Block, Choice, Loop, Node, Path }
 import ./value { Value }
 
-pub type Job { work: Work, scope: Scope }
+// Data can name a new fragment at every level, so ruling out loops doesn't bound the nesting.
+pub const max_nesting = 100
+
+// `nesting` counts the loops, withs and includes that the job is inside.
+pub type Job { work: Work, scope: Scope, includes: Includes, nesting: Int }
 
 // Nodes and passes run for the positions `from..to`. Branches are tried starting at `from`.
 type Work =
@@ -19,7 +24,9 @@ type Work =
 // What one step turns a job into. After `needs`, the job is as it was.
 pub type Outcome = text(Frozen<Text>) | becomes(Job) | needs(Need) | failed(Problem)
 
-pub fn Job.new(block: Block) -> Job { Job { work: all_of(block), scope: :empty } }
+pub fn Job.new(block: Block) -> Job {
+  Job { work: all_of(block), scope: :empty, includes: Includes.new(), nesting: 0 }
+}
 
 fn all_of(block: Block) -> Work { :nodes(block, 0, block.size) }
 
@@ -57,7 +64,7 @@ pub fn Job.step(self, known: Answers) -> Outcome {
 fn Job.continued_with(self, take work: Work) -> Outcome { :becomes(Job { ..self, work }) }
 
 fn Job.entering(self, block: Block, take scope: Scope) -> Outcome {
-  :becomes(Job { ..self, work: all_of(block), scope })
+  :becomes(Job { ..self, work: all_of(block), scope, nesting: @nesting + 1 })
 }
 
 fn Job.start_pass(self, repeated: Frozen<Loop>, item: Value, position: Int) -> Outcome {
@@ -82,7 +89,7 @@ fn Job.try_branch(self, choice: Frozen<Choice>, at: Size, known: Answers) -> Out
 fn Job.stopped(self, stop: Stop, line: Int) -> Outcome {
   match stop {
     :needs(need) => :needs(need)
-    :fault(fault) => :failed(Problem { fault, line })
+    :fault(fault) => :failed(Problem { fault, line, fragment: @includes.innermost() })
   }
 }
 
@@ -95,11 +102,31 @@ fn Job.run_node(self, node: Node, known: Answers) -> Outcome fails Stop {
     }
     :choose(choice) => @continued_with(:branches(choice, 0))
     :repeat(repeated) => {
+      @check_nesting()
       found = evaluate.follow(repeated.header.list, @scope, known)
       :list(items) = found else fail Stop.fault(:not_a_list(found.kind()))
       if items.is_empty() { return @continued_with(all_of(repeated.otherwise)) }
       @continued_with(:passes(repeated, items, 0, items.size))
     }
-    :bind(alias, body) => @entering(body, @scope.bind(alias.name, :alias(alias.path)))
+    :bind(alias, body) => {
+      @check_nesting()
+      @entering(body, @scope.bind(alias.name, :alias(alias.path)))
+    }
+    :include(path) => @include(path, known)
   }
+}
+
+// A fragment sees the variables of the place that includes it.
+fn Job.include(self, path: Path, known: Answers) -> Outcome fails Stop {
+  name = evaluate.fragment_name(path, @scope, known)
+  inside = @includes.enter(name) catch found { fail Stop.fault(:include_loop(found)) }
+  @check_nesting()
+  match evaluate.fragment(name.value, known) {
+    :parsed(block) => Job { ..self, includes: inside }.entering(block, @scope)
+    :malformed(e) => :failed(Problem { fault: :syntax(e.message), line: e.line, fragment: name })
+  }
+}
+
+fn Job.check_nesting(self) fails Stop {
+  if @nesting >= max_nesting { fail Stop.fault(:too_deep) }
 }

@@ -162,3 +162,18 @@ test "a shutdown gives a render time to finish" with scenarios {
       == [text("a", "Ann"), done("a"), `{"type":"error","message":"the server is shutting down"}`]
   })
 }
+
+test "a fragment that includes itself fails that render alone, and names the loop" with scenarios {
+  with_server(() => {
+    _ = start("app", "a", `{{name}}`)
+    expect start("app", "b", `{{include "footer"}}`)
+      == [`{"type":"ask","render":"b","ask":2,"fragment":"footer"}`]
+    expect answer("app", 2, json.quote(`Yours, {{include "footer"}}`)) == [
+      text("b", "Yours, "),
+      `{"type":"failed","render":"b","code":"include_loop",`
+        + `"message":"a fragment includes itself: footer -> footer",`
+        + `"fragment":"footer","line":1,"loop":["footer","footer"]}`,
+    ]
+    expect answer("app", 1, `"Ann"`) == [text("a", "Ann"), done("a")]
+  })
+}

@@ -1,9 +1,12 @@
 // The reasons that a render fails.
 import ./answers { Need }
+import ./includes { IncludeLoop }
+import ./job
 import ./value { Kind }
 
-// A fault, and the line of the template at which the render met it.
-pub data Problem { fault: Fault, line: Int }
+// A fault, and where the render met it. The line is in `fragment`, or else in the render's
+// template.
+pub data Problem { fault: Fault, line: Int, fragment: Frozen<Text>? = none }
 
 pub type Fault =
   | syntax(message: Text)
@@ -14,7 +17,10 @@ pub type Fault =
   | bad_key(found: Kind)
   | not_a_list(found: Kind)
   | incomparable(left: Kind, right: Kind)
+  | bad_fragment_name(found: Kind)
+  | include_loop(IncludeLoop)
   | long_name
+  | too_deep
 
 // The word by which an application tells faults apart.
 pub fn Fault.code(self) -> Str {
@@ -24,7 +30,9 @@ pub fn Fault.code(self) -> Str {
     :bad_answer(_, _) => "bad_answer"
     :unprintable(_) | :no_fields(_, _) | :bad_key(_) | :not_a_list(_) | :incomparable(_, _) =>
       "wrong_type"
-    :long_name => "limit"
+    :bad_fragment_name(_) => "wrong_type"
+    :include_loop(_) => "include_loop"
+    :long_name | :too_deep => "limit"
   }
 }
 
@@ -38,6 +46,9 @@ pub fn Fault.message(self) -> Text {
     :bad_key(found) => "a key has to be a text or a number, and not {found.phrase}"
     :incomparable(left, right) => "can't compare {left.phrase} with {right.phrase}"
     :not_a_list(found) => "can't loop over {found.phrase}"
-    :long_name => "a key is longer than {answers.max_name_size} bytes"
+    :bad_fragment_name(found) => "a fragment's name has to be a text, and not {found.phrase}"
+    :include_loop(found) => "a fragment includes itself: {found.texts().join(" -> ")}"
+    :too_deep => "loops, withs and includes are nested more than {job.max_nesting} deep"
+    :long_name => "a key or a fragment's name is longer than {answers.max_name_size} bytes"
   }
 }

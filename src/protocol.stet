@@ -1,6 +1,6 @@
 // The messages on a connection. Each is a JSON object on a line of its own.
 import json { Json, RawJson }
-import ./answers { Need, RecordName }
+import ./answers { Key, Need, RecordName }
 import ./problem { Problem }
 
 pub const max_line_size = 4 << 20
@@ -28,29 +28,55 @@ pub fn parse_request(line: [u8]) -> Request fails Violation {
 pub type Message = ask(Ask) | text(Chunk) | done(Done) | failed(Failure) | error(Goodbye)
 pub Message is Json { tag = :member("type") }
 
-pub data Ask { render: Text, ask: Int, record: Text, key: RawJson? = none }
+// An ask has either a `fragment` or a `record`.
+pub data Ask {
+  render: Text,
+  ask: Int,
+  fragment: Text? = none,
+  record: Text? = none,
+  key: RawJson? = none,
+}
+
 pub data Chunk { render: Text, text: Text }
 pub data Done { render: Text }
-pub data Failure { render: Text, code: Text, message: Text, line: Int }
 pub data Goodbye { message: Text }
 
+pub data Failure {
+  render: Text,
+  code: Text,
+  message: Text,
+  fragment: Text?,
+  line: Int,
+  cycle: List<Text>?,
+}
+
+pub Failure is Json { cycle as "loop" }
+
 pub fn ask(render: Str, number: Int, need: Need) -> Message {
-  :record(RecordName { name, key }) = need
-  :ask(Ask {
-    render,
-    ask: number,
-    record: name,
-    key: match key {
-      none => none
-      some(:text(text)) => json.encode_raw(text)
-      some(:number(spelling)) => json.encode_raw(spelling)
-    },
-  })
+  match need {
+    :fragment(name) => :ask(Ask { render, ask: number, fragment: name })
+    :record(RecordName { name, key }) =>
+      :ask(Ask { render, ask: number, record: name, key: key.map(key_json) })
+  }
+}
+
+fn key_json(key: Key) -> RawJson {
+  match key {
+    :text(text) => json.encode_raw(text)
+    :number(number) => json.encode_raw(number)
+  }
 }
 
 pub fn failure(render: Str, problem: Problem) -> Message {
-  Problem { fault, line } = problem
-  :failed(Failure { render, code: fault.code(), message: fault.message(), line })
+  Problem { fault, line, fragment } = problem
+  :failed(Failure {
+    render,
+    code: fault.code(),
+    message: fault.message(),
+    fragment: fragment?.value,
+    line,
+    cycle: if fault is :include_loop(found) { found.texts() } else { none },
+  })
 }
 
 pub fn Message.write_line(self, edit output: Text) {

@@ -1,3 +1,4 @@
+import json
 import ./answers { RecordName }
 import ./parse
 
@@ -18,8 +19,8 @@ fn Render.settle(edit self) -> Turn {
   all
 }
 
-fn Render.give(edit self, name: Str, json: Str) -> Turn {
-  @fill(record(name), :json(json))
+fn Render.give(edit self, name: Str, value: Str) -> Turn {
+  @fill(record(name), :json(value))
   @settle()
 }
 
@@ -103,4 +104,64 @@ test "a variable hides outer ones inside its block, but not from an earlier `wit
   var render =
     start(`{{with a = 1}}{{with b = a}}{{with a = 2}}{{a}}{{b}}{{end}}{{a}}{{end}}{{end}}{{a}}`)
   expect render.settle() == Turn { text: "211", needs: [record("a")] }
+}
+
+fn Render.give_fragment(edit self, name: Str, source: Str) -> Turn {
+  @fill(:fragment(name), :json(json.quote(source)))
+  @settle()
+}
+
+// Returns where and why a turn failed.
+fn Turn.failure(self) -> Text {
+  some(:failed(problem)) = @ending else return "no failure"
+  "{problem.fragment?.value else "template"}:{problem.line}: {problem.fault.message()}"
+}
+
+test "a fragment is asked for once, and sees the variables of each place that includes it" {
+  var render = start(`{{with x = 1}}{{include "a"}}{{end}} {{with x = 2}}{{include "a"}}{{end}}`)
+  expect render.settle() == Turn { needs: [:fragment("a")] }
+  expect render.give_fragment("a", `<{{x}}>`) == Turn { text: "<1> <2>", ending: :done }
+}
+
+test "a loop is named from the first fragment that's part of it" {
+  var render = start(`{{include "outer"}}`)
+  _ = render.settle()
+  _ = render.give_fragment("outer", `{{include "a"}}`)
+  _ = render.give_fragment("a", `{{include "b"}}`)
+  turn = render.give_fragment("b", "b\n" + `{{include "a"}}`)
+  expect turn.text == "b\n"
+  expect turn.failure() == "b:2: a fragment includes itself: a -> b -> a"
+}
+
+test "a fragment's include of itself does no harm in a branch that isn't taken" {
+  var render = start(`{{include "a"}}`)
+  _ = render.settle()
+  expect render.give_fragment("a", `{{if false}}{{include "a"}}{{end}}`) == Turn { ending: :done }
+}
+
+test "a mistake in a fragment is reported on its own line" {
+  var render = start(`{{include "a"}}`)
+  _ = render.settle()
+  expect render.give_fragment("a", "\n\n" + `{{end}}`).failure() == "a:3: no block is open here"
+}
+
+test "a fragment and its name have to be texts" {
+  var render = start(`{{include "a"}}`)
+  _ = render.settle()
+  render.fill(:fragment("a"), :json("null"))
+  expect render.settle().failure().ends_with("expected a template's text, and not null")
+
+  render = start(`{{include 7}}`)
+  expect render.settle().failure()
+    == "template:1: a fragment's name has to be a text, and not a number"
+}
+
+test "an endless chain of different fragments stops at the limit on nesting" {
+  var render = start(`{{include "1"}}`)
+  _ = render.settle()
+  for level in 1..100 {
+    expect render.give_fragment("{level}", "\{\{include \"{level + 1}\"}}").ending is none
+  }
+
+  expect render.give_fragment("100", `{{include "101"}}`).failure().contains("more than 100 deep")
 }

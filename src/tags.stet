@@ -12,7 +12,7 @@ const number_bytes = ascii_set("0123456789+-.eE")
 const blanks = ascii_set(" \t")
 
 const keywords: List<Text> =
-  "true false null not and or if else for in with end".words().map(word => copy word)
+  "true false null not and or if else for in with include end".words().map(word => copy word)
 
 pub data Token { line: Int, tag: Tag }
 
@@ -20,6 +20,7 @@ pub type Tag =
   | text(Text)
   | comment
   | print(Path)
+  | include(Path)
   | open_if(Condition)
   | else_if(Condition)
   | open_for(LoopHeader)
@@ -66,7 +67,7 @@ pub fn split(source: Str) -> List<Token> fails SyntaxError {
 
 fn Tag.is_silent(self) -> Bool {
   match self {
-    :text(_) | :print(_) => false
+    :text(_) | :print(_) | :include(_) => false
     :comment | :open_if(_) | :else_if(_) | :open_for(_) | :open_with(_) | :otherwise | :end => true
   }
 }
@@ -117,6 +118,7 @@ fn parse_command(edit input: Scanner) -> Tag {
 
   if input.eat_keyword("for", name_bytes) { return :open_for(parse_loop_header(edit input)) }
   if input.eat_keyword("with", name_bytes) { return :open_with(parse_alias(edit input)) }
+  if input.eat_keyword("include", name_bytes) { return :include(parse_path(edit input)) }
   if input.eat_keyword("end", name_bytes) { return :end }
   :print(parse_path(edit input))
 }

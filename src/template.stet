@@ -12,6 +12,7 @@ pub type Action =
   | choose(Frozen<Choice>)
   | repeat(Frozen<Loop>)
   | bind(Alias, body: Block)
+  | include(name: Path)
 
 // `for position, item in list`, where the position is optional. `otherwise` is for an empty list.
 pub data LoopHeader { position: Frozen<Text>?, item: Frozen<Text>, list: Path }
