@@ -1,0 +1,121 @@
+import json
+import random { Rng }
+import ./model { Document, Gap }
+
+// One render, as its application sees it.
+type Client {
+  document: Document,
+  text: Text = "",
+  asked: Set<Text> = Set(),
+  answered: Set<Text> = Set(),
+  ending: Text? = none,
+}
+
+type Question { number: Int, client: Int, subject: Text }
+
+// Plays an application that has several renders on one session. A render's name is its position.
+type Application { session: Session, clients: List<Client> = [], questions: List<Question> = [] }
+
+fn Application.send(edit self, request: Str) {
+  @hear(@session.receive(protocol.parse_request(request)))
+}
+
+fn Application.start(edit self, document: Document) {
+  request = json.object()
+    .text("type", "render")
+    .text("render", "{@clients.size}")
+    .text("template", model.source(document.parts))
+  @clients.push(Client { document })
+  @send(request.finish())
+}
+
+fn Application.answer(edit self, position: Int) {
+  question = @questions.swap_remove(position)
+  @clients[question.client].answered.add(question.subject)
+  request = json.object().int("ask", question.number)
+  @send(match @clients[question.client].document.answer(question.subject) {
+    some(value) => request.text("type", "answer").raw("value", value).finish()
+    none => request.text("type", "refuse").text("reason", "unknown").finish()
+  })
+}
+
+fn Application.hear(edit self, messages: [Message]) {
+  for message in messages {
+    var line = ""
+    message.write_line(edit line)
+    heard = json.parse(line)
+    position = heard.at("render").text().to_int() else panic("an unknown render")
+    edit client = @clients[position]
+    expect client.ending is none
+
+    match heard.at("type").text() {
+      "text" => client.text.add(heard.at("text").text())
+      "done" => client.ending = "done"
+      "failed" => {
+        var why = copy heard.at("code").text()
+        if why == "include_loop" { why += " " + heard.at("loop").decode<List<Text>>().join(" ") }
+        client.ending = why
+      }
+      else => {
+        subject = subject_of(heard)
+        expect client.asked.add(subject)
+        expect client.document.read(client.answered).needed.has(subject)
+        @questions.push(Question { number: heard.at("ask").int(), client: position, subject })
+      }
+    }
+  }
+}
+
+fn subject_of(ask: json.Doc) -> Text {
+  if ask.at("fragment").opt_text() is some(name) { return "#{name}" }
+  name = ask.at("record").text()
+  if ask.at("key").opt_text() is some(key) { "{name}({key})" } else { name }
+}
+
+// A session that has run out of work has said all that the answers so far allow.
+fn Client.expect_up_to_date(self) {
+  reading = @document.read(@answered)
+  expect @text == reading.text
+  match reading.gaps.first() {
+    none => expect @ending == "done"
+    some(:unanswered) => expect @ending is none
+    some(:failure(why)) => expect @ending == why
+  }
+
+  if reading.gaps.all(gap => gap is :unanswered) { expect @asked == reading.needed }
+}
+
+// Renders three documents at once, with answers and turns in a random order.
+fn play(seed: u64, take session: Session) -> List<Client> {
+  var rng = random.new(seed), app = Application { session }
+  for _ in 0..3 { app.start(model.random_document(edit rng)) }
+  while app.session.has_work() or not app.questions.is_empty() {
+    if app.questions.is_empty() or rng.below(2) == 0 {
+      app.hear(app.session.work())
+    } else {
+      app.answer(rng.below(app.questions.size))
+    }
+
+    if app.session.has_work() { continue }
+    for client in app.clients { client.expect_up_to_date() }
+  }
+
+  expect app.session.is_idle() and app.session.asks.is_empty() and app.session.by_name.is_empty()
+  app.clients
+}
+
+test "renders agree with the plain renderer, in whatever order they're answered" (seed: u64) {
+  _ = play(seed, Session.new())
+}
+
+test "the random documents end in every way, and most often as done" {
+  var endings = Map<Text, Int>()
+  for seed in 0..100 {
+    for client in play(u64(seed), Session.new()) {
+      endings.increment((client.ending else "none").cut(' ').0)
+    }
+  }
+
+  expect endings.keys().sorted() == ["done", "include_loop", "refused", "wrong_type"]
+  expect endings["done"] > 150
+}
