@@ -177,3 +177,23 @@ test "a fragment that includes itself fails that render alone, and names the loo
     expect answer("app", 1, `"Ann"`) == [text("a", "Ann"), done("a")]
   })
 }
+
+test "a cancel ends a render once, and frees its name" with scenarios {
+  with_server(() => {
+    _ = start("app", "a", `{{name}}`)
+    expect send("app", `{"type":"cancel","render":"a"}`) == [
+      `{"type":"failed","render":"a","code":"canceled","message":"the application canceled this render"}`,
+    ]
+    expect send("app", `{"type":"cancel","render":"a"}`) == []
+    expect answer("app", 1, `"Ann"`) == []
+    expect start("app", "a", "new") == [text("a", "new"), done("a")]
+  })
+}
+
+test "a browser's request starts no render" with scenarios {
+  with_server(() => {
+    request = `{"type":"render","render":"a","template":"Hello"}`
+    reply = write_bytes("browser", "POST / HTTP/1.1\r\nHost: a\r\n\r\n{request}\n", 1s)
+    expect reply.is_closed() and not reply.bytes().contains("Hello")
+  })
+}

@@ -52,3 +52,9 @@ pub fn Fault.message(self) -> Text {
     :long_name => "a key or a fragment's name is longer than {answers.max_name_size} bytes"
   }
 }
+
+// Unlike a fault, these have no place in the document, and end a render wherever it has got to.
+pub table Interruption | message: Str {
+  canceled             | "the application canceled this render"
+  unanswered           | "the application stopped sending before it had answered"
+}

@@ -1,7 +1,7 @@
 // The messages on a connection. Each is a JSON object on a line of its own.
 import json { Json, RawJson }
 import ./answers { Key, Need, RecordName }
-import ./problem { Problem }
+import ./problem { Interruption, Problem }
 
 pub const max_line_size = 4 << 20
 
@@ -9,13 +9,14 @@ pub const max_line_size = 4 << 20
 pub type RenderId = Text where 1 <= it.size <= 256
 
 // What the application sends.
-pub type Request = render(Start) | answer(Answer) | refuse(Refusal)
+pub type Request = render(Start) | answer(Answer) | refuse(Refusal) | cancel(Cancel)
 pub Request is Json { tag = :member("type") }
 
 // `records` answers ahead of time, for records that have no key.
 pub data Start { render: RenderId, template: Text, records: Map<Text, RawJson> = Map() }
 pub data Answer { ask: Int, value: RawJson }
 pub data Refusal { ask: Int, reason: Text }
+pub data Cancel { render: RenderId }
 
 // The application broke the protocol, which ends its connection.
 pub data Violation { message: Text }
@@ -45,9 +46,9 @@ pub data Failure {
   render: Text,
   code: Text,
   message: Text,
-  fragment: Text?,
-  line: Int,
-  cycle: List<Text>?,
+  fragment: Text? = none,
+  line: Int? = none,
+  cycle: List<Text>? = none,
 }
 
 pub Failure is Json { cycle as "loop" }
@@ -77,6 +78,10 @@ pub fn failure(render: Str, problem: Problem) -> Message {
     line,
     cycle: if fault is :include_loop(found) { found.texts() } else { none },
   })
+}
+
+pub fn interruption(render: Str, why: Interruption) -> Message {
+  :failed(Failure { render, code: why.name, message: why.message })
 }
 
 pub fn Message.write_line(self, edit output: Text) {

@@ -3,7 +3,7 @@
 import idmap { IdMap }
 import ./answers { Answers, Need, RecordName, Reply }
 import ./parse
-import ./problem { Problem }
+import ./problem { Interruption, Problem }
 import ./protocol { Chunk, Done, Message, Request, Start, Violation }
 import ./render { Render }
 
@@ -36,6 +36,9 @@ pub fn Session.receive(edit self, request: Request) -> List<Message> fails Viola
     :render(start) => @start(start)
     :answer(answer) => @reply(answer.ask, :json(answer.value.text()))
     :refuse(refusal) => @reply(refusal.ask, :refusal(refusal.reason))
+
+    // The render may have ended while this was on the way.
+    :cancel(cancel) => [@interrupt(@by_name.get(cancel.render) else return [], :canceled)]
   }
 }
 
@@ -105,6 +108,15 @@ pub fn Session.work(edit self) -> List<Message> {
   }
 
   messages
+}
+
+// Ends every render, once no more answers can come.
+pub fn Session.give_up(edit self) -> List<Message> {
+  @renders.ids().map(id => @interrupt(id, :unanswered))
+}
+
+fn Session.interrupt(edit self, id: ActiveId, why: Interruption) -> Message {
+  protocol.interruption(@remove(id), why)
 }
 
 // Forgets a render and its open asks, and returns its name.

@@ -119,3 +119,17 @@ test "the random documents end in every way, and most often as done" {
   expect endings.keys().sorted() == ["done", "include_loop", "refused", "wrong_type"]
   expect endings["done"] > 150
 }
+
+test "when no more answers can come, each render fails with the text that it had" (seed: u64) {
+  var rng = random.new(seed), app = Application { session: Session.new() }
+  for _ in 0..3 { app.start(model.random_document(edit rng)) }
+  while app.session.has_work() { app.hear(app.session.work()) }
+  app.hear(app.session.give_up())
+
+  expect app.session.is_idle() and app.session.asks.is_empty()
+  for client in app.clients {
+    reading = client.document.read(Set())
+    expect client.text == reading.text
+    expect client.ending == if reading.gaps.is_empty() { "done" } else { "unanswered" }
+  }
+}

@@ -22,27 +22,40 @@ const never_woken = tasks.Notify.new()
 pub const options: listener.Options = listener.Options { idle_timeout, shutdown_timeout: 4s }
 
 pub fn handle_connection(edit connection: Connection) {
-  var session = Session.new(), lines = LineReader {}, output = ""
-  loop {
+  var session = Session.new(), lines = LineReader {}, output = "", is_input_open = true
+  while is_input_open or session.has_work() {
     if session.is_idle() { connection.mark_idle() }  // A shutdown doesn't wait for this one.
-    if not lines.has_line(connection) { wait_for_input(edit connection, session.has_work()) }
+    if is_input_open and not lines.has_line(connection) {
+      is_input_open = wait_for_input(edit connection, session.has_work())
+    }
+
     run_round(edit connection, edit lines, edit session, edit output) catch Violation(violation) {
-      return connection.send(output + goodbye(violation.message))
+      return send(edit connection, output + goodbye(violation.message))
     }
 
-    if not output.is_empty() {
-      connection.send_while_reading(replace(edit output, ""), max_unread_input_size)
-    }
-
+    send(edit connection, replace(edit output, ""))
     if session.has_work() and not tasks.yield_now() { fail listener.EndReason.aborted }
   }
+
+  write_all(session.give_up(), edit output)
+  if connection.buffered_size() > 0 { output.add(goodbye("the last line has no line break")) }
+  send(edit connection, output)
 }
 
-// While there's work to do, this only takes the input that has already arrived.
-fn wait_for_input(edit connection: Connection, has_work: Bool) {
+// Returns false if the application has closed its sending side. It may still be reading. While
+// there's work to do, this only takes the input that has already arrived.
+fn wait_for_input(edit connection: Connection, has_work: Bool) -> Bool {
   timeout = if has_work { 0s } else { idle_timeout }
-  event = connection.wait_for_more_input_or(never_woken, timeout, () => false)
+  event = connection.wait_for_more_input_or(never_woken, timeout, () => false) catch :closed {
+    return false
+  }
+
   if event is :timed_out and not has_work { fail listener.EndReason.idle }
+  true
+}
+
+fn send(edit connection: Connection, output: Str) {
+  if not output.is_empty() { connection.send_while_reading(output, max_unread_input_size) }
 }
 
 // Requests and turns alternate, so that neither a flood of one nor the other holds everything up.
