@@ -6,7 +6,7 @@ import ./value { Kind }
 
 // A fault, and where the render met it. The line is in `fragment`, or else in the render's
 // template.
-pub data Problem { fault: Fault, line: Int, fragment: Frozen<Text>? = none }
+pub data Problem { fault: Fault, line: Int? = none, fragment: Frozen<Text>? = none }
 
 pub type Fault =
   | syntax(message: Text)
@@ -21,6 +21,7 @@ pub type Fault =
   | include_loop(IncludeLoop)
   | long_name
   | too_deep
+  | too_many_steps(limit: Int)
 
 // The word by which an application tells faults apart.
 pub fn Fault.code(self) -> Str {
@@ -32,7 +33,7 @@ pub fn Fault.code(self) -> Str {
       "wrong_type"
     :bad_fragment_name(_) => "wrong_type"
     :include_loop(_) => "include_loop"
-    :long_name | :too_deep => "limit"
+    :long_name | :too_deep | :too_many_steps(_) => "limit"
   }
 }
 
@@ -49,6 +50,7 @@ pub fn Fault.message(self) -> Text {
     :bad_fragment_name(found) => "a fragment's name has to be a text, and not {found.phrase}"
     :include_loop(found) => "a fragment includes itself: {found.texts().join(" -> ")}"
     :too_deep => "loops, withs and includes are nested more than {job.max_nesting} deep"
+    :too_many_steps(limit) => "the render takes more than {limit} steps"
     :long_name => "a key or a fragment's name is longer than {answers.max_name_size} bytes"
   }
 }

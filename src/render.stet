@@ -5,6 +5,7 @@
 // answers decides when a piece is finished, and never what the application reads.
 import ./answers { Answers, Need, Reply }
 import ./job { Job }
+import ./limits { Limits }
 import ./problem { Problem }
 import ./sequence { Sequence }
 import ./template { Block }
@@ -13,12 +14,17 @@ import ./template { Block }
 const max_turn_steps = 128
 const max_turn_text_size = 32 << 10
 
-type Piece = ready(Job) | waiting(Job) | text(Frozen<Text>) | failed(Problem)
+// A piece keeps the count of its own steps, and the render adds that up as the piece leaves. So the
+// limit on steps is also met at the same place whatever the order.
+type Piece { state: State, steps: Int = 0 }
+type State = ready(Job) | waiting(Job) | text(Frozen<Text>) | failed(Problem)
 type PieceId = sequence.Id<Piece>
 
 pub type Render {
   pieces: Sequence<Piece>,
   known: Answers,
+  limits: Limits,
+  steps: Int = 0,
 
   // The ready pieces, with the one to run next at the end. Some may have run or gone since they
   // were added, but never the last.
@@ -33,69 +39,90 @@ pub type Ending = done | failed(Problem)
 // What a turn has for the application. A render that has an ending gets no more turns.
 pub data Turn { text: Text = "", needs: List<Need> = [], ending: Ending? = none }
 
-pub fn Render.new(block: Block, take known: Answers) -> Render {
-  pieces = sequence.of_one(Piece.ready(Job.new(block)))
+pub fn Render.new(block: Block, take known: Answers, limits: Limits) -> Render {
+  pieces = sequence.of_one(Piece { state: :ready(Job.new(block)) })
   first = pieces.first else panic("it has one piece")
-  Render { pieces, known, ready: [first] }
+  Render { pieces, known, limits, ready: [first] }
 }
 
 // Returns false if the render can do nothing until it gets an answer.
 pub fn Render.has_work(self) -> Bool {
   first = @pieces.first else return true
-  @pieces.at(first) is not :waiting(_) or @next_ahead() is not none
+  @pieces.at(first).state is not :waiting(_) or @next_ahead() is not none
 }
 
-pub fn Render.take_turn(edit self) -> Turn {
+// Takes at least one step if there's work, even if time is up.
+pub fn Render.take_turn(edit self, is_time_up: fn() -> Bool) -> Turn {
   var turn = Turn {}
   for _ in 0..max_turn_steps {
     first = @pieces.first else return Turn { text: take turn.text, ending: :done }
-    match @pieces.at(first) {
+    piece = @pieces.at(first)
+    if @steps + piece.steps > @limits.max_steps {
+      problem = Problem { fault: :too_many_steps(@limits.max_steps) }
+      return Turn { text: take turn.text, ending: :failed(problem) }
+    }
+
+    match piece.state {
       :failed(problem) => return Turn { text: take turn.text, ending: :failed(problem) }
       :text(text) => {
         turn.text.add(text.value)
+        @steps += piece.steps
         @pieces.remove_first()
-        if turn.text.size >= max_turn_text_size { break }
       }
       :ready(_) => @run(first, edit turn.needs)
       :waiting(_) => @run(@next_ahead() else break, edit turn.needs)
     }
+
+    if turn.text.size >= max_turn_text_size or is_time_up() { break }
   }
 
   turn
 }
 
-// Returns the piece to work on while the first one waits.
-fn Render.next_ahead(self) -> PieceId? { @ready.last() }
+// Returns the piece to work on while the first one waits. The first piece itself is never held
+// back, so a render that's full still gets to its end.
+fn Render.next_ahead(self) -> PieceId? {
+  if @pieces.size() < @limits.max_pieces { @ready.last() } else { none }
+}
 
 // Takes one step of a ready piece, and adds to `needs` if that calls for a new ask.
 fn Render.run(edit self, id: PieceId, edit needs: List<Need>) {
-  :ready(whole) = @pieces.at(id) else panic("only a ready piece is run")
+  :ready(whole) = @pieces.at(id).state else panic("only a ready piece is run")
   var job = whole
   if @ready.last() == id { _ = @ready.pop() }
-  if job.split_off_rest() is some(rest) { @ready.push(@pieces.insert_after(id, :ready(rest))) }
+  if job.split_off_rest() is some(rest) {
+    @ready.push(@pieces.insert_after(id, Piece { state: :ready(rest) }))
+  }
 
-  match take job.step(@known) {
-    :text(text) => @pieces.at(id) = :text(text)
+  outcome = job.step(@known)
+
+  // Whether a step had to wait depends on the order of the answers, so that try isn't counted.
+  if outcome is not :needs(_) { @pieces.at(id).steps += 1 }
+  state: State = match take outcome {
+    :text(text) => :text(text)
     :becomes(next) => {
-      @pieces.at(id) = :ready(next)
       @ready.push(id)
+      :ready(next)
     }
     :needs(need) => {
       if not @holes.has(need) { needs.push(need) }
       @holes.get_or_insert(need, []).push(id)
-      @pieces.at(id) = :waiting(job)
+      :waiting(job)
     }
     :failed(problem) => {
       // Nobody will read what follows, so nothing more is asked for on its behalf.
       @pieces.remove_all_after(id)
-      @pieces.at(id) = :failed(problem)
+      :failed(problem)
     }
   }
 
+  @pieces.at(id).state = state
   while @ready.last() is some(last) and not @is_ready(last) { _ = @ready.pop() }
 }
 
-fn Render.is_ready(self, id: PieceId) -> Bool { @pieces.has(id) and @pieces.at(id) is :ready(_) }
+fn Render.is_ready(self, id: PieceId) -> Bool {
+  @pieces.has(id) and @pieces.at(id).state is :ready(_)
+}
 
 // Takes the application's reply to one of this render's asks.
 pub fn Render.fill(edit self, need: Need, reply: Reply) {
@@ -103,8 +130,8 @@ pub fn Render.fill(edit self, need: Need, reply: Reply) {
   @known.add(need, reply)
   for id in reverse waiters {
     if not @pieces.has(id) { continue }  // It came after a failure.
-    :waiting(job) = @pieces.at(id) else panic("a piece waits until its answer comes")
-    @pieces.at(id) = :ready(job)
+    :waiting(job) = @pieces.at(id).state else panic("a piece waits until its answer comes")
+    @pieces.at(id).state = :ready(job)
     @ready.push(id)
   }
 }

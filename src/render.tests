@@ -2,7 +2,9 @@ import json
 import ./answers { RecordName }
 import ./parse
 
-fn start(source: Str) -> Render { Render.new(parse.parse(source), Answers.new()) }
+fn start(source: Str, limits: Limits = Limits {}) -> Render {
+  Render.new(parse.parse(source), Answers.new(), limits)
+}
 
 fn record(name: Str) -> Need { :record(RecordName { name }) }
 
@@ -10,7 +12,7 @@ fn record(name: Str) -> Need { :record(RecordName { name }) }
 fn Render.settle(edit self) -> Turn {
   var all = Turn {}
   while all.ending is none and @has_work() {
-    turn = @take_turn()
+    turn = @take_turn(() => false)
     all.text.add(turn.text)
     all.needs.extend(turn.needs)
     all.ending = turn.ending
@@ -114,7 +116,7 @@ fn Render.give_fragment(edit self, name: Str, source: Str) -> Turn {
 // Returns where and why a turn failed.
 fn Turn.failure(self) -> Text {
   some(:failed(problem)) = @ending else return "no failure"
-  "{problem.fragment?.value else "template"}:{problem.line}: {problem.fault.message()}"
+  "{problem.fragment?.value else "template"}:{problem.line else 0}: {problem.fault.message()}"
 }
 
 test "a fragment is asked for once, and sees the variables of each place that includes it" {
@@ -164,4 +166,20 @@ test "an endless chain of different fragments stops at the limit on nesting" {
   }
 
   expect render.give_fragment("100", `{{include "101"}}`).failure().contains("more than 100 deep")
+}
+
+test "a render that's full stops asking ahead, and goes on as its text leaves" {
+  var render = start(`{{a}}{{b}}{{c}}{{d}}{{e}}`, Limits { max_pieces: 3 })
+  expect render.settle() == Turn { needs: [record("a"), record("b")] }
+  expect render.give("b", "2") == Turn {}
+  expect render.give("a", "1") == Turn { text: "12", needs: [record("c"), record("d")] }
+}
+
+test "a render may take exactly as many steps as the limit" {
+  var render = start(`{{1}}{{2}}`, Limits { max_steps: 2 })
+  expect render.settle() == Turn { text: "12", ending: :done }
+
+  render = start(`{{1}}{{2}}{{3}}`, Limits { max_steps: 2 })
+  expect render.settle()
+    == Turn { text: "12", ending: :failed(Problem { fault: :too_many_steps(2) }) }
 }

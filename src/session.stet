@@ -2,6 +2,7 @@
 // to those that have work. It never waits.
 import idmap { IdMap }
 import ./answers { Answers, Need, RecordName, Reply }
+import ./limits { Limits }
 import ./parse
 import ./problem { Interruption, Problem }
 import ./protocol { Chunk, Done, Message, Request, Start, Violation }
@@ -13,6 +14,7 @@ type ActiveId = idmap.Id<Active>
 data OpenAsk { asker: ActiveId, need: Need }
 
 pub type Session {
+  limits: Limits,
   renders: IdMap<Active> = IdMap(),
   by_name: Map<Text, ActiveId> = Map(),
 
@@ -25,7 +27,7 @@ pub type Session {
   last_ask: Int = 0,
 }
 
-pub fn Session.new() -> Session { Session {} }
+pub fn Session.new(limits: Limits = Limits {}) -> Session { Session { limits } }
 
 pub fn Session.is_idle(self) -> Bool { @renders.size() == 0 }
 
@@ -57,7 +59,7 @@ fn Session.start(edit self, start: Start) -> List<Message> fails Violation {
     known.add(:record(RecordName { name: record }), :json(value.text()))
   }
 
-  id = @renders.add(Active { name, render: Render.new(block, known) })
+  id = @renders.add(Active { name, render: Render.new(block, known, @limits) })
   @by_name[name] = id
   @schedule(id)
   []
@@ -83,11 +85,11 @@ fn Session.schedule(edit self, id: ActiveId) {
 }
 
 // Gives the next render a turn.
-pub fn Session.work(edit self) -> List<Message> {
+pub fn Session.work(edit self, is_time_up: fn() -> Bool) -> List<Message> {
   id = @queue.pop_front() else return []
   edit active = @renders.get(id) else return []
   active.is_queued = false
-  turn = active.render.take_turn()
+  turn = active.render.take_turn(is_time_up)
 
   var messages = List<Message>()
   if not turn.text.is_empty() {

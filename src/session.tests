@@ -81,37 +81,70 @@ fn Client.expect_up_to_date(self) {
     some(:unanswered) => expect @ending is none
     some(:failure(why)) => expect @ending == why
   }
+}
 
+// It has also asked for all that it can reach, unless a failure has cut the document short.
+fn Client.expect_all_asked(self) {
+  reading = @document.read(@answered)
   if reading.gaps.all(gap => gap is :unanswered) { expect @asked == reading.needed }
 }
 
-// Renders three documents at once, with answers and turns in a random order.
-fn play(seed: u64, take session: Session) -> List<Client> {
-  var rng = random.new(seed), app = Application { session }
+// Renders three documents at once, with answers and turns in a random order. It calls `check` on
+// each whenever the session runs out of work.
+fn play(documents: u64, order: u64, limits: Limits, check: fn(Client)) -> List<Client> {
+  var rng = random.new(documents), app = Application { session: Session.new(limits) }
   for _ in 0..3 { app.start(model.random_document(edit rng)) }
+
+  rng = random.new(order)
   while app.session.has_work() or not app.questions.is_empty() {
     if app.questions.is_empty() or rng.below(2) == 0 {
-      app.hear(app.session.work())
+      app.hear(app.session.work(() => rng.below(8) == 0))
     } else {
       app.answer(rng.below(app.questions.size))
     }
 
     if app.session.has_work() { continue }
-    for client in app.clients { client.expect_up_to_date() }
+    for client in app.clients { check(client) }
   }
 
   expect app.session.is_idle() and app.session.asks.is_empty() and app.session.by_name.is_empty()
   app.clients
 }
 
-test "renders agree with the plain renderer, in whatever order they're answered" (seed: u64) {
-  _ = play(seed, Session.new())
+test "renders agree with the plain renderer, in whatever order they're answered" (
+  documents: u64,
+  order: u64,
+) {
+  _ = play(documents, order, Limits {}, client => {
+    client.expect_up_to_date()
+    client.expect_all_asked()
+  })
+}
+
+test "they still agree when there's little room to work ahead" (
+  documents: u64,
+  order: u64,
+  room: u8,
+) {
+  _ = play(documents, order, Limits { max_pieces: room % 12 }, client => client.expect_up_to_date())
+}
+
+test "the limit on steps cuts a document at the same place in any order" (
+  documents: u64,
+  order: u64,
+  max_steps: u8,
+) {
+  ahead = play(documents, order, Limits { max_steps }, _ => {})
+  one_by_one = play(documents, 0, Limits { max_steps, max_pieces: 0 }, _ => {})
+  for at, client in ahead {
+    expect (client.text, client.ending) == (one_by_one[at].text, one_by_one[at].ending)
+  }
 }
 
 test "the random documents end in every way, and most often as done" {
   var endings = Map<Text, Int>()
   for seed in 0..100 {
-    for client in play(u64(seed), Session.new()) {
+    for client in play(u64(seed), 0, Limits {}, _ => {}) {
       endings.increment((client.ending else "none").cut(' ').0)
     }
   }
@@ -123,7 +156,7 @@ test "the random documents end in every way, and most often as done" {
 test "when no more answers can come, each render fails with the text that it had" (seed: u64) {
   var rng = random.new(seed), app = Application { session: Session.new() }
   for _ in 0..3 { app.start(model.random_document(edit rng)) }
-  while app.session.has_work() { app.hear(app.session.work()) }
+  while app.session.has_work() { app.hear(app.session.work(() => false)) }
   app.hear(app.session.give_up())
 
   expect app.session.is_idle() and app.session.asks.is_empty()
@@ -132,4 +165,14 @@ test "when no more answers can come, each render fails with the text that it had
     expect client.text == reading.text
     expect client.ending == if reading.gaps.is_empty() { "done" } else { "unanswered" }
   }
+}
+
+test "a long render doesn't hold up a short one that starts after it" {
+  var session = Session.new()
+  for (render, template) in [("long", `{{1}}`.repeat(10_000)), ("short", "text")] {
+    _ = session.receive(:render(Start { render, template }))
+  }
+
+  _ = session.work(() => false)
+  expect session.work(() => false).last() == :done(Done { render: "short" })
 }

@@ -12,8 +12,9 @@ const idle_timeout = 5m
 // An application may send this much before it reads anything.
 const max_unread_input_size = 32 << 20
 
-// A round ends after this many turns or bytes, to send what it made and let other connections run.
-const max_round_turns = 16
+// A round ends at any of these, to send what it made and let other connections run.
+const max_round_turns = 64
+const max_round_time = 2ms
 const max_round_size = 64 << 10
 
 // The listener's wait takes something that another task may wake, and here none does.
@@ -34,7 +35,7 @@ pub fn handle_connection(edit connection: Connection) {
     }
 
     send(edit connection, replace(edit output, ""))
-    if session.has_work() and not tasks.yield_now() { fail listener.EndReason.aborted }
+    if not tasks.yield_now() and not session.is_idle() { fail listener.EndReason.aborted }
   }
 
   write_all(session.give_up(), edit output)
@@ -65,16 +66,15 @@ fn run_round(
   edit session: Session,
   edit output: Text,
 ) {
-  var input_size = 0
+  deadline = Clock.monotonic() + max_round_time
   for _ in 0..max_round_turns {
     if lines.has_line(connection) {
       line = lines.take_line(edit connection)
-      input_size += line.size
       write_all(session.receive(protocol.parse_request(line)), edit output)
     }
 
-    write_all(session.work(), edit output)
-    if input_size + output.size >= max_round_size { return }
+    write_all(session.work(() => Clock.monotonic() >= deadline), edit output)
+    if output.size >= max_round_size or Clock.monotonic() >= deadline { return }
   }
 }
 
