@@ -3,7 +3,7 @@ import json
 import ./parse
 import ./problem { Fault }
 import ./tags { SyntaxError }
-import ./template { Block }
+import ./template { Template }
 import ./value { Value }
 
 // A key or a fragment's name may come from data, and is copied into every ask.
@@ -27,6 +27,18 @@ pub fn Need.description(self) -> Text {
   }
 }
 
+// Estimates the memory that it takes to remember a need, which a few tables each have a copy of.
+pub fn Need.weight(self) -> Int {
+  size = match self {
+    :fragment(name) => name.size
+    :record(RecordName { name, key: none }) => name.size
+    :record(RecordName { name, key: some(:text(text)) }) => name.size + text.size
+    :record(RecordName { name, key: some(:number(number)) }) => name.size + number.source.size
+  }
+
+  512 + 2 * size
+}
+
 // What the application says to an ask.
 pub type Reply = json(Text) | refusal(reason: Text)
 
@@ -34,26 +46,39 @@ pub type Reply = json(Text) | refusal(reason: Text)
 // it.
 pub type Answer<T> = given(T) | unusable(Fault)
 
-pub type Fragment = parsed(Block) | malformed(SyntaxError)
+pub type Fragment = parsed(Template) | malformed(SyntaxError)
 
 pub type Answers {
   pub readonly records: Map<RecordName, Answer<Value>> = Map(),
   pub readonly fragments: Map<Text, Answer<Fragment>> = Map(),
+  pub readonly weight: Int = 0,  // an estimate of their memory, in bytes
 }
 
 pub fn Answers.new() -> Answers { Answers {} }
 
 // The first answer stays, or two parts of a document could disagree.
-pub fn Answers.add_record(edit self, name: RecordName, take answer: Answer<Value>) {
-  if not @records.has(name) { @records[name] = answer }
-}
-
 pub fn Answers.add(edit self, need: Need, reply: Reply) {
   match need {
-    :record(name) => @add_record(name, record_answer(need, reply))
-    :fragment(name) => if not @fragments.has(name) {
-      @fragments[name] = fragment_answer(need, reply)
+    :record(name) => {
+      if @records.has(name) { return }
+      answer = record_answer(need, reply)
+      @weight += if answer is :given(given) { given.weight() } else { reply.size() }
+      @records[name] = answer
     }
+    :fragment(name) => {
+      if @fragments.has(name) { return }
+      answer = fragment_answer(need, reply)
+      @weight += if answer is :given(:parsed(parsed)) { parsed.weight } else { reply.size() }
+      @fragments[name] = answer
+    }
+  }
+
+  @weight += need.weight()
+}
+
+fn Reply.size(self) -> Size {
+  match self {
+    :json(text) | :refusal(text) => text.size
   }
 }
 
@@ -68,8 +93,8 @@ fn fragment_answer(need: Need, reply: Reply) -> Answer<Fragment> {
     return :unusable(:bad_answer(need, Frozen.of(reason)))
   }
 
-  block = parse.parse(source.value) catch e { return :given(:malformed(e)) }
-  :given(:parsed(block))
+  parsed = parse.parse(source.value) catch e { return :given(:malformed(e)) }
+  :given(:parsed(parsed))
 }
 
 fn value_of(need: Need, reply: Reply) -> Value fails Fault {

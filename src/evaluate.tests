@@ -1,12 +1,10 @@
 import ./tags
-import ./value
 
 fn sample_answers() -> Answers {
   var known = Answers.new()
-  order = value.from_json(`{"buyer":"ann","total":12.50,"lines":[1],"note":null}`)
-  known.add_record(RecordName { name: "order" }, :given(order))
-  ann = value.from_json(`{"name":"Ann"}`)
-  known.add_record(RecordName { name: "customer", key: :text("ann") }, :given(ann))
+  order = `{"buyer":"ann","total":12.50,"lines":[1],"note":null}`
+  known.add(:record(RecordName { name: "order" }), :json(order))
+  known.add(:record(RecordName { name: "customer", key: :text("ann") }), :json(`{"name":"Ann"}`))
   known
 }
 
@@ -37,7 +35,7 @@ expect outcome("customer(order.lines)") == "a key has to be a text or a number, 
 
 test "a second answer doesn't replace the first" {
   var known = sample_answers()
-  known.add_record(RecordName { name: "order" }, :given(:null))
+  known.add(:record(RecordName { name: "order" }), :json("null"))
   expect record(RecordName { name: "order" }, known) is :object(_)
 }
 

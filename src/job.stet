@@ -28,6 +28,9 @@ pub fn Job.new(block: Block) -> Job {
   Job { work: all_of(block), scope: :empty, includes: Includes.new(), nesting: 0 }
 }
 
+// Estimates the memory that a job holds, in bytes, if it shares its scope with no other.
+pub fn Job.weight(self) -> Int { 256 + 192 * @nesting }
+
 fn all_of(block: Block) -> Work { :nodes(block, 0, block.size) }
 
 // Leaves this job with just its first part, and returns a job for the others if there are any.
@@ -122,7 +125,7 @@ fn Job.include(self, path: Path, known: Answers) -> Outcome fails Stop {
   inside = @includes.enter(name) catch found { fail Stop.fault(:include_loop(found)) }
   @check_nesting()
   match evaluate.fragment(name.value, known) {
-    :parsed(block) => Job { ..self, includes: inside }.entering(block, @scope)
+    :parsed(parsed) => Job { ..self, includes: inside }.entering(parsed.block, @scope)
     :malformed(e) => :failed(Problem { fault: :syntax(e.message), line: e.line, fragment: name })
   }
 }

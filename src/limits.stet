@@ -6,4 +6,8 @@ pub data Limits {
 
   // A render stops working ahead of a hole while it holds this many pieces.
   max_pieces: Int = 8192,
+
+  // A weight is an estimate of memory, in bytes. Renders stop working ahead once they weigh half of
+  // this together, and one that takes them past all of it fails.
+  max_weight: Int = 256 << 20,
 }

@@ -1,21 +1,30 @@
 // Builds a template's blocks from its tags.
 import ./tags { SyntaxError, Token }
-import ./template { Action, Block, Branch, Choice, Condition, Loop, LoopHeader, Node }
+import ./template { Action, Block, Branch, Choice, Condition, Loop, LoopHeader, Node, Template }
 
 const max_nesting = 32
 
 // The tokens that haven't been used, with the next one at the end.
 type Parser { tokens: List<Token> }
 
-pub fn parse(source: Str) -> Block fails SyntaxError {
+pub fn parse(source: Str) -> Template fails SyntaxError {
   var parser = Parser { tokens: tags.split(source) }
+  weight = parser.tokens.sum(token => weight_of(token))
   parser.tokens.reverse()
   (block, closer) = parser.block(0)
   if closer is some(token) {
     fail SyntaxError { line: token.line, message: "no block is open here" }
   }
 
-  block
+  Template { block, weight }
+}
+
+fn weight_of(token: Token) -> Int {
+  match token.tag {
+    :comment => 0
+    :text(_) => 256 + token.size
+    else => 64 * token.size
+  }
 }
 
 // Returns the nodes up to an `else` or an `end`, and that tag unless the template ended first.

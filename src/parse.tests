@@ -10,9 +10,9 @@ test "a tag that's out of place is reported where it is" {
 }
 
 test "nesting is limited, and a chain of `else if` isn't nesting" {
-  expect parse(`{{if a}}`.repeat(32) + `{{end}}`.repeat(32)).size == 1
+  expect parse(`{{if a}}`.repeat(32) + `{{end}}`.repeat(32)).block.size == 1
   expect parse(`{{if a}}`.repeat(33) + `{{end}}`.repeat(33)) fails SyntaxError { .. }
-  expect parse(`{{if a}}` + `{{else if a}}`.repeat(1000) + `{{end}}`).size == 1
+  expect parse(`{{if a}}` + `{{else if a}}`.repeat(1000) + `{{end}}`).block.size == 1
   endless = each("(", "not ", "a and ", "a or ").repeat(100_000)
   expect parse(`{{if ` + endless) fails SyntaxError { .. }
 }

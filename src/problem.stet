@@ -59,4 +59,5 @@ pub fn Fault.message(self) -> Text {
 pub table Interruption | message: Str {
   canceled             | "the application canceled this render"
   unanswered           | "the application stopped sending before it had answered"
+  overloaded           | "this connection's renders would use too much memory"
 }

@@ -8,7 +8,7 @@ import ./job { Job }
 import ./limits { Limits }
 import ./problem { Problem }
 import ./sequence { Sequence }
-import ./template { Block }
+import ./template { Template }
 
 // A turn ends after this many steps or bytes, to let other renders have theirs.
 const max_turn_steps = 128
@@ -32,6 +32,10 @@ pub type Render {
 
   // What has been asked for and not answered, and the pieces that wait for each.
   holes: Map<Need, List<PieceId>> = Map(),
+
+  // The weight of the template and the holes, and that of the heaviest job so far.
+  own_weight: Int,
+  job_weight: Int = 0,
 }
 
 pub type Ending = done | failed(Problem)
@@ -39,20 +43,25 @@ pub type Ending = done | failed(Problem)
 // What a turn has for the application. A render that has an ending gets no more turns.
 pub data Turn { text: Text = "", needs: List<Need> = [], ending: Ending? = none }
 
-pub fn Render.new(block: Block, take known: Answers, limits: Limits) -> Render {
-  pieces = sequence.of_one(Piece { state: :ready(Job.new(block)) })
+pub fn Render.new(parsed: Template, take known: Answers, limits: Limits) -> Render {
+  pieces = sequence.of_one(Piece { state: :ready(Job.new(parsed.block)) })
   first = pieces.first else panic("it has one piece")
-  Render { pieces, known, limits, ready: [first] }
+  Render { pieces, known, limits, ready: [first], own_weight: 2048 + parsed.weight }
+}
+
+// Estimates the memory that the render holds, in bytes.
+pub fn Render.weight(self) -> Int {
+  @own_weight + @known.weight + @pieces.size() * @job_weight + @ready.size * 8
 }
 
 // Returns false if the render can do nothing until it gets an answer.
-pub fn Render.has_work(self) -> Bool {
+pub fn Render.has_work(self, may_work_ahead: Bool) -> Bool {
   first = @pieces.first else return true
-  @pieces.at(first).state is not :waiting(_) or @next_ahead() is not none
+  @pieces.at(first).state is not :waiting(_) or @next_ahead(may_work_ahead) is not none
 }
 
 // Takes at least one step if there's work, even if time is up.
-pub fn Render.take_turn(edit self, is_time_up: fn() -> Bool) -> Turn {
+pub fn Render.take_turn(edit self, may_work_ahead: Bool, is_time_up: fn() -> Bool) -> Turn {
   var turn = Turn {}
   for _ in 0..max_turn_steps {
     first = @pieces.first else return Turn { text: take turn.text, ending: :done }
@@ -70,7 +79,7 @@ pub fn Render.take_turn(edit self, is_time_up: fn() -> Bool) -> Turn {
         @pieces.remove_first()
       }
       :ready(_) => @run(first, edit turn.needs)
-      :waiting(_) => @run(@next_ahead() else break, edit turn.needs)
+      :waiting(_) => @run(@next_ahead(may_work_ahead) else break, edit turn.needs)
     }
 
     if turn.text.size >= max_turn_text_size or is_time_up() { break }
@@ -81,14 +90,15 @@ pub fn Render.take_turn(edit self, is_time_up: fn() -> Bool) -> Turn {
 
 // Returns the piece to work on while the first one waits. The first piece itself is never held
 // back, so a render that's full still gets to its end.
-fn Render.next_ahead(self) -> PieceId? {
-  if @pieces.size() < @limits.max_pieces { @ready.last() } else { none }
+fn Render.next_ahead(self, may_work_ahead: Bool) -> PieceId? {
+  if may_work_ahead and @pieces.size() < @limits.max_pieces { @ready.last() } else { none }
 }
 
 // Takes one step of a ready piece, and adds to `needs` if that calls for a new ask.
 fn Render.run(edit self, id: PieceId, edit needs: List<Need>) {
   :ready(whole) = @pieces.at(id).state else panic("only a ready piece is run")
   var job = whole
+  @job_weight = max(@job_weight, job.weight())
   if @ready.last() == id { _ = @ready.pop() }
   if job.split_off_rest() is some(rest) {
     @ready.push(@pieces.insert_after(id, Piece { state: :ready(rest) }))
@@ -105,7 +115,11 @@ fn Render.run(edit self, id: PieceId, edit needs: List<Need>) {
       :ready(next)
     }
     :needs(need) => {
-      if not @holes.has(need) { needs.push(need) }
+      if not @holes.has(need) {
+        needs.push(need)
+        @own_weight += need.weight()
+      }
+
       @holes.get_or_insert(need, []).push(id)
       :waiting(job)
     }
@@ -127,6 +141,7 @@ fn Render.is_ready(self, id: PieceId) -> Bool {
 // Takes the application's reply to one of this render's asks.
 pub fn Render.fill(edit self, need: Need, reply: Reply) {
   waiters = @holes.swap_remove(need) else panic("only what was asked for is answered, and once")
+  @own_weight -= need.weight()
   @known.add(need, reply)
   for id in reverse waiters {
     if not @pieces.has(id) { continue }  // It came after a failure.

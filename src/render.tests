@@ -11,8 +11,8 @@ fn record(name: Str) -> Need { :record(RecordName { name }) }
 // Takes turns until the render ends or has to wait, and returns them as one.
 fn Render.settle(edit self) -> Turn {
   var all = Turn {}
-  while all.ending is none and @has_work() {
-    turn = @take_turn(() => false)
+  while all.ending is none and @has_work(true) {
+    turn = @take_turn(true, () => false)
     all.text.add(turn.text)
     all.needs.extend(turn.needs)
     all.ending = turn.ending

@@ -8,7 +8,14 @@ import ./problem { Interruption, Problem }
 import ./protocol { Chunk, Done, Message, Request, Start, Violation }
 import ./render { Render }
 
-type Active { name: Text, render: Render, asks: Set<Int> = Set(), is_queued: Bool = false }
+type Active {
+  name: Text,
+  render: Render,
+  asks: Set<Int> = Set(),
+  is_queued: Bool = false,
+  weight: Int = 0,  // what the session has counted for it
+}
+
 type ActiveId = idmap.Id<Active>
 
 data OpenAsk { asker: ActiveId, need: Need }
@@ -17,6 +24,7 @@ pub type Session {
   limits: Limits,
   renders: IdMap<Active> = IdMap(),
   by_name: Map<Text, ActiveId> = Map(),
+  weight: Int = 0,
 
   // Whose turn is next. A render that ends while it's here is skipped.
   queue: Deque<ActiveId> = Deque(),
@@ -50,7 +58,7 @@ fn Session.start(edit self, start: Start) -> List<Message> fails Violation {
     fail Violation { message: "the render \"{name}\" is still running" }
   }
 
-  block = parse.parse(start.template) catch e {
+  parsed = parse.parse(start.template) catch e {
     return [protocol.failure(name, Problem { fault: :syntax(e.message), line: e.line })]
   }
 
@@ -59,10 +67,9 @@ fn Session.start(edit self, start: Start) -> List<Message> fails Violation {
     known.add(:record(RecordName { name: record }), :json(value.text()))
   }
 
-  id = @renders.add(Active { name, render: Render.new(block, known, @limits) })
+  id = @renders.add(Active { name, render: Render.new(parsed, known, @limits) })
   @by_name[name] = id
-  @schedule(id)
-  []
+  @carry_on(id)
 }
 
 fn Session.reply(edit self, number: Int, reply: Reply) -> List<Message> fails Violation {
@@ -73,23 +80,36 @@ fn Session.reply(edit self, number: Int, reply: Reply) -> List<Message> fails Vi
   edit active = @renders.at(ask.asker)
   active.asks.swap_remove(number)
   active.render.fill(ask.need, reply)
-  @schedule(ask.asker)
+  @carry_on(ask.asker)
+}
+
+// Follows every change to a render. It queues the render if that has work, or ends it if it has
+// grown past the connection's limit.
+fn Session.carry_on(edit self, id: ActiveId) -> List<Message> {
+  weight = @renders.at(id).render.weight()
+  @weight += weight - replace(edit @renders.at(id).weight, weight)
+  if @weight > @limits.max_weight { return [@interrupt(id, :overloaded)] }
+
+  may_work_ahead = @has_room_to_work_ahead()
+  edit active = @renders.at(id)
+  if not active.is_queued and active.render.has_work(may_work_ahead) {
+    active.is_queued = true
+    @queue.push_back(id)
+  }
+
   []
 }
 
-fn Session.schedule(edit self, id: ActiveId) {
-  edit active = @renders.at(id)
-  if active.is_queued or not active.render.has_work() { return }
-  active.is_queued = true
-  @queue.push_back(id)
-}
+// The other half is kept for the answers that let text leave.
+fn Session.has_room_to_work_ahead(self) -> Bool { @weight < @limits.max_weight / 2 }
 
 // Gives the next render a turn.
 pub fn Session.work(edit self, is_time_up: fn() -> Bool) -> List<Message> {
   id = @queue.pop_front() else return []
+  may_work_ahead = @has_room_to_work_ahead()
   edit active = @renders.get(id) else return []
   active.is_queued = false
-  turn = active.render.take_turn(is_time_up)
+  turn = active.render.take_turn(may_work_ahead, is_time_up)
 
   var messages = List<Message>()
   if not turn.text.is_empty() {
@@ -104,7 +124,7 @@ pub fn Session.work(edit self, is_time_up: fn() -> Bool) -> List<Message> {
   }
 
   match turn.ending {
-    none => @schedule(id)
+    none => messages.append(@carry_on(id))
     some(:done) => messages.push(:done(Done { render: @remove(id) }))
     some(:failed(problem)) => messages.push(protocol.failure(@remove(id), problem))
   }
@@ -125,6 +145,7 @@ fn Session.interrupt(edit self, id: ActiveId, why: Interruption) -> Message {
 fn Session.remove(edit self, id: ActiveId) -> Text {
   active = @renders.remove(id) else panic("a render ends once")
   @by_name.swap_remove(active.name)
+  @weight -= active.weight
   for number in active.asks { @asks.swap_remove(number) }
   active.name
 }

@@ -108,6 +108,7 @@ fn play(documents: u64, order: u64, limits: Limits, check: fn(Client)) -> List<C
   }
 
   expect app.session.is_idle() and app.session.asks.is_empty() and app.session.by_name.is_empty()
+  expect app.session.weight == 0
   app.clients
 }
 
@@ -175,4 +176,35 @@ test "a long render doesn't hold up a short one that starts after it" {
 
   _ = session.work(() => false)
   expect session.work(() => false).last() == :done(Done { render: "short" })
+}
+
+test "a render that's short of memory is cut short, but never wrong" (
+  documents: u64,
+  order: u64,
+  kilobytes: u8,
+) {
+  for client in play(documents, order, Limits { max_weight: 1024 * Int(kilobytes) }, _ => {}) {
+    if client.ending == "overloaded" {
+      expect client.document.read(client.answered).text.starts_with(client.text)
+    } else {
+      client.expect_up_to_date()
+    }
+  }
+}
+
+test "an answer that's too heavy fails its own render, and gives its room back" {
+  var session = Session.new(Limits { max_weight: 100_000 })
+  for render in ["a", "b"] {
+    _ = session.receive(:render(Start { render, template: `{{x}}` }))
+    _ = session.work(() => false)
+  }
+
+  heavy: Reply = :json(json.quote("x".repeat(100_000)))
+  expect session.reply(1, heavy) == [protocol.interruption("a", :overloaded)]
+  expect session.reply(2, :json(json.quote("x".repeat(90_000)))) == []
+  while session.has_work() {
+    expect session.work(() => false).all(message => message is not :failed(_))
+  }
+
+  expect session.is_idle()
 }

@@ -14,7 +14,8 @@ const blanks = ascii_set(" \t")
 const keywords: List<Text> =
   "true false null not and or if else for in with include end".words().map(word => copy word)
 
-pub data Token { line: Int, tag: Tag }
+// `size` is how many bytes of the source it came from.
+pub data Token { line: Int, size: Int, tag: Tag }
 
 pub type Tag =
   | text(Text)
@@ -37,7 +38,7 @@ pub fn split(source: Str) -> List<Token> fails SyntaxError {
     text_line = lines.line_at(input.offset())
     var text = input.eat_until_text("\{\{")
     if input.is_at_end() {
-      tokens.push(Token { line: text_line, tag: :text(text) })
+      tokens.push(Token { line: text_line, size: text.size, tag: :text(text) })
       break
     }
 
@@ -53,13 +54,18 @@ pub fn split(source: Str) -> List<Token> fails SyntaxError {
       }
     }
 
+    size = input.offset() - start
+
     // A tag that prints nothing and has a line to itself takes that line with it.
     if tag.is_silent() and is_line_start(source[..start]) and eat_line_end(edit input) {
       text = text[..blanks_start(text)]
     }
 
-    if not text.is_empty() { tokens.push(Token { line: text_line, tag: :text(text) }) }
-    tokens.push(Token { line, tag })
+    if not text.is_empty() {
+      tokens.push(Token { line: text_line, size: text.size, tag: :text(text) })
+    }
+
+    tokens.push(Token { line, size, tag })
   }
 
   tokens

@@ -20,7 +20,12 @@ const max_round_size = 64 << 10
 // The listener's wait takes something that another task may wake, and here none does.
 const never_woken = tasks.Notify.new()
 
-pub const options: listener.Options = listener.Options { idle_timeout, shutdown_timeout: 4s }
+pub const options: listener.Options = listener.Options {
+  idle_timeout,
+  shutdown_timeout: 4s,
+  files_per_connection: 0,
+  memory_per_connection: 1 << 20,
+}
 
 pub fn handle_connection(edit connection: Connection) {
   var session = Session.new(), lines = LineReader {}, output = "", is_input_open = true

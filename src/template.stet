@@ -2,6 +2,9 @@
 // one.
 import ./value { Value }
 
+// `weight` estimates the memory that the block holds, in bytes.
+pub data Template { block: Block, weight: Int }
+
 pub type Block = Frozen<List<Node>>
 
 pub data Node { line: Int, action: Action }

@@ -35,6 +35,21 @@ pub fn Value.kind(self) -> Kind {
   }
 }
 
+// Estimates the memory that a value holds, in bytes.
+pub fn Value.weight(self) -> Int {
+  48 + match self {
+    :null | :bool(_) => 0
+    :number(number) => 48 + number.source.size
+    :text(text) => 48 + text.size
+    :list(items) => 48 + items.sum(item => item.weight())
+    :object(fields) => {
+      var total = 256
+      for name, field in fields { total += 64 + name.size + field.weight() }
+      total
+    }
+  }
+}
+
 // Returns none for null, a list or an object, since a letter with one of those in it is a mistake.
 pub fn Value.printed(self) -> Frozen<Text>? {
   match self {
