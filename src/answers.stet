@@ -57,23 +57,45 @@ pub type Answers {
 pub fn Answers.new() -> Answers { Answers {} }
 
 // The first answer stays, or two parts of a document could disagree.
-pub fn Answers.add(edit self, need: Need, reply: Reply) {
-  match need {
-    :record(name) => {
+pub fn Answers.add(edit self, entry: Entry) {
+  match entry.content {
+    :record(name, answer) => {
       if @records.has(name) { return }
-      answer = record_answer(need, reply)
-      @weight += if answer is :given(given) { given.weight() } else { reply.size() }
       @records[name] = answer
     }
-    :fragment(name) => {
+    :fragment(name, answer) => {
       if @fragments.has(name) { return }
-      answer = fragment_answer(need, reply)
-      @weight += if answer is :given(:parsed(parsed)) { parsed.weight } else { reply.size() }
       @fragments[name] = answer
     }
   }
 
-  @weight += need.weight()
+  @weight += entry.weight
+}
+
+// A reply that has been parsed as what was asked for.
+pub type Entry { content: Content, weight: Int }
+type Content = record(RecordName, Answer<Value>) | fragment(Text, Answer<Fragment>)
+
+pub fn Entry.new(need: Need, reply: Reply) -> Entry {
+  match need {
+    :record(name) => {
+      answer = record_answer(need, reply)
+      weight = if answer is :given(given) { given.weight() } else { reply.size() }
+      Entry { content: :record(name, answer), weight: need.weight() + weight }
+    }
+    :fragment(name) => {
+      answer = fragment_answer(need, reply)
+      weight = if answer is :given(:parsed(parsed)) { parsed.weight } else { reply.size() }
+      Entry { content: :fragment(name, answer), weight: need.weight() + weight }
+    }
+  }
+}
+
+pub fn Entry.need(self) -> Need {
+  match @content {
+    :record(name, _) => :record(name)
+    :fragment(name, _) => :fragment(name)
+  }
 }
 
 fn Reply.size(self) -> Size {

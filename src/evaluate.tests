@@ -1,10 +1,13 @@
+import ./answers { Entry }
 import ./tags
 
 fn sample_answers() -> Answers {
   var known = Answers.new()
   order = `{"buyer":"ann","total":12.50,"lines":[1],"note":null}`
-  known.add(:record(RecordName { name: "order" }), :json(order))
-  known.add(:record(RecordName { name: "customer", key: :text("ann") }), :json(`{"name":"Ann"}`))
+  known.add(Entry(:record(RecordName { name: "order" }), :json(order)))
+  known.add(
+    Entry(:record(RecordName { name: "customer", key: :text("ann") }), :json(`{"name":"Ann"}`))
+  )
   known
 }
 
@@ -35,7 +38,7 @@ expect outcome("customer(order.lines)") == "a key has to be a text or a number, 
 
 test "a second answer doesn't replace the first" {
   var known = sample_answers()
-  known.add(:record(RecordName { name: "order" }), :json("null"))
+  known.add(Entry(:record(RecordName { name: "order" }), :json("null")))
   expect record(RecordName { name: "order" }, known) is :object(_)
 }
 

@@ -4,6 +4,7 @@
 // need. README.md describes the protocol and the templates.
 
 import cli
+import cores
 import net
 import tasks
 import server/listener
@@ -16,6 +17,12 @@ data Options is cli.Cli {
 // The exit code is 2 for a bad option, and 1 for any other failure.
 fn main() {
   Options { listen: address } = cli.read<Options>("askback")
+
+  // Connections share nothing, so each core serves its own.
+  cores.each(cores.count(), _ => serve(address))
+}
+
+fn serve(address: net.Address) {
   has_listened = listener.serve(
     address.host,
     address.port,

@@ -3,7 +3,7 @@
 // The part that hasn't been sent is a sequence of pieces in reading order. A job may run wherever
 // it is in that sequence, but text and failures only leave from the front. So the order of the
 // answers decides when a piece is finished, and never what the application reads.
-import ./answers { Answers, Need, Reply }
+import ./answers { Answers, Entry, Need }
 import ./job { Job }
 import ./limits { Limits }
 import ./problem { Problem }
@@ -139,10 +139,11 @@ fn Render.is_ready(self, id: PieceId) -> Bool {
 }
 
 // Takes the application's reply to one of this render's asks.
-pub fn Render.fill(edit self, need: Need, reply: Reply) {
+pub fn Render.fill(edit self, entry: Entry) {
+  need = entry.need()
   waiters = @holes.swap_remove(need) else panic("only what was asked for is answered, and once")
   @own_weight -= need.weight()
-  @known.add(need, reply)
+  @known.add(entry)
   for id in reverse waiters {
     if not @pieces.has(id) { continue }  // It came after a failure.
     :waiting(job) = @pieces.at(id).state else panic("a piece waits until its answer comes")

@@ -22,12 +22,12 @@ fn Render.settle(edit self) -> Turn {
 }
 
 fn Render.give(edit self, name: Str, value: Str) -> Turn {
-  @fill(record(name), :json(value))
+  @fill(Entry(record(name), :json(value)))
   @settle()
 }
 
 fn Render.refuse(edit self, name: Str) -> Turn {
-  @fill(record(name), :refusal("no"))
+  @fill(Entry(record(name), :refusal("no")))
   @settle()
 }
 
@@ -83,9 +83,9 @@ test "every pass of a loop asks at once, and a record is asked for once" {
   expect render.give("skus", `["fig","pear","fig"]`)
     == Turn { text: "1:", needs: [keyed("price", "fig"), keyed("price", "pear")] }
 
-  render.fill(keyed("price", "pear"), :json("5"))
+  render.fill(Entry(keyed("price", "pear"), :json("5")))
   expect render.settle() == Turn {}
-  render.fill(keyed("price", "fig"), :json("9"))
+  render.fill(Entry(keyed("price", "fig"), :json("9")))
   expect render.settle() == Turn { text: "9 2:5 3:9 ", ending: :done }
 }
 
@@ -109,7 +109,7 @@ test "a variable hides outer ones inside its block, but not from an earlier `wit
 }
 
 fn Render.give_fragment(edit self, name: Str, source: Str) -> Turn {
-  @fill(:fragment(name), :json(json.quote(source)))
+  @fill(Entry(:fragment(name), :json(json.quote(source))))
   @settle()
 }
 
@@ -150,7 +150,7 @@ test "a mistake in a fragment is reported on its own line" {
 test "a fragment and its name have to be texts" {
   var render = start(`{{include "a"}}`)
   _ = render.settle()
-  render.fill(:fragment("a"), :json("null"))
+  render.fill(Entry(:fragment("a"), :json("null")))
   expect render.settle().failure().ends_with("expected a template's text, and not null")
 
   render = start(`{{include 7}}`)

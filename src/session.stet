@@ -1,11 +1,11 @@
 // The renders of one connection. This routes each answer to the render that asked, and gives turns
 // to those that have work. It never waits.
 import idmap { IdMap }
-import ./answers { Answers, Need, RecordName, Reply }
+import ./answers { Answers, Entry, Need, RecordName, Reply }
 import ./limits { Limits }
 import ./parse
 import ./problem { Interruption, Problem }
-import ./protocol { Chunk, Done, Message, Request, Start, Violation }
+import ./protocol { Chunk, Done, Message, Start, Violation }
 import ./render { Render }
 
 type Active {
@@ -41,46 +41,71 @@ pub fn Session.is_idle(self) -> Bool { @renders.size() == 0 }
 
 pub fn Session.has_work(self) -> Bool { not @queue.is_empty() }
 
-pub fn Session.receive(edit self, request: Request) -> List<Message> fails Violation {
-  match request {
-    :render(start) => @start(start)
-    :answer(answer) => @reply(answer.ask, :json(answer.value.text()))
-    :refuse(refusal) => @reply(refusal.ask, :refusal(refusal.reason))
+// A request that has been parsed and checked, and is ready to apply.
+pub type Command =
+  | start(name: Text, render: Render)
+  | reject(name: Text, problem: Problem)
+  | fill(ask: Int, entry: Entry)
+  | cancel(ActiveId)
+  | ignore
+
+// Does the part of a request that takes time in proportion to its size. This changes nothing, so it
+// can run on another thread. Apply its result before anything else happens to the session.
+pub fn Session.prepare(self, line: [u8]) -> Command fails Violation {
+  match protocol.parse_request(line) {
+    :render(start) => @prepare_start(start)
+    :answer(answer) => @prepare_reply(answer.ask, :json(answer.value.text()))
+    :refuse(refusal) => @prepare_reply(refusal.ask, :refusal(refusal.reason))
 
     // The render may have ended while this was on the way.
-    :cancel(cancel) => [@interrupt(@by_name.get(cancel.render) else return [], :canceled)]
+    :cancel(cancel) => :cancel(@by_name.get(cancel.render) else return :ignore)
   }
 }
 
-fn Session.start(edit self, start: Start) -> List<Message> fails Violation {
+fn Session.prepare_start(self, start: Start) -> Command fails Violation {
   name = start.render
   if @by_name.has(name) {
     fail Violation { message: "the render \"{name}\" is still running" }
   }
 
   parsed = parse.parse(start.template) catch e {
-    return [protocol.failure(name, Problem { fault: :syntax(e.message), line: e.line })]
+    return :reject(name, Problem { fault: :syntax(e.message), line: e.line })
   }
 
   var known = Answers.new()
   for record, value in start.records {
-    known.add(:record(RecordName { name: record }), :json(value.text()))
+    known.add(Entry(:record(RecordName { name: record }), :json(value.text())))
   }
 
-  id = @renders.add(Active { name, render: Render.new(parsed, known, @limits) })
-  @by_name[name] = id
-  @carry_on(id)
+  :start(name, Render.new(parsed, known, @limits))
 }
 
-fn Session.reply(edit self, number: Int, reply: Reply) -> List<Message> fails Violation {
+fn Session.prepare_reply(self, number: Int, reply: Reply) -> Command fails Violation {
   if not 1 <= number <= @last_ask { fail Violation { message: "there has been no ask {number}" } }
 
   // The application can't know that a render ended while its answer was on the way.
-  ask = @asks.swap_remove(number) else return []
-  edit active = @renders.at(ask.asker)
-  active.asks.swap_remove(number)
-  active.render.fill(ask.need, reply)
-  @carry_on(ask.asker)
+  ask = @asks.get(number) else return :ignore
+  :fill(number, Entry(ask.need, reply))
+}
+
+pub fn Session.apply(edit self, take command: Command) -> List<Message> {
+  match take command {
+    :start(name, render) => {
+      id = @renders.add(Active { name, render })
+      @by_name[name] = id
+      @carry_on(id)
+    }
+    :reject(name, problem) => [protocol.failure(name, problem)]
+    :fill(number, entry) => {
+      ask = @asks.swap_remove(number) else panic("the ask was open when this was prepared")
+      edit active = @renders.at(ask.asker)
+      active.asks.swap_remove(number)
+      active.render.fill(entry)
+      @carry_on(ask.asker)
+    }
+    :cancel(id) => [@interrupt(id, :canceled)]
+    :ignore => []
+  }
 }
 
 // Follows every change to a render. It queues the render if that has work, or ends it if it has

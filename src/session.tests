@@ -16,9 +16,7 @@ type Question { number: Int, client: Int, subject: Text }
 // Plays an application that has several renders on one session. A render's name is its position.
 type Application { session: Session, clients: List<Client> = [], questions: List<Question> = [] }
 
-fn Application.send(edit self, request: Str) {
-  @hear(@session.receive(protocol.parse_request(request)))
-}
+fn Application.send(edit self, request: Str) { @hear(@session.apply(@session.prepare(request))) }
 
 fn Application.start(edit self, document: Document) {
   request = json.object()
@@ -168,10 +166,18 @@ test "when no more answers can come, each render fails with the text that it had
   }
 }
 
+fn Session.start(edit self, render: Str, template: Str) {
+  expect @apply(@prepare_start(Start { render, template })) == []
+}
+
+fn Session.reply(edit self, ask: Int, reply: Reply) -> List<Message> {
+  @apply(@prepare_reply(ask, reply))
+}
+
 test "a long render doesn't hold up a short one that starts after it" {
   var session = Session.new()
   for (render, template) in [("long", `{{1}}`.repeat(10_000)), ("short", "text")] {
-    _ = session.receive(:render(Start { render, template }))
+    session.start(render, template)
   }
 
   _ = session.work(() => false)
@@ -195,7 +201,7 @@ test "a render that's short of memory is cut short, but never wrong" (
 test "an answer that's too heavy fails its own render, and gives its room back" {
   var session = Session.new(Limits { max_weight: 100_000 })
   for render in ["a", "b"] {
-    _ = session.receive(:render(Start { render, template: `{{x}}` }))
+    session.start(render, `{{x}}`)
     _ = session.work(() => false)
   }
 

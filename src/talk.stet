@@ -1,10 +1,11 @@
 // Moves messages between one connection and its session. One task does both the reading and the
 // rendering, in short rounds, so a session needs no locks.
+import cores
 import net
 import tasks
 import server/listener { Connection }
 import ./protocol { Goodbye, Message, Violation }
-import ./session { Session }
+import ./session { Command, Session }
 
 // An application may be this slow to answer, or leave a connection unused for this long.
 const idle_timeout = 5m
@@ -16,6 +17,8 @@ const max_unread_input_size = 32 << 20
 const max_round_turns = 64
 const max_round_time = 2ms
 const max_round_size = 64 << 10
+
+const max_quick_line_size = 32 << 10
 
 // The listener's wait takes something that another task may wake, and here none does.
 const never_woken = tasks.Notify.new()
@@ -75,12 +78,18 @@ fn run_round(
   for _ in 0..max_round_turns {
     if lines.has_line(connection) {
       line = lines.take_line(edit connection)
-      write_all(session.receive(protocol.parse_request(line)), edit output)
+      write_all(session.apply(prepare(session, line)), edit output)
     }
 
     write_all(session.work(() => Clock.monotonic() >= deadline), edit output)
     if output.size >= max_round_size or Clock.monotonic() >= deadline { return }
   }
+}
+
+// The longest line can take most of a second to parse, and other connections shouldn't wait for it.
+fn prepare(session: Session, line: [u8]) -> Command {
+  if line.size <= max_quick_line_size { return session.prepare(line) }
+  cores.compute(() => session.prepare(line)) else fail listener.EndReason.aborted
 }
 
 fn write_all(messages: [Message], edit output: Text) {
