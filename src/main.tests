@@ -197,3 +197,13 @@ test "a browser's request starts no render" with scenarios {
     expect reply.is_closed() and not reply.bytes().contains("Hello")
   })
 }
+
+test "a record that can't be used fails its render, and not the connection" with scenarios {
+  with_server(() => {
+    flawed = [`{"a":1,"a":2}`, "[".repeat(200) + "]".repeat(200), "1".repeat(101)]
+    for at, value in flawed {
+      _ = start("app", "a", `{{record}}`)
+      expect answer("app", at + 1, value)[0].contains(`"render":"a","code":"bad_answer"`)
+    }
+  })
+}

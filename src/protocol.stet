@@ -21,8 +21,9 @@ pub data Cancel { render: RenderId }
 // The application broke the protocol, which ends its connection.
 pub data Violation { message: Text }
 
+// This leaves the inside of a value alone, so that a flaw there only fails the render that uses it.
 pub fn parse_request(line: [u8]) -> Request fails Violation {
-  json.decode_strict<Request>(line) catch e { fail Violation { message: "{e}" } }
+  json.decode<Request>(line) catch e { fail Violation { message: "{e}" } }
 }
 
 // What the server sends.
