@@ -56,8 +56,30 @@ pub type Answers {
 
 pub fn Answers.new() -> Answers { Answers {} }
 
+pub spec fn Answers.has(self, need: Need) -> Bool {
+  match need {
+    :record(name) => @records.has(name)
+    :fragment(name) => @fragments.has(name)
+  }
+}
+
+// These answers include all of the earlier ones, unchanged.
+pub spec fn Answers.extends(self, earlier: Answers) -> Bool {
+  (every name: RecordName {
+    if earlier.records.has(name) { identical(@records.get(name), earlier.records.get(name)) }
+  })
+    and (every name: Text {
+      if earlier.fragments.has(name) {
+        identical(@fragments.get(name), earlier.fragments.get(name))
+      }
+    })
+}
+
 // The first answer stays, or two parts of a document could disagree.
 pub fn Answers.add(edit self, entry: Entry) {
+  claim @has(entry.need())
+  claim @extends(old self)
+
   match entry.content {
     :record(name, answer) => {
       if @records.has(name) { return }

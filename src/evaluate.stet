@@ -12,6 +12,8 @@ pub type Stop = needs(Need) | fault(Fault)
 // The right side of an `and` or an `or` is only looked at, and so only asked for, if the left side
 // doesn't decide it.
 pub fn holds(condition: Condition, scope: Scope, known: Answers) -> Bool fails Stop {
+  claim if fails :needs(need) { not known.has(need) }
+
   match condition {
     :is_set(path) => follow(path, scope, known).is_set()
     :compare(left, comparison, right) => {
@@ -37,6 +39,8 @@ fn compare(a: Value, comparison: Comparison, b: Value) -> Bool? {
 }
 
 pub fn follow(path: Path, scope: Scope, known: Answers) -> Value fails Stop {
+  claim if fails :needs(need) { not known.has(need) }
+
   var found = match path.start {
     :constant(constant) => constant
     :name(name) => look_up(name, scope, known)
@@ -48,6 +52,8 @@ pub fn follow(path: Path, scope: Scope, known: Answers) -> Value fails Stop {
 
 // A name that isn't a variable is a record.
 fn look_up(name: Str, scope: Scope, known: Answers) -> Value fails Stop {
+  claim if fails :needs(need) { not known.has(need) }
+
   :inner(binding) = scope else return record(RecordName { name }, known)
   if binding.name.value != name { return look_up(name, binding.outer, known) }
   match binding.meaning {

@@ -53,6 +53,9 @@ fn Work.split(self) -> (Work, Work)? {
 
 // Takes one step of the job's first part, so call `split_off_rest` first.
 pub fn Job.step(self, known: Answers) -> Outcome {
+  // A job never waits for an answer that has already come.
+  claim if result is :needs(need) { not known.has(need) }
+
   match @work {
     :nodes(block, from, to) => {
       if from == to { return :text(Frozen.of("")) }

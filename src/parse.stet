@@ -37,6 +37,7 @@ fn Parser.block(edit self, depth: Int) -> (Block, Token?) fails SyntaxError {
       :text(text) => :text(Frozen.of(text))
       :print(path) => :print(path)
       :include(name) => :include(name)
+      // allow(may-not-terminate): each level uses a token, and `body` stops at max_nesting
       :open_if(condition) => :choose(Frozen.of(@choice(condition, line, depth)))
       :open_for(header) => :repeat(Frozen.of(@for_loop(header, line, depth)))
       :open_with(alias) => :bind(alias, @last_body(line, depth))

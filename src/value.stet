@@ -115,7 +115,6 @@ pub fn from_json(source: Str) -> Value fails Unusable {
   }
 }
 
-// The JSON parser's limit on depth bounds this recursion.
 fn from_node(node: json.Node) -> Value {
   match node.value() {
     :null => :null
@@ -123,6 +122,7 @@ fn from_node(node: json.Node) -> Value {
     :text(text) => :text(Frozen.of(copy text))
     :number(source) => parse_number(source)
       else fail node.error("is a number of more than {max_number_size} characters")
+    // allow(may-not-terminate): the JSON parser leaves whatever is over 100 levels deep as :raw
     :list(items) => :list(Frozen.of(items.map(item => from_node(item))))
     :object(members) => {
       var fields = Map<Text, Value>()
