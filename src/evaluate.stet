@@ -1,5 +1,7 @@
 // Works out what a path leads to and whether a condition holds, from the answers that have arrived
 // so far.
+part proofs/evaluate
+
 import ./answers { Answers, Fragment, Key, Need, RecordName }
 import ./problem { Fault }
 import ./scope { Scope }
@@ -41,13 +43,19 @@ fn compare(a: Value, comparison: Comparison, b: Value) -> Bool? {
 pub fn follow(path: Path, scope: Scope, known: Answers) -> Value fails Stop {
   claim if fails :needs(need) { not known.has(need) }
 
-  var found = match path.start {
+  start = match path.start {
     :constant(constant) => constant
     :name(name) => look_up(name, scope, known)
   }
 
-  for step in path.steps { found = take_step(found, step, known) }
-  found
+  take_steps(start, path.steps, known)
+}
+
+fn take_steps(from: Value, steps: [Step], known: Answers) -> Value fails Stop {
+  claim if fails :needs(need) { not known.has(need) }
+
+  if steps.is_empty() { return from }
+  take_steps(take_step(from, steps[0], known), steps[1..], known)
 }
 
 // A name that isn't a variable is a record.

@@ -1,5 +1,7 @@
 // A job is a stretch of a document that hasn't been rendered yet. It holds all that it needs apart
 // from the answers, so jobs can run in any order.
+part proofs/job
+
 import json
 import ./answers { Answers, Need }
 import ./evaluate { Stop }

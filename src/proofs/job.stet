@@ -1,0 +1,25 @@
+part of job
+
+// A step that doesn't have to wait does exactly what it would do with any further answers. So its
+// text, its failure or the job that it becomes doesn't depend on when it ran.
+pub proof fn step_is_final(job: Job, few: Answers, more: Answers) {
+  require more.extends(few)
+
+  claim if job.step(few) returns early and early is not :needs(_) {
+    identical(job.step(more), early)
+  }
+
+  match job.work {
+    :nodes(block, from, _) => if block.get(from) is some(node) {
+      match node.action {
+        :print(path) | :include(path) => evaluate.follow_is_final(path, job.scope, few, more)
+        :repeat(repeated) => evaluate.follow_is_final(repeated.header.list, job.scope, few, more)
+        :text(_) | :choose(_) | :bind(_, _) => {}
+      }
+    }
+    :branches(choice, from) => if choice.branches.get(from) is some(branch) {
+      evaluate.holds_is_final(branch.condition, job.scope, few, more)
+    }
+    :passes(_, _, _, _) => {}
+  }
+}
