@@ -55,6 +55,8 @@ fn take_steps(from: Value, steps: [Step], known: Answers) -> Value fails Stop {
   claim if fails :needs(need) { not known.has(need) }
 
   if steps.is_empty() { return from }
+
+  // allow(may-not-terminate): each call takes one step, and a path has at most 16
   take_steps(take_step(from, steps[0], known), steps[1..], known)
 }
 
