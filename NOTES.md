@@ -12,3 +12,19 @@
 5. A fragment that includes itself, directly or through others, fails that render alone, and I'm told the loop.
 6. One render's data never appears in another's text.
 7. Every render ends once, as done or failed, and is never called done with text missing.
+
+Rules 1 and 4 give way to the limits in README.md: a render that's canceled, left unanswered or out of memory stops wherever it has got to, and work ahead of a hole is bounded.
+
+## Other rules that a user would notice
+- An ask has no time limit of its own. An application that can't answer one refuses it, or cancels the render.
+- A repeated answer, or one for a render that has ended, is ignored. Asks are numbered from 1 for the whole connection.
+- A line that isn't a request, an answer to an ask that was never made, or a render whose name is in use closes the connection. A request's unknown fields are ignored.
+- A template or a fragment is parsed whole, so a syntax error fails it even in a branch that isn't taken, and none of its own text is sent.
+- A record that's too deep, repeats a field or has too long a number fails the render as `bad_answer`, where it's first used.
+- A render that's going to fail may ask for things after the failure, until it knows of that failure.
+- Keys are told apart by spelling, so `7`, `7.0` and `"7"` are three asks.
+- Numbers compare by exact value, and texts by code point. Values of different kinds are unequal. Ordering anything but two numbers or two texts fails the render, and so does `==` on two lists or two objects.
+- A loop over anything but a list fails the render, even null, so a misspelled field can't give an invoice with no lines.
+- A quoted text in a tag has no escapes, and ends at the next quote.
+- The words `true false null not and or if else for in with include end` can't name a variable or a record.
+- On SIGTERM, running renders get about two seconds to finish.

@@ -1,0 +1,21 @@
+#!/bin/sh
+# Runs the README's example application against the built server.
+set -e
+
+mkfifo ready
+"$PROGRAM" --listen "127.0.0.1:$PORT" > ready &
+server=$!
+trap 'kill $server; wait $server' EXIT
+exec 3< ready
+read -r _ <&3
+
+python3 "$(dirname "$0")/../examples/invoice.py" "$PORT" > invoice.txt
+diff - invoice.txt <<'END'
+Invoice 1042
+To Ann Lee, Leeds
+
+1. 3 x Fountain pen at 12.50
+2. 1 x Blue ink at 4.00
+
+Paid, with thanks.
+END
