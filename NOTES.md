@@ -27,4 +27,4 @@ Rules 1 and 4 give way to the limits in README.md: a render that's canceled, lef
 - A loop over anything but a list fails the render, even null, so a misspelled field can't give an invoice with no lines.
 - A quoted text in a tag has no escapes, and ends at the next quote.
 - The words `true false null not and or if else for in with include end` can't name a variable or a record.
-- On SIGTERM, running renders get about two seconds to finish.
+- On SIGTERM, running renders get about three seconds to finish. Then their connection is closed, with an `error` if it was waiting and with a reset if it was busy.
