@@ -29,6 +29,9 @@ pub type Session {
   // Whose turn is next. A render that ends while it's here is skipped.
   queue: Deque<ActiveId> = Deque(),
 
+  // The renders that would work ahead if there were room. Another render may be the one to make it.
+  held_back: Set<ActiveId> = Set(),
+
   // Asks are numbered for the whole connection, so a late answer to a render that has ended can't
   // reach a new one with the same name.
   asks: Map<Int, OpenAsk> = Map(),
@@ -39,7 +42,9 @@ pub fn Session.new(limits: Limits = Limits {}) -> Session { Session { limits } }
 
 pub fn Session.is_idle(self) -> Bool { @renders.size() == 0 }
 
-pub fn Session.has_work(self) -> Bool { not @queue.is_empty() }
+pub fn Session.has_work(self) -> Bool { not @queue.is_empty() or @can_resume_one() }
+
+fn Session.can_resume_one(self) -> Bool { not @held_back.is_empty() and @has_room_to_work_ahead() }
 
 // A request that has been parsed and checked, and is ready to apply.
 pub type Command =
@@ -115,14 +120,18 @@ fn Session.carry_on(edit self, id: ActiveId) -> List<Message> {
   @weight += weight - replace(edit @renders.at(id).weight, weight)
   if @weight > @limits.max_weight { return [@interrupt(id, :overloaded)] }
 
-  may_work_ahead = @has_room_to_work_ahead()
-  edit active = @renders.at(id)
-  if not active.is_queued and active.render.has_work(may_work_ahead) {
-    active.is_queued = true
-    @queue.push_back(id)
+  render = @renders.at(id).render
+  if render.has_work(@has_room_to_work_ahead()) {
+    @enqueue(id)
+  } else if render.has_work(true) {
+    @held_back.add(id)
   }
 
   []
+}
+
+fn Session.enqueue(edit self, id: ActiveId) {
+  if not replace(edit @renders.at(id).is_queued, true) { @queue.push_back(id) }
 }
 
 // The other half is kept for the answers that let text leave.
@@ -130,6 +139,13 @@ fn Session.has_room_to_work_ahead(self) -> Bool { @weight < @limits.max_weight /
 
 // Gives the next render a turn.
 pub fn Session.work(edit self, is_time_up: fn() -> Bool) -> List<Message> {
+  // They resume one at a time, since the first few may use up the room again.
+  if @can_resume_one() {
+    resumed = @held_back.key_at(0)
+    @held_back.swap_remove(resumed)
+    @enqueue(resumed)
+  }
+
   id = @queue.pop_front() else return []
   may_work_ahead = @has_room_to_work_ahead()
   edit active = @renders.get(id) else return []
@@ -170,6 +186,7 @@ fn Session.interrupt(edit self, id: ActiveId, why: Interruption) -> Message {
 fn Session.remove(edit self, id: ActiveId) -> Text {
   active = @renders.remove(id) else panic("a render ends once")
   @by_name.swap_remove(active.name)
+  @held_back.swap_remove(id)
   @weight -= active.weight
   for number in active.asks { @asks.swap_remove(number) }
   active.name

@@ -1,6 +1,7 @@
 import json
 import random { Rng }
 import ./model { Document, Gap }
+import ./protocol { Ask }
 
 // One render, as its application sees it.
 type Client {
@@ -106,7 +107,7 @@ fn play(documents: u64, order: u64, limits: Limits, check: fn(Client)) -> List<C
   }
 
   expect app.session.is_idle() and app.session.asks.is_empty() and app.session.by_name.is_empty()
-  expect app.session.weight == 0
+  expect app.session.held_back.is_empty() and app.session.weight == 0
   app.clients
 }
 
@@ -213,4 +214,38 @@ test "an answer that's too heavy fails its own render, and gives its room back" 
   }
 
   expect session.is_idle()
+}
+
+// Gives turns until the session runs out of work, and returns the records that it asked for.
+fn Session.settle(edit self) -> List<Text> {
+  var asked = List<Text>()
+  while @has_work() {
+    for message in @work(() => false) {
+      if message is :ask(Ask { record: some(name), .. }) { asked.push(name) }
+    }
+  }
+
+  asked
+}
+
+type Exit = canceled | refused | done
+
+test "renders work ahead again once the connection is back under half full" {
+  var session = Session.new(Limits { max_weight: 100_000 })
+  session.start("big", `{{hole}}` + "x".repeat(60_000))
+  expect session.settle() == ["hole"]
+  session.start("small", `{{a}} {{b}}`)
+  session.start("other", `{{c}} {{d}}`)
+  session.start("gone", `{{e}} {{f}}`)
+  expect session.settle() == ["a", "c", "e"]
+  _ = session.apply(session.prepare(`{"type":"cancel","render":"gone"}`))
+  expect session.settle() == []
+
+  _ = match each(Exit.all) {
+    :canceled => session.apply(session.prepare(`{"type":"cancel","render":"big"}`))
+    :refused => session.reply(1, :refusal("no"))
+    :done => session.reply(1, :json("1"))
+  }
+
+  expect session.settle().sorted() == ["b", "d"]
 }

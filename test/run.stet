@@ -100,6 +100,16 @@ fn runaway_render(edit app: Application) {
   check(app.finish() == ("", "limit"), "it's stopped in the end")
 }
 
+fn room_comes_back(edit app: Application) {
+  app.send(render_request("big", `{{hole}}` + `{{x.abcdefghijklmnop}}`.repeat(100_000)))
+  check(app.receive().at("record").text() == "hole", "the big render asks for its first hole")
+  app.send(render_request("small", `{{a}} {{b}}`))
+  check(app.receive().at("record").text() == "a", "the small one does too")
+  app.send(`{"type":"cancel","render":"big"}`)
+  check(app.receive().at("code").opt_text() == "canceled", "neither has room to work ahead")
+  check(app.receive().at("record").text() == "b", "the small one goes on once there's room")
+}
+
 fn writes_before_reading(edit app: Application) {
   template = "x".repeat(1 << 20)
   for i in 0..24 { app.connection.send(render_request("{i}", template) + "\n") }
@@ -137,6 +147,7 @@ fn main() {
   try_out(port, long_invoice)
   try_out(port, longest_line)
   try_out(port, runaway_render)
+  try_out(port, room_comes_back)
   try_out(port, writes_before_reading)
   try_out(port, half_close)
 
