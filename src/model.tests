@@ -7,16 +7,22 @@ pub type Datum = null | flag(Bool) | word(Text) | list(List<Datum>) | object(fie
 pub type Path = quoted(Text) | name(Text) | field(Path) | lookup(Path)
 pub type Test = set(Path) | same(Path, Path) | no(Test) | both(Test, Test) | either(Test, Test)
 
-pub type Part =
+// Each part starts a new line.
+pub data Part { line: Int, action: Action }
+pub data Branch { line: Int, condition: Test, body: List<Part> }
+
+pub type Action =
   | text(Text)
   | print(Path)
-  | choose(List<(Test, List<Part>)>, List<Part>)
+  | choose(List<Branch>, List<Part>)
   | repeat(Text, Path, List<Part>, List<Part>)
   | alias(Text, Path, List<Part>)
   | include(Path)
 
 // A template, and all that its application could answer. Anything else is refused.
 pub data Document { parts: List<Part>, records: Map<Text, Datum>, fragments: Map<Text, List<Part>> }
+
+pub const refusal = "unknown"
 
 // There are few names, so that they often meet. The words also name the fragments.
 const words: List<Text> = ["a", "b", "c", "d", "e"]
@@ -28,7 +34,7 @@ fn pick(edit rng: Rng, from: [Text]) -> Text { from[rng.below(from.size)] }
 
 pub fn random_document(edit rng: Rng) -> Document {
   var records = Map<Text, Datum>(), fragments = Map<Text, List<Part>>()
-  for name in word_names + words.map(word => "t({word})") {
+  for name in word_names + words.map(word => "t({json.quote(word)})") {
     records[name] = :word(pick(edit rng, words))
   }
 
@@ -39,7 +45,7 @@ pub fn random_document(edit rng: Rng) -> Document {
   }
 
   records["o"] = :object(:word(pick(edit rng, words)))
-  for word in words { fragments[word] = random_parts(edit rng, 1) }
+  for word in words { fragments[word] = random_template(edit rng, [1]) }
 
   // Some documents have a record that's null, of the wrong type or refused.
   for _ in 0..rng.below(3) {
@@ -52,34 +58,52 @@ pub fn random_document(edit rng: Rng) -> Document {
     }
   }
 
-  parts = random_parts(edit rng, 3) + random_parts(edit rng, 3) + random_parts(edit rng, 2)
-  Document { parts, records, fragments }
+  Document { parts: random_template(edit rng, [3, 3, 2]), records, fragments }
 }
 
-fn random_parts(edit rng: Rng, depth: Int) -> List<Part> {
-  size = rng.below(4)
-  List.filled_by(size, _ => random_part(edit rng, depth))
+fn random_template(edit rng: Rng, depths: [Int]) -> List<Part> {
+  var parts = List<Part>(), line = 1
+  for depth in depths { parts.append(random_parts(edit rng, edit line, depth)) }
+  parts
 }
 
-fn random_part(edit rng: Rng, depth: Int) -> Part {
+// Parts are made in the order of their source, and `line` is where that has got to.
+fn random_parts(edit rng: Rng, edit line: Int, depth: Int) -> List<Part> {
+  var parts = List<Part>()
+  for _ in 0..rng.below(4) {
+    line += 1
+    parts.push(Part { line, action: random_action(edit rng, edit line, depth) })
+  }
+
+  parts
+}
+
+fn random_action(edit rng: Rng, edit line: Int, depth: Int) -> Action {
   match rng.below(if depth == 0 { 9 } else { 18 }) {
     0..=3 => :text("<{rng.below(100)}>")
     4..=7 => :print(random_path(edit rng))
     8 => :include(random_path(edit rng))
     9..=12 => {
       size = 1 + rng.below(3)
-      branches =
-        List.filled_by(size, _ => (random_test(edit rng), random_parts(edit rng, depth - 1)))
-      :choose(branches, random_parts(edit rng, depth - 1))
+      branches = List.filled_by(size, _ => Branch {
+        line,
+        condition: random_test(edit rng),
+        body: random_parts(edit rng, edit line, depth - 1),
+      })
+
+      :choose(branches, random_parts(edit rng, edit line, depth - 1))
     }
     13..=15 => :repeat(
       pick(edit rng, word_names),
       :name(pick(edit rng, list_names)),
-      random_parts(edit rng, depth - 1),
-      random_parts(edit rng, depth - 1),
+      random_parts(edit rng, edit line, depth - 1),
+      random_parts(edit rng, edit line, depth - 1),
     )
-    else =>
-      :alias(pick(edit rng, word_names), random_path(edit rng), random_parts(edit rng, depth - 1))
+    else => :alias(
+      pick(edit rng, word_names),
+      random_path(edit rng),
+      random_parts(edit rng, edit line, depth - 1),
+    )
   }
 }
 
@@ -106,13 +130,15 @@ pub fn source(parts: [Part]) -> Text { parts.map(part => part.source()).join("")
 
 fn tag(inside: Str) -> Text { `{{` + inside + `}}` }
 
-// Each begins with a dot, so that no tag is alone on its line.
+// The dot sees to it that no tag is alone on its line.
+const part_start = "\n."
+
 fn Part.source(self) -> Text {
-  "." + match self {
+  part_start + match @action {
     :text(text) => copy text
     :print(path) => tag(path.source())
     :choose(branches, otherwise) => {
-      ifs = branches.map(((condition, body)) => "if {condition.source()}}}{source(body)}")
+      ifs = branches.map(branch => "if {branch.condition.source()}}}{source(branch.body)}")
       `{{` + ifs.join(`{{else `) + tag("else") + source(otherwise) + tag("end")
     }
     :repeat(name, list, body, otherwise) => {
@@ -156,14 +182,45 @@ fn Datum.json(self) -> Text {
   }
 }
 
-// A subject is `name` or `name(key)` for a record, and `#name` for a fragment.
+fn Datum.phrase(self) -> Str {
+  match self {
+    :null => "null"
+    :flag(_) => "true or false"
+    :word(_) => "a text"
+    :list(_) => "a list"
+    :object(_) => "an object"
+  }
+}
+
+// A subject is `name` or `name(key)` for a record, with the key in JSON, and `#name` for a
+// fragment.
 pub fn Document.answer(self, subject: Str) -> Text? {
   name = subject.strip_prefix("#") else return (try @records.get(subject)).json()
   json.quote(source(try @fragments.get(name)))
 }
 
-// Why a part gives no text. A failure has its code, followed by the names of a loop.
-pub type Gap = unanswered | failure(Text)
+// All that the application is told of a failure.
+pub data Failure {
+  code: Text,
+  message: Text,
+  fragment: Text? = none,
+  line: Int? = none,
+  cycle: List<Text>? = none,
+}
+
+// Why a part gives no text.
+pub type Gap = unanswered | failure(Failure)
+
+fn wrong_type(message: Str) -> Gap { :failure(Failure { code: "wrong_type", message }) }
+
+// Gives a failure its place, unless it has one.
+fn Gap.at(self, inside: [Text], line: Int) -> Gap {
+  if self is :failure(failure) and failure.line is none {
+    return :failure(Failure { ..failure, fragment: inside.last(), line })
+  }
+
+  self
+}
 
 // What should have happened once just some subjects are answered. `text` is all that comes before
 // the first gap, and `needed` is every subject that's reached, before it or after.
@@ -185,24 +242,34 @@ fn Reader.write(edit self, text: Str) {
 
 fn Reader.read_all(edit self, parts: [Part], variables: [Variable], inside: [Text]) {
   for part in parts {
-    @write(".")
-    @read(part, variables, inside) catch gap { @reading.gaps.push(gap) }
+    @write(part_start)
+    @read(part.action, variables, inside) catch gap {
+      @reading.gaps.push(gap.at(inside, part.line))
+    }
   }
 }
 
-fn Reader.read(edit self, part: Part, variables: [Variable], inside: [Text]) fails Gap {
-  match part {
+fn Reader.read(edit self, action: Action, variables: [Variable], inside: [Text]) fails Gap {
+  match action {
     :text(text) => @write(text)
-    :print(path) => @write(@word(path, variables))
+    :print(path) => match @find(path, variables) {
+      :word(word) => @write(word)
+      other => fail wrong_type("can't print {other.phrase()}")
+    }
     :choose(branches, otherwise) => {
-      for (condition, body) in branches {
-        if @passes(condition, variables) { return @read_all(body, variables, inside) }
+      for branch in branches {
+        is_taken = @passes(branch.condition, variables) catch gap {
+          fail gap.at(inside, branch.line)
+        }
+
+        if is_taken { return @read_all(branch.body, variables, inside) }
       }
 
       @read_all(otherwise, variables, inside)
     }
     :repeat(name, list, body, otherwise) => {
-      :list(items) = @find(list, variables) else fail Gap.failure("wrong_type")
+      found = @find(list, variables)
+      :list(items) = found else fail wrong_type("can't loop over {found.phrase()}")
       if items.is_empty() { @read_all(otherwise, variables, inside) }
       for item in items {
         @read_all(body, variables + [Variable { name, meaning: :item(item) }], inside)
@@ -211,9 +278,14 @@ fn Reader.read(edit self, part: Part, variables: [Variable], inside: [Text]) fai
     :alias(name, path, body) =>
       @read_all(body, variables + [Variable { name, meaning: :path(path) }], inside)
     :include(path) => {
-      name = @word(path, variables)
+      found = @find(path, variables)
+      :word(name) =
+        found else fail wrong_type("a fragment's name has to be a text, and not {found.phrase()}")
+
       if inside.find(name) is some(at) {
-        fail Gap.failure("include_loop {inside[at..].join(" ")} {name}")
+        cycle = inside[at..] + [name]
+        message = "a fragment includes itself: {cycle.join(" -> ")}"
+        fail Gap.failure(Failure { code: "include_loop", message, cycle })
       }
 
       @need("#{name}")
@@ -230,18 +302,13 @@ fn Reader.passes(edit self, condition: Test, variables: [Variable]) -> Bool fail
       found != :null and found != :flag(false) and found != :list([])
     }
     :same(left, right) => match (@find(left, variables), @find(right, variables)) {
-      (:list(_), :list(_)) => fail Gap.failure("wrong_type")
+      (:list(_), :list(_)) => fail wrong_type("can't compare a list with a list")
       (a, b) => a == b
     }
     :no(inner) => not @passes(inner, variables)
     :both(a, b) => @passes(a, variables) and @passes(b, variables)
     :either(a, b) => @passes(a, variables) or @passes(b, variables)
   }
-}
-
-fn Reader.word(edit self, path: Path, variables: [Variable]) -> Text fails Gap {
-  :word(word) = @find(path, variables) else fail Gap.failure("wrong_type")
-  word
 }
 
 fn Reader.find(edit self, path: Path, variables: [Variable]) -> Datum fails Gap {
@@ -257,19 +324,23 @@ fn Reader.find(edit self, path: Path, variables: [Variable]) -> Datum fails Gap 
     :field(owner) => match @find(owner, variables) {
       :null => :null
       :object(field) => field
-      else => fail Gap.failure("wrong_type")
+      other => fail wrong_type("can't take the field \"f\" of {other.phrase()}")
     }
     :lookup(key) => match @find(key, variables) {
       :null => :null
-      :word(word) => @record("t({word})")
-      else => fail Gap.failure("wrong_type")
+      :word(word) => @record("t({json.quote(word)})")
+      other => fail wrong_type("a key has to be a text or a number, and not {other.phrase()}")
     }
   }
 }
 
 fn Reader.record(edit self, subject: Str) -> Datum fails Gap {
   @need(subject)
-  @document.records.get(subject) else fail Gap.failure("refused")
+  @document.records.get(subject) else fail refused("the record {subject}")
+}
+
+fn refused(what: Str) -> Gap {
+  :failure(Failure { code: "refused", message: "{what} was refused: {refusal}" })
 }
 
 fn Reader.need(edit self, subject: Str) fails Gap {

@@ -1,6 +1,6 @@
 import json
 import random { Rng }
-import ./model { Document, Gap }
+import ./model { Document, Failure, Gap }
 import ./protocol { Ask }
 
 // One render, as its application sees it.
@@ -9,7 +9,17 @@ type Client {
   text: Text = "",
   asked: Set<Text> = Set(),
   answered: Set<Text> = Set(),
-  ending: Text? = none,
+  ending: Ending? = none,
+}
+
+type Ending = done | failed(Failure)
+
+fn Client.code(self) -> Text {
+  match @ending {
+    none => "running"
+    some(:done) => "done"
+    some(:failed(failure)) => failure.code
+  }
 }
 
 type Question { number: Int, client: Int, subject: Text }
@@ -34,7 +44,7 @@ fn Application.answer(edit self, position: Int) {
   request = json.object().int("ask", question.number)
   @send(match @clients[question.client].document.answer(question.subject) {
     some(value) => request.text("type", "answer").raw("value", value).finish()
-    none => request.text("type", "refuse").text("reason", "unknown").finish()
+    none => request.text("type", "refuse").text("reason", model.refusal).finish()
   })
 }
 
@@ -49,12 +59,8 @@ fn Application.hear(edit self, messages: [Message]) {
 
     match heard.at("type").text() {
       "text" => client.text.add(heard.at("text").text())
-      "done" => client.ending = "done"
-      "failed" => {
-        var why = copy heard.at("code").text()
-        if why == "include_loop" { why += " " + heard.at("loop").decode<List<Text>>().join(" ") }
-        client.ending = why
-      }
+      "done" => client.ending = :done
+      "failed" => client.ending = :failed(failure_of(heard))
       else => {
         subject = subject_of(heard)
         expect client.asked.add(subject)
@@ -65,10 +71,20 @@ fn Application.hear(edit self, messages: [Message]) {
   }
 }
 
+fn failure_of(failed: json.Doc) -> Failure {
+  Failure {
+    code: failed.at("code").text(),
+    message: failed.at("message").text(),
+    fragment: failed.at("fragment").opt_text(),
+    line: failed.at("line").opt_int(),
+    cycle: failed.at("loop").opt_list(name => name.text()),
+  }
+}
+
 fn subject_of(ask: json.Doc) -> Text {
   if ask.at("fragment").opt_text() is some(name) { return "#{name}" }
   name = ask.at("record").text()
-  if ask.at("key").opt_text() is some(key) { "{name}({key})" } else { name }
+  if ask.at("key").opt_text() is some(key) { "{name}({json.quote(key)})" } else { name }
 }
 
 // A session that has run out of work has said all that the answers so far allow.
@@ -76,9 +92,9 @@ fn Client.expect_up_to_date(self) {
   reading = @document.read(@answered)
   expect @text == reading.text
   match reading.gaps.first() {
-    none => expect @ending == "done"
+    none => expect @ending == :done
     some(:unanswered) => expect @ending is none
-    some(:failure(why)) => expect @ending == why
+    some(:failure(why)) => expect @ending == :failed(why)
   }
 }
 
@@ -144,9 +160,7 @@ test "the limit on steps cuts a document at the same place in any order" (
 test "the random documents end in every way, and most often as done" {
   var endings = Map<Text, Int>()
   for seed in 0..100 {
-    for client in play(u64(seed), 0, Limits {}, _ => {}) {
-      endings.increment((client.ending else "none").cut(' ').0)
-    }
+    for client in play(u64(seed), 0, Limits {}, _ => {}) { endings.increment(client.code()) }
   }
 
   expect endings.keys().sorted() == ["done", "include_loop", "refused", "wrong_type"]
@@ -163,7 +177,7 @@ test "when no more answers can come, each render fails with the text that it had
   for client in app.clients {
     reading = client.document.read(Set())
     expect client.text == reading.text
-    expect client.ending == if reading.gaps.is_empty() { "done" } else { "unanswered" }
+    expect client.code() == if reading.gaps.is_empty() { "done" } else { "unanswered" }
   }
 }
 
@@ -191,7 +205,7 @@ test "a render that's short of memory is cut short, but never wrong" (
   kilobytes: u8,
 ) {
   for client in play(documents, order, Limits { max_weight: 1024 * Int(kilobytes) }, _ => {}) {
-    if client.ending == "overloaded" {
+    if client.code() == "overloaded" {
       expect client.document.read(client.answered).text.starts_with(client.text)
     } else {
       client.expect_up_to_date()
