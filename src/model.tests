@@ -3,9 +3,24 @@
 import json
 import random { Rng }
 
-pub type Datum = null | flag(Bool) | word(Text) | list(List<Datum>) | object(field: Datum)
-pub type Path = quoted(Text) | name(Text) | field(Path) | lookup(Path)
-pub type Test = set(Path) | same(Path, Path) | no(Test) | both(Test, Test) | either(Test, Test)
+pub data Number { spelling: Text, tenths: Int }
+
+pub type Datum =
+  | null
+  | flag(Bool)
+  | number(Number)
+  | word(Text)
+  | list(List<Datum>)
+  | object(field: Datum)
+
+pub type Path = constant(Datum) | name(Text) | field(Path) | lookup(Path)
+
+pub type Test =
+  | set(Path)
+  | compare(Path, symbol: Text, Path)
+  | no(Test)
+  | both(Test, Test)
+  | either(Test, Test)
 
 // Each part starts a new line.
 pub data Part { line: Int, action: Action }
@@ -15,7 +30,7 @@ pub type Action =
   | text(Text)
   | print(Path)
   | choose(List<Branch>, List<Part>)
-  | repeat(Text, Path, List<Part>, List<Part>)
+  | repeat(position: Text?, item: Text, Path, List<Part>, List<Part>)
   | alias(Text, Path, List<Part>)
   | include(Path)
 
@@ -25,19 +40,37 @@ pub data Document { parts: List<Part>, records: Map<Text, Datum>, fragments: Map
 pub const refusal = "unknown"
 
 // There are few names, so that they often meet. The words also name the fragments.
-const words: List<Text> = ["a", "b", "c", "d", "e"]
+const words: List<Text> = ["a", "ab", "B", "é", "1"]
 const word_names: List<Text> = ["w", "x", "y", "z"]
+const number_names: List<Text> = ["i", "j"]
 const flag_names: List<Text> = ["p", "q", "r"]
 const list_names: List<Text> = ["l", "m"]
 
-fn pick(edit rng: Rng, from: [Text]) -> Text { from[rng.below(from.size)] }
+const symbols: List<Text> = ["==", "!=", "<", "<=", ">", ">="]
+
+// Some are equal but spelled differently, and their spellings sort in another order.
+const numbers: List<Number> = [
+  Number { spelling: "-1.5", tenths: -15 },
+  Number { spelling: "-0.0", tenths: 0 },
+  Number { spelling: "0", tenths: 0 },
+  Number { spelling: "1", tenths: 10 },
+  Number { spelling: "1.0", tenths: 10 },
+  Number { spelling: "2", tenths: 20 },
+  Number { spelling: "2.50", tenths: 25 },
+  Number { spelling: "3", tenths: 30 },
+  Number { spelling: "1e1", tenths: 100 },
+]
+
+fn pick<T: Copy + Owned>(edit rng: Rng, from: [T]) -> T { from[rng.below(from.size)] }
 
 pub fn random_document(edit rng: Rng) -> Document {
   var records = Map<Text, Datum>(), fragments = Map<Text, List<Part>>()
-  for name in word_names + words.map(word => "t({json.quote(word)})") {
+  keys = words.map(word => json.quote(word)) + numbers.map(number => number.spelling)
+  for name in word_names + keys.map(key => "t({key})") {
     records[name] = :word(pick(edit rng, words))
   }
 
+  for name in number_names { records[name] = :number(pick(edit rng, numbers)) }
   for name in flag_names { records[name] = :flag(rng.below(2) == 0) }
   for name in list_names {
     size = rng.below(4)
@@ -53,7 +86,8 @@ pub fn random_document(edit rng: Rng) -> Document {
     match rng.below(6) {
       0 => records[name] = :null
       1 => records[name] = :list([])
-      2 => _ = records.swap_remove(name)
+      2 => records[name] = :word("")
+      3 => _ = records.swap_remove(name)
       else => {}
     }
   }
@@ -81,8 +115,9 @@ fn random_parts(edit rng: Rng, edit line: Int, depth: Int) -> List<Part> {
 fn random_action(edit rng: Rng, edit line: Int, depth: Int) -> Action {
   match rng.below(if depth == 0 { 9 } else { 18 }) {
     0..=3 => :text("<{rng.below(100)}>")
-    4..=7 => :print(random_path(edit rng))
-    8 => :include(random_path(edit rng))
+    4..=6 => :print(random_word(edit rng))
+    7 => :print(random_path(edit rng))
+    8 => :include(random_word(edit rng))
     9..=12 => {
       size = 1 + rng.below(3)
       branches = List.filled_by(size, _ => Branch {
@@ -94,6 +129,7 @@ fn random_action(edit rng: Rng, edit line: Int, depth: Int) -> Action {
       :choose(branches, random_parts(edit rng, edit line, depth - 1))
     }
     13..=15 => :repeat(
+      if rng.below(2) == 0 { pick(edit rng, number_names) } else { none },
       pick(edit rng, word_names),
       :name(pick(edit rng, list_names)),
       random_parts(edit rng, edit line, depth - 1),
@@ -101,27 +137,45 @@ fn random_action(edit rng: Rng, edit line: Int, depth: Int) -> Action {
     )
     else => :alias(
       pick(edit rng, word_names),
-      random_path(edit rng),
+      random_word(edit rng),
       random_parts(edit rng, edit line, depth - 1),
     )
   }
 }
 
-fn random_path(edit rng: Rng) -> Path {
-  match rng.below(8) {
-    0 => :quoted(pick(edit rng, words))
+// These two return paths that lead to such a value, unless a record is odd.
+fn random_word(edit rng: Rng) -> Path {
+  match rng.below(9) {
+    0 => :constant(:word(pick(edit rng, words)))
     1 => :field(:name("o"))
-    2 | 3 => :lookup(random_path(edit rng))
+    2 | 3 => :lookup(random_word(edit rng))
+    4 => :lookup(random_number(edit rng))
     else => :name(pick(edit rng, word_names))
   }
 }
 
+fn random_number(edit rng: Rng) -> Path {
+  if rng.below(3) == 0 { return :constant(:number(pick(edit rng, numbers))) }
+  :name(pick(edit rng, number_names))
+}
+
+fn random_path(edit rng: Rng) -> Path {
+  match rng.below(6) {
+    0 => random_word(edit rng)
+    1 => :name(pick(edit rng, flag_names))
+    else => random_number(edit rng)
+  }
+}
+
 fn random_test(edit rng: Rng) -> Test {
-  match rng.below(8) {
+  match rng.below(11) {
     0 => :no(random_test(edit rng))
     1 => :both(random_test(edit rng), random_test(edit rng))
     2 => :either(random_test(edit rng), random_test(edit rng))
-    3 => :same(random_path(edit rng), random_path(edit rng))
+    3 => :compare(random_word(edit rng), pick(edit rng, symbols), random_word(edit rng))
+    4 | 5 => :compare(random_number(edit rng), pick(edit rng, symbols), random_number(edit rng))
+    6 => :compare(random_path(edit rng), pick(edit rng, symbols[..3]), random_path(edit rng))
+    7 => :set(random_path(edit rng))
     else => :set(:name(pick(edit rng, flag_names + list_names)))
   }
 }
@@ -141,8 +195,9 @@ fn Part.source(self) -> Text {
       ifs = branches.map(branch => "if {branch.condition.source()}}}{source(branch.body)}")
       `{{` + ifs.join(`{{else `) + tag("else") + source(otherwise) + tag("end")
     }
-    :repeat(name, list, body, otherwise) => {
-      tag("for {name} in {list.source()}")
+    :repeat(position, item, list, body, otherwise) => {
+      names = if position is some(name) { "{name}, {item}" } else { item }
+      tag("for {names} in {list.source()}")
         + source(body)
         + tag("else")
         + source(otherwise)
@@ -155,7 +210,7 @@ fn Part.source(self) -> Text {
 
 fn Path.source(self) -> Text {
   match self {
-    :quoted(word) => "\"{word}\""
+    :constant(constant) => constant.json()
     :name(name) => name
     :field(owner) => "{owner.source()}.f"
     :lookup(key) => "t({key.source()})"
@@ -165,7 +220,7 @@ fn Path.source(self) -> Text {
 fn Test.source(self) -> Text {
   match self {
     :set(path) => path.source()
-    :same(a, b) => "{a.source()} == {b.source()}"
+    :compare(a, symbol, b) => "{a.source()} {symbol} {b.source()}"
     :no(inner) => "not {inner.source()}"
     :both(a, b) => "({a.source()} and {b.source()})"
     :either(a, b) => "({a.source()} or {b.source()})"
@@ -176,6 +231,7 @@ fn Datum.json(self) -> Text {
   match self {
     :null => "null"
     :flag(flag) => "{flag}"
+    :number(number) => number.spelling
     :word(word) => json.quote(word)
     :list(items) => "[{items.map(item => item.json()).join(",")}]"
     :object(field) => "\{\"f\":{field.json()}}"
@@ -186,6 +242,7 @@ fn Datum.phrase(self) -> Str {
   match self {
     :null => "null"
     :flag(_) => "true or false"
+    :number(_) => "a number"
     :word(_) => "a text"
     :list(_) => "a list"
     :object(_) => "an object"
@@ -253,6 +310,8 @@ fn Reader.read(edit self, action: Action, variables: [Variable], inside: [Text])
   match action {
     :text(text) => @write(text)
     :print(path) => match @find(path, variables) {
+      :flag(flag) => @write("{flag}")
+      :number(number) => @write(number.spelling)
       :word(word) => @write(word)
       other => fail wrong_type("can't print {other.phrase()}")
     }
@@ -267,12 +326,18 @@ fn Reader.read(edit self, action: Action, variables: [Variable], inside: [Text])
 
       @read_all(otherwise, variables, inside)
     }
-    :repeat(name, list, body, otherwise) => {
+    :repeat(position, item, list, body, otherwise) => {
       found = @find(list, variables)
       :list(items) = found else fail wrong_type("can't loop over {found.phrase()}")
       if items.is_empty() { @read_all(otherwise, variables, inside) }
-      for item in items {
-        @read_all(body, variables + [Variable { name, meaning: :item(item) }], inside)
+      for at, datum in items {
+        var inner = variables + [Variable { name: item, meaning: :item(datum) }]
+        if position is some(name) {
+          number = Number { spelling: "{at + 1}", tenths: 10 * (at + 1) }
+          inner.push(Variable { name, meaning: :item(:number(number)) })
+        }
+
+        @read_all(body, inner, inside)
       }
     }
     :alias(name, path, body) =>
@@ -289,7 +354,8 @@ fn Reader.read(edit self, action: Action, variables: [Variable], inside: [Text])
       }
 
       @need("#{name}")
-      parts = copy @document.fragments[name]
+      parts =
+        copy @document.fragments.get(name) else fail refused("the fragment {json.quote(name)}")
       @read_all(parts, variables, inside + [name])
     }
   }
@@ -297,13 +363,13 @@ fn Reader.read(edit self, action: Action, variables: [Variable], inside: [Text])
 
 fn Reader.passes(edit self, condition: Test, variables: [Variable]) -> Bool fails Gap {
   match condition {
-    :set(path) => {
-      found = @find(path, variables)
-      found != :null and found != :flag(false) and found != :list([])
+    :set(path) => match @find(path, variables) {
+      :number(number) => number.tenths != 0
+      other => not [Datum.null, :flag(false), :word(""), :list([])].has(other)
     }
-    :same(left, right) => match (@find(left, variables), @find(right, variables)) {
-      (:list(_), :list(_)) => fail wrong_type("can't compare a list with a list")
-      (a, b) => a == b
+    :compare(left, symbol, right) => {
+      a = @find(left, variables)
+      compare(a, symbol, @find(right, variables))
     }
     :no(inner) => not @passes(inner, variables)
     :both(a, b) => @passes(a, variables) and @passes(b, variables)
@@ -311,9 +377,35 @@ fn Reader.passes(edit self, condition: Test, variables: [Variable]) -> Bool fail
   }
 }
 
+fn compare(a: Datum, symbol: Str, b: Datum) -> Bool fails Gap {
+  match (a, b) {
+    (:number(x), :number(y)) => return compare_ranks([x.tenths], symbol, [y.tenths])
+    (:word(x), :word(y)) => return compare_ranks(code_points(x), symbol, code_points(y))
+    (:list(_), :list(_)) | (:object(_), :object(_)) => {}
+    _ if symbol == "==" => return a == b
+    _ if symbol == "!=" => return a != b
+    else => {}
+  }
+
+  fail wrong_type("can't compare {a.phrase()} with {b.phrase()}")
+}
+
+fn code_points(word: Str) -> List<Int> { word.char_list().map(char => Int(char)) }
+
+fn compare_ranks(a: [Int], symbol: Str, b: [Int]) -> Bool {
+  match symbol {
+    "==" => a == b
+    "!=" => a != b
+    "<" => a < b
+    "<=" => a <= b
+    ">" => a > b
+    else => a >= b
+  }
+}
+
 fn Reader.find(edit self, path: Path, variables: [Variable]) -> Datum fails Gap {
   match path {
-    :quoted(word) => :word(word)
+    :constant(constant) => constant
     :name(name) => {
       at = variables.find_last_where(variable => variable.name == name) else return @record(name)
       match variables[at].meaning {
@@ -328,6 +420,7 @@ fn Reader.find(edit self, path: Path, variables: [Variable]) -> Datum fails Gap 
     }
     :lookup(key) => match @find(key, variables) {
       :null => :null
+      :number(number) => @record("t({number.spelling})")
       :word(word) => @record("t({json.quote(word)})")
       other => fail wrong_type("a key has to be a text or a number, and not {other.phrase()}")
     }

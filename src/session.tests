@@ -84,7 +84,7 @@ fn failure_of(failed: json.Doc) -> Failure {
 fn subject_of(ask: json.Doc) -> Text {
   if ask.at("fragment").opt_text() is some(name) { return "#{name}" }
   name = ask.at("record").text()
-  if ask.at("key").opt_text() is some(key) { "{name}({json.quote(key)})" } else { name }
+  if ask.at("key").has_value() { "{name}({ask.at("key").json()})" } else { name }
 }
 
 // A session that has run out of work has said all that the answers so far allow.
