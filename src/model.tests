@@ -12,6 +12,7 @@ pub type Datum =
   | word(Text)
   | list(List<Datum>)
   | object(field: Datum)
+  | repeated_field
 
 pub type Path = constant(Datum) | name(Text) | field(Path) | lookup(Path)
 
@@ -34,8 +35,12 @@ pub type Action =
   | alias(Text, Path, List<Part>)
   | include(Path)
 
+// A flaw is a tag that doesn't parse, on a line after a fragment's parts.
+pub data Flaw { tag: Text, message: Text }
+pub type Fragment = whole(List<Part>) | malformed(List<Part>, Flaw) | not_text
+
 // A template, and all that its application could answer. Anything else is refused.
-pub data Document { parts: List<Part>, records: Map<Text, Datum>, fragments: Map<Text, List<Part>> }
+pub data Document { parts: List<Part>, records: Map<Text, Datum>, fragments: Map<Text, Fragment> }
 
 pub const refusal = "unknown"
 
@@ -61,10 +66,16 @@ const numbers: List<Number> = [
   Number { spelling: "1e1", tenths: 100 },
 ]
 
+const flaws: List<Flaw> = [
+  Flaw { tag: "end", message: "no block is open here" },
+  Flaw { tag: "if p", message: "this block has no end" },
+  Flaw { tag: "", message: "expected a name" },
+]
+
 fn pick<T: Copy + Owned>(edit rng: Rng, from: [T]) -> T { from[rng.below(from.size)] }
 
 pub fn random_document(edit rng: Rng) -> Document {
-  var records = Map<Text, Datum>(), fragments = Map<Text, List<Part>>()
+  var records = Map<Text, Datum>(), fragments = Map<Text, Fragment>()
   keys = words.map(word => json.quote(word)) + numbers.map(number => number.spelling)
   for name in word_names + keys.map(key => "t({key})") {
     records[name] = :word(pick(edit rng, words))
@@ -78,16 +89,24 @@ pub fn random_document(edit rng: Rng) -> Document {
   }
 
   records["o"] = :object(:word(pick(edit rng, words)))
-  for word in words { fragments[word] = random_template(edit rng, [1]) }
+  for word in words {
+    match rng.below(30) {
+      0 | 1 => fragments[word] = :malformed(random_template(edit rng, [1]), pick(edit rng, flaws))
+      2 => fragments[word] = :not_text
+      3 => {}
+      else => fragments[word] = :whole(random_template(edit rng, [1]))
+    }
+  }
 
-  // Some documents have a record that's null, of the wrong type or refused.
+  // Some documents have a record that's null, of the wrong type, unusable or refused.
   for _ in 0..rng.below(3) {
     name = pick(edit rng, records.keys())
     match rng.below(6) {
       0 => records[name] = :null
       1 => records[name] = :list([])
       2 => records[name] = :word("")
-      3 => _ = records.swap_remove(name)
+      3 => records[name] = :repeated_field
+      4 => _ = records.swap_remove(name)
       else => {}
     }
   }
@@ -235,6 +254,7 @@ fn Datum.json(self) -> Text {
     :word(word) => json.quote(word)
     :list(items) => "[{items.map(item => item.json()).join(",")}]"
     :object(field) => "\{\"f\":{field.json()}}"
+    :repeated_field => `{"f":1,"f":2}`
   }
 }
 
@@ -245,7 +265,7 @@ fn Datum.phrase(self) -> Str {
     :number(_) => "a number"
     :word(_) => "a text"
     :list(_) => "a list"
-    :object(_) => "an object"
+    :object(_) | :repeated_field => "an object"
   }
 }
 
@@ -253,7 +273,11 @@ fn Datum.phrase(self) -> Str {
 // fragment.
 pub fn Document.answer(self, subject: Str) -> Text? {
   name = subject.strip_prefix("#") else return (try @records.get(subject)).json()
-  json.quote(source(try @fragments.get(name)))
+  match try @fragments.get(name) {
+    :whole(parts) => json.quote(source(parts))
+    :malformed(parts, flaw) => json.quote(source(parts) + part_start + tag(flaw.tag))
+    :not_text => "7"
+  }
 }
 
 // All that the application is told of a failure.
@@ -353,9 +377,7 @@ fn Reader.read(edit self, action: Action, variables: [Variable], inside: [Text])
         fail Gap.failure(Failure { code: "include_loop", message, cycle })
       }
 
-      @need("#{name}")
-      parts =
-        copy @document.fragments.get(name) else fail refused("the fragment {json.quote(name)}")
+      parts = @fragment(name)
       @read_all(parts, variables, inside + [name])
     }
   }
@@ -429,7 +451,28 @@ fn Reader.find(edit self, path: Path, variables: [Variable]) -> Datum fails Gap 
 
 fn Reader.record(edit self, subject: Str) -> Datum fails Gap {
   @need(subject)
-  @document.records.get(subject) else fail refused("the record {subject}")
+  what = "the record {subject}"
+  found = @document.records.get(subject) else fail refused(what)
+  if found is :repeated_field { fail unusable(what, "has a duplicate key in an object") }
+  found
+}
+
+fn Reader.fragment(edit self, name: Str) -> List<Part> fails Gap {
+  @need("#{name}")
+  what = "the fragment {json.quote(name)}"
+  match @document.fragments.get(name) {
+    some(:whole(parts)) => parts
+    some(:malformed(parts, flaw)) => {
+      line = source(parts).count("\n") + 2
+      fail Gap.failure(Failure { code: "syntax", message: flaw.message, fragment: name, line })
+    }
+    some(:not_text) => fail unusable(what, "expected a template's text, and not a number")
+    none => fail refused(what)
+  }
+}
+
+fn unusable(what: Str, why: Str) -> Gap {
+  :failure(Failure { code: "bad_answer", message: "the answer for {what} is unusable: {why}" })
 }
 
 fn refused(what: Str) -> Gap {

@@ -163,7 +163,8 @@ test "the random documents end in every way, and most often as done" {
     for client in play(u64(seed), 0, Limits {}, _ => {}) { endings.increment(client.code()) }
   }
 
-  expect endings.keys().sorted() == ["done", "include_loop", "refused", "wrong_type"]
+  expect endings.keys().sorted()
+    == ["bad_answer", "done", "include_loop", "refused", "syntax", "wrong_type"]
   expect endings["done"] > 150
 }
 
