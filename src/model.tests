@@ -39,8 +39,14 @@ pub type Action =
 pub data Flaw { tag: Text, message: Text }
 pub type Fragment = whole(List<Part>) | malformed(List<Part>, Flaw) | not_text
 
-// A template, and all that its application could answer. Anything else is refused.
-pub data Document { parts: List<Part>, records: Map<Text, Datum>, fragments: Map<Text, Fragment> }
+// A template, and all that its application could answer. Anything else is refused. The records
+// named in `enclosed` are sent with the request.
+pub data Document {
+  parts: List<Part>,
+  records: Map<Text, Datum>,
+  fragments: Map<Text, Fragment>,
+  enclosed: List<Text>,
+}
 
 pub const refusal = "unknown"
 
@@ -111,7 +117,8 @@ pub fn random_document(edit rng: Rng) -> Document {
     }
   }
 
-  Document { parts: random_template(edit rng, [3, 3, 2]), records, fragments }
+  enclosed = records.keys().filter(name => not name.has('(') and rng.below(6) == 0)
+  Document { parts: random_template(edit rng, [3, 3, 2]), records, fragments, enclosed }
 }
 
 fn random_template(edit rng: Rng, depths: [Int]) -> List<Part> {
@@ -304,8 +311,14 @@ fn Gap.at(self, inside: [Text], line: Int) -> Gap {
 }
 
 // What should have happened once just some subjects are answered. `text` is all that comes before
-// the first gap, and `needed` is every subject that's reached, before it or after.
-pub data Reading { text: Text = "", gaps: List<Gap> = [], needed: Set<Text> = Set() }
+// the first gap, and `needed` is every subject that's reached, before it or after. Of those, the
+// ones that come before any failure are `due`.
+pub data Reading {
+  text: Text = "",
+  gaps: List<Gap> = [],
+  needed: Set<Text> = Set(),
+  due: Set<Text> = Set(),
+}
 
 pub fn Document.read(self, answered: Set<Text>) -> Reading {
   var reader = Reader { document: self, answered }
@@ -481,5 +494,6 @@ fn refused(what: Str) -> Gap {
 
 fn Reader.need(edit self, subject: Str) fails Gap {
   @reading.needed.add(subject)
+  if @reading.gaps.all(gap => gap is :unanswered) { @reading.due.add(subject) }
   if not @answered.has(subject) { fail Gap.unanswered }
 }

@@ -10,6 +10,7 @@ type Client {
   asked: Set<Text> = Set(),
   answered: Set<Text> = Set(),
   ending: Ending? = none,
+  is_canceled: Bool = false,
 }
 
 type Ending = done | failed(Failure)
@@ -30,11 +31,16 @@ type Application { session: Session, clients: List<Client> = [], questions: List
 fn Application.send(edit self, request: Str) { @hear(@session.apply(@session.prepare(request))) }
 
 fn Application.start(edit self, document: Document) {
+  records = document.enclosed.map(name => {
+    "{json.quote(name)}:{document.answer(name) else panic("an enclosed record exists")}"
+  })
+
   request = json.object()
     .text("type", "render")
     .text("render", "{@clients.size}")
     .text("template", model.source(document.parts))
-  @clients.push(Client { document })
+    .raw("records", "\{{records.join(",")}}")
+  @clients.push(Client { document, answered: Set.of(document.enclosed) })
   @send(request.finish())
 }
 
@@ -46,6 +52,14 @@ fn Application.answer(edit self, position: Int) {
     some(value) => request.text("type", "answer").raw("value", value).finish()
     none => request.text("type", "refuse").text("reason", model.refusal).finish()
   })
+}
+
+// A render that has already ended hears nothing more.
+fn Application.cancel(edit self, client: Int) {
+  was_running = @clients[client].ending is none
+  @send(json.object().text("type", "cancel").text("render", "{client}").finish())
+  expect not was_running or @clients[client].code() == "canceled"
+  @clients[client].is_canceled = @clients[client].is_canceled or was_running
 }
 
 fn Application.hear(edit self, messages: [Message]) {
@@ -63,7 +77,7 @@ fn Application.hear(edit self, messages: [Message]) {
       "failed" => client.ending = :failed(failure_of(heard))
       else => {
         subject = subject_of(heard)
-        expect client.asked.add(subject)
+        expect client.asked.add(subject) and not client.answered.has(subject)
         expect client.document.read(client.answered).needed.has(subject)
         @questions.push(Question { number: heard.at("ask").int(), client: position, subject })
       }
@@ -98,28 +112,37 @@ fn Client.expect_up_to_date(self) {
   }
 }
 
-// It has also asked for all that it can reach, unless a failure has cut the document short.
+// It has also asked for all that it can reach, up to any failure.
 fn Client.expect_all_asked(self) {
-  reading = @document.read(@answered)
-  if reading.gaps.all(gap => gap is :unanswered) { expect @asked == reading.needed }
+  expect @asked.union(@answered).has_all(@document.read(@answered).due)
 }
 
-// Renders three documents at once, with answers and turns in a random order. It calls `check` on
-// each whenever the session runs out of work.
-fn play(documents: u64, order: u64, limits: Limits, check: fn(Client)) -> List<Client> {
+fn Client.expect_cut_short(self) { expect @document.read(@answered).text.starts_with(@text) }
+
+// Renders three documents at once, with answers, turns and perhaps cancels in a random order. It
+// calls `check` on each whenever the session runs out of work.
+fn play(
+  documents: u64,
+  order: u64,
+  limits: Limits,
+  check: fn(Client, Session),
+  cancels: Bool = false,
+) -> List<Client> {
   var rng = random.new(documents), app = Application { session: Session.new(limits) }
   for _ in 0..3 { app.start(model.random_document(edit rng)) }
 
   rng = random.new(order)
   while app.session.has_work() or not app.questions.is_empty() {
-    if app.questions.is_empty() or rng.below(2) == 0 {
+    if cancels and rng.below(20) == 0 {
+      app.cancel(rng.below(app.clients.size))
+    } else if app.questions.is_empty() or rng.below(2) == 0 {
       app.hear(app.session.work(() => rng.below(8) == 0))
     } else {
       app.answer(rng.below(app.questions.size))
     }
 
     if app.session.has_work() { continue }
-    for client in app.clients { check(client) }
+    for client in app.clients { check(client, app.session) }
   }
 
   expect app.session.is_idle() and app.session.asks.is_empty() and app.session.by_name.is_empty()
@@ -131,7 +154,7 @@ test "renders agree with the plain renderer, in whatever order they're answered"
   documents: u64,
   order: u64,
 ) {
-  _ = play(documents, order, Limits {}, client => {
+  _ = play(documents, order, Limits {}, (client, _) => {
     client.expect_up_to_date()
     client.expect_all_asked()
   })
@@ -142,7 +165,16 @@ test "they still agree when there's little room to work ahead" (
   order: u64,
   room: u8,
 ) {
-  _ = play(documents, order, Limits { max_pieces: room % 12 }, client => client.expect_up_to_date())
+  limits = Limits { max_pieces: room % 12 }
+  _ = play(documents, order, limits, (client, _) => client.expect_up_to_date())
+}
+
+test "a cancel cuts its own render short, and the others still agree" (documents: u64, order: u64) {
+  _ = play(documents, order, Limits {}, cancels: true, (client, _) => {
+    if client.is_canceled { return client.expect_cut_short() }
+    client.expect_up_to_date()
+    client.expect_all_asked()
+  })
 }
 
 test "the limit on steps cuts a document at the same place in any order" (
@@ -150,8 +182,8 @@ test "the limit on steps cuts a document at the same place in any order" (
   order: u64,
   max_steps: u8,
 ) {
-  ahead = play(documents, order, Limits { max_steps }, _ => {})
-  one_by_one = play(documents, 0, Limits { max_steps, max_pieces: 0 }, _ => {})
+  ahead = play(documents, order, Limits { max_steps }, (_, _) => {})
+  one_by_one = play(documents, 0, Limits { max_steps, max_pieces: 0 }, (_, _) => {})
   for at, client in ahead {
     expect (client.text, client.ending) == (one_by_one[at].text, one_by_one[at].ending)
   }
@@ -160,7 +192,7 @@ test "the limit on steps cuts a document at the same place in any order" (
 test "the random documents end in every way, and most often as done" {
   var endings = Map<Text, Int>()
   for seed in 0..100 {
-    for client in play(u64(seed), 0, Limits {}, _ => {}) { endings.increment(client.code()) }
+    for client in play(u64(seed), 0, Limits {}, (_, _) => {}) { endings.increment(client.code()) }
   }
 
   expect endings.keys().sorted()
@@ -176,9 +208,13 @@ test "when no more answers can come, each render fails with the text that it had
 
   expect app.session.is_idle() and app.session.asks.is_empty()
   for client in app.clients {
-    reading = client.document.read(Set())
+    reading = client.document.read(client.answered)
     expect client.text == reading.text
-    expect client.code() == if reading.gaps.is_empty() { "done" } else { "unanswered" }
+    if reading.gaps.first() == :unanswered {
+      expect client.code() == "unanswered"
+    } else {
+      client.expect_up_to_date()
+    }
   }
 }
 
@@ -205,13 +241,27 @@ test "a render that's short of memory is cut short, but never wrong" (
   order: u64,
   kilobytes: u8,
 ) {
-  for client in play(documents, order, Limits { max_weight: 1024 * Int(kilobytes) }, _ => {}) {
+  for client in play(documents, order, Limits { max_weight: 1024 * Int(kilobytes) }, (_, _) => {}) {
     if client.code() == "overloaded" {
-      expect client.document.read(client.answered).text.starts_with(client.text)
+      client.expect_cut_short()
     } else {
       client.expect_up_to_date()
     }
   }
+}
+
+test "whenever the connection is under half full, all that can be asked for has been" (
+  documents: u64,
+  order: u64,
+) {
+  // Three documents often start at between half of this and all of it.
+  max_weight = 150_000
+  _ = play(documents, order, Limits { max_weight }, cancels: true, (client, session) => {
+    if client.is_canceled or client.code() == "overloaded" { return client.expect_cut_short() }
+    client.expect_up_to_date()
+    weight = session.renders.values.sum(active => active.render.weight())
+    if weight < max_weight / 2 { client.expect_all_asked() }
+  })
 }
 
 test "an answer that's too heavy fails its own render, and gives its room back" {
