@@ -107,7 +107,7 @@ fn Render.run(edit self, id: PieceId, edit needs: List<Need>) {
   outcome = job.step(@known)
 
   // Whether a step had to wait depends on the order of the answers, so that try isn't counted.
-  if outcome is not :needs(_) { @pieces.at(id).steps += 1 }
+  steps = @pieces.at(id).steps + Int(outcome is not :needs(_))
   state: State = match take outcome {
     :text(text) => :text(text)
     :becomes(next) => {
@@ -130,7 +130,7 @@ fn Render.run(edit self, id: PieceId, edit needs: List<Need>) {
     }
   }
 
-  @pieces.at(id).state = state
+  @pieces.put(id, Piece { state, steps })
   while @ready.last() is some(last) and not @is_ready(last) { _ = @ready.pop() }
 }
 
@@ -146,8 +146,9 @@ pub fn Render.fill(edit self, entry: Entry) {
   @known.add(entry)
   for id in reverse waiters {
     if not @pieces.has(id) { continue }  // It came after a failure.
-    :waiting(job) = @pieces.at(id).state else panic("a piece waits until its answer comes")
-    @pieces.at(id).state = :ready(job)
+    piece = @pieces.at(id)
+    :waiting(job) = piece.state else panic("a piece waits until its answer comes")
+    @pieces.put(id, Piece { state: :ready(job), steps: piece.steps })
     @ready.push(id)
   }
 }

@@ -5,35 +5,116 @@ import idmap { IdMap }
 pub type Link<T> { item: T, next: Id<T>? }
 pub type Id<T> = idmap.Id<Link<T>>
 
-pub type Sequence<T> { links: IdMap<Link<T>>, pub readonly first: Id<T>? }
+// To a proof, it's the plain list `items`, in which each item has its id at the same place in
+// `ids`.
+pub type Sequence<T> {
+  links: IdMap<Link<T>>,
+  pub readonly first: Id<T>?,
+  pub readonly ids: ProofOnly<List<Id<T>>>,
+  pub readonly items: ProofOnly<List<T>>,
+}
+  claim @ids.size == @items.size and @ids.size == @links.size()
+  claim @first == @ids.first()
+  claim every later in 0..@ids.size {
+    every earlier in 0..later { @ids[earlier] != @ids[later] }
+  }
+  claim every id: Id<T> { @links.has(id) == @ids.has(id) }
+  claim every at in 0..@ids.size {
+    @links.get(@ids[at]) is some(link)
+      and identical(link.item, @items[at])
+      and link.next == @ids.get(at + 1)
+  }
+
+pub spec fn Sequence.position(self, id: Id<T>) -> Int { @ids.find(id) else @ids.size }
 
 pub fn of_one<T: Owned>(take item: T) -> Sequence<T> {
+  claim identical(result.items, [item])
+
+  spec only = item
   var links = IdMap<Link<T>>.new()
   first = links.add(Link { item, next: none })
-  Sequence { links, first }
+  Sequence { links, first, ids: proof_only([first]), items: proof_only([only]) }
 }
 
-pub fn Sequence.size(self) -> Size { @links.size() }
+pub fn Sequence.size(self) -> Size {
+  claim result == @items.size
+
+  @links.size()
+}
 
 // An id finds nothing once its item has been removed.
-pub fn Sequence.has(self, id: Id<T>) -> Bool { @links.has(id) }
+pub fn Sequence.has(self, id: Id<T>) -> Bool {
+  claim result == @ids.has(id)
 
-pub fn Sequence.at(self, id: Id<T>) -> edit T { @links.at(id).item }
+  @links.has(id)
+}
+
+pub fn Sequence.at(self, id: Id<T>) -> read T {
+  claim @ids.has(id) and identical(result, @items[@position(id)])
+
+  @links.at(id).item
+}
+
+pub fn Sequence.put(edit self, id: Id<T>, take item: T) {
+  claim @ids == old @ids and @ids.has(id)
+  claim identical(@items, (old @items).with_item_at(@position(id), item))
+
+  spec items = if @ids.has(id) { @items.with_item_at(@position(id), item) } else { @items }
+  @links.at(id).item = item
+  @items = proof_only(items)
+}
 
 pub fn Sequence.insert_after(edit self, id: Id<T>, take item: T) -> Id<T> {
-  added = @links.add(Link { item, next: @links.at(id).next })
+  spec cut = (old self).position(id) + 1
+  claim (old @ids).has(id) and not (old @ids).has(result)
+  claim @ids == (old @ids)[..cut] + [result] + (old @ids)[cut..]
+  claim identical(@items, (old @items)[..cut] + [item] + (old @items)[cut..])
+
+  next = @links.at(id).next
+  @items = proof_only(@items[..cut] + [item] + @items[cut..])
+  added = @links.add(Link { item, next })
   @links.at(id).next = added
+  @ids = proof_only(@ids[..cut] + [added] + @ids[cut..])
   added
 }
 
 pub fn Sequence.remove_first(edit self) {
+  claim if (old @ids).size > 0 {
+    @ids == (old @ids)[1..] and identical(@items, (old @items)[1..])
+  }
+
   link = @links.remove(@first else return) else panic("the first link exists")
   @first = link.next
+  @ids = proof_only(@ids[1..])
+  @items = proof_only(@items[1..])
 }
 
 pub fn Sequence.remove_all_after(edit self, id: Id<T>) {
+  spec cut = (old self).position(id) + 1
+  claim (old @ids).has(id)
+  claim @ids == (old @ids)[..cut] and identical(@items, (old @items)[..cut])
+
   var next = @links.at(id).next.take()
+  spec var gone = cut
   while next is some(doomed) {
+    invariant cut <= gone <= @ids.size and next == @ids.get(gone)
+    invariant @links.size() == @ids.size - (gone - cut)
+    invariant every other: Id<T> {
+      if @links.has(other) { @ids.has(other) }
+    }
+
+    invariant every at in 0..@ids.size { @links.has(@ids[at]) == (at < cut or at >= gone) }
+    invariant every at in 0..@ids.size {
+      if @links.get(@ids[at]) is some(link) {
+        identical(link.item, @items[at])
+          and link.next == if at + 1 == cut { none } else { @ids.get(at + 1) }
+      }
+    }
+
     next = (@links.remove(doomed) else panic("a link that's pointed to exists")).next
+    spec gone += 1
   }
+
+  @ids = proof_only(@ids[..cut])
+  @items = proof_only(@items[..cut])
 }
