@@ -7,6 +7,7 @@ import ./answers { Answers, Need }
 import ./evaluate { Stop }
 import ./includes { IncludeLoop, Includes }
 import ./problem { Problem }
+import ./reading { Event, Place }
 import ./scope { Scope }
 import ./template { Block, Choice, Loop, Node, Path }
 import ./value { Value }
@@ -16,6 +17,8 @@ pub const max_nesting = 100
 
 // `nesting` counts the loops, withs and includes that the job is inside.
 pub type Job { work: Work, scope: Scope, includes: Includes, nesting: Int }
+  claim @work.is_in_range()
+  claim @includes.names.size <= min(@nesting, max_nesting)
 
 // Nodes and passes run for the positions `from..to`. Branches are tried starting at `from`.
 type Work =
@@ -23,10 +26,48 @@ type Work =
   | passes(repeated: Frozen<Loop>, items: Frozen<List<Value>>, from: Size, to: Size)
   | branches(choice: Frozen<Choice>, from: Size)
 
+spec fn Work.is_in_range(self) -> Bool {
+  match self {
+    :nodes(block, from, to) if block.is_empty() => from == 0 and to == 0
+    :nodes(block, from, to) => from < to <= block.size
+    :passes(_, items, from, to) => from < to <= items.size
+    :branches(_, _) => true
+  }
+}
+
 // What one step turns a job into. After `needs`, the job is as it was.
 pub type Outcome = text(Frozen<Text>) | becomes(Job) | needs(Need) | failed(Problem)
 
+// What a reader meets in the job's stretch of the document.
+pub spec fn Job.events(self, known: Answers) -> [Event] {
+  place = Place { scope: @scope, inside: @includes.names.value, nesting: @nesting }
+  match @work {
+    :nodes(block, _, _) if block.is_empty() => reading.of_block(block, place, known)
+    :nodes(block, from, to) => reading.of_nodes(block, from, to, place, known)
+    :passes(repeated, items, from, to) => reading.of_passes(repeated, items, from, to, place, known)
+    :branches(choice, from) => reading.of_branches(choice, from, place, known)
+  }
+}
+
+pub spec fn Job.has_one_part(self) -> Bool {
+  match @work {
+    :nodes(_, from, to) | :passes(_, _, from, to) => to - from <= 1
+    :branches(_, _) => true
+  }
+}
+
+pub spec fn Outcome.events(self, known: Answers) -> [Event] {
+  match self {
+    :text(text) => [:step, :text(text.value.bytes)]
+    :becomes(job) => [:step] + job.events(known)
+    :needs(need) => [:needs(need)]
+    :failed(problem) => [:step, :failed(problem)]
+  }
+}
+
 pub fn Job.new(block: Block) -> Job {
+  claim every known: Answers { result.events(known) == reading.of_document(block, known) }
+
   Job { work: all_of(block), scope: :empty, includes: Includes.new(), nesting: 0 }
 }
 
@@ -38,6 +79,14 @@ fn all_of(block: Block) -> Work { :nodes(block, 0, block.size) }
 // Leaves this job with just its first part, and returns a job for the others if there are any.
 // That's what lets a render go on past a hole.
 pub fn Job.split_off_rest(edit self) -> Job? {
+  claim @has_one_part()
+  claim if result is none { identical(self, old self) }
+  claim if result is some(rest) {
+    every known: Answers {
+      (old self).events(known) == @events(known) + rest.events(known)
+    }
+  }
+
   (first, rest) = try @work.split()
   @work = first
   Job { ..self, work: rest }
@@ -55,6 +104,9 @@ fn Work.split(self) -> (Work, Work)? {
 
 // Takes one step of the job's first part, so call `split_off_rest` first.
 pub fn Job.step(self, known: Answers) -> Outcome {
+  // A step neither loses, adds nor reorders anything that a reader would meet.
+  claim if @has_one_part() { result.events(known) == @events(known) }
+
   // A job never waits for an answer that has already come.
   claim if result is :needs(need) { not known.has(need) }
 
@@ -69,7 +121,11 @@ pub fn Job.step(self, known: Answers) -> Outcome {
   }
 }
 
-fn Job.continued_with(self, take work: Work) -> Outcome { :becomes(Job { ..self, work }) }
+fn Job.continued_with(self, take work: Work) -> Outcome {
+  proved require work.is_in_range()
+
+  :becomes(Job { ..self, work })
+}
 
 fn Job.entering(self, block: Block, take scope: Scope) -> Outcome {
   :becomes(Job { ..self, work: all_of(block), scope, nesting: @nesting + 1 })
@@ -130,7 +186,8 @@ fn Job.include(self, path: Path, known: Answers) -> Outcome fails Stop {
   inside = @includes.enter(name) catch found { fail Stop.fault(:include_loop(found)) }
   @check_nesting()
   match evaluate.fragment(name.value, known) {
-    :parsed(parsed) => Job { ..self, includes: inside }.entering(parsed.block, @scope)
+    :parsed(parsed) =>
+      :becomes(Job { ..self, work: all_of(parsed.block), includes: inside, nesting: @nesting + 1 })
     :malformed(e) => :failed(Problem { fault: :syntax(e.message), line: e.line, fragment: name })
   }
 }

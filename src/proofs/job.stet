@@ -6,7 +6,7 @@ pub proof fn step_is_final(job: Job, few: Answers, more: Answers) {
   require more.extends(few)
 
   claim if job.step(few) returns early and early is not :needs(_) {
-    identical(job.step(more), early)
+    job.step(more) returns _ and identical(job.step(more), early)
   }
 
   match job.work {

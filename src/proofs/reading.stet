@@ -1,0 +1,26 @@
+part of reading
+
+// These sizes only show that a reading ends.
+spec fn size_of(block: Block) -> Int {
+  claim result > 0 and every node in block.value { size_of_node(node) < result }
+
+  1 + block.sum(node => size_of_node(node))
+}
+
+spec fn size_of_node(node: Node) -> Int {
+  claim result > 0
+
+  match node.action {
+    :text(_) | :print(_) | :include(_) => 1
+    :choose(choice) => 1 + size_of_choice(choice)
+    :repeat(repeated) => 1 + size_of(repeated.body) + size_of(repeated.otherwise)
+    :bind(_, body) => 1 + size_of(body)
+  }
+}
+
+spec fn size_of_choice(choice: Frozen<Choice>) -> Int {
+  claim size_of(choice.otherwise) < result
+  claim every branch in choice.branches { size_of(branch.body) < result }
+
+  1 + size_of(choice.otherwise) + choice.branches.sum(branch => size_of(branch.body))
+}
