@@ -56,6 +56,10 @@ pub spec fn Job.has_one_part(self) -> Bool {
   }
 }
 
+spec fn Job.next_node(self) -> Node? {
+  if @work is :nodes(block, from, _) { block.get(from) } else { none }
+}
+
 pub spec fn Outcome.events(self, known: Answers) -> [Event] {
   match self {
     :text(text) => [:step, :text(text.value.bytes)]
@@ -109,6 +113,27 @@ pub fn Job.step(self, known: Answers) -> Outcome {
 
   // A job never waits for an answer that has already come.
   claim if result is :needs(need) { not known.has(need) }
+
+  // Including a fragment that the job is already inside fails there, and names just the loop.
+  claim if @next_node() is some(Node { line, action: :include(path) })
+      and evaluate.fragment_name(path, @scope, known) returns name
+      and @includes.names.find(name) is some(at) {
+    result is :failed(problem)
+      and problem.fault is :include_loop(found)
+      and found.names == @includes.names[at..] + [name]
+      and problem.line == line
+      and problem.fragment == @includes.names.last()
+  }
+
+  // Including any other puts the job inside that one too, and no other step changes what it's in.
+  claim if result is :becomes(next) {
+    if @next_node() is some(Node { action: :include(path), .. }) {
+      evaluate.fragment_name(path, @scope, known) returns name
+        and next.includes.names.value == @includes.names.value + [name]
+    } else {
+      next.includes == @includes
+    }
+  }
 
   match @work {
     :nodes(block, from, to) => {
