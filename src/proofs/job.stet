@@ -9,6 +9,11 @@ pub proof fn step_is_final(job: Job, few: Answers, more: Answers) {
     job.step(more) returns _ and identical(job.step(more), early)
   }
 
+  // And it only waits for something that it would need whatever the other answers turn out to be.
+  claim if job.step(few) returns early and early is :needs(need) and not more.has(need) {
+    job.step(more) returns _ and identical(job.step(more), early)
+  }
+
   match job.work {
     :nodes(block, from, _) => if block.get(from) is some(node) {
       match node.action {
