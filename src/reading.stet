@@ -124,5 +124,11 @@ spec fn stopped(stop: Stop, line: Int, place: Place) -> [Event] {
   }
 }
 
+pub spec fn steps(count: Int) -> [Event] {
+  claim result.size == max(count, 0) and every event in result { event is :step }
+
+  if count <= 0 { [] } else { steps(count - 1) + [:step] }
+}
+
 // How many more loops, withs and includes may be entered.
 spec fn room(place: Place) -> Int { max(max_nesting - place.nesting, 0) }

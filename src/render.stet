@@ -3,12 +3,15 @@
 // The part that hasn't been sent is a sequence of pieces in reading order. A job may run wherever
 // it is in that sequence, but text and failures only leave from the front. So the order of the
 // answers decides when a piece is finished, and never what the application reads.
+part proofs/render
+
 import ./answers { Answers, Entry, Need }
-import ./job { Job }
+import ./job { Job, Outcome }
 import ./limits { Limits }
 import ./problem { Problem }
+import ./reading { Event }
 import ./sequence { Sequence }
-import ./template { Template }
+import ./template { Block, Template }
 
 // A turn ends after this many steps or bytes, to let other renders have theirs.
 const max_turn_steps = 128
@@ -16,7 +19,7 @@ const max_turn_text_size = 32 << 10
 
 // A piece keeps the count of its own steps, and the render adds that up as the piece leaves. So the
 // limit on steps is also met at the same place whatever the order.
-type Piece { state: State, steps: Int = 0 }
+type Piece { state: State, steps: Size = 0 }
 type State = ready(Job) | waiting(Job) | text(Frozen<Text>) | failed(Problem)
 type PieceId = sequence.Id<Piece>
 
@@ -36,7 +39,20 @@ pub type Render {
   // The weight of the template and the holes, and that of the heaviest job so far.
   own_weight: Int,
   job_weight: Int = 0,
+
+  // For proofs: the template, what has left from the front, and the pieces cut off by a failure.
+  document: ProofOnly<Block>,
+  passed: ProofOnly<List<Event>> = proof_only([]),
+  dropped: ProofOnly<List<Piece>> = proof_only([]),
 }
+  // Whatever answers are still to come, those and the pieces make up the document, in reading
+  // order.
+  claim every all: Answers {
+    if all.extends(@known) {
+      @passed + events_of(@pieces.items + @dropped, all) == reading.of_document(@document, all)
+    }
+  }
+  claim @dropped.is_empty() or (@pieces.items.last() is some(last) and last.state is :failed(_))
 
 pub type Ending = done | failed(Problem)
 
@@ -46,7 +62,8 @@ pub data Turn { text: Text = "", needs: List<Need> = [], ending: Ending? = none 
 pub fn Render.new(parsed: Template, take known: Answers, limits: Limits) -> Render {
   pieces = sequence.of_one(Piece { state: :ready(Job.new(parsed.block)) })
   first = pieces.first else panic("it has one piece")
-  Render { pieces, known, limits, ready: [first], own_weight: 2048 + parsed.weight }
+  own_weight = 2048 + parsed.weight
+  Render { pieces, known, limits, ready: [first], own_weight, document: proof_only(parsed.block) }
 }
 
 // Estimates the memory that the render holds, in bytes.
@@ -76,6 +93,7 @@ pub fn Render.take_turn(edit self, may_work_ahead: Bool, is_time_up: fn() -> Boo
       :text(text) => {
         turn.text.add(text.value)
         @steps += piece.steps
+        @passed = proof_only(@passed + piece.events(@known))
         @pieces.remove_first()
       }
       :ready(_) => @run(first, edit turn.needs)
@@ -97,14 +115,26 @@ fn Render.next_ahead(self, may_work_ahead: Bool) -> PieceId? {
 // Takes one step of a ready piece, and adds to `needs` if that calls for a new ask.
 fn Render.run(edit self, id: PieceId, edit needs: List<Need>) {
   :ready(whole) = @pieces.at(id).state else panic("only a ready piece is run")
+  spec at = @pieces.position(id)
+  spec was = @pieces.items + @dropped
   var job = whole
   @job_weight = max(@job_weight, job.weight())
   if @ready.last() == id { _ = @ready.pop() }
+  spec var others: [Piece] = []
   if job.split_off_rest() is some(rest) {
+    spec others = [Piece { state: :ready(rest) }]
     @ready.push(@pieces.insert_after(id, Piece { state: :ready(rest) }))
   }
 
+  spec first = Piece { state: :ready(job), steps: was[at].steps }
+  prove @pieces.position(id) == at
+  prove identical(@pieces.items + @dropped, was[..=at] + others + was[at + 1..])
+  prove every all: Answers {
+    was[at].events(all) == first.events(all) + events_of(others, all)
+  }
+
   outcome = job.step(@known)
+  spec outcome_seen = outcome
 
   // Whether a step had to wait depends on the order of the answers, so that try isn't counted.
   steps = @pieces.at(id).steps + Int(outcome is not :needs(_))
@@ -125,12 +155,31 @@ fn Render.run(edit self, id: PieceId, edit needs: List<Need>) {
     }
     :failed(problem) => {
       // Nobody will read what follows, so nothing more is asked for on its behalf.
+      @dropped = proof_only(@pieces.items[at + 1..] + @dropped)
       @pieces.remove_all_after(id)
       :failed(problem)
     }
   }
 
-  @pieces.put(id, Piece { state, steps })
+  piece = Piece { state, steps }
+  spec stepped = piece
+  prove @pieces.position(id) == at
+  prove identical(@pieces.items + @dropped, was[..=at] + others + was[at + 1..])
+  prove every all: Answers {
+    if all.extends(@known) { piece.events(all) == first.events(all) }
+  } by {
+    stepping_keeps_events(first, outcome_seen, piece, @known, all)
+  }
+
+  @pieces.put(id, piece)
+  spec now = @pieces.items + @dropped
+  prove identical(now, was[..at] + [stepped] + others + was[at + 1..])
+  prove every all: Answers {
+    if all.extends(@known) { events_of(now, all) == events_of(was, all) }
+  } by {
+    replacing_keeps_events(was, at, stepped, others, now, all)
+  }
+
   while @ready.last() is some(last) and not @is_ready(last) { _ = @ready.pop() }
 }
 
@@ -145,10 +194,24 @@ pub fn Render.fill(edit self, entry: Entry) {
   @own_weight -= need.weight()
   @known.add(entry)
   for id in reverse waiters {
+    invariant every all: Answers {
+      events_of(@pieces.items + @dropped, all) == events_of(old @pieces.items + @dropped, all)
+    }
+
+    invariant @dropped.is_empty()
+      or (@pieces.items.last() is some(last) and last.state is :failed(_))
+
     if not @pieces.has(id) { continue }  // It came after a failure.
     piece = @pieces.at(id)
-    :waiting(job) = piece.state else panic("a piece waits until its answer comes")
-    @pieces.put(id, Piece { state: :ready(job), steps: piece.steps })
+    :waiting(waiter) = piece.state else panic("a piece waits until its answer comes")
+    spec was = @pieces.items + @dropped
+    @pieces.put(id, Piece { state: :ready(waiter), steps: piece.steps })
+    spec now = @pieces.items + @dropped
+    spec at = @pieces.position(id)
+    prove every all: Answers { events_of(now, all) == events_of(was, all) } by {
+      replacing_keeps_events(was, at, now[at], [], now, all)
+    }
+
     @ready.push(id)
   }
 }

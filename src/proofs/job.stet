@@ -28,3 +28,14 @@ pub proof fn step_is_final(job: Job, few: Answers, more: Answers) {
     :passes(_, _, _, _) => {}
   }
 }
+
+// So a step keeps the job's reading for any answers that may still come, and not just those so far.
+pub proof fn step_keeps_reading(job: Job, few: Answers, more: Answers) {
+  require more.extends(few) and job.has_one_part()
+
+  claim if job.step(few) returns outcome and not (outcome is :needs(need) and more.has(need)) {
+    outcome.events(more) == job.events(more)
+  }
+
+  step_is_final(job, few, more)
+}

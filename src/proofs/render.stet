@@ -1,0 +1,74 @@
+part of render
+
+spec fn Piece.events(self, known: Answers) -> [Event] {
+  reading.steps(@steps) + match @state {
+    :ready(job) | :waiting(job) => job.events(known)
+    :text(text) => [:text(text.value.bytes)]
+    :failed(problem) => [:failed(problem)]
+  }
+}
+
+spec fn events_of(pieces: [Piece], known: Answers) -> [Event] {
+  first = pieces.first() else return []
+  first.events(known) + events_of(pieces[1..], known)
+}
+
+proof fn events_of_join(a: [Piece], b: [Piece], known: Answers) {
+  claim events_of(a + b, known) == events_of(a, known) + events_of(b, known)
+}
+
+proof fn events_around(pieces: [Piece], at: Int, known: Answers) {
+  require 0 <= at < pieces.size
+
+  claim events_of(pieces, known)
+    == events_of(pieces[..at], known)
+      + pieces[at].events(known)
+      + events_of(pieces[at + 1..], known)
+
+  events_of_join(pieces[..at], pieces[at..], known)
+}
+
+// Some pieces may take the place of one, if together they read as it did.
+proof fn replacing_keeps_events(
+  was: [Piece],
+  at: Int,
+  piece: Piece,
+  others: [Piece],
+  now: [Piece],
+  known: Answers,
+) {
+  require 0 <= at < was.size and identical(now, was[..at] + [piece] + others + was[at + 1..])
+  require piece.events(known) + events_of(others, known) == was[at].events(known)
+
+  claim events_of(now, known) == events_of(was, known)
+
+  events_around(was, at, known)
+  events_around(now, at, known)
+  events_of_join(others, was[at + 1..], known)
+}
+
+// `after` is the piece that holds the outcome of a step of `before`.
+proof fn stepping_keeps_events(
+  before: Piece,
+  outcome: Outcome,
+  after: Piece,
+  few: Answers,
+  more: Answers,
+) {
+  require more.extends(few)
+  require before.state is :ready(ran)
+    and ran.has_one_part()
+    and ran.step(few) returns _
+    and identical(ran.step(few), outcome)
+  require after.steps == before.steps + Int(outcome is not :needs(_))
+  require match outcome {
+    :text(text) => identical(after.state, :text(text))
+    :becomes(next) => identical(after.state, :ready(next))
+    :needs(_) => before.state is :ready(ran) and identical(after.state, :waiting(ran))
+    :failed(problem) => identical(after.state, :failed(problem))
+  }
+
+  claim after.events(more) == before.events(more)
+
+  if before.state is :ready(ran) { job.step_keeps_reading(ran, few, more) }
+}
