@@ -22,6 +22,24 @@ pub spec type Event = step | text([u8]) | needs(Need) | failed(Problem)
 pub spec data Place { scope: Scope, inside: List<Frozen<Text>>, nesting: Int }
   where inside.size <= min(nesting, max_nesting)
 
+// What the application is owed: the text up to the first hole, the first failure or the step that's
+// one too many.
+pub spec data Report { text: List<u8> = [], end: End }
+pub spec type End = done | hole | failed(Problem) | out_of_steps
+
+pub spec fn report(events: [Event], steps_left: Int) -> Report {
+  if steps_left < 0 { return Report { end: :out_of_steps } }
+  first = events.first() else return Report { end: :done }
+  match first {
+    :step => report(events[1..], steps_left - 1)
+    :text(text) => report(events[1..], steps_left).after(text)
+    :needs(_) => Report { end: :hole }
+    :failed(problem) => Report { end: :failed(problem) }
+  }
+}
+
+pub spec fn Report.after(self, text: [u8]) -> Report { Report { ..self, text: text + @text } }
+
 pub spec fn of_document(block: Block, known: Answers) -> [Event] {
   of_block(block, Place { scope: :empty, inside: [], nesting: 0 }, known)
 }

@@ -9,7 +9,7 @@ import ./answers { Answers, Entry, Need }
 import ./job { Job, Outcome }
 import ./limits { Limits }
 import ./problem { Problem }
-import ./reading { Event }
+import ./reading { End, Event, Report }
 import ./sequence { Sequence }
 import ./template { Block, Template }
 
@@ -40,8 +40,10 @@ pub type Render {
   own_weight: Int,
   job_weight: Int = 0,
 
-  // For proofs: the template, what has left from the front, and the pieces cut off by a failure.
+  // For proofs: the template, the text of all turns so far, what has left from the front, and the
+  // pieces cut off by a failure.
   document: ProofOnly<Block>,
+  sent: ProofOnly<List<u8>> = proof_only([]),
   passed: ProofOnly<List<Event>> = proof_only([]),
   dropped: ProofOnly<List<Piece>> = proof_only([]),
 }
@@ -53,13 +55,40 @@ pub type Render {
     }
   }
   claim @dropped.is_empty() or (@pieces.items.last() is some(last) and last.state is :failed(_))
+  claim if @pieces.items.is_empty() { @steps <= @limits.max_steps }
+  claim every all: Answers {
+    if all.extends(@known) {
+      reading.report(reading.of_document(@document, all), @limits.max_steps)
+        == report_of(@pieces.items + @dropped, @limits.max_steps - @steps, all).after(@sent)
+    }
+  }
+  claim every pub method {
+    identical(@document, old @document) and @limits == old @limits and @known.extends(old @known)
+  }
+
+// What a reader from top to bottom would report of the document, given these answers.
+pub spec fn Render.report(self, all: Answers) -> Report {
+  reading.report(reading.of_document(@document, all), @limits.max_steps)
+}
 
 pub type Ending = done | failed(Problem)
+
+pub spec fn Ending.tells(self, end: End, limits: Limits) -> Bool {
+  match end {
+    :done => self is :done
+    :failed(problem) => self == :failed(problem)
+    :out_of_steps => self == :failed(Problem { fault: :too_many_steps(limits.max_steps) })
+    :hole => false
+  }
+}
 
 // What a turn has for the application. A render that has an ending gets no more turns.
 pub data Turn { text: Text = "", needs: List<Need> = [], ending: Ending? = none }
 
 pub fn Render.new(parsed: Template, take known: Answers, limits: Limits) -> Render {
+  claim result.sent.is_empty() and identical(result.known, known)
+  claim identical(result.document, parsed.block) and result.limits == limits
+
   pieces = sequence.of_one(Piece { state: :ready(Job.new(parsed.block)) })
   first = pieces.first else panic("it has one piece")
   own_weight = 2048 + parsed.weight
@@ -79,22 +108,31 @@ pub fn Render.has_work(self, may_work_ahead: Bool) -> Bool {
 
 // Takes at least one step if there's work, even if time is up.
 pub fn Render.take_turn(edit self, may_work_ahead: Bool, is_time_up: fn() -> Bool) -> Turn {
+  claim @sent == old @sent + result.text
+
+  // Whatever answers are still to come, all the text so far is the start of the right document. If
+  // the render ends, that's all of the text, and the ending is the right one too.
+  claim every all: Answers {
+    if all.extends(@known) { @sent.is_prefix_of(@report(all).text) }
+  }
+
+  claim every all: Answers {
+    if all.extends(@known) and result.ending is some(ending) {
+      @sent == @report(all).text and ending.tells(@report(all).end, @limits)
+    }
+  }
+
   var turn = Turn {}
   for _ in 0..max_turn_steps {
-    first = @pieces.first else return Turn { text: take turn.text, ending: :done }
-    piece = @pieces.at(first)
-    if @steps + piece.steps > @limits.max_steps {
-      problem = Problem { fault: :too_many_steps(@limits.max_steps) }
-      return Turn { text: take turn.text, ending: :failed(problem) }
-    }
+    invariant @sent == old @sent + turn.text and turn.ending is none
 
-    match piece.state {
-      :failed(problem) => return Turn { text: take turn.text, ending: :failed(problem) }
+    if @ending() is some(ending) { return Turn { text: take turn.text, ending } }
+    first = @pieces.first else panic("a render with no pieces has ended")
+    match @pieces.at(first).state {
+      :failed(_) => panic("a render that begins with a failure has ended")
       :text(text) => {
         turn.text.add(text.value)
-        @steps += piece.steps
-        @passed = proof_only(@passed + piece.events(@known))
-        @pieces.remove_first()
+        @pass_first()
       }
       :ready(_) => @run(first, edit turn.needs)
       :waiting(_) => @run(@next_ahead(may_work_ahead) else break, edit turn.needs)
@@ -104,6 +142,46 @@ pub fn Render.take_turn(edit self, may_work_ahead: Bool, is_time_up: fn() -> Boo
   }
 
   turn
+}
+
+fn Render.ending(self) -> Ending? {
+  claim every all: Answers {
+    if all.extends(@known) and result is some(ending) {
+      @sent == @report(all).text and ending.tells(@report(all).end, @limits)
+    }
+  } by {
+    first_piece_reports(@pieces.items + @dropped, @limits.max_steps - @steps, all)
+  }
+
+  piece = @pieces.at(@pieces.first else return :done)
+  if @steps + piece.steps > @limits.max_steps {
+    return :failed(Problem { fault: :too_many_steps(@limits.max_steps) })
+  }
+
+  if piece.state is :failed(problem) { :failed(problem) } else { none }
+}
+
+// Removes the first piece, whose text has been sent.
+fn Render.pass_first(edit self) {
+  spec piece = (old @pieces.items)[0]
+  proved require @pieces.items.size > 0 and piece.state is :text(_)
+  proved require @steps + piece.steps <= @limits.max_steps
+  claim piece.state is :text(text) and @sent == old @sent + text.value
+
+  spec was = @pieces.items + @dropped
+  spec text = if piece.state is :text(text) { text.value.bytes } else { [] }
+  prove every all: Answers {
+    report_of(was, @limits.max_steps - @steps, all)
+      == report_of(was[1..], @limits.max_steps - @steps - piece.steps, all).after(text)
+  } by {
+    first_piece_reports(was, @limits.max_steps - @steps, all)
+  }
+
+  @sent = proof_only(@sent + text)
+  @passed = proof_only(@passed + piece.events(@known))
+  @steps += @pieces.at(@pieces.first else panic("there's a first piece")).steps
+  @pieces.remove_first()
+  prove identical(@pieces.items + @dropped, was[1..])
 }
 
 // Returns the piece to work on while the first one waits. The first piece itself is never held
@@ -189,6 +267,8 @@ fn Render.is_ready(self, id: PieceId) -> Bool {
 
 // Takes the application's reply to one of this render's asks.
 pub fn Render.fill(edit self, entry: Entry) {
+  claim @sent == old @sent and @known.has(entry.need())
+
   need = entry.need()
   waiters = @holes.swap_remove(need) else panic("only what was asked for is answered, and once")
   @own_weight -= need.weight()

@@ -24,3 +24,12 @@ spec fn size_of_choice(choice: Frozen<Choice>) -> Int {
 
   1 + size_of(choice.otherwise) + choice.branches.sum(branch => size_of(branch.body))
 }
+
+// A run of steps only uses up the limit.
+pub proof fn report_after_steps(count: Int, rest: [Event], steps_left: Int) {
+  require count >= 0
+
+  claim report(steps(count) + rest, steps_left) == report(rest, steps_left - count)
+
+  if count > 0 { report_after_steps(count - 1, [:step] + rest, steps_left) }
+}

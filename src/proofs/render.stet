@@ -1,7 +1,11 @@
 part of render
 
 spec fn Piece.events(self, known: Answers) -> [Event] {
-  reading.steps(@steps) + match @state {
+  reading.steps(@steps) + @state.events(known)
+}
+
+spec fn State.events(self, known: Answers) -> [Event] {
+  match self {
     :ready(job) | :waiting(job) => job.events(known)
     :text(text) => [:text(text.value.bytes)]
     :failed(problem) => [:failed(problem)]
@@ -71,4 +75,26 @@ proof fn stepping_keeps_events(
   claim after.events(more) == before.events(more)
 
   if before.state is :ready(ran) { job.step_keeps_reading(ran, few, more) }
+}
+
+spec fn report_of(pieces: [Piece], steps_left: Int, known: Answers) -> Report {
+  reading.report(events_of(pieces, known), steps_left)
+}
+
+proof fn first_piece_reports(pieces: [Piece], steps_left: Int, known: Answers) {
+  claim if pieces.first() is some(first) {
+    whole = report_of(pieces, steps_left, known)
+    left = steps_left - first.steps
+    match first.state {
+      _ if left < 0 => whole == Report { end: :out_of_steps }
+      :text(text) => whole == report_of(pieces[1..], left, known).after(text.value.bytes)
+      :failed(problem) => whole == Report { end: :failed(problem) }
+      :ready(_) | :waiting(_) => true
+    }
+  }
+
+  if pieces.first() is some(first) {
+    rest = first.state.events(known) + events_of(pieces[1..], known)
+    reading.report_after_steps(first.steps, rest, steps_left)
+  }
 }
