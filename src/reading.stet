@@ -40,6 +40,16 @@ pub spec fn report(events: [Event], steps_left: Int) -> Report {
 
 pub spec fn Report.after(self, text: [u8]) -> Report { Report { ..self, text: text + @text } }
 
+// A reader gets to this need, whatever the other answers turn out to be. So it isn't one that only
+// a branch that may not be taken would have.
+pub spec fn calls_for(block: Block, need: Need, known: Answers) -> Bool {
+  opaque
+
+  every all: Answers {
+    if all.extends(known) and not all.has(need) { of_document(block, all).has(:needs(need)) }
+  }
+}
+
 pub spec fn of_document(block: Block, known: Answers) -> [Event] {
   of_block(block, Place { scope: :empty, inside: [], nesting: 0 }, known)
 }

@@ -65,10 +65,19 @@ pub type Render {
   claim every pub method {
     identical(@document, old @document) and @limits == old @limits and @known.extends(old @known)
   }
+  claim every pub method {
+    every need: Need {
+      if (old self).has_asked_or_knows(need) { @has_asked_or_knows(need) }
+    }
+  }
 
 // What a reader from top to bottom would report of the document, given these answers.
 pub spec fn Render.report(self, all: Answers) -> Report {
   reading.report(reading.of_document(@document, all), @limits.max_steps)
+}
+
+pub spec fn Render.has_asked_or_knows(self, need: Need) -> Bool {
+  @holes.has(need) or @known.has(need)
 }
 
 pub type Ending = done | failed(Problem)
@@ -122,9 +131,26 @@ pub fn Render.take_turn(edit self, may_work_ahead: Bool, is_time_up: fn() -> Boo
     }
   }
 
+  // It only asks for what the document is sure to use, and never for anything twice.
+  claim every need in result.needs {
+    reading.calls_for(@document, need, @known)
+      and result.needs.count_of(need) == 1
+      and not (old self).has_asked_or_knows(need)
+      and @has_asked_or_knows(need)
+  }
+
   var turn = Turn {}
   for _ in 0..max_turn_steps {
     invariant @sent == old @sent + turn.text and turn.ending is none
+    invariant every need: Need {
+      @holes.has(need) == ((old @holes).has(need) or turn.needs.has(need))
+    }
+
+    invariant every need in turn.needs {
+      reading.calls_for(@document, need, @known)
+        and turn.needs.count_of(need) == 1
+        and not (old self).has_asked_or_knows(need)
+    }
 
     if @ending() is some(ending) { return Turn { text: take turn.text, ending } }
     first = @pieces.first else panic("a render with no pieces has ended")
@@ -192,26 +218,37 @@ fn Render.next_ahead(self, may_work_ahead: Bool) -> PieceId? {
 
 // Takes one step of a ready piece, and adds to `needs` if that calls for a new ask.
 fn Render.run(edit self, id: PieceId, edit needs: List<Need>) {
+  claim every need: Need {
+    @holes.has(need) == ((old @holes).has(need) or needs[(old needs).size..].has(need))
+  }
+
+  claim needs == old needs
+    or (needs.last() is some(need)
+      and needs == old needs + [need]
+      and not (old self).has_asked_or_knows(need)
+      and reading.calls_for(@document, need, @known))
+
   :ready(whole) = @pieces.at(id).state else panic("only a ready piece is run")
   spec at = @pieces.position(id)
   spec was = @pieces.items + @dropped
-  var job = whole
-  @job_weight = max(@job_weight, job.weight())
+  var current = whole
+  @job_weight = max(@job_weight, current.weight())
   if @ready.last() == id { _ = @ready.pop() }
   spec var others: [Piece] = []
-  if job.split_off_rest() is some(rest) {
+  if current.split_off_rest() is some(rest) {
     spec others = [Piece { state: :ready(rest) }]
     @ready.push(@pieces.insert_after(id, Piece { state: :ready(rest) }))
   }
 
-  spec first = Piece { state: :ready(job), steps: was[at].steps }
+  spec first = Piece { state: :ready(current), steps: was[at].steps }
   prove @pieces.position(id) == at
   prove identical(@pieces.items + @dropped, was[..=at] + others + was[at + 1..])
   prove every all: Answers {
     was[at].events(all) == first.events(all) + events_of(others, all)
   }
 
-  outcome = job.step(@known)
+  spec ran = current
+  outcome = current.step(@known)
   spec outcome_seen = outcome
 
   // Whether a step had to wait depends on the order of the answers, so that try isn't counted.
@@ -229,7 +266,7 @@ fn Render.run(edit self, id: PieceId, edit needs: List<Need>) {
       }
 
       @holes.get_or_insert(need, []).push(id)
-      :waiting(job)
+      :waiting(current)
     }
     :failed(problem) => {
       // Nobody will read what follows, so nothing more is asked for on its behalf.
@@ -256,6 +293,19 @@ fn Render.run(edit self, id: PieceId, edit needs: List<Need>) {
     if all.extends(@known) { events_of(now, all) == events_of(was, all) }
   } by {
     replacing_keeps_events(was, at, stepped, others, now, all)
+  }
+
+  proof if outcome_seen is :needs(need) {
+    prove every all: Answers {
+      if all.extends(@known) and not all.has(need) { events_of(was, all).has(:needs(need)) }
+    } by {
+      job.step_keeps_reading(ran, @known, all)
+      events_around(was, at, all)
+    }
+
+    prove reading.calls_for(@document, need, @known) by {
+      unfold reading.calls_for(@document, need, @known)
+    }
   }
 
   while @ready.last() is some(last) and not @is_ready(last) { _ = @ready.pop() }
