@@ -79,6 +79,9 @@ pub spec fn Answers.extends(self, earlier: Answers) -> Bool {
 pub fn Answers.add(edit self, entry: Entry) {
   claim @has(entry.need())
   claim @extends(old self)
+  claim every need: Need {
+    if @has(need) { need == entry.need() or (old self).has(need) }
+  }
 
   match entry.content {
     :record(name, answer) => {

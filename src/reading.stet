@@ -152,6 +152,10 @@ spec fn stopped(stop: Stop, line: Int, place: Place) -> [Event] {
   }
 }
 
+pub spec fn has_failure(events: [Event]) -> Bool {
+  any event in events { event is :failed(_) }
+}
+
 pub spec fn steps(count: Int) -> [Event] {
   claim result.size == max(count, 0) and every event in result { event is :step }
 

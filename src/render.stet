@@ -20,7 +20,7 @@ const max_turn_text_size = 32 << 10
 // A piece keeps the count of its own steps, and the render adds that up as the piece leaves. So the
 // limit on steps is also met at the same place whatever the order.
 type Piece { state: State, steps: Size = 0 }
-type State = ready(Job) | waiting(Job) | text(Frozen<Text>) | failed(Problem)
+type State = ready(Job) | waiting(Job, ProofOnly<Need>) | text(Frozen<Text>) | failed(Problem)
 type PieceId = sequence.Id<Piece>
 
 pub type Render {
@@ -55,11 +55,24 @@ pub type Render {
     }
   }
   claim @dropped.is_empty() or (@pieces.items.last() is some(last) and last.state is :failed(_))
+  claim every event in @passed { event is not :needs(_) }
   claim if @pieces.items.is_empty() { @steps <= @limits.max_steps }
   claim every all: Answers {
     if all.extends(@known) {
       reading.report(reading.of_document(@document, all), @limits.max_steps)
         == report_of(@pieces.items + @dropped, @limits.max_steps - @steps, all).after(@sent)
+    }
+  }
+
+  // No piece is forgotten. It's listed as ready, or else under an ask that it can't do without.
+  claim every at, piece in @pieces.items {
+    if piece.state is :ready(_) { @ready.has(@pieces.ids[at]) }
+  }
+  claim every at, piece in @pieces.items {
+    if piece.state is :waiting(waiter, need) {
+      @holes.get(need) is some(waiters)
+        and waiters.has(@pieces.ids[at])
+        and waiter.waits_for(need, @known)
     }
   }
   claim every pub method {
@@ -111,8 +124,21 @@ pub fn Render.weight(self) -> Int {
 
 // Returns false if the render can do nothing until it gets an answer.
 pub fn Render.has_work(self, may_work_ahead: Bool) -> Bool {
+  // It doesn't rest until it has sent all the text before the first hole.
+  claim if not result { @sent == @report(@known).text } by { first_hole_stops_text(self) }
+
+  // Nor, if it has room, until it has asked for all that a reader can reach before any failure.
+  claim if not result and may_work_ahead and @pieces.items.size < @limits.max_pieces {
+    events = reading.of_document(@document, @known)
+    every at, event in events {
+      if event is :needs(need) and not reading.has_failure(events[..at]) { @holes.has(need) }
+    }
+  } by {
+    every_hole_is_asked(self)
+  }
+
   first = @pieces.first else return true
-  @pieces.at(first).state is not :waiting(_) or @next_ahead(may_work_ahead) is not none
+  @pieces.at(first).state is not :waiting(_, _) or @next_ahead(may_work_ahead) is not none
 }
 
 // Takes at least one step if there's work, even if time is up.
@@ -161,7 +187,7 @@ pub fn Render.take_turn(edit self, may_work_ahead: Bool, is_time_up: fn() -> Boo
         @pass_first()
       }
       :ready(_) => @run(first, edit turn.needs)
-      :waiting(_) => @run(@next_ahead(may_work_ahead) else break, edit turn.needs)
+      :waiting(_, _) => @run(@next_ahead(may_work_ahead) else break, edit turn.needs)
     }
 
     if turn.text.size >= max_turn_text_size or is_time_up() { break }
@@ -266,7 +292,8 @@ fn Render.run(edit self, id: PieceId, edit needs: List<Need>) {
       }
 
       @holes.get_or_insert(need, []).push(id)
-      :waiting(current)
+      proof job.starts_waiting(ran, need, @known)
+      :waiting(current, proof_only(need))
     }
     :failed(problem) => {
       // Nobody will read what follows, so nothing more is asked for on its behalf.
@@ -308,7 +335,17 @@ fn Render.run(edit self, id: PieceId, edit needs: List<Need>) {
     }
   }
 
-  while @ready.last() is some(last) and not @is_ready(last) { _ = @ready.pop() }
+  @trim_ready()
+}
+
+fn Render.trim_ready(edit self) {
+  while @ready.last() is some(last) and not @is_ready(last) {
+    invariant every at, piece in @pieces.items {
+      if piece.state is :ready(_) { @ready.has(@pieces.ids[at]) }
+    }
+
+    _ = @ready.pop()
+  }
 }
 
 fn Render.is_ready(self, id: PieceId) -> Bool {
@@ -323,7 +360,31 @@ pub fn Render.fill(edit self, entry: Entry) {
   waiters = @holes.swap_remove(need) else panic("only what was asked for is answered, and once")
   @own_weight -= need.weight()
   @known.add(entry)
-  for id in reverse waiters {
+  prove every piece in @pieces.items {
+    if piece.state is :waiting(waiter, other) and other != need { waiter.waits_for(other, @known) }
+  } by {
+    if piece.state is :waiting(waiter, other) {
+      job.keeps_waiting(waiter, other, old @known, @known)
+    }
+  }
+
+  for left, id in reverse waiters {
+    invariant every at, piece in @pieces.items {
+      if piece.state is :ready(_) { @ready.has(@pieces.ids[at]) }
+    }
+
+    invariant every at, piece in @pieces.items {
+      if piece.state is :waiting(waiter, other) {
+        if other == need {
+          waiters[..left].has(@pieces.ids[at])
+        } else {
+          @holes.get(other) is some(others)
+            and others.has(@pieces.ids[at])
+            and waiter.waits_for(other, @known)
+        }
+      }
+    }
+
     invariant every all: Answers {
       events_of(@pieces.items + @dropped, all) == events_of(old @pieces.items + @dropped, all)
     }
@@ -333,7 +394,7 @@ pub fn Render.fill(edit self, entry: Entry) {
 
     if not @pieces.has(id) { continue }  // It came after a failure.
     piece = @pieces.at(id)
-    :waiting(waiter) = piece.state else panic("a piece waits until its answer comes")
+    :waiting(waiter, _) = piece.state else panic("a piece waits until its answer comes")
     spec was = @pieces.items + @dropped
     @pieces.put(id, Piece { state: :ready(waiter), steps: piece.steps })
     spec now = @pieces.items + @dropped

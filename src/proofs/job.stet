@@ -39,3 +39,38 @@ pub proof fn step_keeps_reading(job: Job, few: Answers, more: Answers) {
 
   step_is_final(job, few, more)
 }
+
+// The job can do nothing without this answer, whichever others come.
+pub spec fn Job.waits_for(self, need: Need, known: Answers) -> Bool {
+  opaque
+
+  claim if result { not known.has(need) }
+
+  not known.has(need) and every all: Answers {
+    if all.extends(known) and not all.has(need) { @events(all) == [:needs(need)] }
+  }
+}
+
+pub proof fn starts_waiting(job: Job, need: Need, known: Answers) {
+  require job.has_one_part()
+  require job.step(known) returns _ and job.step(known) is :needs(found) and found == need
+
+  claim job.waits_for(need, known)
+
+  prove every all: Answers {
+    if all.extends(known) and not all.has(need) { job.events(all) == [:needs(need)] }
+  } by {
+    step_keeps_reading(job, known, all)
+  }
+
+  unfold job.waits_for(need, known)
+}
+
+pub proof fn keeps_waiting(job: Job, need: Need, few: Answers, more: Answers) {
+  require job.waits_for(need, few) and more.extends(few) and not more.has(need)
+
+  claim job.waits_for(need, more) and job.events(more) == [:needs(need)]
+
+  unfold job.waits_for(need, few)
+  unfold job.waits_for(need, more)
+}

@@ -6,7 +6,7 @@ spec fn Piece.events(self, known: Answers) -> [Event] {
 
 spec fn State.events(self, known: Answers) -> [Event] {
   match self {
-    :ready(job) | :waiting(job) => job.events(known)
+    :ready(job) | :waiting(job, _) => job.events(known)
     :text(text) => [:text(text.value.bytes)]
     :failed(problem) => [:failed(problem)]
   }
@@ -68,7 +68,8 @@ proof fn stepping_keeps_events(
   require match outcome {
     :text(text) => identical(after.state, :text(text))
     :becomes(next) => identical(after.state, :ready(next))
-    :needs(_) => before.state is :ready(ran) and identical(after.state, :waiting(ran))
+    :needs(_) =>
+      before.state is :ready(ran) and after.state is :waiting(kept, _) and identical(kept, ran)
     :failed(problem) => identical(after.state, :failed(problem))
   }
 
@@ -89,7 +90,7 @@ proof fn first_piece_reports(pieces: [Piece], steps_left: Int, known: Answers) {
       _ if left < 0 => whole == Report { end: :out_of_steps }
       :text(text) => whole == report_of(pieces[1..], left, known).after(text.value.bytes)
       :failed(problem) => whole == Report { end: :failed(problem) }
-      :ready(_) | :waiting(_) => true
+      :ready(_) | :waiting(_, _) => true
     }
   }
 
@@ -97,4 +98,57 @@ proof fn first_piece_reports(pieces: [Piece], steps_left: Int, known: Answers) {
     rest = first.state.events(known) + events_of(pieces[1..], known)
     reading.report_after_steps(first.steps, rest, steps_left)
   }
+}
+
+proof fn first_hole_stops_text(render: Render) {
+  claim if render.pieces.items.first() is some(first) and first.state is :waiting(_, _) {
+    render.sent == render.report(render.known).text
+  }
+
+  if render.pieces.items.first() is some(first) and first.state is :waiting(waiter, need) {
+    pieces = render.pieces.items + render.dropped
+    known = render.known
+    job.keeps_waiting(waiter, need, known, known)
+    rest = first.state.events(known) + events_of(pieces[1..], known)
+    reading.report_after_steps(first.steps, rest, render.limits.max_steps - render.steps)
+  }
+}
+
+proof fn every_hole_is_asked(render: Render) {
+  claim if render.ready.is_empty() {
+    events = reading.of_document(render.document, render.known)
+    every at, event in events {
+      if event is :needs(need) and not reading.has_failure(events[..at]) { render.holes.has(need) }
+    }
+  }
+
+  if render.ready.is_empty() {
+    pieces = render.pieces.items
+    known = render.known
+    prove every piece in pieces { is_asked(piece.events(known), render.holes) } by {
+      if piece.state is :waiting(waiter, need) { job.keeps_waiting(waiter, need, known, known) }
+    }
+
+    all_are_asked(pieces, render.holes, known)
+    events_of_join(pieces, render.dropped, known)
+    head = render.passed + events_of(pieces, known)
+    prove reading.of_document(render.document, known) == head + events_of(render.dropped, known)
+    prove is_asked(head, render.holes)
+    if not render.dropped.is_empty() {
+      events_around(pieces, pieces.size - 1, known)
+      prove head.last() is some(:failed(_))
+    }
+  }
+}
+
+spec fn is_asked(events: [Event], holes: Map<Need, List<PieceId>>) -> Bool {
+  every event in events {
+    if event is :needs(need) { holes.has(need) }
+  }
+}
+
+proof fn all_are_asked(pieces: [Piece], holes: Map<Need, List<PieceId>>, known: Answers) {
+  require every piece in pieces { is_asked(piece.events(known), holes) }
+
+  claim is_asked(events_of(pieces, known), holes)
 }
