@@ -37,12 +37,51 @@ pub type Session {
   asks: Map<Int, OpenAsk> = Map(),
   last_ask: Int = 0,
 }
+  claim every pub method {
+    if (old self).forgets_none() { @forgets_none() }
+  }
 
-pub fn Session.new(limits: Limits = Limits {}) -> Session { Session { limits } }
+// A render that has work is in the queue, or is held back if all that it can do is work ahead.
+spec fn Session.is_scheduled(self, id: ActiveId) -> Bool {
+  active = @renders.get(id) else return true
+  if active.is_queued { return @queue.items().has(id) }
+  not active.render.has_work(false) and (@held_back.has(id) or not active.render.has_work(true))
+}
+
+spec fn Session.forgets_none(self) -> Bool {
+  every id: ActiveId { @is_scheduled(id) }
+}
+
+spec fn Session.forgets_none_but(self, changed: ActiveId) -> Bool {
+  every id: ActiveId {
+    if id == changed {
+      @renders.get(id)?.is_queued != true or @queue.items().has(id)
+    } else {
+      @is_scheduled(id)
+    }
+  }
+}
+
+pub fn Session.new(limits: Limits = Limits {}) -> Session {
+  claim result.forgets_none()
+
+  Session { limits }
+}
 
 pub fn Session.is_idle(self) -> Bool { @renders.size() == 0 }
 
-pub fn Session.has_work(self) -> Bool { not @queue.is_empty() or @can_resume_one() }
+pub fn Session.has_work(self) -> Bool {
+  // It only rests when every render does, and under half full that includes working ahead.
+  claim if @forgets_none() and not result {
+    every id: ActiveId {
+      if @renders.get(id) is some(active) {
+        not active.render.has_work(@weight < @limits.max_weight / 2)
+      }
+    }
+  }
+
+  not @queue.is_empty() or @can_resume_one()
+}
 
 fn Session.can_resume_one(self) -> Bool { not @held_back.is_empty() and @has_room_to_work_ahead() }
 
@@ -116,6 +155,8 @@ pub fn Session.apply(edit self, take command: Command) -> List<Message> {
 // Follows every change to a render. It queues the render if that has work, or ends it if it has
 // grown past the connection's limit.
 fn Session.carry_on(edit self, id: ActiveId) -> List<Message> {
+  claim if (old self).forgets_none_but(id) { @forgets_none() }
+
   weight = @renders.at(id).render.weight()
   @weight += weight - replace(edit @renders.at(id).weight, weight)
   if @weight > @limits.max_weight { return [@interrupt(id, :overloaded)] }
@@ -131,6 +172,8 @@ fn Session.carry_on(edit self, id: ActiveId) -> List<Message> {
 }
 
 fn Session.enqueue(edit self, id: ActiveId) {
+  claim if (old self).forgets_none_but(id) { @forgets_none() }
+
   if not replace(edit @renders.at(id).is_queued, true) { @queue.push_back(id) }
 }
 
@@ -146,6 +189,7 @@ pub fn Session.work(edit self, is_time_up: fn() -> Bool) -> List<Message> {
     @enqueue(resumed)
   }
 
+  prove if (old self).forgets_none() { @forgets_none() }
   id = @queue.pop_front() else return []
   may_work_ahead = @has_room_to_work_ahead()
   edit active = @renders.get(id) else return []
@@ -158,6 +202,8 @@ pub fn Session.work(edit self, is_time_up: fn() -> Bool) -> List<Message> {
   }
 
   for need in turn.needs {
+    invariant if (old self).forgets_none() { @forgets_none_but(id) }
+
     @last_ask += 1
     @asks[@last_ask] = OpenAsk { asker: id, need }
     active.asks.add(@last_ask)
@@ -184,6 +230,8 @@ fn Session.interrupt(edit self, id: ActiveId, why: Interruption) -> Message {
 
 // Forgets a render and its open asks, and returns its name.
 fn Session.remove(edit self, id: ActiveId) -> Text {
+  claim if (old self).forgets_none_but(id) { @forgets_none() }
+
   active = @renders.remove(id) else panic("a render ends once")
   @by_name.swap_remove(active.name)
   @held_back.swap_remove(id)
