@@ -108,7 +108,7 @@ pub spec fn Ending.tells(self, end: End, limits: Limits) -> Bool {
 pub data Turn { text: Text = "", needs: List<Need> = [], ending: Ending? = none }
 
 pub fn Render.new(parsed: Template, take known: Answers, limits: Limits) -> Render {
-  claim result.sent.is_empty() and identical(result.known, known)
+  claim result.sent.is_empty() and result.holes.is_empty() and identical(result.known, known)
   claim identical(result.document, parsed.block) and result.limits == limits
 
   pieces = sequence.of_one(Piece { state: :ready(Job.new(parsed.block)) })
@@ -124,7 +124,8 @@ pub fn Render.weight(self) -> Int {
 
 // Returns false if the render can do nothing until it gets an answer.
 pub fn Render.has_work(self, may_work_ahead: Bool) -> Bool {
-  // It doesn't rest until it has sent all the text before the first hole.
+  // It doesn't rest until it has sent all the text before the first hole, and has an open ask.
+  claim if not result { not @holes.is_empty() }
   claim if not result { @sent == @report(@known).text } by { first_hole_stops_text(self) }
 
   // Nor, if it has room, until it has asked for all that a reader can reach before any failure.
@@ -163,6 +164,13 @@ pub fn Render.take_turn(edit self, may_work_ahead: Bool, is_time_up: fn() -> Boo
       and result.needs.count_of(need) == 1
       and not (old self).has_asked_or_knows(need)
       and @has_asked_or_knows(need)
+  }
+
+  // Every ask that it will wait for is really made.
+  claim if result.ending is none {
+    every need: Need {
+      @holes.has(need) == ((old @holes).has(need) or result.needs.has(need))
+    }
   }
 
   var turn = Turn {}
@@ -355,6 +363,9 @@ fn Render.is_ready(self, id: PieceId) -> Bool {
 // Takes the application's reply to one of this render's asks.
 pub fn Render.fill(edit self, entry: Entry) {
   claim @sent == old @sent and @known.has(entry.need())
+  claim every need: Need {
+    @holes.has(need) == ((old @holes).has(need) and need != entry.need())
+  }
 
   need = entry.need()
   waiters = @holes.swap_remove(need) else panic("only what was asked for is answered, and once")
