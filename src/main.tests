@@ -207,3 +207,20 @@ test "a record that can't be used fails its render, and not the connection" with
     }
   })
 }
+
+test "a render that takes many rounds goes on while the application is silent" with scenarios {
+  with_server(() => {
+    template = `{{for a in list}}{{for b in list}}{{end}}{{end}}end`
+    records = `{"list":[` + "0,".repeat(149) + "0]}"
+    request = json.object().text("type", "render").text("render", "a").text("template", template)
+    expect send("app", request.raw("records", records).finish()) == [text("a", "end"), done("a")]
+  })
+}
+
+test "a render that ended before a bad line is still heard from" with scenarios {
+  with_server(() => {
+    request = `{"type":"render","render":"a","template":"Hello"}`
+    expect send("app", request + "\n" + `{"type":"answer","ask":0,"value":1}`)
+      == [text("a", "Hello"), done("a"), `{"type":"error","message":"there has been no ask 0"}`]
+  })
+}

@@ -1,6 +1,7 @@
 import json
 import ./answers { RecordName }
 import ./parse
+import ./problem { Fault }
 
 fn start(source: Str, limits: Limits = Limits {}) -> Render {
   Render.new(parse.parse(source), Answers.new(), limits)
@@ -182,4 +183,44 @@ test "a render may take exactly as many steps as the limit" {
   render = start(`{{1}}{{2}}{{3}}`, Limits { max_steps: 2 })
   expect render.settle()
     == Turn { text: "12", ending: :failed(Problem { fault: :too_many_steps(2) }) }
+}
+
+test "a comment prints nothing, and what follows it is rendered" {
+  var render = start(`a{{# {{b }}c{{if true}}{{#}}d{{end}}e`)
+  expect render.settle() == Turn { text: "acde", ending: :done }
+}
+
+test "an object passes a test unless it's empty" {
+  var render = start(`{{if a}}A{{end}}{{if b}}B{{end}}`)
+  _ = render.settle()
+  _ = render.give("a", `{}`)
+  expect render.give("b", `{"f":null}`) == Turn { text: "B", ending: :done }
+}
+
+test "a key or a fragment's name may have 1,024 bytes, and a longer one isn't asked for" {
+  source = each(`{{price(name)}}`, `{{include name}}`)
+  size = each(1024, 1025)
+  var render = start(source)
+  _ = render.settle()
+  turn = render.give("name", json.quote("x".repeat(size)))
+  if size == 1024 {
+    expect turn.needs.size == 1 and turn.ending is none
+  } else {
+    expect turn == Turn { ending: :failed(Problem { fault: :long_name, line: 1 }) }
+  }
+}
+
+expect each(Fault.long_name, :too_deep, :too_many_steps(1)).code() == "limit"
+
+test "an answered ask weighs no more than a record that came with the request" {
+  source = `{{a}}{{b}}`
+  var asked = start(source)
+  _ = asked.settle()
+  _ = asked.give("a", "1")
+
+  var known = Answers.new()
+  known.add(Entry(record("a"), :json("1")))
+  var told = Render.new(parse.parse(source), known, Limits {})
+  _ = told.settle()
+  expect asked.weight() == told.weight()
 }

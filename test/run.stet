@@ -130,6 +130,17 @@ fn half_close(edit app: Application) {
   check(size == 100_000 and message.at("code").text() == "unanswered", "it goes as far as it can")
 }
 
+fn unfinished_line(edit app: Application) {
+  app.connection.send(
+    render_request("a", `{{name}}`) + "\n" + `{"type":"answer","ask":1,"value":1}`
+  )
+  app.connection.flush()
+  Net.shutdown(app.socket)
+  check(app.receive().at("type").text() == "ask", "the whole line is taken")
+  check(app.finish() == ("", "unanswered"), "an answer without its line break isn't")
+  check(app.finish() == ("", "error"), "the application is told of it")
+}
+
 fn try_out<E>(port: net.Port, scenario: fn(edit Application) fails E) {
   var app = connect(port)
   scenario(edit app)
@@ -150,6 +161,7 @@ fn main() {
   try_out(port, room_comes_back)
   try_out(port, writes_before_reading)
   try_out(port, half_close)
+  try_out(port, unfinished_line)
 
   if exec.stop(server, :term, 10s) is not :exited(0) { panic("the server didn't stop cleanly") }
 }
