@@ -265,25 +265,23 @@ fn Render.run(edit self, id: PieceId, edit needs: List<Need>) {
   :ready(whole) = @pieces.at(id).state else panic("only a ready piece is run")
   spec at = @pieces.position(id)
   spec was = @pieces.items + @dropped
+  spec var others: [Piece] = []
+
   var current = whole
   @job_weight = max(@job_weight, current.weight())
   if @ready.last() == id { _ = @ready.pop() }
-  spec var others: [Piece] = []
   if current.split_off_rest() is some(rest) {
     spec others = [Piece { state: :ready(rest) }]
     @ready.push(@pieces.insert_after(id, Piece { state: :ready(rest) }))
   }
 
-  spec first = Piece { state: :ready(current), steps: was[at].steps }
   prove @pieces.position(id) == at
   prove identical(@pieces.items + @dropped, was[..=at] + others + was[at + 1..])
-  prove every all: Answers {
-    was[at].events(all) == first.events(all) + events_of(others, all)
-  }
+  prove is_split(was[at], current, others)
 
-  spec ran = current
   outcome = current.step(@known)
-  spec outcome_seen = outcome
+  spec ran = current
+  spec reached = outcome
 
   // Whether a step had to wait depends on the order of the answers, so that try isn't counted.
   steps = @pieces.at(id).steps + Int(outcome is not :needs(_))
@@ -311,36 +309,23 @@ fn Render.run(edit self, id: PieceId, edit needs: List<Need>) {
     }
   }
 
-  piece = Piece { state, steps }
-  spec stepped = piece
   prove @pieces.position(id) == at
   prove identical(@pieces.items + @dropped, was[..=at] + others + was[at + 1..])
-  prove every all: Answers {
-    if all.extends(@known) { piece.events(all) == first.events(all) }
-  } by {
-    stepping_keeps_events(first, outcome_seen, piece, @known, all)
-  }
-
+  piece = Piece { state, steps }
+  spec stepped = piece
   @pieces.put(id, piece)
-  spec now = @pieces.items + @dropped
-  prove identical(now, was[..at] + [stepped] + others + was[at + 1..])
-  prove every all: Answers {
-    if all.extends(@known) { events_of(now, all) == events_of(was, all) }
-  } by {
-    replacing_keeps_events(was, at, stepped, others, now, all)
-  }
-
-  proof if outcome_seen is :needs(need) {
-    prove every all: Answers {
-      if all.extends(@known) and not all.has(need) { events_of(was, all).has(:needs(need)) }
-    } by {
-      job.step_keeps_reading(ran, @known, all)
-      events_around(was, at, all)
-    }
-
-    prove reading.calls_for(@document, need, @known) by {
-      unfold reading.calls_for(@document, need, @known)
-    }
+  proof running_keeps_events(
+    was,
+    at,
+    ran,
+    reached,
+    stepped,
+    others,
+    @pieces.items + @dropped,
+    @known,
+  )
+  proof if reached is :needs(need) {
+    wait_is_called_for(@document, @passed, was, at, ran, others, need, @known)
   }
 
   @trim_ready()

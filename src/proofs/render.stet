@@ -51,31 +51,72 @@ proof fn replacing_keeps_events(
   events_of_join(others, was[at + 1..], known)
 }
 
-// `after` is the piece that holds the outcome of a step of `before`.
-proof fn stepping_keeps_events(
-  before: Piece,
+// `piece` reads as its own steps, then `first`, and then the others.
+spec fn is_split(piece: Piece, first: Job, others: [Piece]) -> Bool {
+  first.has_one_part() and every all: Answers {
+    piece.events(all) == reading.steps(piece.steps) + first.events(all) + events_of(others, all)
+  }
+}
+
+// The piece at `at` was split, its first part `ran`, and `piece` holds the outcome.
+proof fn running_keeps_events(
+  was: [Piece],
+  at: Int,
+  ran: Job,
   outcome: Outcome,
-  after: Piece,
-  few: Answers,
-  more: Answers,
+  piece: Piece,
+  others: [Piece],
+  now: [Piece],
+  known: Answers,
 ) {
-  require more.extends(few)
-  require before.state is :ready(ran)
-    and ran.has_one_part()
-    and ran.step(few) returns _
-    and identical(ran.step(few), outcome)
-  require after.steps == before.steps + Int(outcome is not :needs(_))
+  require 0 <= at < was.size and is_split(was[at], ran, others)
+  require ran.step(known) returns _ and identical(ran.step(known), outcome)
+  require identical(now, was[..at] + [piece] + others + was[at + 1..])
+  require piece.steps == was[at].steps + Int(outcome is not :needs(_))
   require match outcome {
-    :text(text) => identical(after.state, :text(text))
-    :becomes(next) => identical(after.state, :ready(next))
-    :needs(_) =>
-      before.state is :ready(ran) and after.state is :waiting(kept, _) and identical(kept, ran)
-    :failed(problem) => identical(after.state, :failed(problem))
+    :text(text) => identical(piece.state, :text(text))
+    :becomes(next) => identical(piece.state, :ready(next))
+    :needs(_) => piece.state is :waiting(kept, _) and identical(kept, ran)
+    :failed(problem) => identical(piece.state, :failed(problem))
   }
 
-  claim after.events(more) == before.events(more)
+  claim every all: Answers {
+    if all.extends(known) { events_of(now, all) == events_of(was, all) }
+  } by {
+    job.step_keeps_reading(ran, known, all)
+    prove piece.events(all) == reading.steps(was[at].steps) + ran.events(all)
+    replacing_keeps_events(was, at, piece, others, now, all)
+  }
+}
 
-  if before.state is :ready(ran) { job.step_keeps_reading(ran, few, more) }
+// What one piece can't do without is something that the whole document calls for.
+proof fn wait_is_called_for(
+  document: Block,
+  passed: [Event],
+  pieces: [Piece],
+  at: Int,
+  ran: Job,
+  others: [Piece],
+  need: Need,
+  known: Answers,
+) {
+  require 0 <= at < pieces.size and is_split(pieces[at], ran, others) and ran.waits_for(need, known)
+  require every all: Answers {
+    if all.extends(known) {
+      passed + events_of(pieces, all) == reading.of_document(document, all)
+    }
+  }
+
+  claim reading.calls_for(document, need, known)
+
+  prove every all: Answers {
+    if all.extends(known) and not all.has(need) { events_of(pieces, all).has(:needs(need)) }
+  } by {
+    job.keeps_waiting(ran, need, known, all)
+    events_around(pieces, at, all)
+  }
+
+  unfold reading.calls_for(document, need, known)
 }
 
 spec fn report_of(pieces: [Piece], steps_left: Int, known: Answers) -> Report {
