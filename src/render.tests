@@ -193,7 +193,7 @@ test "a comment prints nothing, and what follows it is rendered" {
 test "an object passes a test unless it's empty" {
   var render = start(`{{if a}}A{{end}}{{if b}}B{{end}}`)
   _ = render.settle()
-  _ = render.give("a", `{}`)
+  expect render.give("a", `{}`) == Turn {}
   expect render.give("b", `{"f":null}`) == Turn { text: "B", ending: :done }
 }
 
