@@ -277,7 +277,6 @@ fn Render.run(edit self, id: PieceId, edit needs: List<Need>) {
 
   prove @pieces.position(id) == at
   prove identical(@pieces.items + @dropped, was[..=at] + others + was[at + 1..])
-  prove is_split(was[at], current, others)
 
   outcome = current.step(@known)
   spec ran = current
@@ -332,13 +331,7 @@ fn Render.run(edit self, id: PieceId, edit needs: List<Need>) {
 }
 
 fn Render.trim_ready(edit self) {
-  while @ready.last() is some(last) and not @is_ready(last) {
-    invariant every at, piece in @pieces.items {
-      if piece.state is :ready(_) { @ready.has(@pieces.ids[at]) }
-    }
-
-    _ = @ready.pop()
-  }
+  while @ready.last() is some(last) and not @is_ready(last) { _ = @ready.pop() }
 }
 
 fn Render.is_ready(self, id: PieceId) -> Bool {
@@ -366,10 +359,6 @@ pub fn Render.fill(edit self, entry: Entry) {
 
   for left, id in reverse waiters {
     invariant every at, piece in @pieces.items {
-      if piece.state is :ready(_) { @ready.has(@pieces.ids[at]) }
-    }
-
-    invariant every at, piece in @pieces.items {
       if piece.state is :waiting(waiter, other) {
         if other == need {
           waiters[..left].has(@pieces.ids[at])
@@ -380,13 +369,6 @@ pub fn Render.fill(edit self, entry: Entry) {
         }
       }
     }
-
-    invariant every all: Answers {
-      events_of(@pieces.items + @dropped, all) == events_of(old @pieces.items + @dropped, all)
-    }
-
-    invariant @dropped.is_empty()
-      or (@pieces.items.last() is some(last) and last.state is :failed(_))
 
     if not @pieces.has(id) { continue }  // It came after a failure.
     piece = @pieces.at(id)

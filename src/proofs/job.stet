@@ -62,15 +62,10 @@ pub proof fn starts_waiting(job: Job, need: Need, known: Answers) {
   } by {
     step_keeps_reading(job, known, all)
   }
-
-  unfold job.waits_for(need, known)
 }
 
 pub proof fn keeps_waiting(job: Job, need: Need, few: Answers, more: Answers) {
   require job.waits_for(need, few) and more.extends(few) and not more.has(need)
 
   claim job.waits_for(need, more) and job.events(more) == [:needs(need)]
-
-  unfold job.waits_for(need, few)
-  unfold job.waits_for(need, more)
 }

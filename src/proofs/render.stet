@@ -28,8 +28,6 @@ proof fn events_around(pieces: [Piece], at: Int, known: Answers) {
     == events_of(pieces[..at], known)
       + pieces[at].events(known)
       + events_of(pieces[at + 1..], known)
-
-  events_of_join(pieces[..at], pieces[at..], known)
 }
 
 // Some pieces may take the place of one, if together they read as it did.
@@ -84,7 +82,6 @@ proof fn running_keeps_events(
     if all.extends(known) { events_of(now, all) == events_of(was, all) }
   } by {
     job.step_keeps_reading(ran, known, all)
-    prove piece.events(all) == reading.steps(was[at].steps) + ran.events(all)
     replacing_keeps_events(was, at, piece, others, now, all)
   }
 }
@@ -115,8 +112,6 @@ proof fn wait_is_called_for(
     job.keeps_waiting(ran, need, known, all)
     events_around(pieces, at, all)
   }
-
-  unfold reading.calls_for(document, need, known)
 }
 
 spec fn report_of(pieces: [Piece], steps_left: Int, known: Answers) -> Report {
@@ -173,8 +168,6 @@ proof fn every_hole_is_asked(render: Render) {
     all_are_asked(pieces, render.holes, known)
     events_of_join(pieces, render.dropped, known)
     head = render.passed + events_of(pieces, known)
-    prove reading.of_document(render.document, known) == head + events_of(render.dropped, known)
-    prove is_asked(head, render.holes)
     if not render.dropped.is_empty() {
       events_around(pieces, pieces.size - 1, known)
       prove head.last() is some(:failed(_))
