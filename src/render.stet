@@ -47,8 +47,8 @@ pub type Render {
   passed: ProofOnly<List<Event>> = proof_only([]),
   dropped: ProofOnly<List<Piece>> = proof_only([]),
 }
-  // Whatever answers are still to come, those and the pieces make up the document, in reading
-  // order.
+  // Whatever answers are still to come, what has left and the pieces make up the whole document, in
+  // reading order.
   claim every all: Answers {
     if all.extends(@known) {
       @passed + events_of(@pieces.items + @dropped, all) == reading.of_document(@document, all)
@@ -56,6 +56,8 @@ pub type Render {
   }
   claim @dropped.is_empty() or (@pieces.items.last() is some(last) and last.state is :failed(_))
   claim every event in @passed { event is not :needs(_) }
+
+  // So the application is owed what has been sent, followed by what the pieces will give.
   claim if @pieces.items.is_empty() { @steps <= @limits.max_steps }
   claim every all: Answers {
     if all.extends(@known) {
@@ -75,6 +77,8 @@ pub type Render {
         and waiter.waits_for(need, @known)
     }
   }
+
+  // The template stays the same, and no answer or ask is ever forgotten.
   claim every pub method {
     identical(@document, old @document) and @limits == old @limits and @known.extends(old @known)
   }
@@ -204,6 +208,7 @@ pub fn Render.take_turn(edit self, may_work_ahead: Bool, is_time_up: fn() -> Boo
   turn
 }
 
+// Returns none while there's more to send or to work out at the front.
 fn Render.ending(self) -> Ending? {
   claim every all: Answers {
     if all.extends(@known) and result is some(ending) {
@@ -330,6 +335,7 @@ fn Render.run(edit self, id: PieceId, edit needs: List<Need>) {
   @trim_ready()
 }
 
+// Sees to it that the last piece listed as ready really is.
 fn Render.trim_ready(edit self) {
   while @ready.last() is some(last) and not @is_ready(last) { _ = @ready.pop() }
 }
