@@ -314,3 +314,42 @@ test "renders work ahead again once the connection is back under half full" {
 
   expect session.settle().sorted() == ["b", "d"]
 }
+
+// Starts `count` statements, each a header and then its rows, and returns how they end. The header
+// is `depth` withs around a record. It's answered at once, or only when the session rests.
+fn statement_endings(count: Int, rows: Int, depth: Int, is_slow: Bool) -> List<Text> {
+  header = `{{with a = 1}}`.repeat(depth) + `{{town}}` + `{{end}}`.repeat(depth)
+  template = `{{include "header"}}{{for a in list}}{{for b in list}}{{b}}{{end}}{{end}}`
+  list = json.encode_raw(List.filled(rows.isqrt(), 0))
+  var session = Session.new(Limits { max_weight: 1 << 20 })
+  for at in 0..count {
+    start = Start { render: "{at}", template, records: Map.of_pairs([("list", list)]) }
+    expect session.apply(session.prepare_start(start)) == []
+  }
+
+  var asks = Deque<Ask>(), endings = List<Text>()
+  while not session.is_idle() {
+    var messages = List<Message>()
+    if not (is_slow and session.has_work()) and asks.pop_front() is some(ask) {
+      value = if ask.fragment is none { "Leeds" } else { header }
+      messages = session.reply(ask.ask, :json(json.quote(value)))
+    } else {
+      messages = session.work(() => false)
+    }
+
+    for message in messages {
+      match message {
+        :ask(ask) => asks.push_back(ask)
+        :done(_) => endings.push("done")
+        :failed(failure) => endings.push(failure.code)
+        :text(_) | :error(_) => {}
+      }
+    }
+  }
+
+  endings
+}
+
+test "statements that are done when their headers come at once are also done when they come late" {
+  expect statement_endings(4, 400, 6, is_slow: each(false, true)) == List.filled(4, "done")
+}
