@@ -353,3 +353,16 @@ fn statement_endings(count: Int, rows: Int, depth: Int, is_slow: Bool) -> List<T
 test "statements that are done when their headers come at once are also done when they come late" {
   expect statement_endings(4, 400, 6, is_slow: each(false, true)) == List.filled(4, "done")
 }
+
+type StatementCount = Int where 1 <= it <= 6
+type RowCount = Int where 0 <= it <= 2500
+type HeaderDepth = Int where 0 <= it <= 30
+
+// The templates and answers here never weigh a third of the limit, and the rest is work ahead.
+test "working ahead never fails a render whose template and answers have room" (
+  count: StatementCount,
+  rows: RowCount,
+  depth: HeaderDepth,
+) {
+  expect statement_endings(count, rows, depth, is_slow: true) == List.filled(count, "done")
+}
