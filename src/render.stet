@@ -10,7 +10,7 @@ import ./job { Job, Outcome }
 import ./limits { Limits }
 import ./problem { Problem }
 import ./reading { End, Event, Report }
-import ./sequence { Sequence }
+import ./sequence { Sequence, Weighted }
 import ./template { Block, Template }
 
 // A turn ends after this many steps or bytes, to let other renders have theirs.
@@ -22,6 +22,15 @@ const max_turn_text_size = 32 << 10
 type Piece { state: State, steps: Size = 0 }
 type State = ready(Job) | waiting(Job, ProofOnly<Need>) | text(Frozen<Text>) | failed(Problem)
 type PieceId = sequence.Id<Piece>
+
+Piece is Weighted {
+  fn weight(self) -> Int {
+    match @state {
+      :ready(job) | :waiting(job, _) => job.weight()
+      :text(_) | :failed(_) => 256
+    }
+  }
+}
 
 pub type Render {
   pieces: Sequence<Piece>,
@@ -36,9 +45,8 @@ pub type Render {
   // What has been asked for and not answered, and the pieces that wait for each.
   holes: Map<Need, List<PieceId>> = Map(),
 
-  // The weight of the template and the holes, and that of the heaviest job so far.
+  // The weight of the template and the holes.
   own_weight: Int,
-  job_weight: Int = 0,
 
   // For proofs: the template, the text of all turns so far, what has left from the front, and the
   // pieces cut off by a failure.
@@ -123,7 +131,7 @@ pub fn Render.new(parsed: Template, take known: Answers, limits: Limits) -> Rend
 
 // Estimates the memory that the render holds, in bytes.
 pub fn Render.weight(self) -> Int {
-  @own_weight + @known.weight + @pieces.size() * @job_weight + @ready.size * 8
+  @own_weight + @known.weight + @pieces.weight + @ready.size * 8
 }
 
 // Returns false if the render can do nothing until it gets an answer.
@@ -273,7 +281,6 @@ fn Render.run(edit self, id: PieceId, edit needs: List<Need>) {
   spec var others: [Piece] = []
 
   var current = whole
-  @job_weight = max(@job_weight, current.weight())
   if @ready.last() == id { _ = @ready.pop() }
   if current.split_off_rest() is some(rest) {
     spec others = [Piece { state: :ready(rest) }]

@@ -2,14 +2,18 @@
 // can be filled and grow without moving what comes after it.
 import idmap { IdMap }
 
+// A weight is an estimate of memory, in bytes.
+pub trait Weighted { weight(self) -> Int }
+
 pub type Link<T> { item: T, next: Id<T>? }
 pub type Id<T> = idmap.Id<Link<T>>
 
 // To a proof, it's the plain list `items`, in which each item has its id at the same place in
 // `ids`.
-pub type Sequence<T> {
+pub type Sequence<T: Weighted> {
   links: IdMap<Link<T>>,
   pub readonly first: Id<T>?,
+  pub readonly weight: Int,  // of all the items together
   pub readonly ids: ProofOnly<List<Id<T>>>,
   pub readonly items: ProofOnly<List<T>>,
 }
@@ -27,13 +31,14 @@ pub type Sequence<T> {
 
 pub spec fn Sequence.position(self, id: Id<T>) -> Int { @ids.find(id) else @ids.size }
 
-pub fn of_one<T: Owned>(take item: T) -> Sequence<T> {
+pub fn of_one<T: Owned + Weighted>(take item: T) -> Sequence<T> {
   claim identical(result.items, [item])
 
   spec only = item
+  weight = item.weight()
   var links = IdMap<Link<T>>.new()
   first = links.add(Link { item, next: none })
-  Sequence { links, first, ids: proof_only([first]), items: proof_only([only]) }
+  Sequence { links, first, weight, ids: proof_only([first]), items: proof_only([only]) }
 }
 
 pub fn Sequence.size(self) -> Size {
@@ -60,6 +65,7 @@ pub fn Sequence.put(edit self, id: Id<T>, take item: T) {
   claim identical(@items, (old @items).with_item_at(@position(id), item))
 
   spec items = if @ids.has(id) { @items.with_item_at(@position(id), item) } else { @items }
+  @weight += item.weight() - @links.at(id).item.weight()
   @links.at(id).item = item
   @items = proof_only(items)
 }
@@ -72,6 +78,7 @@ pub fn Sequence.insert_after(edit self, id: Id<T>, take item: T) -> Id<T> {
 
   next = @links.at(id).next
   @items = proof_only(@items[..cut] + [item] + @items[cut..])
+  @weight += item.weight()
   added = @links.add(Link { item, next })
   @links.at(id).next = added
   @ids = proof_only(@ids[..cut] + [added] + @ids[cut..])
@@ -85,6 +92,7 @@ pub fn Sequence.remove_first(edit self) {
 
   link = @links.remove(@first else return) else panic("the first link exists")
   @first = link.next
+  @weight -= link.item.weight()
   @ids = proof_only(@ids[1..])
   @items = proof_only(@items[1..])
 }
@@ -111,7 +119,9 @@ pub fn Sequence.remove_all_after(edit self, id: Id<T>) {
       }
     }
 
-    next = (@links.remove(doomed) else panic("a link that's pointed to exists")).next
+    removed = @links.remove(doomed) else panic("a link that's pointed to exists")
+    @weight -= removed.item.weight()
+    next = removed.next
     spec gone += 1
   }
 

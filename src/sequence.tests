@@ -1,15 +1,25 @@
-type Change = insert_after(u8) | remove_all_after(u8) | remove_first
+type Change = insert_after(u8) | put(u8) | remove_all_after(u8) | remove_first
+type Item { number: Int }
+
+Item is Weighted {
+  fn weight(self) -> Int { @number }
+}
 
 test "a sequence agrees with a plain list" (changes: List<Change>) {
-  var sequence = of_one(-1)
-  var model = List<(Id<Int>, Int)>()
+  var sequence = of_one(Item { number: -1 })
+  var model = List<(Id<Item>, Int)>()
   model.push((sequence.first else panic("it has one item"), -1))
   for number, change in changes {
     if model.is_empty() { break }
     match change {
       :insert_after(choice) => {
         at = Int(choice) % model.size
-        model.insert(at + 1, (sequence.insert_after(model[at].0, number), number))
+        model.insert(at + 1, (sequence.insert_after(model[at].0, Item { number }), number))
+      }
+      :put(choice) => {
+        at = Int(choice) % model.size
+        sequence.put(model[at].0, Item { number })
+        model[at].1 = number
       }
       :remove_all_after(choice) => {
         at = Int(choice) % model.size
@@ -23,10 +33,11 @@ test "a sequence agrees with a plain list" (changes: List<Change>) {
     }
 
     expect sequence.size() == model.size
+    expect sequence.weight == model.sum(((_, weight)) => weight)
   }
 
   for (id, item) in model {
-    expect sequence.first == id and sequence.at(id) == item
+    expect sequence.first == id and sequence.at(id).number == item
     sequence.remove_first()
   }
 
