@@ -1,5 +1,6 @@
 import json
 import random { Rng }
+import tasks
 import ./model { Document, Failure, Gap }
 import ./protocol { Ask }
 
@@ -365,4 +366,39 @@ test "working ahead never fails a render whose template and answers have room" (
   depth: HeaderDepth,
 ) {
   expect statement_endings(count, rows, depth, is_slow: true) == List.filled(count, "done")
+}
+
+// Starts up to 60 renders, under a real limit on memory that's twice the session's. Each is left
+// waiting for `never`. Its other asks are answered with 1 whenever the session rests, latest first.
+fn pile_up(template: Str, record: Str = "0") {
+  max_weight = 512 << 10
+  records = "\{\"list\":{json.encode(List.filled_by(24, i => i))},\"record\":{record}}"
+  tasks.isolated(limits: tasks.Limits { memory: 2 * max_weight }, () => {
+    var session = Session.new(Limits { max_weight })
+    for at in 0..60 {
+      start = json.object().text("type", "render").text("render", "{at}").text("template", template)
+      _ = session.apply(session.prepare(start.raw("records", records).finish()))
+
+      var asks = List<Int>()
+      loop {
+        while session.has_work() {
+          for message in session.work(() => false) {
+            if message is :ask(ask) and ask.record != "never" { asks.push(ask.ask) }
+          }
+        }
+
+        _ = session.reply(asks.pop() else break, :json("1"))
+      }
+    }
+
+    expect session.renders.size() > 0
+  })
+}
+
+fn rows_of(row: Str) -> Text {
+  `{{for a in list}}{{for b in list}}` + row + `{{end}}{{end}}`
+}
+
+test "renders that worked ahead and then wait again stay within the connection's memory" {
+  pile_up(`{{first}}` + rows_of(".") + `{{never}}`)
 }
