@@ -402,3 +402,44 @@ fn rows_of(row: Str) -> Text {
 test "renders that worked ahead and then wait again stay within the connection's memory" {
   pile_up(`{{first}}` + rows_of(".") + `{{never}}`)
 }
+
+test "the memory of work ahead is counted, whatever it holds and whatever becomes of it" {
+  rows = rows_of(
+    each(
+      ".",
+      `{{record}}`,
+      `{{never}}`,
+      `{{first}}`,
+      `{{with c = b}}`.repeat(8) + `{{never}}` + `{{end}}`.repeat(8),
+      `{{if a < 4}}{{f(a)}}{{g(b)}}{{end}}`,
+    )
+  )
+
+  // A number has no fields, so `.field` fails once its answer comes, and cuts off what follows.
+  template = each(
+    `{{never}}` + rows,
+    `{{first}}` + rows + `{{never}}`,
+    `{{never}}{{first.field}}` + rows,
+    `{{never}}{{for i in list}}{{if h(i)}}{{k(i).field}}` + rows + `{{end}}{{end}}`,
+  )
+  pile_up(template, record: "9".repeat(100))
+}
+
+test "so is the memory of any template" {
+  part = each(
+    ".",
+    `{{1}}`,
+    `{{1}}.`,
+    `{{#}}.`,
+    `{{a.b.c.d.e.f.g.h.i.j}}`,
+    `{{if 1<1or 1<1or 1<1or 1}}{{end}}`,
+    `{{for a,b in c}}{{end}}`,
+    `{{with a=b}}{{end}}`,
+  )
+  pile_up(`{{never}}{{if false}}` + part.repeat(each(1, 100)) + `{{end}}`)
+}
+
+test "and of any record" {
+  item = each("null", "0", `""`, "[]", "[[0]]", `{}`, `{"a":{"b":0}}`, `{"a":0,"a":0}`)
+  pile_up(`{{never}}`, record: "[{List.filled(300, item).join(",")}]")
+}
