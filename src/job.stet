@@ -75,8 +75,8 @@ pub fn Job.new(block: Block) -> Job {
   Job { work: all_of(block), scope: :empty, includes: Includes.new(), nesting: 0 }
 }
 
-// Estimates the memory that a job holds, in bytes, if it shares its scope with no other.
-pub fn Job.weight(self) -> Int { 256 + 192 * @nesting }
+// Estimates the memory of a job's scope and includes, in bytes, if it shares them with no other.
+pub fn Job.weight(self) -> Int { 192 * @nesting }
 
 fn all_of(block: Block) -> Work { :nodes(block, 0, block.size) }
 

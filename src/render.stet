@@ -12,10 +12,15 @@ import ./problem { Problem }
 import ./reading { End, Event, Report }
 import ./sequence { Sequence, Weighted }
 import ./template { Block, Template }
+import ./value
 
 // A turn ends after this many steps or bytes, to let other renders have theirs.
 const max_turn_steps = 128
 const max_turn_text_size = 32 << 10
+
+// The weights of a place in the sequence and in a list of ids, either of which may be half empty.
+const place_weight = 256
+const id_weight = 16
 
 // A piece keeps the count of its own steps, and the render adds that up as the piece leaves. So the
 // limit on steps is also met at the same place whatever the order.
@@ -27,7 +32,9 @@ Piece is Weighted {
   fn weight(self) -> Int {
     match @state {
       :ready(job) | :waiting(job, _) => job.weight()
-      :text(_) | :failed(_) => 256
+      // Only a printed number has a text of its own. Any other belongs to a template or an answer.
+      :text(text) => 48 + min(text.size, value.max_number_size)
+      :failed(_) => 256
     }
   }
 }
@@ -47,6 +54,9 @@ pub type Render {
 
   // The weight of the template and the holes.
   own_weight: Int,
+
+  // The most that the places in `pieces` and `ready` have weighed. Neither gives its memory back.
+  places_weight: Int = 0,
 
   // For proofs: the template, the text of all turns so far, what has left from the front, and the
   // pieces cut off by a failure.
@@ -131,7 +141,12 @@ pub fn Render.new(parsed: Template, take known: Answers, limits: Limits) -> Rend
 
 // Estimates the memory that the render holds, in bytes.
 pub fn Render.weight(self) -> Int {
-  @own_weight + @known.weight + @pieces.weight + @ready.size * 8
+  @own_weight + @known.weight + @pieces.weight + @places_weight
+}
+
+// Call this whenever `pieces` or `ready` has grown.
+fn Render.weigh_places(edit self) {
+  @places_weight = max(@places_weight, @pieces.size() * place_weight + @ready.size * id_weight)
 }
 
 // Returns false if the render can do nothing until it gets an answer.
@@ -309,6 +324,7 @@ fn Render.run(edit self, id: PieceId, edit needs: List<Need>) {
       }
 
       @holes.get_or_insert(need, []).push(id)
+      @own_weight += id_weight
       proof job.starts_waiting(ran, need, @known)
       :waiting(current, proof_only(need))
     }
@@ -339,6 +355,7 @@ fn Render.run(edit self, id: PieceId, edit needs: List<Need>) {
     wait_is_called_for(@document, @passed, was, at, ran, others, need, @known)
   }
 
+  @weigh_places()
   @trim_ready()
 }
 
@@ -360,7 +377,7 @@ pub fn Render.fill(edit self, entry: Entry) {
 
   need = entry.need()
   waiters = @holes.swap_remove(need) else panic("only what was asked for is answered, and once")
-  @own_weight -= need.weight()
+  @own_weight -= need.weight() + waiters.size * id_weight
   @known.add(entry)
   prove every piece in @pieces.items {
     if piece.state is :waiting(waiter, other) and other != need { waiter.waits_for(other, @known) }
@@ -396,4 +413,6 @@ pub fn Render.fill(edit self, entry: Entry) {
 
     @ready.push(id)
   }
+
+  @weigh_places()
 }

@@ -224,3 +224,23 @@ test "an answered ask weighs no more than a record that came with the request" {
   _ = told.settle()
   expect asked.weight() == told.weight()
 }
+
+test "waiters that a failure cut off are weighed for as long as their ask lists them" {
+  rounds = 10
+  waiters = 500
+  cut_off = `{{never}}`.repeat(waiters)
+  var render = start(`{{never}}{{for i in l}}{{if h(i)}}{{k(i).f}}` + cut_off + `{{end}}{{end}}`)
+  _ = render.settle()
+  tests = render.give("l", json.encode(List.filled_by(rounds, i => i))).needs
+
+  // Each round makes its waiters, and then fails just before them.
+  var weights = List<Int>()
+  for test_need in reverse tests {
+    render.fill(Entry(test_need, :json("1")))
+    render.fill(Entry(render.settle().needs[0], :json("1")))
+    _ = render.settle()
+    weights.push(render.weight())
+  }
+
+  expect weights[rounds - 1] - weights[0] >= (rounds - 1) * waiters * 8
+}
