@@ -224,3 +224,18 @@ test "a render that ended before a bad line is still heard from" with scenarios 
       == [text("a", "Hello"), done("a"), `{"type":"error","message":"there has been no ask 0"}`]
   })
 }
+
+test "an application may take minutes over an answer while another render's text waits"
+    with scenarios {
+  with_server(() => {
+    _ = start("app", "slow", `{{name}}`)
+    long_text = "x".repeat(200_000)
+    request =
+      json.object().text("type", "render").text("render", "long").text("template", long_text)
+    begun = write_bytes("app", request.finish() + "\n", 0s).bytes()
+    wait(2m)
+
+    rest = write_bytes("app", `{"type":"answer","ask":1,"value":"Ann"}` + "\n", 1s).bytes()
+    expect concat([begun, rest]).utf8_lossy().lines().last() == done("slow")
+  })
+}
