@@ -225,17 +225,30 @@ test "a render that ended before a bad line is still heard from" with scenarios 
   })
 }
 
+// Is asked for a name, and then neither reads nor writes for `pause`. Meanwhile another render has
+// `unread_size` bytes of text for it, and it has sent `sent_size` bytes of its answer. Returns
+// whether the render is then done.
+fn is_done_after(pause: Duration, unread_size: Size, sent_size: Size) -> Bool {
+  _ = start("app", "slow", `{{name}}`)
+  other = json.object().text("type", "render").text("render", "other")
+  request = other.text("template", "x".repeat(unread_size)).finish()
+  reply = `{"type":"answer","ask":1,"value":"Ann"}` + "\n"
+  _ = write_bytes("app", request + "\n" + reply[..sent_size], 0s)
+  wait(pause)
+  exchange("app", reply[sent_size..]).has(done("slow"))
+}
+
 test "an application may take minutes over an answer while another render's text waits"
     with scenarios {
-  with_server(() => {
-    _ = start("app", "slow", `{{name}}`)
-    long_text = "x".repeat(200_000)
-    request =
-      json.object().text("type", "render").text("render", "long").text("template", long_text)
-    begun = write_bytes("app", request.finish() + "\n", 0s).bytes()
-    wait(2m)
+  with_server(() => { expect is_done_after(2m, 200_000, 0) })
+}
 
-    rest = write_bytes("app", `{"type":"answer","ask":1,"value":"Ann"}` + "\n", 1s).bytes()
-    expect concat([begun, rest]).utf8_lossy().lines().last() == done("slow")
+test "a pause may last five minutes and no longer, whatever is on its way in either direction"
+    with scenarios {
+  pause = each(10s, 100s, 295s, 305s)
+  unread_size = each(0, 1000, 200_000)
+  sent_size = each(0, 20)
+  with_server(() => {
+    expect is_done_after(pause, unread_size, sent_size) == (pause < 5m)
   })
 }
