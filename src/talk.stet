@@ -7,7 +7,7 @@ import server/listener { Connection }
 import ./protocol { Goodbye, Message, Violation }
 import ./session { Command, Session }
 
-// An application may be this slow to answer, or leave a connection unused for this long.
+// An application may be this slow to answer or to read, or leave a connection unused for this long.
 const idle_timeout = 5m
 
 // An application may send this much before it reads anything.
@@ -25,6 +25,7 @@ const never_woken = tasks.Notify.new()
 
 pub const options: listener.Options = listener.Options {
   idle_timeout,
+  write_timeout: idle_timeout,
   shutdown_timeout: 4s,
   files_per_connection: 0,
   memory_per_connection: 1 << 20,
