@@ -142,6 +142,9 @@ fn play(
       app.answer(rng.below(app.questions.size))
     }
 
+    // The renders' sets hold the open asks, and keep none that was answered.
+    expect app.session.renders.values.sum(active => active.asks.size) == app.session.asks.size
+
     if app.session.has_work() { continue }
     for client in app.clients { check(client, app.session) }
   }
