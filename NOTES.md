@@ -23,8 +23,9 @@ Rules 1 and 4 give way to the limits in README.md: a render that's canceled, lef
 - A record that's too deep, repeats a field or has too long a number fails the render as `bad_answer`, where it's first used.
 - A render that's going to fail may ask for things after the failure, until it knows of that failure.
 - Keys are told apart by spelling, so `7`, `7.0` and `"7"` are three asks.
-- Numbers compare by exact value, and texts by code point. Values of different kinds are unequal. Ordering anything but two numbers or two texts fails the render, and so does `==` on two lists or two objects.
+- Numbers compare by exact value, and texts by code point. Comparing two numbers fails the render if an exponent has over 15 digits. Values of different kinds are unequal. Ordering anything but two numbers or two texts fails the render, and so does `==` on two lists or two objects.
 - A loop over anything but a list fails the render, even null, so a misspelled field can't give an invoice with no lines.
+- Half a surrogate pair in a JSON text is read as U+FFFD.
 - A quoted text in a tag has no escapes, and ends at the next quote.
 - The words `true false null not and or if else for in with include end` can't name a variable or a record.
 - On SIGTERM, running renders get about three seconds to finish. Then their connection is closed, with an `error` if it was waiting and with a reset if it was busy.

@@ -56,6 +56,8 @@ expect verdict(each("order.total == 12.5", `1 != "1"`, "null == null")) == "true
 expect verdict(each("9 < 10", `"9" > "10"`, "2 <= 2", "2 >= 2")) == "true"
 expect verdict(each("order == null", "0 == false", "2 < 2", "2 > 2", "3 <= 2", "2 >= 3")) == "false"
 expect verdict("9007199254740993 > 9007199254740992") == "true"
+expect verdict("1e999999999999999 > 1e999999999999998") == "true"
+expect verdict("1e9999999999999999 > 1") == "can't compare a number with a number"
 expect verdict(each("true or true and false", "not 1 == 2", "not (true and false)")) == "true"
 expect verdict(each("not false and false", "(true or true) and false")) == "false"
 expect verdict(`1 < "2"`) == "can't compare a number with a text"

@@ -77,7 +77,8 @@ fn is_zero(number: Str) -> Bool {
   not mantissa.bytes.any(byte => byte is '1'..='9')
 }
 
-// Values of different kinds are unequal. Returns none for two lists or two objects.
+// Values of different kinds are unequal. Returns none for two lists or two objects, or two numbers
+// that have no order.
 pub fn Value.equals(self, other: Value) -> Bool? {
   if @kind() != other.kind() { return false }
   match self {
@@ -88,7 +89,7 @@ pub fn Value.equals(self, other: Value) -> Bool? {
 }
 
 // Returns -1, 0 or 1 for two numbers, by their exact values, or for two texts, by their code
-// points.
+// points. A number whose exponent has over 15 digits has no order.
 pub fn Value.order(self, other: Value) -> Int? {
   match (self, other) {
     (:number(a), :number(b)) => a.compare(b.value)
@@ -136,6 +137,7 @@ fn from_node(node: json.Node) -> Value {
 
 expect from_json("12.50").printed()?.value == "12.50"
 expect from_json(`"a\nb"`).printed()?.value == "a\nb"
+expect from_json(`"a\ud83d"`).printed()?.value == "a�"
 expect from_json(each("null", "[]", "\{}")).printed() is none
 expect from_json("1".repeat(101)) fails Unusable { .. }
 expect from_json("[".repeat(5000) + "]".repeat(5000)) fails Unusable { .. }
