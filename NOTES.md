@@ -3,6 +3,8 @@
 ## Open questions
 - **May a fragment include itself if the data would end the recursion,** as for a tree? SPEC.md says that it fails, so it does, as soon as the second include is reached. One in a branch that isn't taken is never reached, and does no harm.
 - **Who may connect?** SPEC.md has no accounts. The server keeps nothing and shares nothing between connections, so anyone who can reach the port may render. There's no TLS.
+- **Should a batch that's too big wait, and not fail?** A connection holds about 1,200 renders of a letter with 100 tags. Past that, whichever render grows next fails as `overloaded`, even one that began earlier, so an application has to pace its own batches. The server could instead queue new renders, or let renders share a parsed fragment.
+- **Should renders go on once their application has gone?** A closed connection looks like one whose application has only stopped sending, until there's text to send. So a render that prints nothing runs on to its limit on steps, which takes seconds, or days if it's built to be slow. The server could instead limit a render's time, or the time after a close, which would cut some honest renders short.
 
 ## Rules that always hold
 1. My document reads the same whatever order I answer the callbacks in. If it fails, it fails at the same place, for the same reason.

@@ -177,7 +177,7 @@ fn Session.enqueue(edit self, id: ActiveId) {
   if not replace(edit @renders.at(id).is_queued, true) { @queue.push_back(id) }
 }
 
-// The other half is kept for the answers that let text leave.
+// The other half is for new renders, and for the answers that let text leave.
 fn Session.has_room_to_work_ahead(self) -> Bool { @weight < @limits.max_weight / 2 }
 
 // Gives the next render a turn.
