@@ -319,6 +319,21 @@ test "renders work ahead again once the connection is back under half full" {
   expect session.settle().sorted() == ["b", "d"]
 }
 
+test "statements that have sent their rows leave a later render room to work ahead" {
+  template = `{{head}}{{for r in rows}}{{r}},{{end}}{{foot}}`
+  records: Map<Text, json.RawJson> = Map.of_pairs([("rows", json.encode_raw(List.filled(100, 1)))])
+  var session = Session.new(Limits { max_weight: 1 << 20 })
+  for at in 0..10 {
+    expect session.apply(session.prepare_start(Start { render: "{at}", template, records })) == []
+    expect session.settle() == ["head", "foot"]
+    expect session.reply(2 * at + 1, :json(`"H"`)) == []
+    expect session.settle() == []
+  }
+
+  session.start("last", `{{a}} {{b}} {{c}}`)
+  expect session.settle() == ["a", "b", "c"]
+}
+
 // Starts `count` statements, each a header and then its rows, and returns how they end. The header
 // is `depth` withs around a record. It's answered at once, or only when the session rests.
 fn statement_endings(count: Int, rows: Int, depth: Int, is_slow: Bool) -> List<Text> {

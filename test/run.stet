@@ -110,6 +110,36 @@ fn room_comes_back(edit app: Application) {
   check(app.receive().at("record").text() == "b", "the small one goes on once there's room")
 }
 
+// Returns the record that the next message asks for, and the ask's number.
+fn Application.next_ask(edit self) -> (Text, Int) {
+  message = @receive()
+  check(message.at("type").text() == "ask", "an ask comes next")
+  (message.at("record").text(), message.at("ask").int())
+}
+
+fn sent_text_takes_no_room(edit app: Application) {
+  template = `{{head}}{{for r in rows}}{{r}},{{end}}{{foot}}`
+  records = "\{\"rows\":{json.encode(List.filled(4000, 1))}}"
+  body = "H" + "1,".repeat(4000)
+  var feet = List<Int>()
+  for i in 0..70 {
+    app.send(render_request("{i}", template, records))
+    (_, head) = app.next_ask()
+    feet.push(app.next_ask().1)
+    app.answer(head, `"H"`)
+    var text = ""
+    while text.size < body.size { text.add(app.receive().at("text").text()) }
+    check(text == body, "each statement sends its rows")
+  }
+
+  app.send(render_request("last", `{{a}} {{b}} {{c}}`))
+  check(List.filled_by(3, _ => app.next_ask().0) == ["a", "b", "c"], "there's room to work ahead")
+  for foot in feet {
+    app.answer(foot, `"F"`)
+    check(app.finish() == ("F", "done"), "each statement is done")
+  }
+}
+
 fn writes_before_reading(edit app: Application) {
   template = "x".repeat(1 << 20)
   for i in 0..24 { app.connection.send(render_request("{i}", template) + "\n") }
@@ -159,6 +189,7 @@ fn main() {
   try_out(port, longest_line)
   try_out(port, runaway_render)
   try_out(port, room_comes_back)
+  try_out(port, sent_text_takes_no_room)
   try_out(port, writes_before_reading)
   try_out(port, half_close)
   try_out(port, unfinished_line)
