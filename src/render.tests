@@ -1,4 +1,5 @@
 import json
+import random
 import ./answers { RecordName }
 import ./parse
 import ./problem { Fault }
@@ -223,6 +224,39 @@ test "an answered ask weighs no more than a record that came with the request" {
   var told = Render.new(parse.parse(source), known, Limits {})
   _ = told.settle()
   expect asked.weight() == told.weight()
+}
+
+// A hole, and then rows that each print the hole's record or a dot.
+data Section { rows: u8, repeats_hole: Bool }
+type Sections = List<Section> where it.size <= 6
+
+fn source_of(sections: [Section]) -> Text {
+  var source = ""
+  for at, section in sections {
+    hole = "\{\{h{at}}}"
+    source += hole + (if section.repeats_hole { hole } else { `{{"."}}` }).repeat(Int(section.rows))
+  }
+
+  source
+}
+
+test "a render weighs what it would if its answers so far had come with the request" (
+  sections: Sections,
+  order: u64,
+) {
+  source = source_of(sections)
+  var names = List.filled_by(sections.size, at => "h{at}"), rng = random.new(order)
+  rng.shuffle(edit names)
+
+  var asked = start(source), known = Answers.new()
+  _ = asked.settle()
+  for name in names {
+    _ = asked.give(name, "1")
+    known.add(Entry(record(name), :json("1")))
+    var told = Render.new(parse.parse(source), known, Limits {})
+    _ = told.settle()
+    expect asked.weight() == told.weight()
+  }
 }
 
 test "waiters that a failure cut off are weighed for as long as their ask lists them" {

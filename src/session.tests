@@ -421,6 +421,14 @@ test "renders that worked ahead and then wait again stay within the connection's
   pile_up(`{{first}}` + rows_of(".") + `{{never}}`)
 }
 
+test "so do renders that have sent any share of their work ahead, and hold the rest" {
+  set_time_limit(120s)
+  total = each(18, 34, 130, 260)
+  sent = total * each(3, 4, 5, 7) / 8
+  row = each(`{{1}}`, `{{never}}`)
+  pile_up(`{{first}}` + `{{1}}`.repeat(sent) + `{{never}}` + row.repeat(total - sent))
+}
+
 test "the memory of work ahead is counted, whatever it holds and whatever becomes of it" {
   rows = rows_of(
     each(
