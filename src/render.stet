@@ -18,9 +18,12 @@ import ./value
 const max_turn_steps = 128
 const max_turn_text_size = 32 << 10
 
-// The weights of a place in the sequence and in a list of ids, either of which may be half empty.
+// The weights of a piece's place in `pieces` and `ready`, and of its id in an ask's list.
 const place_weight = 256
 const id_weight = 16
+
+// A render may have twice as many places as pieces, and this many more, before it gives them back.
+const spare_places = 16
 
 // A piece keeps the count of its own steps, and the render adds that up as the piece leaves. So the
 // limit on steps is also met at the same place whatever the order.
@@ -55,8 +58,8 @@ pub type Render {
   // The weight of the template and the holes.
   own_weight: Int,
 
-  // The most that the places in `pieces` and `ready` have weighed. Neither gives its memory back.
-  places_weight: Int = 0,
+  // The most that `pieces` or `ready` has held since `compact`, as neither shrinks by itself.
+  places: Int = 0,
 
   // For proofs: the template, the text of all turns so far, what has left from the front, and the
   // pieces cut off by a failure.
@@ -141,12 +144,24 @@ pub fn Render.new(parsed: Template, take known: Answers, limits: Limits) -> Rend
 
 // Estimates the memory that the render holds, in bytes.
 pub fn Render.weight(self) -> Int {
-  @own_weight + @known.weight + @pieces.weight + @places_weight
+  @own_weight + @known.weight + @pieces.weight + @pieces.size() * place_weight
 }
 
 // Call this whenever `pieces` or `ready` has grown.
-fn Render.weigh_places(edit self) {
-  @places_weight = max(@places_weight, @pieces.size() * place_weight + @ready.size * id_weight)
+fn Render.count_places(edit self) { @places = max(@places, max(@pieces.size(), @ready.size)) }
+
+// Frees the places of the pieces that have gone, which the weight no longer counts.
+fn Render.compact(edit self) {
+  new_ids = @pieces.compact()
+  @ready = @ready.filter_map(id => new_ids.get(id))
+  for _, edit waiters in @holes {
+    kept = waiters.filter_map(id => new_ids.get(id))
+    @own_weight -= (waiters.size - kept.size) * id_weight
+    waiters = kept
+  }
+
+  @places = 0
+  @count_places()
 }
 
 // Returns false if the render can do nothing until it gets an answer.
@@ -228,6 +243,7 @@ pub fn Render.take_turn(edit self, may_work_ahead: Bool, is_time_up: fn() -> Boo
     if turn.text.size >= max_turn_text_size or is_time_up() { break }
   }
 
+  if @places > 2 * @pieces.size() + spare_places { @compact() }
   turn
 }
 
@@ -355,7 +371,7 @@ fn Render.run(edit self, id: PieceId, edit needs: List<Need>) {
     wait_is_called_for(@document, @passed, was, at, ran, others, need, @known)
   }
 
-  @weigh_places()
+  @count_places()
   @trim_ready()
 }
 
@@ -414,5 +430,5 @@ pub fn Render.fill(edit self, entry: Entry) {
     @ready.push(id)
   }
 
-  @weigh_places()
+  @count_places()
 }

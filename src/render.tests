@@ -259,13 +259,14 @@ test "a render weighs what it would if its answers so far had come with the requ
   }
 }
 
-test "waiters that a failure cut off are weighed for as long as their ask lists them" {
-  rounds = 10
-  waiters = 500
-  cut_off = `{{never}}`.repeat(waiters)
-  var render = start(`{{never}}{{for i in l}}{{if h(i)}}{{k(i).f}}` + cut_off + `{{end}}{{end}}`)
+// Cuts off 500 waiters in each of 10 rounds, and returns the weight after each. Some pieces, as
+// many as `kept`, come before them and stay.
+fn weights_as_waiters_are_cut_off(kept: Size) -> List<Int> {
+  head = `{{never}}` + `{{1}}`.repeat(kept)
+  cut_off = `{{never}}`.repeat(500)
+  var render = start(head + `{{for i in l}}{{if h(i)}}{{k(i).f}}` + cut_off + `{{end}}{{end}}`)
   _ = render.settle()
-  tests = render.give("l", json.encode(List.filled_by(rounds, i => i))).needs
+  tests = render.give("l", json.encode(List.filled_by(10, i => i))).needs
 
   // Each round makes its waiters, and then fails just before them.
   var weights = List<Int>()
@@ -276,5 +277,31 @@ test "waiters that a failure cut off are weighed for as long as their ask lists 
     weights.push(render.weight())
   }
 
-  expect weights[rounds - 1] - weights[0] >= (rounds - 1) * waiters * 8
+  weights
+}
+
+test "waiters that a failure cut off are weighed for as long as their ask lists them" {
+  weights = weights_as_waiters_are_cut_off(kept: 1000)
+  expect weights[9] - weights[0] >= 9 * 500 * 8
+}
+
+test "they're dropped, along with their weight, when they were most of the render" {
+  weights = weights_as_waiters_are_cut_off(kept: 0)
+  expect weights[9] - weights[0] < 500 * 8
+}
+
+test "a render that has given back its places still knows what's ready and what waits" {
+  var render =
+    start(`{{a}}` + `{{1}}`.repeat(40) + `{{b}}{{c}}{{b}}{{d}}`, Limits { max_pieces: 44 })
+  expect render.settle() == Turn { needs: [record("a"), record("b"), record("c")] }
+
+  // It can't work ahead in this turn, so the rest of the template stays ready.
+  render.fill(Entry(record("a"), :json("0")))
+  expect render.take_turn(false, () => false) == Turn { text: "0" + "1".repeat(40) }
+  expect render.places == 3
+
+  expect render.settle() == Turn { needs: [record("d")] }
+  expect render.give("d", "4") == Turn {}
+  expect render.give("b", "2") == Turn { text: "2" }
+  expect render.give("c", "3") == Turn { text: "324", ending: :done }
 }

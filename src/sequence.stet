@@ -128,3 +128,24 @@ pub fn Sequence.remove_all_after(edit self, id: Id<T>) {
   @ids = proof_only(@ids[..cut])
   @items = proof_only(@items[..cut])
 }
+
+// Frees the memory that removed items have left behind. That takes a new table, in which old ids
+// mean nothing, so this returns each item's new id by its old one.
+pub fn Sequence.compact<T: Copy + Owned + Weighted>(edit self) -> Map<Id<T>, Id<T>> {
+  claim identical(@items, old @items)
+  claim every at in 0..@ids.size { result.get((old @ids)[at]) == @ids[at] }
+
+  var new_ids = Map<Id<T>, Id<T>>()
+  var from = @first else return new_ids
+  var compacted = of_one<T>(@at(from))
+  var to = compacted.first else panic("it has one item")
+  new_ids.reserve(@size())
+  loop {
+    new_ids[from] = to
+    from = @links.at(from).next else break
+    to = compacted.insert_after(to, @at(from))
+  }
+
+  self = compacted
+  new_ids
+}

@@ -1,4 +1,4 @@
-type Change = insert_after(u8) | put(u8) | remove_all_after(u8) | remove_first
+type Change = insert_after(u8) | put(u8) | remove_all_after(u8) | remove_first | compact
 type Item { number: Int }
 
 Item is Weighted {
@@ -29,6 +29,11 @@ test "a sequence agrees with a plain list" (changes: List<Change>) {
       :remove_first => {
         sequence.remove_first()
         expect not sequence.has(model.remove(0).0)
+      }
+      :compact => {
+        new_ids = sequence.compact()
+        expect new_ids.size == model.size
+        model = model.map(((id, item)) => (new_ids[id], item))
       }
     }
 
