@@ -1,10 +1,7 @@
 # Notes
 
 ## Open questions
-- **May a fragment include itself if the data would end the recursion,** as for a tree? SPEC.md says that it fails, so it does, as soon as the second include is reached. One in a branch that isn't taken is never reached, and does no harm.
-- **Who may connect?** SPEC.md has no accounts. The server keeps nothing and shares nothing between connections, so anyone who can reach the port may render. There's no TLS.
-- **Should a batch that's too big wait, and not fail?** A connection holds about 1,200 renders of a letter with 100 tags. Past that, whichever render grows next fails as `overloaded`, even one that began earlier, so an application has to pace its own batches. The server could instead queue new renders, or let renders share a parsed fragment.
-- **Should renders go on once their application has gone?** A closed connection looks like one whose application has only stopped sending, until there's text to send. So a render that prints nothing runs on to its limit on steps, which takes seconds, or days if it's built to be slow. The server could instead limit a render's time, or the time after a close, which would cut some honest renders short.
+None.
 
 ## Rules that always hold
 1. My document reads the same whatever order I answer the callbacks in. If it fails, it fails at the same place, for the same reason.
@@ -13,11 +10,18 @@
 4. A slow answer holds up only the text that depends on it. The rest of the document, and my other renders, carry on.
 5. A fragment that includes itself, directly or through others, fails that render alone, and I'm told the loop.
 6. One render's data never appears in another's text.
-7. Every render ends once, as done or failed, and is never called done with text missing.
+7. Every render ends exactly once, as done or failed, whether it started or not, and is never called done with text missing.
+8. Waiting in a batch changes only when a render starts, never its text, what it may ask for or where it fails.
+9. A batch render is never left waiting when it could start, and none starts before an earlier one that's still waiting.
+10. Text that has been sent takes up none of my connection's room.
 
-Rules 1 and 4 give way to the limits in README.md: a render that's canceled, left unanswered or out of memory stops wherever it has got to, and work ahead of a hole is bounded.
+Rules 1 and 4 give way to the limits in README.md: a render that's canceled, left unanswered, abandoned or out of memory stops wherever it has got to, and work ahead of a hole is bounded.
 
 ## Other rules that a user would notice
+- A fragment that includes itself fails as soon as the second include is reached, even if the data would end the recursion. One in a branch that isn't taken is never reached, and does no harm.
+- A batch render that can start does so before any later request is acted on, and before other renders work ahead into the room.
+- A waiting render's line counts as it was sent, up to its line feed, so a carriage return before that counts too.
+- Once the sending side is closed, a render fails as `unanswered` as soon as it can do no more without an answer, even while others are busy. Until then it may still send asks, which count as messages.
 - An ask has no time limit of its own. An application that can't answer one refuses it, or cancels the render.
 - A repeated answer, or one for a render that has ended, is ignored. Asks are numbered from 1 for the whole connection.
 - A line that isn't a request, an answer to an ask that was never made, or a render whose name is in use closes the connection. A request's unknown fields are ignored.
@@ -30,4 +34,4 @@ Rules 1 and 4 give way to the limits in README.md: a render that's canceled, lef
 - Half a surrogate pair in a JSON text is read as U+FFFD.
 - A quoted text in a tag has no escapes, and ends at the next quote.
 - The words `true false null not and or if else for in with include end` can't name a variable or a record.
-- On SIGTERM, running renders get about three seconds to finish. Then their connection is closed, with an `error` if it was waiting and with a reset if it was busy.
+- On SIGTERM, renders get about three seconds to finish, and a batch goes on starting in that time. Then their connection is closed, with an `error` if it was waiting and with a reset if it was busy.
