@@ -10,4 +10,8 @@ pub data Limits {
   // A weight is an estimate of memory, in bytes. Renders stop working ahead once they weigh half of
   // this together, and one that takes them past all of it fails.
   max_weight: Int = 256 << 20,
+
+  // This many batch renders may wait their turn, and their request lines may come to this size.
+  max_waiting: Int = 100_000,
+  max_waiting_bytes: Int = 128 << 20,
 }
