@@ -11,6 +11,9 @@ pub data Limits {
   // this together, and one that takes them past all of it fails.
   max_weight: Int = 256 << 20,
 
+  // A batch render waits while this many are running, or the connection is at least half full.
+  max_batch_running: Int = 100,
+
   // This many batch renders may wait their turn, and their request lines may come to this size.
   max_waiting: Int = 100_000,
   max_waiting_bytes: Int = 128 << 20,

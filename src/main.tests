@@ -252,3 +252,75 @@ test "a pause may last five minutes and no longer, whatever is on its way in eit
     expect is_done_after(pause, unread_size, sent_size) == (pause < 5m)
   })
 }
+
+fn batch_line(render: Str, template: Str) -> Text {
+  request = json.object().text("type", "render").text("render", render).text("template", template)
+  request.raw("batch", "true").finish()
+}
+
+// The lines of the batch renders r1 to r`count`.
+fn batch_lines(count: Size, template: Str) -> Text {
+  List.filled_by(count, at => batch_line("r{at + 1}", template)).join("\n")
+}
+
+fn ask(render: Str, number: Int, record: Str) -> Text {
+  message = json.object().text("type", "ask").text("render", render)
+  message.int("ask", number).text("record", record).finish()
+}
+
+fn cancel_line(render: Str) -> Text {
+  json.object().text("type", "cancel").text("render", render).finish()
+}
+
+fn canceled(render: Str) -> Text {
+  message = json.object().text("type", "failed").text("render", render).text("code", "canceled")
+  message.text("message", "the application canceled this render").finish()
+}
+
+test "a batch runs 100 at a time, while other requests are still acted on" with scenarios {
+  with_server(() => {
+    expect send("app", batch_lines(103, `{{x}}`))
+      == List.filled_by(100, at => ask("r{at + 1}", at + 1, "x"))
+    expect answer("app", 7, `"A"`) == [text("r7", "A"), done("r7"), ask("r101", 101, "x")]
+
+    expect start("app", "hi", "Hi") == [text("hi", "Hi"), done("hi")]
+    expect send("app", cancel_line("r102")) == [canceled("r102")]
+    expect send("app", cancel_line("r1")) == [canceled("r1"), ask("r103", 102, "x")]
+
+    expect send("app", batch_line("r104", `{{if`)) == []
+    reply = write_bytes("app", batch_line("r104", "") + "\n", 1s)
+    expect reply.bytes().utf8_lossy().trim()
+      == `{"type":"error","message":"the render \"r104\" is still waiting"}`
+    expect reply.is_closed()
+  })
+}
+
+test "a `batch` that isn't true, false or null closes the connection" with scenarios {
+  with_server(() => {
+    reply = write_bytes("app", batch_line("a", "").replace("true", `"yes"`) + "\n", 1s)
+    expect reply.bytes().starts_with(`{"type":"error","message":`) and reply.is_closed()
+  })
+}
+
+test "a waiting render's mistake is reported in its turn, and the next takes its place"
+    with scenarios {
+  with_server(() => {
+    _ = send("app", batch_lines(100, `{{x}}`))
+    long = `{{y}}` + " ".repeat(40_000)
+    expect send("app", batch_line("bad", `{{}}`) + "\n" + batch_line("long", long)) == []
+    expect send("app", cancel_line("r1")) == [
+      canceled("r1"),
+      `{"type":"failed","render":"bad","code":"syntax","message":"expected a name","line":1}`,
+      ask("long", 101, "y"),
+    ]
+  })
+}
+
+test "a request doesn't wait for a batch of short renders to run out" with scenarios {
+  with_server(() => {
+    _ = send("app", batch_lines(100, `{{x}}`))
+    expect send("app", List.filled_by(50, at => batch_line("s{at}", "")).join("\n")) == []
+    heard = send("app", cancel_line("r1") + "\n" + cancel_line("s49"))
+    expect heard.size == 51 and heard.has(canceled("s49"))
+  })
+}

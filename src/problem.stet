@@ -56,8 +56,9 @@ pub fn Fault.message(self) -> Text {
 }
 
 // Unlike a fault, these have no place in the document, and end a render wherever it has got to.
-pub table Interruption | message: Str {
-  canceled             | "the application canceled this render"
-  unanswered           | "the application stopped sending before it had answered"
-  overloaded           | "this connection's renders would use too much memory"
+pub table Interruption | code: Str    | message: Str {
+  canceled             | "canceled"   | "the application canceled this render"
+  unanswered           | "unanswered" | "the application stopped sending before it had answered"
+  overloaded           | "overloaded" | "this connection's renders would use too much memory"
+  backlog_full         | "overloaded" | "this connection has no room for another render to wait"
 }

@@ -13,7 +13,13 @@ pub type Request = render(Start) | answer(Answer) | refuse(Refusal) | cancel(Can
 pub Request is Json { tag = :member("type") }
 
 // `records` answers ahead of time, for records that have no key.
-pub data Start { render: RenderId, template: Text, records: Map<Text, RawJson> = Map() }
+pub data Start {
+  render: RenderId,
+  template: Text,
+  records: Map<Text, RawJson> = Map(),
+  batch: Bool? = none,
+}
+
 pub data Answer { ask: Int, value: RawJson }
 pub data Refusal { ask: Int, reason: Text }
 pub data Cancel { render: RenderId }
@@ -82,7 +88,7 @@ pub fn failure(render: Str, problem: Problem) -> Message {
 }
 
 pub fn interruption(render: Str, why: Interruption) -> Message {
-  :failed(Failure { render, code: why.name, message: why.message })
+  :failed(Failure { render, code: why.code, message: why.message })
 }
 
 pub fn Message.write_line(self, edit output: Text) {

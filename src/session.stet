@@ -1,7 +1,8 @@
-// The renders of one connection. This routes each answer to the render that asked, and gives turns
-// to those that have work. It never waits.
+// The renders of one connection. This routes each answer to the render that asked, gives turns to
+// those that have work, and holds batch renders until there's room for them. It never waits.
 import idmap { IdMap }
 import ./answers { Answers, Entry, Need, RecordName, Reply }
+import ./backlog { Backlog, Waiting }
 import ./limits { Limits }
 import ./parse
 import ./problem { Interruption, Problem }
@@ -25,6 +26,10 @@ pub type Session {
   renders: IdMap<Active> = IdMap(),
   by_name: Map<Text, ActiveId> = Map(),
   weight: Int = 0,
+
+  // The batch renders that are running, and those that haven't started.
+  batch: Set<ActiveId> = Set(),
+  backlog: Backlog = Backlog.new(),
 
   // Whose turn is next. A render that ends while it's here is skipped.
   queue: Deque<ActiveId> = Deque(),
@@ -68,7 +73,7 @@ pub fn Session.new(limits: Limits = Limits {}) -> Session {
   Session { limits }
 }
 
-pub fn Session.is_idle(self) -> Bool { @renders.size() == 0 }
+pub fn Session.is_idle(self) -> Bool { @renders.size() == 0 and @backlog.is_empty() }
 
 pub fn Session.has_work(self) -> Bool {
   // It only rests when every render does, and under half full that includes working ahead.
@@ -80,40 +85,71 @@ pub fn Session.has_work(self) -> Bool {
     }
   }
 
-  not @queue.is_empty() or @can_resume_one()
+  not @queue.is_empty() or @can_resume_one() or @can_start_next()
 }
 
 fn Session.can_resume_one(self) -> Bool { not @held_back.is_empty() and @has_room_to_work_ahead() }
 
+fn Session.can_start_next(self) -> Bool { not @backlog.is_empty() and @has_room_for_batch() }
+
+fn Session.has_room_for_batch(self) -> Bool {
+  @batch.size < @limits.max_batch_running and @has_room_to_work_ahead()
+}
+
 // A request that has been parsed and checked, and is ready to apply.
 pub type Command =
-  | start(name: Text, render: Render)
+  | start(name: Text, render: Render, is_batch: Bool)
+  | wait(Waiting)
   | reject(name: Text, problem: Problem)
   | fill(ask: Int, entry: Entry)
   | cancel(ActiveId)
+  | cancel_waiting(name: Text)
   | ignore
 
 // Does the part of a request that takes time in proportion to its size. This changes nothing, so it
 // can run on another thread. Apply its result before anything else happens to the session.
 pub fn Session.prepare(self, line: [u8]) -> Command fails Violation {
   match protocol.parse_request(line) {
-    :render(start) => @prepare_start(start)
+    :render(start) => @prepare_render(start, line)
     :answer(answer) => @prepare_reply(answer.ask, :json(answer.value.text()))
     :refuse(refusal) => @prepare_reply(refusal.ask, :refusal(refusal.reason))
+    :cancel(cancel) if @backlog.has(cancel.render) => :cancel_waiting(cancel.render)
 
     // The render may have ended while this was on the way.
     :cancel(cancel) => :cancel(@by_name.get(cancel.render) else return :ignore)
   }
 }
 
-fn Session.prepare_start(self, start: Start) -> Command fails Violation {
+fn Session.prepare_render(self, start: Start, line: [u8]) -> Command fails Violation {
   name = start.render
   if @by_name.has(name) {
     fail Violation { message: "the render \"{name}\" is still running" }
   }
 
+  if @backlog.has(name) {
+    fail Violation { message: "the render \"{name}\" is still waiting" }
+  }
+
+  must_wait = start.batch == true and not (@backlog.is_empty() and @has_room_for_batch())
+  if must_wait { :wait(Waiting { name, line }) } else { @prepare_start(start) }
+}
+
+// Takes the line of the batch render that's next, if that can start. Call this before each request,
+// which might use up the room, and pass the line to `prepare_next`.
+pub fn Session.take_next(edit self) -> List<u8>? {
+  if not @can_start_next() { return none }
+  (try @backlog.pop()).line
+}
+
+// Like `prepare`, for a line that has waited its turn.
+pub fn Session.prepare_next(self, line: [u8]) -> Command fails Violation {
+  :render(start) = protocol.parse_request(line) else panic("only a render waits")
+  @prepare_start(start)
+}
+
+fn Session.prepare_start(self, start: Start) -> Command {
   parsed = parse.parse(start.template) catch e {
-    return :reject(name, Problem { fault: :syntax(e.message), line: e.line })
+    return :reject(start.render, Problem { fault: :syntax(e.message), line: e.line })
   }
 
   var known = Answers.new()
@@ -121,7 +157,7 @@ fn Session.prepare_start(self, start: Start) -> Command fails Violation {
     known.add(Entry(:record(RecordName { name: record }), :json(value.text())))
   }
 
-  :start(name, Render.new(parsed, known, @limits))
+  :start(start.render, Render.new(parsed, known, @limits), start.batch == true)
 }
 
 fn Session.prepare_reply(self, number: Int, reply: Reply) -> Command fails Violation {
@@ -134,10 +170,19 @@ fn Session.prepare_reply(self, number: Int, reply: Reply) -> Command fails Viola
 
 pub fn Session.apply(edit self, take command: Command) -> List<Message> {
   match take command {
-    :start(name, render) => {
+    :start(name, render, is_batch) => {
       id = @renders.add(Active { name, render })
       @by_name[name] = id
+      if is_batch { @batch.add(id) }
       @carry_on(id)
+    }
+    :wait(waiting) => {
+      if not @backlog.has_room_for(waiting, @limits) {
+        return [protocol.interruption(waiting.name, :backlog_full)]
+      }
+
+      @backlog.push(waiting)
+      []
     }
     :reject(name, problem) => [protocol.failure(name, problem)]
     :fill(number, entry) => {
@@ -148,6 +193,10 @@ pub fn Session.apply(edit self, take command: Command) -> List<Message> {
       @carry_on(ask.asker)
     }
     :cancel(id) => [@interrupt(id, :canceled)]
+    :cancel_waiting(name) => {
+      @backlog.remove(name)
+      [protocol.interruption(name, :canceled)]
+    }
     :ignore => []
   }
 }
@@ -180,8 +229,10 @@ fn Session.enqueue(edit self, id: ActiveId) {
 // The other half is for new renders, and for the answers that let text leave.
 fn Session.has_room_to_work_ahead(self) -> Bool { @weight < @limits.max_weight / 2 }
 
-// Gives the next render a turn.
+// Gives the next render a turn, unless a batch render has to start first.
 pub fn Session.work(edit self, is_time_up: fn() -> Bool) -> List<Message> {
+  if @can_start_next() { return [] }
+
   // They resume one at a time, since the first few may use up the room again.
   if @can_resume_one() {
     resumed = @held_back.key_at(0)
@@ -235,6 +286,7 @@ fn Session.remove(edit self, id: ActiveId) -> Text {
   active = @renders.remove(id) else panic("a render ends once")
   @by_name.swap_remove(active.name)
   @held_back.swap_remove(id)
+  @batch.swap_remove(id)
   @weight -= active.weight
   for number in active.asks { @asks.swap_remove(number) }
   active.name

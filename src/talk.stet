@@ -77,20 +77,26 @@ fn run_round(
 ) {
   deadline = Clock.monotonic() + max_round_time
   for _ in 0..max_round_turns {
-    if lines.has_line(connection) {
-      line = lines.take_line(edit connection)
-      write_all(session.apply(prepare(session, line)), edit output)
+    if session.take_next() is some(line) {
+      // No turn follows this, or a batch of short renders would never let a request in.
+      write_all(session.apply(prepare(line, () => session.prepare_next(line))), edit output)
+    } else {
+      if lines.has_line(connection) {
+        line = lines.take_line(edit connection)
+        write_all(session.apply(prepare(line, () => session.prepare(line))), edit output)
+      }
+
+      write_all(session.work(() => Clock.monotonic() >= deadline), edit output)
     }
 
-    write_all(session.work(() => Clock.monotonic() >= deadline), edit output)
     if output.size >= max_round_size or Clock.monotonic() >= deadline { return }
   }
 }
 
 // The longest line can take most of a second to parse, and other connections shouldn't wait for it.
-fn prepare(session: Session, line: [u8]) -> Command {
-  if line.size <= max_quick_line_size { return session.prepare(line) }
-  cores.compute(() => session.prepare(line)) else fail listener.EndReason.aborted
+fn prepare(line: [u8], parse: pure fn() -> Command fails Violation) -> Command {
+  if line.size <= max_quick_line_size { return parse() }
+  cores.compute(parse) else fail listener.EndReason.aborted
 }
 
 fn write_all(messages: [Message], edit output: Text) {
