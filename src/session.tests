@@ -12,6 +12,7 @@ type Client {
   answered: Set<Text> = Set(),
   ending: Ending? = none,
   is_canceled: Bool = false,
+  is_batch: Bool = false,
 }
 
 type Ending = done | failed(Failure)
@@ -27,11 +28,18 @@ fn Client.code(self) -> Text {
 type Question { number: Int, client: Int, subject: Text }
 
 // Plays an application that has several renders on one session. A render's name is its position.
-type Application { session: Session, clients: List<Client> = [], questions: List<Question> = [] }
+type Application {
+  session: Session,
+  clients: List<Client> = [],
+  questions: List<Question> = [],
+
+  // The batch renders that ought to be waiting, from the earliest, each with its request.
+  waiting: List<(Int, Text)> = [],
+}
 
 fn Application.send(edit self, request: Str) { @hear(@session.apply(@session.prepare(request))) }
 
-fn Application.start(edit self, document: Document) {
+fn Application.start(edit self, document: Document, is_batch: Bool = false) {
   records = document.enclosed.map(name => {
     "{json.quote(name)}:{document.answer(name) else panic("an enclosed record exists")}"
   })
@@ -41,8 +49,43 @@ fn Application.start(edit self, document: Document) {
     .text("render", "{@clients.size}")
     .text("template", model.source(document.parts))
     .raw("records", "\{{records.join(",")}}")
-  @clients.push(Client { document, answered: Set.of(document.enclosed) })
-  @send(request.finish())
+    .raw("batch", "{is_batch}")
+    .finish()
+
+  client = @clients.size
+  must_wait = is_batch and not (@waiting.is_empty() and @has_room_for_batch())
+  can_wait = @waiting.size < @session.limits.max_waiting
+    and @waiting.sum(((_, line)) => line.size) + request.size <= @session.limits.max_waiting_bytes
+  if must_wait and can_wait { @waiting.push((client, request)) }
+  @clients.push(Client { document, answered: Set.of(document.enclosed), is_batch })
+  @send(request)
+  if must_wait {
+    expect @clients[client].code() == if can_wait { "running" } else { "overloaded" }
+  }
+}
+
+fn Application.is_waiting(self, client: Int) -> Bool {
+  @waiting.any(((other, _)) => other == client)
+}
+
+// This goes by what the application has heard, and not by the session's own counts.
+fn Application.has_room_for_batch(self) -> Bool {
+  unfinished = @clients.count(client => client.is_batch and client.ending is none)
+  weight = @session.renders.values.sum(active => active.render.weight())
+  unfinished - @waiting.size < @session.limits.max_batch_running
+    and weight < @session.limits.max_weight / 2
+}
+
+// Starts batch renders as a connection does, and checks that they're just the ones that are due.
+fn Application.start_due(edit self) {
+  while not @waiting.is_empty() and @has_room_for_batch() {
+    (_, request) = @waiting.remove(0)
+    expect @session.has_work() and not @session.is_idle() and @session.work(() => false) == []
+    expect @session.take_next() == request.bytes
+    @hear(@session.apply(@session.prepare_next(request)))
+  }
+
+  expect @session.take_next() is none
 }
 
 fn Application.answer(edit self, position: Int) {
@@ -58,6 +101,7 @@ fn Application.answer(edit self, position: Int) {
 // A render that has already ended hears nothing more.
 fn Application.cancel(edit self, client: Int) {
   was_running = @clients[client].ending is none
+  @waiting.retain(((other, _)) => other != client)
   @send(json.object().text("type", "cancel").text("render", "{client}").finish())
   expect not was_running or @clients[client].code() == "canceled"
   @clients[client].is_canceled = @clients[client].is_canceled or was_running
@@ -69,6 +113,7 @@ fn Application.hear(edit self, messages: [Message]) {
     message.write_line(edit line)
     heard = json.parse(line)
     position = heard.at("render").text().to_int() else panic("an unknown render")
+    expect not @is_waiting(position)
     edit client = @clients[position]
     expect client.ending is none
 
@@ -220,6 +265,66 @@ test "when no more answers can come, each render fails with the text that it had
       client.expect_up_to_date()
     }
   }
+}
+
+// Sends eight documents, most of them in a batch, among answers, turns and cancels in a random
+// order.
+fn play_batch(documents: u64, order: u64, limits: Limits) -> List<Client> {
+  var source = random.new(documents), rng = random.new(order)
+  var app = Application { session: Session.new(limits) }
+  while app.clients.size < 8 or app.session.has_work() or not app.questions.is_empty() {
+    match rng.below(20) {
+      0 if not app.clients.is_empty() => app.cancel(rng.below(app.clients.size))
+      1..=6 if app.clients.size < 8 =>
+        app.start(model.random_document(edit source), is_batch: rng.below(4) > 0)
+      7..=12 if not app.questions.is_empty() => app.answer(rng.below(app.questions.size))
+      else => app.hear(app.session.work(() => rng.below(8) == 0))
+    }
+
+    app.start_due()
+    if not app.session.has_work() { app.expect_at_rest() }
+  }
+
+  expect app.clients.all(client => client.ending is not none)
+  expect app.session.is_idle() and app.session.batch.is_empty() and app.session.weight == 0
+  app.clients
+}
+
+fn Application.expect_at_rest(self) {
+  for at, client in @clients {
+    if @is_waiting(at) { continue }
+    if client.is_canceled or client.code() == "overloaded" {
+      client.expect_cut_short()
+    } else {
+      client.expect_up_to_date()
+    }
+  }
+}
+
+type BatchSize = Int where 1 <= it <= 3
+
+test "batch renders start in order as soon as they can, and agree with the plain renderer" (
+  documents: u64,
+  order: u64,
+  max_batch_running: BatchSize,
+) {
+  clients = play_batch(documents, order, Limits { max_batch_running })
+  expect clients.all(client => client.code() != "overloaded")
+}
+
+test "they still do when there's little memory, or little room to wait" (
+  documents: u64,
+  order: u64,
+  max_batch_running: BatchSize,
+) {
+  limits = Limits {
+    max_batch_running,
+    max_weight: 150_000,
+    max_waiting: 3,
+    max_waiting_bytes: 4000,
+  }
+
+  _ = play_batch(documents, order, limits)
 }
 
 fn Session.start(edit self, render: Str, template: Str) {
