@@ -208,7 +208,9 @@ fn Session.carry_on(edit self, id: ActiveId) -> List<Message> {
 
   weight = @renders.at(id).render.weight()
   @weight += weight - replace(edit @renders.at(id).weight, weight)
-  if @weight > @limits.max_weight { return [@interrupt(id, :overloaded)] }
+  if @weight > @limits.max_weight {
+    return [@interrupt(id, if @batch.has(id) { :batch_overloaded } else { :overloaded })]
+  }
 
   render = @renders.at(id).render
   if render.has_work(@has_room_to_work_ahead()) {

@@ -390,6 +390,14 @@ test "an answer that's too heavy fails its own render, and gives its room back" 
   expect session.is_idle()
 }
 
+test "an overloaded render's message mentions `batch`, unless it's in one" {
+  batch = each(true, false)
+  var session = Session.new(Limits { max_weight: 100_000 })
+  start = Start { render: "a", template: "x".repeat(100_000), batch }
+  [:failed(failure)] = session.apply(session.prepare_start(start)) else panic("it's too heavy")
+  expect failure.code == "overloaded" and failure.message.contains("batch") == not batch
+}
+
 // Gives turns until the session runs out of work, and returns the records that it asked for.
 fn Session.settle(edit self) -> List<Text> {
   var asked = List<Text>()
