@@ -41,6 +41,9 @@ pub type Session {
   // reach a new one with the same name.
   asks: Map<Int, OpenAsk> = Map(),
   last_ask: Int = 0,
+
+  // False once the application has closed its sending side, so that no more answers can come.
+  pub readonly is_input_open: Bool = true,
 }
   claim every pub method {
     if (old self).forgets_none() { @forgets_none() }
@@ -202,7 +205,7 @@ pub fn Session.apply(edit self, take command: Command) -> List<Message> {
 }
 
 // Follows every change to a render. It queues the render if that has work, or ends it if it has
-// grown past the connection's limit.
+// grown past the connection's limit or would wait forever.
 fn Session.carry_on(edit self, id: ActiveId) -> List<Message> {
   claim if (old self).forgets_none_but(id) { @forgets_none() }
 
@@ -215,6 +218,8 @@ fn Session.carry_on(edit self, id: ActiveId) -> List<Message> {
   render = @renders.at(id).render
   if render.has_work(@has_room_to_work_ahead()) {
     @enqueue(id)
+  } else if not @is_input_open {
+    return [@interrupt(id, :unanswered)]
   } else if render.has_work(true) {
     @held_back.add(id)
   }
@@ -272,9 +277,12 @@ pub fn Session.work(edit self, is_time_up: fn() -> Bool) -> List<Message> {
   messages
 }
 
-// Ends every render, once no more answers can come.
-pub fn Session.give_up(edit self) -> List<Message> {
-  @renders.ids().map(id => @interrupt(id, :unanswered))
+// From now on a render fails as soon as it can do no more without an answer. That makes room for a
+// batch to go on, even while other renders are busy.
+pub fn Session.close_input(edit self) -> List<Message> {
+  @is_input_open = false
+  stuck = @renders.ids().filter(id => not @renders.at(id).is_queued)
+  stuck.map(id => @interrupt(id, :unanswered))
 }
 
 fn Session.interrupt(edit self, id: ActiveId, why: Interruption) -> Message {

@@ -253,17 +253,19 @@ test "when no more answers can come, each render fails with the text that it had
   var rng = random.new(seed), app = Application { session: Session.new() }
   for _ in 0..3 { app.start(model.random_document(edit rng)) }
   while app.session.has_work() { app.hear(app.session.work(() => false)) }
-  app.hear(app.session.give_up())
+  app.hear(app.session.close_input())
 
   expect app.session.is_idle() and app.session.asks.is_empty()
-  for client in app.clients {
-    reading = client.document.read(client.answered)
-    expect client.text == reading.text
-    if reading.gaps.first() == :unanswered {
-      expect client.code() == "unanswered"
-    } else {
-      client.expect_up_to_date()
-    }
+  for client in app.clients { client.expect_as_far_as_it_can_go() }
+}
+
+fn Client.expect_as_far_as_it_can_go(self) {
+  reading = @document.read(@answered)
+  expect @text == reading.text
+  if reading.gaps.first() == :unanswered {
+    expect @code() == "unanswered"
+  } else {
+    @expect_up_to_date()
   }
 }
 
@@ -325,6 +327,45 @@ test "they still do when there's little memory, or little room to wait" (
   }
 
   _ = play_batch(documents, order, limits)
+}
+
+test "each waiting render gets its turn, whenever the sending side is closed" (
+  documents: u64,
+  turns: u8,
+  max_batch_running: BatchSize,
+) {
+  var rng = random.new(documents)
+  var app = Application { session: Session.new(Limits { max_batch_running }) }
+  for _ in 0..6 {
+    app.start(model.random_document(edit rng), is_batch: rng.below(4) > 0)
+  }
+
+  for _ in 0..turns % 16 {
+    app.hear(app.session.work(() => rng.below(8) == 0))
+    app.start_due()
+  }
+
+  app.hear(app.session.close_input())
+  while app.session.has_work() {
+    app.start_due()
+    app.hear(app.session.work(() => rng.below(8) == 0))
+  }
+
+  expect app.session.is_idle() and app.session.asks.is_empty()
+  for client in app.clients { client.expect_as_far_as_it_can_go() }
+}
+
+test "a busy render doesn't hold up a batch once the sending side is closed" {
+  var session = Session.new(Limits { max_batch_running: 1 })
+  for (name, template) in [("stuck", `{{x}}`), ("next", "")] {
+    request = json.object().text("type", "render").text("render", name).text("template", template)
+    expect session.apply(session.prepare(request.raw("batch", "true").finish())) == []
+  }
+
+  expect session.settle() == ["x"]
+  session.start("busy", `{{1}}`.repeat(1000))
+  expect session.close_input() == [protocol.interruption("stuck", :unanswered)]
+  expect session.take_next() is some(line) and line.contains("next")
 }
 
 fn Session.start(edit self, render: Str, template: Str) {

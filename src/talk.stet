@@ -32,11 +32,12 @@ pub const options: listener.Options = listener.Options {
 }
 
 pub fn handle_connection(edit connection: Connection) {
-  var session = Session.new(), lines = LineReader {}, output = "", is_input_open = true
-  while is_input_open or session.has_work() {
+  var session = Session.new(), lines = LineReader {}, output = ""
+  while session.is_input_open or session.has_work() {
     if session.is_idle() { connection.mark_idle() }  // A shutdown doesn't wait for this one.
-    if is_input_open and not lines.has_line(connection) {
-      is_input_open = wait_for_input(edit connection, session.has_work())
+    if session.is_input_open and not lines.has_line(connection) {
+      is_open = wait_for_input(edit connection, session.has_work())
+      if not is_open { write_all(session.close_input(), edit output) }
     }
 
     run_round(edit connection, edit lines, edit session, edit output) catch Violation(violation) {
@@ -47,9 +48,9 @@ pub fn handle_connection(edit connection: Connection) {
     if not tasks.yield_now() and not session.is_idle() { fail listener.EndReason.aborted }
   }
 
-  write_all(session.give_up(), edit output)
-  if connection.buffered_size() > 0 { output.add(goodbye("the last line has no line break")) }
-  send(edit connection, output)
+  if connection.buffered_size() > 0 {
+    send(edit connection, goodbye("the last line has no line break"))
+  }
 }
 
 // Returns false if the application has closed its sending side. It may still be reading. While
