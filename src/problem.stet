@@ -59,6 +59,7 @@ pub fn Fault.message(self) -> Text {
 pub table Interruption | code: Str    | message: Str {
   canceled             | "canceled"   | "the application canceled this render"
   unanswered           | "unanswered" | "the application stopped sending before it had answered"
+  abandoned            | "abandoned"  | "the application stopped sending, and there was nothing to send for too long"
   overloaded           | "overloaded" | "this connection is out of memory; use `batch` to wait for room"
   batch_overloaded     | "overloaded" | "this connection's renders would use too much memory"
   backlog_full         | "overloaded" | "this connection has no room for another render to wait"

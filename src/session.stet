@@ -285,6 +285,16 @@ pub fn Session.close_input(edit self) -> List<Message> {
   stuck.map(id => @interrupt(id, :unanswered))
 }
 
+// Ends every render, running or waiting.
+pub fn Session.abandon(edit self) -> List<Message> {
+  var messages = @renders.ids().map(id => @interrupt(id, :abandoned))
+  while @backlog.pop() is some(waiting) {
+    messages.push(protocol.interruption(waiting.name, :abandoned))
+  }
+
+  messages
+}
+
 fn Session.interrupt(edit self, id: ActiveId, why: Interruption) -> Message {
   protocol.interruption(@remove(id), why)
 }

@@ -10,6 +10,10 @@ import ./session { Command, Session }
 // An application may be this slow to answer or to read, or leave a connection unused for this long.
 const idle_timeout = 5m
 
+// An application that has gone looks like one that has only closed its sending side, until a write
+// fails. So after that close, renders may go this long with nothing to send.
+const max_quiet_time = 10s
+
 // An application may send this much before it reads anything.
 const max_unread_input_size = 32 << 20
 
@@ -33,18 +37,28 @@ pub const options: listener.Options = listener.Options {
 
 pub fn handle_connection(edit connection: Connection) {
   var session = Session.new(), lines = LineReader {}, output = ""
+  var quiet_since = Clock.monotonic()  // This only matters once the input is closed.
   while session.is_input_open or session.has_work() {
     if session.is_idle() { connection.mark_idle() }  // A shutdown doesn't wait for this one.
     if session.is_input_open and not lines.has_line(connection) {
       is_open = wait_for_input(edit connection, session.has_work())
-      if not is_open { write_all(session.close_input(), edit output) }
+      if not is_open {
+        write_all(session.close_input(), edit output)
+        quiet_since = Clock.monotonic()
+      }
     }
 
     run_round(edit connection, edit lines, edit session, edit output) catch Violation(violation) {
       return send(edit connection, output + goodbye(violation.message))
     }
 
-    send(edit connection, replace(edit output, ""))
+    is_quiet = output.is_empty() and Clock.monotonic() - quiet_since >= max_quiet_time
+    if is_quiet and not session.is_input_open { write_all(session.abandon(), edit output) }
+    if not output.is_empty() {
+      send(edit connection, replace(edit output, ""))
+      quiet_since = Clock.monotonic()  // Waiting for the application to read doesn't count.
+    }
+
     if not tasks.yield_now() and not session.is_idle() { fail listener.EndReason.aborted }
   }
 
@@ -66,7 +80,7 @@ fn wait_for_input(edit connection: Connection, has_work: Bool) -> Bool {
 }
 
 fn send(edit connection: Connection, output: Str) {
-  if not output.is_empty() { connection.send_while_reading(output, max_unread_input_size) }
+  connection.send_while_reading(output, max_unread_input_size)
 }
 
 // Requests and turns alternate, so that neither a flood of one nor the other holds everything up.
