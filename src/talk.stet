@@ -53,7 +53,7 @@ pub fn handle_connection(edit connection: Connection) {
     }
 
     is_quiet = output.is_empty() and Clock.monotonic() - quiet_since >= max_quiet_time
-    if is_quiet and not session.is_input_open { write_all(session.abandon(), edit output) }
+    if is_quiet and not session.is_input_open { send_in_parts(edit connection, session.abandon()) }
     if not output.is_empty() {
       send(edit connection, replace(edit output, ""))
       quiet_since = Clock.monotonic()  // Waiting for the application to read doesn't count.
@@ -81,6 +81,16 @@ fn wait_for_input(edit connection: Connection, has_work: Bool) -> Bool {
 
 fn send(edit connection: Connection, output: Str) {
   connection.send_while_reading(output, max_unread_input_size)
+}
+
+// For messages that are too many to write out in one round.
+fn send_in_parts(edit connection: Connection, messages: [Message]) {
+  for part in messages.chunks(max_round_turns) {
+    var output = ""
+    write_all(part, edit output)
+    send(edit connection, output)
+    if not tasks.yield_now() { fail listener.EndReason.aborted }
+  }
 }
 
 // Requests and turns alternate, so that neither a flood of one nor the other holds everything up.
