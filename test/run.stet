@@ -1,53 +1,7 @@
 // Tries the built server, for what a simulation can't show: real sockets, and the largest sizes.
-// The program's path is in PROGRAM, and a free port is in PORT.
-import exec
 import json
 import net
-import settings
-import server/listener { Connection }
-
-const max_line_size = 4 << 20
-
-type Application { socket: net.Conn, connection: Connection }
-
-fn connect(port: net.Port) -> Application {
-  socket = net.connect("127.0.0.1", port)
-  connection = listener.wrap_outgoing(socket.id(), 120s)
-  Application { socket, connection }
-}
-
-fn check(is_true: Bool, what: Str) {
-  if not is_true { panic("expected that {what}") }
-}
-
-fn render_request(render: Str, template: Str, records: Str = `{}`) -> Text {
-  request = json.object().text("type", "render").text("render", render).text("template", template)
-  request.raw("records", records).finish()
-}
-
-fn Application.send(edit self, line: Str) { @connection.send_while_reading("{line}\n", 64 << 20) }
-
-fn Application.answer(edit self, ask: Int, value: Str) {
-  @send(json.object().text("type", "answer").int("ask", ask).raw("value", value).finish())
-}
-
-fn Application.receive(edit self) -> json.Tree {
-  json.parse(@connection.read_line(2 * max_line_size)).tree()
-}
-
-// Returns the text of the only render, and how it ended. A record with a key is that key doubled.
-fn Application.finish(edit self) -> (Text, Text) {
-  var text = ""
-  loop {
-    message = @receive()
-    match message.at("type").text() {
-      "text" => text.add(message.at("text").text())
-      "ask" => @answer(message.at("ask").int(), "{2 * message.at("key").int()}")
-      "failed" => return (text, message.at("code").text())
-      other => return (text, other)
-    }
-  }
-}
+import ./application { Application, check, max_line_size, render_request, try_out }
 
 fn numbers(count: Int) -> Text { json.encode(List.filled_by(count, i => i)) }
 
@@ -110,13 +64,6 @@ fn room_comes_back(edit app: Application) {
   check(app.receive().at("record").text() == "b", "the small one goes on once there's room")
 }
 
-// Returns the record that the next message asks for, and the ask's number.
-fn Application.next_ask(edit self) -> (Text, Int) {
-  message = @receive()
-  check(message.at("type").text() == "ask", "an ask comes next")
-  (message.at("record").text(), message.at("ask").int())
-}
-
 fn sent_text_takes_no_room(edit app: Application) {
   template = `{{head}}{{for r in rows}}{{r}},{{end}}{{foot}}`
   records = "\{\"rows\":{json.encode(List.filled(4000, 1))}}"
@@ -171,28 +118,16 @@ fn unfinished_line(edit app: Application) {
   check(app.finish() == ("", "error"), "the application is told of it")
 }
 
-fn try_out<E>(port: net.Port, scenario: fn(edit Application) fails E) {
-  var app = connect(port)
-  scenario(edit app)
-}
-
 fn main() {
-  program = Env.get("PROGRAM") else panic("PROGRAM isn't set")
-  port = settings.port("PORT") else panic("PORT isn't set")
-  command = exec.any_program(program, ["--listen", "127.0.0.1:{port}"])
-  :started(server) = exec.start(command, exec.Start { output: :pipe, error: :inherit })
-    else panic("the server didn't start")
-  if Exec.stream(server, :output)?.next() is none { panic("the server didn't start") }
-
-  try_out(port, many_renders_answered_backward)
-  try_out(port, long_invoice)
-  try_out(port, longest_line)
-  try_out(port, runaway_render)
-  try_out(port, room_comes_back)
-  try_out(port, sent_text_takes_no_room)
-  try_out(port, writes_before_reading)
-  try_out(port, half_close)
-  try_out(port, unfinished_line)
-
-  if exec.stop(server, :term, 10s) is not :exited(0) { panic("the server didn't stop cleanly") }
+  application.with_server(port => {
+    try_out(port, many_renders_answered_backward)
+    try_out(port, long_invoice)
+    try_out(port, longest_line)
+    try_out(port, runaway_render)
+    try_out(port, room_comes_back)
+    try_out(port, sent_text_takes_no_room)
+    try_out(port, writes_before_reading)
+    try_out(port, half_close)
+    try_out(port, unfinished_line)
+  })
 }
