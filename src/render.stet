@@ -153,15 +153,34 @@ fn Render.count_places(edit self) { @places = max(@places, max(@pieces.size(), @
 // Frees the places of the pieces that have gone, which the weight no longer counts.
 fn Render.compact(edit self) {
   new_ids = @pieces.compact()
-  @ready = @ready.filter_map(id => new_ids.get(id))
-  for _, edit waiters in @holes {
-    kept = waiters.filter_map(id => new_ids.get(id))
-    @own_weight -= (waiters.size - kept.size) * id_weight
+  @ready = renamed(@ready, new_ids)
+  @own_weight -= rename_waiters(edit @holes, new_ids) * id_weight
+  @places = 0
+  @count_places()
+}
+
+// Leaves out the ids of pieces that have gone.
+fn renamed(ids: [PieceId], new_ids: Map<PieceId, PieceId>) -> List<PieceId> {
+  claim keeps_listed(ids, result, new_ids)
+
+  ids.filter_map(id => new_ids.get(id))
+}
+
+// Returns how many waiters had gone.
+fn rename_waiters(edit holes: Map<Need, List<PieceId>>, new_ids: Map<PieceId, PieceId>) -> Int {
+  claim every need: Need { holes.has(need) == (old holes).has(need) }
+  claim every need, was in old holes {
+    holes.get(need) is some(now) and keeps_listed(was, now, new_ids)
+  }
+
+  var gone = 0
+  for _, edit waiters in holes {
+    kept = renamed(waiters, new_ids)
+    gone += waiters.size - kept.size
     waiters = kept
   }
 
-  @places = 0
-  @count_places()
+  gone
 }
 
 // Returns false if the render can do nothing until it gets an answer.

@@ -140,10 +140,16 @@ pub fn Sequence.compact<T: Copy + Owned + Weighted>(edit self) -> Map<Id<T>, Id<
   var compacted = of_one<T>(@at(from))
   var to = compacted.first else panic("it has one item")
   new_ids.reserve(@size())
+  spec var copied = 0
   loop {
+    invariant 0 <= copied < @ids.size and from == @ids[copied]
+    invariant identical(compacted.items, @items[..=copied]) and to == compacted.ids[copied]
+    invariant every at in 0..copied { new_ids.get(@ids[at]) == compacted.ids[at] }
+
     new_ids[from] = to
     from = @links.at(from).next else break
     to = compacted.insert_after(to, @at(from))
+    spec copied += 1
   }
 
   self = compacted

@@ -186,3 +186,10 @@ proof fn all_are_asked(pieces: [Piece], holes: Map<Need, List<PieceId>>, known: 
 
   claim is_asked(events_of(pieces, known), holes)
 }
+
+// Each piece that was listed, and is still there, is listed by its new id.
+spec fn keeps_listed(was: [PieceId], now: [PieceId], new_ids: Map<PieceId, PieceId>) -> Bool {
+  every id in was {
+    if new_ids.get(id) is some(new_id) { now.has(new_id) }
+  }
+}
