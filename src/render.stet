@@ -152,6 +152,8 @@ fn Render.count_places(edit self) { @places = max(@places, max(@pieces.size(), @
 
 // Frees the places of the pieces that have gone, which the weight no longer counts.
 fn Render.compact(edit self) {
+  claim every need: Need { @holes.has(need) == (old @holes).has(need) }
+
   new_ids = @pieces.compact()
   @ready = renamed(@ready, new_ids)
   @own_weight -= rename_waiters(edit @holes, new_ids) * id_weight
@@ -245,6 +247,10 @@ pub fn Render.take_turn(edit self, may_work_ahead: Bool, is_time_up: fn() -> Boo
       reading.calls_for(@document, need, @known)
         and turn.needs.count_of(need) == 1
         and not (old self).has_asked_or_knows(need)
+    }
+
+    invariant every at, piece in @pieces.items {
+      if piece.state is :ready(_) { @ready.has(@pieces.ids[at]) }
     }
 
     if @ending() is some(ending) { return Turn { text: take turn.text, ending } }
