@@ -45,15 +45,19 @@ pub type Session {
   // False once the application has closed its sending side, so that no more answers can come.
   pub readonly is_input_open: Bool = true,
 }
+  claim every id in @batch { @renders.has(id) }
   claim every pub method {
     if (old self).forgets_none() { @forgets_none() }
   }
 
 // A render that has work is in the queue, or is held back if all that it can do is work ahead.
+// None rests once the input is closed.
 spec fn Session.is_scheduled(self, id: ActiveId) -> Bool {
   active = @renders.get(id) else return true
   if active.is_queued { return @queue.items().has(id) }
-  not active.render.has_work(false) and (@held_back.has(id) or not active.render.has_work(true))
+  @is_input_open
+    and not active.render.has_work(false)
+    and (@held_back.has(id) or not active.render.has_work(true))
 }
 
 spec fn Session.forgets_none(self) -> Bool {
@@ -68,6 +72,10 @@ spec fn Session.forgets_none_but(self, changed: ActiveId) -> Bool {
       @is_scheduled(id)
     }
   }
+}
+
+spec fn Session.is_full_for_batch(self) -> Bool {
+  @batch.size >= @limits.max_batch_running or @weight >= @limits.max_weight / 2
 }
 
 pub fn Session.new(limits: Limits = Limits {}) -> Session {
@@ -86,6 +94,12 @@ pub fn Session.has_work(self) -> Bool {
         not active.render.has_work(@weight < @limits.max_weight / 2)
       }
     }
+  }
+
+  // Nor does it rest while a batch render could start, or leave one running that can't be answered.
+  claim if not result { @backlog.items().is_empty() or @is_full_for_batch() }
+  claim if @forgets_none() and not result and not @is_input_open {
+    every id: ActiveId { not @renders.has(id) }
   }
 
   not @queue.is_empty() or @can_resume_one() or @can_start_next()
@@ -124,6 +138,12 @@ pub fn Session.prepare(self, line: [u8]) -> Command fails Violation {
 }
 
 fn Session.prepare_render(self, start: Start, line: [u8]) -> Command fails Violation {
+  // Only a batch render waits, and it never passes one that's waiting.
+  claim if succeeds {
+    (result is :wait(_))
+      == (start.batch == true and (not @backlog.items().is_empty() or @is_full_for_batch()))
+  }
+
   name = start.render
   if @by_name.has(name) {
     fail Violation { message: "the render \"{name}\" is still running" }
@@ -140,6 +160,10 @@ fn Session.prepare_render(self, start: Start, line: [u8]) -> Command fails Viola
 // Takes the line of the batch render that's next, if that can start. Call this before each request,
 // which might use up the room, and pass the line to `prepare_next`.
 pub fn Session.take_next(edit self) -> List<u8>? {
+  spec waiting = (old @backlog).items()
+  claim (result is none) == (waiting.is_empty() or (old self).is_full_for_batch())
+  claim if result is some(line) { line == waiting[0].line and @backlog.items() == waiting[1..] }
+
   if not @can_start_next() { return none }
   (try @backlog.pop()).line
 }
@@ -280,15 +304,27 @@ pub fn Session.work(edit self, is_time_up: fn() -> Bool) -> List<Message> {
 // From now on a render fails as soon as it can do no more without an answer. That makes room for a
 // batch to go on, even while other renders are busy.
 pub fn Session.close_input(edit self) -> List<Message> {
-  @is_input_open = false
   stuck = @renders.ids().filter(id => not @renders.at(id).is_queued)
-  stuck.map(id => @interrupt(id, :unanswered))
+  var messages = List<Message>()
+  for at, id in stuck {
+    invariant if (old self).forgets_none() { @forgets_none() }
+    invariant every other: ActiveId {
+      if @renders.get(other)?.is_queued == false { stuck[at..].has(other) }
+    }
+
+    messages.push(@interrupt(id, :unanswered))
+  }
+
+  @is_input_open = false
+  messages
 }
 
 // Ends every render, running or waiting.
 pub fn Session.abandon(edit self) -> List<Message> {
   var messages = @renders.ids().map(id => @interrupt(id, :abandoned))
   while @backlog.pop() is some(waiting) {
+    invariant if (old self).forgets_none() { @forgets_none() }
+
     messages.push(protocol.interruption(waiting.name, :abandoned))
   }
 
