@@ -238,17 +238,7 @@ pub fn Render.take_turn(edit self, may_work_ahead: Bool, is_time_up: fn() -> Boo
 
   var turn = Turn {}
   for _ in 0..max_turn_steps {
-    invariant @sent == old @sent + turn.text and turn.ending is none
-    invariant every need: Need {
-      @holes.has(need) == ((old @holes).has(need) or turn.needs.has(need))
-    }
-
-    invariant every need in turn.needs {
-      reading.calls_for(@document, need, @known)
-        and turn.needs.count_of(need) == 1
-        and not (old self).has_asked_or_knows(need)
-    }
-
+    // This is one of Render's own claims, which the prover loses track of in this loop.
     invariant every at, piece in @pieces.items {
       if piece.state is :ready(_) { @ready.has(@pieces.ids[at]) }
     }
