@@ -6,7 +6,7 @@ None.
 ## Rules that always hold
 1. My document reads the same whatever order I answer the callbacks in. If it fails, it fails at the same place, for the same reason.
 2. Text reaches me in reading order, once, as soon as every hole before it is filled.
-3. I'm never asked for data that only a branch that isn't taken would use, and never asked twice for the same thing in one render.
+3. I'm never asked for data that only a branch that isn't taken, a sum's skipped item or an unused name would need, and never asked twice for the same thing in one render.
 4. A slow answer holds up only the text that depends on it. The rest of the document, and my other renders, carry on.
 5. A fragment that includes itself, directly or through others, fails that render alone, and I'm told the loop.
 6. One render's data never appears in another's text.
@@ -14,6 +14,9 @@ None.
 8. Waiting in a batch changes only when a render starts, never its text, what it may ask for or where it fails.
 9. A batch render is never left waiting when it could start, and none starts before an earlier one that's still waiting.
 10. Text that has been sent takes up none of my connection's room.
+11. Amounts are exact. Nothing is rounded unless I ask, and then by at most half of the last place.
+12. A total counts each of its amounts once.
+13. No expression holds up my other renders, however long it takes.
 
 Rules 1 and 4 give way to the limits in README.md: a render that's canceled, left unanswered, abandoned or out of memory stops wherever it has got to, and work ahead of a hole is bounded.
 
@@ -28,9 +31,16 @@ Rules 1 and 4 give way to the limits in README.md: a render that's canceled, lef
 - A template or a fragment is parsed whole, so a syntax error fails it even in a branch that isn't taken, and none of its own text is sent.
 - A record that's too deep, repeats a field or has too long a number fails the render as `bad_answer`, where it's first used.
 - A render that's going to fail may ask for things after the failure, until it knows of that failure.
-- Keys are told apart by spelling, so `7`, `7.0` and `"7"` are three asks.
+- Keys are told apart by spelling, so `7`, `7.0` and `"7"` are three asks. A key that's worked out is spelled as it would print, so `p(6.0 + 1)` asks for `7.0`.
 - Numbers compare by exact value, and texts by code point. Comparing two numbers fails the render if an exponent has over 15 digits. Values of different kinds are unequal. Ordering anything but two numbers or two texts fails the render, and so does `==` on two lists or two objects.
 - A loop over anything but a list fails the render, even null, so a misspelled field can't give an invoice with no lines.
+- An operand of the wrong type or size is its operation's failure, so `null + b` waits for `b`, and fails as `refused` if that is. An operation checks its arguments from left to right, then for a zero divisor, and then its result's size.
+- A minus sign and a decimal point count toward the 100 characters. For `money`, it's the rounded number that has to fit, and not the text.
+- `places` goes by value, so `2.0` and `"2"` are whole.
+- A `-` directly before a number is part of its spelling, and parentheses change nothing, so `(-1e2)` prints `-1e2` and `-(1e2)` prints `-100`.
+- A test can't be an operand, and no field can follow a function or a closing parenthesis that isn't a key's. Both are `syntax` errors.
+- A `with` name's expression is worked out again at each use, and takes its steps again.
+- Comparisons, `not`, `and` and `or` take no steps of their own, and a sum doesn't count toward the limit on nesting.
 - Half a surrogate pair in a JSON text is read as U+FFFD.
 - A quoted text in a tag has no escapes, and ends at the next quote.
 - The words `true false null not and or if else for in with include end` can't name a variable or a record.
