@@ -4,7 +4,7 @@ import json
 
 // Comparing numbers takes time in proportion to their length.
 pub const max_number_size = 100
-const exponent_marks = ascii_set("eE")
+pub const exponent_marks = ascii_set("eE")
 
 // A number keeps its spelling, so that a price of 12.50 is printed as it was sent.
 pub type Value =
