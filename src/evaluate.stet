@@ -1,11 +1,11 @@
-// Works out what a path leads to and whether a condition holds, from the answers that have arrived
-// so far.
+// Works out what an expression comes to, from the answers that have arrived so far.
 part proofs/evaluate
 
 import ./answers { Answers, Fragment, Key, Need, RecordName }
+import ./operator
 import ./problem { Fault }
 import ./scope { Scope }
-import ./template { Comparison, Condition, Path, Step }
+import ./template { Expression, Junction, Step }
 import ./value { Value }
 
 // Why there's no value. After `needs`, the same call is made again once that answer has arrived.
@@ -13,42 +13,34 @@ pub type Stop = needs(Need) | fault(Fault)
 
 // The right side of an `and` or an `or` is only looked at, and so only asked for, if the left side
 // doesn't decide it.
-pub fn holds(condition: Condition, scope: Scope, known: Answers) -> Bool fails Stop {
+pub fn value_of(expression: Expression, scope: Scope, known: Answers) -> Value fails Stop {
   claim if fails :needs(need) { not known.has(need) }
 
-  match condition {
-    :is_set(path) => follow(path, scope, known).is_set()
-    :compare(left, comparison, right) => {
-      a = follow(left, scope, known)
-      b = follow(right, scope, known)
-      compare(a, comparison, b) else fail Stop.fault(:incomparable(a.kind(), b.kind()))
-    }
-    :negation(inner) => not holds(inner, scope, known)
-    :both(left, right) => holds(left, scope, known) and holds(right, scope, known)
-    :either(left, right) => holds(left, scope, known) or holds(right, scope, known)
-  }
-}
-
-fn compare(a: Value, comparison: Comparison, b: Value) -> Bool? {
-  match comparison {
-    :equal => a.equals(b)
-    :unequal => not (try a.equals(b))
-    :at_most => (try a.order(b)) <= 0
-    :at_least => (try a.order(b)) >= 0
-    :less => (try a.order(b)) < 0
-    :greater => (try a.order(b)) > 0
-  }
-}
-
-pub fn follow(path: Path, scope: Scope, known: Answers) -> Value fails Stop {
-  claim if fails :needs(need) { not known.has(need) }
-
-  start = match path.start {
+  match expression {
     :constant(constant) => constant
-    :name(name) => look_up(name, scope, known)
+    :name(name) => look_up(name.value, scope, known)
+    :path(path) => take_steps(value_of(path.start, scope, known), path.steps, known)
+    :junction(junction) => {
+      left = value_of(junction.left, scope, known).is_set()
+      :bool(
+        if left == junction.decided_by {
+          left
+        } else {
+          value_of(junction.right, scope, known).is_set()
+        }
+      )
+    }
+    :operation(operation) => {
+      first = value_of(operation.operands[0], scope, known)
+      match operation.operator {
+        :invert => :bool(not first.is_set())
+        :compare(comparison) => {
+          second = value_of(operation.operands[1], scope, known)
+          :bool(operator.compare(first, comparison, second) catch fault { fail Stop.fault(fault) })
+        }
+      }
+    }
   }
-
-  take_steps(start, path.steps, known)
 }
 
 fn take_steps(from: Value, steps: [Step], known: Answers) -> Value fails Stop {
@@ -68,7 +60,7 @@ fn look_up(name: Str, scope: Scope, known: Answers) -> Value fails Stop {
   if binding.name.value != name { return look_up(name, binding.outer, known) }
   match binding.meaning {
     :value(value) => value
-    :alias(path) => follow(path.value, binding.outer, known)
+    :alias(meant) => value_of(meant, binding.outer, known)
   }
 }
 
@@ -101,8 +93,8 @@ fn record(name: RecordName, known: Answers) -> Value fails Stop {
   }
 }
 
-pub fn fragment_name(path: Path, scope: Scope, known: Answers) -> Frozen<Text> fails Stop {
-  found = follow(path, scope, known)
+pub fn fragment_name(path: Expression, scope: Scope, known: Answers) -> Frozen<Text> fails Stop {
+  found = value_of(path, scope, known)
   :text(name) = found else fail Stop.fault(:bad_fragment_name(found.kind()))
   if name.size > answers.max_name_size { fail Stop.fault(:long_name) }
   name

@@ -22,7 +22,7 @@ fn Stop.description(self) -> Text {
 fn outcome(source: Str) -> Text {
   :print(path) = tags.split("\{\{{source}}}")[0].tag else panic("not a path")
   known = sample_answers()
-  found = follow(path, :empty, known) catch stop { return stop.description() }
+  found = value_of(path, :empty, known) catch stop { return stop.description() }
   found.printed()?.value else copy found.kind().phrase
 }
 
@@ -46,7 +46,7 @@ test "a second answer doesn't replace the first" {
 fn verdict(source: Str) -> Text {
   :open_if(condition) = tags.split("\{\{if {source}}}")[0].tag else panic("not a condition")
   known = sample_answers()
-  is_taken = holds(condition, :empty, known) catch stop { return stop.description() }
+  is_taken = value_of(condition, :empty, known).is_set() catch stop { return stop.description() }
   "{is_taken}"
 }
 

@@ -9,7 +9,7 @@ import ./includes { IncludeLoop, Includes }
 import ./problem { Problem }
 import ./reading { Event, Place }
 import ./scope { Scope }
-import ./template { Block, Choice, Loop, Node, Path }
+import ./template { Block, Choice, Expression, Loop, Node }
 import ./value { Value }
 
 // Data can name a new fragment at every level, so ruling out loops doesn't bound the nesting.
@@ -168,7 +168,7 @@ fn Job.start_pass(self, repeated: Frozen<Loop>, item: Value, position: Int) -> O
 // A branch only becomes a job once it's known to be taken, so nothing in another is asked for.
 fn Job.try_branch(self, choice: Frozen<Choice>, at: Size, known: Answers) -> Outcome {
   branch = choice.branches.get(at) else return @continued_with(all_of(choice.otherwise))
-  is_taken = evaluate.holds(branch.condition, @scope, known) catch stop {
+  is_taken = evaluate.value_of(branch.condition, @scope, known).is_set() catch stop {
     return @stopped(stop, branch.line)
   }
 
@@ -186,27 +186,27 @@ fn Job.run_node(self, node: Node, known: Answers) -> Outcome fails Stop {
   match node.action {
     :text(text) => :text(text)
     :print(path) => {
-      found = evaluate.follow(path, @scope, known)
+      found = evaluate.value_of(path, @scope, known)
       :text(found.printed() else fail Stop.fault(:unprintable(found.kind())))
     }
     :choose(choice) => @continued_with(:branches(choice, 0))
     :repeat(repeated) => {
       @check_nesting()
-      found = evaluate.follow(repeated.header.list, @scope, known)
+      found = evaluate.value_of(repeated.header.list, @scope, known)
       :list(items) = found else fail Stop.fault(:not_a_list(found.kind()))
       if items.is_empty() { return @continued_with(all_of(repeated.otherwise)) }
       @continued_with(:passes(repeated, items, 0, items.size))
     }
     :bind(alias, body) => {
       @check_nesting()
-      @entering(body, @scope.bind(alias.name, :alias(alias.path)))
+      @entering(body, @scope.bind(alias.name, :alias(alias.expression)))
     }
     :include(path) => @include(path, known)
   }
 }
 
 // A fragment sees the variables of the place that includes it.
-fn Job.include(self, path: Path, known: Answers) -> Outcome fails Stop {
+fn Job.include(self, path: Expression, known: Answers) -> Outcome fails Stop {
   name = evaluate.fragment_name(path, @scope, known)
   inside = @includes.enter(name) catch found { fail Stop.fault(:include_loop(found)) }
   @check_nesting()

@@ -1,6 +1,6 @@
 // Builds a template's blocks from its tags.
 import ./tags { SyntaxError, Token }
-import ./template { Action, Block, Branch, Choice, Condition, Loop, LoopHeader, Node, Template }
+import ./template { Action, Block, Branch, Choice, Expression, Loop, LoopHeader, Node, Template }
 
 const max_nesting = 32
 
@@ -35,7 +35,7 @@ fn Parser.block(edit self, depth: Int) -> (Block, Token?) fails SyntaxError {
     action: Action = match token.tag {
       :comment => continue
       :text(text) => :text(Frozen.of(text))
-      :print(path) => :print(path)
+      :print(printed) => :print(printed)
       :include(name) => :include(name)
       // allow(may-not-terminate): each level uses a token, and `body` stops at max_nesting
       :open_if(condition) => :choose(Frozen.of(@choice(condition, line, depth)))
@@ -70,7 +70,7 @@ fn Parser.last_body(edit self, line: Int, depth: Int) -> Block fails SyntaxError
   block
 }
 
-fn Parser.choice(edit self, first: Condition, first_line: Int, depth: Int) -> Choice
+fn Parser.choice(edit self, first: Expression, first_line: Int, depth: Int) -> Choice
     fails SyntaxError {
   var branches = List<Branch>(), condition = first, line = first_line
   loop {

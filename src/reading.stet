@@ -11,7 +11,7 @@ import ./includes { IncludeLoop }
 import ./job { max_nesting }
 import ./problem { Problem }
 import ./scope { Scope }
-import ./template { Block, Choice, Loop, Node, Path }
+import ./template { Block, Choice, Loop, Node }
 import ./value { Value }
 
 // What a reader meets. It skips a part that `needs` an answer or has `failed`, and reads on. A
@@ -74,21 +74,21 @@ spec fn of_node(node: Node, place: Place, known: Answers) -> [Event] fails Stop 
   match node.action {
     :text(text) => [:step, :text(text.value.bytes)]
     :print(path) => {
-      found = evaluate.follow(path, place.scope, known)
+      found = evaluate.value_of(path, place.scope, known)
       text = found.printed() else fail Stop.fault(:unprintable(found.kind()))
       [:step, :text(text.value.bytes)]
     }
     :choose(choice) => [:step] + of_branches(choice, 0, place, known)
     :repeat(repeated) => {
       if room(place) == 0 { fail Stop.fault(:too_deep) }
-      found = evaluate.follow(repeated.header.list, place.scope, known)
+      found = evaluate.value_of(repeated.header.list, place.scope, known)
       :list(items) = found else fail Stop.fault(:not_a_list(found.kind()))
       if items.is_empty() { return [:step] + of_block(repeated.otherwise, place, known) }
       [:step] + of_passes(repeated, items, 0, items.size, place, known)
     }
     :bind(alias, body) => {
       if room(place) == 0 { fail Stop.fault(:too_deep) }
-      scope = place.scope.bind(alias.name, :alias(alias.path))
+      scope = place.scope.bind(alias.name, :alias(alias.expression))
       [:step] + of_block(body, Place { ..place, scope, nesting: place.nesting + 1 }, known)
     }
     :include(path) => {
@@ -117,7 +117,7 @@ pub spec fn of_branches(choice: Frozen<Choice>, at: Int, place: Place, known: An
   decreases (room(place), size_of_choice(choice), max(choice.branches.size - at, 0))
 
   branch = choice.branches.get(at) else return [:step] + of_block(choice.otherwise, place, known)
-  is_taken = evaluate.holds(branch.condition, place.scope, known) catch stop {
+  is_taken = evaluate.value_of(branch.condition, place.scope, known).is_set() catch stop {
     return stopped(stop, branch.line, place)
   }
 

@@ -1,6 +1,6 @@
 // The variables that one place in a document can see. Scopes share their outer parts, so each
 // waiting piece can keep its own.
-import ./template { Path }
+import ./template { Expression }
 import ./value { Value }
 
 pub type Scope = empty | inner(Frozen<Binding>)
@@ -9,7 +9,7 @@ pub data Binding { name: Frozen<Text>, meaning: Meaning, outer: Scope }
 
 // An alias is followed, in the outer scope, each time that it's used. So one that's never used asks
 // for nothing.
-pub type Meaning = value(Value) | alias(Frozen<Path>)
+pub type Meaning = value(Value) | alias(Expression)
 
 pub fn Scope.bind(self, name: Frozen<Text>, take meaning: Meaning) -> Scope {
   :inner(Frozen.of(Binding { name, meaning, outer: self }))

@@ -1,6 +1,7 @@
 // Splits a template's source into text and tags, and parses what's inside each tag.
 import scan { Scanner }
-import ./template { Alias, Comparison, Condition, LoopHeader, Path, Start }
+import ./operator { Comparison, Operator }
+import ./template { Alias, Expression, Junction, LoopHeader, Operation, Path }
 import ./value
 
 // These two bound the work of evaluating one tag, during which nothing else on the server runs.
@@ -20,10 +21,10 @@ pub data Token { line: Int, size: Int, tag: Tag }
 pub type Tag =
   | text(Text)
   | comment
-  | print(Path)
-  | include(Path)
-  | open_if(Condition)
-  | else_if(Condition)
+  | print(Expression)
+  | include(Expression)
+  | open_if(Expression)
+  | else_if(Expression)
   | open_for(LoopHeader)
   | open_with(Alias)
   | otherwise
@@ -147,36 +148,36 @@ fn parse_loop_header(edit input: Scanner) -> LoopHeader {
 fn parse_alias(edit input: Scanner) -> Alias {
   name = Frozen.of(parse_name(edit input))
   input.expect_token("=")
-  Alias { name, path: Frozen.of(parse_path(edit input)) }
+  Alias { name, expression: parse_path(edit input) }
 }
 
 // `not` binds most tightly, then `and`, and then `or`.
-fn parse_condition(edit input: Scanner) -> Condition {
+fn parse_condition(edit input: Scanner) -> Expression {
   max_depth 256
 
   left = parse_conjunction(edit input)
   if input.eat_keyword("or", name_bytes) {
-    :either(left, parse_condition(edit input))
+    :junction(Frozen.of(Junction { left, right: parse_condition(edit input), decided_by: true }))
   } else {
     left
   }
 }
 
-fn parse_conjunction(edit input: Scanner) -> Condition {
+fn parse_conjunction(edit input: Scanner) -> Expression {
   max_depth 256
 
   left = parse_test(edit input)
   if input.eat_keyword("and", name_bytes) {
-    :both(left, parse_conjunction(edit input))
+    :junction(Frozen.of(Junction { left, right: parse_conjunction(edit input), decided_by: false }))
   } else {
     left
   }
 }
 
-fn parse_test(edit input: Scanner) -> Condition {
+fn parse_test(edit input: Scanner) -> Expression {
   max_depth 256
 
-  if input.eat_keyword("not", name_bytes) { return :negation(parse_test(edit input)) }
+  if input.eat_keyword("not", name_bytes) { return operation(:invert, [parse_test(edit input)]) }
   if input.eat_token("(") {
     inner = parse_condition(edit input)
     input.expect_token(")")
@@ -186,21 +187,25 @@ fn parse_test(edit input: Scanner) -> Condition {
   left = parse_path(edit input)
   for comparison in Comparison.all {
     if input.eat_token(comparison.symbol) {
-      return :compare(left, comparison, parse_path(edit input))
+      return operation(:compare(comparison), [left, parse_path(edit input)])
     }
   }
 
-  :is_set(left)
+  left
 }
 
-fn parse_path(edit input: Scanner) -> Path {
+fn operation(operator: Operator, take operands: List<Expression>) -> Expression {
+  :operation(Frozen.of(Operation { operator, operands }))
+}
+
+fn parse_path(edit input: Scanner) -> Expression {
   max_depth 32
 
   var path = Path { start: parse_start(edit input), steps: [] }
   if path.start is :name(record) and input.eat_token("(") {
-    var key = parse_path(edit input)
+    var key = as_path(parse_path(edit input))
     input.expect_token(")")
-    key.steps.push(:lookup(record))
+    key.steps.push(:lookup(record.value))
     path = key
   }
 
@@ -212,10 +217,14 @@ fn parse_path(edit input: Scanner) -> Path {
     fail input.error("a path has more than {max_path_steps} fields and lookups")
   }
 
-  path
+  if path.steps.is_empty() { path.start } else { :path(Frozen.of(path)) }
 }
 
-fn parse_start(edit input: Scanner) -> Start {
+fn as_path(expression: Expression) -> Path {
+  if expression is :path(path) { path.value } else { Path { start: expression, steps: [] } }
+}
+
+fn parse_start(edit input: Scanner) -> Expression {
   match input.skip_to_token() {
     some('"') => :constant(:text(Frozen.of(parse_quoted(edit input))))
     some('0'..='9' | '-') => {
@@ -226,7 +235,7 @@ fn parse_start(edit input: Scanner) -> Start {
       if input.eat_keyword("true", name_bytes) { return :constant(:bool(true)) }
       if input.eat_keyword("false", name_bytes) { return :constant(:bool(false)) }
       if input.eat_keyword("null", name_bytes) { return :constant(:null) }
-      :name(parse_name(edit input))
+      :name(Frozen.of(parse_name(edit input)))
     }
   }
 }

@@ -9,13 +9,13 @@ expect tags_of("") == []
 expect tags_of(`a } { }} b`) == [:text(`a } { }} b`)]
 
 expect tags_of(`{{ customer(order.buyer)."first name" }}`) == [
-  :print(Path {
-    start: :name("order"),
+  :print(:path(Frozen.of(Path {
+    start: :name(Frozen.of("order")),
     steps: [:field("buyer"), :lookup("customer"), :field("first name")],
-  }),
+  }))),
 ]
 
-expect tags_of(`{{"}}"}}`) == [:print(Path { start: :constant(:text(Frozen.of("}}"))), steps: [] })]
+expect tags_of(`{{"}}"}}`) == [:print(:constant(:text(Frozen.of("}}"))))]
 
 test "a silent tag takes its line with it, but only if it's alone there" {
   expect text_of("a\n \t\{\{# note }} \nb") == "a\nb"

@@ -1,5 +1,6 @@
 // A parsed template. Its blocks are shared, since many places in a render may be waiting to run
 // one.
+import ./operator { Operator }
 import ./value { Value }
 
 // `weight` estimates the memory that the block holds, in bytes.
@@ -11,43 +12,39 @@ pub data Node { line: Int, action: Action }
 
 pub type Action =
   | text(Frozen<Text>)
-  | print(Path)
+  | print(Expression)
   | choose(Frozen<Choice>)
   | repeat(Frozen<Loop>)
   | bind(Alias, body: Block)
-  | include(name: Path)
+  | include(name: Expression)
 
 // `for position, item in list`, where the position is optional. `otherwise` is for an empty list.
-pub data LoopHeader { position: Frozen<Text>?, item: Frozen<Text>, list: Path }
+pub data LoopHeader { position: Frozen<Text>?, item: Frozen<Text>, list: Expression }
 pub data Loop { header: LoopHeader, body: Block, otherwise: Block }
 
-// `with name = path`
-pub data Alias { name: Frozen<Text>, path: Frozen<Path> }
+// `with name = expression`
+pub data Alias { name: Frozen<Text>, expression: Expression }
 
 // The first branch whose condition holds is taken, and `otherwise` if none does.
 pub data Choice { branches: List<Branch>, otherwise: Block }
-pub data Branch { line: Int, condition: Condition, body: Block }
+pub data Branch { line: Int, condition: Expression, body: Block }
 
-pub type Condition =
-  | is_set(Path)
-  | compare(Path, Comparison, Path)
-  | negation(Condition)
-  | both(Condition, Condition)
-  | either(Condition, Condition)
+// Anything that comes to a value. A comparison, a `not` or a junction comes to true or false, and
+// the parser only allows those where a test may stand.
+pub type Expression =
+  | constant(Value)
+  | name(Frozen<Text>)
+  | path(Frozen<Path>)
+  | operation(Frozen<Operation>)
+  | junction(Frozen<Junction>)
 
-// A longer symbol comes before one that it starts with, since the parser tries them in order.
-pub table Comparison | symbol: Str {
-  equal              | "=="
-  unequal            | "!="
-  at_most            | "<="
-  at_least           | ">="
-  less               | "<"
-  greater            | ">"
-}
-
-// Leads to a value. `customer(order.buyer).name` starts at `order`, takes the field `buyer`, looks
-// that up as the key of a `customer`, and takes the field `name`.
-pub data Path { start: Start, steps: List<Step> }
-
-pub type Start = constant(Value) | name(Text)
+// `customer(order.buyer).name` starts at `order`, takes the field `buyer`, looks that up as the key
+// of a `customer`, and takes the field `name`.
+pub data Path { start: Expression, steps: List<Step> }
 pub type Step = field(Text) | lookup(Text)
+
+pub data Operation { operator: Operator, operands: List<Expression> }
+  where operands.size == operator.arity()
+
+// An `or` is decided by a left side that's true, and an `and` by one that's false.
+pub data Junction { left: Expression, right: Expression, decided_by: Bool }

@@ -2,28 +2,37 @@
 // change what it needs, unless that's among them.
 part of evaluate
 
-pub proof fn follow_is_final(path: Path, scope: Scope, few: Answers, more: Answers) {
+pub proof fn value_is_final(expression: Expression, scope: Scope, few: Answers, more: Answers) {
   require more.extends(few)
 
-  claim if follow(path, scope, few) returns a {
-    follow(path, scope, more) returns b and identical(a, b)
+  claim if value_of(expression, scope, few) returns a {
+    value_of(expression, scope, more) returns b and identical(a, b)
   }
 
-  claim if follow(path, scope, few) fails :fault(a) {
-    follow(path, scope, more) fails :fault(b) and identical(a, b)
+  claim if value_of(expression, scope, few) fails :fault(a) {
+    value_of(expression, scope, more) fails :fault(b) and identical(a, b)
   }
 
-  claim if follow(path, scope, few) fails :needs(a) and not more.has(a) {
-    follow(path, scope, more) fails :needs(b) and a == b
+  claim if value_of(expression, scope, few) fails :needs(a) and not more.has(a) {
+    value_of(expression, scope, more) fails :needs(b) and a == b
   }
 
-  match path.start {
-    :constant(start) => take_steps_is_final(start, path.steps, few, more)
-    :name(name) => {
-      look_up_is_final(name, scope, few, more)
-      if look_up(name, scope, few) returns start {
+  match expression {
+    :constant(_) => {}
+    :name(name) => look_up_is_final(name.value, scope, few, more)
+    :path(path) => {
+      value_is_final(path.start, scope, few, more)
+      if value_of(path.start, scope, few) returns start {
         take_steps_is_final(start, path.steps, few, more)
       }
+    }
+    :junction(junction) => {
+      value_is_final(junction.left, scope, few, more)
+      value_is_final(junction.right, scope, few, more)
+    }
+    :operation(operation) => {
+      value_is_final(operation.operands[0], scope, few, more)
+      if operation.operands.get(1) is some(second) { value_is_final(second, scope, few, more) }
     }
   }
 }
@@ -65,66 +74,33 @@ proof fn look_up_is_final(name: Str, scope: Scope, few: Answers, more: Answers) 
 
   if scope is :inner(binding) {
     look_up_is_final(name, binding.outer, few, more)
-    if binding.meaning is :alias(path) { follow_is_final(path.value, binding.outer, few, more) }
-  }
-}
-
-pub proof fn holds_is_final(condition: Condition, scope: Scope, few: Answers, more: Answers) {
-  require more.extends(few)
-
-  claim if holds(condition, scope, few) returns a {
-    holds(condition, scope, more) returns b and a == b
-  }
-
-  claim if holds(condition, scope, few) fails :fault(a) {
-    holds(condition, scope, more) fails :fault(b) and identical(a, b)
-  }
-
-  claim if holds(condition, scope, few) fails :needs(a) and not more.has(a) {
-    holds(condition, scope, more) fails :needs(b) and a == b
-  }
-
-  match condition {
-    :is_set(path) => follow_is_final(path, scope, few, more)
-    :compare(left, _, right) => {
-      follow_is_final(left, scope, few, more)
-      follow_is_final(right, scope, few, more)
-    }
-    :negation(inner) => holds_is_final(inner, scope, few, more)
-    :both(left, right) | :either(left, right) => {
-      holds_is_final(left, scope, few, more)
-      holds_is_final(right, scope, few, more)
-    }
+    if binding.meaning is :alias(meant) { value_is_final(meant, binding.outer, few, more) }
   }
 }
 
 // The right side of an `and` or an `or` plays no part unless the left side has been decided, and
 // leaves the answer open. So until then nothing is asked for on its behalf.
-pub proof fn right_side_waits_its_turn(
-  left: Condition,
-  right: Condition,
-  scope: Scope,
-  known: Answers,
-) {
-  claim if holds(left, scope, known) returns false {
-    holds(:both(left, right), scope, known) returns false
+pub proof fn right_side_waits_its_turn(junction: Frozen<Junction>, scope: Scope, known: Answers) {
+  claim if value_of(junction.left, scope, known) returns left
+      and left.is_set() == junction.decided_by {
+    value_of(:junction(junction), scope, known) returns whole and whole == :bool(left.is_set())
   }
 
-  claim if holds(left, scope, known) returns true {
-    holds(:either(left, right), scope, known) returns true
-  }
-
-  claim if holds(left, scope, known) fails stop {
-    (holds(:both(left, right), scope, known) fails a and a == stop)
-      and (holds(:either(left, right), scope, known) fails b and b == stop)
+  claim if value_of(junction.left, scope, known) fails a {
+    value_of(:junction(junction), scope, known) fails b and a == b
   }
 }
 
 // When the left side does leave the answer open, the right side gives it.
-pub proof fn right_side_decides(left: Condition, right: Condition, scope: Scope, known: Answers) {
-  claim if holds(left, scope, known) returns is_true {
-    whole: Condition = if is_true { :both(left, right) } else { :either(left, right) }
-    (if holds(right, scope, known) returns a { holds(whole, scope, known) returns b and a == b })
-      and (if holds(right, scope, known) fails c { holds(whole, scope, known) fails d and c == d })
+pub proof fn right_side_decides(junction: Frozen<Junction>, scope: Scope, known: Answers) {
+  claim if value_of(junction.left, scope, known) returns left
+      and left.is_set() != junction.decided_by {
+    whole: Expression = :junction(junction)
+    (if value_of(junction.right, scope, known) returns a {
+      value_of(whole, scope, known) returns b and b == :bool(a.is_set())
+    })
+      and (if value_of(junction.right, scope, known) fails c {
+        value_of(whole, scope, known) fails d and c == d
+      })
   }
 }

@@ -17,13 +17,13 @@ pub proof fn step_is_final(job: Job, few: Answers, more: Answers) {
   match job.work {
     :nodes(block, from, _) => if block.get(from) is some(node) {
       match node.action {
-        :print(path) | :include(path) => evaluate.follow_is_final(path, job.scope, few, more)
-        :repeat(repeated) => evaluate.follow_is_final(repeated.header.list, job.scope, few, more)
+        :print(path) | :include(path) => evaluate.value_is_final(path, job.scope, few, more)
+        :repeat(repeated) => evaluate.value_is_final(repeated.header.list, job.scope, few, more)
         :text(_) | :choose(_) | :bind(_, _) => {}
       }
     }
     :branches(choice, from) => if choice.branches.get(from) is some(branch) {
-      evaluate.holds_is_final(branch.condition, job.scope, few, more)
+      evaluate.value_is_final(branch.condition, job.scope, few, more)
     }
     :passes(_, _, _, _) => {}
   }

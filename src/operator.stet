@@ -1,0 +1,38 @@
+// What each operator makes of its operands' values.
+import ./problem { Fault }
+import ./value { Value }
+
+// `invert` is a test's `not`.
+pub type Operator = compare(Comparison) | invert
+
+// A longer symbol comes before one that it starts with, since the parser tries them in order.
+pub table Comparison | symbol: Str {
+  equal              | "=="
+  unequal            | "!="
+  at_most            | "<="
+  at_least           | ">="
+  less               | "<"
+  greater            | ">"
+}
+
+pub fn Operator.arity(self) -> Size {
+  match self {
+    :invert => 1
+    :compare(_) => 2
+  }
+}
+
+pub fn compare(a: Value, comparison: Comparison, b: Value) -> Bool fails Fault {
+  verdict(a, comparison, b) else fail Fault.incomparable(a.kind(), b.kind())
+}
+
+fn verdict(a: Value, comparison: Comparison, b: Value) -> Bool? {
+  match comparison {
+    :equal => a.equals(b)
+    :unequal => not (try a.equals(b))
+    :at_most => (try a.order(b)) <= 0
+    :at_least => (try a.order(b)) >= 0
+    :less => (try a.order(b)) < 0
+    :greater => (try a.order(b)) > 0
+  }
+}
