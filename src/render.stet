@@ -298,8 +298,9 @@ fn Render.pass_first(edit self) {
 
   @sent = proof_only(@sent + text)
   @passed = proof_only(@passed + piece.events(@known))
-  @steps += @pieces.at(@pieces.first else panic("there's a first piece")).steps
-  @pieces.remove_first()
+  first = @pieces.first else panic("there's a first piece")
+  @steps += @pieces.at(first).steps
+  @pieces.remove(first)
   prove identical(@pieces.items + @dropped, was[1..])
 }
 

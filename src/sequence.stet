@@ -1,11 +1,11 @@
-// A singly linked list whose items can be found by id, so that a hole in the middle of a document
-// can be filled and grow without moving what comes after it.
+// A doubly linked list whose items can be found by id, so that a hole in the middle of a document
+// can be filled, grow and shrink without moving what comes after it.
 import idmap { IdMap }
 
 // A weight is an estimate of memory, in bytes.
 pub trait Weighted { weight(self) -> Int }
 
-pub type Link<T> { item: T, next: Id<T>? }
+pub type Link<T> { item: T, previous: Id<T>?, next: Id<T>? }
 pub type Id<T> = idmap.Id<Link<T>>
 
 // To a proof, it's the plain list `items`, in which each item has its id at the same place in
@@ -26,6 +26,7 @@ pub type Sequence<T: Weighted> {
   claim every at in 0..@ids.size {
     @links.get(@ids[at]) is some(link)
       and identical(link.item, @items[at])
+      and link.previous == @ids.get(at - 1)
       and link.next == @ids.get(at + 1)
   }
 
@@ -37,7 +38,7 @@ pub fn of_one<T: Owned + Weighted>(take item: T) -> Sequence<T> {
   spec only = item
   weight = item.weight()
   var links = IdMap<Link<T>>.new()
-  first = links.add(Link { item, next: none })
+  first = links.add(Link { item, previous: none, next: none })
   Sequence { links, first, weight, ids: proof_only([first]), items: proof_only([only]) }
 }
 
@@ -60,6 +61,12 @@ pub fn Sequence.at(self, id: Id<T>) -> read T {
   @links.at(id).item
 }
 
+pub fn Sequence.after(self, id: Id<T>) -> Id<T>? {
+  claim @ids.has(id) and result == @ids.get(@position(id) + 1)
+
+  @links.at(id).next
+}
+
 pub fn Sequence.put(edit self, id: Id<T>, take item: T) {
   claim @ids == old @ids and @ids.has(id)
   claim identical(@items, (old @items).with_item_at(@position(id), item))
@@ -79,22 +86,30 @@ pub fn Sequence.insert_after(edit self, id: Id<T>, take item: T) -> Id<T> {
   next = @links.at(id).next
   @items = proof_only(@items[..cut] + [item] + @items[cut..])
   @weight += item.weight()
-  added = @links.add(Link { item, next })
+  added = @links.add(Link { item, previous: id, next })
   @links.at(id).next = added
+  if next is some(later) { @links.at(later).previous = added }
   @ids = proof_only(@ids[..cut] + [added] + @ids[cut..])
   added
 }
 
-pub fn Sequence.remove_first(edit self) {
-  claim if (old @ids).size > 0 {
-    @ids == (old @ids)[1..] and identical(@items, (old @items)[1..])
+pub fn Sequence.remove(edit self, id: Id<T>) {
+  spec at = (old self).position(id)
+  claim (old @ids).has(id)
+  claim @ids == (old @ids)[..at] + (old @ids)[at + 1..]
+  claim identical(@items, (old @items)[..at] + (old @items)[at + 1..])
+
+  link = @links.remove(id) else panic("an item is removed once")
+  if link.previous is some(earlier) {
+    @links.at(earlier).next = link.next
+  } else {
+    @first = link.next
   }
 
-  link = @links.remove(@first else return) else panic("the first link exists")
-  @first = link.next
+  if link.next is some(later) { @links.at(later).previous = link.previous }
   @weight -= link.item.weight()
-  @ids = proof_only(@ids[1..])
-  @items = proof_only(@items[1..])
+  @ids = proof_only(@ids[..at] + @ids[at + 1..])
+  @items = proof_only(@items[..at] + @items[at + 1..])
 }
 
 pub fn Sequence.remove_all_after(edit self, id: Id<T>) {
@@ -115,6 +130,7 @@ pub fn Sequence.remove_all_after(edit self, id: Id<T>) {
     invariant every at in 0..@ids.size {
       if @links.get(@ids[at]) is some(link) {
         identical(link.item, @items[at])
+          and link.previous == @ids.get(at - 1)
           and link.next == if at + 1 == cut { none } else { @ids.get(at + 1) }
       }
     }

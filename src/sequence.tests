@@ -1,4 +1,4 @@
-type Change = insert_after(u8) | put(u8) | remove_all_after(u8) | remove_first | compact
+type Change = insert_after(u8) | put(u8) | remove_all_after(u8) | remove(u8) | compact
 type Item { number: Int }
 
 Item is Weighted {
@@ -26,9 +26,10 @@ test "a sequence agrees with a plain list" (changes: List<Change>) {
         sequence.remove_all_after(model[at].0)
         for (id, _) in model.split_off(at + 1) { expect not sequence.has(id) }
       }
-      :remove_first => {
-        sequence.remove_first()
-        expect not sequence.has(model.remove(0).0)
+      :remove(choice) => {
+        (id, _) = model.remove(Int(choice) % model.size)
+        sequence.remove(id)
+        expect not sequence.has(id)
       }
       :compact => {
         new_ids = sequence.compact()
@@ -37,13 +38,14 @@ test "a sequence agrees with a plain list" (changes: List<Change>) {
       }
     }
 
+    for at, (id, _) in model { expect sequence.after(id) == model.get(at + 1)?.0 }
     expect sequence.size() == model.size
     expect sequence.weight == model.sum(((_, weight)) => weight)
   }
 
   for (id, item) in model {
     expect sequence.first == id and sequence.at(id).number == item
-    sequence.remove_first()
+    sequence.remove(id)
   }
 
   expect sequence.first is none
