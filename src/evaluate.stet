@@ -2,7 +2,7 @@
 part proofs/evaluate
 
 import ./answers { Answers, Fragment, Key, Need, RecordName }
-import ./operator
+import ./operator { Operator }
 import ./problem { Fault }
 import ./scope { Scope }
 import ./template { Expression, Junction, Step }
@@ -43,7 +43,11 @@ pub fn value_of(expression: Expression, scope: Scope, known: Answers) -> Value f
   }
 }
 
-fn take_steps(from: Value, steps: [Step], known: Answers) -> Value fails Stop {
+pub fn apply(applied: Operator, operands: [Value]) -> Value fails Stop {
+  applied.apply(operands) catch fault { fail Stop.fault(fault) }
+}
+
+pub fn take_steps(from: Value, steps: [Step], known: Answers) -> Value fails Stop {
   claim if fails :needs(need) { not known.has(need) }
 
   if steps.is_empty() { return from }
@@ -56,7 +60,7 @@ fn take_steps(from: Value, steps: [Step], known: Answers) -> Value fails Stop {
 fn look_up(name: Str, scope: Scope, known: Answers) -> Value fails Stop {
   claim if fails :needs(need) { not known.has(need) }
 
-  :inner(binding) = scope else return record(RecordName { name }, known)
+  :inner(binding) = scope else return named_record(name, known)
   if binding.name.value != name { return look_up(name, binding.outer, known) }
   match binding.meaning {
     :value(value) => value
@@ -83,6 +87,10 @@ fn key_of(value: Value) -> Key fails Stop {
     :number(number) => :number(number.value)
     else => fail Stop.fault(:bad_key(value.kind()))
   }
+}
+
+pub fn named_record(name: Str, known: Answers) -> Value fails Stop {
+  record(RecordName { name }, known)
 }
 
 fn record(name: RecordName, known: Answers) -> Value fails Stop {

@@ -22,6 +22,13 @@ pub fn Operator.arity(self) -> Size {
   }
 }
 
+pub fn Operator.apply(self, operands: [Value]) -> Value fails Fault {
+  match self {
+    :compare(comparison) => :bool(compare(operands[0], comparison, operands[1]))
+    :invert => :bool(not operands[0].is_set())
+  }
+}
+
 pub fn compare(a: Value, comparison: Comparison, b: Value) -> Bool fails Fault {
   verdict(a, comparison, b) else fail Fault.incomparable(a.kind(), b.kind())
 }

@@ -1,0 +1,117 @@
+// An expression that's being worked out one short move at a time, so that it holds nothing else up.
+//
+// A calculation can be split in two, and each half can go on while the other waits for an answer.
+// When the earlier half is finished it hands its values to the later one, whose operations use
+// them.
+import ./answers { Answers }
+import ./evaluate { Stop }
+import ./operator { Operator }
+import ./scope { Scope }
+import ./stack { Stack }
+import ./template { Expression, Junction, Operation, Path }
+import ./value { Value }
+
+// `task` is done first, and then each of `later` from the top down.
+pub type Calculation { task: Task?, later: Stack<Use> = :empty, values: Stack<Value> = :empty }
+
+// Work that can begin without any value. Operands are worked out starting at `from`.
+type Task = value(Expression, Scope) | operands(Frozen<Operation>, from: Size, Scope)
+
+// Work that takes its values from the top of the stack.
+type Use = apply(Operator) | follow(Frozen<Path>) | decide(Frozen<Junction>, Scope)
+
+// Only some moves count toward the limit on steps.
+pub data Move { next: Calculation, is_step: Bool = false }
+
+pub fn Calculation.new(expression: Expression, scope: Scope) -> Calculation {
+  Calculation { task: :value(expression, scope) }
+}
+
+// Estimates its memory in bytes, if it shares no number with an answer or a template.
+pub fn Calculation.weight(self) -> Int { 384 + 128 * @later.size() + 256 * @values.size() }
+
+// Returns none until it's finished.
+pub fn Calculation.results(self) -> Stack<Value>? {
+  if @task is none and @later is :empty { @values } else { none }
+}
+
+// Takes the results of the calculation just before this one.
+pub fn Calculation.given(self, results: Stack<Value>) -> Calculation {
+  Calculation { ..self, values: @values.on_top_of(results) }
+}
+
+// Returns the first part and the rest, if there are several parts that could begin.
+pub fn Calculation.split(self) -> (Calculation, Calculation)? {
+  (first, rest) = try (try @task).split()
+  (Calculation { task: first, values: @values }, Calculation { task: rest, later: @later })
+}
+
+fn Task.split(self) -> (Task, Task)? {
+  match self {
+    :operands(operation, from, scope) if operation.operands.size - from > 1 =>
+      (:value(operation.operands[from], scope), :operands(operation, from + 1, scope))
+    else => none
+  }
+}
+
+// Call `split` first. Returns none if it lacks a value that has yet to be handed to it.
+pub fn Calculation.advance(self, known: Answers) -> Move? fails Stop {
+  match @task {
+    some(:value(expression, scope)) => Move { next: @begin(expression, scope, known) }
+    some(:operands(operation, from, scope)) => Move {
+      next: @begin(operation.operands[from], scope, known),
+    }
+    none => {
+      (later, use) = @later.popped() else panic("a finished calculation doesn't advance")
+      use.run(@values, later, known)
+    }
+  }
+}
+
+fn Calculation.begin(self, expression: Expression, scope: Scope, known: Answers) -> Calculation
+    fails Stop {
+  match expression {
+    :constant(constant) => @holding(constant)
+    :name(name) => {
+      binding =
+        scope.find(name.value) else return @holding(evaluate.named_record(name.value, known))
+      match binding.meaning {
+        :value(value) => @holding(value)
+        :alias(meant) => Calculation { ..self, task: :value(meant, binding.outer) }
+      }
+    }
+    :path(path) => @planning(:value(path.start, scope), :follow(path))
+    :junction(junction) => @planning(:value(junction.left, scope), :decide(junction, scope))
+    :operation(operation) => @planning(:operands(operation, 0, scope), :apply(operation.operator))
+  }
+}
+
+fn Calculation.holding(self, take value: Value) -> Calculation {
+  Calculation { task: none, later: @later, values: @values.pushed(value) }
+}
+
+fn Calculation.planning(self, take task: Task, take use: Use) -> Calculation {
+  Calculation { task, later: @later.pushed(use), values: @values }
+}
+
+fn Use.run(self, values: Stack<Value>, later: Stack<Use>, known: Answers) -> Move? fails Stop {
+  (below, top) = try values.popped()
+  match self {
+    :apply(operator) => {
+      (rest, operands) = try values.split(operator.arity())
+      result = evaluate.apply(operator, operands)
+      Move { next: Calculation { task: none, later, values: rest.pushed(result) }, is_step: true }
+    }
+    :follow(path) => {
+      found = evaluate.take_steps(top, path.steps, known)
+      Move { next: Calculation { task: none, later, values: below.pushed(found) } }
+    }
+    :decide(junction, scope) => {
+      if top.is_set() == junction.decided_by {
+        return Move { next: Calculation { task: none, later, values } }
+      }
+
+      Move { next: Calculation { task: :value(junction.right, scope), later, values: below } }
+    }
+  }
+}
