@@ -100,7 +100,10 @@ fn Use.run(self, values: Stack<Value>, later: Stack<Use>, known: Answers) -> Mov
     :apply(operator) => {
       (rest, operands) = try values.split(operator.arity())
       result = evaluate.apply(operator, operands)
-      Move { next: Calculation { task: none, later, values: rest.pushed(result) }, is_step: true }
+      Move {
+        next: Calculation { task: none, later, values: rest.pushed(result) },
+        is_step: operator.is_step(),
+      }
     }
     :follow(path) => {
       found = evaluate.take_steps(top, path.steps, known)

@@ -1,43 +1,46 @@
-// Works out what an expression comes to, from the answers that have arrived so far.
+// Finds records and follows paths, from the answers that have arrived so far.
 part proofs/evaluate
 
 import ./answers { Answers, Fragment, Key, Need, RecordName }
 import ./operator { Operator }
 import ./problem { Fault }
 import ./scope { Scope }
-import ./template { Expression, Junction, Step }
+import ./template { Expression, Step }
 import ./value { Value }
 
 // Why there's no value. After `needs`, the same call is made again once that answer has arrived.
 pub type Stop = needs(Need) | fault(Fault)
 
-// The right side of an `and` or an `or` is only looked at, and so only asked for, if the left side
-// doesn't decide it.
-pub fn value_of(expression: Expression, scope: Scope, known: Answers) -> Value fails Stop {
+// A short cut for a plain path or test, which is what most tags have. Returns none if it takes a
+// calculation, because it has steps of its own or two parts that could each stop.
+pub fn at_once(expression: Expression, scope: Scope, known: Answers) -> Value? fails Stop {
   claim if fails :needs(need) { not known.has(need) }
 
   match expression {
     :constant(constant) => constant
-    :name(name) => look_up(name.value, scope, known)
-    :path(path) => take_steps(value_of(path.start, scope, known), path.steps, known)
-    :junction(junction) => {
-      left = value_of(junction.left, scope, known).is_set()
-      :bool(
-        if left == junction.decided_by {
-          left
-        } else {
-          value_of(junction.right, scope, known).is_set()
-        }
-      )
+    :name(name) => {
+      binding = scope.find(name.value) else return named_record(name.value, known)
+      match binding.meaning {
+        :value(value) => value
+        // allow(may-not-terminate): the outer scope has fewer aliases
+        :alias(meant) => at_once(meant, binding.outer, known)
+      }
     }
-    :operation(operation) => {
-      first = value_of(operation.operands[0], scope, known)
-      match operation.operator {
-        :invert => :bool(not first.is_set())
-        :compare(comparison) => {
-          second = value_of(operation.operands[1], scope, known)
-          :bool(operator.compare(first, comparison, second) catch fault { fail Stop.fault(fault) })
-        }
+    :path(path) => take_steps(try at_once(path.start, scope, known), path.steps, known)
+    :junction(junction) => {
+      left = try at_once(junction.left, scope, known)
+      if left.is_set() == junction.decided_by {
+        left
+      } else {
+        at_once(junction.right, scope, known)
+      }
+    }
+    :operation(operation) => match operation.operator {
+      :invert => :bool(not (try at_once(operation.operands[0], scope, known)).is_set())
+      :compare(comparison) => {
+        right = try (at_once(operation.operands[1], scope, known) catch _ { return none })
+        left = try at_once(operation.operands[0], scope, known)
+        :bool(operator.compare(left, comparison, right) catch fault { fail Stop.fault(fault) })
       }
     }
   }
@@ -54,18 +57,6 @@ pub fn take_steps(from: Value, steps: [Step], known: Answers) -> Value fails Sto
 
   // allow(may-not-terminate): each call takes one step, and a path has at most 16
   take_steps(take_step(from, steps[0], known), steps[1..], known)
-}
-
-// A name that isn't a variable is a record.
-fn look_up(name: Str, scope: Scope, known: Answers) -> Value fails Stop {
-  claim if fails :needs(need) { not known.has(need) }
-
-  :inner(binding) = scope else return named_record(name, known)
-  if binding.name.value != name { return look_up(name, binding.outer, known) }
-  match binding.meaning {
-    :value(value) => value
-    :alias(meant) => value_of(meant, binding.outer, known)
-  }
 }
 
 // Null leads to null, so that a template can test for something that's absent at any depth.
@@ -89,6 +80,7 @@ fn key_of(value: Value) -> Key fails Stop {
   }
 }
 
+// A name that isn't a variable is a record.
 pub fn named_record(name: Str, known: Answers) -> Value fails Stop {
   record(RecordName { name }, known)
 }
@@ -101,8 +93,7 @@ fn record(name: RecordName, known: Answers) -> Value fails Stop {
   }
 }
 
-pub fn fragment_name(path: Expression, scope: Scope, known: Answers) -> Frozen<Text> fails Stop {
-  found = value_of(path, scope, known)
+pub fn fragment_name(found: Value) -> Frozen<Text> fails Stop {
   :text(name) = found else fail Stop.fault(:bad_fragment_name(found.kind()))
   if name.size > answers.max_name_size { fail Stop.fault(:long_name) }
   name

@@ -1,4 +1,6 @@
 import ./answers { Entry }
+import ./calculation { Calculation }
+import ./stack { Stack }
 import ./tags
 
 fn sample_answers() -> Answers {
@@ -16,6 +18,27 @@ fn Stop.description(self) -> Text {
     :needs(need) => "needs {need.description()}"
     :fault(fault) => fault.message()
   }
+}
+
+fn results_of(start: Calculation, known: Answers) -> Stack<Value> fails Stop {
+  if start.results() is some(results) { return results }
+  if start.split() is some((first, rest)) {
+    return results_of(rest.given(results_of(first, known)), known)
+  }
+
+  results_of((start.advance(known) else panic("it has its values")).next, known)
+}
+
+// Calculates a value, and checks that the short cut agrees wherever it applies.
+fn value_of(expression: Expression, scope: Scope, known: Answers) -> Value fails Stop {
+  results = results_of(Calculation.new(expression, scope), known) catch stop {
+    expect (at_once(expression, scope, known) is none) catch same { same == stop }
+    fail stop
+  }
+
+  (_, found) = results.popped() else panic("it has a value")
+  expect (at_once(expression, scope, known) else found) == found
+  found
 }
 
 // Returns what `{{source}}` prints, or else what it needs or why it fails.

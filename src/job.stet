@@ -1,14 +1,17 @@
 // A job is a stretch of a document that hasn't been rendered yet. It holds all that it needs apart
-// from the answers, so jobs can run in any order.
+// from the answers, and any values that the job before it will hand on, so jobs can run in any
+// order.
 part proofs/job
 
 import json
 import ./answers { Answers, Need }
+import ./calculation { Calculation }
 import ./evaluate { Stop }
 import ./includes { IncludeLoop, Includes }
 import ./problem { Problem }
 import ./reading { Event, Place }
 import ./scope { Scope }
+import ./stack { Stack }
 import ./template { Block, Choice, Expression, Loop, Node }
 import ./value { Value }
 
@@ -25,18 +28,38 @@ type Work =
   | nodes(block: Block, from: Size, to: Size)
   | passes(repeated: Frozen<Loop>, items: Frozen<List<Value>>, from: Size, to: Size)
   | branches(choice: Frozen<Choice>, from: Size)
+  | calculating(Frozen<Calculation>, line: Int, purpose: Frozen<Purpose>?)
+
+// What a calculation's result is for. One with no purpose was split off, and is for the next job.
+type Purpose = node(Node) | branch(Frozen<Choice>, at: Size)
 
 spec fn Work.is_in_range(self) -> Bool {
   match self {
     :nodes(block, from, to) if block.is_empty() => from == 0 and to == 0
     :nodes(block, from, to) => from < to <= block.size
     :passes(_, items, from, to) => from < to <= items.size
-    :branches(_, _) => true
+    :branches(_, _) | :calculating(_, _, _) => true
   }
 }
 
-// What one step turns a job into. After `needs`, the job is as it was.
-pub type Outcome = text(Frozen<Text>) | becomes(Job) | needs(Need) | failed(Problem)
+// What one move turns a job into. After `needs`, the job is as it was. One that's `blocked` has to
+// be given the results of the job before it.
+pub type Outcome =
+  | text(Frozen<Text>)
+  | becomes(Job)
+  | continues(Job)
+  | needs(Need)
+  | blocked(Job)
+  | failed(Problem)
+
+// Whether a job had to wait, or could take a short cut, depends on the order of the answers. So
+// those moves don't count toward the limit on steps.
+pub fn Outcome.is_step(self) -> Bool {
+  match self {
+    :text(_) | :becomes(_) | :failed(_) => true
+    :continues(_) | :needs(_) | :blocked(_) => false
+  }
+}
 
 // What a reader meets in the job's stretch of the document.
 pub spec fn Job.events(self, known: Answers) -> [Event] {
@@ -46,6 +69,7 @@ pub spec fn Job.events(self, known: Answers) -> [Event] {
     :nodes(block, from, to) => reading.of_nodes(block, from, to, place, known)
     :passes(repeated, items, from, to) => reading.of_passes(repeated, items, from, to, place, known)
     :branches(choice, from) => reading.of_branches(choice, from, place, known)
+    :calculating(_, _, _) => []
   }
 }
 
@@ -53,17 +77,26 @@ pub spec fn Job.has_one_part(self) -> Bool {
   match @work {
     :nodes(_, from, to) | :passes(_, _, from, to) => to - from <= 1
     :branches(_, _) => true
+    :calculating(pending, _, _) => pending.split() is none
   }
 }
 
-spec fn Job.next_node(self) -> Node? {
-  if @work is :nodes(block, from, _) { block.get(from) } else { none }
+// If the job's next move is to include a fragment, this is the tag's line and what it came to.
+spec fn Job.next_include(self, known: Answers) -> (Int, Value)? {
+  if @work is :calculating(pending, line, some(:node(Node { action: :include(_), .. }))) {
+    return (line, try (try pending.results()).items().last())
+  }
+
+  :nodes(block, from, _) = @work else return none
+  some(Node { line, action: :include(name) }) = block.get(from) else return none
+  if evaluate.at_once(name, @scope, known) returns some(value) { (line, value) } else { none }
 }
 
 pub spec fn Outcome.events(self, known: Answers) -> [Event] {
   match self {
     :text(text) => [:step, :text(text.value.bytes)]
     :becomes(job) => [:step] + job.events(known)
+    :continues(job) | :blocked(job) => job.events(known)
     :needs(need) => [:needs(need)]
     :failed(problem) => [:step, :failed(problem)]
   }
@@ -75,8 +108,26 @@ pub fn Job.new(block: Block) -> Job {
   Job { work: all_of(block), scope: :empty, includes: Includes.new(), nesting: 0 }
 }
 
-// Estimates the memory of a job's scope and includes, in bytes, if it shares them with no other.
-pub fn Job.weight(self) -> Int { 192 * @nesting }
+// Estimates the memory of a job in bytes, if it shares its scope and includes with no other. A part
+// that was split off a calculation always does share them, with the part that has the purpose.
+pub fn Job.weight(self) -> Int {
+  match @work {
+    :calculating(pending, _, none) => pending.weight()
+    :calculating(pending, _, some(_)) => pending.weight() + 192 * @nesting
+    :nodes(_, _, _) | :passes(_, _, _, _) | :branches(_, _) => 192 * @nesting
+  }
+}
+
+// Returns the values for the next job, once this one has nothing left to do but hand them on.
+pub fn Job.results(self) -> Stack<Value>? {
+  if @work is :calculating(pending, _, none) { pending.results() } else { none }
+}
+
+pub fn Job.given(self, results: Stack<Value>) -> Job {
+  :calculating(pending, line, purpose) =
+    @work else panic("a calculation's rest comes right after it")
+  Job { ..self, work: :calculating(Frozen.of(pending.given(results)), line, purpose) }
+}
 
 fn all_of(block: Block) -> Work { :nodes(block, 0, block.size) }
 
@@ -102,11 +153,15 @@ fn Work.split(self) -> (Work, Work)? {
       (:nodes(block, from, from + 1), :nodes(block, from + 1, to))
     :passes(repeated, items, from, to) if to - from > 1 =>
       (:passes(repeated, items, from, from + 1), :passes(repeated, items, from + 1, to))
+    :calculating(pending, line, purpose) => {
+      (first, rest) = try pending.split()
+      (:calculating(Frozen.of(first), line, none), :calculating(Frozen.of(rest), line, purpose))
+    }
     else => none
   }
 }
 
-// Takes one step of the job's first part, so call `split_off_rest` first.
+// Makes one move of the job's first part, so call `split_off_rest` first.
 pub fn Job.step(self, known: Answers) -> Outcome {
   // A step neither loses, adds nor reorders anything that a reader would meet.
   claim if @has_one_part() { result.events(known) == @events(known) }
@@ -115,8 +170,8 @@ pub fn Job.step(self, known: Answers) -> Outcome {
   claim if result is :needs(need) { not known.has(need) }
 
   // Including a fragment that the job is already inside fails there, and names just the loop.
-  claim if @next_node() is some(Node { line, action: :include(path) })
-      and evaluate.fragment_name(path, @scope, known) returns name
+  claim if @next_include(known) is some((line, value))
+      and evaluate.fragment_name(value) returns name
       and @includes.names.find(name) is some(at) {
     result is :failed(problem)
       and problem.fault is :include_loop(found)
@@ -126,9 +181,9 @@ pub fn Job.step(self, known: Answers) -> Outcome {
   }
 
   // Including any other puts the job inside that one too, and no other step changes what it's in.
-  claim if result is :becomes(next) {
-    if @next_node() is some(Node { action: :include(path), .. }) {
-      evaluate.fragment_name(path, @scope, known) returns name
+  claim if result is (:becomes(next) | :continues(next) | :blocked(next)) {
+    if @next_include(known) is some((_, value)) {
+      evaluate.fragment_name(value) returns name
         and next.includes.names.value == @includes.names.value + [name]
     } else {
       next.includes == @includes
@@ -143,6 +198,7 @@ pub fn Job.step(self, known: Answers) -> Outcome {
     }
     :passes(repeated, items, from, _) => @start_pass(repeated, items[from], from + 1)
     :branches(choice, from) => @try_branch(choice, from, known)
+    :calculating(pending, line, purpose) => @calculate(pending.value, line, purpose, known)
   }
 }
 
@@ -168,11 +224,48 @@ fn Job.start_pass(self, repeated: Frozen<Loop>, item: Value, position: Int) -> O
 // A branch only becomes a job once it's known to be taken, so nothing in another is asked for.
 fn Job.try_branch(self, choice: Frozen<Choice>, at: Size, known: Answers) -> Outcome {
   branch = choice.branches.get(at) else return @continued_with(all_of(choice.otherwise))
-  is_taken = evaluate.value_of(branch.condition, @scope, known).is_set() catch stop {
+  found = evaluate.at_once(branch.condition, @scope, known) catch stop {
     return @stopped(stop, branch.line)
   }
 
-  @continued_with(if is_taken { all_of(branch.body) } else { :branches(choice, at + 1) })
+  verdict = found else return @start_calculation(branch.condition, branch.line, :branch(choice, at))
+  @act_on_verdict(choice, at, verdict)
+}
+
+fn Job.act_on_verdict(self, choice: Frozen<Choice>, at: Size, verdict: Value) -> Outcome {
+  body = choice.branches[at].body
+  @continued_with(if verdict.is_set() { all_of(body) } else { :branches(choice, at + 1) })
+}
+
+fn Job.start_calculation(
+  self,
+  expression: Expression,
+  line: Int,
+  take purpose: Purpose,
+) -> Outcome {
+  pending = Frozen.of(Calculation.new(expression, @scope))
+  :continues(Job { ..self, work: :calculating(pending, line, Frozen.of(purpose)) })
+}
+
+fn Job.calculate(
+  self,
+  pending: Calculation,
+  line: Int,
+  purpose: Frozen<Purpose>?,
+  known: Answers,
+) -> Outcome {
+  if pending.results() is some(results) {
+    (_, found) = results.popped() else return :blocked(self)
+    return match (purpose else panic("results for the next job are handed on")).value {
+      :node(node) => @act_on_value(node, found, known) catch stop { @stopped(stop, line) }
+      :branch(choice, at) => @act_on_verdict(choice, at, found)
+    }
+  }
+
+  advanced = pending.advance(known) catch stop { return @stopped(stop, line) }
+  move = advanced else return :blocked(self)
+  next = Job { ..self, work: :calculating(Frozen.of(move.next), line, purpose) }
+  if move.is_step { :becomes(next) } else { :continues(next) }
 }
 
 fn Job.stopped(self, stop: Stop, line: Int) -> Outcome {
@@ -185,29 +278,41 @@ fn Job.stopped(self, stop: Stop, line: Int) -> Outcome {
 fn Job.run_node(self, node: Node, known: Answers) -> Outcome fails Stop {
   match node.action {
     :text(text) => :text(text)
-    :print(path) => {
-      found = evaluate.value_of(path, @scope, known)
-      :text(found.printed() else fail Stop.fault(:unprintable(found.kind())))
-    }
+    :print(expression) | :include(expression) => @work_out(expression, node, known)
     :choose(choice) => @continued_with(:branches(choice, 0))
     :repeat(repeated) => {
       @check_nesting()
-      found = evaluate.value_of(repeated.header.list, @scope, known)
-      :list(items) = found else fail Stop.fault(:not_a_list(found.kind()))
-      if items.is_empty() { return @continued_with(all_of(repeated.otherwise)) }
-      @continued_with(:passes(repeated, items, 0, items.size))
+      @work_out(repeated.header.list, node, known)
     }
     :bind(alias, body) => {
       @check_nesting()
       @entering(body, @scope.bind(alias.name, :alias(alias.expression)))
     }
-    :include(path) => @include(path, known)
+  }
+}
+
+fn Job.work_out(self, expression: Expression, node: Node, known: Answers) -> Outcome fails Stop {
+  found = evaluate.at_once(expression, @scope, known)
+    else return @start_calculation(expression, node.line, :node(node))
+  @act_on_value(node, found, known)
+}
+
+fn Job.act_on_value(self, node: Node, found: Value, known: Answers) -> Outcome fails Stop {
+  match node.action {
+    :print(_) => :text(found.printed() else fail Stop.fault(:unprintable(found.kind())))
+    :repeat(repeated) => {
+      :list(items) = found else fail Stop.fault(:not_a_list(found.kind()))
+      if items.is_empty() { return @continued_with(all_of(repeated.otherwise)) }
+      @continued_with(:passes(repeated, items, 0, items.size))
+    }
+    :include(_) => @include(found, known)
+    :text(_) | :choose(_) | :bind(_, _) => panic("only a node with an expression has a value")
   }
 }
 
 // A fragment sees the variables of the place that includes it.
-fn Job.include(self, path: Expression, known: Answers) -> Outcome fails Stop {
-  name = evaluate.fragment_name(path, @scope, known)
+fn Job.include(self, value: Value, known: Answers) -> Outcome fails Stop {
+  name = evaluate.fragment_name(value)
   inside = @includes.enter(name) catch found { fail Stop.fault(:include_loop(found)) }
   @check_nesting()
   match evaluate.fragment(name.value, known) {

@@ -326,7 +326,13 @@ pub fn Document.read(self, answered: Set<Text>) -> Reading {
   reader.reading
 }
 
-type Reader { document: Document, answered: Set<Text>, reading: Reading = Reading {} }
+type Reader {
+  document: Document,
+  answered: Set<Text>,
+  reading: Reading = Reading {},
+  has_failed: Bool = false,
+}
+
 type Meaning = item(Datum) | path(Path)
 type Variable { name: Text, meaning: Meaning }
 
@@ -338,6 +344,7 @@ fn Reader.read_all(edit self, parts: [Part], variables: [Variable], inside: [Tex
   for part in parts {
     @write(part_start)
     @read(part.action, variables, inside) catch gap {
+      @note(gap)
       @reading.gaps.push(gap.at(inside, part.line))
     }
   }
@@ -403,8 +410,8 @@ fn Reader.passes(edit self, condition: Test, variables: [Variable]) -> Bool fail
       other => not [Datum.null, :flag(false), :word(""), :list([])].has(other)
     }
     :compare(left, symbol, right) => {
-      a = @find(left, variables)
-      compare(a, symbol, @find(right, variables))
+      sides = @find_all([left, right], variables)
+      compare(sides[0], symbol, sides[1])
     }
     :no(inner) => not @passes(inner, variables)
     :both(a, b) => @passes(a, variables) and @passes(b, variables)
@@ -436,6 +443,23 @@ fn compare_ranks(a: [Int], symbol: Str, b: [Int]) -> Bool {
     ">" => a > b
     else => a >= b
   }
+}
+
+fn Reader.note(edit self, gap: Gap) { @has_failed = @has_failed or gap is :failure(_) }
+
+// Looks for every one, even after a gap, and then fails with the first gap.
+fn Reader.find_all(edit self, paths: [Path], variables: [Variable]) -> List<Datum> fails Gap {
+  var found = List<Datum>(), gaps = List<Gap>()
+  for path in paths {
+    found.push(@find(path, variables) catch gap {
+      @note(gap)
+      gaps.push(gap)
+      continue
+    })
+  }
+
+  if gaps.first() is some(gap) { fail gap }
+  found
 }
 
 fn Reader.find(edit self, path: Path, variables: [Variable]) -> Datum fails Gap {
@@ -494,6 +518,6 @@ fn refused(what: Str) -> Gap {
 
 fn Reader.need(edit self, subject: Str) fails Gap {
   @reading.needed.add(subject)
-  if @reading.gaps.all(gap => gap is :unanswered) { @reading.due.add(subject) }
+  if not @has_failed { @reading.due.add(subject) }
   if not @answered.has(subject) { fail Gap.unanswered }
 }

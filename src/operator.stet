@@ -22,6 +22,13 @@ pub fn Operator.arity(self) -> Size {
   }
 }
 
+// Whether it counts toward the limit on steps. A whole test is part of its branch's one step.
+pub fn Operator.is_step(self) -> Bool {
+  match self {
+    :compare(_) | :invert => false
+  }
+}
+
 pub fn Operator.apply(self, operands: [Value]) -> Value fails Fault {
   match self {
     :compare(comparison) => :bool(compare(operands[0], comparison, operands[1]))

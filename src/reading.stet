@@ -1,17 +1,19 @@
 // What a document should give: a reading from top to bottom, with no pieces, turns or waiting. The
 // claims about a render compare it with this, and none of it is in the built program.
 //
-// It calls the server's own code to follow a path, decide a test, bind a name and print a value.
-part proofs/reading
+// It calls the server's own code to bind and find a name, take a path's steps, apply an operator
+// and print a value.
+part reading_expressions, proofs/reading
 
 import json
 import ./answers { Answers, Need }
 import ./evaluate { Stop }
 import ./includes { IncludeLoop }
 import ./job { max_nesting }
+import ./operator { Operator }
 import ./problem { Problem }
 import ./scope { Scope }
-import ./template { Block, Choice, Loop, Node }
+import ./template { Block, Choice, Expression, Junction, Loop, Node, Operation, Path }
 import ./value { Value }
 
 // What a reader meets. It skips a part that `needs` an answer or has `failed`, and reads on. A
@@ -21,6 +23,13 @@ pub spec type Event = step | text([u8]) | needs(Need) | failed(Problem)
 // `inside` names the fragments around a place, from the outermost in.
 pub spec data Place { scope: Scope, inside: List<Frozen<Text>>, nesting: Int }
   where inside.size <= min(nesting, max_nesting)
+
+// Where a failure is reported.
+pub data Site { line: Int, fragment: Frozen<Text>? }
+
+pub spec fn Place.site(self, node: Node) -> Site {
+  Site { line: node.line, fragment: @inside.last() }
+}
 
 // What the application is owed: the text up to the first hole, the first failure or the step that's
 // one too many.
@@ -64,35 +73,55 @@ pub spec fn of_nodes(block: Block, from: Int, to: Int, place: Place, known: Answ
   decreases (room(place), size_of(block), max(block.size - from, 0))
 
   if not 0 <= from < to <= block.size { return [] }
-  first = of_node(block[from], place, known) catch stop { stopped(stop, block[from].line, place) }
-  first + of_nodes(block, from + 1, to, place, known)
+  of_node(block[from], place, known) + of_nodes(block, from + 1, to, place, known)
 }
 
-spec fn of_node(node: Node, place: Place, known: Answers) -> [Event] fails Stop {
+pub spec fn of_node(node: Node, place: Place, known: Answers) -> [Event] {
+  decreases (room(place), size_of_node(node), 2)
+
+  if node.action is (:repeat(_) | :bind(_, _)) and room(place) == 0 {
+    return stopped(:fault(:too_deep), place.site(node))
+  }
+
+  expression = match node.action {
+    :text(text) => return [:step, :text(text.value.bytes)]
+    :choose(choice) => return [:step] + of_branches(choice, 0, place, known)
+    :bind(alias, body) => {
+      scope = place.scope.bind(alias.name, :alias(alias.expression))
+      return [:step] + of_block(body, Place { ..place, scope, nesting: place.nesting + 1 }, known)
+    }
+    :print(wanted) | :include(wanted) => wanted
+    :repeat(repeated) => repeated.header.list
+  }
+
+  found = of_expression(expression, place.scope, place.site(node), known)
+  found.events + of_found(node, found.value, place, known)
+}
+
+// What follows once a node's expression has been read. That's nothing if it has no value.
+pub spec fn of_found(node: Node, found: Value?, place: Place, known: Answers) -> [Event] {
+  decreases (room(place), size_of_node(node), 1)
+
+  value = found else return []
+  of_action(node, value, place, known) catch stop { stopped(stop, place.site(node)) }
+}
+
+spec fn of_action(node: Node, found: Value, place: Place, known: Answers) -> [Event] fails Stop {
   decreases (room(place), size_of_node(node), 0)
 
   match node.action {
-    :text(text) => [:step, :text(text.value.bytes)]
-    :print(path) => {
-      found = evaluate.value_of(path, place.scope, known)
+    :text(_) | :choose(_) | :bind(_, _) => []
+    :print(_) => {
       text = found.printed() else fail Stop.fault(:unprintable(found.kind()))
       [:step, :text(text.value.bytes)]
     }
-    :choose(choice) => [:step] + of_branches(choice, 0, place, known)
     :repeat(repeated) => {
-      if room(place) == 0 { fail Stop.fault(:too_deep) }
-      found = evaluate.value_of(repeated.header.list, place.scope, known)
       :list(items) = found else fail Stop.fault(:not_a_list(found.kind()))
       if items.is_empty() { return [:step] + of_block(repeated.otherwise, place, known) }
       [:step] + of_passes(repeated, items, 0, items.size, place, known)
     }
-    :bind(alias, body) => {
-      if room(place) == 0 { fail Stop.fault(:too_deep) }
-      scope = place.scope.bind(alias.name, :alias(alias.expression))
-      [:step] + of_block(body, Place { ..place, scope, nesting: place.nesting + 1 }, known)
-    }
-    :include(path) => {
-      name = evaluate.fragment_name(path, place.scope, known)
+    :include(_) => {
+      name = evaluate.fragment_name(found)
       if place.inside.find(name) is some(at) {
         fail Stop.fault(:include_loop(IncludeLoop { names: place.inside[at..] + [name] }))
       }
@@ -114,14 +143,26 @@ spec fn of_node(node: Node, place: Place, known: Answers) -> [Event] fails Stop 
 
 // Only the branch that's taken is read, and none is until the tests before it have been decided.
 pub spec fn of_branches(choice: Frozen<Choice>, at: Int, place: Place, known: Answers) -> [Event] {
-  decreases (room(place), size_of_choice(choice), max(choice.branches.size - at, 0))
+  decreases (room(place), size_of_choice(choice), 2 * max(choice.branches.size - at, 0) + 1)
 
   branch = choice.branches.get(at) else return [:step] + of_block(choice.otherwise, place, known)
-  is_taken = evaluate.value_of(branch.condition, place.scope, known).is_set() catch stop {
-    return stopped(stop, branch.line, place)
-  }
+  site = Site { line: branch.line, fragment: place.inside.last() }
+  verdict = of_expression(branch.condition, place.scope, site, known)
+  verdict.events + of_verdict(choice, at, verdict.value, place, known)
+}
 
-  if is_taken { return [:step] + of_block(branch.body, place, known) }
+pub spec fn of_verdict(
+  choice: Frozen<Choice>,
+  at: Int,
+  verdict: Value?,
+  place: Place,
+  known: Answers,
+) -> [Event] {
+  decreases (room(place), size_of_choice(choice), 2 * max(choice.branches.size - at, 0))
+
+  branch = choice.branches.get(at) else return []
+  value = verdict else return []
+  if value.is_set() { return [:step] + of_block(branch.body, place, known) }
   [:step] + of_branches(choice, at + 1, place, known)
 }
 
@@ -145,10 +186,10 @@ pub spec fn of_passes(
   [:step] + first + of_passes(repeated, items, from + 1, to, place, known)
 }
 
-spec fn stopped(stop: Stop, line: Int, place: Place) -> [Event] {
+pub spec fn stopped(stop: Stop, site: Site) -> [Event] {
   match stop {
     :needs(need) => [:needs(need)]
-    :fault(fault) => [:step, :failed(Problem { fault, line, fragment: place.inside.last() })]
+    :fault(fault) => [:step, :failed(Problem { fault, line: site.line, fragment: site.fragment })]
   }
 }
 

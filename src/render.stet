@@ -3,6 +3,9 @@
 // The part that hasn't been sent is a sequence of pieces in reading order. A job may run wherever
 // it is in that sequence, but text and failures only leave from the front. So the order of the
 // answers decides when a piece is finished, and never what the application reads.
+//
+// The parts of an expression are pieces too. One that's finished hands its values and its steps to
+// the next, and goes.
 part proofs/render
 
 import ./answers { Answers, Entry, Need }
@@ -11,11 +14,12 @@ import ./limits { Limits }
 import ./problem { Problem }
 import ./reading { End, Event, Report }
 import ./sequence { Sequence, Weighted }
+import ./stack { Stack }
 import ./template { Block, Template }
-import ./value
+import ./value { Value }
 
-// A turn ends after this many steps or bytes, to let other renders have theirs.
-const max_turn_steps = 128
+// A turn ends after this many moves or bytes, to let other renders have theirs.
+const max_turn_moves = 128
 const max_turn_text_size = 32 << 10
 
 // The weights of a piece's place in `pieces` and `ready`, and of its id in an ask's list.
@@ -28,13 +32,21 @@ const spare_places = 16
 // A piece keeps the count of its own steps, and the render adds that up as the piece leaves. So the
 // limit on steps is also met at the same place whatever the order.
 type Piece { state: State, steps: Size = 0 }
-type State = ready(Job) | waiting(Job, ProofOnly<Need>) | text(Frozen<Text>) | failed(Problem)
+
+// A job that's `waiting` needs an answer, and one that's `blocked` needs the piece before it.
+type State =
+  | ready(Job)
+  | waiting(Job, ProofOnly<Need>)
+  | blocked(Job)
+  | text(Frozen<Text>)
+  | failed(Problem)
+
 type PieceId = sequence.Id<Piece>
 
 Piece is Weighted {
   fn weight(self) -> Int {
     match @state {
-      :ready(job) | :waiting(job, _) => job.weight()
+      :ready(job) | :waiting(job, _) | :blocked(job) => job.weight()
       // Only a printed number has a text of its own. Any other belongs to a template or an answer.
       :text(text) => 48 + min(text.size, value.max_number_size)
       :failed(_) => 256
@@ -205,7 +217,7 @@ pub fn Render.has_work(self, may_work_ahead: Bool) -> Bool {
   @pieces.at(first).state is not :waiting(_, _) or @next_ahead(may_work_ahead) is not none
 }
 
-// Takes at least one step if there's work, even if time is up.
+// Makes at least one move if there's work, even if time is up.
 pub fn Render.take_turn(edit self, may_work_ahead: Bool, is_time_up: fn() -> Bool) -> Turn {
   claim @sent == old @sent + result.text
 
@@ -237,7 +249,7 @@ pub fn Render.take_turn(edit self, may_work_ahead: Bool, is_time_up: fn() -> Boo
   }
 
   var turn = Turn {}
-  for _ in 0..max_turn_steps {
+  for _ in 0..max_turn_moves {
     // This is one of Render's own claims, which the prover loses track of in this loop.
     invariant every at, piece in @pieces.items {
       if piece.state is :ready(_) { @ready.has(@pieces.ids[at]) }
@@ -251,8 +263,9 @@ pub fn Render.take_turn(edit self, may_work_ahead: Bool, is_time_up: fn() -> Boo
         turn.text.add(text.value)
         @pass_first()
       }
-      :ready(_) => @run(first, edit turn.needs)
-      :waiting(_, _) => @run(@next_ahead(may_work_ahead) else break, edit turn.needs)
+      :blocked(_) => panic("the first piece has been handed all of its values")
+      :ready(_) => @advance(first, edit turn.needs)
+      :waiting(_, _) => @advance(@next_ahead(may_work_ahead) else break, edit turn.needs)
     }
 
     if turn.text.size >= max_turn_text_size or is_time_up() { break }
@@ -310,7 +323,37 @@ fn Render.next_ahead(self, may_work_ahead: Bool) -> PieceId? {
   if may_work_ahead and @pieces.size() < @limits.max_pieces { @ready.last() } else { none }
 }
 
-// Takes one step of a ready piece, and adds to `needs` if that calls for a new ask.
+fn Render.advance(edit self, id: PieceId, edit needs: List<Need>) {
+  if @pieces.at(id).state is :ready(current) and current.results() is some(results) {
+    @hand_on(id, results)
+  } else {
+    @run(id, edit needs)
+  }
+}
+
+// Merges a piece that has its results into the next one.
+fn Render.hand_on(edit self, id: PieceId, results: Stack<Value>) {
+  next = @pieces.after(id) else panic("a calculation's rest comes right after it")
+  steps = @pieces.at(id).steps + @pieces.at(next).steps
+  if @ready.last() == id { _ = @ready.pop() }
+  state: State = match @pieces.at(next).state {
+    :ready(later) => :ready(later.given(results))
+    :waiting(later, need) => :waiting(later.given(results), need)
+    :blocked(later) => {
+      @ready.push(next)
+      :ready(later.given(results))
+    }
+    :failed(problem) => :failed(problem)
+    :text(_) => panic("a tag has no text until it has its value")
+  }
+
+  @pieces.put(next, Piece { state, steps })
+  @pieces.remove(id)
+  @count_places()
+  @trim_ready()
+}
+
+// Makes one move of a ready piece, and adds to `needs` if that calls for a new ask.
 fn Render.run(edit self, id: PieceId, edit needs: List<Need>) {
   claim every need: Need {
     @holes.has(need) == ((old @holes).has(need) or needs[(old needs).size..].has(need))
@@ -341,11 +384,11 @@ fn Render.run(edit self, id: PieceId, edit needs: List<Need>) {
   spec ran = current
   spec reached = outcome
 
-  // Whether a step had to wait depends on the order of the answers, so that try isn't counted.
-  steps = @pieces.at(id).steps + Int(outcome is not :needs(_))
+  steps = @pieces.at(id).steps + Int(outcome.is_step())
   state: State = match take outcome {
     :text(text) => :text(text)
-    :becomes(next) => {
+    :blocked(next) => :blocked(next)
+    :becomes(next) | :continues(next) => {
       @ready.push(id)
       :ready(next)
     }

@@ -77,6 +77,18 @@ test "only the branch that's taken is asked about, and the rest goes on meanwhil
   expect render.give("y", "2") == Turn { text: "2 3", ending: :done }
 }
 
+test "both sides of a comparison are asked for at once, and the left one's failure comes first" {
+  var render = start(`{{if a < b}}less{{end}}`)
+  expect render.settle() == Turn { needs: [record("a"), record("b")] }
+  if each(true, false) {
+    expect render.give("b", "2") == Turn {}
+    expect render.give("a", "1") == Turn { text: "less", ending: :done }
+  } else {
+    expect render.refuse("b") == Turn {}
+    expect render.refuse("a").failure() == "template:1: the record a was refused: no"
+  }
+}
+
 fn keyed(name: Str, key: Str) -> Need { :record(RecordName { name, key: :text(key) }) }
 
 test "every pass of a loop asks at once, and a record is asked for once" {

@@ -29,8 +29,8 @@ pub data Alias { name: Frozen<Text>, expression: Expression }
 pub data Choice { branches: List<Branch>, otherwise: Block }
 pub data Branch { line: Int, condition: Expression, body: Block }
 
-// Anything that comes to a value. A comparison, a `not` or a junction comes to true or false, and
-// the parser only allows those where a test may stand.
+// Anything that comes to a value. The parser only allows a comparison, a `not` or a junction where
+// a test may stand.
 pub type Expression =
   | constant(Value)
   | name(Frozen<Text>)
@@ -46,5 +46,6 @@ pub type Step = field(Text) | lookup(Text)
 pub data Operation { operator: Operator, operands: List<Expression> }
   where operands.size == operator.arity()
 
-// An `or` is decided by a left side that's true, and an `and` by one that's false.
+// An `or` is decided by a left side that's true, and an `and` by one that's false. It comes to the
+// value of the side that decides it.
 pub data Junction { left: Expression, right: Expression, decided_by: Bool }

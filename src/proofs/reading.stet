@@ -25,6 +25,24 @@ spec fn size_of_choice(choice: Frozen<Choice>) -> Int {
   1 + size_of(choice.otherwise) + choice.branches.sum(branch => size_of(branch.body))
 }
 
+spec fn size_of_expression(expression: Expression) -> Int {
+  claim result > 0
+
+  match expression {
+    :constant(_) | :name(_) => 1
+    :path(path) => 1 + size_of_expression(path.start)
+    :operation(operation) => 1 + size_of_operands(operation)
+    :junction(junction) =>
+      1 + size_of_expression(junction.left) + size_of_expression(junction.right)
+  }
+}
+
+spec fn size_of_operands(operation: Frozen<Operation>) -> Int {
+  claim result > 0 and every operand in operation.operands { size_of_expression(operand) < result }
+
+  1 + operation.operands.sum(operand => size_of_expression(operand))
+}
+
 // A run of steps only uses up the limit.
 pub proof fn report_after_steps(count: Int, rest: [Event], steps_left: Int) {
   require count >= 0

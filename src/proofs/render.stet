@@ -6,7 +6,7 @@ spec fn Piece.events(self, known: Answers) -> [Event] {
 
 spec fn State.events(self, known: Answers) -> [Event] {
   match self {
-    :ready(job) | :waiting(job, _) => job.events(known)
+    :ready(job) | :waiting(job, _) | :blocked(job) => job.events(known)
     :text(text) => [:text(text.value.bytes)]
     :failed(problem) => [:failed(problem)]
   }
@@ -70,10 +70,11 @@ proof fn running_keeps_events(
   require 0 <= at < was.size and is_split(was[at], ran, others)
   require ran.step(known) returns _ and identical(ran.step(known), outcome)
   require identical(now, was[..at] + [piece] + others + was[at + 1..])
-  require piece.steps == was[at].steps + Int(outcome is not :needs(_))
+  require piece.steps == was[at].steps + Int(outcome.is_step())
   require match outcome {
     :text(text) => identical(piece.state, :text(text))
-    :becomes(next) => identical(piece.state, :ready(next))
+    :blocked(next) => identical(piece.state, :blocked(next))
+    :becomes(next) | :continues(next) => identical(piece.state, :ready(next))
     :needs(_) => piece.state is :waiting(kept, _) and identical(kept, ran)
     :failed(problem) => identical(piece.state, :failed(problem))
   }
@@ -126,7 +127,7 @@ proof fn first_piece_reports(pieces: [Piece], steps_left: Int, known: Answers) {
       _ if left < 0 => whole == Report { end: :out_of_steps }
       :text(text) => whole == report_of(pieces[1..], left, known).after(text.value.bytes)
       :failed(problem) => whole == Report { end: :failed(problem) }
-      :ready(_) | :waiting(_, _) => true
+      :ready(_) | :waiting(_, _) | :blocked(_) => true
     }
   }
 

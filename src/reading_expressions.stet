@@ -1,0 +1,113 @@
+// What an expression should come to. Its parts are read from left to right, even after one that has
+// no value, and then the operation itself if they all have one.
+part of reading
+
+// What a reader meets in an expression. It has no value if a part fails or lacks an answer.
+pub spec data Worked { events: List<Event> = [], value: Value? = none }
+
+pub spec fn Worked.after(self, events: [Event]) -> Worked {
+  Worked { ..self, events: events + @events }
+}
+
+pub spec fn of_expression(
+  expression: Expression,
+  scope: Scope,
+  site: Site,
+  known: Answers,
+) -> Worked {
+  decreases (scope.alias_count(), size_of_expression(expression), 0)
+
+  match expression {
+    :constant(constant) => Worked { value: constant }
+    :name(name) => {
+      binding = scope.find(name.value) else return of_record(name, site, known)
+      match binding.meaning {
+        :value(value) => Worked { value }
+        :alias(meant) => of_expression(meant, binding.outer, site, known)
+      }
+    }
+    :path(path) => {
+      start = of_expression(path.start, scope, site, known)
+      of_steps(path, start.value, site, known).after(start.events)
+    }
+    :operation(operation) => {
+      operands = of_operands(operation, 0, scope, site, known)
+      of_operator(operation.operator, operands.values, site).after(operands.events)
+    }
+    :junction(junction) => {
+      left = of_expression(junction.left, scope, site, known)
+      of_right_side(junction, left.value, scope, site, known).after(left.events)
+    }
+  }
+}
+
+spec fn of_record(name: Frozen<Text>, site: Site, known: Answers) -> Worked {
+  value = evaluate.named_record(name.value, known) catch stop {
+    return Worked { events: stopped(stop, site) }
+  }
+
+  Worked { value }
+}
+
+pub spec fn of_steps(path: Frozen<Path>, start: Value?, site: Site, known: Answers) -> Worked {
+  from = start else return Worked {}
+  value = evaluate.take_steps(from, path.steps, known) catch stop {
+    return Worked { events: stopped(stop, site) }
+  }
+
+  Worked { value }
+}
+
+pub spec data Operands { events: List<Event> = [], values: List<Value>? = none }
+
+pub spec fn of_operands(
+  operation: Frozen<Operation>,
+  from: Int,
+  scope: Scope,
+  site: Site,
+  known: Answers,
+) -> Operands {
+  decreases (
+    scope.alias_count(),
+    size_of_operands(operation),
+    max(operation.operands.size - from, 0),
+  )
+  claim if result.values is some(values) and 0 <= from <= operation.operands.size {
+    values.size == operation.operands.size - from
+  }
+
+  operand = operation.operands.get(from) else return Operands { values: [] }
+  first = of_expression(operand, scope, site, known)
+  rest = of_operands(operation, from + 1, scope, site, known)
+  events = first.events + rest.events
+  if first.value is some(value) and rest.values is some(others) {
+    Operands { events, values: [value] + others }
+  } else {
+    Operands { events }
+  }
+}
+
+pub spec fn of_operator(applied: Operator, operands: List<Value>?, site: Site) -> Worked {
+  values = operands else return Worked {}
+  if values.size != applied.arity() { return Worked {} }
+  value = evaluate.apply(applied, values) catch stop {
+    return Worked { events: stopped(stop, site) }
+  }
+
+  Worked { events: if applied.is_step() { [:step] } else { [] }, value }
+}
+
+// The right side of an `and` or an `or` is only read if the left has a value that doesn't decide.
+pub spec fn of_right_side(
+  junction: Frozen<Junction>,
+  left: Value?,
+  scope: Scope,
+  site: Site,
+  known: Answers,
+) -> Worked {
+  decreases (scope.alias_count(), size_of_expression(junction.right), 1)
+
+  value = left else return Worked {}
+  if value.is_set() == junction.decided_by { return Worked { value } }
+  of_expression(junction.right, scope, site, known)
+}
