@@ -102,7 +102,7 @@ fn Use.run(self, values: Stack<Value>, later: Stack<Use>, known: Answers) -> Mov
       result = evaluate.apply(operator, operands)
       Move {
         next: Calculation { task: none, later, values: rest.pushed(result) },
-        is_step: operator.is_step(),
+        is_step: not operator.is_test(),
       }
     }
     :follow(path) => {

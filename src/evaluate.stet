@@ -42,6 +42,7 @@ pub fn at_once(expression: Expression, scope: Scope, known: Answers) -> Value? f
         left = try at_once(operation.operands[0], scope, known)
         :bool(operator.compare(left, comparison, right) catch fault { fail Stop.fault(fault) })
       }
+      else => none
     }
   }
 }

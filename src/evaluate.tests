@@ -89,3 +89,26 @@ expect verdict("order == order") == "can't compare an object with an object"
 expect verdict("true or shop") == "true"
 expect verdict("false and shop") == "false"
 expect verdict(each("false or shop", "true and shop", "shop or other")) == "needs the record shop"
+
+expect outcome(each("3 * order.total", `"12.50" * 3`, "40 - 2.50", "-(-37.50)")) == "37.50"
+expect outcome(each("-1e2", "(-1e2)")) == "-1e2"
+expect outcome(each("-(1e2)", "- 1e2", `-"1e2"`)) == "-100"
+expect outcome("rate(6.0 + 1)") == "needs the record rate(7.0)"
+expect outcome(each("order.note + 1", "1 * null", "-null")) == "can't calculate with null"
+expect outcome("true - order.lines") == "can't calculate with true or false"
+expect verdict(each("0.1 + 0.2 == 0.3", "(1 + 2) * 2 > 5", "1 - 2", "not 1 - 1")) == "true"
+
+test "a text is only an operand if it's spelled exactly as a JSON number" {
+  text = each("", " 1", "1 ", "+1", "01", "1.", ".5", "1,5", "1e", "0x1", "NaN", "١")
+  expect outcome(`"` + text + `" + 1`)
+    == "can't calculate with a text that isn't spelled as a number"
+}
+
+test "an operand or a result may have 100 characters, even along the way" {
+  expect outcome(each("1e99 + 0", "0 - 1e98", "1e-49 * 1e-49")).size == 100
+  too_long =
+    each("1e99 * 10", "-(1e99)", "1e99 + 0.1", "1e-49 * 1e-50", "1e99 * 10 * 0", "1e100 * 0")
+  expect outcome(too_long) == "a number is longer than 100 characters when written out"
+}
+
+expect outcome(`"0.` + "0".repeat(200) + `1e201" + 0`) == "1"

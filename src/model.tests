@@ -2,8 +2,7 @@
 // README.md, and shares no code with the server.
 import json
 import random { Rng }
-
-pub data Number { spelling: Text, tenths: Int }
+import ./model_numbers { Number }
 
 pub type Datum =
   | null
@@ -14,11 +13,18 @@ pub type Datum =
   | object(field: Datum)
   | repeated_field
 
-pub type Path = constant(Datum) | name(Text) | field(Path) | lookup(Path)
+// A lookup's record is `t`, which gives a word, or `n`, which gives a number.
+pub type Term =
+  | constant(Datum)
+  | name(Text)
+  | field(Term)
+  | lookup(record: Text, Term)
+  | negative(Term)
+  | arithmetic(Term, symbol: Text, Term)
 
 pub type Test =
-  | set(Path)
-  | compare(Path, symbol: Text, Path)
+  | set(Term)
+  | compare(Term, symbol: Text, Term)
   | no(Test)
   | both(Test, Test)
   | either(Test, Test)
@@ -29,11 +35,11 @@ pub data Branch { line: Int, condition: Test, body: List<Part> }
 
 pub type Action =
   | text(Text)
-  | print(Path)
+  | print(Term)
   | choose(List<Branch>, List<Part>)
-  | repeat(position: Text?, item: Text, Path, List<Part>, List<Part>)
-  | alias(Text, Path, List<Part>)
-  | include(Path)
+  | repeat(position: Text?, item: Text, Term, List<Part>, List<Part>)
+  | alias(Text, Term, List<Part>)
+  | include(Term)
 
 // A flaw is a tag that doesn't parse, on a line after a fragment's parts.
 pub data Flaw { tag: Text, message: Text }
@@ -58,19 +64,24 @@ const flag_names: List<Text> = ["p", "q", "r"]
 const list_names: List<Text> = ["l", "m"]
 
 const symbols: List<Text> = ["==", "!=", "<", "<=", ">", ">="]
+const operators: List<Text> = ["+", "-", "*", " + ", " - ", " * "]
 
 // Some are equal but spelled differently, and their spellings sort in another order.
 const numbers: List<Number> = [
-  Number { spelling: "-1.5", tenths: -15 },
-  Number { spelling: "-0.0", tenths: 0 },
-  Number { spelling: "0", tenths: 0 },
-  Number { spelling: "1", tenths: 10 },
-  Number { spelling: "1.0", tenths: 10 },
-  Number { spelling: "2", tenths: 20 },
-  Number { spelling: "2.50", tenths: 25 },
-  Number { spelling: "3", tenths: 30 },
-  Number { spelling: "1e1", tenths: 100 },
+  Number.new("-1.5", -15, 1),
+  Number.new("-0.0", 0, 1),
+  Number.new("0", 0, 0),
+  Number.new("1", 1, 0),
+  Number.new("1.0", 10, 1),
+  Number.new("2", 2, 0),
+  Number.new("2.50", 250, 2),
+  Number.new("3", 3, 0),
+  Number.new("1e1", 10, 0),
+  Number.new("12.5e-2", 125, 3),
 ]
+
+// This fits as an operand, but most of its products don't.
+const tiny = Number.new("1e-98", 1, 98)
 
 const flaws: List<Flaw> = [
   Flaw { tag: "end", message: "no block is open here" },
@@ -87,7 +98,10 @@ pub fn random_document(edit rng: Rng) -> Document {
     records[name] = :word(pick(edit rng, words))
   }
 
-  for name in number_names { records[name] = :number(pick(edit rng, numbers)) }
+  for name in number_names + keys.map(key => "n({key})") {
+    records[name] = :number(pick(edit rng, numbers))
+  }
+
   for name in flag_names { records[name] = :flag(rng.below(2) == 0) }
   for name in list_names {
     size = rng.below(4)
@@ -104,15 +118,16 @@ pub fn random_document(edit rng: Rng) -> Document {
     }
   }
 
-  // Some documents have a record that's null, of the wrong type, unusable or refused.
+  // Some documents have a record that's null, of the wrong type, long, unusable or refused.
   for _ in 0..rng.below(3) {
     name = pick(edit rng, records.keys())
-    match rng.below(6) {
+    match rng.below(7) {
       0 => records[name] = :null
       1 => records[name] = :list([])
       2 => records[name] = :word("")
       3 => records[name] = :repeated_field
       4 => _ = records.swap_remove(name)
+      5 => records[name] = :number(tiny)
       else => {}
     }
   }
@@ -139,10 +154,11 @@ fn random_parts(edit rng: Rng, edit line: Int, depth: Int) -> List<Part> {
 }
 
 fn random_action(edit rng: Rng, edit line: Int, depth: Int) -> Action {
-  match rng.below(if depth == 0 { 9 } else { 18 }) {
+  match rng.below(if depth == 0 { 9 } else { 19 }) {
     0..=3 => :text("<{rng.below(100)}>")
-    4..=6 => :print(random_word(edit rng))
-    7 => :print(random_path(edit rng))
+    4 | 5 => :print(random_word(edit rng))
+    6 => :print(random_amount(edit rng))
+    7 => :print(random_term(edit rng))
     8 => :include(random_word(edit rng))
     9..=12 => {
       size = 1 + rng.below(3)
@@ -161,6 +177,11 @@ fn random_action(edit rng: Rng, edit line: Int, depth: Int) -> Action {
       random_parts(edit rng, edit line, depth - 1),
       random_parts(edit rng, edit line, depth - 1),
     )
+    16 => :alias(
+      pick(edit rng, number_names),
+      random_amount(edit rng),
+      random_parts(edit rng, edit line, depth - 1),
+    )
     else => :alias(
       pick(edit rng, word_names),
       random_word(edit rng),
@@ -169,23 +190,40 @@ fn random_action(edit rng: Rng, edit line: Int, depth: Int) -> Action {
   }
 }
 
-// These two return paths that lead to such a value, unless a record is odd.
-fn random_word(edit rng: Rng) -> Path {
+// These three return terms that lead to such a value, unless a record is odd.
+fn random_word(edit rng: Rng) -> Term {
   match rng.below(9) {
     0 => :constant(:word(pick(edit rng, words)))
     1 => :field(:name("o"))
-    2 | 3 => :lookup(random_word(edit rng))
-    4 => :lookup(random_number(edit rng))
+    2 | 3 => :lookup("t", random_word(edit rng))
+    4 => :lookup("t", random_number(edit rng))
     else => :name(pick(edit rng, word_names))
   }
 }
 
-fn random_number(edit rng: Rng) -> Path {
+fn random_number(edit rng: Rng) -> Term {
   if rng.below(3) == 0 { return :constant(:number(pick(edit rng, numbers))) }
   :name(pick(edit rng, number_names))
 }
 
-fn random_path(edit rng: Rng) -> Path {
+fn random_amount(edit rng: Rng, depth: Int = 3) -> Term {
+  match rng.below(if depth == 0 { 6 } else { 12 }) {
+    0..=2 => random_number(edit rng)
+    3 | 4 => :lookup("n", random_word(edit rng))
+    5 => :constant(
+      if rng.below(40) == 0 { :number(tiny) } else { :word(pick(edit rng, numbers).spelling) }
+    )
+    6 => :negative(random_amount(edit rng, depth - 1))
+    7 if rng.below(8) == 0 => :lookup("n", random_amount(edit rng, depth - 1))
+    else => :arithmetic(
+      random_amount(edit rng, depth - 1),
+      pick(edit rng, operators),
+      random_amount(edit rng, depth - 1),
+    )
+  }
+}
+
+fn random_term(edit rng: Rng) -> Term {
   match rng.below(6) {
     0 => random_word(edit rng)
     1 => :name(pick(edit rng, flag_names))
@@ -194,14 +232,15 @@ fn random_path(edit rng: Rng) -> Path {
 }
 
 fn random_test(edit rng: Rng) -> Test {
-  match rng.below(11) {
+  match rng.below(12) {
     0 => :no(random_test(edit rng))
     1 => :both(random_test(edit rng), random_test(edit rng))
     2 => :either(random_test(edit rng), random_test(edit rng))
     3 => :compare(random_word(edit rng), pick(edit rng, symbols), random_word(edit rng))
     4 | 5 => :compare(random_number(edit rng), pick(edit rng, symbols), random_number(edit rng))
-    6 => :compare(random_path(edit rng), pick(edit rng, symbols[..3]), random_path(edit rng))
-    7 => :set(random_path(edit rng))
+    6 => :compare(random_term(edit rng), pick(edit rng, symbols[..3]), random_term(edit rng))
+    7 => :set(random_term(edit rng))
+    8 => :compare(random_amount(edit rng), pick(edit rng, symbols), random_amount(edit rng))
     else => :set(:name(pick(edit rng, flag_names + list_names)))
   }
 }
@@ -216,7 +255,7 @@ const part_start = "\n."
 fn Part.source(self) -> Text {
   part_start + match @action {
     :text(text) => copy text
-    :print(path) => tag(path.source())
+    :print(term) => tag(term.source())
     :choose(branches, otherwise) => {
       ifs = branches.map(branch => "if {branch.condition.source()}}}{source(branch.body)}")
       `{{` + ifs.join(`{{else `) + tag("else") + source(otherwise) + tag("end")
@@ -229,23 +268,35 @@ fn Part.source(self) -> Text {
         + source(otherwise)
         + tag("end")
     }
-    :alias(name, path, body) => tag("with {name} = {path.source()}") + source(body) + tag("end")
-    :include(path) => tag("include {path.source()}")
+    :alias(name, term, body) => tag("with {name} = {term.source()}") + source(body) + tag("end")
+    :include(term) => tag("include {term.source()}")
   }
 }
 
-fn Path.source(self) -> Text {
+fn Term.source(self) -> Text {
   match self {
     :constant(constant) => constant.json()
     :name(name) => name
     :field(owner) => "{owner.source()}.f"
-    :lookup(key) => "t({key.source()})"
+    :lookup(record, key) => "{record}({key.source()})"
+    :negative(inner) => "- {inner.source_within(3)}"
+    :arithmetic(a, symbol, b) => a.source_within(@rank()) + symbol + b.source_within(@rank() + 1)
   }
+}
+
+// Has parentheses only if it needs them, so that the server has to get the precedence right.
+fn Term.source_within(self, rank: Int) -> Text {
+  if @rank() < rank { "({@source()})" } else { @source() }
+}
+
+fn Term.rank(self) -> Int {
+  :arithmetic(_, symbol, _) = self else return 3
+  if symbol.trim() == "*" { 2 } else { 1 }
 }
 
 fn Test.source(self) -> Text {
   match self {
-    :set(path) => path.source()
+    :set(term) => term.source()
     :compare(a, symbol, b) => "{a.source()} {symbol} {b.source()}"
     :no(inner) => "not {inner.source()}"
     :both(a, b) => "({a.source()} and {b.source()})"
@@ -333,7 +384,7 @@ type Reader {
   has_failed: Bool = false,
 }
 
-type Meaning = item(Datum) | path(Path)
+type Meaning = item(Datum) | term(Term)
 type Variable { name: Text, meaning: Meaning }
 
 fn Reader.write(edit self, text: Str) {
@@ -353,7 +404,7 @@ fn Reader.read_all(edit self, parts: [Part], variables: [Variable], inside: [Tex
 fn Reader.read(edit self, action: Action, variables: [Variable], inside: [Text]) fails Gap {
   match action {
     :text(text) => @write(text)
-    :print(path) => match @find(path, variables) {
+    :print(term) => match @find(term, variables) {
       :flag(flag) => @write("{flag}")
       :number(number) => @write(number.spelling)
       :word(word) => @write(word)
@@ -377,17 +428,17 @@ fn Reader.read(edit self, action: Action, variables: [Variable], inside: [Text])
       for at, datum in items {
         var inner = variables + [Variable { name: item, meaning: :item(datum) }]
         if position is some(name) {
-          number = Number { spelling: "{at + 1}", tenths: 10 * (at + 1) }
+          number = Number.new("{at + 1}", at + 1, 0)
           inner.push(Variable { name, meaning: :item(:number(number)) })
         }
 
         @read_all(body, inner, inside)
       }
     }
-    :alias(name, path, body) =>
-      @read_all(body, variables + [Variable { name, meaning: :path(path) }], inside)
-    :include(path) => {
-      found = @find(path, variables)
+    :alias(name, term, body) =>
+      @read_all(body, variables + [Variable { name, meaning: :term(term) }], inside)
+    :include(term) => {
+      found = @find(term, variables)
       :word(name) =
         found else fail wrong_type("a fragment's name has to be a text, and not {found.phrase()}")
 
@@ -405,8 +456,8 @@ fn Reader.read(edit self, action: Action, variables: [Variable], inside: [Text])
 
 fn Reader.passes(edit self, condition: Test, variables: [Variable]) -> Bool fails Gap {
   match condition {
-    :set(path) => match @find(path, variables) {
-      :number(number) => number.tenths != 0
+    :set(term) => match @find(term, variables) {
+      :number(number) => not number.units.is_zero()
       other => not [Datum.null, :flag(false), :word(""), :list([])].has(other)
     }
     :compare(left, symbol, right) => {
@@ -421,7 +472,7 @@ fn Reader.passes(edit self, condition: Test, variables: [Variable]) -> Bool fail
 
 fn compare(a: Datum, symbol: Str, b: Datum) -> Bool fails Gap {
   match (a, b) {
-    (:number(x), :number(y)) => return compare_ranks([x.tenths], symbol, [y.tenths])
+    (:number(x), :number(y)) => return compare_ranks([x.minus(y).units.sign()], symbol, [0])
     (:word(x), :word(y)) => return compare_ranks(code_points(x), symbol, code_points(y))
     (:list(_), :list(_)) | (:object(_), :object(_)) => {}
     _ if symbol == "==" => return a == b
@@ -448,10 +499,10 @@ fn compare_ranks(a: [Int], symbol: Str, b: [Int]) -> Bool {
 fn Reader.note(edit self, gap: Gap) { @has_failed = @has_failed or gap is :failure(_) }
 
 // Looks for every one, even after a gap, and then fails with the first gap.
-fn Reader.find_all(edit self, paths: [Path], variables: [Variable]) -> List<Datum> fails Gap {
+fn Reader.find_all(edit self, terms: [Term], variables: [Variable]) -> List<Datum> fails Gap {
   var found = List<Datum>(), gaps = List<Gap>()
-  for path in paths {
-    found.push(@find(path, variables) catch gap {
+  for term in terms {
+    found.push(@find(term, variables) catch gap {
       @note(gap)
       gaps.push(gap)
       continue
@@ -462,14 +513,14 @@ fn Reader.find_all(edit self, paths: [Path], variables: [Variable]) -> List<Datu
   found
 }
 
-fn Reader.find(edit self, path: Path, variables: [Variable]) -> Datum fails Gap {
-  match path {
+fn Reader.find(edit self, term: Term, variables: [Variable]) -> Datum fails Gap {
+  match term {
     :constant(constant) => constant
     :name(name) => {
       at = variables.find_last_where(variable => variable.name == name) else return @record(name)
       match variables[at].meaning {
         :item(item) => item
-        :path(meant) => @find(meant, variables[..at])
+        :term(meant) => @find(meant, variables[..at])
       }
     }
     :field(owner) => match @find(owner, variables) {
@@ -477,13 +528,44 @@ fn Reader.find(edit self, path: Path, variables: [Variable]) -> Datum fails Gap 
       :object(field) => field
       other => fail wrong_type("can't take the field \"f\" of {other.phrase()}")
     }
-    :lookup(key) => match @find(key, variables) {
+    :lookup(record, key) => match @find(key, variables) {
       :null => :null
-      :number(number) => @record("t({number.spelling})")
-      :word(word) => @record("t({json.quote(word)})")
+      :number(number) => @record("{record}({number.spelling})")
+      :word(word) => @record("{record}({json.quote(word)})")
       other => fail wrong_type("a key has to be a text or a number, and not {other.phrase()}")
     }
+    :negative(inner) => calculate(:number(zero), "-", @find(inner, variables))
+    :arithmetic(left, symbol, right) => {
+      sides = @find_all([left, right], variables)
+      calculate(sides[0], symbol.trim(), sides[1])
+    }
   }
+}
+
+const zero = Number.new("0", 0, 0)
+
+fn calculate(left: Datum, symbol: Str, right: Datum) -> Datum fails Gap {
+  (a, b) = (operand(left), operand(right))
+  :number(fitting(match symbol {
+    "+" => a.plus(b)
+    "-" => a.minus(b)
+    else => a.times(b)
+  }))
+}
+
+fn operand(datum: Datum) -> Number fails Gap {
+  match datum {
+    :number(number) => number
+    :word(word) => numbers.first_where(number => number.spelling == word)
+      else fail wrong_type("can't calculate with a text that isn't spelled as a number")
+    other => fail wrong_type("can't calculate with {other.phrase()}")
+  }
+}
+
+fn fitting(number: Number) -> Number fails Gap {
+  if number.spelling.size <= 100 { return number }
+  message = "a number is longer than 100 characters when written out"
+  fail Gap.failure(Failure { code: "limit", message })
 }
 
 fn Reader.record(edit self, subject: Str) -> Datum fails Gap {

@@ -20,10 +20,26 @@ pub fn parse(source: Str) -> Template fails SyntaxError {
 }
 
 fn weight_of(token: Token) -> Int {
-  match token.tag {
-    :comment => 0
-    :text(_) => 256 + token.size
-    else => 64 * token.size
+  expression = match token.tag {
+    :comment => return 0
+    :text(_) => return 256 + token.size
+    :otherwise | :end => return 64 * token.size
+    :print(inside) | :include(inside) | :open_if(inside) | :else_if(inside) => inside
+    :open_for(header) => header.list
+    :open_with(alias) => alias.expression
+  }
+
+  // Arithmetic weighs more than its size would suggest, since one byte can make an operation.
+  64 * token.size + 96 * arithmetic_count(expression)
+}
+
+fn arithmetic_count(expression: Expression) -> Int {
+  match expression {
+    :constant(_) | :name(_) => 0
+    :path(path) => arithmetic_count(path.start)
+    :junction(junction) => arithmetic_count(junction.left) + arithmetic_count(junction.right)
+    :operation(operation) =>
+      Int(not expression.is_test()) + operation.operands.sum(operand => arithmetic_count(operand))
   }
 }
 

@@ -17,9 +17,11 @@ pub type Fault =
   | bad_key(found: Kind)
   | not_a_list(found: Kind)
   | incomparable(left: Kind, right: Kind)
+  | not_a_number(found: Kind)
   | bad_fragment_name(found: Kind)
   | include_loop(IncludeLoop)
   | long_name
+  | long_number
   | too_deep
   | too_many_steps(limit: Int)
 
@@ -31,9 +33,9 @@ pub fn Fault.code(self) -> Str {
     :bad_answer(_, _) => "bad_answer"
     :unprintable(_) | :no_fields(_, _) | :bad_key(_) | :not_a_list(_) | :incomparable(_, _) =>
       "wrong_type"
-    :bad_fragment_name(_) => "wrong_type"
+    :not_a_number(_) | :bad_fragment_name(_) => "wrong_type"
     :include_loop(_) => "include_loop"
-    :long_name | :too_deep | :too_many_steps(_) => "limit"
+    :long_name | :long_number | :too_deep | :too_many_steps(_) => "limit"
   }
 }
 
@@ -47,11 +49,14 @@ pub fn Fault.message(self) -> Text {
     :bad_key(found) => "a key has to be a text or a number, and not {found.phrase}"
     :incomparable(left, right) => "can't compare {left.phrase} with {right.phrase}"
     :not_a_list(found) => "can't loop over {found.phrase}"
+    :not_a_number(:text) => "can't calculate with a text that isn't spelled as a number"
+    :not_a_number(found) => "can't calculate with {found.phrase}"
     :bad_fragment_name(found) => "a fragment's name has to be a text, and not {found.phrase}"
     :include_loop(found) => "a fragment includes itself: {found.texts().join(" -> ")}"
     :too_deep => "loops, withs and includes are nested more than {job.max_nesting} deep"
     :too_many_steps(limit) => "the render takes more than {limit} steps"
     :long_name => "a key or a fragment's name is longer than {answers.max_name_size} bytes"
+    :long_number => "a number is longer than {value.max_number_size} characters when written out"
   }
 }
 

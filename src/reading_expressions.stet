@@ -94,7 +94,7 @@ pub spec fn of_operator(applied: Operator, operands: List<Value>?, site: Site) -
     return Worked { events: stopped(stop, site) }
   }
 
-  Worked { events: if applied.is_step() { [:step] } else { [] }, value }
+  Worked { events: if applied.is_test() { [] } else { [:step] }, value }
 }
 
 // The right side of an `and` or an `or` is only read if the left has a value that doesn't decide.

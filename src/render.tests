@@ -317,3 +317,33 @@ test "a render that has given back its places still knows what's ready and what 
   expect render.give("b", "2") == Turn { text: "2" }
   expect render.give("c", "3") == Turn { text: "324", ending: :done }
 }
+
+test "every operand is asked for at once, and the first failure from the left is reported" {
+  var render = start(`{{(a + b) * -c}}`)
+  expect render.settle() == Turn { needs: [record("a"), record("b"), record("c")] }
+  expect render.refuse("c") == Turn {}
+  expect render.give("b", "null") == Turn {}
+  expect render.give("a", "1").failure() == "template:1: can't calculate with null"
+}
+
+test "an operation's own failure comes after those of its parts" {
+  var render = start(`{{null + b}}`)
+  expect render.settle() == Turn { needs: [record("b")] }
+  expect render.refuse("b").failure() == "template:1: the record b was refused: no"
+}
+
+test "a `with` neither asks nor fails for an expression until its name is used" {
+  var render = start("\{\{with n = a + null}}1\{\{if b}}\n\{\{n}}.\{\{end}}\{\{end}}")
+  expect render.settle() == Turn { text: "1", needs: [record("b")] }
+  expect render.give("b", "true") == Turn { text: "\n", needs: [record("a")] }
+  expect render.give("a", "1").failure() == "template:2: can't calculate with null"
+}
+
+test "each operation takes a step, and a comparison still takes none" {
+  (source, steps) = each((`{{1 + 2 * -(3)}}`, 4), (`{{if not 1 + 1 < 1 and true}}.{{end}}`, 4))
+  var render = start(source, Limits { max_steps: steps })
+  expect render.settle().ending == :done
+
+  render = start(source, Limits { max_steps: steps - 1 })
+  expect render.settle() == Turn { ending: :failed(Problem { fault: :too_many_steps(steps - 1) }) }
+}

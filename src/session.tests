@@ -245,7 +245,7 @@ test "the random documents end in every way, and most often as done" {
   }
 
   expect endings.keys().sorted()
-    == ["bad_answer", "done", "include_loop", "refused", "syntax", "wrong_type"]
+    == ["bad_answer", "done", "include_loop", "limit", "refused", "syntax", "wrong_type"]
   expect endings["done"] > 150
 }
 
@@ -592,6 +592,7 @@ test "the memory of work ahead is counted, whatever it holds and whatever become
       `{{first}}`,
       `{{with c = b}}`.repeat(8) + `{{never}}` + `{{end}}`.repeat(8),
       `{{if a < 4}}{{f(a)}}{{g(b)}}{{end}}`,
+      `{{record * 1 - never * (first + 1e98)}}`,
     )
   )
 
@@ -615,6 +616,8 @@ test "so is the memory of any template" {
     `{{if 1<1or 1<1or 1<1or 1}}{{end}}`,
     `{{for a,b in c}}{{end}}`,
     `{{with a=b}}{{end}}`,
+    `{{1+1+1+1+1+1+1+1+1+1+1+1+1+1+1+1}}`,
+    `{{----------------a}}`,
   )
   pile_up(`{{never}}{{if false}}` + part.repeat(each(1, 100)) + `{{end}}`)
 }

@@ -4,12 +4,12 @@ import ./operator { Comparison, Operator }
 import ./template { Alias, Expression, Junction, LoopHeader, Operation, Path }
 import ./value
 
-// These two bound the work of evaluating one tag, during which nothing else on the server runs.
+// These two bound the work of a plain path or test, during which nothing else on the server runs.
 const max_tag_size = 1024
 const max_path_steps = 16
 
 const name_bytes = ascii_set_where(c => c is 'a'..='z' | 'A'..='Z' | '0'..='9' | '_')
-const number_bytes = ascii_set("0123456789+-.eE")
+const number_bytes = ascii_set("0123456789.eE")
 const blanks = ascii_set(" \t")
 
 const keywords: List<Text> =
@@ -45,7 +45,8 @@ pub fn split(source: Str) -> List<Token> fails SyntaxError {
 
     start = input.offset()
     line = lines.line_at(start)
-    tag = parse_tag(edit input) catch e {
+    var inside = scan.new(source[start..])
+    tag = parse_tag(edit inside) catch e {
       fail SyntaxError {
         line,
         message: match e {
@@ -55,7 +56,8 @@ pub fn split(source: Str) -> List<Token> fails SyntaxError {
       }
     }
 
-    size = input.offset() - start
+    size = inside.offset()
+    _ = input.eat(inside.text_since(0))
 
     // A tag that prints nothing and has a line to itself takes that line with it.
     if tag.is_silent() and is_line_start(source[..start]) and eat_line_end(edit input) {
@@ -98,8 +100,8 @@ fn eat_line_end(edit input: Scanner) -> Bool {
   true
 }
 
+// The scanner begins at the tag, so its offset is the tag's size so far.
 fn parse_tag(edit input: Scanner) -> Tag {
-  start = input.offset()
   input.expect_token("\{\{")
   if input.eat_token("#") {
     _ = input.eat_until_text("}}")
@@ -109,11 +111,14 @@ fn parse_tag(edit input: Scanner) -> Tag {
 
   tag = parse_command(edit input)
   input.expect_token("}}")
-  if input.offset() - start > max_tag_size {
+  check_size(input)
+  tag
+}
+
+fn check_size(input: Scanner) {
+  if input.offset() > max_tag_size {
     fail input.error("the tag is longer than {max_tag_size} bytes")
   }
-
-  tag
 }
 
 fn parse_command(edit input: Scanner) -> Tag {
@@ -125,9 +130,9 @@ fn parse_command(edit input: Scanner) -> Tag {
 
   if input.eat_keyword("for", name_bytes) { return :open_for(parse_loop_header(edit input)) }
   if input.eat_keyword("with", name_bytes) { return :open_with(parse_alias(edit input)) }
-  if input.eat_keyword("include", name_bytes) { return :include(parse_path(edit input)) }
+  if input.eat_keyword("include", name_bytes) { return :include(parse_expression(edit input)) }
   if input.eat_keyword("end", name_bytes) { return :end }
-  :print(parse_path(edit input))
+  :print(parse_expression(edit input))
 }
 
 fn parse_loop_header(edit input: Scanner) -> LoopHeader {
@@ -142,13 +147,13 @@ fn parse_loop_header(edit input: Scanner) -> LoopHeader {
   }
 
   if not input.eat_keyword("in", name_bytes) { fail input.error("expected `in`") }
-  LoopHeader { position, item, list: parse_path(edit input) }
+  LoopHeader { position, item, list: parse_expression(edit input) }
 }
 
 fn parse_alias(edit input: Scanner) -> Alias {
   name = Frozen.of(parse_name(edit input))
   input.expect_token("=")
-  Alias { name, expression: parse_path(edit input) }
+  Alias { name, expression: parse_expression(edit input) }
 }
 
 // `not` binds most tightly, then `and`, and then `or`.
@@ -178,16 +183,20 @@ fn parse_test(edit input: Scanner) -> Expression {
   max_depth 256
 
   if input.eat_keyword("not", name_bytes) { return operation(:invert, [parse_test(edit input)]) }
+
+  // Only what's inside shows whether these parentheses hold a test or an operand.
+  var first: Expression? = none
   if input.eat_token("(") {
     inner = parse_condition(edit input)
     input.expect_token(")")
-    return inner
+    if inner.is_test() { return inner }
+    first = inner
   }
 
-  left = parse_path(edit input)
+  left = parse_expression(edit input, first)
   for comparison in Comparison.all {
     if input.eat_token(comparison.symbol) {
-      return operation(:compare(comparison), [left, parse_path(edit input)])
+      return operation(:compare(comparison), [left, parse_expression(edit input)])
     }
   }
 
@@ -198,12 +207,51 @@ fn operation(operator: Operator, take operands: List<Expression>) -> Expression 
   :operation(Frozen.of(Operation { operator, operands }))
 }
 
-fn parse_path(edit input: Scanner) -> Expression {
-  max_depth 32
+// `first` is its first operand, if that has already been read.
+fn parse_expression(edit input: Scanner, first: Expression? = none) -> Expression {
+  var left = parse_product(edit input, first)
+  while input.skip_to_token() is some('+' | '-') {
+    operator: Operator = if input.next() == '+' { :add } else { :subtract }
+    left = operation(operator, [left, parse_product(edit input)])
+  }
 
+  left
+}
+
+fn parse_product(edit input: Scanner, first: Expression? = none) -> Expression {
+  var left = first else parse_operand(edit input)
+  while input.eat_token("*") {
+    left = operation(:multiply, [left, parse_operand(edit input)])
+  }
+
+  left
+}
+
+fn parse_operand(edit input: Scanner) -> Expression {
+  max_depth max_tag_size
+
+  // A whole line of operands would take a lot of memory, so this isn't left to the tag's end.
+  check_size(input)
+  if input.eat_token("(") {
+    inner = parse_expression(edit input)
+    input.expect_token(")")
+    return inner
+  }
+
+  // A minus sign that's directly before a digit is part of a number's spelling.
+  var ahead = copy input
+  if ahead.eat_token("-") and ahead.peek_byte() is not some('0'..='9') {
+    input = ahead
+    return operation(:negate, [parse_operand(edit input)])
+  }
+
+  parse_path(edit input)
+}
+
+fn parse_path(edit input: Scanner) -> Expression {
   var path = Path { start: parse_start(edit input), steps: [] }
   if path.start is :name(record) and input.eat_token("(") {
-    var key = as_path(parse_path(edit input))
+    var key = as_path(parse_expression(edit input))
     input.expect_token(")")
     key.steps.push(:lookup(record.value))
     path = key
@@ -228,7 +276,7 @@ fn parse_start(edit input: Scanner) -> Expression {
   match input.skip_to_token() {
     some('"') => :constant(:text(Frozen.of(parse_quoted(edit input))))
     some('0'..='9' | '-') => {
-      number = value.parse_number(input.eat_while(number_bytes))
+      number = value.parse_number(eat_number(edit input))
       :constant(number else fail input.error("expected a number"))
     }
     else => {
@@ -238,6 +286,15 @@ fn parse_start(edit input: Scanner) -> Expression {
       :name(Frozen.of(parse_name(edit input)))
     }
   }
+}
+
+// A sign only belongs to a number at its start or its exponent's, so `1-2` is two numbers.
+fn eat_number(edit input: Scanner) -> Str {
+  start = input.offset()
+  _ = input.eat("-")
+  is_in_exponent = input.eat_while(number_bytes).bytes.last() is some('e' | 'E')
+  if is_in_exponent and (input.eat("+") or input.eat("-")) { input.skip_while(number_bytes) }
+  input.text_since(start)
 }
 
 fn parse_name(edit input: Scanner) -> Text {

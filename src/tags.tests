@@ -37,3 +37,33 @@ test "a tag's size and a path's length are limited" {
   expect split(`{{a` + ".b".repeat(17) + `}}`) fails SyntaxError { .. }
   expect split(`{{` + "a(".repeat(100_000)) fails SyntaxError { .. }
 }
+
+test "spaces and spare parentheses change nothing" {
+  (short, long) = each(
+    ("n-1", "n - 1"),
+    ("1-2--3", "(1 - 2) - (-3)"),
+    ("1e+2+1E-2-a.b", "((1e+2) + (1E-2)) - (a.b)"),
+    ("a+b*-c*d", "a + ((b * (-(c))) * d)"),
+    ("- 1", "-(1)"),
+    ("p(n+1).f", "(p((n) + 1).f)"),
+    ("if (a+1)*2>b or(c)", "if (((a + 1) * 2) > (b)) or c"),
+    ("if not (a)-1", "if not (a - 1)"),
+  )
+  expect tags_of(`{{` + short + `}}`) == tags_of(`{{` + long + `}}`)
+}
+
+test "a test isn't an operand, and an operator needs its operands" {
+  inside = each("(1 < 2)", "if (1 < 2) + 1", "if 1 + (not a)", "1 +", "+1", "1 * * 2", "(1", "1e+")
+  expect split(`{{` + inside + `}}`) fails SyntaxError { .. }
+}
+
+test "only a tag's size limits an expression" {
+  (before, after) = each(("(", ")"), ("-", ""), ("", "+1"), ("", "*1"), ("-(", ")"))
+  most = 1019 / (before.size + after.size)
+  expect split(`{{` + before.repeat(most) + "a" + after.repeat(most) + `}}`).size == 1
+
+  count = each(most + 1, 100_000)
+  expect split(`{{` + before.repeat(count) + "a" + after.repeat(count) + `}}`) fails SyntaxError {
+    ..,
+  }
+}

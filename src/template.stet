@@ -49,3 +49,11 @@ pub data Operation { operator: Operator, operands: List<Expression> }
 // An `or` is decided by a left side that's true, and an `and` by one that's false. It comes to the
 // value of the side that decides it.
 pub data Junction { left: Expression, right: Expression, decided_by: Bool }
+
+pub fn Expression.is_test(self) -> Bool {
+  match self {
+    :constant(_) | :name(_) | :path(_) => false
+    :operation(operation) => operation.operator.is_test()
+    :junction(_) => true
+  }
+}

@@ -1,0 +1,37 @@
+// The plain renderer's arithmetic. Like the rest of it, this shares no code with the server.
+import big { Integer }
+
+// Its value is `units` divided by 10 to the power `places`.
+pub data Number { spelling: Text, units: Integer, places: Size }
+
+pub fn Number.new(spelling: Str, units: Int, places: Size) -> Number {
+  Number { spelling, units: Integer.from_int(units), places }
+}
+
+fn worked_out(units: Integer, places: Size) -> Number {
+  var spelling = "{units.abs()}"
+  while spelling.size <= places { spelling.insert(0, "0") }
+  if places > 0 { spelling.insert(spelling.size - places, ".") }
+  if units.sign() < 0 { spelling.insert(0, "-") }
+  Number { spelling, units, places }
+}
+
+fn Number.units_at(self, places: Size) -> Integer {
+  var units = @units
+  for _ in @places..places { units = units.mul_int(10) }
+  units
+}
+
+pub fn Number.plus(self, other: Number) -> Number {
+  places = max(@places, other.places)
+  worked_out(@units_at(places).add(other.units_at(places)), places)
+}
+
+pub fn Number.minus(self, other: Number) -> Number {
+  places = max(@places, other.places)
+  worked_out(@units_at(places).sub(other.units_at(places)), places)
+}
+
+pub fn Number.times(self, other: Number) -> Number {
+  worked_out(@units.mul(other.units), @places + other.places)
+}
