@@ -112,3 +112,32 @@ test "an operand or a result may have 100 characters, even along the way" {
 }
 
 expect outcome(`"0.` + "0".repeat(200) + `1e201" + 0`) == "1"
+
+expect outcome(each("round(2.675, 2)", `round("2.684", 2.0)`, `divide(5.35, "2", "2")`)) == "2.68"
+expect outcome(each("round(-0.004, 2)", "divide(-1, 1000, 2)", "round(0, 2)")) == "0.00"
+expect outcome("divide(2, 3, 20)") == "0.66666666666666666667"
+expect outcome(`money(-1234567.895, 2, "&thinsp;", "")`) == "-1&thinsp;234&thinsp;56790"
+expect outcome(`money(-0.4, 0, ",", ".")`) == "0"
+expect outcome(`money(123456, 1, "", ".") + 1`) == "123457.0"
+expect outcome(each("divide(1, 0.0, 2)", `divide(0, "-0e5", 0)`)) == "can't divide by zero"
+
+test "a function's name with one argument is a record" {
+  name = each("round", "divide", "money")
+  expect outcome("{name}(1 + 1).f") == "needs the record {name}(2)"
+  expect outcome(name) == "needs the record {name}"
+}
+
+test "places and separators are limited, and arguments are checked from left to right" {
+  places = each("21", "-1", "1.5", "1e30")
+  call = each("round(1, {places})", "divide(1, 0, {places})", "money(1, {places}, 1, 1)")
+  expect outcome(call) == "the places have to be a whole number from 0 to 20"
+  expect outcome("round(null, {places})") == "can't calculate with null"
+}
+
+expect outcome(each(`money(1, 2, "ééééa", ".")`, `money(1, 2, ",", 1)`, `money(1e99, 2, null, "")`))
+  == "a separator has to be a text of at most 8 bytes"
+
+expect outcome(each("round(1e99, 1)", "divide(1e99, 0.1, 0)", `money(1e99, 1, "", "")`))
+  == "a number is longer than 100 characters when written out"
+
+expect outcome(`money(1e99, 0, ",", ".")`) == "1" + ",000".repeat(33)

@@ -21,6 +21,7 @@ pub type Term =
   | lookup(record: Text, Term)
   | negative(Term)
   | arithmetic(Term, symbol: Text, Term)
+  | call(name: Text, List<Term>)
 
 pub type Test =
   | set(Term)
@@ -207,7 +208,7 @@ fn random_number(edit rng: Rng) -> Term {
 }
 
 fn random_amount(edit rng: Rng, depth: Int = 3) -> Term {
-  match rng.below(if depth == 0 { 6 } else { 12 }) {
+  match rng.below(if depth == 0 { 6 } else { 14 }) {
     0..=2 => random_number(edit rng)
     3 | 4 => :lookup("n", random_word(edit rng))
     5 => :constant(
@@ -215,6 +216,12 @@ fn random_amount(edit rng: Rng, depth: Int = 3) -> Term {
     )
     6 => :negative(random_amount(edit rng, depth - 1))
     7 if rng.below(8) == 0 => :lookup("n", random_amount(edit rng, depth - 1))
+    8 => :call("round", [random_amount(edit rng, depth - 1), random_places(edit rng)])
+    9 => :call("divide", [
+      random_amount(edit rng, depth - 1),
+      random_divisor(edit rng),
+      random_places(edit rng),
+    ])
     else => :arithmetic(
       random_amount(edit rng, depth - 1),
       pick(edit rng, operators),
@@ -223,10 +230,29 @@ fn random_amount(edit rng: Rng, depth: Int = 3) -> Term {
   }
 }
 
+// These two are usually ones that work, or few documents would get to their end.
+fn random_places(edit rng: Rng) -> Term {
+  if rng.below(10) == 0 { return random_amount(edit rng, 1) }
+  places = rng.below(4)
+  :constant(:number(Number.new("{places}", places, 0)))
+}
+
+fn random_divisor(edit rng: Rng) -> Term {
+  if rng.below(3) == 0 { return random_amount(edit rng, 1) }
+  :constant(:number(pick(edit rng, numbers.filter(number => not number.units.is_zero()))))
+}
+
+fn random_money(edit rng: Rng) -> Term {
+  scale: Term = :constant(:number(Number.new("1e5", 100_000, 0)))
+  amount: Term = :arithmetic(random_amount(edit rng, 1), "*", scale)
+  :call("money", [amount, random_places(edit rng), random_word(edit rng), random_word(edit rng)])
+}
+
 fn random_term(edit rng: Rng) -> Term {
   match rng.below(6) {
     0 => random_word(edit rng)
     1 => :name(pick(edit rng, flag_names))
+    2 => random_money(edit rng)
     else => random_number(edit rng)
   }
 }
@@ -281,6 +307,7 @@ fn Term.source(self) -> Text {
     :lookup(record, key) => "{record}({key.source()})"
     :negative(inner) => "- {inner.source_within(3)}"
     :arithmetic(a, symbol, b) => a.source_within(@rank()) + symbol + b.source_within(@rank() + 1)
+    :call(name, arguments) => "{name}({arguments.map(argument => argument.source()).join(", ")})"
   }
 }
 
@@ -539,6 +566,7 @@ fn Reader.find(edit self, term: Term, variables: [Variable]) -> Datum fails Gap 
       sides = @find_all([left, right], variables)
       calculate(sides[0], symbol.trim(), sides[1])
     }
+    :call(name, arguments) => call(name, @find_all(arguments, variables))
   }
 }
 
@@ -551,6 +579,37 @@ fn calculate(left: Datum, symbol: Str, right: Datum) -> Datum fails Gap {
     "-" => a.minus(b)
     else => a.times(b)
   }))
+}
+
+fn call(name: Str, arguments: [Datum]) -> Datum fails Gap {
+  x = operand(arguments[0])
+  if name == "divide" {
+    (divisor, count) = (operand(arguments[1]), places(arguments[2]))
+    if divisor.units.is_zero() {
+      fail Gap.failure(Failure { code: "zero_divisor", message: "can't divide by zero" })
+    }
+
+    return :number(fitting(x.over(divisor, count)))
+  }
+
+  rounded = x.over(Number.new("1", 1, 0), places(arguments[1]))
+  if name == "round" { return :number(fitting(rounded)) }
+  (group, point) = (separator(arguments[2]), separator(arguments[3]))
+  :word(fitting(rounded).grouped(group, point))
+}
+
+fn places(datum: Datum) -> Size fails Gap {
+  number = operand(datum)
+  for count in 0..=20 {
+    if number.minus(Number.new("", count, 0)).units.is_zero() { return count }
+  }
+
+  fail wrong_type("the places have to be a whole number from 0 to 20")
+}
+
+fn separator(datum: Datum) -> Text fails Gap {
+  if datum is :word(word) and word.size <= 8 { return word }
+  fail wrong_type("a separator has to be a text of at most 8 bytes")
 }
 
 fn operand(datum: Datum) -> Number fails Gap {

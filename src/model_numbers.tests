@@ -35,3 +35,26 @@ pub fn Number.minus(self, other: Number) -> Number {
 pub fn Number.times(self, other: Number) -> Number {
   worked_out(@units.mul(other.units), @places + other.places)
 }
+
+// Takes one more digit than it keeps, and rounds up if that's 5 or more.
+pub fn Number.over(self, divisor: Number, places: Size) -> Number {
+  common = max(@places, divisor.places)
+  longer = truncated(@units_at(common + places + 1).abs(), divisor.units_at(common).abs())
+  size = truncated(longer.add_int(5), Integer.from_int(10))
+  worked_out(size.mul_int(@units.sign() * divisor.units.sign()), places)
+}
+
+fn truncated(a: Integer, b: Integer) -> Integer {
+  (a.div_rem_floor(b) else panic("the divisor isn't zero")).quotient
+}
+
+pub fn Number.grouped(self, group: Str, point: Str) -> Text {
+  (whole, fraction) = @spelling.cut('.')
+  var text = copy whole, at = whole.size - 3
+  while at > Int(whole.starts_with("-")) {
+    text.insert(at, group)
+    at -= 3
+  }
+
+  if fraction is some(digits) { text + point + digits } else { text }
+}

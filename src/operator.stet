@@ -4,8 +4,24 @@ import ./amount { Amount }
 import ./problem { Fault }
 import ./value { Value, max_number_size }
 
+pub const max_places = 20
+pub const max_separator_size = 8
+
 // `invert` is a test's `not`.
-pub type Operator = compare(Comparison) | invert | negate | add | subtract | multiply
+pub type Operator =
+  | compare(Comparison)
+  | invert
+  | negate
+  | add
+  | subtract
+  | multiply
+  | call(Function)
+
+pub table Function | arity: Size {
+  round            | 2
+  divide           | 3
+  money            | 4
+}
 
 // A longer symbol comes before one that it starts with, since the parser tries them in order.
 pub table Comparison | symbol: Str {
@@ -21,6 +37,7 @@ pub fn Operator.arity(self) -> Size {
   match self {
     :invert | :negate => 1
     :compare(_) | :add | :subtract | :multiply => 2
+    :call(function) => function.arity
   }
 }
 
@@ -36,6 +53,17 @@ pub fn Operator.apply(self, operands: [Value]) -> Value fails Fault {
     :add => number_of(amount_of(operands[0]).plus(amount_of(operands[1])))
     :subtract => number_of(amount_of(operands[0]).minus(amount_of(operands[1])))
     :multiply => number_of(amount_of(operands[0]).times(amount_of(operands[1])))
+    :call(:round) => number_of(amount_of(operands[0]).rounded(places_of(operands[1])))
+    :call(:divide) => {
+      quotient = amount_of(operands[0]).divided(amount_of(operands[1]), places_of(operands[2]))
+      number_of(quotient else fail Fault.zero_divisor)
+    }
+    :call(:money) => {
+      rounded = amount_of(operands[0]).rounded(places_of(operands[1]))
+      text = rounded.written(group: separator_of(operands[2]), point: separator_of(operands[3]))
+      _ = number_of(rounded)  // It's the number that has to fit, whatever its separators are.
+      :text(Frozen.of(text))
+    }
   }
 }
 
@@ -47,6 +75,18 @@ fn amount_of(operand: Value) -> Amount fails Fault {
   }
 
   found else fail Fault.long_number
+}
+
+fn places_of(operand: Value) -> Size fails Fault {
+  places = amount_of(operand).to_int() else fail Fault.bad_places
+  if not 0 <= places <= max_places { fail Fault.bad_places }
+  places
+}
+
+fn separator_of(operand: Value) -> Text fails Fault {
+  :text(text) = operand else fail Fault.bad_separator
+  if text.size > max_separator_size { fail Fault.bad_separator }
+  text.value
 }
 
 fn number_of(amount: Amount) -> Value fails Fault {

@@ -2,6 +2,7 @@
 import ./answers { Need }
 import ./includes { IncludeLoop }
 import ./job
+import ./operator
 import ./value { Kind }
 
 // A fault, and where the render met it. The line is in `fragment`, or else in the render's
@@ -18,6 +19,9 @@ pub type Fault =
   | not_a_list(found: Kind)
   | incomparable(left: Kind, right: Kind)
   | not_a_number(found: Kind)
+  | bad_places
+  | bad_separator
+  | zero_divisor
   | bad_fragment_name(found: Kind)
   | include_loop(IncludeLoop)
   | long_name
@@ -33,7 +37,8 @@ pub fn Fault.code(self) -> Str {
     :bad_answer(_, _) => "bad_answer"
     :unprintable(_) | :no_fields(_, _) | :bad_key(_) | :not_a_list(_) | :incomparable(_, _) =>
       "wrong_type"
-    :not_a_number(_) | :bad_fragment_name(_) => "wrong_type"
+    :not_a_number(_) | :bad_places | :bad_separator | :bad_fragment_name(_) => "wrong_type"
+    :zero_divisor => "zero_divisor"
     :include_loop(_) => "include_loop"
     :long_name | :long_number | :too_deep | :too_many_steps(_) => "limit"
   }
@@ -51,6 +56,9 @@ pub fn Fault.message(self) -> Text {
     :not_a_list(found) => "can't loop over {found.phrase}"
     :not_a_number(:text) => "can't calculate with a text that isn't spelled as a number"
     :not_a_number(found) => "can't calculate with {found.phrase}"
+    :bad_places => "the places have to be a whole number from 0 to {operator.max_places}"
+    :bad_separator => "a separator has to be a text of at most {operator.max_separator_size} bytes"
+    :zero_divisor => "can't divide by zero"
     :bad_fragment_name(found) => "a fragment's name has to be a text, and not {found.phrase}"
     :include_loop(found) => "a fragment includes itself: {found.texts().join(" -> ")}"
     :too_deep => "loops, withs and includes are nested more than {job.max_nesting} deep"

@@ -47,7 +47,7 @@ Piece is Weighted {
   fn weight(self) -> Int {
     match @state {
       :ready(job) | :waiting(job, _) | :blocked(job) => job.weight()
-      // Only a printed number has a text of its own. Any other belongs to a template or an answer.
+      // Only a number or money has a text of its own. Any other belongs to a template or an answer.
       :text(text) => 48 + min(text.size, value.max_number_size)
       :failed(_) => 256
     }

@@ -347,3 +347,12 @@ test "each operation takes a step, and a comparison still takes none" {
   render = start(source, Limits { max_steps: steps - 1 })
   expect render.settle() == Turn { ending: :failed(Problem { fault: :too_many_steps(steps - 1) }) }
 }
+
+test "a function's arguments are asked for together" {
+  var render = start(`{{money(a, b, c, d)}}`)
+  expect render.settle() == Turn { needs: [record("a"), record("b"), record("c"), record("d")] }
+  expect render.give("c", `"."`) == Turn {}
+  expect render.give("a", "1234.5") == Turn {}
+  expect render.give("d", `","`) == Turn {}
+  expect render.give("b", "2") == Turn { text: "1.234,50", ending: :done }
+}

@@ -244,8 +244,10 @@ test "the random documents end in every way, and most often as done" {
     for client in play(u64(seed), 0, Limits {}, (_, _) => {}) { endings.increment(client.code()) }
   }
 
-  expect endings.keys().sorted()
-    == ["bad_answer", "done", "include_loop", "limit", "refused", "syntax", "wrong_type"]
+  expect endings.keys().sorted() == [
+    "bad_answer", "done", "include_loop", "limit", "refused", "syntax", "wrong_type",
+    "zero_divisor",
+  ]
   expect endings["done"] > 150
 }
 
@@ -593,6 +595,7 @@ test "the memory of work ahead is counted, whatever it holds and whatever become
       `{{with c = b}}`.repeat(8) + `{{never}}` + `{{end}}`.repeat(8),
       `{{if a < 4}}{{f(a)}}{{g(b)}}{{end}}`,
       `{{record * 1 - never * (first + 1e98)}}`,
+      `{{money(record, 0, "12345678", "")}}`,
     )
   )
 

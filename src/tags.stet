@@ -1,6 +1,6 @@
 // Splits a template's source into text and tags, and parses what's inside each tag.
 import scan { Scanner }
-import ./operator { Comparison, Operator }
+import ./operator { Comparison, Function, Operator }
 import ./template { Alias, Expression, Junction, LoopHeader, Operation, Path }
 import ./value
 
@@ -248,10 +248,16 @@ fn parse_operand(edit input: Scanner) -> Expression {
   parse_path(edit input)
 }
 
+// A function's name isn't reserved, so a call looks like a lookup until its first comma.
 fn parse_path(edit input: Scanner) -> Expression {
   var path = Path { start: parse_start(edit input), steps: [] }
   if path.start is :name(record) and input.eat_token("(") {
-    var key = as_path(parse_expression(edit input))
+    first = parse_expression(edit input)
+    if Function.from_name(record.value) is some(function) and input.skip_to_token() == ',' {
+      return parse_call(edit input, function, first)
+    }
+
+    var key = as_path(first)
     input.expect_token(")")
     key.steps.push(:lookup(record.value))
     path = key
@@ -266,6 +272,17 @@ fn parse_path(edit input: Scanner) -> Expression {
   }
 
   if path.steps.is_empty() { path.start } else { :path(Frozen.of(path)) }
+}
+
+fn parse_call(edit input: Scanner, function: Function, first: Expression) -> Expression {
+  var arguments: List<Expression> = [first]
+  while input.eat_token(",") { arguments.push(parse_expression(edit input)) }
+  input.expect_token(")")
+  if arguments.size != function.arity {
+    fail input.error("`{function.name}` takes {function.arity} arguments")
+  }
+
+  operation(:call(function), arguments)
 }
 
 fn as_path(expression: Expression) -> Path {

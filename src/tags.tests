@@ -67,3 +67,18 @@ test "only a tag's size limits an expression" {
     ..,
   }
 }
+
+test "a function takes just its own count of arguments, and has no fields" {
+  inside = each(
+    "round()",
+    "round(1,)",
+    "round(1, 2, 3)",
+    "divide(1, 2)",
+    "divide(1, 2, 3, 4)",
+    `money(1, 2, ",")`,
+    `money(1, 2, ",", ".", 5)`,
+    "price(1, 2)",
+    "round(1, 2).f",
+  )
+  expect split(`{{` + inside + `}}`) fails SyntaxError { .. }
+}
