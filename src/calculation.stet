@@ -8,17 +8,27 @@ import ./evaluate { Stop }
 import ./operator { Operator }
 import ./scope { Scope }
 import ./stack { Stack }
-import ./template { Expression, Junction, Operation, Path }
+import ./template { Expression, Junction, Operation, Path, Sum }
 import ./value { Value }
 
 // `task` is done first, and then each of `later` from the top down.
 pub type Calculation { task: Task?, later: Stack<Use> = :empty, values: Stack<Value> = :empty }
 
-// Work that can begin without any value. Operands are worked out starting at `from`.
-type Task = value(Expression, Scope) | operands(Frozen<Operation>, from: Size, Scope)
+// Work that can begin without any value. Operands and a sum's items are worked out starting at
+// `from`. An item's amount is added to the total so far, which is on top of the stack.
+type Task =
+  | value(Expression, Scope)
+  | operands(Frozen<Operation>, from: Size, Scope)
+  | items(Frozen<Sum>, Frozen<List<Value>>, from: Size, to: Size, Scope)
 
-// Work that takes its values from the top of the stack.
-type Use = apply(Operator) | follow(Frozen<Path>) | decide(Frozen<Junction>, Scope)
+// Work that takes its values from the top of the stack. `add_up` takes a sum's list, and `admit`
+// takes the verdict on one item.
+type Use =
+  | apply(Operator)
+  | follow(Frozen<Path>)
+  | decide(Frozen<Junction>, Scope)
+  | add_up(Frozen<Sum>, Scope)
+  | admit(Frozen<Sum>, Scope)
 
 // Only some moves count toward the limit on steps.
 pub data Move { next: Calculation, is_step: Bool = false }
@@ -50,6 +60,8 @@ fn Task.split(self) -> (Task, Task)? {
   match self {
     :operands(operation, from, scope) if operation.operands.size - from > 1 =>
       (:value(operation.operands[from], scope), :operands(operation, from + 1, scope))
+    :items(sum, items, from, to, scope) if to - from > 1 =>
+      (:items(sum, items, from, from + 1, scope), :items(sum, items, from + 1, to, scope))
     else => none
   }
 }
@@ -60,6 +72,10 @@ pub fn Calculation.advance(self, known: Answers) -> Move? fails Stop {
     some(:value(expression, scope)) => Move { next: @begin(expression, scope, known) }
     some(:operands(operation, from, scope)) => Move {
       next: @begin(operation.operands[from], scope, known),
+    }
+    some(:items(sum, items, from, _, scope)) => {
+      inner = scope.bind(sum.item, :value(items[from]))
+      Move { next: @planning(:value(sum.condition, inner), :admit(sum, inner)), is_step: true }
     }
     none => {
       (later, use) = @later.popped() else panic("a finished calculation doesn't advance")
@@ -83,6 +99,7 @@ fn Calculation.begin(self, expression: Expression, scope: Scope, known: Answers)
     :path(path) => @planning(:value(path.start, scope), :follow(path))
     :junction(junction) => @planning(:value(junction.left, scope), :decide(junction, scope))
     :operation(operation) => @planning(:operands(operation, 0, scope), :apply(operation.operator))
+    :sum(sum) => @planning(:value(sum.list, scope), :add_up(sum, scope))
   }
 }
 
@@ -115,6 +132,16 @@ fn Use.run(self, values: Stack<Value>, later: Stack<Use>, known: Answers) -> Mov
       }
 
       Move { next: Calculation { task: :value(junction.right, scope), later, values: below } }
+    }
+    :add_up(sum, scope) => {
+      :list(items) = top else fail Stop.fault(:not_a_list(top.kind()))
+      task: Task? = if items.is_empty() { none } else { :items(sum, items, 0, items.size, scope) }
+      Move { next: Calculation { task, later, values: below.pushed(value.zero()) }, is_step: true }
+    }
+    :admit(sum, scope) => {
+      skipped = Calculation { task: none, later, values: below }
+      if not top.is_set() { return Move { next: skipped } }
+      Move { next: skipped.planning(:value(sum.amount, scope), :apply(:add)) }
     }
   }
 }

@@ -35,6 +35,7 @@ pub fn at_once(expression: Expression, scope: Scope, known: Answers) -> Value? f
         at_once(junction.right, scope, known)
       }
     }
+    :sum(_) => none
     :operation(operation) => match operation.operator {
       :invert => :bool(not (try at_once(operation.operands[0], scope, known)).is_set())
       :compare(comparison) => {

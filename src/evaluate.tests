@@ -122,7 +122,7 @@ expect outcome(`money(123456, 1, "", ".") + 1`) == "123457.0"
 expect outcome(each("divide(1, 0.0, 2)", `divide(0, "-0e5", 0)`)) == "can't divide by zero"
 
 test "a function's name with one argument is a record" {
-  name = each("round", "divide", "money")
+  name = each("round", "divide", "money", "sum")
   expect outcome("{name}(1 + 1).f") == "needs the record {name}(2)"
   expect outcome(name) == "needs the record {name}"
 }

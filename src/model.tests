@@ -22,6 +22,7 @@ pub type Term =
   | negative(Term)
   | arithmetic(Term, symbol: Text, Term)
   | call(name: Text, List<Term>)
+  | sum(amount: Term, item: Text, list: Term, Test?)
 
 pub type Test =
   | set(Term)
@@ -208,7 +209,7 @@ fn random_number(edit rng: Rng) -> Term {
 }
 
 fn random_amount(edit rng: Rng, depth: Int = 3) -> Term {
-  match rng.below(if depth == 0 { 6 } else { 14 }) {
+  match rng.below(if depth == 0 { 6 } else { 17 }) {
     0..=2 => random_number(edit rng)
     3 | 4 => :lookup("n", random_word(edit rng))
     5 => :constant(
@@ -222,6 +223,12 @@ fn random_amount(edit rng: Rng, depth: Int = 3) -> Term {
       random_divisor(edit rng),
       random_places(edit rng),
     ])
+    10..=12 => :sum(
+      random_amount(edit rng, depth - 1),
+      pick(edit rng, word_names),
+      :name(pick(edit rng, list_names)),
+      if rng.below(2) == 0 { random_test(edit rng, depth - 1) } else { none },
+    )
     else => :arithmetic(
       random_amount(edit rng, depth - 1),
       pick(edit rng, operators),
@@ -257,16 +264,20 @@ fn random_term(edit rng: Rng) -> Term {
   }
 }
 
-fn random_test(edit rng: Rng) -> Test {
+fn random_test(edit rng: Rng, depth: Int = 3) -> Test {
   match rng.below(12) {
-    0 => :no(random_test(edit rng))
-    1 => :both(random_test(edit rng), random_test(edit rng))
-    2 => :either(random_test(edit rng), random_test(edit rng))
+    0 => :no(random_test(edit rng, depth))
+    1 => :both(random_test(edit rng, depth), random_test(edit rng, depth))
+    2 => :either(random_test(edit rng, depth), random_test(edit rng, depth))
     3 => :compare(random_word(edit rng), pick(edit rng, symbols), random_word(edit rng))
     4 | 5 => :compare(random_number(edit rng), pick(edit rng, symbols), random_number(edit rng))
     6 => :compare(random_term(edit rng), pick(edit rng, symbols[..3]), random_term(edit rng))
     7 => :set(random_term(edit rng))
-    8 => :compare(random_amount(edit rng), pick(edit rng, symbols), random_amount(edit rng))
+    8 => :compare(
+      random_amount(edit rng, depth),
+      pick(edit rng, symbols),
+      random_amount(edit rng, depth),
+    )
     else => :set(:name(pick(edit rng, flag_names + list_names)))
   }
 }
@@ -308,6 +319,10 @@ fn Term.source(self) -> Text {
     :negative(inner) => "- {inner.source_within(3)}"
     :arithmetic(a, symbol, b) => a.source_within(@rank()) + symbol + b.source_within(@rank() + 1)
     :call(name, arguments) => "{name}({arguments.map(argument => argument.source()).join(", ")})"
+    :sum(amount, item, list, condition) => {
+      filter = if condition is some(given) { " if {given.source()}" } else { "" }
+      "sum({amount.source()} for {item} in {list.source()}{filter})"
+    }
   }
 }
 
@@ -567,6 +582,25 @@ fn Reader.find(edit self, term: Term, variables: [Variable]) -> Datum fails Gap 
       calculate(sides[0], symbol.trim(), sides[1])
     }
     :call(name, arguments) => call(name, @find_all(arguments, variables))
+    :sum(amount, item, list, condition) => {
+      found = @find(list, variables)
+      :list(items) = found else fail wrong_type("can't loop over {found.phrase()}")
+      var total: Datum = :number(zero), gaps = List<Gap>()
+      for datum in items {
+        inner = variables + [Variable { name: item, meaning: :item(datum) }]
+        {
+          if condition is some(given) and not @passes(given, inner) { continue }
+          more = @find(amount, inner)
+          if gaps.is_empty() { total = calculate(total, "+", more) }
+        } catch gap {
+          @note(gap)
+          gaps.push(gap)
+        }
+      }
+
+      if gaps.first() is some(gap) { fail gap }
+      total
+    }
   }
 }
 

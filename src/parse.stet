@@ -38,6 +38,7 @@ fn arithmetic_count(expression: Expression) -> Int {
     :constant(_) | :name(_) => 0
     :path(path) => arithmetic_count(path.start)
     :junction(junction) => arithmetic_count(junction.left) + arithmetic_count(junction.right)
+    :sum(sum) => 1 + [sum.amount, sum.list, sum.condition].sum(part => arithmetic_count(part))
     :operation(operation) =>
       Int(not expression.is_test()) + operation.operands.sum(operand => arithmetic_count(operand))
   }

@@ -13,7 +13,7 @@ import ./job { max_nesting }
 import ./operator { Operator }
 import ./problem { Problem }
 import ./scope { Scope }
-import ./template { Block, Choice, Expression, Junction, Loop, Node, Operation, Path }
+import ./template { Block, Choice, Expression, Junction, Loop, Node, Operation, Path, Sum }
 import ./value { Value }
 
 // What a reader meets. It skips a part that `needs` an answer or has `failed`, and reads on. A

@@ -38,6 +38,10 @@ pub spec fn of_expression(
       left = of_expression(junction.left, scope, site, known)
       of_right_side(junction, left.value, scope, site, known).after(left.events)
     }
+    :sum(sum) => {
+      list = of_expression(sum.list, scope, site, known)
+      of_sum(sum, list.value, scope, site, known).after(list.events)
+    }
   }
 }
 
@@ -110,4 +114,61 @@ pub spec fn of_right_side(
   value = left else return Worked {}
   if value.is_set() == junction.decided_by { return Worked { value } }
   of_expression(junction.right, scope, site, known)
+}
+
+pub spec fn of_sum(
+  sum: Frozen<Sum>,
+  list: Value?,
+  scope: Scope,
+  site: Site,
+  known: Answers,
+) -> Worked {
+  decreases (scope.alias_count(), size_of_sum(sum), 0)
+
+  found = list else return Worked {}
+  :list(items) = found
+    else return Worked { events: stopped(:fault(:not_a_list(found.kind())), site) }
+  of_items(sum, items, 0, items.size, value.zero(), scope, site, known).after([:step])
+}
+
+// Each item is read once, in order, even if an earlier one has left the sum with no total.
+pub spec fn of_items(
+  sum: Frozen<Sum>,
+  items: Frozen<List<Value>>,
+  from: Int,
+  to: Int,
+  total: Value?,
+  scope: Scope,
+  site: Site,
+  known: Answers,
+) -> Worked {
+  decreases (scope.alias_count(), size_of_sum(sum) - 1, max(items.size - from, 0))
+
+  if not 0 <= from < to <= items.size { return Worked { value: total } }
+  inner = scope.bind(sum.item, :value(items[from]))
+  verdict = of_expression(sum.condition, inner, site, known)
+  added = of_amount(sum, verdict.value, total, inner, site, known)
+  rest = of_items(sum, items, from + 1, to, added.value, scope, site, known)
+  rest.after([:step] + verdict.events + added.events)
+}
+
+// An item's amount is only read, and added to the total, once its test has passed.
+pub spec fn of_amount(
+  sum: Frozen<Sum>,
+  verdict: Value?,
+  total: Value?,
+  scope: Scope,
+  site: Site,
+  known: Answers,
+) -> Worked {
+  decreases (scope.alias_count(), size_of_expression(sum.amount), 1)
+
+  passed = verdict else return Worked {}
+  if not passed.is_set() { return Worked { value: total } }
+  amount = of_expression(sum.amount, scope, site, known)
+  if total is some(before) and amount.value is some(more) {
+    of_operator(:add, [before, more], site).after(amount.events)
+  } else {
+    Worked { events: amount.events }
+  }
 }

@@ -356,3 +356,53 @@ test "a function's arguments are asked for together" {
   expect render.give("d", `","`) == Turn {}
   expect render.give("b", "2") == Turn { text: "1.234,50", ending: :done }
 }
+
+// Starts a render that has been sent the list `xs`.
+fn start_with(xs: Str, source: Str, limits: Limits = Limits {}) -> Render {
+  var known = Answers.new()
+  known.add(Entry(record("xs"), :json(xs)))
+  Render.new(parse.parse(source), known, limits)
+}
+
+test "a sum adds the amounts that pass its test, and only they and the test see its variable" {
+  (source, text) = each(
+    (`{{sum(x for x in xs)}}`, "103.50"),
+    (`{{sum(x for x in xs if x != 1 and not x == 1e2)}}`, "2.50"),
+    (`{{sum(null for x in xs if false)}}`, "0"),
+    (`{{1 - sum(x for x in xs if x == 1) * 2}}`, "-1"),
+    (`{{sum(xs for xs in xs)}}`, "103.50"),
+    (`{{sum(sum(a * b for b in xs) for a in xs)}}`, "10712.2500"),
+    (`{{with x = 7}}{{with y = x}}{{sum(y for x in xs) + x}}{{end}}{{end}}`, "28"),
+  )
+  var render = start_with(`[1, "2.50", 1e2]`, source)
+  expect render.settle() == Turn { text, ending: :done }
+}
+
+test "a sum asks for every test at once, and for an amount once its test has passed" {
+  var render = start_with(`["a","b","c"]`, `{{sum(p(x) for x in xs if t(x))}}`)
+  expect render.settle() == Turn { needs: [keyed("t", "a"), keyed("t", "b"), keyed("t", "c")] }
+  for (name, key, answer, turn) in [
+    ("t", "c", "true", Turn { needs: [keyed("p", "c")] }),
+    ("t", "b", "false", Turn {}),
+    ("p", "c", "0.5", Turn {}),
+    ("t", "a", "true", Turn { needs: [keyed("p", "a")] }),
+    ("p", "a", "2", Turn { text: "2.5", ending: :done }),
+  ] {
+    render.fill(Entry(keyed(name, key), :json(answer)))
+    expect render.settle() == turn
+  }
+}
+
+test "a total has to fit after each item, whatever the later ones would make of it" {
+  var render = start_with("[9e99, 9e99, -9e98, null]", `{{sum(x for x in xs)}}`)
+  expect render.settle() == Turn { ending: :failed(Problem { fault: :long_number, line: 1 }) }
+}
+
+test "a sum takes a step, and so does each item and each addition" {
+  source = `{{sum(x for x in xs if x > 1)}}`
+  var render = start_with("[1,2,3]", source, Limits { max_steps: 7 })
+  expect render.settle() == Turn { text: "5", ending: :done }
+
+  render = start_with("[1,2,3]", source, Limits { max_steps: 6 })
+  expect render.settle() == Turn { ending: :failed(Problem { fault: :too_many_steps(6) }) }
+}

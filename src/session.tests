@@ -596,6 +596,8 @@ test "the memory of work ahead is counted, whatever it holds and whatever become
       `{{if a < 4}}{{f(a)}}{{g(b)}}{{end}}`,
       `{{record * 1 - never * (first + 1e98)}}`,
       `{{money(record, 0, "12345678", "")}}`,
+      `{{sum(record * never for c in list)}}`,
+      `{{sum(sum(record * 0 + c for c in list if c == 23) for d in list if d or never)}}`,
     )
   )
 
@@ -621,6 +623,7 @@ test "so is the memory of any template" {
     `{{with a=b}}{{end}}`,
     `{{1+1+1+1+1+1+1+1+1+1+1+1+1+1+1+1}}`,
     `{{----------------a}}`,
+    `{{sum(1for a in b)}}`,
   )
   pile_up(`{{never}}{{if false}}` + part.repeat(each(1, 100)) + `{{end}}`)
 }

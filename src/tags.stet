@@ -1,7 +1,7 @@
 // Splits a template's source into text and tags, and parses what's inside each tag.
 import scan { Scanner }
 import ./operator { Comparison, Function, Operator }
-import ./template { Alias, Expression, Junction, LoopHeader, Operation, Path }
+import ./template { Alias, Expression, Junction, LoopHeader, Operation, Path, Sum }
 import ./value
 
 // These two bound the work of a plain path or test, during which nothing else on the server runs.
@@ -248,13 +248,17 @@ fn parse_operand(edit input: Scanner) -> Expression {
   parse_path(edit input)
 }
 
-// A function's name isn't reserved, so a call looks like a lookup until its first comma.
+// A function's name isn't reserved, so a call looks like a lookup until its first comma or `for`.
 fn parse_path(edit input: Scanner) -> Expression {
   var path = Path { start: parse_start(edit input), steps: [] }
   if path.start is :name(record) and input.eat_token("(") {
     first = parse_expression(edit input)
     if Function.from_name(record.value) is some(function) and input.skip_to_token() == ',' {
       return parse_call(edit input, function, first)
+    }
+
+    if record.value == "sum" and input.eat_keyword("for", name_bytes) {
+      return parse_sum(edit input, first)
     }
 
     var key = as_path(first)
@@ -283,6 +287,16 @@ fn parse_call(edit input: Scanner, function: Function, first: Expression) -> Exp
   }
 
   operation(:call(function), arguments)
+}
+
+fn parse_sum(edit input: Scanner, amount: Expression) -> Expression {
+  item = Frozen.of(parse_name(edit input))
+  if not input.eat_keyword("in", name_bytes) { fail input.error("expected `in`") }
+  list = parse_expression(edit input)
+  var condition: Expression = :constant(:bool(true))
+  if input.eat_keyword("if", name_bytes) { condition = parse_condition(edit input) }
+  input.expect_token(")")
+  :sum(Frozen.of(Sum { amount, item, list, condition }))
 }
 
 fn as_path(expression: Expression) -> Path {

@@ -82,3 +82,18 @@ test "a function takes just its own count of arguments, and has no fields" {
   )
   expect split(`{{` + inside + `}}`) fails SyntaxError { .. }
 }
+
+test "a sum has one variable, one list and at most one test" {
+  inside = each(
+    "sum()",
+    "sum(1, 2)",
+    "sum(x for x)",
+    "sum(x for n, x in xs)",
+    "sum(x for x in xs if)",
+    "sum(x for x in xs if a if b)",
+    "sum(x > 1 for x in xs)",
+    "sum(x for x in xs).f",
+    "total(x for x in xs)",
+  )
+  expect split(`{{` + inside + `}}`) fails SyntaxError { .. }
+}

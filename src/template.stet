@@ -37,6 +37,7 @@ pub type Expression =
   | path(Frozen<Path>)
   | operation(Frozen<Operation>)
   | junction(Frozen<Junction>)
+  | sum(Frozen<Sum>)
 
 // `customer(order.buyer).name` starts at `order`, takes the field `buyer`, looks that up as the key
 // of a `customer`, and takes the field `name`.
@@ -50,9 +51,12 @@ pub data Operation { operator: Operator, operands: List<Expression> }
 // value of the side that decides it.
 pub data Junction { left: Expression, right: Expression, decided_by: Bool }
 
+// `sum(amount for item in list if condition)`. With no `if`, the condition is the constant true.
+pub data Sum { amount: Expression, item: Frozen<Text>, list: Expression, condition: Expression }
+
 pub fn Expression.is_test(self) -> Bool {
   match self {
-    :constant(_) | :name(_) | :path(_) => false
+    :constant(_) | :name(_) | :path(_) | :sum(_) => false
     :operation(operation) => operation.operator.is_test()
     :junction(_) => true
   }

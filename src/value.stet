@@ -98,6 +98,8 @@ pub fn Value.order(self, other: Value) -> Int? {
   }
 }
 
+pub fn zero() -> Value { :number(Frozen.of(json.Number.from_int(0))) }
+
 // Returns none if `source` isn't a JSON number, or is too long.
 pub fn parse_number(source: Str) -> Value? {
   if source.size > max_number_size { return none }

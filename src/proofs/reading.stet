@@ -34,7 +34,17 @@ spec fn size_of_expression(expression: Expression) -> Int {
     :operation(operation) => 1 + size_of_operands(operation)
     :junction(junction) =>
       1 + size_of_expression(junction.left) + size_of_expression(junction.right)
+    :sum(sum) => 1 + size_of_sum(sum)
   }
+}
+
+spec fn size_of_sum(sum: Frozen<Sum>) -> Int {
+  claim result > 3
+
+  1
+    + size_of_expression(sum.amount)
+    + size_of_expression(sum.list)
+    + size_of_expression(sum.condition)
 }
 
 spec fn size_of_operands(operation: Frozen<Operation>) -> Int {
