@@ -41,6 +41,7 @@ Rules 1 and 4 give way to the limits in README.md: a render that's canceled, lef
 - A test can't be an operand, and no field can follow a function or a closing parenthesis that isn't a key's. Both are `syntax` errors.
 - A `with` name's expression is worked out again at each use, and takes its steps again.
 - Comparisons, `not`, `and` and `or` take no steps of their own, and a sum doesn't count toward the limit on nesting.
+- A render stops working ahead of a hole once it has taken more steps than the limit, counting those ahead, since it's then sure to fail.
 - Half a surrogate pair in a JSON text is read as U+FFFD.
 - A quoted text in a tag has no escapes, and ends at the next quote.
 - The words `true false null not and or if else for in with include end` can't name a variable or a record.

@@ -60,6 +60,9 @@ pub type Render {
   limits: Limits,
   steps: Int = 0,
 
+  // The steps of every piece so far, whether it has left, is still here or was cut off.
+  steps_taken: Int = 0,
+
   // The ready pieces, with the one to run next at the end. Some may have run or gone since they
   // were added, but never the last.
   ready: List<PieceId>,
@@ -204,7 +207,7 @@ pub fn Render.has_work(self, may_work_ahead: Bool) -> Bool {
   claim if not result { @sent == @report(@known).text } by { first_hole_stops_text(self) }
 
   // Nor, if it has room, until it has asked for all that a reader can reach before any failure.
-  claim if not result and may_work_ahead and @pieces.items.size < @limits.max_pieces {
+  claim if not result and may_work_ahead and @has_room() {
     events = reading.of_document(@document, @known)
     every at, event in events {
       if event is :needs(need) and not reading.has_failure(events[..at]) { @holes.has(need) }
@@ -320,7 +323,13 @@ fn Render.pass_first(edit self) {
 // Returns the piece to work on while the first one waits. The first piece itself is never held
 // back, so a render that's full still gets to its end.
 fn Render.next_ahead(self, may_work_ahead: Bool) -> PieceId? {
-  if may_work_ahead and @pieces.size() < @limits.max_pieces { @ready.last() } else { none }
+  if may_work_ahead and @has_room() { @ready.last() } else { none }
+}
+
+// An expression can run for ever in a few pieces, so those alone don't bound the work ahead. A
+// render that has taken too many steps will fail, and only has yet to find out where.
+fn Render.has_room(self) -> Bool {
+  @pieces.size() < @limits.max_pieces and @steps_taken <= @limits.max_steps
 }
 
 fn Render.advance(edit self, id: PieceId, edit needs: List<Need>) {
@@ -384,6 +393,7 @@ fn Render.run(edit self, id: PieceId, edit needs: List<Need>) {
   spec ran = current
   spec reached = outcome
 
+  @steps_taken += Int(outcome.is_step())
   steps = @pieces.at(id).steps + Int(outcome.is_step())
   state: State = match take outcome {
     :text(text) => :text(text)

@@ -406,3 +406,22 @@ test "a sum takes a step, and so does each item and each addition" {
   render = start_with("[1,2,3]", source, Limits { max_steps: 6 })
   expect render.settle() == Turn { ending: :failed(Problem { fault: :too_many_steps(6) }) }
 }
+
+test "a render stops working ahead once it has taken too many steps, and fails in reading order" {
+  doubled = `{{with n = n + n - n}}`.repeat(30) + `{{n}}` + `{{end}}`.repeat(30)
+  var render = start(`{{a}}{{with n = 1}}` + doubled + `{{end}}`, Limits { max_steps: 500 })
+  expect render.settle() == Turn { needs: [record("a")] }
+  if each(true, false) {
+    expect render.refuse("a").failure() == "template:1: the record a was refused: no"
+  } else {
+    expect render.give("a", "1")
+      == Turn { text: "1", ending: :failed(Problem { fault: :too_many_steps(500) }) }
+  }
+}
+
+test "one that will just fit its steps asks ahead to its end" {
+  var render = start(`{{a}}{{1 + 1}}{{b}}`, Limits { max_steps: 4 })
+  expect render.settle() == Turn { needs: [record("a"), record("b")] }
+  expect render.give("b", "3") == Turn {}
+  expect render.give("a", "1") == Turn { text: "123", ending: :done }
+}
