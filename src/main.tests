@@ -324,3 +324,109 @@ test "a request doesn't wait for a batch of short renders to run out" with scena
     expect heard.size == 51 and heard.has(canceled("s49"))
   })
 }
+
+// The rest are the cases of the ticket on amounts and totals.
+
+fn start_with(render: Str, template: Str, records: Str) -> List<Text> {
+  request = json.object().text("type", "render").text("render", render).text("template", template)
+  send("app", request.raw("records", records).finish())
+}
+
+// Each line in short: its text, what it asks for or how it ends.
+fn gist(lines: [Text]) -> List<Text> {
+  lines.map(line => {
+    message = json.parse(line)
+    match message.at("type").text() {
+      "text" => message.at("text").text()
+      "failed" => message.at("code").text()
+      "ask" if message.at("key").has_value() =>
+        "{message.at("record").text()}({message.at("key").json()})?"
+      "ask" => "{message.at("record").text()}?"
+      other => copy other
+    }
+  })
+}
+
+test "amounts are worked out exactly, and only rounded when asked" with scenarios {
+  with_server(() => {
+    arithmetic = `{{3 * 12.50}} {{0.1+0.2}} {{10-2-3}} {{2 + 3 * -(4 - 1)}} {{1.50e1 + 1e2}} `
+      + `{{-1 * 0.0}} {{"12.50" * 2}} {{-1e2}}`
+    expect gist(start("app", "a", arithmetic)).join("") == "37.50 0.3 5 -7 115.0 0.0 25.00 -1e2done"
+
+    rounding = `{{round(2.675, 2)}} {{round(-2.5, 0)}} {{round(-0.004, 2)}} {{round(12.5, 2)}} `
+      + `{{divide(100, 1.19, 2)}} {{money(-1234567.891, 2, ".", ",")}} `
+      + `{{money(999.5, 0, ",", ".")}}`
+    expect gist(start("app", "b", rounding)).join("")
+      == "2.68 -3 0.00 12.50 84.03 -1.234.567,89 1,000done"
+  })
+}
+
+fn each_order_of_three() -> [Size; 3] {
+  each([0, 1, 2], [0, 2, 1], [1, 0, 2], [1, 2, 0], [2, 0, 1], [2, 1, 0])
+}
+
+test "a total asks for all that it needs at once, and is the same in any order" with scenarios {
+  order = each_order_of_three()
+  with_server(() => {
+    template = `{{with net = sum(l.count * product(l.sku).price for l in lines if not l.free)}}`
+      + `Net {{net}}, due {{money(net + round(net * rate, 2), 2, ",", ".")}}{{end}}`
+    lines = `[{"sku":"pen","count":3},{"sku":"gift","count":1,"free":true},{"sku":"ink","count":1}]`
+    expect gist(start_with("a", template, "\{\"lines\":{lines}}"))
+      == ["Net ", `product("pen")?`, `product("ink")?`, "rate?"]
+
+    values = [`{"price":412.50}`, `{"price":"4.05"}`, "0.175"]
+    heard = order.flat_map(at => answer("app", at + 1, values[at]))
+    expect gist(heard).join("") == "1241.55, due 1,458.82done"
+  })
+}
+
+test "a sum reports its first item's failure, whichever reply came first" with scenarios {
+  order = each_order_of_three()
+  (first, code) = each(
+    (`{"type":"answer","ask":1,"value":5}`, "wrong_type"),
+    (`{"type":"refuse","ask":1,"reason":"no"}`, "refused"),
+  )
+  with_server(() => {
+    expect gist(start_with("a", `A{{sum(p(k) for k in ks)}}B`, `{"ks":[1,2,3]}`))
+      == ["A", "p(1)?", "p(2)?", "p(3)?"]
+
+    replies = [
+      first,
+      `{"type":"answer","ask":2,"value":null}`,
+      `{"type":"refuse","ask":3,"reason":"no"}`,
+    ]
+    heard = order.map(at => gist(send("app", replies[at])))
+    expect heard.join([]) == [code]
+    if order[2] == 0 { expect heard[2] == [code] }
+  })
+}
+
+test "`sum` and `round` can still name records, and an unused name asks nothing" with scenarios {
+  with_server(() => {
+    template = `{{if (a + 1) * 2 > b}}{{sum(7)}}{{else}}{{round(a)}}{{end}}`
+      + `{{with z = divide(c, 0, 2)}}.{{end}}`
+    expect gist(start("app", "a", template)) == ["a?", "b?"]
+    expect answer("app", 1, "2") == []
+    expect gist(answer("app", 2, "5")) == ["sum(7)?"]
+    expect answer("app", 3, `"x"`) == [text("a", "x."), done("a")]
+  })
+}
+
+test "each mistake in an amount has its code" with scenarios {
+  with_server(() => {
+    for (template, code) in [
+      (`{{divide(1, 0.0, 2)}}`, "zero_divisor"),
+      (`{{"1,5" + 1}}`, "wrong_type"),
+      (`{{round(1, 21)}}`, "wrong_type"),
+      (`{{sum(x for x in null)}}`, "wrong_type"),
+      (`{{1e99 * 10}}`, "limit"),
+      (`{{1e999999999 * 0}}`, "limit"),
+      (`{{round(1, 2, 3)}}`, "syntax"),
+    ] {
+      expect gist(start("app", "a", template)) == [code]
+    }
+
+    expect gist(start("app", "a", `{{1e99 + 0}}`)) == ["1" + "0".repeat(99), "done"]
+    expect gist(start_with("a", `{{sum(x for x in xs)}}`, `{"xs":[]}`)) == ["0", "done"]
+  })
+}

@@ -1,0 +1,57 @@
+// Tries the longest sums and the deepest expressions on the built server.
+import json
+import ./application { Application, check, render_request, try_out }
+
+fn start_prices(edit app: Application, count: Int) {
+  keys = json.encode(List.filled_by(count, i => i + 1))
+  app.send(render_request("a", `{{sum(price(k) for k in ks)}}`, "\{\"ks\":{keys}}"))
+}
+
+fn answered_backward(edit app: Application) {
+  for (count, total) in [(1000, "10.00"), (8000, "80.00")] {
+    start_prices(edit app, count)
+    asks = List.filled_by(count, _ => app.next_ask().1)
+    for ask in reverse asks { app.answer(ask, "0.01") }
+    check(app.finish() == (total, "done"), "every price is asked for at once, and counted")
+  }
+}
+
+fn answered_as_asked(edit app: Application) {
+  began = Clock.monotonic()
+  start_prices(edit app, 100_000)
+  for _ in 0..100_000 { app.answer(app.next_ask().1, "0.01") }
+  check(app.finish() == ("1000.00", "done"), "every price is counted")
+  check(Clock.monotonic() - began < 10s, "it takes under ten seconds")
+}
+
+fn runaway_sum(edit app: Application) {
+  template = `{{sum(sum(sum(1 for c in xs) for b in xs) for a in xs)}}`
+  began = Clock.monotonic()
+  app.send(render_request("a", template, "\{\"xs\":{json.encode(List.filled(1000, 1))}}"))
+  app.send(render_request("b", "Hi"))
+  check(app.finish() == ("Hi", "done"), "another render gets past it")
+  check(Clock.monotonic() - began < 1s, "that takes under a second")
+  check(app.finish() == ("", "limit"), "it's stopped in the end")
+}
+
+// Each of 96 names, in three fragments, adds 500 to the one before it.
+fn deepest_expression(edit app: Application) {
+  opening = (`{{with n=n` + "+1".repeat(500) + `}}`).repeat(32)
+  ending = `{{end}}`.repeat(32)
+  app.send(render_request("a", opening + `{{include "b"}}` + ending))
+  for inside in [`{{include "c"}}`, `{{n}}`] {
+    app.answer(app.receive().at("ask").int(), json.quote(opening + inside + ending))
+  }
+
+  app.answer(app.next_ask().1, "0.5")
+  check(app.finish() == ("48000.5", "done"), "it's worked out")
+}
+
+fn main() {
+  application.with_server(port => {
+    try_out(port, answered_backward)
+    try_out(port, answered_as_asked)
+    try_out(port, runaway_sum)
+    try_out(port, deepest_expression)
+  })
+}
