@@ -47,7 +47,7 @@ pub fn Calculation.results(self) -> Stack<Value>? {
 
 // Takes the results of the calculation just before this one.
 pub fn Calculation.given(self, results: Stack<Value>) -> Calculation {
-  Calculation { ..self, values: @values.on_top_of(results) }
+  Calculation { task: @task, later: @later, values: @values.on_top_of(results) }
 }
 
 // Returns the first part and the rest, if there are several parts that could begin.
@@ -68,6 +68,11 @@ fn Task.split(self) -> (Task, Task)? {
 
 // Call `split` first. Returns none if it lacks a value that has yet to be handed to it.
 pub fn Calculation.advance(self, known: Answers) -> Move? fails Stop {
+  Move { next, is_step } = try @next_move(known)
+  Move { next: next.hurried(known), is_step }
+}
+
+fn Calculation.next_move(self, known: Answers) -> Move? fails Stop {
   match @task {
     some(:value(expression, scope)) => Move { next: @begin(expression, scope, known) }
     some(:operands(operation, from, scope)) => Move {
@@ -75,12 +80,38 @@ pub fn Calculation.advance(self, known: Answers) -> Move? fails Stop {
     }
     some(:items(sum, items, from, _, scope)) => {
       inner = scope.bind(sum.item, :value(items[from]))
-      Move { next: @planning(:value(sum.condition, inner), :admit(sum, inner)), is_step: true }
+      next = match evaluate.if_ready(sum.condition, inner, known) {
+        some(verdict) => @admitting(sum, verdict, inner)
+        none => @planning(:value(sum.condition, inner), :admit(sum, inner))
+      }
+
+      Move { next, is_step: true }
     }
     none => {
       (later, use) = @later.popped() else panic("a finished calculation doesn't advance")
       use.run(@values, later, known)
     }
+  }
+}
+
+// Takes the values that are next for as long as they're ready, which saves most moves and splits.
+fn Calculation.hurried(take self, known: Answers) -> Calculation {
+  match @task {
+    some(:value(expression, scope)) => {
+      found = evaluate.if_ready(expression, scope, known) else return self
+      Calculation { task: none, later: take @later, values: (take @values).pushed(found) }
+    }
+    some(:operands(operation, from, scope)) => {
+      found = evaluate.if_ready(operation.operands[from], scope, known) else return self
+      task: Task? = if from + 1 < operation.operands.size {
+        :operands(operation, from + 1, scope)
+      } else {
+        none
+      }
+
+      Calculation { task, later: take @later, values: (take @values).pushed(found) }.hurried(known)
+    }
+    some(:items(_, _, _, _, _)) | none => self
   }
 }
 
@@ -93,7 +124,8 @@ fn Calculation.begin(self, expression: Expression, scope: Scope, known: Answers)
         scope.find(name.value) else return @holding(evaluate.named_record(name.value, known))
       match binding.meaning {
         :value(value) => @holding(value)
-        :alias(meant) => Calculation { ..self, task: :value(meant, binding.outer) }
+        // allow(may-not-terminate): the outer scope has fewer aliases
+        :alias(meant) => @begin(meant, binding.outer, known)
       }
     }
     :path(path) => @planning(:value(path.start, scope), :follow(path))
@@ -111,7 +143,12 @@ fn Calculation.planning(self, take task: Task, take use: Use) -> Calculation {
   Calculation { task, later: @later.pushed(use), values: @values }
 }
 
-fn Use.run(self, values: Stack<Value>, later: Stack<Use>, known: Answers) -> Move? fails Stop {
+fn Calculation.admitting(self, sum: Frozen<Sum>, verdict: Value, scope: Scope) -> Calculation {
+  if verdict.is_set() { return @planning(:value(sum.amount, scope), :apply(:add)) }
+  Calculation { task: none, later: @later, values: @values }
+}
+
+fn Use.run(self, values: Stack<Value>, take later: Stack<Use>, known: Answers) -> Move? fails Stop {
   (below, top) = try values.popped()
   match self {
     :apply(operator) => {
@@ -138,10 +175,8 @@ fn Use.run(self, values: Stack<Value>, later: Stack<Use>, known: Answers) -> Mov
       task: Task? = if items.is_empty() { none } else { :items(sum, items, 0, items.size, scope) }
       Move { next: Calculation { task, later, values: below.pushed(value.zero()) }, is_step: true }
     }
-    :admit(sum, scope) => {
-      skipped = Calculation { task: none, later, values: below }
-      if not top.is_set() { return Move { next: skipped } }
-      Move { next: skipped.planning(:value(sum.amount, scope), :apply(:add)) }
+    :admit(sum, scope) => Move {
+      next: Calculation { task: none, later, values: below }.admitting(sum, top, scope),
     }
   }
 }

@@ -39,13 +39,18 @@ pub fn at_once(expression: Expression, scope: Scope, known: Answers) -> Value? f
     :operation(operation) => match operation.operator {
       :invert => :bool(not (try at_once(operation.operands[0], scope, known)).is_set())
       :compare(comparison) => {
-        right = try (at_once(operation.operands[1], scope, known) catch _ { return none })
+        right = try if_ready(operation.operands[1], scope, known)
         left = try at_once(operation.operands[0], scope, known)
         :bool(operator.compare(left, comparison, right) catch fault { fail Stop.fault(fault) })
       }
       else => none
     }
   }
+}
+
+// Like `at_once`, but leaves anything that stops to a calculation too.
+pub fn if_ready(expression: Expression, scope: Scope, known: Answers) -> Value? {
+  at_once(expression, scope, known) catch _ { none }
 }
 
 pub fn apply(applied: Operator, operands: [Value]) -> Value fails Stop {

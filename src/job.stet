@@ -126,7 +126,14 @@ pub fn Job.results(self) -> Stack<Value>? {
 pub fn Job.given(self, results: Stack<Value>) -> Job {
   :calculating(pending, line, purpose) =
     @work else panic("a calculation's rest comes right after it")
-  Job { ..self, work: :calculating(Frozen.of(pending.given(results)), line, purpose) }
+  @doing(:calculating(Frozen.of(pending.given(results)), line, purpose))
+}
+
+// This names the other fields, since `..self` would copy the old work too.
+fn Job.doing(self, take work: Work) -> Job {
+  proved require work.is_in_range()
+
+  Job { work, scope: @scope, includes: @includes, nesting: @nesting }
 }
 
 fn all_of(block: Block) -> Work { :nodes(block, 0, block.size) }
@@ -144,7 +151,7 @@ pub fn Job.split_off_rest(edit self) -> Job? {
 
   (first, rest) = try @work.split()
   @work = first
-  Job { ..self, work: rest }
+  @doing(rest)
 }
 
 fn Work.split(self) -> (Work, Work)? {
@@ -205,7 +212,7 @@ pub fn Job.step(self, known: Answers) -> Outcome {
 fn Job.continued_with(self, take work: Work) -> Outcome {
   proved require work.is_in_range()
 
-  :becomes(Job { ..self, work })
+  :becomes(@doing(work))
 }
 
 fn Job.entering(self, block: Block, take scope: Scope) -> Outcome {
@@ -244,7 +251,7 @@ fn Job.start_calculation(
   take purpose: Purpose,
 ) -> Outcome {
   pending = Frozen.of(Calculation.new(expression, @scope))
-  :continues(Job { ..self, work: :calculating(pending, line, Frozen.of(purpose)) })
+  :continues(@doing(:calculating(pending, line, Frozen.of(purpose))))
 }
 
 fn Job.calculate(
@@ -264,7 +271,7 @@ fn Job.calculate(
 
   advanced = pending.advance(known) catch stop { return @stopped(stop, line) }
   move = advanced else return :blocked(self)
-  next = Job { ..self, work: :calculating(Frozen.of(move.next), line, purpose) }
+  next = @doing(:calculating(Frozen.of(move.next), line, purpose))
   if move.is_step { :becomes(next) } else { :continues(next) }
 }
 
