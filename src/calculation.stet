@@ -3,9 +3,12 @@
 // A calculation can be split in two, and each half can go on while the other waits for an answer.
 // When the earlier half is finished it hands its values to the later one, whose operations use
 // them.
+part proofs/calculation
+
 import ./answers { Answers }
 import ./evaluate { Stop }
 import ./operator { Operator }
+import ./reading { Event, Site, Worked }
 import ./scope { Scope }
 import ./stack { Stack }
 import ./template { Expression, Junction, Operation, Path, Sum }
@@ -14,12 +17,14 @@ import ./value { Value }
 // `task` is done first, and then each of `later` from the top down.
 pub type Calculation { task: Task?, later: Stack<Use> = :empty, values: Stack<Value> = :empty }
 
-// Work that can begin without any value. Operands and a sum's items are worked out starting at
-// `from`. An item's amount is added to the total so far, which is on top of the stack.
+// Work that can begin without any value. Operands are worked out starting at `from`. Each item's
+// amount is then added to the total so far, which is on top of the stack.
 type Task =
   | value(Expression, Scope)
   | operands(Frozen<Operation>, from: Size, Scope)
-  | items(Frozen<Sum>, Frozen<List<Value>>, from: Size, to: Size, Scope)
+  | items(Frozen<Sum>, Stretch, Scope)
+
+type Stretch { items: Frozen<List<Value>>, from: Size, to: Size } where from < to <= items.size
 
 // Work that takes its values from the top of the stack. `add_up` takes a sum's list, and `admit`
 // takes the verdict on one item.
@@ -32,6 +37,28 @@ type Use =
 
 // Only some moves count toward the limit on steps.
 pub data Move { next: Calculation, is_step: Bool = false }
+
+// The values that one part of a tag leaves for the next, with the latest last.
+pub spec data Held { values: List<Value> = [] }
+
+pub spec fn Held.top(self) -> Value? { @values.last() }
+
+pub spec fn Held.with_stack(self, stack: Stack<Value>) -> Held {
+  Held { values: @values + stack.items() }
+}
+
+// What a reader meets in a part of a document, and what it then holds. A part that fails or lacks
+// an answer leaves no values at all, so whatever would have used its value finds too few.
+pub spec data Trace { events: List<Event> = [], held: Held = Held {} }
+
+pub spec fn Trace.after(self, events: [Event]) -> Trace {
+  Trace { events: events + @events, held: @held }
+}
+
+// `below` is what the calculations before this one will hand on.
+pub spec fn Calculation.trace(self, below: Held, site: Site, known: Answers) -> Trace {
+  trace_of(@task, @later.items(), below.with_stack(@values), site, known)
+}
 
 pub fn Calculation.new(expression: Expression, scope: Scope) -> Calculation {
   Calculation { task: :value(expression, scope) }
@@ -60,14 +87,18 @@ fn Task.split(self) -> (Task, Task)? {
   match self {
     :operands(operation, from, scope) if operation.operands.size - from > 1 =>
       (:value(operation.operands[from], scope), :operands(operation, from + 1, scope))
-    :items(sum, items, from, to, scope) if to - from > 1 =>
-      (:items(sum, items, from, from + 1, scope), :items(sum, items, from + 1, to, scope))
+    :items(sum, Stretch { items, from, to }, scope) if to - from > 1 => (
+      :items(sum, Stretch { items, from, to: from + 1 }, scope),
+      :items(sum, Stretch { items, from: from + 1, to }, scope),
+    )
     else => none
   }
 }
 
 // Call `split` first. Returns none if it lacks a value that has yet to be handed to it.
 pub fn Calculation.advance(self, known: Answers) -> Move? fails Stop {
+  claim if fails :needs(need) { not known.has(need) }
+
   Move { next, is_step } = try @next_move(known)
   Move { next: next.hurried(known), is_step }
 }
@@ -78,14 +109,9 @@ fn Calculation.next_move(self, known: Answers) -> Move? fails Stop {
     some(:operands(operation, from, scope)) => Move {
       next: @begin(operation.operands[from], scope, known),
     }
-    some(:items(sum, items, from, _, scope)) => {
-      inner = scope.bind(sum.item, :value(items[from]))
-      next = match evaluate.if_ready(sum.condition, inner, known) {
-        some(verdict) => @admitting(sum, verdict, inner)
-        none => @planning(:value(sum.condition, inner), :admit(sum, inner))
-      }
-
-      Move { next, is_step: true }
+    some(:items(sum, Stretch { items, from, .. }, scope)) => Move {
+      next: @begin_item(sum, items[from], scope, known),
+      is_step: true,
     }
     none => {
       (later, use) = @later.popped() else panic("a finished calculation doesn't advance")
@@ -99,24 +125,37 @@ fn Calculation.hurried(take self, known: Answers) -> Calculation {
   match @task {
     some(:value(expression, scope)) => {
       found = evaluate.if_ready(expression, scope, known) else return self
-      Calculation { task: none, later: take @later, values: (take @values).pushed(found) }
+      @holding(found)
     }
     some(:operands(operation, from, scope)) => {
       found = evaluate.if_ready(operation.operands[from], scope, known) else return self
-      task: Task? = if from + 1 < operation.operands.size {
-        :operands(operation, from + 1, scope)
-      } else {
-        none
-      }
 
-      Calculation { task, later: take @later, values: (take @values).pushed(found) }.hurried(known)
+      // allow(may-not-terminate): each call takes one operand
+      @past_operand(operation, from, scope, found).hurried(known)
     }
-    some(:items(_, _, _, _, _)) | none => self
+    some(:items(_, _, _)) | none => self
+  }
+}
+
+fn Calculation.past_operand(
+  self,
+  operation: Frozen<Operation>,
+  at: Size,
+  scope: Scope,
+  take value: Value,
+) -> Calculation {
+  if at + 1 == operation.operands.size { return @holding(value) }
+  Calculation {
+    task: :operands(operation, at + 1, scope),
+    later: @later,
+    values: @values.pushed(value),
   }
 }
 
 fn Calculation.begin(self, expression: Expression, scope: Scope, known: Answers) -> Calculation
     fails Stop {
+  claim if fails :needs(need) { not known.has(need) }
+
   match expression {
     :constant(constant) => @holding(constant)
     :name(name) => {
@@ -132,6 +171,20 @@ fn Calculation.begin(self, expression: Expression, scope: Scope, known: Answers)
     :junction(junction) => @planning(:value(junction.left, scope), :decide(junction, scope))
     :operation(operation) => @planning(:operands(operation, 0, scope), :apply(operation.operator))
     :sum(sum) => @planning(:value(sum.list, scope), :add_up(sum, scope))
+  }
+}
+
+fn Calculation.begin_item(
+  self,
+  sum: Frozen<Sum>,
+  item: Value,
+  scope: Scope,
+  known: Answers,
+) -> Calculation {
+  inner = scope.bind(sum.item, :value(item))
+  match evaluate.if_ready(sum.condition, inner, known) {
+    some(verdict) => @admitting(sum, verdict, inner)
+    none => @planning(:value(sum.condition, inner), :admit(sum, inner))
   }
 }
 
@@ -172,7 +225,12 @@ fn Use.run(self, values: Stack<Value>, take later: Stack<Use>, known: Answers) -
     }
     :add_up(sum, scope) => {
       :list(items) = top else fail Stop.fault(:not_a_list(top.kind()))
-      task: Task? = if items.is_empty() { none } else { :items(sum, items, 0, items.size, scope) }
+      task: Task? = if items.is_empty() {
+        none
+      } else {
+        :items(sum, Stretch { items, from: 0, to: items.size }, scope)
+      }
+
       Move { next: Calculation { task, later, values: below.pushed(value.zero()) }, is_step: true }
     }
     :admit(sum, scope) => Move {

@@ -4,12 +4,18 @@ part proofs/evaluate
 import ./answers { Answers, Fragment, Key, Need, RecordName }
 import ./operator { Operator }
 import ./problem { Fault }
+import ./reading { Site, Worked }
 import ./scope { Scope }
 import ./template { Expression, Step }
 import ./value { Value }
 
 // Why there's no value. After `needs`, the same call is made again once that answer has arrived.
 pub type Stop = needs(Need) | fault(Fault)
+
+// These answers don't lift it.
+pub spec fn Stop.stands(self, known: Answers) -> Bool {
+  not (self is :needs(need) and known.has(need))
+}
 
 // A short cut for a plain path or test, which is what most tags have. Returns none if it takes a
 // calculation, because it has steps of its own or two parts that could each stop.

@@ -5,11 +5,11 @@ part proofs/job
 
 import json
 import ./answers { Answers, Need }
-import ./calculation { Calculation }
+import ./calculation { Calculation, Held, Trace }
 import ./evaluate { Stop }
 import ./includes { IncludeLoop, Includes }
 import ./problem { Problem }
-import ./reading { Event, Place }
+import ./reading { Event, Place, Site }
 import ./scope { Scope }
 import ./stack { Stack }
 import ./template { Block, Choice, Expression, Loop, Node }
@@ -61,17 +61,38 @@ pub fn Outcome.is_step(self) -> Bool {
   }
 }
 
-// What a reader meets in the job's stretch of the document.
-pub spec fn Job.events(self, known: Answers) -> [Event] {
-  place = Place { scope: @scope, inside: @includes.names.value, nesting: @nesting }
+// What a reader meets in the job's stretch of the document, if the job before it leaves `below`.
+pub spec fn Job.trace(self, below: Held, known: Answers) -> Trace {
+  place = @place()
   match @work {
-    :nodes(block, _, _) if block.is_empty() => reading.of_block(block, place, known)
-    :nodes(block, from, to) => reading.of_nodes(block, from, to, place, known)
-    :passes(repeated, items, from, to) => reading.of_passes(repeated, items, from, to, place, known)
-    :branches(choice, from) => reading.of_branches(choice, from, place, known)
-    :calculating(_, _, _) => []
+    :nodes(block, _, _) if block.is_empty() => Trace {
+      events: reading.of_block(block, place, known),
+    }
+    :nodes(block, from, to) => Trace { events: reading.of_nodes(block, from, to, place, known) }
+    :passes(repeated, items, from, to) => Trace {
+      events: reading.of_passes(repeated, items, from, to, place, known),
+    }
+    :branches(choice, from) => Trace { events: reading.of_branches(choice, from, place, known) }
+    :calculating(pending, line, none) => pending.trace(below, @site(line), known)
+    :calculating(pending, line, some(purpose)) => {
+      worked = pending.trace(below, @site(line), known)
+      Trace { events: worked.events + purpose.events(worked.held.top(), place, known) }
+    }
   }
 }
+
+spec fn Purpose.events(self, found: Value?, place: Place, known: Answers) -> [Event] {
+  match self {
+    :node(node) => reading.of_found(node, found, place, known)
+    :branch(choice, at) => reading.of_verdict(choice, at, found, place, known)
+  }
+}
+
+spec fn Job.place(self) -> Place {
+  Place { scope: @scope, inside: @includes.names.value, nesting: @nesting }
+}
+
+spec fn Job.site(self, line: Int) -> Site { Site { line, fragment: @includes.names.last() } }
 
 pub spec fn Job.has_one_part(self) -> Bool {
   match @work {
@@ -83,7 +104,7 @@ pub spec fn Job.has_one_part(self) -> Bool {
 
 // If the job's next move is to include a fragment, this is the tag's line and what it came to.
 spec fn Job.next_include(self, known: Answers) -> (Int, Value)? {
-  if @work is :calculating(pending, line, some(:node(Node { action: :include(_), .. }))) {
+  if @work is :calculating(pending, _, some(:node(Node { line, action: :include(_) }))) {
     return (line, try (try pending.results()).items().last())
   }
 
@@ -92,18 +113,20 @@ spec fn Job.next_include(self, known: Answers) -> (Int, Value)? {
   if evaluate.at_once(name, @scope, known) returns some(value) { (line, value) } else { none }
 }
 
-pub spec fn Outcome.events(self, known: Answers) -> [Event] {
+pub spec fn Outcome.trace(self, below: Held, known: Answers) -> Trace {
   match self {
-    :text(text) => [:step, :text(text.value.bytes)]
-    :becomes(job) => [:step] + job.events(known)
-    :continues(job) | :blocked(job) => job.events(known)
-    :needs(need) => [:needs(need)]
-    :failed(problem) => [:step, :failed(problem)]
+    :text(text) => Trace { events: [:step, :text(text.value.bytes)] }
+    :becomes(job) => job.trace(below, known).after([:step])
+    :continues(job) | :blocked(job) => job.trace(below, known)
+    :needs(need) => Trace { events: [:needs(need)] }
+    :failed(problem) => Trace { events: [:step, :failed(problem)] }
   }
 }
 
 pub fn Job.new(block: Block) -> Job {
-  claim every known: Answers { result.events(known) == reading.of_document(block, known) }
+  claim every known: Answers {
+    result.trace(Held {}, known).events == reading.of_document(block, known)
+  }
 
   Job { work: all_of(block), scope: :empty, includes: Includes.new(), nesting: 0 }
 }
@@ -143,15 +166,14 @@ fn all_of(block: Block) -> Work { :nodes(block, 0, block.size) }
 pub fn Job.split_off_rest(edit self) -> Job? {
   claim @has_one_part()
   claim if result is none { identical(self, old self) }
-  claim if result is some(rest) {
-    every known: Answers {
-      (old self).events(known) == @events(known) + rest.events(known)
-    }
-  }
+  claim if result is some(rest) { (old self).reads_as(self, rest) }
 
   (first, rest) = try @work.split()
+  spec whole = self
   @work = first
-  @doing(rest)
+  others = @doing(rest)
+  proof split_keeps_reading(whole, self, others)
+  others
 }
 
 fn Work.split(self) -> (Work, Work)? {
@@ -168,11 +190,9 @@ fn Work.split(self) -> (Work, Work)? {
   }
 }
 
-// Makes one move of the job's first part, so call `split_off_rest` first.
+// Makes one move of the job's first part, so call `split_off_rest` first. `step_keeps_reading`
+// shows that it neither loses, adds nor reorders anything that a reader would meet.
 pub fn Job.step(self, known: Answers) -> Outcome {
-  // A step neither loses, adds nor reorders anything that a reader would meet.
-  claim if @has_one_part() { result.events(known) == @events(known) }
-
   // A job never waits for an answer that has already come.
   claim if result is :needs(need) { not known.has(need) }
 
@@ -264,7 +284,7 @@ fn Job.calculate(
   if pending.results() is some(results) {
     (_, found) = results.popped() else return :blocked(self)
     return match (purpose else panic("results for the next job are handed on")).value {
-      :node(node) => @act_on_value(node, found, known) catch stop { @stopped(stop, line) }
+      :node(node) => @act_on_value(node, found, known) catch stop { @stopped(stop, node.line) }
       :branch(choice, at) => @act_on_verdict(choice, at, found)
     }
   }

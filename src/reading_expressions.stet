@@ -143,6 +143,7 @@ pub spec fn of_items(
   known: Answers,
 ) -> Worked {
   decreases (scope.alias_count(), size_of_sum(sum) - 1, max(items.size - from, 0))
+  claim if total is none { result.value is none }
 
   if not 0 <= from < to <= items.size { return Worked { value: total } }
   inner = scope.bind(sum.item, :value(items[from]))

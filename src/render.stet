@@ -9,6 +9,7 @@
 part proofs/render
 
 import ./answers { Answers, Entry, Need }
+import ./calculation { Held, Trace }
 import ./job { Job, Outcome }
 import ./limits { Limits }
 import ./problem { Problem }
@@ -112,6 +113,11 @@ pub type Render {
         and waiters.has(@pieces.ids[at])
         and waiter.waits_for(need, @known)
     }
+  }
+
+  // Or else it can do nothing until the piece before it has a value.
+  claim every piece in @pieces.items {
+    if piece.state is :blocked(waiter) { waiter.is_blocked() }
   }
 
   // The template stays the same, and no answer or ask is ever forgotten.
@@ -313,7 +319,7 @@ fn Render.pass_first(edit self) {
   }
 
   @sent = proof_only(@sent + text)
-  @passed = proof_only(@passed + piece.events(@known))
+  @passed = proof_only(@passed + reading.steps(piece.steps) + [:text(text)])
   first = @pieces.first else panic("there's a first piece")
   @steps += @pieces.at(first).steps
   @pieces.remove(first)
@@ -332,6 +338,7 @@ fn Render.has_room(self) -> Bool {
   @pieces.size() < @limits.max_pieces and @steps_taken <= @limits.max_steps
 }
 
+// Makes one move of a ready piece, and adds to `needs` if that calls for a new ask.
 fn Render.advance(edit self, id: PieceId, edit needs: List<Need>) {
   if @pieces.at(id).state is :ready(current) and current.results() is some(results) {
     @hand_on(id, results)
@@ -342,27 +349,40 @@ fn Render.advance(edit self, id: PieceId, edit needs: List<Need>) {
 
 // Merges a piece that has its results into the next one.
 fn Render.hand_on(edit self, id: PieceId, results: Stack<Value>) {
+  spec at = (old @pieces).position(id)
+  proved require @pieces.items.get(at) is some(piece) and piece.has_results(results)
+  claim identical(@holes, old @holes)
+
+  spec was = @pieces.items + @dropped
   next = @pieces.after(id) else panic("a calculation's rest comes right after it")
-  steps = @pieces.at(id).steps + @pieces.at(next).steps
+  prove @pieces.position(next) == at + 1
+  piece = merged(@pieces.at(id), results, @pieces.at(next))
+  spec joined = piece
   if @ready.last() == id { _ = @ready.pop() }
-  state: State = match @pieces.at(next).state {
-    :ready(later) => :ready(later.given(results))
-    :waiting(later, need) => :waiting(later.given(results), need)
-    :blocked(later) => {
-      @ready.push(next)
-      :ready(later.given(results))
-    }
-    :failed(problem) => :failed(problem)
-    :text(_) => panic("a tag has no text until it has its value")
+  if @pieces.at(next).state is :blocked(_) { @ready.push(next) }
+  @pieces.put(next, piece)
+  @pieces.remove(id)
+  prove identical(@pieces.items + @dropped, was[..at] + [joined] + was[at + 2..])
+  proof merging_keeps_events(was, at, results, joined, @pieces.items + @dropped)
+  proof if was[at + 1].state is :waiting(waiter, need) {
+    job.given_keeps_waiting(waiter, results, need, @known)
   }
 
-  @pieces.put(next, Piece { state, steps })
-  @pieces.remove(id)
   @count_places()
   @trim_ready()
 }
 
-// Makes one move of a ready piece, and adds to `needs` if that calls for a new ask.
+fn merged(finished: Piece, results: Stack<Value>, next: Piece) -> Piece {
+  state: State = match next.state {
+    :ready(later) | :blocked(later) => :ready(later.given(results))
+    :waiting(later, need) => :waiting(later.given(results), need)
+    :failed(problem) => :failed(problem)
+    :text(_) => panic("a tag has no text until it has its value")
+  }
+
+  Piece { state, steps: finished.steps + next.steps }
+}
+
 fn Render.run(edit self, id: PieceId, edit needs: List<Need>) {
   claim every need: Need {
     @holes.has(need) == ((old @holes).has(need) or needs[(old needs).size..].has(need))
@@ -389,6 +409,10 @@ fn Render.run(edit self, id: PieceId, edit needs: List<Need>) {
   prove @pieces.position(id) == at
   prove identical(@pieces.items + @dropped, was[..=at] + others + was[at + 1..])
 
+  prove every other, piece in @pieces.items {
+    if other != at and piece.state is :ready(_) { @ready.has(@pieces.ids[other]) }
+  }
+
   outcome = current.step(@known)
   spec ran = current
   spec reached = outcome
@@ -397,7 +421,10 @@ fn Render.run(edit self, id: PieceId, edit needs: List<Need>) {
   steps = @pieces.at(id).steps + Int(outcome.is_step())
   state: State = match take outcome {
     :text(text) => :text(text)
-    :blocked(next) => :blocked(next)
+    :blocked(next) => {
+      proof job.starts_blocking(ran, @known)
+      :blocked(next)
+    }
     :becomes(next) | :continues(next) => {
       @ready.push(id)
       :ready(next)
@@ -423,9 +450,17 @@ fn Render.run(edit self, id: PieceId, edit needs: List<Need>) {
 
   prove @pieces.position(id) == at
   prove identical(@pieces.items + @dropped, was[..=at] + others + was[at + 1..])
+  prove every other, listed in @pieces.items {
+    if other != at and listed.state is :ready(_) { @ready.has(@pieces.ids[other]) }
+  }
+
   piece = Piece { state, steps }
   spec stepped = piece
   @pieces.put(id, piece)
+  prove every other, listed in @pieces.items {
+    if listed.state is :ready(_) { @ready.has(@pieces.ids[other]) }
+  }
+
   proof running_keeps_events(
     was,
     at,
@@ -468,7 +503,7 @@ pub fn Render.fill(edit self, entry: Entry) {
     if piece.state is :waiting(waiter, other) and other != need { waiter.waits_for(other, @known) }
   } by {
     if piece.state is :waiting(waiter, other) {
-      job.keeps_waiting(waiter, other, old @known, @known)
+      job.keeps_waiting(waiter, other, Held {}, old @known, @known)
     }
   }
 
@@ -493,7 +528,7 @@ pub fn Render.fill(edit self, entry: Entry) {
     spec now = @pieces.items + @dropped
     spec at = @pieces.position(id)
     prove every all: Answers { events_of(now, all) == events_of(was, all) } by {
-      replacing_keeps_events(was, at, now[at], [], now, all)
+      waking_keeps_events(was, at, now, all)
     }
 
     @ready.push(id)

@@ -25,7 +25,7 @@ spec fn size_of_choice(choice: Frozen<Choice>) -> Int {
   1 + size_of(choice.otherwise) + choice.branches.sum(branch => size_of(branch.body))
 }
 
-spec fn size_of_expression(expression: Expression) -> Int {
+pub spec fn size_of_expression(expression: Expression) -> Int {
   claim result > 0
 
   match expression {
@@ -60,4 +60,12 @@ pub proof fn report_after_steps(count: Int, rest: [Event], steps_left: Int) {
   claim report(steps(count) + rest, steps_left) == report(rest, steps_left - count)
 
   if count > 0 { report_after_steps(count - 1, [:step] + rest, steps_left) }
+}
+
+pub proof fn steps_add_up(a: Int, b: Int) {
+  require a >= 0 and b >= 0
+
+  claim steps(a) + steps(b) == steps(a + b)
+
+  if b > 0 { steps_add_up(a, b - 1) }
 }

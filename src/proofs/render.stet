@@ -1,58 +1,137 @@
 part of render
 
-spec fn Piece.events(self, known: Answers) -> [Event] {
-  reading.steps(@steps) + @state.events(known)
+spec fn Piece.trace(self, below: Held, known: Answers) -> Trace {
+  @state.trace(below, known).after(reading.steps(@steps))
 }
 
-spec fn State.events(self, known: Answers) -> [Event] {
+spec fn State.trace(self, below: Held, known: Answers) -> Trace {
   match self {
-    :ready(job) | :waiting(job, _) | :blocked(job) => job.events(known)
-    :text(text) => [:text(text.value.bytes)]
-    :failed(problem) => [:failed(problem)]
+    :ready(job) | :waiting(job, _) | :blocked(job) => job.trace(below, known)
+    :text(text) => Trace { events: [:text(text.value.bytes)] }
+    :failed(problem) => Trace { events: [:failed(problem)] }
   }
 }
 
+spec fn trace_of(pieces: [Piece], below: Held, known: Answers) -> Trace {
+  first = pieces.first() else return Trace { held: below }
+  head = first.trace(below, known)
+  trace_of(pieces[1..], head.held, known).after(head.events)
+}
+
 spec fn events_of(pieces: [Piece], known: Answers) -> [Event] {
-  first = pieces.first() else return []
-  first.events(known) + events_of(pieces[1..], known)
+  trace_of(pieces, Held {}, known).events
 }
 
-proof fn events_of_join(a: [Piece], b: [Piece], known: Answers) {
-  claim events_of(a + b, known) == events_of(a, known) + events_of(b, known)
+// What the pieces before this position leave for it.
+spec fn held_at(pieces: [Piece], at: Int, known: Answers) -> Held {
+  trace_of(pieces.first_items(at), Held {}, known).held
 }
 
-proof fn events_around(pieces: [Piece], at: Int, known: Answers) {
-  require 0 <= at < pieces.size
+proof fn trace_of_join(a: [Piece], b: [Piece], below: Held, known: Answers) {
+  claim {
+    head = trace_of(a, below, known)
+    identical(trace_of(a + b, below, known), trace_of(b, head.held, known).after(head.events))
+  }
 
-  claim events_of(pieces, known)
-    == events_of(pieces[..at], known)
-      + pieces[at].events(known)
-      + events_of(pieces[at + 1..], known)
+  if a.first() is some(first) {
+    trace_of_join(a[1..], b, first.trace(below, known).held, known)
+  }
 }
 
-// Some pieces may take the place of one, if together they read as it did.
+// Some pieces may take the place of others, if they read the same there.
 proof fn replacing_keeps_events(
+  before: [Piece],
   was: [Piece],
-  at: Int,
-  piece: Piece,
-  others: [Piece],
   now: [Piece],
+  after: [Piece],
   known: Answers,
 ) {
-  require 0 <= at < was.size and identical(now, was[..at] + [piece] + others + was[at + 1..])
-  require piece.events(known) + events_of(others, known) == was[at].events(known)
+  require {
+    below = trace_of(before, Held {}, known).held
+    identical(trace_of(was, below, known), trace_of(now, below, known))
+  }
+
+  claim events_of(before + was + after, known) == events_of(before + now + after, known)
+
+  trace_of_join(before, was, Held {}, known)
+  trace_of_join(before, now, Held {}, known)
+  trace_of_join(before + was, after, Held {}, known)
+  trace_of_join(before + now, after, Held {}, known)
+}
+
+proof fn waking_keeps_events(was: [Piece], at: Int, now: [Piece], known: Answers) {
+  require 0 <= at < was.size
+    and was[at].state is :waiting(waiter, _)
+    and identical(now, was.with_item_at(at, Piece { state: :ready(waiter), steps: was[at].steps }))
 
   claim events_of(now, known) == events_of(was, known)
 
-  events_around(was, at, known)
-  events_around(now, at, known)
-  events_of_join(others, was[at + 1..], known)
+  replacing_keeps_events(was[..at], [was[at]], [now[at]], was[at + 1..], known)
+  prove identical(was, was[..at] + [was[at]] + was[at + 1..])
+  prove identical(now, was[..at] + [now[at]] + was[at + 1..])
 }
 
-// `piece` reads as its own steps, then `first`, and then the others.
+spec fn Piece.has_results(self, results: Stack<Value>) -> Bool {
+  @state is :ready(finished) and identical(finished.results(), results)
+}
+
+proof fn merging_keeps_events(
+  was: [Piece],
+  at: Int,
+  results: Stack<Value>,
+  piece: Piece,
+  now: [Piece],
+) {
+  require 0 <= at < was.size - 1 and was[at].has_results(results)
+  require merged(was[at], results, was[at + 1]) returns _
+  require identical(merged(was[at], results, was[at + 1]), piece)
+  require identical(now, was[..at] + [piece] + was[at + 2..])
+
+  claim every all: Answers { events_of(now, all) == events_of(was, all) } by {
+    merged_keeps_trace(was[at], results, was[at + 1], held_at(was, at, all), all)
+    replacing_keeps_events(was[..at], [was[at], was[at + 1]], [piece], was[at + 2..], all)
+    prove identical(was, was[..at] + [was[at], was[at + 1]] + was[at + 2..])
+  }
+}
+
+proof fn merged_keeps_trace(
+  finished: Piece,
+  results: Stack<Value>,
+  next: Piece,
+  below: Held,
+  known: Answers,
+) {
+  require finished.has_results(results)
+
+  claim if merged(finished, results, next) returns piece {
+    identical(trace_of([finished, next], below, known), trace_of([piece], below, known))
+  }
+
+  reading.steps_add_up(finished.steps, next.steps)
+  if finished.state is :ready(done) { job.results_are_all_that_is_left(done, below, known) }
+  if next.state is (:ready(later) | :waiting(later, _) | :blocked(later)) {
+    job.given_keeps_reading(later, results, below, known)
+  }
+}
+
+// The job in `piece` reads as `first`, and then any other piece.
 spec fn is_split(piece: Piece, first: Job, others: [Piece]) -> Bool {
-  first.has_one_part() and every all: Answers {
-    piece.events(all) == reading.steps(piece.steps) + first.events(all) + events_of(others, all)
+  first.has_one_part() and piece.state is :ready(whole) and match others {
+    [] => identical(whole, first)
+    [Piece { state: :ready(rest), steps: 0 }] => whole.reads_as(first, rest)
+    else => false
+  }
+}
+
+proof fn split_trace(piece: Piece, first: Job, others: [Piece], below: Held, known: Answers) {
+  require is_split(piece, first, others)
+
+  claim {
+    head = first.trace(below, known).after(reading.steps(piece.steps))
+    identical(
+      trace_of([piece], below, known),
+      trace_of(others, head.held, known).after(head.events),
+    )
   }
 }
 
@@ -82,8 +161,15 @@ proof fn running_keeps_events(
   claim every all: Answers {
     if all.extends(known) { events_of(now, all) == events_of(was, all) }
   } by {
-    job.step_keeps_reading(ran, known, all)
-    replacing_keeps_events(was, at, piece, others, now, all)
+    below = held_at(was, at, all)
+    job.step_keeps_reading(ran, below, known, all)
+    split_trace(was[at], ran, others, below, all)
+    prove identical(
+      piece.trace(below, all),
+      ran.trace(below, all).after(reading.steps(was[at].steps)),
+    )
+    replacing_keeps_events(was[..at], [was[at]], [piece] + others, was[at + 1..], all)
+    prove identical(was, was[..at] + [was[at]] + was[at + 1..])
   }
 }
 
@@ -110,8 +196,12 @@ proof fn wait_is_called_for(
   prove every all: Answers {
     if all.extends(known) and not all.has(need) { events_of(pieces, all).has(:needs(need)) }
   } by {
-    job.keeps_waiting(ran, need, known, all)
-    events_around(pieces, at, all)
+    below = held_at(pieces, at, all)
+    job.keeps_waiting(ran, need, below, known, all)
+    split_trace(pieces[at], ran, others, below, all)
+    trace_of_join(pieces[..at], [pieces[at]], Held {}, all)
+    trace_of_join(pieces[..at] + [pieces[at]], pieces[at + 1..], Held {}, all)
+    prove identical(pieces, pieces[..at] + [pieces[at]] + pieces[at + 1..])
   }
 }
 
@@ -132,7 +222,8 @@ proof fn first_piece_reports(pieces: [Piece], steps_left: Int, known: Answers) {
   }
 
   if pieces.first() is some(first) {
-    rest = first.state.events(known) + events_of(pieces[1..], known)
+    head = first.state.trace(Held {}, known)
+    rest = head.events + trace_of(pieces[1..], head.held, known).events
     reading.report_after_steps(first.steps, rest, steps_left)
   }
 }
@@ -145,8 +236,8 @@ proof fn first_hole_stops_text(render: Render) {
   if render.pieces.items.first() is some(first) and first.state is :waiting(waiter, need) {
     pieces = render.pieces.items + render.dropped
     known = render.known
-    job.keeps_waiting(waiter, need, known, known)
-    rest = first.state.events(known) + events_of(pieces[1..], known)
+    job.keeps_waiting(waiter, need, Held {}, known, known)
+    rest = first.state.trace(Held {}, known).events + events_of(pieces[1..], known)
     reading.report_after_steps(first.steps, rest, render.limits.max_steps - render.steps)
   }
 }
@@ -162,30 +253,37 @@ proof fn every_hole_is_asked(render: Render) {
   if render.ready.is_empty() {
     pieces = render.pieces.items
     known = render.known
-    prove every piece in pieces { is_asked(piece.events(known), render.holes) } by {
-      if piece.state is :waiting(waiter, need) { job.keeps_waiting(waiter, need, known, known) }
+    prove every piece in pieces { is_at_rest(piece.trace(Held {}, known), render.holes) } by {
+      if piece.state is :waiting(waiter, need) {
+        job.keeps_waiting(waiter, need, Held {}, known, known)
+      }
     }
 
     all_are_asked(pieces, render.holes, known)
-    events_of_join(pieces, render.dropped, known)
+    trace_of_join(pieces, render.dropped, Held {}, known)
     head = render.passed + events_of(pieces, known)
     if not render.dropped.is_empty() {
-      events_around(pieces, pieces.size - 1, known)
+      last = pieces.size - 1
+      trace_of_join(pieces[..last], [pieces[last]], Held {}, known)
+      prove identical(pieces, pieces[..last] + [pieces[last]])
       prove head.last() is some(:failed(_))
     }
   }
 }
 
-spec fn is_asked(events: [Event], holes: Map<Need, List<PieceId>>) -> Bool {
-  every event in events {
+// All that it needs has been asked for, and it leaves nothing for a blocked piece to go on with.
+spec fn is_at_rest(trace: Trace, holes: Map<Need, List<PieceId>>) -> Bool {
+  trace.held.values.is_empty() and every event in trace.events {
     if event is :needs(need) { holes.has(need) }
   }
 }
 
 proof fn all_are_asked(pieces: [Piece], holes: Map<Need, List<PieceId>>, known: Answers) {
-  require every piece in pieces { is_asked(piece.events(known), holes) }
+  require every piece in pieces { is_at_rest(piece.trace(Held {}, known), holes) }
 
-  claim is_asked(events_of(pieces, known), holes)
+  claim is_at_rest(trace_of(pieces, Held {}, known), holes)
+
+  if not pieces.is_empty() { all_are_asked(pieces[1..], holes, known) }
 }
 
 // Each piece that was listed, and is still there, is listed by its new id.
