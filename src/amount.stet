@@ -6,6 +6,18 @@ import ./value { exponent_marks, max_number_size }
 // `units` counts in the last place, so 12.50 is 1250 units with 2 places.
 pub data Amount { units: Integer, places: Size }
 
+// Its exact value in units of a place that's at least as fine as its own.
+pub spec fn Amount.units_at(self, places: Int) -> Int {
+  @units.value() * 10.power(max(places - @places, 0))
+}
+
+// `units` is within a half of `dividend / divisor`, and further from zero if it's just a half off.
+pub spec fn is_nearest(units: Int, dividend: Int, divisor: Int) -> Bool {
+  twice_error = 2 * (units * divisor - dividend).abs()
+  twice_error < divisor.abs()
+    or (twice_error == divisor.abs() and (units * divisor).abs() > dividend.abs())
+}
+
 // Returns none if the number is too long once its exponent is written out.
 pub fn Amount.of(number: json.Number) -> Amount? {
   source = number.source
@@ -36,30 +48,66 @@ pub fn Amount.of(number: json.Number) -> Amount? {
 }
 
 fn shifted(take units: Integer, zeros: Size) -> Integer {
+  claim result.value() == (old units).value() * 10.power(zeros)
+
+  proof ten_to_the(zeros)
   if zeros == 0 { units } else { units.mul(Integer.from_int(10).pow(zeros)) }
 }
 
 pub fn Amount.plus(self, other: Amount) -> Amount {
+  claim result.places == max(@places, other.places)
+  claim result.units.value() == @units_at(result.places) + other.units_at(result.places)
+
   places = max(@places, other.places)
   units = shifted(@units, places - @places).add(shifted(other.units, places - other.places))
   Amount { units, places }
 }
 
-pub fn Amount.negated(self) -> Amount { Amount { units: @units.neg(), places: @places } }
+pub fn Amount.negated(self) -> Amount {
+  claim result.places == @places and result.units.value() == -@units.value()
 
-pub fn Amount.minus(self, other: Amount) -> Amount { @plus(other.negated()) }
+  Amount { units: @units.neg(), places: @places }
+}
+
+pub fn Amount.minus(self, other: Amount) -> Amount {
+  claim result.places == max(@places, other.places)
+  claim result.units.value() == @units_at(result.places) - other.units_at(result.places)
+
+  @plus(other.negated())
+}
 
 pub fn Amount.times(self, other: Amount) -> Amount {
+  claim result.places == @places + other.places
+  claim result.units.value() == @units.value() * other.units.value()
+
   Amount { units: @units.mul(other.units), places: @places + other.places }
 }
 
 // Halves go away from zero. Returns none if the divisor is zero.
 pub fn Amount.divided(self, divisor: Amount, places: Size) -> Amount? {
+  claim (result is none) == (divisor.units.value() == 0)
+
+  // Both sides are scaled to whole numbers, and the dividend by `places` more.
+  spec common = @places + divisor.places
+  claim if result is some(quotient) {
+    quotient.places == places
+      and is_nearest(quotient.units.value(), @units_at(common + places), divisor.units_at(common))
+  }
+
   dividend = shifted(@units, places + divisor.places)
   Amount { units: try dividend.div_rounded(shifted(divisor.units, @places), :half_up), places }
 }
 
 pub fn Amount.rounded(self, places: Size) -> Amount {
+  claim result.places == places
+  claim is_nearest(result.units.value(), @units_at(@places + places), 10.power(@places))
+
+  // An amount that already fits its places is never changed.
+  claim if places >= @places { result.units.value() == @units_at(places) } by {
+    power_of_sum(10, places - @places, @places)
+    whole_is_nearest(result.units.value(), @units_at(places), 10.power(@places))
+  }
+
   @divided(Amount { units: Integer.from_int(1), places: 0 }, places) else panic("1 isn't zero")
 }
 
@@ -87,4 +135,19 @@ pub fn Amount.written(self, group: Str = "", point: Str = ".") -> Text {
   }
 
   text
+}
+
+// The library has its own word for a power.
+proof fn ten_to_the(exponent: Int) {
+  require exponent >= 0
+
+  claim big.power(10, exponent) == 10.power(exponent)
+
+  if exponent > 0 { ten_to_the(exponent - 1) }
+}
+
+proof fn whole_is_nearest(units: Int, whole: Int, divisor: Int) {
+  require divisor > 0 and is_nearest(units, whole * divisor, divisor)
+
+  claim units == whole
 }
