@@ -15,7 +15,13 @@ Invoice {{order.number}}
 {{include "address"}}
 {{end}}
 {{for n, line in order.lines}}
-{{n}}. {{line.count}} x {{product(line.sku).name}} at {{product(line.sku).price}}
+{{with item = product(line.sku)}}
+{{n}}. {{line.count}} x {{item.name}} at {{round(item.price, 2)}} = {{round(line.count * item.price, 2)}}
+{{end}}
+{{end}}
+
+{{with total = sum(line.count * product(line.sku).price for line in order.lines)}}
+Total {{money(total, 2, ",", ".")}}
 {{end}}
 
 {{if order.is_paid}}
@@ -36,7 +42,7 @@ RECORDS = {
         "lines": [{"sku": "pen", "count": 3}, {"sku": "ink", "count": 1}],
     },
     ("customer", 7): {"name": "Ann Lee", "town": "Leeds"},
-    ("product", "pen"): {"name": "Fountain pen", "price": "12.50"},
+    ("product", "pen"): {"name": "Fountain pen", "price": 12.5},
     ("product", "ink"): {"name": "Blue ink", "price": "4.00"},
 }
 

@@ -14,8 +14,10 @@ diff - invoice.txt <<'END'
 Invoice 1042
 To Ann Lee, Leeds
 
-1. 3 x Fountain pen at 12.50
-2. 1 x Blue ink at 4.00
+1. 3 x Fountain pen at 12.50 = 37.50
+2. 1 x Blue ink at 4.00 = 4.00
+
+Total 41.50
 
 Paid, with thanks.
 END
