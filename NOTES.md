@@ -1,7 +1,7 @@
 # Notes
 
 ## Open questions
-None.
+- Should a `with` name keep its value? The ticket doesn't say, and it's worked out again at each use, steps and all. So a share of a named total, on each of more than about 2,200 lines, fails as `limit`.
 
 ## Rules that always hold
 1. My document reads the same whatever order I answer the callbacks in. If it fails, it fails at the same place, for the same reason.
@@ -39,9 +39,9 @@ Rules 1 and 4 give way to the limits in README.md: a render that's canceled, lef
 - `places` goes by value, so `2.0` and `"2"` are whole.
 - A `-` directly before a number is part of its spelling, and parentheses change nothing, so `(-1e2)` prints `-1e2` and `-(1e2)` prints `-100`.
 - A test can't be an operand, and no field can follow a function or a closing parenthesis that isn't a key's. Both are `syntax` errors.
-- A `with` name's expression is worked out again at each use, and takes its steps again.
+- A number that's spelled with over 100 characters in a tag is a `syntax` error, even as an operand. In a text it's only its size when written out that counts.
 - Comparisons, `not`, `and` and `or` take no steps of their own, and a sum doesn't count toward the limit on nesting.
-- A render stops working ahead of a hole once it has taken more steps than the limit, counting those ahead, since it's then sure to fail.
+- A test that's nested over 256 deep is a `syntax` error, and the parentheses that its first operand begins with count too.
 - Half a surrogate pair in a JSON text is read as U+FFFD.
 - A quoted text in a tag has no escapes, and ends at the next quote.
 - The words `true false null not and or if else for in with include end` can't name a variable or a record.
