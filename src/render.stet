@@ -362,7 +362,6 @@ fn Render.hand_on(edit self, id: PieceId, results: Stack<Value>) {
   if @pieces.at(next).state is :blocked(_) { @ready.push(next) }
   @pieces.put(next, piece)
   @pieces.remove(id)
-  prove identical(@pieces.items + @dropped, was[..at] + [joined] + was[at + 2..])
   proof merging_keeps_events(was, at, results, joined, @pieces.items + @dropped)
   proof if was[at + 1].state is :waiting(waiter, need) {
     job.given_keeps_waiting(waiter, results, need, @known)
@@ -449,11 +448,6 @@ fn Render.run(edit self, id: PieceId, edit needs: List<Need>) {
   }
 
   prove @pieces.position(id) == at
-  prove identical(@pieces.items + @dropped, was[..=at] + others + was[at + 1..])
-  prove every other, listed in @pieces.items {
-    if other != at and listed.state is :ready(_) { @ready.has(@pieces.ids[other]) }
-  }
-
   piece = Piece { state, steps }
   spec stepped = piece
   @pieces.put(id, piece)

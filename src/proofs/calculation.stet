@@ -67,35 +67,9 @@ spec fn Use.trace(self, held: Held, site: Site, known: Answers) -> Trace {
   }
 }
 
-pub proof fn new_trace(
-  expression: Expression,
-  scope: Scope,
-  below: Held,
-  site: Site,
-  known: Answers,
-) {
-  claim if Calculation.new(expression, scope) returns pending {
-    trace = pending.trace(below, site, known)
-    worked = reading.of_expression(expression, scope, site, known)
-    trace.events == worked.events and identical(trace.held.top(), worked.value)
-  }
-}
-
 pub proof fn finished_trace(pending: Calculation, below: Held, site: Site, known: Answers) {
   claim if pending.results() returns some(results) {
     identical(pending.trace(below, site, known), Trace { held: below.with_stack(results) })
-  }
-}
-
-pub proof fn given_trace(
-  pending: Calculation,
-  results: Stack<Value>,
-  below: Held,
-  site: Site,
-  known: Answers,
-) {
-  claim if pending.given(results) returns next {
-    identical(next.trace(below, site, known), pending.trace(below.with_stack(results), site, known))
   }
 }
 

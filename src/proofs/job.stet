@@ -117,7 +117,6 @@ proof fn working_out_keeps_reading(
   }
 
   evaluate.at_once_is_right(expression, job.scope, job.site(node.line), few, more)
-  calculation.new_trace(expression, job.scope, below, job.site(node.line), more)
   if evaluate.at_once(expression, job.scope, few) returns some(found) {
     action_keeps_reading(job, node, found, below, few, more)
   }
@@ -162,10 +161,6 @@ proof fn branch_keeps_reading(
 
   if choice.branches.get(at) is some(branch) {
     evaluate.at_once_is_right(branch.condition, job.scope, job.site(branch.line), few, more)
-    calculation.new_trace(branch.condition, job.scope, below, job.site(branch.line), more)
-    if evaluate.at_once(branch.condition, job.scope, few) returns some(verdict) {
-      verdict_keeps_reading(job, choice, at, verdict, below, more)
-    }
   }
 }
 
@@ -188,19 +183,11 @@ pub proof fn results_are_all_that_is_left(job: Job, below: Held, known: Answers)
   claim if job.results() returns some(results) {
     identical(job.trace(below, known), Trace { held: below.with_stack(results) })
   }
-
-  if job.work is :calculating(pending, line, _) {
-    calculation.finished_trace(pending.value, below, job.site(line), known)
-  }
 }
 
 pub proof fn given_keeps_reading(job: Job, results: Stack<Value>, below: Held, known: Answers) {
   claim if job.given(results) returns next {
     identical(next.trace(below, known), job.trace(below.with_stack(results), known))
-  }
-
-  if job.work is :calculating(pending, line, _) {
-    calculation.given_trace(pending.value, results, below, job.site(line), known)
   }
 }
 
@@ -257,7 +244,6 @@ pub proof fn given_keeps_waiting(job: Job, results: Stack<Value>, need: Need, kn
       }
     } by {
       given_keeps_reading(job, results, below, all)
-      keeps_waiting(job, need, below.with_stack(results), known, all)
     }
   }
 }

@@ -61,11 +61,3 @@ pub proof fn report_after_steps(count: Int, rest: [Event], steps_left: Int) {
 
   if count > 0 { report_after_steps(count - 1, [:step] + rest, steps_left) }
 }
-
-pub proof fn steps_add_up(a: Int, b: Int) {
-  require a >= 0 and b >= 0
-
-  claim steps(a) + steps(b) == steps(a + b)
-
-  if b > 0 { steps_add_up(a, b - 1) }
-}

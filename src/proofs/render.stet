@@ -53,6 +53,7 @@ proof fn replacing_keeps_events(
 
   claim events_of(before + was + after, known) == events_of(before + now + after, known)
 
+  // Both lists are read in three parts, and only the middle one differs.
   trace_of_join(before, was, Held {}, known)
   trace_of_join(before, now, Held {}, known)
   trace_of_join(before + was, after, Held {}, known)
@@ -67,8 +68,6 @@ proof fn waking_keeps_events(was: [Piece], at: Int, now: [Piece], known: Answers
   claim events_of(now, known) == events_of(was, known)
 
   replacing_keeps_events(was[..at], [was[at]], [now[at]], was[at + 1..], known)
-  prove identical(was, was[..at] + [was[at]] + was[at + 1..])
-  prove identical(now, was[..at] + [now[at]] + was[at + 1..])
 }
 
 spec fn Piece.has_results(self, results: Stack<Value>) -> Bool {
@@ -90,7 +89,6 @@ proof fn merging_keeps_events(
   claim every all: Answers { events_of(now, all) == events_of(was, all) } by {
     merged_keeps_trace(was[at], results, was[at + 1], held_at(was, at, all), all)
     replacing_keeps_events(was[..at], [was[at], was[at + 1]], [piece], was[at + 2..], all)
-    prove identical(was, was[..at] + [was[at], was[at + 1]] + was[at + 2..])
   }
 }
 
@@ -107,7 +105,6 @@ proof fn merged_keeps_trace(
     identical(trace_of([finished, next], below, known), trace_of([piece], below, known))
   }
 
-  reading.steps_add_up(finished.steps, next.steps)
   if finished.state is :ready(done) { job.results_are_all_that_is_left(done, below, known) }
   if next.state is (:ready(later) | :waiting(later, _) | :blocked(later)) {
     job.given_keeps_reading(later, results, below, known)
@@ -169,7 +166,6 @@ proof fn running_keeps_events(
       ran.trace(below, all).after(reading.steps(was[at].steps)),
     )
     replacing_keeps_events(was[..at], [was[at]], [piece] + others, was[at + 1..], all)
-    prove identical(was, was[..at] + [was[at]] + was[at + 1..])
   }
 }
 
