@@ -213,7 +213,10 @@ pub fn Render.has_work(self, may_work_ahead: Bool) -> Bool {
   claim if not result { @sent == @report(@known).text } by { first_hole_stops_text(self) }
 
   // Nor, if it has room, until it has asked for all that a reader can reach before any failure.
-  claim if not result and may_work_ahead and @has_room() {
+  claim if not result
+      and may_work_ahead
+      and @pieces.items.size < @limits.max_pieces
+      and @steps_taken <= @limits.max_steps {
     events = reading.of_document(@document, @known)
     every at, event in events {
       if event is :needs(need) and not reading.has_failure(events[..at]) { @holes.has(need) }

@@ -61,3 +61,21 @@ pub proof fn report_after_steps(count: Int, rest: [Event], steps_left: Int) {
 
   if count > 0 { report_after_steps(count - 1, [:step] + rest, steps_left) }
 }
+
+// The right side of an `and` or an `or` plays no part unless the left side has been decided, and
+// leaves the answer open. So until then nothing is asked for on its behalf. After that, it gives
+// the answer.
+pub proof fn right_side_waits_its_turn(
+  junction: Frozen<Junction>,
+  scope: Scope,
+  site: Site,
+  known: Answers,
+) {
+  spec whole = of_expression(:junction(junction), scope, site, known)
+  spec left = of_expression(junction.left, scope, site, known)
+  claim if left.value is some(value) and value.is_set() != junction.decided_by {
+    identical(whole, of_expression(junction.right, scope, site, known).after(left.events))
+  } else {
+    identical(whole, left)
+  }
+}
