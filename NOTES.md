@@ -1,7 +1,7 @@
 # Notes
 
 ## Open questions
-- Should a `with` name keep its value? The ticket doesn't say, and it's worked out again at each use, steps and all. So a share of a named total, on each of more than about 2,200 lines, fails as `limit`.
+- Is a document within the limit on steps if it fails early, and only what follows its failure would pass the limit? It's taken to be, since it never fails as `limit`. So work ahead stops only from the place where the limit falls, and goes on before it.
 
 ## Rules that always hold
 1. My document reads the same whatever order I answer the callbacks in. If it fails, it fails at the same place, for the same reason.
@@ -17,6 +17,8 @@
 11. Amounts are exact. Nothing is rounded unless I ask, and then by at most half of the last place.
 12. A total counts each of its amounts once.
 13. No expression holds up my other renders, however long it takes.
+14. Every column that's printed is exactly as wide as I asked, and no character is split.
+15. A document that's within the limit on steps never stops working ahead because of that limit.
 
 Rules 1 and 4 give way to the limits in README.md: a render that's canceled, left unanswered, abandoned or out of memory stops wherever it has got to, and work ahead of a hole is bounded.
 
@@ -36,7 +38,8 @@ Rules 1 and 4 give way to the limits in README.md: a render that's canceled, lef
 - A loop over anything but a list fails the render, even null, so a misspelled field can't give an invoice with no lines.
 - An operand of the wrong type or size is its operation's failure, so `null + b` waits for `b`, and fails as `refused` if that is. An operation checks its arguments from left to right, then for a zero divisor, and then its result's size.
 - A minus sign and a decimal point count toward the 100 characters. For `money`, it's the rounded number that has to fit, and not the text.
-- `places` goes by value, so `2.0` and `"2"` are whole.
+- `places` and `width` go by value, so `2.0` and `"2"` are whole. One that's too long to be an operand, such as `1e200`, fails as `limit`.
+- A column is a text like any other, so a number that's too long for one is cut short too: `right(12345, 3)` is `123`. Its `x` has to be printable even if the width is 0.
 - A `-` directly before a number is part of its spelling, and parentheses change nothing, so `(-1e2)` prints `-1e2` and `-(1e2)` prints `-100`.
 - A test can't be an operand, and no field can follow a function or a closing parenthesis that isn't a key's. Both are `syntax` errors.
 - A number that's spelled with over 100 characters in a tag is a `syntax` error, even as an operand. In a text it's only its size when written out that counts.
