@@ -122,7 +122,7 @@ expect outcome(`money(123456, 1, "", ".") + 1`) == "123457.0"
 expect outcome(each("divide(1, 0.0, 2)", `divide(0, "-0e5", 0)`)) == "can't divide by zero"
 
 test "a function's name with one argument is a record" {
-  name = each("round", "divide", "money", "sum")
+  name = each("round", "divide", "money", "sum", "left", "right")
   expect outcome("{name}(1 + 1).f") == "needs the record {name}(2)"
   expect outcome(name) == "needs the record {name}"
 }
@@ -141,3 +141,25 @@ expect outcome(each("round(1e99, 1)", "divide(1e99, 0.1, 0)", `money(1e99, 1, ""
   == "a number is longer than 100 characters when written out"
 
 expect outcome(`money(1e99, 0, ",", ".")`) == "1" + ",000".repeat(33)
+
+expect outcome(each("left(order.total, 6)", `left("12.50", "6")`, "left(25 * 0.50, 0.6e1)"))
+  == "12.50 "
+
+expect outcome("right(-1e2, 5)") == " -1e2"
+expect outcome("right(12345, 3) + 1") == "124"
+expect outcome("customer(left(order.buyer, 4))") == `needs the record customer("ann ")`
+expect outcome(`left("a", 200)`) == "a" + " ".repeat(199)
+
+test "a column's text has to be printable, and that's checked before its width" {
+  (x, kind) = each(("order.note", "null"), ("order.lines", "a list"), ("order", "an object"))
+  width = each("0", "3", "201", "1e200")
+  expect outcome("{each("left", "right")}({x}, {width})") == "can't print {kind}"
+}
+
+test "a width is an operand that's whole, and from 0 to 200" {
+  name = each("left", "right")
+  expect outcome("{name}(1, {each("-1", "201", "2.5", "1e30")})")
+    == "the width has to be a whole number from 0 to 200"
+  expect outcome("{name}(1, null)") == "can't calculate with null"
+  expect outcome("{name}(1, 1e200)") == "a number is longer than 100 characters when written out"
+}

@@ -325,7 +325,7 @@ test "a request doesn't wait for a batch of short renders to run out" with scena
   })
 }
 
-// The rest are the cases of the ticket on amounts and totals.
+// These are the cases of the ticket on amounts and totals.
 
 fn start_with(render: Str, template: Str, records: Str) -> List<Text> {
   request = json.object().text("type", "render").text("render", render).text("template", template)
@@ -428,5 +428,73 @@ test "each mistake in an amount has its code" with scenarios {
 
     expect gist(start("app", "a", `{{1e99 + 0}}`)) == ["1" + "0".repeat(99), "done"]
     expect gist(start_with("a", `{{sum(x for x in xs)}}`, `{"xs":[]}`)) == ["0", "done"]
+  })
+}
+
+// The rest are the cases of the ticket on columns.
+
+test "a column is padded or cut to its width, in characters" with scenarios {
+  with_server(() => {
+    padded = `[{{left("Ink", 6)}}][{{right("Ink", 6)}}][{{left("Ink", 3)}}][{{right(12.50, 7)}}]`
+      + `[{{left(true, 5)}}][{{right("", 2)}}]`
+    expect gist(start("app", "a", padded)).join("")
+      == "[Ink   ][   Ink][Ink][  12.50][true ][  ]done"
+
+    cut = `[{{left("Fountain pen", 8)}}][{{right("Fountain pen", 8)}}][{{left("Ink", 0)}}]`
+      + `[{{left("Crème", 3)}}][{{right("€😀", 4)}}]`
+    expect gist(start("app", "b", cut)).join("") == "[Fountain][Fountain][][Crè][  €😀]done"
+  })
+}
+
+test "an invoice's columns line up, in either order of answers" with scenarios {
+  order = each([0, 1], [1, 0])
+  with_server(() => {
+    template = `{{for l in lines}}{{left(product(l.sku).name, 12)}}|{{right(l.count, 4)}}|`
+      + `{{right(money(l.count * product(l.sku).price, 2, ",", "."), 10)}};{{end}}`
+    records = `{"lines":[{"sku":"pen","count":3},{"sku":"ink","count":120}]}`
+    expect gist(start_with("a", template, records)) == [`product("pen")?`, `product("ink")?`]
+
+    values = [`{"name":"Fountain pen, gold nib","price":412.5}`, `{"name":"Ink","price":"4.05"}`]
+    heard = order.flat_map(at => answer("app", at + 1, values[at]))
+    expect gist(heard).join("") == "Fountain pen|   3|  1,237.50;Ink         | 120|    486.00;done"
+  })
+}
+
+test "a column asks for both arguments together, and their failures come before its own"
+    with scenarios {
+  order = each([0, 1], [1, 0])
+  with_server(() => {
+    expect gist(start("app", "a", `A{{left(a, w)}}B`)) == ["A", "a?", "w?"]
+    expect answer("app", 1, `"x"`) == []
+    expect gist(answer("app", 2, `"3"`)).join("") == "x  Bdone"
+
+    expect gist(start("app", "a", `A{{left(a, w)}}B`)) == ["A", "a?", "w?"]
+    replies = [`{"type":"answer","ask":3,"value":null}`, `{"type":"refuse","ask":4,"reason":"no"}`]
+    expect gist(order.flat_map(at => send("app", replies[at]))) == ["refused"]
+  })
+}
+
+test "each mistake in a column has its code" with scenarios {
+  with_server(() => {
+    for (template, code) in [
+      (`{{left(null, 3)}}`, "wrong_type"),
+      (`{{right("a", -1)}}`, "wrong_type"),
+      (`{{right("a", 2.5)}}`, "wrong_type"),
+      (`{{left("a", 201)}}`, "wrong_type"),
+      (`{{left("a", 2, 3)}}`, "syntax"),
+    ] {
+      expect gist(start("app", "a", template)) == [code]
+    }
+
+    expect gist(start("app", "a", `{{right("a", 2 * 100.0)}}`)) == [" ".repeat(199) + "a", "done"]
+  })
+}
+
+test "`left` and `right` can still name records, and a column may stand in a test" with scenarios {
+  with_server(() => {
+    template =
+      `{{left(7)}}{{right}}` + `{{if left("Leeds", 2) == "Le"}}{{right(left("ab", 3), 5)}}.{{end}}`
+    expect gist(start("app", "a", template)) == ["left(7)?", "right?"]
+    expect gist(answer("app", 1, `"x"`) + answer("app", 2, `"y"`)).join("") == "xy  ab .done"
   })
 }

@@ -1,6 +1,7 @@
 // What each operator makes of its operands' values.
 import json
 import ./amount { Amount }
+import ./column { Width }
 import ./problem { Fault }
 import ./value { Value, max_number_size }
 
@@ -21,6 +22,8 @@ pub table Function | arity: Size {
   round            | 2
   divide           | 3
   money            | 4
+  left             | 2
+  right            | 2
 }
 
 // A longer symbol comes before one that it starts with, since the parser tries them in order.
@@ -64,6 +67,9 @@ pub fn Operator.apply(self, operands: [Value]) -> Value fails Fault {
       _ = number_of(rounded)  // It's the number that has to fit, whatever its separators are.
       :text(Frozen.of(text))
     }
+    :call(:left) => :text(Frozen.of(column.left(text_of(operands[0]).value, width_of(operands[1]))))
+    :call(:right) =>
+      :text(Frozen.of(column.right(text_of(operands[0]).value, width_of(operands[1]))))
   }
 }
 
@@ -81,6 +87,15 @@ fn places_of(operand: Value) -> Size fails Fault {
   places = amount_of(operand).to_int() else fail Fault.bad_places
   if not 0 <= places <= max_places { fail Fault.bad_places }
   places
+}
+
+fn text_of(operand: Value) -> Frozen<Text> fails Fault {
+  operand.printed() else fail Fault.unprintable(operand.kind())
+}
+
+fn width_of(operand: Value) -> Width fails Fault {
+  width = amount_of(operand).to_int() else fail Fault.bad_width
+  Width.of(width) else fail Fault.bad_width
 }
 
 fn separator_of(operand: Value) -> Text fails Fault {

@@ -1,5 +1,6 @@
 // The reasons that a render fails.
 import ./answers { Need }
+import ./column
 import ./includes { IncludeLoop }
 import ./job
 import ./operator
@@ -20,6 +21,7 @@ pub type Fault =
   | incomparable(left: Kind, right: Kind)
   | not_a_number(found: Kind)
   | bad_places
+  | bad_width
   | bad_separator
   | zero_divisor
   | bad_fragment_name(found: Kind)
@@ -37,7 +39,8 @@ pub fn Fault.code(self) -> Str {
     :bad_answer(_, _) => "bad_answer"
     :unprintable(_) | :no_fields(_, _) | :bad_key(_) | :not_a_list(_) | :incomparable(_, _) =>
       "wrong_type"
-    :not_a_number(_) | :bad_places | :bad_separator | :bad_fragment_name(_) => "wrong_type"
+    :not_a_number(_) | :bad_places | :bad_width | :bad_separator | :bad_fragment_name(_) =>
+      "wrong_type"
     :zero_divisor => "zero_divisor"
     :include_loop(_) => "include_loop"
     :long_name | :long_number | :too_deep | :too_many_steps(_) => "limit"
@@ -57,6 +60,7 @@ pub fn Fault.message(self) -> Text {
     :not_a_number(:text) => "can't calculate with a text that isn't spelled as a number"
     :not_a_number(found) => "can't calculate with {found.phrase}"
     :bad_places => "the places have to be a whole number from 0 to {operator.max_places}"
+    :bad_width => "the width has to be a whole number from 0 to {column.max_width}"
     :bad_separator => "a separator has to be a text of at most {operator.max_separator_size} bytes"
     :zero_divisor => "can't divide by zero"
     :bad_fragment_name(found) => "a fragment's name has to be a text, and not {found.phrase}"

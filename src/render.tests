@@ -357,6 +357,15 @@ test "a function's arguments are asked for together" {
   expect render.give("b", "2") == Turn { text: "1.234,50", ending: :done }
 }
 
+test "a column takes one step, however wide it is" {
+  source = `{{left(right("a", 200), 1)}}`
+  var render = start(source, Limits { max_steps: 3 })
+  expect render.settle() == Turn { text: " ", ending: :done }
+
+  render = start(source, Limits { max_steps: 2 })
+  expect render.settle() == Turn { ending: :failed(Problem { fault: :too_many_steps(2) }) }
+}
+
 // Starts a render that has been sent the list `xs`.
 fn start_with(xs: Str, source: Str, limits: Limits = Limits {}) -> Render {
   var known = Answers.new()

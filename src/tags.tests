@@ -77,8 +77,11 @@ test "a function takes just its own count of arguments, and has no fields" {
     "divide(1, 2, 3, 4)",
     `money(1, 2, ",")`,
     `money(1, 2, ",", ".", 5)`,
+    "left(1, 2, 3)",
+    "right(1, 2, 3, 4)",
     "price(1, 2)",
     "round(1, 2).f",
+    "left(1, 2).f",
   )
   expect split(`{{` + inside + `}}`) fails SyntaxError { .. }
 }
