@@ -67,6 +67,7 @@ const list_names: List<Text> = ["l", "m"]
 
 const symbols: List<Text> = ["==", "!=", "<", "<=", ">", ">="]
 const operators: List<Text> = ["+", "-", "*", " + ", " - ", " * "]
+const column_names: List<Text> = ["left", "right"]
 
 // Some are equal but spelled differently, and their spellings sort in another order.
 const numbers: List<Number> = [
@@ -199,6 +200,10 @@ fn random_word(edit rng: Rng) -> Term {
     1 => :field(:name("o"))
     2 | 3 => :lookup("t", random_word(edit rng))
     4 => :lookup("t", random_number(edit rng))
+
+    // A word's first character is also a word.
+    5 if rng.below(4) == 0 =>
+      :call(pick(edit rng, column_names), [random_word(edit rng), whole_number(1)])
     else => :name(pick(edit rng, word_names))
   }
 }
@@ -237,11 +242,20 @@ fn random_amount(edit rng: Rng, depth: Int = 3) -> Term {
   }
 }
 
-// These two are usually ones that work, or few documents would get to their end.
+fn whole_number(n: Int) -> Term { :constant(:number(Number.new("{n}", n, 0))) }
+
+// These three are usually ones that work, or few documents would get to their end.
 fn random_places(edit rng: Rng) -> Term {
   if rng.below(10) == 0 { return random_amount(edit rng, 1) }
-  places = rng.below(4)
-  :constant(:number(Number.new("{places}", places, 0)))
+  whole_number(rng.below(4))
+}
+
+fn random_width(edit rng: Rng) -> Term {
+  match rng.below(20) {
+    0 | 1 => random_amount(edit rng, 1)
+    2 => whole_number(199 + rng.below(3))
+    else => whole_number(rng.below(6))
+  }
 }
 
 fn random_divisor(edit rng: Rng) -> Term {
@@ -256,10 +270,11 @@ fn random_money(edit rng: Rng) -> Term {
 }
 
 fn random_term(edit rng: Rng) -> Term {
-  match rng.below(6) {
+  match rng.below(8) {
     0 => random_word(edit rng)
     1 => :name(pick(edit rng, flag_names))
     2 => random_money(edit rng)
+    3 | 4 => :call(pick(edit rng, column_names), [random_term(edit rng), random_width(edit rng)])
     else => random_number(edit rng)
   }
 }
@@ -446,12 +461,7 @@ fn Reader.read_all(edit self, parts: [Part], variables: [Variable], inside: [Tex
 fn Reader.read(edit self, action: Action, variables: [Variable], inside: [Text]) fails Gap {
   match action {
     :text(text) => @write(text)
-    :print(term) => match @find(term, variables) {
-      :flag(flag) => @write("{flag}")
-      :number(number) => @write(number.spelling)
-      :word(word) => @write(word)
-      other => fail wrong_type("can't print {other.phrase()}")
-    }
+    :print(term) => @write(printed(@find(term, variables)))
     :choose(branches, otherwise) => {
       for branch in branches {
         is_taken = @passes(branch.condition, variables) catch gap {
@@ -493,6 +503,15 @@ fn Reader.read(edit self, action: Action, variables: [Variable], inside: [Text])
       parts = @fragment(name)
       @read_all(parts, variables, inside + [name])
     }
+  }
+}
+
+fn printed(datum: Datum) -> Text fails Gap {
+  match datum {
+    :flag(flag) => "{flag}"
+    :number(number) => number.spelling
+    :word(word) => word
+    other => fail wrong_type("can't print {other.phrase()}")
   }
 }
 
@@ -616,6 +635,10 @@ fn calculate(left: Datum, symbol: Str, right: Datum) -> Datum fails Gap {
 }
 
 fn call(name: Str, arguments: [Datum]) -> Datum fails Gap {
+  if column_names.has(name) {
+    return :word(column(name, printed(arguments[0]), whole(arguments[1], 200, "the width has")))
+  }
+
   x = operand(arguments[0])
   if name == "divide" {
     (divisor, count) = (operand(arguments[1]), places(arguments[2]))
@@ -632,13 +655,25 @@ fn call(name: Str, arguments: [Datum]) -> Datum fails Gap {
   :word(fitting(rounded).grouped(group, point))
 }
 
-fn places(datum: Datum) -> Size fails Gap {
+fn column(side: Str, word: Str, width: Size) -> Text {
+  var chars = word.char_list()
+  while chars.size > width { _ = chars.pop() }
+  while chars.size < width {
+    chars.insert(if side == "left" { chars.size } else { 0 }, ' ')
+  }
+
+  chars.map(char => "{char}").join("")
+}
+
+fn places(datum: Datum) -> Size fails Gap { whole(datum, 20, "the places have") }
+
+fn whole(datum: Datum, most: Size, subject: Str) -> Size fails Gap {
   number = operand(datum)
-  for count in 0..=20 {
+  for count in 0..=most {
     if number.minus(Number.new("", count, 0)).units.is_zero() { return count }
   }
 
-  fail wrong_type("the places have to be a whole number from 0 to 20")
+  fail wrong_type("{subject} to be a whole number from 0 to {most}")
 }
 
 fn separator(datum: Datum) -> Text fails Gap {
