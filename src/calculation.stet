@@ -64,7 +64,8 @@ pub fn Calculation.new(expression: Expression, scope: Scope) -> Calculation {
   Calculation { task: :value(expression, scope) }
 }
 
-// Estimates its memory in bytes, if it shares no number with an answer or a template.
+// Estimates its memory in bytes, if it shares no number with an answer or a template. One that
+// holds nothing but the widest columns takes about twice this.
 pub fn Calculation.weight(self) -> Int { 384 + 128 * @later.size() + 256 * @values.size() }
 
 // Returns none until it's finished.

@@ -1,6 +1,7 @@
 // Fits a text to a column. A character is one Unicode code point, however wide it looks.
 
 pub const max_width = 200
+pub const max_size = 4 * max_width  // in bytes
 
 pub type Width = Int where 0 <= it <= max_width
 

@@ -6,6 +6,7 @@ part proofs/job
 import json
 import ./answers { Answers, Need }
 import ./calculation { Calculation, Held, Trace }
+import ./column
 import ./evaluate { Stop }
 import ./includes { IncludeLoop, Includes }
 import ./problem { Problem }
@@ -136,9 +137,17 @@ pub fn Job.new(block: Block) -> Job {
 pub fn Job.weight(self) -> Int {
   match @work {
     :calculating(pending, _, none) => pending.weight()
-    :calculating(pending, _, some(_)) => pending.weight() + 192 * @nesting
-    :nodes(_, _, _) | :passes(_, _, _, _) | :branches(_, _) => 192 * @nesting
+    :calculating(pending, _, some(_)) => pending.weight() + @place_weight()
+    :nodes(_, _, _) | :passes(_, _, _, _) | :branches(_, _) => @place_weight()
   }
+}
+
+fn Job.place_weight(self) -> Int { 192 * @nesting + @includes.weight }
+
+// A column belongs to no template or answer, so whatever keeps one has to weigh it. This is how
+// many bytes of the text that the job has come to may be a column's.
+pub fn Job.column_size(self, text: Str) -> Size {
+  if @work is :calculating(_, _, _) { min(text.size, column.max_size) } else { 0 }
 }
 
 // Returns the values for the next job, once this one has nothing left to do but hand them on.
@@ -340,7 +349,10 @@ fn Job.act_on_value(self, node: Node, found: Value, known: Answers) -> Outcome f
 // A fragment sees the variables of the place that includes it.
 fn Job.include(self, value: Value, known: Answers) -> Outcome fails Stop {
   name = evaluate.fragment_name(value)
-  inside = @includes.enter(name) catch found { fail Stop.fault(:include_loop(found)) }
+  inside = @includes.enter(name, @column_size(name.value)) catch found {
+    fail Stop.fault(:include_loop(found))
+  }
+
   @check_nesting()
   match evaluate.fragment(name.value, known) {
     :parsed(parsed) =>

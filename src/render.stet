@@ -39,7 +39,7 @@ type State =
   | ready(Job)
   | waiting(Job, ProofOnly<Need>)
   | blocked(Job)
-  | text(Frozen<Text>)
+  | text(Frozen<Text>, column_size: Size)
   | failed(Problem)
 
 type PieceId = sequence.Id<Piece>
@@ -48,8 +48,9 @@ Piece is Weighted {
   fn weight(self) -> Int {
     match @state {
       :ready(job) | :waiting(job, _) | :blocked(job) => job.weight()
-      // Only a number or money has a text of its own. Any other belongs to a template or an answer.
-      :text(text) => 48 + min(text.size, value.max_number_size)
+      // A number, money or a column has a text of its own. Any other is a template's or an
+      // answer's.
+      :text(text, column_size) => 48 + max(min(text.size, value.max_number_size), column_size)
       :failed(_) => 256
     }
   }
@@ -271,7 +272,7 @@ pub fn Render.take_turn(edit self, may_work_ahead: Bool, is_time_up: fn() -> Boo
     first = @pieces.first else panic("a render with no pieces has ended")
     match @pieces.at(first).state {
       :failed(_) => panic("a render that begins with a failure has ended")
-      :text(text) => {
+      :text(text, _) => {
         turn.text.add(text.value)
         @pass_first()
       }
@@ -308,12 +309,12 @@ fn Render.ending(self) -> Ending? {
 // Removes the first piece, whose text has been sent.
 fn Render.pass_first(edit self) {
   spec piece = (old @pieces.items)[0]
-  proved require @pieces.items.size > 0 and piece.state is :text(_)
+  proved require @pieces.items.size > 0 and piece.state is :text(_, _)
   proved require @steps + piece.steps <= @limits.max_steps
-  claim piece.state is :text(text) and @sent == old @sent + text.value
+  claim piece.state is :text(text, _) and @sent == old @sent + text.value
 
   spec was = @pieces.items + @dropped
-  spec text = if piece.state is :text(text) { text.value.bytes } else { [] }
+  spec text = if piece.state is :text(text, _) { text.value.bytes } else { [] }
   prove every all: Answers {
     report_of(was, @limits.max_steps - @steps, all)
       == report_of(was[1..], @limits.max_steps - @steps - piece.steps, all).after(text)
@@ -379,7 +380,7 @@ fn merged(finished: Piece, results: Stack<Value>, next: Piece) -> Piece {
     :ready(later) | :blocked(later) => :ready(later.given(results))
     :waiting(later, need) => :waiting(later.given(results), need)
     :failed(problem) => :failed(problem)
-    :text(_) => panic("a tag has no text until it has its value")
+    :text(_, _) => panic("a tag has no text until it has its value")
   }
 
   Piece { state, steps: finished.steps + next.steps }
@@ -422,7 +423,7 @@ fn Render.run(edit self, id: PieceId, edit needs: List<Need>) {
   @steps_taken += Int(outcome.is_step())
   steps = @pieces.at(id).steps + Int(outcome.is_step())
   state: State = match take outcome {
-    :text(text) => :text(text)
+    :text(text) => :text(text, current.column_size(text.value))
     :blocked(next) => {
       proof job.starts_blocking(ran, @known)
       :blocked(next)

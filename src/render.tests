@@ -373,6 +373,28 @@ fn start_with(xs: Str, source: Str, limits: Limits = Limits {}) -> Render {
   Render.new(parse.parse(source), known, limits)
 }
 
+// The weight of a render whose `row` waits behind a hole, when `xs` is this text.
+fn weight_ahead(row: Str, xs: Str) -> Int {
+  var render = start_with(json.quote(xs), `{{never}}` + row)
+  if render.settle().needs.last() is some(:fragment(name)) {
+    _ = render.give_fragment(name, `{{never}}`)
+  }
+
+  render.pieces.weight
+}
+
+test "a column that's kept is weighed by its bytes, and a text that's shared isn't" {
+  (narrow, wide) = ("x".repeat(200), "😀".repeat(200))
+  (row, extra) = each(
+    (`{{left(xs, 200)}}`, 600),
+    (`{{with c = right(xs, 200)}}{{c}}{{c}}{{end}}`, 1200),
+    (`{{include left(xs, 200)}}`, 600),
+    (`{{xs}}`, 0),
+    (`{{include xs}}`, 0),
+  )
+  expect weight_ahead(row, wide) - weight_ahead(row, narrow) == extra
+}
+
 test "a sum adds the amounts that pass its test, and only they and the test see its variable" {
   (source, text) = each(
     (`{{sum(x for x in xs)}}`, "103.50"),

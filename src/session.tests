@@ -543,7 +543,8 @@ test "working ahead never fails a render whose template and answers have room" (
 }
 
 // Starts up to 60 renders, under a real limit on memory that's twice the session's. Each is left
-// waiting for `never`. Its other asks are answered with 1 whenever the session rests, latest first.
+// waiting for `never`. Its other asks are answered whenever the session rests, latest first: a
+// record with 1, and a fragment with a template that needs `never`.
 fn pile_up(template: Str, record: Str = "0") {
   max_weight = 512 << 10
   records = "\{\"list\":{json.encode(List.filled_by(24, i => i))},\"record\":{record}}"
@@ -553,15 +554,16 @@ fn pile_up(template: Str, record: Str = "0") {
       start = json.object().text("type", "render").text("render", "{at}").text("template", template)
       _ = session.apply(session.prepare(start.raw("records", records).finish()))
 
-      var asks = List<Int>()
+      var asks = List<Ask>()
       loop {
         while session.has_work() {
           for message in session.work(() => false) {
-            if message is :ask(ask) and ask.record != "never" { asks.push(ask.ask) }
+            if message is :ask(ask) and ask.record != "never" { asks.push(ask) }
           }
         }
 
-        _ = session.reply(asks.pop() else break, :json("1"))
+        ask = asks.pop() else break
+        _ = session.reply(ask.ask, :json(if ask.fragment is none { "1" } else { `"{{never}}"` }))
       }
     }
 
@@ -609,6 +611,21 @@ test "the memory of work ahead is counted, whatever it holds and whatever become
     `{{never}}{{for i in list}}{{if h(i)}}{{k(i).field}}` + rows + `{{end}}{{end}}`,
   )
   pile_up(template, record: "9".repeat(100))
+}
+
+test "even the widest columns stay within the connection's memory, wherever they're kept" {
+  row = each(
+    `{{left(record, 200)}}`,
+    `{{with c = right(record, 200)}}{{c}}{{c}}{{c}}{{end}}`,
+    `{{if left(record, 200) == never}}{{end}}`,
+    `{{with c = left(record, 200)}}{{`
+      + "left(c, ".repeat(40)
+      + "never"
+      + ")".repeat(40)
+      + `}}{{end}}`,
+    `{{include left(record, 200)}}`,
+  )
+  pile_up(`{{never}}` + rows_of(row), record: json.quote(each("x", "é", "😀").repeat(200)))
 }
 
 test "so is the memory of any template" {

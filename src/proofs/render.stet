@@ -7,7 +7,7 @@ spec fn Piece.trace(self, below: Held, known: Answers) -> Trace {
 spec fn State.trace(self, below: Held, known: Answers) -> Trace {
   match self {
     :ready(job) | :waiting(job, _) | :blocked(job) => job.trace(below, known)
-    :text(text) => Trace { events: [:text(text.value.bytes)] }
+    :text(text, _) => Trace { events: [:text(text.value.bytes)] }
     :failed(problem) => Trace { events: [:failed(problem)] }
   }
 }
@@ -148,7 +148,7 @@ proof fn running_keeps_events(
   require identical(now, was[..at] + [piece] + others + was[at + 1..])
   require piece.steps == was[at].steps + Int(outcome.is_step())
   require match outcome {
-    :text(text) => identical(piece.state, :text(text))
+    :text(text) => piece.state is :text(kept, _) and identical(kept, text)
     :blocked(next) => identical(piece.state, :blocked(next))
     :becomes(next) | :continues(next) => identical(piece.state, :ready(next))
     :needs(_) => piece.state is :waiting(kept, _) and identical(kept, ran)
@@ -211,7 +211,7 @@ proof fn first_piece_reports(pieces: [Piece], steps_left: Int, known: Answers) {
     left = steps_left - first.steps
     match first.state {
       _ if left < 0 => whole == Report { end: :out_of_steps }
-      :text(text) => whole == report_of(pieces[1..], left, known).after(text.value.bytes)
+      :text(text, _) => whole == report_of(pieces[1..], left, known).after(text.value.bytes)
       :failed(problem) => whole == Report { end: :failed(problem) }
       :ready(_) | :waiting(_, _) | :blocked(_) => true
     }
