@@ -14,14 +14,19 @@ Invoice {{order.number}}
 {{with person = customer(order.buyer)}}
 {{include "address"}}
 {{end}}
+No. {{left("Item", 16)}} {{right("Count", 5)}} {{right("Price", 9)}} {{right("Amount", 10)}}
 {{for n, line in order.lines}}
 {{with item = product(line.sku)}}
-{{n}}. {{line.count}} x {{item.name}} at {{round(item.price, 2)}} = {{round(line.count * item.price, 2)}}
+{{with price = money(item.price, 2, ",", ".")}}
+{{with amount = money(line.count * item.price, 2, ",", ".")}}
+{{right(n, 2)}}. {{left(item.name, 16)}} {{right(line.count, 5)}} {{right(price, 9)}} {{right(amount, 10)}}
+{{end}}
+{{end}}
 {{end}}
 {{end}}
 
 {{with total = sum(line.count * product(line.sku).price for line in order.lines)}}
-Total {{money(total, 2, ",", ".")}}
+{{left("Total", 36)}} {{right(money(total, 2, ",", "."), 10)}}
 {{end}}
 
 {{if order.is_paid}}

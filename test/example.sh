@@ -14,10 +14,11 @@ diff - invoice.txt <<'END'
 Invoice 1042
 To Ann Lee, Leeds
 
-1. 3 x Fountain pen at 12.50 = 37.50
-2. 1 x Blue ink at 4.00 = 4.00
+No. Item             Count     Price     Amount
+ 1. Fountain pen         3     12.50      37.50
+ 2. Blue ink             1      4.00       4.00
 
-Total 41.50
+Total                                     41.50
 
 Paid, with thanks.
 END
