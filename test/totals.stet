@@ -1,4 +1,4 @@
-// Tries the longest sums and the deepest expressions on the built server.
+// Tries the longest sums, the deepest expressions and the largest columns on the built server.
 import json
 import ./application { Application, check, render_request, try_out }
 
@@ -47,11 +47,23 @@ fn deepest_expression(edit app: Application) {
   check(app.finish() == ("48000.5", "done"), "it's worked out")
 }
 
+// Cuts a text that nearly fills a line to the widest column, 20,000 times, behind a hole.
+fn largest_columns(edit app: Application) {
+  xs = json.encode(List.filled(20_000, 0))
+  records = json.object().text("long", "😀".repeat(1_000_000)).raw("xs", xs).finish()
+  template = `{{p(100)}}{{for x in xs}}{{right(long, 200)}}{{end}}`
+  began = Clock.monotonic()
+  app.send(render_request("a", template, records))
+  check(app.finish() == ("200" + "😀".repeat(200 * 20_000), "done"), "each has 200 characters")
+  check(Clock.monotonic() - began < 10s, "the rest of the text costs no time")
+}
+
 fn main() {
   application.with_server(port => {
     try_out(port, answered_backward)
     try_out(port, answered_as_asked)
     try_out(port, runaway_sum)
     try_out(port, deepest_expression)
+    try_out(port, largest_columns)
   })
 }
