@@ -62,7 +62,7 @@ pub type Render {
   limits: Limits,
   steps: Int = 0,
 
-  // The steps of every piece so far, whether it has left, is still here or was cut off.
+  // `steps` is for the pieces that have left, and this is for those that are still here too.
   steps_taken: Int = 0,
 
   // The ready pieces, with the one to run next at the end. Some may have run or gone since they
@@ -79,7 +79,7 @@ pub type Render {
   places: Int = 0,
 
   // For proofs: the template, the text of all turns so far, what has left from the front, and the
-  // pieces cut off by a failure.
+  // pieces cut off by a failure or by the limit on steps.
   document: ProofOnly<Block>,
   sent: ProofOnly<List<u8>> = proof_only([]),
   passed: ProofOnly<List<Event>> = proof_only([]),
@@ -333,13 +333,26 @@ fn Render.pass_first(edit self) {
 // Returns the piece to work on while the first one waits. The first piece itself is never held
 // back, so a render that's full still gets to its end.
 fn Render.next_ahead(self, may_work_ahead: Bool) -> PieceId? {
-  if may_work_ahead and @has_room() { @ready.last() } else { none }
+  if may_work_ahead and @pieces.size() < @limits.max_pieces { @ready.last() } else { none }
 }
 
-// An expression can run for ever in a few pieces, so those alone don't bound the work ahead. A
-// render that has taken too many steps will fail, and only has yet to find out where.
-fn Render.has_room(self) -> Bool {
-  @pieces.size() < @limits.max_pieces and @steps_taken <= @limits.max_steps
+// An expression can run for ever in a few pieces, so those alone don't bound the work ahead. The
+// piece in which the limit on steps falls doesn't run again, and `cut_at_limit` makes it the last.
+fn Render.is_out_of_steps(self, id: PieceId) -> Bool {
+  @steps_taken > @limits.max_steps and @pieces.last == id
+}
+
+// Drops the pieces that begin past the limit on steps, which nobody will read. Those before the
+// limit go on, since one of them may yet fail first, and then the document is within it after all.
+fn Render.cut_at_limit(edit self) {
+  while @steps_taken > @limits.max_steps and @pieces.size() > 1 {
+    last = @pieces.last else panic("it has pieces")
+    steps_before = @steps_taken - @pieces.at(last).steps
+    if steps_before <= @limits.max_steps { break }
+    @dropped = proof_only([@pieces.at(last)] + @dropped)
+    @pieces.remove(last)
+    @steps_taken = steps_before
+  }
 }
 
 // Makes one move of a ready piece, and adds to `needs` if that calls for a new ask.
@@ -348,7 +361,10 @@ fn Render.advance(edit self, id: PieceId, edit needs: List<Need>) {
     @hand_on(id, results)
   } else {
     @run(id, edit needs)
+    @cut_at_limit()
   }
+
+  @trim_ready()
 }
 
 // Merges a piece that has its results into the next one.
@@ -372,7 +388,6 @@ fn Render.hand_on(edit self, id: PieceId, results: Stack<Value>) {
   }
 
   @count_places()
-  @trim_ready()
 }
 
 fn merged(finished: Piece, results: Stack<Value>, next: Piece) -> Piece {
@@ -446,7 +461,7 @@ fn Render.run(edit self, id: PieceId, edit needs: List<Need>) {
     :failed(problem) => {
       // Nobody will read what follows, so nothing more is asked for on its behalf.
       @dropped = proof_only(@pieces.items[at + 1..] + @dropped)
-      @pieces.remove_all_after(id)
+      @steps_taken -= @pieces.remove_all_after(id).sum(later => later.steps)
       :failed(problem)
     }
   }
@@ -474,16 +489,15 @@ fn Render.run(edit self, id: PieceId, edit needs: List<Need>) {
   }
 
   @count_places()
-  @trim_ready()
 }
 
-// Sees to it that the last piece listed as ready really is.
+// Sees to it that the last piece listed as ready really is, and may run.
 fn Render.trim_ready(edit self) {
   while @ready.last() is some(last) and not @is_ready(last) { _ = @ready.pop() }
 }
 
 fn Render.is_ready(self, id: PieceId) -> Bool {
-  @pieces.has(id) and @pieces.at(id).state is :ready(_)
+  @pieces.has(id) and @pieces.at(id).state is :ready(_) and not @is_out_of_steps(id)
 }
 
 // Takes the application's reply to one of this render's asks.
@@ -533,4 +547,5 @@ pub fn Render.fill(edit self, entry: Entry) {
   }
 
   @count_places()
+  @trim_ready()
 }

@@ -439,8 +439,7 @@ test "a sum takes a step, and so does each item and each addition" {
 }
 
 test "a render stops working ahead once it has taken too many steps, and fails in reading order" {
-  doubled = `{{with n = n + n - n}}`.repeat(30) + `{{n}}` + `{{end}}`.repeat(30)
-  var render = start(`{{a}}{{with n = 1}}` + doubled + `{{end}}`, Limits { max_steps: 500 })
+  var render = start(`{{a}}` + endless(), Limits { max_steps: 500 })
   expect render.settle() == Turn { needs: [record("a")] }
   if each(true, false) {
     expect render.refuse("a").failure() == "template:1: the record a was refused: no"
@@ -455,4 +454,35 @@ test "one that will just fit its steps asks ahead to its end" {
   expect render.settle() == Turn { needs: [record("a"), record("b")] }
   expect render.give("b", "3") == Turn {}
   expect render.give("a", "1") == Turn { text: "123", ending: :done }
+}
+
+// It takes far more steps than any test could wait for.
+fn endless() -> Text {
+  `{{with n = 1}}` + `{{with n = n + n - n}}`.repeat(30) + `{{n}}` + `{{end}}`.repeat(31)
+}
+
+test "steps that come after a failure don't stop the work before it, whenever that's known" {
+  var render = start(`{{a}}{{price(b)}}{{c}}` + endless(), Limits { max_steps: 500 })
+  expect render.settle() == Turn { needs: [record("a"), record("b"), record("c")] }
+  if each(true, false) {
+    expect render.refuse("c") == Turn {}
+    expect render.give("b", `"fig"`) == Turn { needs: [keyed("price", "fig")] }
+  } else {
+    expect render.give("b", `"fig"`) == Turn { needs: [keyed("price", "fig")] }
+    expect render.refuse("c") == Turn {}
+  }
+
+  render.fill(Entry(keyed("price", "fig"), :json("2")))
+  turn = render.give("a", "1")
+  expect turn.text == "12" and turn.failure() == "template:1: the record c was refused: no"
+}
+
+test "nothing past the limit on steps is asked for, even when earlier work moves that place" {
+  source = `{{a}}{{if b}}` + endless() + `{{end}}{{price(c)}}` + endless() + `{{d}}`
+  var render = start(source, Limits { max_steps: 500 })
+  expect render.settle() == Turn { needs: [record("a"), record("b"), record("c")] }
+  expect render.give("b", "true") == Turn {}
+  expect render.give("c", `"fig"`) == Turn {}
+  expect render.give("a", "1")
+    == Turn { text: "1", ending: :failed(Problem { fault: :too_many_steps(500) }) }
 }

@@ -13,12 +13,13 @@ pub type Id<T> = idmap.Id<Link<T>>
 pub type Sequence<T: Weighted> {
   links: IdMap<Link<T>>,
   pub readonly first: Id<T>?,
+  pub readonly last: Id<T>?,
   pub readonly weight: Int,  // of all the items together
   pub readonly ids: ProofOnly<List<Id<T>>>,
   pub readonly items: ProofOnly<List<T>>,
 }
   claim @ids.size == @items.size and @ids.size == @links.size()
-  claim @first == @ids.first()
+  claim @first == @ids.first() and @last == @ids.last()
   claim every later in 0..@ids.size {
     every earlier in 0..later { @ids[earlier] != @ids[later] }
   }
@@ -39,7 +40,14 @@ pub fn of_one<T: Owned + Weighted>(take item: T) -> Sequence<T> {
   weight = item.weight()
   var links = IdMap<Link<T>>.new()
   first = links.add(Link { item, previous: none, next: none })
-  Sequence { links, first, weight, ids: proof_only([first]), items: proof_only([only]) }
+  Sequence {
+    links,
+    first,
+    last: first,
+    weight,
+    ids: proof_only([first]),
+    items: proof_only([only]),
+  }
 }
 
 pub fn Sequence.size(self) -> Size {
@@ -88,7 +96,7 @@ pub fn Sequence.insert_after(edit self, id: Id<T>, take item: T) -> Id<T> {
   @weight += item.weight()
   added = @links.add(Link { item, previous: id, next })
   @links.at(id).next = added
-  if next is some(later) { @links.at(later).previous = added }
+  if next is some(later) { @links.at(later).previous = added } else { @last = added }
   @ids = proof_only(@ids[..cut] + [added] + @ids[cut..])
   added
 }
@@ -106,21 +114,29 @@ pub fn Sequence.remove(edit self, id: Id<T>) {
     @first = link.next
   }
 
-  if link.next is some(later) { @links.at(later).previous = link.previous }
+  if link.next is some(later) {
+    @links.at(later).previous = link.previous
+  } else {
+    @last = link.previous
+  }
+
   @weight -= link.item.weight()
   @ids = proof_only(@ids[..at] + @ids[at + 1..])
   @items = proof_only(@items[..at] + @items[at + 1..])
 }
 
-pub fn Sequence.remove_all_after(edit self, id: Id<T>) {
+// Returns the items that were removed.
+pub fn Sequence.remove_all_after(edit self, id: Id<T>) -> List<T> {
   spec cut = (old self).position(id) + 1
   claim (old @ids).has(id)
   claim @ids == (old @ids)[..cut] and identical(@items, (old @items)[..cut])
+  claim identical(result, (old @items)[cut..])
 
-  var next = @links.at(id).next.take()
+  var next = @links.at(id).next.take(), tail = List<T>()
   spec var gone = cut
   while next is some(doomed) {
     invariant cut <= gone <= @ids.size and next == @ids.get(gone)
+    invariant identical(tail, @items[cut..gone])
     invariant @links.size() == @ids.size - (gone - cut)
     invariant every other: Id<T> {
       if @links.has(other) { @ids.has(other) }
@@ -138,11 +154,14 @@ pub fn Sequence.remove_all_after(edit self, id: Id<T>) {
     removed = @links.remove(doomed) else panic("a link that's pointed to exists")
     @weight -= removed.item.weight()
     next = removed.next
+    tail.push(take removed.item)
     spec gone += 1
   }
 
+  @last = id
   @ids = proof_only(@ids[..cut])
   @items = proof_only(@items[..cut])
+  tail
 }
 
 // Frees the memory that removed items have left behind. That takes a new table, in which old ids

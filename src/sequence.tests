@@ -23,7 +23,8 @@ test "a sequence agrees with a plain list" (changes: List<Change>) {
       }
       :remove_all_after(choice) => {
         at = Int(choice) % model.size
-        sequence.remove_all_after(model[at].0)
+        removed = sequence.remove_all_after(model[at].0)
+        expect removed.map(item => item.number) == model[at + 1..].map(((_, item)) => item)
         for (id, _) in model.split_off(at + 1) { expect not sequence.has(id) }
       }
       :remove(choice) => {
@@ -39,7 +40,7 @@ test "a sequence agrees with a plain list" (changes: List<Change>) {
     }
 
     for at, (id, _) in model { expect sequence.after(id) == model.get(at + 1)?.0 }
-    expect sequence.size() == model.size
+    expect sequence.size() == model.size and sequence.last == model.last()?.0
     expect sequence.weight == model.sum(((_, weight)) => weight)
   }
 

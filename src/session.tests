@@ -238,6 +238,18 @@ test "the limit on steps cuts a document at the same place in any order" (
   }
 }
 
+test "a document that fits the limit on steps asks for all that it can reach" (
+  documents: u64,
+  order: u64,
+  max_steps: u8,
+) {
+  one_by_one = play(documents, 0, Limits { max_steps, max_pieces: 0 }, (_, _) => {})
+  fitting = one_by_one.filter(client => client.ending == :done).map(client => client.document)
+  _ = play(documents, order, Limits { max_steps }, (client, _) => {
+    if fitting.has(client.document) { client.expect_all_asked() }
+  })
+}
+
 test "the random documents end in every way, and most often as done" {
   var endings = Map<Text, Int>()
   for seed in 0..100 {
