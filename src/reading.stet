@@ -197,8 +197,11 @@ pub spec fn has_failure(events: [Event]) -> Bool {
   any event in events { event is :failed(_) }
 }
 
+pub spec fn step_count(events: [Event]) -> Int { events.count(event => event is :step) }
+
 pub spec fn steps(count: Int) -> [Event] {
   claim result.size == max(count, 0) and every event in result { event is :step }
+  claim step_count(result) == max(count, 0)
 
   if count <= 0 { [] } else { steps(count - 1) + [:step] }
 }

@@ -92,8 +92,14 @@ pub type Render {
       @passed + events_of(@pieces.items + @dropped, all) == reading.of_document(@document, all)
     }
   }
-  claim @dropped.is_empty() or (@pieces.items.last() is some(last) and last.state is :failed(_))
+  claim @dropped.is_empty()
+    or @steps_taken > @limits.max_steps
+    or (@pieces.items.last() is some(last) and last.state is :failed(_))
   claim every event in @passed { event is not :needs(_) }
+
+  // Both counts are exact, so they hold no step that a reader wouldn't take.
+  claim @steps == reading.step_count(@passed)
+  claim @steps_taken == @steps + steps_of(@pieces.items)
 
   // So the application is owed what has been sent, followed by what the pieces will give.
   claim if @pieces.items.is_empty() { @steps <= @limits.max_steps }
@@ -104,9 +110,13 @@ pub type Render {
     }
   }
 
-  // No piece is forgotten. It's listed as ready, or else under an ask that it can't do without.
+  // No piece is forgotten. It's listed as ready unless it has run out of steps, or else under an
+  // ask that it can't do without.
   claim every at, piece in @pieces.items {
-    if piece.state is :ready(_) { @ready.has(@pieces.ids[at]) }
+    if piece.state is :ready(_) {
+      @ready.has(@pieces.ids[at])
+        or (at == @pieces.items.size - 1 and @steps_taken > @limits.max_steps)
+    }
   }
   claim every at, piece in @pieces.items {
     if piece.state is :waiting(waiter, need) {
@@ -213,16 +223,31 @@ pub fn Render.has_work(self, may_work_ahead: Bool) -> Bool {
   claim if not result { not @holes.is_empty() }
   claim if not result { @sent == @report(@known).text } by { first_hole_stops_text(self) }
 
-  // Nor, if it has room, until it has asked for all that a reader can reach before any failure.
-  claim if not result
-      and may_work_ahead
-      and @pieces.items.size < @limits.max_pieces
-      and @steps_taken <= @limits.max_steps {
-    events = reading.of_document(@document, @known)
+  // Nor, if it has room, until it has asked for all that a reader can reach before any failure,
+  // and within the limit on steps. It's the reader's steps that count, and not the render's.
+  spec has_room = may_work_ahead and @pieces.items.size < @limits.max_pieces
+  spec events = reading.of_document(@document, @known)
+  claim if not result and has_room {
     every at, event in events {
-      if event is :needs(need) and not reading.has_failure(events[..at]) { @holes.has(need) }
+      if event is :needs(need)
+          and not reading.has_failure(events[..at])
+          and reading.step_count(events[..at]) <= @limits.max_steps {
+        @holes.has(need)
+      }
     }
   } by {
+    every_hole_is_asked(self)
+  }
+
+  // So if some answers would let the document be done, the limit holds none of its asks back.
+  claim every all: Answers {
+    if not result and has_room and all.extends(@known) and @report(all).end is :done {
+      every at, event in events {
+        if event is :needs(need) and not reading.has_failure(events[..at]) { @holes.has(need) }
+      }
+    }
+  } by {
+    count_is_within_limit(self, all)
     every_hole_is_asked(self)
   }
 
@@ -265,7 +290,10 @@ pub fn Render.take_turn(edit self, may_work_ahead: Bool, is_time_up: fn() -> Boo
   for _ in 0..max_turn_moves {
     // This is one of Render's own claims, which the prover loses track of in this loop.
     invariant every at, piece in @pieces.items {
-      if piece.state is :ready(_) { @ready.has(@pieces.ids[at]) }
+      if piece.state is :ready(_) {
+        @ready.has(@pieces.ids[at])
+          or (at == @pieces.items.size - 1 and @steps_taken > @limits.max_steps)
+      }
     }
 
     if @ending() is some(ending) { return Turn { text: take turn.text, ending } }
@@ -428,7 +456,10 @@ fn Render.run(edit self, id: PieceId, edit needs: List<Need>) {
   prove identical(@pieces.items + @dropped, was[..=at] + others + was[at + 1..])
 
   prove every other, piece in @pieces.items {
-    if other != at and piece.state is :ready(_) { @ready.has(@pieces.ids[other]) }
+    if other != at and piece.state is :ready(_) {
+      @ready.has(@pieces.ids[other])
+        or (other == @pieces.items.size - 1 and @steps_taken > @limits.max_steps)
+    }
   }
 
   outcome = current.step(@known)
@@ -471,7 +502,10 @@ fn Render.run(edit self, id: PieceId, edit needs: List<Need>) {
   spec stepped = piece
   @pieces.put(id, piece)
   prove every other, listed in @pieces.items {
-    if listed.state is :ready(_) { @ready.has(@pieces.ids[other]) }
+    if listed.state is :ready(_) {
+      @ready.has(@pieces.ids[other])
+        or (other == @pieces.items.size - 1 and @steps_taken > @limits.max_steps)
+    }
   }
 
   proof running_keeps_events(

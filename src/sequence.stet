@@ -92,6 +92,7 @@ pub fn Sequence.insert_after(edit self, id: Id<T>, take item: T) -> Id<T> {
   claim identical(@items, (old @items)[..cut] + [item] + (old @items)[cut..])
 
   next = @links.at(id).next
+  prove (old @ids)[cut - 1] == id and next == (old @ids).get(cut)
   @items = proof_only(@items[..cut] + [item] + @items[cut..])
   @weight += item.weight()
   added = @links.add(Link { item, previous: id, next })

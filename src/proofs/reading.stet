@@ -79,3 +79,11 @@ pub proof fn right_side_waits_its_turn(
     identical(whole, left)
   }
 }
+
+pub proof fn done_is_within_limit(events: [Event], steps_left: Int) {
+  claim if report(events, steps_left).end is :done { step_count(events) <= steps_left }
+
+  if events.first() is some(first) {
+    done_is_within_limit(events[1..], steps_left - Int(first is :step))
+  }
+}

@@ -238,32 +238,92 @@ proof fn first_hole_stops_text(render: Render) {
   }
 }
 
+spec fn steps_of(pieces: [Piece]) -> Int { pieces.sum(piece => piece.steps) }
+
+// A reader takes every step that the pieces have counted, whatever the answers.
+proof fn steps_are_read(pieces: [Piece], below: Held, known: Answers) {
+  claim steps_of(pieces) <= reading.step_count(trace_of(pieces, below, known).events)
+
+  if pieces.first() is some(first) {
+    steps_are_read(pieces[1..], first.trace(below, known).held, known)
+  }
+}
+
+proof fn count_is_within_limit(render: Render, all: Answers) {
+  claim if all.extends(render.known) and render.report(all).end is :done {
+    render.steps_taken <= render.limits.max_steps
+  }
+
+  reading.done_is_within_limit(reading.of_document(render.document, all), render.limits.max_steps)
+  steps_are_read(render.pieces.items + render.dropped, Held {}, all)
+}
+
 proof fn every_hole_is_asked(render: Render) {
+  spec events = reading.of_document(render.document, render.known)
+  spec max_steps = render.limits.max_steps
   claim if render.ready.is_empty() {
-    events = reading.of_document(render.document, render.known)
     every at, event in events {
-      if event is :needs(need) and not reading.has_failure(events[..at]) { render.holes.has(need) }
+      if event is :needs(need) and not reading.has_failure(events[..at]) {
+        render.holes.has(need) or reading.step_count(events[..at]) >= render.steps_taken > max_steps
+      }
     }
   }
 
-  if render.ready.is_empty() {
+  if render.ready.is_empty() and not render.pieces.items.is_empty() {
     pieces = render.pieces.items
     known = render.known
-    prove every piece in pieces { is_at_rest(piece.trace(Held {}, known), render.holes) } by {
+    last = pieces.size - 1
+    resting = if render.steps_taken > max_steps { pieces[..last] } else { pieces }
+    prove every piece in resting { is_at_rest(piece.trace(Held {}, known), render.holes) } by {
       if piece.state is :waiting(waiter, need) {
         job.keeps_waiting(waiter, need, Held {}, known, known)
       }
     }
 
-    all_are_asked(pieces, render.holes, known)
-    trace_of_join(pieces, render.dropped, Held {}, known)
-    head = render.passed + events_of(pieces, known)
-    if not render.dropped.is_empty() {
-      last = pieces.size - 1
-      trace_of_join(pieces[..last], [pieces[last]], Held {}, known)
-      prove identical(pieces, pieces[..last] + [pieces[last]])
-      prove head.last() is some(:failed(_))
+    all_are_asked(resting, render.holes, known)
+    if render.steps_taken > max_steps {
+      rest_is_past_count(render.passed, pieces, render.dropped, events, known)
+    } else {
+      trace_of_join(pieces, render.dropped, Held {}, known)
+      head = render.passed + events_of(pieces, known)
+      if not render.dropped.is_empty() {
+        trace_of_join(pieces[..last], [pieces[last]], Held {}, known)
+        prove identical(pieces, pieces[..last] + [pieces[last]])
+        prove head.last() is some(:failed(_))
+      }
     }
+  }
+}
+
+// A reader only gets to what the last piece needs, or a dropped one, after all the counted steps.
+proof fn rest_is_past_count(
+  passed: [Event],
+  pieces: [Piece],
+  dropped: [Piece],
+  events: [Event],
+  known: Answers,
+) {
+  require not pieces.is_empty() and events == passed + events_of(pieces + dropped, known)
+
+  spec last = pieces.size - 1
+  spec head = passed + events_of(pieces[..last], known)
+  claim every at, event in events {
+    if event is :needs(_) {
+      head.has(event)
+        or reading.step_count(events[..at]) >= reading.step_count(passed) + steps_of(pieces)
+    }
+  }
+
+  prove identical(pieces + dropped, pieces[..last] + ([pieces[last]] + dropped))
+  trace_of_join(pieces[..last], [pieces[last]] + dropped, Held {}, known)
+  steps_are_read(pieces[..last], Held {}, known)
+  counted = head + reading.steps(pieces[last].steps)
+  prove reading.step_count(counted) >= reading.step_count(passed) + steps_of(pieces)
+  prove counted.is_prefix_of(events)
+  prove every at in counted.size..events.size {
+    reading.step_count(events[..at]) >= reading.step_count(counted)
+  } by {
+    prove events[..at] == counted + events[counted.size..at]
   }
 }
 
