@@ -1,13 +1,40 @@
 // Fits a text to a column. A character is one Unicode code point, however wide it looks.
+part proofs/column
 
 pub const max_width = 200
 pub const max_size = 4 * max_width  // in bytes
 
 pub type Width = Int where 0 <= it <= max_width
 
-pub fn left(text: Str, width: Width) -> Text { text.first_chars(width).pad_end(width) }
+pub fn left(text: Str, width: Width) -> Text {
+  claim result.char_count() == width
+  claim utf8_chars(result) == kept(text, width) + padding(text, width)
 
-pub fn right(text: Str, width: Width) -> Text { text.first_chars(width).pad_start(width) }
+  start = text.first_chars(width)
+  proof start_is_kept(text, start, width)
+  proof spaces_are_chars(width - start.char_count())
+  proof utf8_chars_join(start, repeated_byte(' ', width - start.char_count()))
+  start.pad_end(width)
+}
+
+pub fn right(text: Str, width: Width) -> Text {
+  claim result.char_count() == width
+  claim utf8_chars(result) == padding(text, width) + kept(text, width)
+
+  start = text.first_chars(width)
+  proof start_is_kept(text, start, width)
+  proof spaces_are_chars(width - start.char_count())
+  proof utf8_chars_join(repeated_byte(' ', width - start.char_count()), start)
+  start.pad_start(width)
+}
+
+// These two are lists of code points, so neither can hold a part of a character.
+pub spec fn kept(text: Str, width: Int) -> [Int] { utf8_chars(text).first_items(width) }
+pub spec fn padding(text: Str, width: Int) -> [Int] { spaces(width - utf8_chars(text).size) }
+
+spec fn spaces(count: Int) -> [Int] {
+  if count <= 0 { [] } else { spaces(count - 1) + [Int(' ')] }
+}
 
 expect left("Ink", 5) == "Ink  " and right("Ink", 5) == "  Ink"
 expect left("Crème", 3) == "Crè" and right("Crème", 3) == "Crè"

@@ -49,6 +49,18 @@ pub fn Operator.is_test(self) -> Bool { self is (:compare(_) | :invert) }
 
 // The operands are checked from left to right, and then the result.
 pub fn Operator.apply(self, operands: [Value]) -> Value fails Fault {
+  // A column is made of any printable value and any width, and has just that many characters.
+  claim if self is :call(:left | :right)
+      and operands[0].printed() returns some(text)
+      and width_of(operands[1]) returns width {
+    (kept, padding) = (column.kept(text.value, width), column.padding(text.value, width))
+    succeeds
+      and result is :text(made)
+      and made.char_count() == width
+      and utf8_chars(made.value)
+        == if self is :call(:left) { kept + padding } else { padding + kept }
+  }
+
   match self {
     :compare(comparison) => :bool(compare(operands[0], comparison, operands[1]))
     :invert => :bool(not operands[0].is_set())
