@@ -13,7 +13,6 @@ pub fn left(text: Str, width: Width) -> Text {
   start = text.first_chars(width)
   proof start_is_kept(text, start, width)
   proof spaces_are_chars(width - start.char_count())
-  proof utf8_chars_join(start, repeated_byte(' ', width - start.char_count()))
   start.pad_end(width)
 }
 
@@ -24,7 +23,6 @@ pub fn right(text: Str, width: Width) -> Text {
   start = text.first_chars(width)
   proof start_is_kept(text, start, width)
   proof spaces_are_chars(width - start.char_count())
-  proof utf8_chars_join(repeated_byte(' ', width - start.char_count()), start)
   start.pad_start(width)
 }
 

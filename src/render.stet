@@ -248,7 +248,6 @@ pub fn Render.has_work(self, may_work_ahead: Bool) -> Bool {
     }
   } by {
     count_is_within_limit(self, all)
-    every_hole_is_asked(self)
   }
 
   first = @pieces.first else return true

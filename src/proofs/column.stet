@@ -8,16 +8,11 @@ proof fn start_is_kept(text: Str, start: Str, width: Width) {
   claim spaces(width - start.char_count()) == padding(text, width)
 
   utf8_chars_cut(text, start.size)
-  utf8_chars_size(text)
-  utf8_chars_size(start)
 }
 
 proof fn spaces_are_chars(count: Int) {
   claim is_utf8(repeated_byte(' ', count))
     and utf8_chars(repeated_byte(' ', count)) == spaces(count)
 
-  if count > 0 {
-    spaces_are_chars(count - 1)
-    utf8_push(repeated_byte(' ', count - 1), ' ')
-  }
+  if count > 0 { spaces_are_chars(count - 1) }
 }

@@ -56,6 +56,8 @@ proof fn replacing_keeps_events(
   // Both lists are read in three parts, and only the middle one differs.
   trace_of_join(before, was, Held {}, known)
   trace_of_join(before, now, Held {}, known)
+
+  // What comes after it is handed the same values in both.
   trace_of_join(before + was, after, Held {}, known)
   trace_of_join(before + now, after, Held {}, known)
 }
@@ -314,16 +316,12 @@ proof fn rest_is_past_count(
     }
   }
 
-  prove identical(pieces + dropped, pieces[..last] + ([pieces[last]] + dropped))
   trace_of_join(pieces[..last], [pieces[last]] + dropped, Held {}, known)
   steps_are_read(pieces[..last], Held {}, known)
   counted = head + reading.steps(pieces[last].steps)
-  prove reading.step_count(counted) >= reading.step_count(passed) + steps_of(pieces)
   prove counted.is_prefix_of(events)
   prove every at in counted.size..events.size {
     reading.step_count(events[..at]) >= reading.step_count(counted)
-  } by {
-    prove events[..at] == counted + events[counted.size..at]
   }
 }
 
