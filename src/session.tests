@@ -625,21 +625,6 @@ test "the memory of work ahead is counted, whatever it holds and whatever become
   pile_up(template, record: "9".repeat(100))
 }
 
-test "even the widest columns stay within the connection's memory, wherever they're kept" {
-  row = each(
-    `{{left(record, 200)}}`,
-    `{{with c = right(record, 200)}}{{c}}{{c}}{{c}}{{end}}`,
-    `{{if left(record, 200) == never}}{{end}}`,
-    `{{with c = left(record, 200)}}{{`
-      + "left(c, ".repeat(40)
-      + "never"
-      + ")".repeat(40)
-      + `}}{{end}}`,
-    `{{include left(record, 200)}}`,
-  )
-  pile_up(`{{never}}` + rows_of(row), record: json.quote(each("x", "é", "😀").repeat(200)))
-}
-
 test "so is the memory of any template" {
   part = each(
     ".",
@@ -660,4 +645,19 @@ test "so is the memory of any template" {
 test "and of any record" {
   item = each("null", "0", `""`, "[]", "[[0]]", `{}`, `{"a":{"b":0}}`, `{"a":0,"a":0}`)
   pile_up(`{{never}}`, record: "[{List.filled(300, item).join(",")}]")
+}
+
+test "even the widest columns stay within the connection's memory, wherever they're kept" {
+  row = each(
+    `{{left(record, 200)}}`,
+    `{{with c = right(record, 200)}}{{c}}{{c}}{{c}}{{end}}`,
+    `{{if left(record, 200) == never}}{{end}}`,
+    `{{with c = left(record, 200)}}{{`
+      + "left(c, ".repeat(40)
+      + "never"
+      + ")".repeat(40)
+      + `}}{{end}}`,
+    `{{include left(record, 200)}}`,
+  )
+  pile_up(`{{never}}` + rows_of(row), record: json.quote(each("x", "é", "😀").repeat(200)))
 }
