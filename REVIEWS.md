@@ -1,5 +1,45 @@
 # Reviews
 
+## 2027-01-07, of 4c722cb
+A second look, mostly at how an application's pace meets the server's. One bug, a hang that loses renders. I saw no wrong text or panic. The code hasn't changed since the review below, so its bug is still open.
+
+### Bug: an application that answers each ask as it comes can hang, and lose its whole batch
+**Input.** Send 100 batch renders of this, each with the numbers 0 to 29 as `ids` in `records`:
+
+    {{for id in ids}}{{page(id)}}
+    {{end}}
+
+Then run the plainest loop, in one thread on a blocking socket: read a line, and if it's an ask, send its answer, a text of 20,000 bytes. So the application reads between any two answers, and holds none back.
+
+**Right answer.** All 100 are done in about a second. README.md says to answer asks as they come, and allows 32 MiB "before you read anything", where this sends 20 KB between reads. The 60 MB of answers are well within the connection's memory. Batches does say "Keep reading while you send", but nothing says that reading between sends isn't enough, and it also happens without `batch`.
+
+**What it did.** After about 37 MB of answers the application's send blocked, and neither side moved. Five minutes later the connection was reset, with no `error`. The application had seen none of the 100 end. With a second thread to send the same answers, all are done in 0.3 s.
+
+| With that loop | All answers | Result |
+|-|-|-|
+| 100 renders of 15 such pages | 30 MB | done in 0.2 s |
+| 100 renders of 30 | 60 MB | **hangs** |
+| One render of 3,000, without `batch` | 60 MB | **hangs** |
+| 100 statements of 500 rows, each a 1 KB record of which 60 characters are printed | 54 MB | **hangs** (0.9 s with two threads) |
+| 1,000 renders of one 500 KB page | 500 MB | done in 6 s |
+
+I waited for the reset only in the second row, and gave up on the other hangs after 5 to 10 seconds.
+
+### For the owner to decide
+README.md or NOTES.md allows each of these, but it could hurt a user. I saw each one.
+1. **A cancel or an urgent render can wait for a whole batch that needs no answers.** I sent 20,000 batch letters of 1 KB with their `records`, then a cancel of the last and a render without `batch`, and read a letter every 10 ms. The canceled letter was sent in full and done, and the urgent render came after it, 203 s later. The sockets held only about 400 letters. With 50 rows in each letter, both took effect after 67 s. If each letter asks for a record, both are immediate. NOTES.md puts a batch render that can start before any later request, but README.md says "at once" of both.
+2. **A batch can overload itself with small answers.** Of 300 batch statements that each ask for 1,000 records of 491 bytes, 24 failed as `overloaded`. With 2,000 records each, 189 did, and with 600, none. So did 117 of 500 letters that include one 65 KB fragment of 1,500 tags. Each is a small part of the connection's memory. README.md warns only of "large answers".
+3. **One flawed reply loses every render on the connection, running or waiting.** It only takes a `NaN` in a value, as Python writes by default, a byte that isn't UTF-8, an answer over 4 MiB, or a `refuse` whose `reason` is missing or null. The `error` doesn't say which ask it was. A record that's too deep fails only its own render.
+4. **A comment that lacks a brace silently swallows text, up to the end of the next tag.** `{{# a } Dear {{name}}, hi` is done with `, hi`. And a comment can't hold a tag: `{{# {{old}} }}x` prints ` }}x`.
+
+### What else I tried
+All on the built server.
+- **Layout and tests:** 20,000 random documents built from a known answer, with comments, tags alone on a line or across lines, CRLF, and nested tests of numbers and texts. Half were fragments, and they went over eight connections in writes as small as a byte. Every text, and every failure's line and fragment, was right.
+- **Requests:** fields in another order, unknown, repeated or deep ones, flawed records that are never used, and names that begin with a keyword.
+- **Memory:** under `STET_MEMORY` of 768 MiB and 1 GiB, six of the heaviest 4 MiB lines on empty and full connections. Each was done or `overloaded`, and the peak was 536 MiB. 200,000 renders on one connection, with cancels and refusals, stayed at 4 MiB.
+- **Pace:** 100,000 batch renders to a slow reader after a close, lines just under and over 32 KiB, six minutes in which every write ended inside a line, and 20,000 asks beside 100 long sums (10 s, against 0.4 s alone).
+- **A restart** after SIGKILL with an ask open. The old answer is refused on a new connection.
+
 ## 2027-01-07, of 519a647
 One bug, which is about time. I saw no wrong text, lost data or panic.
 
