@@ -431,7 +431,7 @@ test "each mistake in an amount has its code" with scenarios {
   })
 }
 
-// The rest are the cases of the ticket on columns.
+// These are the cases of the ticket on columns.
 
 test "a column is padded or cut to its width, in characters" with scenarios {
   with_server(() => {
@@ -496,5 +496,37 @@ test "`left` and `right` can still name records, and a column may stand in a tes
       `{{left(7)}}{{right}}` + `{{if left("Leeds", 2) == "Le"}}{{right(left("ab", 3), 5)}}.{{end}}`
     expect gist(start("app", "a", template)) == ["left(7)?", "right?"]
     expect gist(answer("app", 1, `"x"`) + answer("app", 2, `"y"`)).join("") == "xy  ab .done"
+  })
+}
+
+test "an amount that's too wide for its column fails, with the width that it needs" with scenarios {
+  with_server(() => {
+    template = `Due {{right(money(due, 2, ",", "."), 10)}}`
+    expect gist(start("app", "a", template)) == ["Due ", "due?"]
+    expect gist(answer("app", 1, "150000")) == ["150,000.00", "done"]
+
+    expect gist(start("app", "a", template)) == ["Due ", "due?"]
+    expect answer("app", 2, "1500000") == [
+      `{"type":"failed","render":"a","code":"limit",`
+        + `"message":"the amount needs a column of width 12","line":1}`,
+    ]
+  })
+}
+
+test "a column cuts no kind of amount, but does cut padding and other texts" with scenarios {
+  with_server(() => {
+    for (template, code) in [
+      (`{{right(120000, 5)}}`, "limit"),
+      (`{{left("1250.00", 6)}}`, "limit"),
+      (`{{left(5, 0)}}`, "limit"),
+      (`{{left(right(money(1234567.5, 2, ",", "."), 14), 13)}}`, "limit"),
+      (`{{right(120000, -1)}}`, "wrong_type"),
+    ] {
+      expect gist(start("app", "a", template)) == [code]
+    }
+
+    fitting = `[{{left(left(money(1234567.5, 2, ",", "."), 14), 12)}}]`
+      + `[{{left("12 High Street", 7)}}][{{left("Ink 250ml", 6)}}][{{right(-12.5, 5)}}]`
+    expect gist(start("app", "a", fitting)).join("") == "[1,234,567.50][12 High][Ink 25][-12.5]done"
   })
 }
