@@ -135,7 +135,7 @@ fn record_answer(need: Need, reply: Reply) -> Answer<Value> {
 
 fn fragment_answer(need: Need, reply: Reply) -> Answer<Fragment> {
   given = value_of(need, reply) catch fault { return :unusable(fault) }
-  :text(source) = given else {
+  :text(source, _) = given else {
     reason = "expected a template's text, and not {given.kind().phrase}"
     return :unusable(:bad_answer(need, Frozen.of(reason)))
   }

@@ -30,6 +30,10 @@ pub fn right(text: Str, width: Width) -> Text {
 pub spec fn kept(text: Str, width: Int) -> [Int] { utf8_chars(text).first_items(width) }
 pub spec fn padding(text: Str, width: Int) -> [Int] { spaces(width - utf8_chars(text).size) }
 
+pub spec fn loses_only_spaces(text: Str, width: Int) -> Bool {
+  every at, char in utf8_chars(text) { at < width or char == Int(' ') }
+}
+
 spec fn spaces(count: Int) -> [Int] {
   if count <= 0 { [] } else { spaces(count - 1) + [Int(' ')] }
 }

@@ -86,8 +86,8 @@ fn take_step(from: Value, step: Step, known: Answers) -> Value fails Stop {
 
 fn key_of(value: Value) -> Key fails Stop {
   match value {
-    :text(text) if text.size > answers.max_name_size => fail Stop.fault(:long_name)
-    :text(text) => :text(text.value)
+    :text(text, _) if text.size > answers.max_name_size => fail Stop.fault(:long_name)
+    :text(text, _) => :text(text.value)
     :number(number) => :number(number.value)
     else => fail Stop.fault(:bad_key(value.kind()))
   }
@@ -107,7 +107,7 @@ fn record(name: RecordName, known: Answers) -> Value fails Stop {
 }
 
 pub fn fragment_name(found: Value) -> Frozen<Text> fails Stop {
-  :text(name) = found else fail Stop.fault(:bad_fragment_name(found.kind()))
+  :text(name, _) = found else fail Stop.fault(:bad_fragment_name(found.kind()))
   if name.size > answers.max_name_size { fail Stop.fault(:long_name) }
   name
 }

@@ -4,11 +4,13 @@ import json
 import random { Rng }
 import ./model_numbers { Number }
 
+// A `figure` is a word that `money` or a column has made of an amount.
 pub type Datum =
   | null
   | flag(Bool)
   | number(Number)
   | word(Text)
+  | figure(Text)
   | list(List<Datum>)
   | object(field: Datum)
   | repeated_field
@@ -82,6 +84,9 @@ const numbers: List<Number> = [
   Number.new("1e1", 10, 0),
   Number.new("12.5e-2", 125, 3),
 ]
+
+// None of these is spelled exactly as a JSON number.
+const near_numbers: List<Text> = ["007", "0.", "+1", "1 ", "10 kg", "1,250.00"]
 
 // This fits as an operand, but most of its products don't.
 const tiny = Number.new("1e-98", 1, 98)
@@ -254,6 +259,7 @@ fn random_width(edit rng: Rng) -> Term {
   match rng.below(20) {
     0 | 1 => random_amount(edit rng, 1)
     2 => whole_number(199 + rng.below(3))
+    3..=10 => whole_number(rng.below(16))
     else => whole_number(rng.below(6))
   }
 }
@@ -270,11 +276,12 @@ fn random_money(edit rng: Rng) -> Term {
 }
 
 fn random_term(edit rng: Rng) -> Term {
-  match rng.below(8) {
+  match rng.below(9) {
     0 => random_word(edit rng)
     1 => :name(pick(edit rng, flag_names))
     2 => random_money(edit rng)
     3 | 4 => :call(pick(edit rng, column_names), [random_term(edit rng), random_width(edit rng)])
+    5 => :constant(:word(pick(edit rng, numbers.map(number => number.spelling) + near_numbers)))
     else => random_number(edit rng)
   }
 }
@@ -366,7 +373,7 @@ fn Datum.json(self) -> Text {
     :null => "null"
     :flag(flag) => "{flag}"
     :number(number) => number.spelling
-    :word(word) => json.quote(word)
+    :word(word) | :figure(word) => json.quote(word)
     :list(items) => "[{items.map(item => item.json()).join(",")}]"
     :object(field) => "\{\"f\":{field.json()}}"
     :repeated_field => `{"f":1,"f":2}`
@@ -378,10 +385,15 @@ fn Datum.phrase(self) -> Str {
     :null => "null"
     :flag(_) => "true or false"
     :number(_) => "a number"
-    :word(_) => "a text"
+    :word(_) | :figure(_) => "a text"
     :list(_) => "a list"
     :object(_) | :repeated_field => "an object"
   }
+}
+
+// Only a column tells a figure from any other word.
+fn Datum.plain(self) -> Datum {
+  if self is :figure(word) { :word(word) } else { self }
 }
 
 // A subject is `name` or `name(key)` for a record, with the key in JSON, and `#name` for a
@@ -490,7 +502,7 @@ fn Reader.read(edit self, action: Action, variables: [Variable], inside: [Text])
     :alias(name, term, body) =>
       @read_all(body, variables + [Variable { name, meaning: :term(term) }], inside)
     :include(term) => {
-      found = @find(term, variables)
+      found = @find(term, variables).plain()
       :word(name) =
         found else fail wrong_type("a fragment's name has to be a text, and not {found.phrase()}")
 
@@ -510,20 +522,20 @@ fn printed(datum: Datum) -> Text fails Gap {
   match datum {
     :flag(flag) => "{flag}"
     :number(number) => number.spelling
-    :word(word) => word
+    :word(word) | :figure(word) => word
     other => fail wrong_type("can't print {other.phrase()}")
   }
 }
 
 fn Reader.passes(edit self, condition: Test, variables: [Variable]) -> Bool fails Gap {
   match condition {
-    :set(term) => match @find(term, variables) {
+    :set(term) => match @find(term, variables).plain() {
       :number(number) => not number.units.is_zero()
       other => not [Datum.null, :flag(false), :word(""), :list([])].has(other)
     }
     :compare(left, symbol, right) => {
       sides = @find_all([left, right], variables)
-      compare(sides[0], symbol, sides[1])
+      compare(sides[0].plain(), symbol, sides[1].plain())
     }
     :no(inner) => not @passes(inner, variables)
     :both(a, b) => @passes(a, variables) and @passes(b, variables)
@@ -589,7 +601,7 @@ fn Reader.find(edit self, term: Term, variables: [Variable]) -> Datum fails Gap 
       :object(field) => field
       other => fail wrong_type("can't take the field \"f\" of {other.phrase()}")
     }
-    :lookup(record, key) => match @find(key, variables) {
+    :lookup(record, key) => match @find(key, variables).plain() {
       :null => :null
       :number(number) => @record("{record}({number.spelling})")
       :word(word) => @record("{record}({json.quote(word)})")
@@ -636,7 +648,15 @@ fn calculate(left: Datum, symbol: Str, right: Datum) -> Datum fails Gap {
 
 fn call(name: Str, arguments: [Datum]) -> Datum fails Gap {
   if column_names.has(name) {
-    return :word(column(name, printed(arguments[0]), whole(arguments[1], 200, "the width has")))
+    (word, width) = (printed(arguments[0]), whole(arguments[1], 200, "the width has"))
+    is_amount = arguments[0] is :figure(_) or Number.spelled(word) is not none
+    if not is_amount { return :word(column(name, word, width)) }
+
+    var needed = width
+    while column(name, word, needed).trim() != word.trim() { needed += 1 }
+    if needed == width { return :figure(column(name, word, width)) }
+    message = "the amount needs a column of width {needed}"
+    fail Gap.failure(Failure { code: "limit", message })
   }
 
   x = operand(arguments[0])
@@ -652,7 +672,7 @@ fn call(name: Str, arguments: [Datum]) -> Datum fails Gap {
   rounded = x.over(Number.new("1", 1, 0), places(arguments[1]))
   if name == "round" { return :number(fitting(rounded)) }
   (group, point) = (separator(arguments[2]), separator(arguments[3]))
-  :word(fitting(rounded).grouped(group, point))
+  :figure(fitting(rounded).grouped(group, point))
 }
 
 fn column(side: Str, word: Str, width: Size) -> Text {
@@ -677,14 +697,14 @@ fn whole(datum: Datum, most: Size, subject: Str) -> Size fails Gap {
 }
 
 fn separator(datum: Datum) -> Text fails Gap {
-  if datum is :word(word) and word.size <= 8 { return word }
+  if datum.plain() is :word(word) and word.size <= 8 { return word }
   fail wrong_type("a separator has to be a text of at most 8 bytes")
 }
 
 fn operand(datum: Datum) -> Number fails Gap {
-  match datum {
+  match datum.plain() {
     :number(number) => number
-    :word(word) => numbers.first_where(number => number.spelling == word)
+    :word(word) => Number.spelled(word)
       else fail wrong_type("can't calculate with a text that isn't spelled as a number")
     other => fail wrong_type("can't calculate with {other.phrase()}")
   }

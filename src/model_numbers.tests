@@ -8,6 +8,29 @@ pub fn Number.new(spelling: Str, units: Int, places: Size) -> Number {
   Number { spelling, units: Integer.from_int(units), places }
 }
 
+// Returns none unless the word is spelled exactly as a JSON number.
+pub fn Number.spelled(word: Str) -> Number? {
+  plain = word.replace("E", "e")
+  (mantissa, after_mark) = plain.cut('e')
+  (whole, after_point) = (mantissa.strip_prefix("-") else mantissa).cut('.')
+  exponent = after_mark else "0"
+  power = exponent.strip_prefix("+") else exponent.strip_prefix("-") else exponent
+  for digits in [whole, after_point else "0", power] {
+    if digits.is_empty() or not digits.bytes.all(byte => byte.is_digit()) { return none }
+  }
+
+  if whole.size > 1 and whole.starts_with("0") { return none }
+  fraction = after_point else ""
+  places = fraction.size - (exponent.to_int() else panic("no document has a long exponent"))
+  var units = Integer.from_int(0)
+  for digit in (whole + fraction + "0".repeat(max(-places, 0))).bytes {
+    units = units.mul_int(10).add_int(Int(digit - '0'))
+  }
+
+  if word.starts_with("-") { units = units.neg() }
+  Number { spelling: word, units, places: max(places, 0) }
+}
+
 fn worked_out(units: Integer, places: Size) -> Number {
   var spelling = "{units.abs()}"
   while spelling.size <= places { spelling.insert(0, "0") }

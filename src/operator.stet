@@ -55,10 +55,20 @@ pub fn Operator.apply(self, operands: [Value]) -> Value fails Fault {
       and width_of(operands[1]) returns width {
     (kept, padding) = (column.kept(text.value, width), column.padding(text.value, width))
     succeeds
-      and result is :text(made)
+      and result is :text(made, _)
       and made.char_count() == width
       and utf8_chars(made.value)
         == if self is :call(:left) { kept + padding } else { padding + kept }
+  }
+
+  // Money is an amount, and so is a column of one. That has lost nothing but spaces from its end.
+  claim if self is :call(:money) and succeeds { result.is_amount() }
+  claim if self is :call(:left | :right)
+      and operands[0].is_amount()
+      and operands[0].printed() returns some(text)
+      and width_of(operands[1]) returns width
+      and succeeds {
+    result.is_amount() and column.loses_only_spaces(text.value, width)
   }
 
   match self {
@@ -77,18 +87,23 @@ pub fn Operator.apply(self, operands: [Value]) -> Value fails Fault {
       rounded = amount_of(operands[0]).rounded(places_of(operands[1]))
       text = rounded.written(group: separator_of(operands[2]), point: separator_of(operands[3]))
       _ = number_of(rounded)  // It's the number that has to fit, whatever its separators are.
-      :text(Frozen.of(text))
+      value.of_text(text, is_amount: true)
     }
-    :call(:left) => :text(Frozen.of(column.left(text_of(operands[0]).value, width_of(operands[1]))))
-    :call(:right) =>
-      :text(Frozen.of(column.right(text_of(operands[0]).value, width_of(operands[1]))))
+    :call(:left) => {
+      made = column.left(text_of(operands[0]).value, width_of(operands[1]))
+      value.of_text(made, operands[0].is_amount())
+    }
+    :call(:right) => {
+      made = column.right(text_of(operands[0]).value, width_of(operands[1]))
+      value.of_text(made, operands[0].is_amount())
+    }
   }
 }
 
 fn amount_of(operand: Value) -> Amount fails Fault {
   found = match operand {
     :number(number) => Amount.of(number.value)
-    :text(text) => Amount.of(json.Number.of(text.value) else fail Fault.not_a_number(:text))
+    :text(text, _) => Amount.of(json.Number.of(text.value) else fail Fault.not_a_number(:text))
     :null | :bool(_) | :list(_) | :object(_) => fail Fault.not_a_number(operand.kind())
   }
 
@@ -111,7 +126,7 @@ fn width_of(operand: Value) -> Width fails Fault {
 }
 
 fn separator_of(operand: Value) -> Text fails Fault {
-  :text(text) = operand else fail Fault.bad_separator
+  :text(text, _) = operand else fail Fault.bad_separator
   if text.size > max_separator_size { fail Fault.bad_separator }
   text.value
 }

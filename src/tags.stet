@@ -305,7 +305,7 @@ fn as_path(expression: Expression) -> Path {
 
 fn parse_start(edit input: Scanner) -> Expression {
   match input.skip_to_token() {
-    some('"') => :constant(:text(Frozen.of(parse_quoted(edit input))))
+    some('"') => :constant(value.of_text(parse_quoted(edit input)))
     some('0'..='9' | '-') => {
       number = value.parse_number(eat_number(edit input))
       :constant(number else fail input.error("expected a number"))

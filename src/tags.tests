@@ -15,7 +15,7 @@ expect tags_of(`{{ customer(order.buyer)."first name" }}`) == [
   }))),
 ]
 
-expect tags_of(`{{"}}"}}`) == [:print(:constant(:text(Frozen.of("}}"))))]
+expect tags_of(`{{"}}"}}`) == [:print(:constant(value.of_text("}}")))]
 
 test "a silent tag takes its line with it, but only if it's alone there" {
   expect text_of("a\n \t\{\{# note }} \nb") == "a\nb"

@@ -11,9 +11,27 @@ pub type Value =
   | null
   | bool(Bool)
   | number(Frozen<json.Number>)
-  | text(Frozen<Text>)
+  | text(Frozen<Text>, Content)
   | list(Frozen<List<Value>>)
   | object(Frozen<Map<Text, Value>>)
+
+// A `numeral` is spelled exactly as a JSON number. Any other text is `formatted` if `money` or a
+// column made it of an amount. This is found once, since a text may be megabytes long.
+pub type Content = numeral | formatted | words
+
+pub fn of_text(take text: Text, is_amount: Bool = false) -> Value {
+  content: Content = if json.Number.of(text) is not none {
+    :numeral
+  } else if is_amount {
+    :formatted
+  } else {
+    :words
+  }
+
+  :text(Frozen.of(text), content)
+}
+
+pub fn Value.is_amount(self) -> Bool { self is (:number(_) | :text(_, :numeral | :formatted)) }
 
 pub table Kind | phrase: Str {
   null         | "null"
@@ -29,7 +47,7 @@ pub fn Value.kind(self) -> Kind {
     :null => :null
     :bool(_) => :bool
     :number(_) => :number
-    :text(_) => :text
+    :text(_, _) => :text
     :list(_) => :list
     :object(_) => :object
   }
@@ -40,7 +58,7 @@ pub fn Value.weight(self) -> Int {
   48 + match self {
     :null | :bool(_) => 0
     :number(number) => 48 + number.source.size
-    :text(text) => 48 + text.size
+    :text(text, _) => 48 + text.size
     :list(items) => 48 + items.sum(item => item.weight())
     :object(fields) => {
       var total = 256
@@ -53,7 +71,7 @@ pub fn Value.weight(self) -> Int {
 // Returns none for null, a list or an object, since a letter with one of those in it is a mistake.
 pub fn Value.printed(self) -> Frozen<Text>? {
   match self {
-    :text(text) => text
+    :text(text, _) => text
     :number(number) => Frozen.of(copy number.source)
     :bool(is_true) => Frozen.of("{is_true}")
     :null | :list(_) | :object(_) => none
@@ -66,7 +84,7 @@ pub fn Value.is_set(self) -> Bool {
     :null => false
     :bool(is_true) => is_true
     :number(number) => not is_zero(number.source)
-    :text(text) => not text.is_empty()
+    :text(text, _) => not text.is_empty()
     :list(items) => not items.is_empty()
     :object(fields) => not fields.is_empty()
   }
@@ -83,7 +101,7 @@ pub fn Value.equals(self, other: Value) -> Bool? {
   if @kind() != other.kind() { return false }
   match self {
     :null | :bool(_) => self == other
-    :number(_) | :text(_) => (try @order(other)) == 0
+    :number(_) | :text(_, _) => (try @order(other)) == 0
     :list(_) | :object(_) => none
   }
 }
@@ -93,7 +111,13 @@ pub fn Value.equals(self, other: Value) -> Bool? {
 pub fn Value.order(self, other: Value) -> Int? {
   match (self, other) {
     (:number(a), :number(b)) => a.compare(b.value)
-    (:text(a), :text(b)) => if a.value == b.value { 0 } else if a.value < b.value { -1 } else { 1 }
+    (:text(a, _), :text(b, _)) => if a.value == b.value {
+      0
+    } else if a.value < b.value {
+      -1
+    } else {
+      1
+    }
     else => none
   }
 }
@@ -122,7 +146,7 @@ fn from_node(node: json.Node) -> Value {
   match node.value() {
     :null => :null
     :bool(is_true) => :bool(is_true)
-    :text(text) => :text(Frozen.of(copy text))
+    :text(text) => of_text(copy text)
     :number(source) => parse_number(source)
       else fail node.error("is a number of more than {max_number_size} characters")
     // allow(may-not-terminate): the JSON parser leaves whatever is over 100 levels deep as :raw
