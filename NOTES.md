@@ -19,6 +19,7 @@
 13. No expression holds up my other renders, however long it takes.
 14. Every column that's printed is exactly as wide as I asked, and no character is split.
 15. A document that's within the limit on steps never stops working ahead because of that limit.
+16. No amount is ever printed with some of it cut off.
 
 Rules 1 and 4 give way to the limits in README.md: a render that's canceled, left unanswered, abandoned or out of memory stops wherever it has got to, and work ahead of a hole is bounded.
 
@@ -39,7 +40,7 @@ Rules 1 and 4 give way to the limits in README.md: a render that's canceled, lef
 - An operand of the wrong type or size is its operation's failure, so `null + b` waits for `b`, and fails as `refused` if that is. An operation checks its arguments from left to right, then for a zero divisor, and then its result's size.
 - A minus sign and a decimal point count toward the 100 characters. For `money`, it's the rounded number that has to fit, and not the text.
 - `places` and `width` go by value, so `2.0` and `"2"` are whole. One that's too long to be an operand, such as `1e200`, fails as `limit`.
-- A column is a text like any other, so a number that's too long for one is cut short too: `right(12345, 3)` is `123`. Its `x` has to be printable even if the width is 0.
+- A text that's cut to something spelled as a number is an amount from then on, so `left(left("12 High Street", 2), 1)` fails. A column's `x` has to be printable even if the width is 0.
 - A `-` directly before a number is part of its spelling, and parentheses change nothing, so `(-1e2)` prints `-1e2` and `-(1e2)` prints `-100`.
 - A test can't be an operand, and no field can follow a function or a closing parenthesis that isn't a key's. Both are `syntax` errors.
 - A number that's spelled with over 100 characters in a tag is a `syntax` error, even as an operand. In a text it's only its size when written out that counts.

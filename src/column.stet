@@ -26,6 +26,13 @@ pub fn right(text: Str, width: Width) -> Text {
   start.pad_start(width)
 }
 
+// The narrowest column that keeps all of the text but the spaces at its end.
+pub fn needed_width(text: Str) -> Size {
+  claim every width: Size { loses_only_spaces(text, width) == (width >= result) }
+
+  (text.char_list().find_last_where(char => char != ' ') else return 0) + 1
+}
+
 // These two are lists of code points, so neither can hold a part of a character.
 pub spec fn kept(text: Str, width: Int) -> [Int] { utf8_chars(text).first_items(width) }
 pub spec fn padding(text: Str, width: Int) -> [Int] { spaces(width - utf8_chars(text).size) }
@@ -42,3 +49,4 @@ expect left("Ink", 5) == "Ink  " and right("Ink", 5) == "  Ink"
 expect left("Crème", 3) == "Crè" and right("Crème", 3) == "Crè"
 expect left("Ink", 0) == "" and right("", 2) == "  "
 expect left("\t\r\n😀", 5) == "\t\r\n😀 " and right("e\u{301}e\u{301}", 3) == "e\u{301}e"
+expect needed_width(" 1€2  ") == 4 and needed_width("  ") == 0

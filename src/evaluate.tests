@@ -146,9 +146,23 @@ expect outcome(each("left(order.total, 6)", `left("12.50", "6")`, "left(25 * 0.5
   == "12.50 "
 
 expect outcome("right(-1e2, 5)") == " -1e2"
-expect outcome("right(12345, 3) + 1") == "124"
+expect outcome(`right("123 kg", 3) + 1`) == "124"
 expect outcome("customer(left(order.buyer, 4))") == `needs the record customer("ann ")`
 expect outcome(`left("a", 200)`) == "a" + " ".repeat(199)
+
+test "an amount needs room for its characters and any padding before them" {
+  (x, needed) = each(
+    ("12345", 5),
+    (`"-1E+2"`, 5),
+    (`"` + "9".repeat(300) + `"`, 300),
+    (`money(1234, 2, "’", " ")`, 8),
+    ("left(right(7, 4), 9)", 4),
+    (`left("123 High Street", 3)`, 3),
+  )
+  expect outcome("{each("left", "right")}({x}, 2)") == "the amount needs a column of width {needed}"
+}
+
+expect outcome(each(`left("1,250.00", 2)`, `right(left("1,250.00", 9), 2)`)) == "1,"
 
 test "a column's text has to be printable, and that's checked before its width" {
   (x, kind) = each(("order.note", "null"), ("order.lines", "a list"), ("order", "an object"))

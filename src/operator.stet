@@ -49,16 +49,23 @@ pub fn Operator.is_test(self) -> Bool { self is (:compare(_) | :invert) }
 
 // The operands are checked from left to right, and then the result.
 pub fn Operator.apply(self, operands: [Value]) -> Value fails Fault {
-  // A column is made of any printable value and any width, and has just that many characters.
+  // A column is made of any printable value and any width, and has just that many characters. It
+  // only fails where it would cut an amount, and then it names the narrowest width that wouldn't.
   claim if self is :call(:left | :right)
       and operands[0].printed() returns some(text)
       and width_of(operands[1]) returns width {
     (kept, padding) = (column.kept(text.value, width), column.padding(text.value, width))
-    succeeds
-      and result is :text(made, _)
-      and made.char_count() == width
-      and utf8_chars(made.value)
-        == if self is :call(:left) { kept + padding } else { padding + kept }
+    if operands[0].is_amount() and not column.loses_only_spaces(text.value, width) {
+      fails :narrow_column(needed)
+        and column.loses_only_spaces(text.value, needed)
+        and not column.loses_only_spaces(text.value, needed - 1)
+    } else {
+      succeeds
+        and result is :text(made, _)
+        and made.char_count() == width
+        and utf8_chars(made.value)
+          == if self is :call(:left) { kept + padding } else { padding + kept }
+    }
   }
 
   // Money is an amount, and so is a column of one. That has lost nothing but spaces from its end.
@@ -89,13 +96,19 @@ pub fn Operator.apply(self, operands: [Value]) -> Value fails Fault {
       _ = number_of(rounded)  // It's the number that has to fit, whatever its separators are.
       value.of_text(text, is_amount: true)
     }
-    :call(:left) => {
-      made = column.left(text_of(operands[0]).value, width_of(operands[1]))
-      value.of_text(made, operands[0].is_amount())
-    }
-    :call(:right) => {
-      made = column.right(text_of(operands[0]).value, width_of(operands[1]))
-      value.of_text(made, operands[0].is_amount())
+    :call(:left | :right) => {
+      (text, width) = (text_of(operands[0]).value, width_of(operands[1]))
+      is_amount = operands[0].is_amount()
+      needed = if is_amount { column.needed_width(text) } else { 0 }
+      if width < needed { fail Fault.narrow_column(needed) }
+
+      fitted = if self is :call(:left) {
+        column.left(text, width)
+      } else {
+        column.right(text, width)
+      }
+
+      value.of_text(fitted, is_amount)
     }
   }
 }

@@ -28,6 +28,7 @@ pub type Fault =
   | include_loop(IncludeLoop)
   | long_name
   | long_number
+  | narrow_column(needed: Size)
   | too_deep
   | too_many_steps(limit: Int)
 
@@ -43,7 +44,7 @@ pub fn Fault.code(self) -> Str {
       "wrong_type"
     :zero_divisor => "zero_divisor"
     :include_loop(_) => "include_loop"
-    :long_name | :long_number | :too_deep | :too_many_steps(_) => "limit"
+    :long_name | :long_number | :narrow_column(_) | :too_deep | :too_many_steps(_) => "limit"
   }
 }
 
@@ -69,6 +70,7 @@ pub fn Fault.message(self) -> Text {
     :too_many_steps(limit) => "the render takes more than {limit} steps"
     :long_name => "a key or a fragment's name is longer than {answers.max_name_size} bytes"
     :long_number => "a number is longer than {value.max_number_size} characters when written out"
+    :narrow_column(needed) => "the amount needs a column of width {needed}"
   }
 }
 
