@@ -530,3 +530,37 @@ test "a column cuts no kind of amount, but does cut padding and other texts" wit
     expect gist(start("app", "a", fitting)).join("") == "[1,234,567.50][12 High][Ink 25][-12.5]done"
   })
 }
+
+// These are the cases of the ticket on amounts that are sent as texts.
+
+fn branch_taken(condition: Str) -> List<Text> {
+  gist(start("app", "a", `{{if ` + condition + `}}Y{{else}}N{{end}}`))
+}
+
+test "a text that's spelled as a number is tested as one, unless it's matched with another text"
+    with scenarios {
+  with_server(() => {
+    for condition in [`"12.50" == 12.5`, `"9.00" > 5`, `"0.01"`, `"9" > "10 kg"`] {
+      expect branch_taken(condition) == ["Y", "done"]
+    }
+
+    for condition in [
+      `"9.00" > "10.00"`,
+      `"0.00"`,
+      `"0.00" != 0`,
+      `"1.10" == "1.1"`,
+      `"007" == 7`,
+    ] {
+      expect branch_taken(condition) == ["N", "done"]
+    }
+
+    expect branch_taken(`"ten" > 5`) == ["wrong_type"]
+  })
+}
+
+test "a sum's test counts a text as its number too" with scenarios {
+  with_server(() => {
+    template = `{{sum(1 for d in ds if d > "9.00")}}`
+    expect gist(start_with("a", template, `{"ds":["10.00","8.50",100]}`)) == ["2", "done"]
+  })
+}
