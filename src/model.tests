@@ -275,19 +275,23 @@ fn random_money(edit rng: Rng) -> Term {
   :call("money", [amount, random_places(edit rng), random_word(edit rng), random_word(edit rng)])
 }
 
+fn random_spelling(edit rng: Rng) -> Term {
+  :constant(:word(pick(edit rng, numbers.map(number => number.spelling) + near_numbers)))
+}
+
 fn random_term(edit rng: Rng) -> Term {
   match rng.below(9) {
     0 => random_word(edit rng)
     1 => :name(pick(edit rng, flag_names))
     2 => random_money(edit rng)
     3 | 4 => :call(pick(edit rng, column_names), [random_term(edit rng), random_width(edit rng)])
-    5 => :constant(:word(pick(edit rng, numbers.map(number => number.spelling) + near_numbers)))
+    5 => random_spelling(edit rng)
     else => random_number(edit rng)
   }
 }
 
 fn random_test(edit rng: Rng, depth: Int = 3) -> Test {
-  match rng.below(12) {
+  match rng.below(14) {
     0 => :no(random_test(edit rng, depth))
     1 => :both(random_test(edit rng, depth), random_test(edit rng, depth))
     2 => :either(random_test(edit rng, depth), random_test(edit rng, depth))
@@ -300,6 +304,8 @@ fn random_test(edit rng: Rng, depth: Int = 3) -> Test {
       pick(edit rng, symbols),
       random_amount(edit rng, depth),
     )
+    9 => :compare(random_spelling(edit rng), pick(edit rng, symbols), random_spelling(edit rng))
+    10 => :set(random_spelling(edit rng))
     else => :set(:name(pick(edit rng, flag_names + list_names)))
   }
 }
@@ -529,9 +535,10 @@ fn printed(datum: Datum) -> Text fails Gap {
 
 fn Reader.passes(edit self, condition: Test, variables: [Variable]) -> Bool fails Gap {
   match condition {
-    :set(term) => match @find(term, variables).plain() {
-      :number(number) => not number.units.is_zero()
-      other => not [Datum.null, :flag(false), :word(""), :list([])].has(other)
+    :set(term) => {
+      found = @find(term, variables).plain()
+      if tested_number(found) is some(number) { return not number.units.is_zero() }
+      not [Datum.null, :flag(false), :word(""), :list([])].has(found)
     }
     :compare(left, symbol, right) => {
       sides = @find_all([left, right], variables)
@@ -543,9 +550,21 @@ fn Reader.passes(edit self, condition: Test, variables: [Variable]) -> Bool fail
   }
 }
 
+fn tested_number(datum: Datum) -> Number? {
+  match datum {
+    :number(number) => number
+    :word(word) => Number.spelled(word)
+    else => none
+  }
+}
+
 fn compare(a: Datum, symbol: Str, b: Datum) -> Bool fails Gap {
+  may_be_codes = (a, b) is (:word(_), :word(_)) and symbol is ("==" | "!=")
+  if not may_be_codes and tested_number(a) is some(x) and tested_number(b) is some(y) {
+    return compare_ranks([x.minus(y).units.sign()], symbol, [0])
+  }
+
   match (a, b) {
-    (:number(x), :number(y)) => return compare_ranks([x.minus(y).units.sign()], symbol, [0])
     (:word(x), :word(y)) => return compare_ranks(code_points(x), symbol, code_points(y))
     (:list(_), :list(_)) | (:object(_), :object(_)) => {}
     _ if symbol == "==" => return a == b

@@ -155,6 +155,11 @@ pub fn compare(a: Value, comparison: Comparison, b: Value) -> Bool fails Fault {
 }
 
 fn verdict(a: Value, comparison: Comparison, b: Value) -> Bool? {
+  // Two texts may be codes, so they're only equal if they're spelled alike.
+  claim if (a, b) is (:text(x, _), :text(y, _)) and comparison is (:equal | :unequal) {
+    result == ((x.value == y.value) == (comparison is :equal))
+  }
+
   match comparison {
     :equal => a.equals(b)
     :unequal => not (try a.equals(b))
@@ -162,5 +167,19 @@ fn verdict(a: Value, comparison: Comparison, b: Value) -> Bool? {
     :at_least => (try a.order(b)) >= 0
     :less => (try a.order(b)) < 0
     :greater => (try a.order(b)) > 0
+  }
+}
+
+// In a test it makes no difference whether a number was sent as a text, unless that's compared with
+// a text that's no number, or matched with any text.
+pub proof fn numerals_count_as_numbers(number: Value, comparison: Comparison, other: Value) {
+  claim if number is :number(spelled) and json.Number.of(spelled.source) is not none {
+    numeral = value.of_text(spelled.source)
+    is_match = comparison is (:equal | :unequal)
+    numeral.is_set() == number.is_set()
+      and if other is :number(_) or (other is :text(_, :numeral) and not is_match) {
+        verdict(numeral, comparison, other) == verdict(number, comparison, other)
+          and verdict(other, comparison, numeral) == verdict(other, comparison, number)
+      }
   }
 }
