@@ -35,7 +35,8 @@ Rules 1 and 4 give way to the limits in README.md: a render that's canceled, lef
 - A record that's too deep, repeats a field or has too long a number fails the render as `bad_answer`, where it's first used.
 - A render that's going to fail may ask for things after the failure, until it knows of that failure.
 - Keys are told apart by spelling, so `7`, `7.0` and `"7"` are three asks. A key that's worked out is spelled as it would print, so `p(6.0 + 1)` asks for `7.0`.
-- Numbers compare by exact value, and texts by code point. Comparing two numbers fails the render if an exponent has over 15 digits. Values of different kinds are unequal. Ordering anything but two numbers or two texts fails the render, and so does `==` on two lists or two objects.
+- A text counts as a number by its spelling alone, however long it is and whatever made it. So `money(0, 2, ",", ".")` doesn't pass a test, and `money(1234, 0, ".", ",")` counts as 1.234.
+- Numbers compare by exact value, and so do texts that count as numbers. Other texts compare by code point. Comparing by value fails the render if an exponent has over 15 digits. Other values of different kinds are unequal. Ordering anything else fails the render, and so does `==` on two lists or two objects.
 - A loop over anything but a list fails the render, even null, so a misspelled field can't give an invoice with no lines.
 - An operand of the wrong type or size is its operation's failure, so `null + b` waits for `b`, and fails as `refused` if that is. An operation checks its arguments from left to right, then for a zero divisor, and then its result's size.
 - A minus sign and a decimal point count toward the 100 characters. For `money`, it's the rounded number that has to fit, and not the text.

@@ -73,17 +73,21 @@ fn verdict(source: Str) -> Text {
   "{is_taken}"
 }
 
-expect verdict(each("order", "order.lines", `"0"`, "0.01", "-1", "1e-999", "true")) == "true"
-expect verdict(each("order.note", `""`, "0", "-0.00", "0e15", "false")) == "false"
-expect verdict(each("order.total == 12.5", `1 != "1"`, "null == null")) == "true"
-expect verdict(each("9 < 10", `"9" > "10"`, "2 <= 2", "2 >= 2")) == "true"
+expect verdict(each("order", "order.lines", `"00"`, "0.01", "-1", "1e-999", "true")) == "true"
+expect verdict(each("order.note", `""`, `"0"`, `"-0e5"`, "0", "-0.00", "0e15", "false")) == "false"
+expect verdict(each("order.total == 12.5", `1 == "1"`, `1 != "01"`, "null == null")) == "true"
+expect verdict(each("9 < 10", `"9" < "10"`, `"9a" > "10a"`, "2 <= 2", "2 >= 2")) == "true"
 expect verdict(each("order == null", "0 == false", "2 < 2", "2 > 2", "3 <= 2", "2 >= 3")) == "false"
 expect verdict("9007199254740993 > 9007199254740992") == "true"
 expect verdict("1e999999999999999 > 1e999999999999998") == "true"
 expect verdict("1e9999999999999999 > 1") == "can't compare a number with a number"
 expect verdict(each("true or true and false", "not 1 == 2", "not (true and false)")) == "true"
 expect verdict(each("not false and false", "(true or true) and false")) == "false"
-expect verdict(`1 < "2"`) == "can't compare a number with a text"
+expect verdict(`1 < "2 "`) == "can't compare a number with a text"
+expect verdict(`"1e9999999999999999" == 1`) == "can't compare a text with a number"
+expect verdict(each(`1 < "2"`, `"1.10" <= "1.1"`, `"1.10" != "1.1"`, `"0" != false`)) == "true"
+expect verdict(each(`money(0, 2, ",", ".")`, `left("0", 1)`, `"1e-1" > 0.1`)) == "false"
+expect verdict(`"1` + "0".repeat(200) + `" == 1e200`) == "true"
 expect verdict("order == order") == "can't compare an object with an object"
 
 expect verdict("true or shop") == "true"

@@ -114,13 +114,8 @@ pub fn Operator.apply(self, operands: [Value]) -> Value fails Fault {
 }
 
 fn amount_of(operand: Value) -> Amount fails Fault {
-  found = match operand {
-    :number(number) => Amount.of(number.value)
-    :text(text, _) => Amount.of(json.Number.of(text.value) else fail Fault.not_a_number(:text))
-    :null | :bool(_) | :list(_) | :object(_) => fail Fault.not_a_number(operand.kind())
-  }
-
-  found else fail Fault.long_number
+  number = operand.as_number() else fail Fault.not_a_number(operand.kind())
+  Amount.of(number.value) else fail Fault.long_number
 }
 
 fn places_of(operand: Value) -> Size fails Fault {

@@ -78,12 +78,14 @@ pub fn Value.printed(self) -> Frozen<Text>? {
   }
 }
 
-// What a condition makes of a value: null, false, zero and anything empty aren't set.
+// What a condition makes of a value: null, false, zero and anything empty aren't set. A
+// numeral counts as its number.
 pub fn Value.is_set(self) -> Bool {
   match self {
     :null => false
     :bool(is_true) => is_true
     :number(number) => not is_zero(number.source)
+    :text(text, :numeral) => not is_zero(text.value)
     :text(text, _) => not text.is_empty()
     :list(items) => not items.is_empty()
     :object(fields) => not fields.is_empty()
@@ -95,22 +97,35 @@ fn is_zero(number: Str) -> Bool {
   not mantissa.bytes.any(byte => byte is '1'..='9')
 }
 
-// Values of different kinds are unequal. Returns none for two lists or two objects, or two numbers
-// that have no order.
+// Two texts go by their spelling, since they may be codes. Values of different kinds are unequal,
+// but for a number and a numeral. Returns none for two lists or two objects, or two numbers that
+// have no order.
 pub fn Value.equals(self, other: Value) -> Bool? {
-  if @kind() != other.kind() { return false }
-  match self {
-    :null | :bool(_) => self == other
-    :number(_) | :text(_, _) => (try @order(other)) == 0
-    :list(_) | :object(_) => none
+  match (self, other) {
+    (:text(a, _), :text(b, _)) => a.value == b.value
+    (:list(_), :list(_)) | (:object(_), :object(_)) => none
+    _ if @is_numeric() and other.is_numeric() => (try @order(other)) == 0
+    else => self == other
   }
 }
 
-// Returns -1, 0 or 1 for two numbers, by their exact values, or for two texts, by their code
-// points. A number whose exponent has over 15 digits has no order.
+fn Value.is_numeric(self) -> Bool { self is (:number(_) | :text(_, :numeral)) }
+
+// The number that a value is, or that it spells.
+pub fn Value.as_number(self) -> Frozen<json.Number>? {
+  match self {
+    :number(number) => number
+    :text(text, :numeral) => Frozen.of(try json.Number.of(text.value))
+    else => none
+  }
+}
+
+// Returns -1, 0 or 1 for numbers and numerals, by their exact values, or for any other two texts,
+// by their code points. A number whose exponent has over 15 digits has no order.
 pub fn Value.order(self, other: Value) -> Int? {
   match (self, other) {
-    (:number(a), :number(b)) => a.compare(b.value)
+    _ if @is_numeric() and other.is_numeric() =>
+      (try @as_number()).compare((try other.as_number()).value)
     (:text(a, _), :text(b, _)) => if a.value == b.value {
       0
     } else if a.value < b.value {
