@@ -17,4 +17,7 @@ pub data Limits {
   // This many batch renders may wait their turn, and their request lines may come to this size.
   max_waiting: Int = 100_000,
   max_waiting_bytes: Int = 128 << 20,
+
+  // An application may send this much before it reads anything.
+  max_unread_input: Size = 32 << 20,
 }

@@ -4,6 +4,7 @@ import cores
 import net
 import tasks
 import server/listener { Connection }
+import ./limits { Limits }
 import ./protocol { Goodbye, Message, Violation }
 import ./session { Command, Session }
 
@@ -13,9 +14,6 @@ const idle_timeout = 5m
 // An application that has gone looks like one that has only closed its sending side, until a write
 // fails. So after that close, renders may go this long with nothing to send.
 const max_quiet_time = 10s
-
-// An application may send this much before it reads anything.
-const max_unread_input_size = 32 << 20
 
 // A round ends at any of these, to send what it made and let other connections run.
 const max_round_turns = 64
@@ -35,8 +33,8 @@ pub const options: listener.Options = listener.Options {
   memory_per_connection: 1 << 20,
 }
 
-pub fn handle_connection(edit connection: Connection) {
-  var session = Session.new(), lines = LineReader {}, output = ""
+pub fn handle_connection(edit connection: Connection, limits: Limits = Limits {}) {
+  var session = Session.new(limits), lines = LineReader {}, output = ""
   var quiet_since = Clock.monotonic()  // This only matters once the input is closed.
   while session.is_input_open or session.has_work() {
     if session.is_idle() { connection.mark_idle() }  // A shutdown doesn't wait for this one.
@@ -49,13 +47,16 @@ pub fn handle_connection(edit connection: Connection) {
     }
 
     run_round(edit connection, edit lines, edit session, edit output) catch Violation(violation) {
-      return send(edit connection, output + goodbye(violation.message))
+      return send(edit connection, output + goodbye(violation.message), limits)
     }
 
     is_quiet = output.is_empty() and Clock.monotonic() - quiet_since >= max_quiet_time
-    if is_quiet and not session.is_input_open { send_in_parts(edit connection, session.abandon()) }
+    if is_quiet and not session.is_input_open {
+      send_in_parts(edit connection, session.abandon(), limits)
+    }
+
     if not output.is_empty() {
-      send(edit connection, replace(edit output, ""))
+      send(edit connection, replace(edit output, ""), limits)
       quiet_since = Clock.monotonic()  // Waiting for the application to read doesn't count.
     }
 
@@ -63,7 +64,7 @@ pub fn handle_connection(edit connection: Connection) {
   }
 
   if connection.buffered_size() > 0 {
-    send(edit connection, goodbye("the last line has no line break"))
+    send(edit connection, goodbye("the last line has no line break"), limits)
   }
 }
 
@@ -79,16 +80,16 @@ fn wait_for_input(edit connection: Connection, has_work: Bool) -> Bool {
   true
 }
 
-fn send(edit connection: Connection, output: Str) {
-  connection.send_while_reading(output, max_unread_input_size)
+fn send(edit connection: Connection, output: Str, limits: Limits) {
+  connection.send_while_reading(output, limits.max_unread_input)
 }
 
 // For messages that are too many to write out in one round.
-fn send_in_parts(edit connection: Connection, messages: [Message]) {
+fn send_in_parts(edit connection: Connection, messages: [Message], limits: Limits) {
   for part in messages.chunks(max_round_turns) {
     var output = ""
     write_all(part, edit output)
-    send(edit connection, output)
+    send(edit connection, output, limits)
     if not tasks.yield_now() { fail listener.EndReason.aborted }
   }
 }

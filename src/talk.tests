@@ -2,6 +2,7 @@
 // connection on a simulated network, with a clock that moves on each time that it's read.
 import fake_net
 import json
+import random
 
 shared type BusyClock { spent: Duration = 0s }
 
@@ -34,10 +35,10 @@ fn converse(requests: [Text], habits: Habits = Habits {}) -> Heard {
   }
 }
 
-fn serve_one(port: net.Conn) {
+fn serve_one(port: net.Conn, limits: Limits = Limits {}) {
   :ok(socket) = Net.accept(port) else panic("the application connects")
   var connection = listener.wrap_outgoing(socket.id(), idle_timeout)
-  handle_connection(edit connection)
+  handle_connection(edit connection, limits)
 }
 
 fn call(requests: [Text], habits: Habits) -> Heard {
@@ -113,4 +114,113 @@ test "waiting for the application to read doesn't count" {
 
 test "a render has no time limit while the sending side is open" {
   expect converse([request("a", silent(4))], Habits { close_after: 200s }).messages == ["a done"]
+}
+
+// An application with one thread, which reads nothing while it sends. The network holds 64 KB in
+// each direction.
+type Plain { socket: net.Conn, connection: Connection }
+
+fn with_plain_application(limits: Limits, act: concurrent fn(edit Plain)) {
+  port = net.listen("127.0.0.1", 9000)
+  _ = tasks.all(
+    () => serve_one(port, limits),
+    () => {
+      socket = net.connect("127.0.0.1", 9000)
+      connection = listener.wrap_outgoing(socket.id(), idle_timeout)
+      var app = Plain { socket, connection }
+      act(edit app)
+      Net.shutdown(app.socket)
+      loop {
+        _ = app.connection.read_some(1 << 20) catch :closed { break }
+      }
+    },
+  )
+}
+
+// Time only passes here when neither side can move.
+fn Plain.can_send(self, line: Str) -> Bool {
+  tasks.limit_waits(1m, () => Net.write(@socket, "{line}\n")) is :sent
+}
+
+fn Plain.send(self, line: Str) { expect @can_send(line) }
+
+fn Plain.receive(edit self) -> json.Tree { json.parse(@connection.read_line(1 << 20)).tree() }
+
+fn cancel_request(name: Str) -> Text {
+  json.object().text("type", "cancel").text("render", name).finish()
+}
+
+fn answer_request(ask: Int, value: Str) -> Text {
+  json.object().text("type", "answer").int("ask", ask).raw("value", value).finish()
+}
+
+const pages = `{{for n, _ in xs}}{{page(n)}}{{end}}`
+
+table Bulk | size: Size {
+  small    | 10
+  medium   | 3000
+  large    | 20_000
+}
+
+data Order { is_batch: Bool, heading: Bulk, page: Bulk }
+type Orders = List<Order> where 1 <= it.size <= 8
+
+fn Order.request(self, name: Str) -> Text {
+  request(name, "h".repeat(@heading.size) + pages, @is_batch)
+}
+
+// Beside each answer it may send the answer again, a cancel or one more render.
+test "an application that reads between any two answers never hangs" (
+  orders: Orders,
+  is_short_of_memory: Bool,
+  seed: u64,
+) {
+  limits = Limits {
+    max_weight: if is_short_of_memory { 300_000 } else { 256 << 20 },
+    max_batch_running: 3,
+    max_unread_input: 100_000,
+  }
+
+  with_plain_application(limits, app => {
+    var rng = random.new(seed), sent = 0, ended = 0, sizes = List.filled(orders.size, 0)
+    while ended < orders.size {
+      while sent < orders.size and (sent == ended or sent < 4 or rng.below(10) == 0) {
+        app.send(orders[sent].request("{sent}"))
+        sent += 1
+      }
+
+      message = app.receive()
+      at = message.at("render").text().to_int() else panic("an unknown render")
+      match message.at("type").text() {
+        "ask" => {
+          page = json.quote("x".repeat(orders[at].page.size))
+          for _ in 0..=rng.below(4) / 3 { app.send(answer_request(message.at("ask").int(), page)) }
+          if rng.below(50) == 0 { app.send(cancel_request("{at}")) }
+        }
+        "text" => sizes[at] += message.at("text").text().size
+        "done" => {
+          expect sizes[at] == orders[at].heading.size + 10 * orders[at].page.size
+          ended += 1
+        }
+        else => {
+          code = message.at("code").text()
+          expect code == "canceled" or (code == "overloaded" and is_short_of_memory)
+          ended += 1
+        }
+      }
+    }
+  })
+}
+
+test "nor does one that has sent a bad line, and has yet to read of it" {
+  with_plain_application(Limits { max_unread_input: 100_000 }, app => {
+    app.send(request("a", pages))
+    asks = List.filled_by(10, _ => app.receive().at("ask").int())
+    app.send(request("b", "x".repeat(200_000)) + "\nbad")
+    for ask in asks {
+      app.send(answer_request(ask, json.quote("x".repeat(50_000))))
+    }
+
+    expect List.filled_by(3, _ => app.receive().at("type").text()) == ["text", "done", "error"]
+  })
 }
