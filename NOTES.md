@@ -20,6 +20,7 @@
 14. Every column that's printed is exactly as wide as I asked, and no character is split.
 15. A document that's within the limit on steps never stops working ahead because of that limit.
 16. No amount is ever printed with some of it cut off.
+17. Reading slowly never hangs my connection.
 
 Rules 1 and 4 give way to the limits in README.md: a render that's canceled, left unanswered, abandoned or out of memory stops wherever it has got to, and work ahead of a hole is bounded.
 

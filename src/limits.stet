@@ -20,4 +20,8 @@ pub data Limits {
 
   // An application may send this much before it reads anything.
   max_unread_input: Size = 32 << 20,
+
+  // Requests are acted on while up to this many bytes of messages wait to be written. That's room
+  // for the failures of all the renders that fit in `max_unread_input`.
+  max_unsent: Int = 96 << 20,
 }

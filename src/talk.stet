@@ -5,6 +5,7 @@ import net
 import tasks
 import server/listener { Connection }
 import ./limits { Limits }
+import ./outbox { Outbox }
 import ./protocol { Goodbye, Message, Violation }
 import ./session { Command, Session }
 
@@ -34,37 +35,59 @@ pub const options: listener.Options = listener.Options {
 }
 
 pub fn handle_connection(edit connection: Connection, limits: Limits = Limits {}) {
-  var session = Session.new(limits), lines = LineReader {}, output = ""
-  var quiet_since = Clock.monotonic()  // This only matters once the input is closed.
+  var session = Session.new(limits), lines = LineReader {}, outbox = Outbox.new()
+  var quiet_since = Clock.monotonic()  // the last write, the first try at one, or the close
   while session.is_input_open or session.has_work() {
-    if session.is_idle() { connection.mark_idle() }  // A shutdown doesn't wait for this one.
+    is_backed_up = not outbox.is_empty()
     if session.is_input_open and not lines.has_line(connection) {
-      is_open = wait_for_input(edit connection, session.has_work())
+      // A shutdown doesn't wait for an idle connection.
+      if session.is_idle() and not is_backed_up { connection.mark_idle() }
+      is_open = if is_backed_up {
+        wait_for_input_or_room(edit connection, quiet_since + idle_timeout - Clock.monotonic())
+      } else {
+        wait_for_input(edit connection, session.has_work())
+      }
+
       if not is_open {
-        write_all(session.close_input(), edit output)
+        outbox.add(session.close_input())
         quiet_since = Clock.monotonic()
       }
     }
 
-    run_round(edit connection, edit lines, edit session, edit output) catch Violation(violation) {
-      return send(edit connection, output + goodbye(violation.message), limits)
+    run_round(
+      edit connection,
+      edit lines,
+      edit session,
+      edit outbox,
+      is_backed_up,
+    ) catch Violation(violation) {
+      return say_goodbye(edit connection, edit outbox, violation.message)
     }
 
-    is_quiet = output.is_empty() and Clock.monotonic() - quiet_since >= max_quiet_time
-    if is_quiet and not session.is_input_open {
-      send_in_parts(edit connection, session.abandon(), limits)
+    quiet_time = Clock.monotonic() - quiet_since
+    if not outbox.is_empty() {
+      unsent = outbox.size
+      write(edit connection, edit outbox, session, limits)
+      if outbox.size < unsent or not is_backed_up {
+        quiet_since = Clock.monotonic()  // Waiting for the application to read doesn't count.
+      } else if quiet_time >= idle_timeout {
+        fail listener.EndReason.aborted
+      }
+    } else if not session.is_input_open and quiet_time >= max_quiet_time {
+      // These may be too many to write out in one round.
+      for part in session.abandon().chunks(max_round_turns) {
+        outbox.add(part)
+        write(edit connection, edit outbox, session, limits)
+        if not tasks.yield_now() { fail listener.EndReason.aborted }
+      }
     }
 
-    if not output.is_empty() {
-      send(edit connection, replace(edit output, ""), limits)
-      quiet_since = Clock.monotonic()  // Waiting for the application to read doesn't count.
-    }
-
-    if not tasks.yield_now() and not session.is_idle() { fail listener.EndReason.aborted }
+    is_idle = session.is_idle() and outbox.is_empty()
+    if not tasks.yield_now() and not is_idle { fail listener.EndReason.aborted }
   }
 
   if connection.buffered_size() > 0 {
-    send(edit connection, goodbye("the last line has no line break"), limits)
+    say_goodbye(edit connection, edit outbox, "the last line has no line break")
   }
 }
 
@@ -80,42 +103,79 @@ fn wait_for_input(edit connection: Connection, has_work: Bool) -> Bool {
   true
 }
 
-fn send(edit connection: Connection, output: Str, limits: Limits) {
-  connection.send_while_reading(output, limits.max_unread_input)
+// Like `wait_for_input`, but it also ends once there's room to write.
+fn wait_for_input_or_room(edit connection: Connection, timeout: Duration) -> Bool {
+  sockets = [connection.socket]
+  _ = tasks.limit_waits(timeout, () => Net.wait_for_any(sockets, sockets))
+
+  // A message may be half written, so no goodbye can follow it.
+  wait_for_input(edit connection, has_work: true) catch _ { fail listener.EndReason.aborted }
 }
 
-// For messages that are too many to write out in one round.
-fn send_in_parts(edit connection: Connection, messages: [Message], limits: Limits) {
-  for part in messages.chunks(max_round_turns) {
-    var output = ""
-    write_all(part, edit output)
-    send(edit connection, output, limits)
-    if not tasks.yield_now() { fail listener.EndReason.aborted }
+// Writes what there's room for. An application may read nothing until its answer has been taken, so
+// this only waits for room if no answer can come, or so many renders have failed that it has to.
+fn write(edit connection: Connection, edit outbox: Outbox, session: Session, limits: Limits) {
+  while not outbox.is_empty() {
+    front = outbox.front()
+    if not session.is_input_open or session.is_flooded() or outbox.size > limits.max_unsent {
+      connection.send_while_reading(front, limits.max_unread_input)
+      outbox.skip(front.size)
+    } else {
+      :sent(count) = Net.write_some(connection.socket, front) else fail listener.EndReason.aborted
+      is_full = count < front.size
+      outbox.skip(count)
+      if is_full { return }
+    }
   }
 }
 
+// Writes the last messages, and drops any answers that the application sends before it reads them.
+fn say_goodbye(edit connection: Connection, edit outbox: Outbox, message: Str) {
+  outbox.add([:error(Goodbye { message })])
+  socket = connection.socket
+  tasks.cancel_when(
+    () => while not outbox.is_empty() {
+      connection.send(outbox.front())
+      connection.flush()
+      outbox.skip(outbox.front().size)
+    },
+    () => {
+      var input = List<u8>()
+      while Net.read(socket, edit input, max_round_size) is :ok(_) { input.clear() }
+      _ = tasks.sleep(forever)
+    },
+  )
+}
+
 // Requests and turns alternate, so that neither a flood of one nor the other holds everything up.
+// While earlier messages are backed up, requests are still acted on, but no render has a turn.
 fn run_round(
   edit connection: Connection,
   edit lines: LineReader,
   edit session: Session,
-  edit output: Text,
+  edit outbox: Outbox,
+  is_backed_up: Bool,
 ) {
   deadline = Clock.monotonic() + max_round_time
+  full_size = outbox.size + max_round_size
   for _ in 0..max_round_turns {
     if session.take_next() is some(line) {
       // No turn follows this, or a batch of short renders would never let a request in.
-      write_all(session.apply(prepare(line, () => session.prepare_next(line))), edit output)
+      outbox.add(session.apply(prepare(line, () => session.prepare_next(line))))
     } else {
       if lines.has_line(connection) {
         line = lines.take_line(edit connection)
-        write_all(session.apply(prepare(line, () => session.prepare(line))), edit output)
+        outbox.add(session.apply(prepare(line, () => session.prepare(line))))
+      } else if is_backed_up {
+        return
       }
 
-      write_all(session.work(() => Clock.monotonic() >= deadline), edit output)
+      if not is_backed_up {
+        outbox.add(session.work(() => Clock.monotonic() >= deadline))
+      }
     }
 
-    if output.size >= max_round_size or Clock.monotonic() >= deadline { return }
+    if outbox.size >= full_size or Clock.monotonic() >= deadline { return }
   }
 }
 
@@ -123,10 +183,6 @@ fn run_round(
 fn prepare(line: [u8], parse: pure fn() -> Command fails Violation) -> Command {
   if line.size <= max_quick_line_size { return parse() }
   cores.compute(parse) else fail listener.EndReason.aborted
-}
-
-fn write_all(messages: [Message], edit output: Text) {
-  for message in messages { message.write_line(edit output) }
 }
 
 // Finds lines in the connection's buffer. The listener's own `read_line` would wait for the rest of
@@ -152,12 +208,6 @@ fn LineReader.take_line(edit self, edit connection: Connection) -> List<u8> fail
   line
 }
 
-fn goodbye(message: Str) -> Text {
-  var line = ""
-  Message.error(Goodbye { message }).write_line(edit line)
-  line
-}
-
 // The listener calls this whenever a connection ends, unless handle_connection returned normally.
 pub fn send_goodbye(socket: net.Conn, reason: listener.EndReason) {
   message = match reason {
@@ -168,5 +218,7 @@ pub fn send_goodbye(socket: net.Conn, reason: listener.EndReason) {
     :stopped(_) | :closed | :aborted => return
   }
 
-  _ = Net.write(socket, goodbye(message))
+  var line = ""
+  Message.error(Goodbye { message }).write_line(edit line)
+  _ = Net.write(socket, line)
 }

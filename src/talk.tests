@@ -39,6 +39,12 @@ fn serve_one(port: net.Conn, limits: Limits = Limits {}) {
   :ok(socket) = Net.accept(port) else panic("the application connects")
   var connection = listener.wrap_outgoing(socket.id(), idle_timeout)
   handle_connection(edit connection, limits)
+
+  // Like the listener, this reads to the end, since closing with input unread resets the peer.
+  Net.shutdown(socket)
+  loop {
+    _ = connection.read_some(1 << 20) catch :closed { break }
+  }
 }
 
 fn call(requests: [Text], habits: Habits) -> Heard {
@@ -84,7 +90,13 @@ fn for_each(count: Size, what: Str) -> List<Text> { List.filled_by(count, at => 
 test "a batch still runs after the sending side is closed" {
   last = [request("hi", "Hi", is_batch: true), request("a", `A{{x}}`, is_batch: true)]
   messages = converse(batch_of(100, `{{x}}`) + last).messages
-  expect messages[..200] == for_each(100, "x") + for_each(100, "unanswered")
+
+  // The close may be seen before all of the first 100 have asked.
+  (asks, endings) = (for_each(100, "x"), for_each(100, "unanswered"))
+  expect messages[..200].sorted_by(message => endings.has(message)) == asks + endings
+  for at in 0..100 {
+    expect messages[..messages.find(endings[at]) else 0].has(asks[at])
+  }
 
   // The last two run side by side.
   expect messages[200..].sorted_by(message => message[0])
@@ -137,12 +149,14 @@ fn with_plain_application(limits: Limits, act: concurrent fn(edit Plain)) {
   )
 }
 
-// Time only passes here when neither side can move.
-fn Plain.can_send(self, line: Str) -> Bool {
-  tasks.limit_waits(1m, () => Net.write(@socket, "{line}\n")) is :sent
+// Returns what was left to send when it gave up. A minute only passes if neither side can move.
+fn Plain.try_to_send(self, line: Str) -> Text {
+  whole = "{line}\n"
+  (_, count) = net.write_counted(@socket, whole, 1m)
+  whole[count..]
 }
 
-fn Plain.send(self, line: Str) { expect @can_send(line) }
+fn Plain.send(self, line: Str) { expect @try_to_send(line) == "" }
 
 fn Plain.receive(edit self) -> json.Tree { json.parse(@connection.read_line(1 << 20)).tree() }
 
@@ -221,6 +235,30 @@ test "nor does one that has sent a bad line, and has yet to read of it" {
       app.send(answer_request(ask, json.quote("x".repeat(50_000))))
     }
 
-    expect List.filled_by(3, _ => app.receive().at("type").text()) == ["text", "done", "error"]
+    expect List.filled_by(2, _ => app.receive().at("type").text()) == ["text", "error"]
+  })
+}
+
+// Sends renders until it's made to wait. Returns how many it began, and the rest of the last.
+fn Plain.flood(self, template: Str) -> (Size, Text) {
+  for count in 1..5000 {
+    rest = @try_to_send(request("r{count}", template))
+    if not rest.is_empty() { return (count, rest) }
+  }
+
+  panic("it's never made to wait")
+}
+
+test "one that keeps sending renders and never reads is made to wait, and loses none" {
+  (template, ending) = each(("x".repeat(1000), "done"), (`{{}}`, "syntax"))
+  limits = Limits { max_weight: 1 << 20, max_unread_input: 100_000, max_unsent: 50_000 }
+  with_plain_application(limits, app => {
+    (count, rest) = app.flood(template)
+    for at in 0..count {
+      if at == count - 1 { app.connection.send(rest) }
+      var message = app.receive()
+      if message.at("type").text() == "text" { message = app.receive() }
+      expect (message.at("code").opt_text() else message.at("type").text()) == ending
+    }
   })
 }
