@@ -262,3 +262,13 @@ test "one that keeps sending renders and never reads is made to wait, and loses 
     }
   })
 }
+
+test "a cancel and an urgent render don't wait for short letters that a quick reader takes" {
+  with_plain_application(Limits {}, app => {
+    app.send(
+      (batch_of(300, "Dear Ann") + [cancel_request("r299"), request("now", "Hi")]).join("\n")
+    )
+    expect app.receive().at("code").opt_text() == "canceled"
+    expect app.receive().at("render").text() == "now"
+  })
+}

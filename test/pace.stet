@@ -61,9 +61,32 @@ fn blocking_render(edit app: Application) {
   check(app.finish() == ("Hi", "done"), "the connection carries on")
 }
 
+fn cancel_behind_unread_batch(edit app: Application) {
+  records = json.object().text("a", "x".repeat(1000)).finish()
+  for i in 1..=20_000 { send_blocking(app, batch_request("r{i}", `{{a}}`, records)) }
+  send_blocking(app, `{"type":"cancel","render":"r20000"}`)
+  send_blocking(app, render_request("now", "Hi"))
+  _ = tasks.sleep(3s)
+
+  var done = Set<Text>(), is_canceled = false
+  while done.size + Int(is_canceled) < 20_001 {
+    message = app.receive()
+    render = message.at("render").text()
+    if render == "r20000" {
+      is_canceled = message.at("code").opt_text() == "canceled"
+      check(is_canceled, "the canceled letter sends nothing else")
+    } else if message.at("type").text() != "text" {
+      check(message.at("type").text() == "done", "the others are done")
+      check(render != "r10000" or done.has("now"), "the urgent render doesn't wait for the batch")
+      done.add(render)
+    }
+  }
+}
+
 fn main() {
   application.with_server(port => {
     try_out(port, blocking_batch)
     try_out(port, blocking_render)
+    try_out(port, cancel_behind_unread_batch)
   })
 }
