@@ -272,3 +272,38 @@ test "a cancel and an urgent render don't wait for short letters that a quick re
     expect app.receive().at("render").text() == "now"
   })
 }
+
+// Reads up to the next message for this render, and expects that little comes before it.
+fn Plain.receive_soon(edit self, render: Str) -> json.Tree {
+  // The network, the application's own buffer and one round may each hold 64 KB, and a round may
+  // go a letter over that.
+  var allowance = 3 * (64 << 10) + 2 * Bulk.large.size
+  loop {
+    message = @receive()
+    if message.at("render").text() == render { return message }
+    allowance -= message.at("text").opt_text()?.size else 0
+    expect allowance >= 0
+  }
+}
+
+type LetterCount = Int where 150 <= it <= 300
+
+test "a request only waits for the messages that are already on their way" (
+  count: LetterCount,
+  letter: Bulk,
+  is_one_turn: Bool,
+  is_reader_slow: Bool,
+) {
+  with_plain_application(Limits {}, app => {
+    last = "r{count - 1}"
+    template = "x".repeat(letter.size) + if is_one_turn { "" } else { `{{1}}`.repeat(100) }
+    app.send((batch_of(count, template) + [cancel_request(last)]).join("\n"))
+    if is_reader_slow { _ = tasks.sleep(1s) }
+    expect app.receive_soon(last).at("code").opt_text() == "canceled"
+
+    app.send(request("now", `{{name}}`))
+    ask = app.receive_soon("now").at("ask").int()
+    app.send(answer_request(ask, `"Ann"`))
+    expect app.receive_soon("now").at("text").text() == "Ann"
+  })
+}
