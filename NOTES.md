@@ -2,6 +2,7 @@
 
 ## Open questions
 - Is a document within the limit on steps if it fails early, and only what follows its failure would pass the limit? It's taken to be, since it never fails as `limit`. So work ahead stops only from the place where the limit falls, and goes on before it.
+- Should a batch that passes the limits on waiting renders (100,000, or 128 MiB) be made to wait, rather than have the rest fail as `overloaded`? They fail, as README.md says, since a cancel behind them mustn't wait. That goes for short letters that need no answers too.
 
 ## Rules that always hold
 1. My document reads the same whatever order I answer the callbacks in. If it fails, it fails at the same place, for the same reason.
@@ -20,13 +21,14 @@
 14. Every column that's printed is exactly as wide as I asked, and no character is split.
 15. A document that's within the limit on steps never stops working ahead because of that limit.
 16. No amount is ever printed with some of it cut off.
-17. Reading slowly never hangs my connection.
+17. Reading slowly never hangs my connection, or keeps a cancel waiting for a batch.
 
 Rules 1 and 4 give way to the limits in README.md: a render that's canceled, left unanswered, abandoned or out of memory stops wherever it has got to, and work ahead of a hole is bounded.
 
 ## Other rules that a user would notice
 - A fragment that includes itself fails as soon as the second include is reached, even if the data would end the recursion. One in a branch that isn't taken is never reached, and does no harm.
 - A batch render that can start does so before any later request is acted on, and before other renders work ahead into the room.
+- A batch and the other renders have every second turn while both have work. The batch has none while its own lines, or cancels, are still coming in.
 - A waiting render's line counts as it was sent, up to its line feed, so a carriage return before that counts too.
 - Once the sending side is closed, a render fails as `unanswered` as soon as it can do no more without an answer, even while others are busy. Until then it may still send asks, which count as messages.
 - An ask has no time limit of its own. An application that can't answer one refuses it, or cancels the render.

@@ -31,8 +31,11 @@ pub type Session {
   batch: Set<ActiveId> = Set(),
   backlog: Backlog = Backlog.new(),
 
-  // Whose turn is next. A render that ends while it's here is skipped.
+  // Whose turn is next. A render that ends while it's here is skipped. The batch has a queue of its
+  // own, and the two alternate, so that no other render waits for all of the batch's turns.
   queue: Deque<ActiveId> = Deque(),
+  batch_queue: Deque<ActiveId> = Deque(),
+  is_batch_next: Bool = false,
 
   // The renders that would work ahead if there were room. Another render may be the one to make it.
   held_back: Set<ActiveId> = Set(),
@@ -51,11 +54,15 @@ pub type Session {
     if (old self).forgets_none() { @forgets_none() }
   }
 
-// A render that has work is in the queue, or is held back if all that it can do is work ahead.
+spec fn Session.is_in_queue(self, id: ActiveId) -> Bool {
+  @queue.items().has(id) or @batch_queue.items().has(id)
+}
+
+// A render that has work is in a queue, or is held back if all that it can do is work ahead.
 // None rests once the input is closed.
 spec fn Session.is_scheduled(self, id: ActiveId) -> Bool {
   active = @renders.get(id) else return true
-  if active.is_queued { return @queue.items().has(id) }
+  if active.is_queued { return @is_in_queue(id) }
   @is_input_open
     and not active.render.has_work(false)
     and (@held_back.has(id) or not active.render.has_work(true))
@@ -68,7 +75,7 @@ spec fn Session.forgets_none(self) -> Bool {
 spec fn Session.forgets_none_but(self, changed: ActiveId) -> Bool {
   every id: ActiveId {
     if id == changed {
-      @renders.get(id)?.is_queued != true or @queue.items().has(id)
+      @renders.get(id)?.is_queued != true or @is_in_queue(id)
     } else {
       @is_scheduled(id)
     }
@@ -112,7 +119,7 @@ pub fn Session.has_work(self) -> Bool {
     every id: ActiveId { not @renders.has(id) }
   }
 
-  not @queue.is_empty() or @can_resume_one() or @can_start_next()
+  not (@queue.is_empty() and @batch_queue.is_empty()) or @can_resume_one() or @can_start_next()
 }
 
 fn Session.can_resume_one(self) -> Bool { not @held_back.is_empty() and @has_room_to_work_ahead() }
@@ -133,6 +140,16 @@ pub type Command =
   | cancel(ActiveId)
   | cancel_waiting(name: Text)
   | ignore
+
+// Whether the batch should wait for any request that has come after this one. If a turn followed
+// each line of a batch, the batch would be rendered by the time that a later cancel was seen.
+pub fn Command.holds_batch_back(self) -> Bool {
+  match self {
+    :start(_, _, is_batch) => is_batch
+    :fill(_, _) => false
+    :wait(_) | :reject(_, _) | :late_reply | :cancel(_) | :cancel_waiting(_) | :ignore => true
+  }
+}
 
 // Does the part of a request that takes time in proportion to its size. This changes nothing, so it
 // can run on another thread. Apply its result before anything else happens to the session.
@@ -270,14 +287,19 @@ fn Session.carry_on(edit self, id: ActiveId) -> List<Message> {
 fn Session.enqueue(edit self, id: ActiveId) {
   claim if (old self).forgets_none_but(id) { @forgets_none() }
 
-  if not replace(edit @renders.at(id).is_queued, true) { @queue.push_back(id) }
+  if replace(edit @renders.at(id).is_queued, true) { return }
+  if @batch.has(id) { @batch_queue.push_back(id) } else { @queue.push_back(id) }
 }
 
 // The other half is for new renders, and for the answers that let text leave.
 fn Session.has_room_to_work_ahead(self) -> Bool { @weight < @limits.max_weight / 2 }
 
 // Gives the next render a turn, unless a batch render has to start first.
-pub fn Session.work(edit self, is_time_up: fn() -> Bool) -> List<Message> {
+pub fn Session.work(
+  edit self,
+  is_time_up: fn() -> Bool,
+  skips_batch: Bool = false,
+) -> List<Message> {
   if @can_start_next() { return [] }
 
   // They resume one at a time, since the first few may use up the room again.
@@ -288,7 +310,11 @@ pub fn Session.work(edit self, is_time_up: fn() -> Bool) -> List<Message> {
   }
 
   prove if (old self).forgets_none() { @forgets_none() }
-  id = @queue.pop_front() else return []
+  is_batch =
+    not skips_batch and not @batch_queue.is_empty() and (@is_batch_next or @queue.is_empty())
+  next = if is_batch { @batch_queue.pop_front() } else { @queue.pop_front() }
+  id = next else return []
+  @is_batch_next = not is_batch
   may_work_ahead = @has_room_to_work_ahead()
   edit active = @renders.get(id) else return []
   active.is_queued = false

@@ -661,3 +661,19 @@ test "even the widest columns stay within the connection's memory, wherever they
   )
   pile_up(`{{never}}` + rows_of(row), record: json.quote(each("x", "é", "😀").repeat(200)))
 }
+
+test "a batch and the other renders have every second turn, however many each has" {
+  var session = Session.new()
+  for (render, batch) in [("b1", true), ("b2", true), ("b3", true), ("p1", false), ("p2", false)] {
+    start = Start { render, template: `{{1}}`.repeat(1000), batch }
+    expect session.apply(session.prepare_start(start)) == []
+  }
+
+  skips_batch = each(false, true)
+  turns = List.filled_by(6, _ => {
+    [:text(chunk)] = session.work(() => false, skips_batch) else panic("each turn has some text")
+    chunk.render
+  })
+
+  expect turns.join(" ") == if skips_batch { "p1 p2 p1 p2 p1 p2" } else { "p1 b1 p2 b2 p1 b3" }
+}

@@ -43,9 +43,9 @@ pub fn handle_connection(edit connection: Connection, limits: Limits = Limits {}
       // A shutdown doesn't wait for an idle connection.
       if session.is_idle() and not is_backed_up { connection.mark_idle() }
       is_open = if is_backed_up {
-        wait_for_input_or_room(edit connection, quiet_since + idle_timeout - Clock.monotonic())
+        wait_for_input_or_room(edit connection, edit lines, quiet_since + idle_timeout)
       } else {
-        wait_for_input(edit connection, session.has_work())
+        wait_for_input(edit connection, edit lines, session.has_work())
       }
 
       if not is_open {
@@ -93,23 +93,36 @@ pub fn handle_connection(edit connection: Connection, limits: Limits = Limits {}
 
 // Returns false if the application has closed its sending side. It may still be reading. While
 // there's work to do, this only takes the input that has already arrived.
-fn wait_for_input(edit connection: Connection, has_work: Bool) -> Bool {
+fn wait_for_input(edit connection: Connection, edit lines: LineReader, has_work: Bool) -> Bool {
   timeout = if has_work { 0s } else { idle_timeout }
-  event = connection.wait_for_more_input_or(never_woken, timeout, () => false) catch :closed {
+  {
+    var event = connection.wait_for_more_input_or(never_woken, timeout, () => false)
+    if event is :timed_out and not has_work { fail listener.EndReason.idle }
+
+    // A line that has arrived may take many reads, and no turns should come between those.
+    while event is :input and not lines.has_line(connection) {
+      event = connection.wait_for_more_input_or(never_woken, 0s, () => false)
+    }
+  } catch :closed {
     return false
   }
 
-  if event is :timed_out and not has_work { fail listener.EndReason.idle }
   true
 }
 
 // Like `wait_for_input`, but it also ends once there's room to write.
-fn wait_for_input_or_room(edit connection: Connection, timeout: Duration) -> Bool {
+fn wait_for_input_or_room(
+  edit connection: Connection,
+  edit lines: LineReader,
+  deadline: MonotonicTime,
+) -> Bool {
   sockets = [connection.socket]
-  _ = tasks.limit_waits(timeout, () => Net.wait_for_any(sockets, sockets))
+  _ = tasks.limit_waits(deadline - Clock.monotonic(), () => Net.wait_for_any(sockets, sockets))
 
   // A message may be half written, so no goodbye can follow it.
-  wait_for_input(edit connection, has_work: true) catch _ { fail listener.EndReason.aborted }
+  wait_for_input(edit connection, edit lines, has_work: true) catch _ {
+    fail listener.EndReason.aborted
+  }
 }
 
 // Writes what there's room for. An application may read nothing until its answer has been taken, so
@@ -148,7 +161,8 @@ fn say_goodbye(edit connection: Connection, edit outbox: Outbox, message: Str) {
 }
 
 // Requests and turns alternate, so that neither a flood of one nor the other holds everything up.
-// While earlier messages are backed up, requests are still acted on, but no render has a turn.
+// But a batch has no turns while its own lines, or cancels, are still coming in. And while earlier
+// messages are backed up, requests are still acted on, but no render has a turn.
 fn run_round(
   edit connection: Connection,
   edit lines: LineReader,
@@ -158,6 +172,7 @@ fn run_round(
 ) {
   deadline = Clock.monotonic() + max_round_time
   full_size = outbox.size + max_round_size
+  var skips_batch = false
   for _ in 0..max_round_turns {
     if session.take_next() is some(line) {
       // No turn follows this, or a batch of short renders would never let a request in.
@@ -165,13 +180,15 @@ fn run_round(
     } else {
       if lines.has_line(connection) {
         line = lines.take_line(edit connection)
-        outbox.add(session.apply(prepare(line, () => session.prepare(line))))
-      } else if is_backed_up {
-        return
+        command = prepare(line, () => session.prepare(line))
+        skips_batch = command.holds_batch_back()
+        outbox.add(session.apply(command))
+      } else if is_backed_up or skips_batch {
+        return  // More lines may have arrived.
       }
 
       if not is_backed_up {
-        outbox.add(session.work(() => Clock.monotonic() >= deadline))
+        outbox.add(session.work(() => Clock.monotonic() >= deadline, skips_batch))
       }
     }
 

@@ -273,8 +273,11 @@ test "a cancel and an urgent render don't wait for short letters that a quick re
   })
 }
 
-// Reads up to the next message for this render, and expects that little comes before it.
-fn Plain.receive_soon(edit self, render: Str) -> json.Tree {
+// After a pause, reads up to the next message for this render, and expects that little comes before
+// it.
+fn Plain.receive_soon(edit self, render: Str, pause: Duration) -> json.Tree {
+  _ = tasks.sleep(pause)
+
   // The network, the application's own buffer and one round may each hold 64 KB, and a round may
   // go a letter over that.
   var allowance = 3 * (64 << 10) + 2 * Bulk.large.size
@@ -294,16 +297,21 @@ test "a request only waits for the messages that are already on their way" (
   is_one_turn: Bool,
   is_reader_slow: Bool,
 ) {
+  // What a quick reader takes while its request is still on the network isn't the server's doing.
+  if not is_reader_slow {
+    fake_net.Network.set_faults(fake_net.Faults { max_delay_ms: 0 })
+  }
+
+  pause = if is_reader_slow { 1s } else { 0s }
   with_plain_application(Limits {}, app => {
     last = "r{count - 1}"
     template = "x".repeat(letter.size) + if is_one_turn { "" } else { `{{1}}`.repeat(100) }
     app.send((batch_of(count, template) + [cancel_request(last)]).join("\n"))
-    if is_reader_slow { _ = tasks.sleep(1s) }
-    expect app.receive_soon(last).at("code").opt_text() == "canceled"
+    expect app.receive_soon(last, pause).at("code").opt_text() == "canceled"
 
     app.send(request("now", `{{name}}`))
-    ask = app.receive_soon("now").at("ask").int()
+    ask = app.receive_soon("now", pause).at("ask").int()
     app.send(answer_request(ask, `"Ann"`))
-    expect app.receive_soon("now").at("text").text() == "Ann"
+    expect app.receive_soon("now", pause).at("text").text() == "Ann"
   })
 }
