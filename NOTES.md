@@ -1,7 +1,6 @@
 # Notes
 
 ## Open questions
-- Is a document within the limit on steps if it fails early, and only what follows its failure would pass the limit? It's taken to be, since it never fails as `limit`. So work ahead stops only from the place where the limit falls, and goes on before it.
 - Should a batch that passes the limits on waiting renders (100,000, or 128 MiB) be made to wait, rather than have the rest fail as `overloaded`? They fail, as README.md says, since a cancel behind them mustn't wait. That goes for short letters that need no answers too.
 
 ## Rules that always hold
@@ -36,6 +35,7 @@ Rules 1 and 4 give way to the limits in README.md: a render that's canceled, lef
 - A line that isn't a request, an answer to an ask that was never made, or a render whose name is in use closes the connection. A request's unknown fields are ignored.
 - A template or a fragment is parsed whole, so a syntax error fails it even in a branch that isn't taken, and none of its own text is sent.
 - A record that's too deep, repeats a field or has too long a number fails the render as `bad_answer`, where it's first used.
+- A document that fails before the limit on steps is within that limit, even if what follows its failure would pass it.
 - A render that's going to fail may ask for things after the failure, until it knows of that failure.
 - Keys are told apart by spelling, so `7`, `7.0` and `"7"` are three asks. A key that's worked out is spelled as it would print, so `p(6.0 + 1)` asks for `7.0`.
 - A text counts as a number by its spelling alone, however long it is and whatever made it. So `money(0, 2, ",", ".")` doesn't pass a test, and `money(1234, 0, ".", ",")` counts as 1.234.
