@@ -83,10 +83,59 @@ fn cancel_behind_unread_batch(edit app: Application) {
   }
 }
 
+fn shop_record(name: Str, key: Int) -> Text {
+  if name == "product" { return json.object().text("name", "p{key}").finish() }
+  lines = json.encode(List.filled_by(3, at => 10 * key + at))
+  json.object().raw("lines", lines).raw("open", "true").int("buyer", key).finish()
+}
+
+const never_woken = tasks.Notify.new()
+
+// Answers each ask 10 ms after it arrives. Returns the text, and how many asks there were.
+fn statement(edit app: Application, template: Str) -> (Text, Int) {
+  deadline = Clock.monotonic() + 5s
+  app.send(render_request("a", template, ids(10_000)))
+  var due = Deque<(MonotonicTime, Int, Text)>(), text = "", asks = 0
+  loop {
+    check(Clock.monotonic() < deadline, "it takes under five seconds")
+    while due.first() is some((time, ask, value)) and time <= Clock.monotonic() {
+      app.answer(ask, value)
+      due.pop_front()
+    }
+
+    if app.connection.wait_for_input_or(never_woken, 1ms, () => false) is not :input { continue }
+    message = app.receive()
+    match message.at("type").text() {
+      "text" => text.add(message.at("text").text())
+      "ask" => {
+        value = shop_record(message.at("record").text(), message.at("key").int())
+        due.push_back((Clock.monotonic() + 10ms, message.at("ask").int(), value))
+        asks += 1
+      }
+      other => {
+        check(other == "done", "it's done")
+        return (text, asks)
+      }
+    }
+  }
+}
+
+fn long_statements(edit app: Application) {
+  ending = "\n" + `{{end}}{{end}}`
+  nested = `{{for id in ids}}{{for sku in order(id).lines}}{{product(sku).name}}` + ending
+  lines = List.filled_by(30_000, at => "p{at / 3 * 10 + at % 3}\n").join("")
+  check(statement(edit app, nested) == (lines, 40_000), "each line of each order is there")
+
+  branching = `{{for id in ids}}{{if order(id).open}}{{product(order(id).buyer).name}}` + ending
+  buyers = List.filled_by(10_000, at => "p{at}\n").join("")
+  check(statement(edit app, branching) == (buyers, 20_000), "each order's buyer is there")
+}
+
 fn main() {
   application.with_server(port => {
     try_out(port, blocking_batch)
     try_out(port, blocking_render)
     try_out(port, cancel_behind_unread_batch)
+    try_out(port, long_statements)
   })
 }
