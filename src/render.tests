@@ -486,3 +486,66 @@ test "nothing past the limit on steps is asked for, even when earlier work moves
   expect render.give("a", "1")
     == Turn { text: "1", ending: :failed(Problem { fault: :too_many_steps(500) }) }
 }
+
+// Each level of a statement has to ask for something before it can get to the next.
+table Level  | opening: Str                            | closing: Str | fan_out: Size {
+  short_loop | `{{for k in list3(k)}}`                 | `{{end}}`    | 3
+  long_loop  | `{{for k in list50(k)}}`                | `{{end}}`    | 50
+  branch     | `{{if flag(k)}}`                        | `{{end}}`    | 1
+  lookup     | `{{with k = next(k)}}`                  | `{{end}}`    | 1
+  sum        | `{{if sum(next(s) for s in list3(k))}}` | `{{end}}`    | 1
+}
+
+type Levels = List<Level> where it.size <= 4
+type AnswerOrder = as_asked | reversed | shuffled
+
+// A render of about 3,000 rows, or of 7,500 if one record has more than that below it.
+fn statement(levels: [Level], limits: Limits) -> Render {
+  var source = `{{name(k)}},`, rows = 1
+  for level in reverse levels {
+    if rows * level.fan_out > 7500 { continue }
+    source = level.opening + source + level.closing
+    rows *= level.fan_out
+  }
+
+  xs = json.encode(List.filled_by(3000.ceil_div(rows), at => at + 1))
+  start_with(xs, `{{for k in xs}}` + source + `{{end}}`, limits)
+}
+
+fn Render.answer_for_statement(edit self, need: Need) -> Turn {
+  :record(RecordName { name, key: some(:number(number)) }) = need else panic("each has a key")
+  key = number.int() else panic("each key is whole")
+  value = match name.strip_prefix("list")?.to_int() {
+    some(size) => json.encode(List.filled_by(size, at => 100 * key + at))
+    none => "{key}"
+  }
+
+  @fill(Entry(need, :json(value)))
+  @settle()
+}
+
+// In one round trip, the application answers all the asks that were open at its start.
+test "a long document keeps many asks under way, in any order of answers" (
+  levels: Levels,
+  order: AnswerOrder,
+  seed: u64,
+) {
+  limits = Limits { max_pieces: 256 }
+  var render = statement(levels, limits), rng = random.new(seed)
+  var open = render.settle().needs, asks = 0, round_trips = 0, ending: Ending? = none
+  while not open.is_empty() {
+    if order is :reversed { open.reverse() }
+    if order is :shuffled { rng.shuffle(edit open) }
+    for need in replace(edit open, []) {
+      turn = render.answer_for_statement(need)
+      open.extend(turn.needs)
+      ending = turn.ending
+      asks += 1
+      expect render.pieces.size() <= 4 * limits.max_pieces
+    }
+
+    round_trips += 1
+  }
+
+  expect ending == :done and asks / round_trips >= limits.max_pieces / 32
+}
