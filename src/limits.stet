@@ -4,7 +4,7 @@ pub data Limits {
   // A render fails once it has taken this many steps, counted in reading order.
   max_steps: Int = 10_000_000,
 
-  // A render stops working ahead of a hole while it holds this many pieces.
+  // While a render holds this many pieces, it only works ahead near its front.
   max_pieces: Int = 8192,
 
   // A weight is an estimate of memory, in bytes. Renders stop working ahead once they weigh half of

@@ -6,6 +6,10 @@
 //
 // The parts of an expression are pieces too. One that's finished hands its values and its steps to
 // the next, and goes.
+//
+// A render works ahead anywhere until it's full. But the pieces that fill it may all be far from
+// the front, so after that it sweeps: it goes through the first pieces in order, and runs those
+// that are ready. It begins a sweep about once in each round trip to the application.
 part proofs/render
 
 import ./answers { Answers, Entry, Need }
@@ -30,9 +34,15 @@ const id_weight = 16
 // A render may have twice as many places as pieces, and this many more, before it gives them back.
 const spare_places = 16
 
+// Sweeps may take a render to this many times `max_pieces`. Each reaches just a share of the room
+// that's left, since what it adds can be pushed far back by the next, which needs room too.
+const max_sweep_factor = 4
+const sweep_share = 8
+
 // A piece keeps the count of its own steps, and the render adds that up as the piece leaves. So the
-// limit on steps is also met at the same place whatever the order.
-type Piece { state: State, steps: Size = 0 }
+// limit on steps is also met at the same place whatever the order. `sweep_count` is the render's,
+// from when the piece last ran.
+type Piece { state: State, steps: Size = 0, sweep_count: Int = 0 }
 
 // A job that's `waiting` needs an answer, and one that's `blocked` needs the piece before it.
 type State =
@@ -43,6 +53,9 @@ type State =
   | failed(Problem)
 
 type PieceId = sequence.Id<Piece>
+
+// A sweep has got past `count` pieces, of which this is the last.
+type Sweep { last: PieceId, count: Size }
 
 Piece is Weighted {
   fn weight(self) -> Int {
@@ -68,6 +81,10 @@ pub type Render {
   // The ready pieces, with the one to run next at the end. Some may have run or gone since they
   // were added, but never the last.
   ready: List<PieceId>,
+
+  // The sweep that's under way, and how many have begun.
+  sweep: Sweep? = none,
+  sweep_count: Int = 0,
 
   // What has been asked for and not answered, and the pieces that wait for each.
   holes: Map<Need, List<PieceId>> = Map(),
@@ -189,6 +206,10 @@ fn Render.compact(edit self) {
   new_ids = @pieces.compact()
   @ready = renamed(@ready, new_ids)
   @own_weight -= rename_waiters(edit @holes, new_ids) * id_weight
+  if @sweep is some(sweep) {
+    @sweep = new_ids.get(sweep.last).map(last => Sweep { last, count: sweep.count })
+  }
+
   @places = 0
   @count_places()
 }
@@ -251,7 +272,9 @@ pub fn Render.has_work(self, may_work_ahead: Bool) -> Bool {
   }
 
   first = @pieces.first else return true
-  @pieces.at(first).state is not :waiting(_, _) or @next_ahead(may_work_ahead) is not none
+  @pieces.at(first).state is not :waiting(_, _)
+    or @next_ahead(may_work_ahead) is not none
+    or @may_sweep(first, may_work_ahead)
 }
 
 // Makes at least one move if there's work, even if time is up.
@@ -305,7 +328,15 @@ pub fn Render.take_turn(edit self, may_work_ahead: Bool, is_time_up: fn() -> Boo
       }
       :blocked(_) => panic("the first piece has been handed all of its values")
       :ready(_) => @advance(first, edit turn.needs)
-      :waiting(_, _) => @advance(@next_ahead(may_work_ahead) else break, edit turn.needs)
+      :waiting(_, _) => {
+        ahead = if @may_sweep(first, may_work_ahead) {
+          @sweep_on(first) else continue
+        } else {
+          @next_ahead(may_work_ahead) else break
+        }
+
+        @advance(ahead, edit turn.needs)
+      }
     }
 
     if turn.text.size >= max_turn_text_size or is_time_up() { break }
@@ -361,6 +392,37 @@ fn Render.pass_first(edit self) {
 // back, so a render that's full still gets to its end.
 fn Render.next_ahead(self, may_work_ahead: Bool) -> PieceId? {
   if may_work_ahead and @pieces.size() < @limits.max_pieces { @ready.last() } else { none }
+}
+
+// A sweep is due once the first piece waits for something that's newer than the last sweep's start.
+// That keeps the asks coming, without a search of the pieces after every answer.
+fn Render.may_sweep(self, first: PieceId, may_work_ahead: Bool) -> Bool {
+  may_work_ahead
+    and @pieces.size() >= @limits.max_pieces
+    and (@sweep is not none or @pieces.at(first).sweep_count == @sweep_count)
+}
+
+// Returns the sweep's next piece if that's ready, and otherwise moves past it or ends the sweep.
+fn Render.sweep_on(edit self, first: PieceId) -> PieceId? {
+  claim if result is not none { @pieces.items.size < max_sweep_factor * @limits.max_pieces }
+
+  sweep = if @sweep.take() is some(begun) and @pieces.has(begun.last) {
+    begun
+  } else {
+    @sweep_count += 1
+    Sweep { last: first, count: 1 }
+  }
+
+  room = max_sweep_factor * @limits.max_pieces - @pieces.size()
+  if sweep.count >= room / sweep_share { return none }
+  next = try @pieces.after(sweep.last)
+  if @is_ready(next) {
+    @sweep = sweep
+    return next
+  }
+
+  @sweep = Sweep { last: next, count: sweep.count + 1 }
+  none
 }
 
 // An expression can run for ever in a few pieces, so those alone don't bound the work ahead. The
@@ -425,7 +487,7 @@ fn merged(finished: Piece, results: Stack<Value>, next: Piece) -> Piece {
     :text(_, _) => panic("a tag has no text until it has its value")
   }
 
-  Piece { state, steps: finished.steps + next.steps }
+  Piece { state, steps: finished.steps + next.steps, sweep_count: next.sweep_count }
 }
 
 fn Render.run(edit self, id: PieceId, edit needs: List<Need>) {
@@ -497,7 +559,7 @@ fn Render.run(edit self, id: PieceId, edit needs: List<Need>) {
   }
 
   prove @pieces.position(id) == at
-  piece = Piece { state, steps }
+  piece = Piece { state, steps, sweep_count: @sweep_count }
   spec stepped = piece
   @pieces.put(id, piece)
   prove every other, listed in @pieces.items {

@@ -117,7 +117,7 @@ proof fn merged_keeps_trace(
 spec fn is_split(piece: Piece, first: Job, others: [Piece]) -> Bool {
   first.has_one_part() and piece.state is :ready(whole) and match others {
     [] => identical(whole, first)
-    [Piece { state: :ready(rest), steps: 0 }] => whole.reads_as(first, rest)
+    [Piece { state: :ready(rest), steps: 0, .. }] => whole.reads_as(first, rest)
     else => false
   }
 }
