@@ -523,6 +523,7 @@ fn Render.run(edit self, id: PieceId, edit needs: List<Need>) {
     }
   }
 
+  prove @steps_taken == @steps + steps_of(@pieces.items)
   outcome = current.step(@known)
   spec ran = current
   spec reached = outcome
@@ -559,9 +560,11 @@ fn Render.run(edit self, id: PieceId, edit needs: List<Need>) {
   }
 
   prove @pieces.position(id) == at
+  prove @steps_taken == @steps + steps_of(@pieces.items) + steps - @pieces.items[at].steps
   piece = Piece { state, steps, sweep_count: @sweep_count }
   spec stepped = piece
   @pieces.put(id, piece)
+  prove @steps_taken == @steps + steps_of(@pieces.items)
   prove every other, listed in @pieces.items {
     if listed.state is :ready(_) {
       @ready.has(@pieces.ids[other])
