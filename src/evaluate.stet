@@ -18,7 +18,7 @@ pub spec fn Stop.stands(self, known: Answers) -> Bool {
 }
 
 // A short cut for a plain path or test, which is what most tags have. Returns none if it takes a
-// calculation, because it has steps of its own or two parts that could each stop.
+// calculation, because it has steps of its own, two parts that could each stop, or a slow part.
 pub fn at_once(expression: Expression, scope: Scope, known: Answers) -> Value? fails Stop {
   claim if fails :needs(need) { not known.has(need) }
 
@@ -47,6 +47,7 @@ pub fn at_once(expression: Expression, scope: Scope, known: Answers) -> Value? f
       :compare(comparison) => {
         right = try if_ready(operation.operands[1], scope, known)
         left = try at_once(operation.operands[0], scope, known)
+        if left.is_long_numeral() or right.is_long_numeral() { return none }
         :bool(operator.compare(left, comparison, right) catch fault { fail Stop.fault(fault) })
       }
       else => none

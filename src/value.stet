@@ -5,6 +5,7 @@ import json
 // Comparing numbers takes time in proportion to their length.
 pub const max_number_size = 100
 pub const exponent_marks = ascii_set("eE")
+const zero_bytes = ascii_set("-0.")
 
 // A number keeps its spelling, so that a price of 12.50 is printed as it was sent.
 pub type Value =
@@ -93,8 +94,7 @@ pub fn Value.is_set(self) -> Bool {
 }
 
 fn is_zero(number: Str) -> Bool {
-  mantissa = number[..number.find_in(exponent_marks) else number.size]
-  not mantissa.bytes.any(byte => byte is '1'..='9')
+  number.get(number.skip(0, zero_bytes)) is not some('1'..='9')
 }
 
 // Two texts go by their spelling, since they may be codes. Values of different kinds are unequal,
@@ -110,6 +110,11 @@ pub fn Value.equals(self, other: Value) -> Bool? {
 }
 
 fn Value.is_numeric(self) -> Bool { self is (:number(_) | :text(_, :numeral)) }
+
+// One of these may have millions of digits, so it can take milliseconds to compare.
+pub fn Value.is_long_numeral(self) -> Bool {
+  self is :text(text, :numeral) and text.size > max_number_size
+}
 
 // The number that a value is, or that it spells.
 pub fn Value.as_number(self) -> Frozen<json.Number>? {

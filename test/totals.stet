@@ -58,6 +58,15 @@ fn largest_columns(edit app: Application) {
   check(Clock.monotonic() - began < 10s, "the rest of the text costs no time")
 }
 
+// Compares a text of four million digits 50 times in one tag.
+fn longest_numeral(edit app: Application) {
+  records = json.object().text("a", "1".repeat(4_000_000)).finish()
+  app.send(render_request("a", `{{if ` + "a < a or ".repeat(50) + `a > 2}}Y{{end}}`, records))
+  app.send(render_request("b", "Hi"))
+  check(app.finish() == ("Hi", "done"), "another render gets past it")
+  check(app.finish() == ("Y", "done"), "it counts as a number")
+}
+
 fn main() {
   application.with_server(port => {
     try_out(port, answered_backward)
@@ -65,5 +74,6 @@ fn main() {
     try_out(port, runaway_sum)
     try_out(port, deepest_expression)
     try_out(port, largest_columns)
+    try_out(port, longest_numeral)
   })
 }
