@@ -44,7 +44,6 @@ pub type Session {
   // reach a new one with the same name.
   asks: Map<Int, OpenAsk> = Map(),
   last_ask: Int = 0,
-  reply_count: Int = 0,  // with those that came too late
 
   // False once the application has closed its sending side, so that no more answers can come.
   pub readonly is_input_open: Bool = true,
@@ -96,11 +95,10 @@ pub fn Session.is_idle(self) -> Bool { @renders.size() == 0 and @backlog.is_empt
 
 // Whether renders that only wait to be read have filled half of the connection. Further requests
 // can then wait too, and that's better than failing them. They can't while a batch is under way, or
-// if the application may be sending an answer, even for a render that has ended.
+// once there has been an ask, since an answer may then come at any time, even late or again.
 pub fn Session.is_flooded(self) -> Bool {
   has_batch = not (@batch.is_empty() and @backlog.is_empty())
-  may_be_answering = not @asks.is_empty() or @reply_count < @last_ask
-  not (@has_room_to_work_ahead() or has_batch or may_be_answering)
+  @last_ask == 0 and not has_batch and not @has_room_to_work_ahead()
 }
 
 pub fn Session.has_work(self) -> Bool {
@@ -136,7 +134,6 @@ pub type Command =
   | wait(Waiting)
   | reject(name: Text, problem: Problem)
   | fill(ask: Int, entry: Entry)
-  | late_reply
   | cancel(ActiveId)
   | cancel_waiting(name: Text)
   | ignore
@@ -147,7 +144,7 @@ pub fn Command.holds_batch_back(self) -> Bool {
   match self {
     :start(_, _, is_batch) => is_batch
     :fill(_, _) => false
-    :wait(_) | :reject(_, _) | :late_reply | :cancel(_) | :cancel_waiting(_) | :ignore => true
+    :wait(_) | :reject(_, _) | :cancel(_) | :cancel_waiting(_) | :ignore => true
   }
 }
 
@@ -219,7 +216,7 @@ fn Session.prepare_reply(self, number: Int, reply: Reply) -> Command fails Viola
   if not 1 <= number <= @last_ask { fail Violation { message: "there has been no ask {number}" } }
 
   // The application can't know that a render ended while its answer was on the way.
-  ask = @asks.get(number) else return :late_reply
+  ask = @asks.get(number) else return :ignore
   :fill(number, Entry(ask.need, reply))
 }
 
@@ -241,16 +238,11 @@ pub fn Session.apply(edit self, take command: Command) -> List<Message> {
     }
     :reject(name, problem) => [protocol.failure(name, problem)]
     :fill(number, entry) => {
-      @reply_count += 1
       ask = @asks.swap_remove(number) else panic("the ask was open when this was prepared")
       edit active = @renders.at(ask.asker)
       active.asks.swap_remove(number)
       active.render.fill(entry)
       @carry_on(ask.asker)
-    }
-    :late_reply => {
-      @reply_count += 1
-      []
     }
     :cancel(id) => [@interrupt(id, :canceled)]
     :cancel_waiting(name) => {

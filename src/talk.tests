@@ -226,6 +226,15 @@ test "an application that reads between any two answers never hangs" (
   })
 }
 
+test "nor does one that repeats its answers while an unread render fills half of the memory" {
+  with_plain_application(Limits { max_weight: 300_000, max_unread_input: 100_000 }, app => {
+    app.send(request("a", `{{page}}`))
+    answer = answer_request(app.receive().at("ask").int(), json.quote("x".repeat(200_000)))
+    for _ in 0..3 { app.send(answer) }
+    expect List.filled_by(2, _ => app.receive().at("type").text()) == ["text", "done"]
+  })
+}
+
 test "nor does one that has sent a bad line, and has yet to read of it" {
   with_plain_application(Limits { max_unread_input: 100_000 }, app => {
     app.send(request("a", pages))
