@@ -36,7 +36,7 @@ pub const options: listener.Options = listener.Options {
 
 pub fn handle_connection(edit connection: Connection, limits: Limits = Limits {}) {
   var session = Session.new(limits), lines = LineReader {}, outbox = Outbox.new()
-  var quiet_since = Clock.monotonic()  // the last write, the first try at one, or the close
+  var quiet_since = Clock.monotonic()  // This only matters while backed up, or after a close.
   while session.is_input_open or session.has_work() {
     is_backed_up = not outbox.is_empty()
     if session.is_input_open and not lines.has_line(connection) {
@@ -54,6 +54,7 @@ pub fn handle_connection(edit connection: Connection, limits: Limits = Limits {}
       }
     }
 
+    has_request = lines.has_line(connection)
     run_round(
       edit connection,
       edit lines,
@@ -68,7 +69,7 @@ pub fn handle_connection(edit connection: Connection, limits: Limits = Limits {}
     if not outbox.is_empty() {
       unsent = outbox.size
       write(edit connection, edit outbox, session, limits)
-      if outbox.size < unsent or not is_backed_up {
+      if outbox.size < unsent or has_request or not is_backed_up {
         quiet_since = Clock.monotonic()  // Waiting for the application to read doesn't count.
       } else if quiet_time >= idle_timeout {
         fail listener.EndReason.aborted
@@ -126,7 +127,7 @@ fn wait_for_input_or_room(
 }
 
 // Writes what there's room for. An application may read nothing until its answer has been taken, so
-// this only waits for room if no answer can come, or so many renders have failed that it has to.
+// this only waits for room if no answer can come, or if failures have filled the outbox.
 fn write(edit connection: Connection, edit outbox: Outbox, session: Session, limits: Limits) {
   while not outbox.is_empty() {
     front = outbox.front()

@@ -248,6 +248,22 @@ test "nor does one that has sent a bad line, and has yet to read of it" {
   })
 }
 
+// The network shows a reader's progress only in large steps.
+test "one that's still answering isn't reset, however long a message takes to reach it" {
+  with_plain_application(Limits {}, app => {
+    app.send(request("a", pages))
+    asks = List.filled_by(10, _ => app.receive().at("ask").int())
+    app.send(request("b", "x".repeat(200_000)))
+    for ask in asks {
+      _ = tasks.sleep(1m)
+      app.send(answer_request(ask, "1"))
+    }
+
+    heard = List.filled_by(4, _ => app.receive().at("type").text())
+    expect heard.sorted() == ["done", "done", "text", "text"]
+  })
+}
+
 // Sends renders until it's made to wait. Returns how many it began, and the rest of the last.
 fn Plain.flood(self, template: Str) -> (Size, Text) {
   for count in 1..5000 {
