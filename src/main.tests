@@ -3,6 +3,7 @@
 import json
 import tasks
 import server/scenarios { checkpoint, send_sigterm, wait, write_bytes }
+import /test/requests
 
 fn with_server(scenario: fn()) {
   scenarios.run(main, settings: ["--listen", "127.0.0.1:8090"], scenario)
@@ -17,16 +18,12 @@ fn exchange(connection: Str, text: Str) -> List<Text> {
   write_bytes(connection, text, 1s).bytes().utf8_lossy().lines().map(line => copy line)
 }
 
-fn start(connection: Str, render: Str, template: Str) -> List<Text> {
-  request = json.object().text("type", "render").text("render", render).text("template", template)
-  send(connection, request.finish())
+fn start(connection: Str, render: Str, template: Str, records: Str? = none) -> List<Text> {
+  send(connection, requests.render(render, template, records))
 }
 
 fn answer(connection: Str, ask: Int, value: Str) -> List<Text> {
-  send(
-    connection,
-    json.object().text("type", "answer").int("ask", ask).raw("value", value).finish(),
-  )
+  send(connection, requests.answer(ask, value))
 }
 
 fn text(render: Str, text: Str) -> Text {
@@ -54,7 +51,7 @@ test "a line that isn't a request closes the connection" with scenarios {
 
 test "a shutdown doesn't wait for an idle application" with scenarios {
   with_server(() => {
-    _ = send("app", `{"type":"render","render":"a","template":""}`)
+    _ = start("app", "a", "")
     since = checkpoint()
     send_sigterm()
     expect since.exit_codes() == [0]
@@ -81,8 +78,8 @@ test "two renders share a connection, and each has its own records" with scenari
 
 test "records that come with the request aren't asked for" with scenarios {
   with_server(() => {
-    request = `{"type":"render","render":"a","template":"{{price(sku)}}","records":{"sku":7}}`
-    expect send("app", request) == [`{"type":"ask","render":"a","ask":1,"record":"price","key":7}`]
+    expect start("app", "a", `{{price(sku)}}`, `{"sku":7}`)
+      == [`{"type":"ask","render":"a","ask":1,"record":"price","key":7}`]
   })
 }
 
@@ -91,7 +88,7 @@ test "a refusal or a mistake fails one render, and the connection carries on" wi
     _ = start("app", "a", `{{name}}`)
     expect start("app", "b", "Hello\n\{\{}}")
       == [`{"type":"failed","render":"b","code":"syntax","message":"expected a name","line":2}`]
-    expect send("app", `{"type":"refuse","ask":1,"reason":"private"}`) == [
+    expect send("app", requests.refuse(1, "private")) == [
       `{"type":"failed","render":"a","code":"refused","message":"the record name was refused: private","line":1}`,
     ]
     expect start("app", "c", "fine") == [text("c", "fine"), done("c")]
@@ -122,7 +119,7 @@ test "a name that's in use, or an answer to no ask, closes the connection" with 
 
 test "a render goes on while only part of the next line has arrived" with scenarios {
   with_server(() => {
-    request = `{"type":"render","render":"a","template":"` + `{{1}}`.repeat(5000) + `"}`
+    request = requests.render("a", `{{1}}`.repeat(5000))
     expect exchange("app", request + "\n" + `{"type":"render","rend`).last() == done("a")
     expect send("app", `er":"b","template":""}`) == [done("b")]
   })
@@ -152,7 +149,7 @@ test "a connection that's silent for five minutes is closed" with scenarios {
 test "a shutdown gives a render time to finish" with scenarios {
   with_server(() => {
     _ = start("app", "a", `{{name}}`)
-    request = `{"type":"answer","ask":1,"value":"Ann"}`
+    request = requests.answer(1, `"Ann"`)
     (_, reply) = tasks.all(send_sigterm, () => {
       _ = tasks.sleep(500ms)
       send("app", request)
@@ -181,10 +178,10 @@ test "a fragment that includes itself fails that render alone, and names the loo
 test "a cancel ends a render once, and frees its name" with scenarios {
   with_server(() => {
     _ = start("app", "a", `{{name}}`)
-    expect send("app", `{"type":"cancel","render":"a"}`) == [
+    expect send("app", requests.cancel("a")) == [
       `{"type":"failed","render":"a","code":"canceled","message":"the application canceled this render"}`,
     ]
-    expect send("app", `{"type":"cancel","render":"a"}`) == []
+    expect send("app", requests.cancel("a")) == []
     expect answer("app", 1, `"Ann"`) == []
     expect start("app", "a", "new") == [text("a", "new"), done("a")]
   })
@@ -192,7 +189,7 @@ test "a cancel ends a render once, and frees its name" with scenarios {
 
 test "a browser's request starts no render" with scenarios {
   with_server(() => {
-    request = `{"type":"render","render":"a","template":"Hello"}`
+    request = requests.render("a", "Hello")
     reply = write_bytes("browser", "POST / HTTP/1.1\r\nHost: a\r\n\r\n{request}\n", 1s)
     expect reply.is_closed() and not reply.bytes().contains("Hello")
   })
@@ -212,15 +209,14 @@ test "a render that takes many rounds goes on while the application is silent" w
   with_server(() => {
     template = `{{for a in list}}{{for b in list}}{{end}}{{end}}end`
     records = `{"list":[` + "0,".repeat(149) + "0]}"
-    request = json.object().text("type", "render").text("render", "a").text("template", template)
-    expect send("app", request.raw("records", records).finish()) == [text("a", "end"), done("a")]
+    expect start("app", "a", template, records) == [text("a", "end"), done("a")]
   })
 }
 
 test "a render that ended before a bad line is still heard from" with scenarios {
   with_server(() => {
-    request = `{"type":"render","render":"a","template":"Hello"}`
-    expect send("app", request + "\n" + `{"type":"answer","ask":0,"value":1}`)
+    request = requests.render("a", "Hello")
+    expect send("app", request + "\n" + requests.answer(0, "1"))
       == [text("a", "Hello"), done("a"), `{"type":"error","message":"there has been no ask 0"}`]
   })
 }
@@ -230,9 +226,8 @@ test "a render that ended before a bad line is still heard from" with scenarios 
 // whether the render is then done.
 fn is_done_after(pause: Duration, unread_size: Size, sent_size: Size) -> Bool {
   _ = start("app", "slow", `{{name}}`)
-  other = json.object().text("type", "render").text("render", "other")
-  request = other.text("template", "x".repeat(unread_size)).finish()
-  reply = `{"type":"answer","ask":1,"value":"Ann"}` + "\n"
+  request = requests.render("other", "x".repeat(unread_size))
+  reply = requests.answer(1, `"Ann"`) + "\n"
   _ = write_bytes("app", request + "\n" + reply[..sent_size], 0s)
   wait(pause)
   exchange("app", reply[sent_size..]).has(done("slow"))
@@ -253,23 +248,14 @@ test "a pause may last five minutes and no longer, whatever is on its way in eit
   })
 }
 
-fn batch_line(render: Str, template: Str) -> Text {
-  request = json.object().text("type", "render").text("render", render).text("template", template)
-  request.raw("batch", "true").finish()
-}
-
 // The lines of the batch renders r1 to r`count`.
 fn batch_lines(count: Size, template: Str) -> Text {
-  List.filled_by(count, at => batch_line("r{at + 1}", template)).join("\n")
+  List.filled_by(count, at => requests.render("r{at + 1}", template, batch: true)).join("\n")
 }
 
 fn ask(render: Str, number: Int, record: Str) -> Text {
   message = json.object().text("type", "ask").text("render", render)
   message.int("ask", number).text("record", record).finish()
-}
-
-fn cancel_line(render: Str) -> Text {
-  json.object().text("type", "cancel").text("render", render).finish()
 }
 
 fn canceled(render: Str) -> Text {
@@ -284,11 +270,11 @@ test "a batch runs 100 at a time, while other requests are still acted on" with 
     expect answer("app", 7, `"A"`) == [text("r7", "A"), done("r7"), ask("r101", 101, "x")]
 
     expect start("app", "hi", "Hi") == [text("hi", "Hi"), done("hi")]
-    expect send("app", cancel_line("r102")) == [canceled("r102")]
-    expect send("app", cancel_line("r1")) == [canceled("r1"), ask("r103", 102, "x")]
+    expect send("app", requests.cancel("r102")) == [canceled("r102")]
+    expect send("app", requests.cancel("r1")) == [canceled("r1"), ask("r103", 102, "x")]
 
-    expect send("app", batch_line("r104", `{{if`)) == []
-    reply = write_bytes("app", batch_line("r104", "") + "\n", 1s)
+    expect send("app", requests.render("r104", `{{if`, batch: true)) == []
+    reply = write_bytes("app", requests.render("r104", "", batch: true) + "\n", 1s)
     expect reply.bytes().utf8_lossy().trim()
       == `{"type":"error","message":"the render \"r104\" is still waiting"}`
     expect reply.is_closed()
@@ -297,7 +283,8 @@ test "a batch runs 100 at a time, while other requests are still acted on" with 
 
 test "a `batch` that isn't true, false or null closes the connection" with scenarios {
   with_server(() => {
-    reply = write_bytes("app", batch_line("a", "").replace("true", `"yes"`) + "\n", 1s)
+    reply =
+      write_bytes("app", requests.render("a", "", batch: true).replace("true", `"yes"`) + "\n", 1s)
     expect reply.bytes().starts_with(`{"type":"error","message":`) and reply.is_closed()
   })
 }
@@ -307,8 +294,13 @@ test "a waiting render's mistake is reported in its turn, and the next takes its
   with_server(() => {
     _ = send("app", batch_lines(100, `{{x}}`))
     long = `{{y}}` + " ".repeat(40_000)
-    expect send("app", batch_line("bad", `{{}}`) + "\n" + batch_line("long", long)) == []
-    expect send("app", cancel_line("r1")) == [
+    expect send(
+      "app",
+      requests.render("bad", `{{}}`, batch: true)
+        + "\n"
+        + requests.render("long", long, batch: true),
+    ) == []
+    expect send("app", requests.cancel("r1")) == [
       canceled("r1"),
       `{"type":"failed","render":"bad","code":"syntax","message":"expected a name","line":1}`,
       ask("long", 101, "y"),
@@ -319,18 +311,16 @@ test "a waiting render's mistake is reported in its turn, and the next takes its
 test "a request doesn't wait for a batch of short renders to run out" with scenarios {
   with_server(() => {
     _ = send("app", batch_lines(100, `{{x}}`))
-    expect send("app", List.filled_by(50, at => batch_line("s{at}", "")).join("\n")) == []
-    heard = send("app", cancel_line("r1") + "\n" + cancel_line("s49"))
+    expect send(
+      "app",
+      List.filled_by(50, at => requests.render("s{at}", "", batch: true)).join("\n"),
+    ) == []
+    heard = send("app", requests.cancel("r1") + "\n" + requests.cancel("s49"))
     expect heard.size == 51 and heard.has(canceled("s49"))
   })
 }
 
 // These are the cases of the ticket on amounts and totals.
-
-fn start_with(render: Str, template: Str, records: Str) -> List<Text> {
-  request = json.object().text("type", "render").text("render", render).text("template", template)
-  send("app", request.raw("records", records).finish())
-}
 
 // Each line in short: its text, what it asks for or how it ends.
 fn gist(lines: [Text]) -> List<Text> {
@@ -371,7 +361,7 @@ test "a total asks for all that it needs at once, and is the same in any order" 
     template = `{{with net = sum(l.count * product(l.sku).price for l in lines if not l.free)}}`
       + `Net {{net}}, due {{money(net + round(net * rate, 2), 2, ",", ".")}}{{end}}`
     lines = `[{"sku":"pen","count":3},{"sku":"gift","count":1,"free":true},{"sku":"ink","count":1}]`
-    expect gist(start_with("a", template, "\{\"lines\":{lines}}"))
+    expect gist(start("app", "a", template, "\{\"lines\":{lines}}"))
       == ["Net ", `product("pen")?`, `product("ink")?`, "rate?"]
 
     values = [`{"price":412.50}`, `{"price":"4.05"}`, "0.175"]
@@ -382,19 +372,12 @@ test "a total asks for all that it needs at once, and is the same in any order" 
 
 test "a sum reports its first item's failure, whichever reply came first" with scenarios {
   order = each_order_of_three()
-  (first, code) = each(
-    (`{"type":"answer","ask":1,"value":5}`, "wrong_type"),
-    (`{"type":"refuse","ask":1,"reason":"no"}`, "refused"),
-  )
+  (first, code) = each((requests.answer(1, "5"), "wrong_type"), (requests.refuse(1), "refused"))
   with_server(() => {
-    expect gist(start_with("a", `A{{sum(p(k) for k in ks)}}B`, `{"ks":[1,2,3]}`))
+    expect gist(start("app", "a", `A{{sum(p(k) for k in ks)}}B`, `{"ks":[1,2,3]}`))
       == ["A", "p(1)?", "p(2)?", "p(3)?"]
 
-    replies = [
-      first,
-      `{"type":"answer","ask":2,"value":null}`,
-      `{"type":"refuse","ask":3,"reason":"no"}`,
-    ]
+    replies = [first, requests.answer(2, "null"), requests.refuse(3)]
     heard = order.map(at => gist(send("app", replies[at])))
     expect heard.join([]) == [code]
     if order[2] == 0 { expect heard[2] == [code] }
@@ -427,7 +410,7 @@ test "each mistake in an amount has its code" with scenarios {
     }
 
     expect gist(start("app", "a", `{{1e99 + 0}}`)) == ["1" + "0".repeat(99), "done"]
-    expect gist(start_with("a", `{{sum(x for x in xs)}}`, `{"xs":[]}`)) == ["0", "done"]
+    expect gist(start("app", "a", `{{sum(x for x in xs)}}`, `{"xs":[]}`)) == ["0", "done"]
   })
 }
 
@@ -452,7 +435,7 @@ test "an invoice's columns line up, in either order of answers" with scenarios {
     template = `{{for l in lines}}{{left(product(l.sku).name, 12)}}|{{right(l.count, 4)}}|`
       + `{{right(money(l.count * product(l.sku).price, 2, ",", "."), 10)}};{{end}}`
     records = `{"lines":[{"sku":"pen","count":3},{"sku":"ink","count":120}]}`
-    expect gist(start_with("a", template, records)) == [`product("pen")?`, `product("ink")?`]
+    expect gist(start("app", "a", template, records)) == [`product("pen")?`, `product("ink")?`]
 
     values = [`{"name":"Fountain pen, gold nib","price":412.5}`, `{"name":"Ink","price":"4.05"}`]
     heard = order.flat_map(at => answer("app", at + 1, values[at]))
@@ -469,7 +452,7 @@ test "a column asks for both arguments together, and their failures come before 
     expect gist(answer("app", 2, `"3"`)).join("") == "x  Bdone"
 
     expect gist(start("app", "a", `A{{left(a, w)}}B`)) == ["A", "a?", "w?"]
-    replies = [`{"type":"answer","ask":3,"value":null}`, `{"type":"refuse","ask":4,"reason":"no"}`]
+    replies = [requests.answer(3, "null"), requests.refuse(4)]
     expect gist(order.flat_map(at => send("app", replies[at]))) == ["refused"]
   })
 }
@@ -561,6 +544,6 @@ test "a text that's spelled as a number is tested as one, unless it's matched wi
 test "a sum's test counts a text as its number too" with scenarios {
   with_server(() => {
     template = `{{sum(1 for d in ds if d > "9.00")}}`
-    expect gist(start_with("a", template, `{"ds":["10.00","8.50",100]}`)) == ["2", "done"]
+    expect gist(start("app", "a", template, `{"ds":["10.00","8.50",100]}`)) == ["2", "done"]
   })
 }

@@ -1,6 +1,7 @@
 import json
 import random { Rng }
 import tasks
+import /test/requests
 import ./model { Document, Failure, Gap }
 import ./protocol { Ask }
 
@@ -37,20 +38,17 @@ type Application {
   waiting: List<(Int, Text)> = [],
 }
 
-fn Application.send(edit self, request: Str) { @hear(@session.apply(@session.prepare(request))) }
+fn Session.send(edit self, request: Str) -> List<Message> { @apply(@prepare(request)) }
+
+fn Application.send(edit self, request: Str) { @hear(@session.send(request)) }
 
 fn Application.start(edit self, document: Document, is_batch: Bool = false) {
   records = document.enclosed.map(name => {
     "{json.quote(name)}:{document.answer(name) else panic("an enclosed record exists")}"
   })
 
-  request = json.object()
-    .text("type", "render")
-    .text("render", "{@clients.size}")
-    .text("template", model.source(document.parts))
-    .raw("records", "\{{records.join(",")}}")
-    .raw("batch", "{is_batch}")
-    .finish()
+  template = model.source(document.parts)
+  request = requests.render("{@clients.size}", template, "\{{records.join(",")}}", is_batch)
 
   client = @clients.size
   must_wait = is_batch and not (@waiting.is_empty() and @has_room_for_batch())
@@ -91,10 +89,9 @@ fn Application.start_due(edit self) {
 fn Application.answer(edit self, position: Int) {
   question = @questions.swap_remove(position)
   @clients[question.client].answered.add(question.subject)
-  request = json.object().int("ask", question.number)
   @send(match @clients[question.client].document.answer(question.subject) {
-    some(value) => request.text("type", "answer").raw("value", value).finish()
-    none => request.text("type", "refuse").text("reason", model.refusal).finish()
+    some(value) => requests.answer(question.number, value)
+    none => requests.refuse(question.number, model.refusal)
   })
 }
 
@@ -102,7 +99,7 @@ fn Application.answer(edit self, position: Int) {
 fn Application.cancel(edit self, client: Int) {
   was_running = @clients[client].ending is none
   @waiting.retain(((other, _)) => other != client)
-  @send(json.object().text("type", "cancel").text("render", "{client}").finish())
+  @send(requests.cancel("{client}"))
   expect not was_running or @clients[client].code() == "canceled"
   @clients[client].is_canceled = @clients[client].is_canceled or was_running
 }
@@ -372,8 +369,7 @@ test "each waiting render gets its turn, whenever the sending side is closed" (
 test "a busy render doesn't hold up a batch once the sending side is closed" {
   var session = Session.new(Limits { max_batch_running: 1 })
   for (name, template) in [("stuck", `{{x}}`), ("next", "")] {
-    request = json.object().text("type", "render").text("render", name).text("template", template)
-    expect session.apply(session.prepare(request.raw("batch", "true").finish())) == []
+    expect session.send(requests.render(name, template, batch: true)) == []
   }
 
   expect session.settle() == ["x"]
@@ -382,12 +378,12 @@ test "a busy render doesn't hold up a batch once the sending side is closed" {
   expect session.take_next() is some(line) and line.contains("next")
 }
 
-fn Session.start(edit self, render: Str, template: Str) {
-  expect @apply(@prepare_start(Start { render, template })) == []
+fn Session.start(edit self, render: Str, template: Str, records: Str? = none) {
+  expect @send(requests.render(render, template, records)) == []
 }
 
-fn Session.reply(edit self, ask: Int, reply: Reply) -> List<Message> {
-  @apply(@prepare_reply(ask, reply))
+fn Session.answer(edit self, ask: Int, value: Str) -> List<Message> {
+  @send(requests.answer(ask, value))
 }
 
 test "a long render doesn't hold up a short one that starts after it" {
@@ -435,9 +431,9 @@ test "an answer that's too heavy fails its own render, and gives its room back" 
     _ = session.work(() => false)
   }
 
-  heavy: Reply = :json(json.quote("x".repeat(100_000)))
-  expect session.reply(1, heavy) == [protocol.interruption("a", :overloaded)]
-  expect session.reply(2, :json(json.quote("x".repeat(90_000)))) == []
+  heavy = json.quote("x".repeat(100_000))
+  expect session.answer(1, heavy) == [protocol.interruption("a", :overloaded)]
+  expect session.answer(2, json.quote("x".repeat(90_000))) == []
   while session.has_work() {
     expect session.work(() => false).all(message => message is not :failed(_))
   }
@@ -448,8 +444,8 @@ test "an answer that's too heavy fails its own render, and gives its room back" 
 test "an overloaded render's message mentions `batch`, unless it's in one" {
   batch = each(true, false)
   var session = Session.new(Limits { max_weight: 100_000 })
-  start = Start { render: "a", template: "x".repeat(100_000), batch }
-  [:failed(failure)] = session.apply(session.prepare_start(start)) else panic("it's too heavy")
+  request = requests.render("a", "x".repeat(100_000), batch: batch)
+  [:failed(failure)] = session.send(request) else panic("it's too heavy")
   expect failure.code == "overloaded" and failure.message.contains("batch") == not batch
 }
 
@@ -475,13 +471,13 @@ test "renders work ahead again once the connection is back under half full" {
   session.start("other", `{{c}} {{d}}`)
   session.start("gone", `{{e}} {{f}}`)
   expect session.settle() == ["a", "c", "e"]
-  _ = session.apply(session.prepare(`{"type":"cancel","render":"gone"}`))
+  _ = session.send(requests.cancel("gone"))
   expect session.settle() == []
 
   _ = match each(Exit.all) {
-    :canceled => session.apply(session.prepare(`{"type":"cancel","render":"big"}`))
-    :refused => session.reply(1, :refusal("no"))
-    :done => session.reply(1, :json("1"))
+    :canceled => session.send(requests.cancel("big"))
+    :refused => session.send(requests.refuse(1))
+    :done => session.answer(1, "1")
   }
 
   expect session.settle().sorted() == ["b", "d"]
@@ -489,12 +485,12 @@ test "renders work ahead again once the connection is back under half full" {
 
 test "statements that have sent their rows leave a later render room to work ahead" {
   template = `{{head}}{{for r in rows}}{{r}},{{end}}{{foot}}`
-  records: Map<Text, json.RawJson> = Map.of_pairs([("rows", json.encode_raw(List.filled(100, 1)))])
+  records = "\{\"rows\":{json.encode(List.filled(100, 1))}}"
   var session = Session.new(Limits { max_weight: 1 << 20 })
   for at in 0..10 {
-    expect session.apply(session.prepare_start(Start { render: "{at}", template, records })) == []
+    session.start("{at}", template, records)
     expect session.settle() == ["head", "foot"]
-    expect session.reply(2 * at + 1, :json(`"H"`)) == []
+    expect session.answer(2 * at + 1, `"H"`) == []
     expect session.settle() == []
   }
 
@@ -507,19 +503,16 @@ test "statements that have sent their rows leave a later render room to work ahe
 fn statement_endings(count: Int, rows: Int, depth: Int, is_slow: Bool) -> List<Text> {
   header = `{{with a = 1}}`.repeat(depth) + `{{town}}` + `{{end}}`.repeat(depth)
   template = `{{include "header"}}{{for a in list}}{{for b in list}}{{b}}{{end}}{{end}}`
-  list = json.encode_raw(List.filled(rows.isqrt(), 0))
+  records = "\{\"list\":{json.encode(List.filled(rows.isqrt(), 0))}}"
   var session = Session.new(Limits { max_weight: 1 << 20 })
-  for at in 0..count {
-    start = Start { render: "{at}", template, records: Map.of_pairs([("list", list)]) }
-    expect session.apply(session.prepare_start(start)) == []
-  }
+  for at in 0..count { session.start("{at}", template, records) }
 
   var asks = Deque<Ask>(), endings = List<Text>()
   while not session.is_idle() {
     var messages = List<Message>()
     if not (is_slow and session.has_work()) and asks.pop_front() is some(ask) {
       value = if ask.fragment is none { "Leeds" } else { header }
-      messages = session.reply(ask.ask, :json(json.quote(value)))
+      messages = session.answer(ask.ask, json.quote(value))
     } else {
       messages = session.work(() => false)
     }
@@ -563,8 +556,7 @@ fn pile_up(template: Str, record: Str = "0") {
   tasks.isolated(limits: tasks.Limits { memory: 2 * max_weight }, () => {
     var session = Session.new(Limits { max_weight })
     for at in 0..60 {
-      start = json.object().text("type", "render").text("render", "{at}").text("template", template)
-      _ = session.apply(session.prepare(start.raw("records", records).finish()))
+      _ = session.send(requests.render("{at}", template, records))
 
       var asks = List<Ask>()
       loop {
@@ -575,7 +567,7 @@ fn pile_up(template: Str, record: Str = "0") {
         }
 
         ask = asks.pop() else break
-        _ = session.reply(ask.ask, :json(if ask.fragment is none { "1" } else { `"{{never}}"` }))
+        _ = session.answer(ask.ask, if ask.fragment is none { "1" } else { `"{{never}}"` })
       }
     }
 
@@ -665,8 +657,7 @@ test "even the widest columns stay within the connection's memory, wherever they
 test "a batch and the other renders have every second turn, however many each has" {
   var session = Session.new()
   for (render, batch) in [("b1", true), ("b2", true), ("b3", true), ("p1", false), ("p2", false)] {
-    start = Start { render, template: `{{1}}`.repeat(1000), batch }
-    expect session.apply(session.prepare_start(start)) == []
+    expect session.send(requests.render(render, `{{1}}`.repeat(1000), batch: batch)) == []
   }
 
   skips_batch = each(false, true)

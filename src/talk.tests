@@ -3,6 +3,7 @@
 import fake_net
 import json
 import random
+import /test/requests
 
 shared type BusyClock { spent: Duration = 0s }
 
@@ -27,10 +28,10 @@ data Habits { close_after: Duration = 0s, read_after: Duration = 0s }
 data Heard { messages: List<Text>, seconds: Int }
 
 // Sends the requests, and returns all that's heard until the server closes the connection.
-fn converse(requests: [Text], habits: Habits = Habits {}) -> Heard {
+fn converse(lines: [Text], habits: Habits = Habits {}) -> Heard {
   port = net.listen("127.0.0.1", 9000)
   with Clock = BusyClock {} {
-    (_, heard) = tasks.all(() => serve_one(port), () => call(requests, habits))
+    (_, heard) = tasks.all(() => serve_one(port), () => call(lines, habits))
     heard
   }
 }
@@ -47,10 +48,10 @@ fn serve_one(port: net.Conn, limits: Limits = Limits {}) {
   }
 }
 
-fn call(requests: [Text], habits: Habits) -> Heard {
+fn call(lines: [Text], habits: Habits) -> Heard {
   socket = net.connect("127.0.0.1", 9000)
   var connection = listener.wrap_outgoing(socket.id(), idle_timeout), messages = List<Text>()
-  connection.send_while_reading(requests.map(request => request + "\n").join(""), 1 << 20)
+  connection.send_while_reading(lines.map(line => line + "\n").join(""), 1 << 20)
 
   // A sleep wouldn't end while the server is busy.
   close_at = Clock.monotonic() + habits.close_after
@@ -68,14 +69,9 @@ fn call(requests: [Text], habits: Habits) -> Heard {
   Heard { messages, seconds: (Clock.monotonic() - closed_at).seconds() }
 }
 
+// Every render here is sent `xs`, a list of ten items.
 fn request(name: Str, template: Str, is_batch: Bool = false) -> Text {
-  json.object()
-    .text("type", "render")
-    .text("render", name)
-    .text("template", template)
-    .raw("records", "\{\"xs\":{json.encode(List.filled(10, 1))}}")
-    .raw("batch", "{is_batch}")
-    .finish()
+  requests.render(name, template, `{"xs":[1,1,1,1,1,1,1,1,1,1]}`, is_batch)
 }
 
 fn batch_of(count: Size, template: Str) -> List<Text> {
@@ -160,14 +156,6 @@ fn Plain.send(self, line: Str) { expect @try_to_send(line) == "" }
 
 fn Plain.receive(edit self) -> json.Tree { json.parse(@connection.read_line(1 << 20)).tree() }
 
-fn cancel_request(name: Str) -> Text {
-  json.object().text("type", "cancel").text("render", name).finish()
-}
-
-fn answer_request(ask: Int, value: Str) -> Text {
-  json.object().text("type", "answer").int("ask", ask).raw("value", value).finish()
-}
-
 const pages = `{{for n, _ in xs}}{{page(n)}}{{end}}`
 
 table Bulk | size: Size {
@@ -208,8 +196,8 @@ test "an application that reads between any two answers never hangs" (
       match message.at("type").text() {
         "ask" => {
           page = json.quote("x".repeat(orders[at].page.size))
-          for _ in 0..=rng.below(4) / 3 { app.send(answer_request(message.at("ask").int(), page)) }
-          if rng.below(50) == 0 { app.send(cancel_request("{at}")) }
+          for _ in 0..=rng.below(4) / 3 { app.send(requests.answer(message.at("ask").int(), page)) }
+          if rng.below(50) == 0 { app.send(requests.cancel("{at}")) }
         }
         "text" => sizes[at] += message.at("text").text().size
         "done" => {
@@ -229,7 +217,7 @@ test "an application that reads between any two answers never hangs" (
 test "nor does one that repeats its answers while an unread render fills half of the memory" {
   with_plain_application(Limits { max_weight: 300_000, max_unread_input: 100_000 }, app => {
     app.send(request("a", `{{page}}`))
-    answer = answer_request(app.receive().at("ask").int(), json.quote("x".repeat(200_000)))
+    answer = requests.answer(app.receive().at("ask").int(), json.quote("x".repeat(200_000)))
     for _ in 0..3 { app.send(answer) }
     expect List.filled_by(2, _ => app.receive().at("type").text()) == ["text", "done"]
   })
@@ -241,7 +229,7 @@ test "nor does one that has sent a bad line, and has yet to read of it" {
     asks = List.filled_by(10, _ => app.receive().at("ask").int())
     app.send(request("b", "x".repeat(200_000)) + "\nbad")
     for ask in asks {
-      app.send(answer_request(ask, json.quote("x".repeat(50_000))))
+      app.send(requests.answer(ask, json.quote("x".repeat(50_000))))
     }
 
     expect List.filled_by(2, _ => app.receive().at("type").text()) == ["text", "error"]
@@ -256,7 +244,7 @@ test "one that's still answering isn't reset, however long a message takes to re
     app.send(request("b", "x".repeat(200_000)))
     for ask in asks {
       _ = tasks.sleep(1m)
-      app.send(answer_request(ask, "1"))
+      app.send(requests.answer(ask, "1"))
     }
 
     heard = List.filled_by(4, _ => app.receive().at("type").text())
@@ -291,7 +279,7 @@ test "one that keeps sending renders and never reads is made to wait, and loses 
 test "a cancel and an urgent render don't wait for short letters that a quick reader takes" {
   with_plain_application(Limits {}, app => {
     app.send(
-      (batch_of(300, "Dear Ann") + [cancel_request("r299"), request("now", "Hi")]).join("\n")
+      (batch_of(300, "Dear Ann") + [requests.cancel("r299"), request("now", "Hi")]).join("\n")
     )
     expect app.receive().at("code").opt_text() == "canceled"
     expect app.receive().at("render").text() == "now"
@@ -331,12 +319,12 @@ test "a request only waits for the messages that are already on their way" (
   with_plain_application(Limits {}, app => {
     last = "r{count - 1}"
     template = "x".repeat(letter.size) + if is_one_turn { "" } else { `{{1}}`.repeat(100) }
-    app.send((batch_of(count, template) + [cancel_request(last)]).join("\n"))
+    app.send((batch_of(count, template) + [requests.cancel(last)]).join("\n"))
     expect app.receive_soon(last, pause).at("code").opt_text() == "canceled"
 
     app.send(request("now", `{{name}}`))
     ask = app.receive_soon("now", pause).at("ask").int()
-    app.send(answer_request(ask, `"Ann"`))
+    app.send(requests.answer(ask, `"Ann"`))
     expect app.receive_soon("now", pause).at("text").text() == "Ann"
   })
 }

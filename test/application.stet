@@ -5,6 +5,7 @@ import json
 import net
 import settings
 import server/listener { Connection }
+import ./requests
 
 pub const max_line_size = 4 << 20
 
@@ -20,18 +21,11 @@ pub fn check(is_true: Bool, what: Str) {
   if not is_true { panic("expected that {what}") }
 }
 
-pub fn render_request(render: Str, template: Str, records: Str = `{}`) -> Text {
-  request = json.object().text("type", "render").text("render", render).text("template", template)
-  request.raw("records", records).finish()
-}
-
 pub fn Application.send(edit self, line: Str) {
   @connection.send_while_reading("{line}\n", 64 << 20)
 }
 
-pub fn Application.answer(edit self, ask: Int, value: Str) {
-  @send(json.object().text("type", "answer").int("ask", ask).raw("value", value).finish())
-}
+pub fn Application.answer(edit self, ask: Int, value: Str) { @send(requests.answer(ask, value)) }
 
 pub fn Application.receive(edit self) -> json.Tree {
   json.parse(@connection.read_line(2 * max_line_size)).tree()

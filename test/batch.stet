@@ -1,12 +1,8 @@
 // Tries batches on the built server, at the limits in README.md, and the real ten seconds.
 import json
 import net
-import ./application { Application, check, render_request, try_out }
-
-fn batch_request(render: Str, template: Str) -> Text {
-  request = json.object().text("type", "render").text("render", render).text("template", template)
-  request.raw("batch", "true").finish()
-}
+import ./application { Application, check, try_out }
+import ./requests
 
 fn expect_failure(edit app: Application, render: Str, code: Str) {
   message = app.receive()
@@ -18,12 +14,15 @@ fn expect_failure(edit app: Application, render: Str, code: Str) {
 
 // Starts as many batch renders as may run, and leaves them waiting for an answer.
 fn fill_every_place(edit app: Application) {
-  for i in 0..100 { app.send(batch_request("running {i}", `{{x}}`)) }
+  for i in 0..100 {
+    app.send(requests.render("running {i}", `{{x}}`, batch: true))
+  }
+
   for _ in 0..100 { check(app.next_ask().0 == "x", "the first 100 start") }
 }
 
 fn expect_nothing_else(edit app: Application) {
-  app.send(render_request("probe", "Hi"))
+  app.send(requests.render("probe", "Hi"))
   check(app.finish() == ("Hi", "done"), "nothing comes for the renders that wait")
 }
 
@@ -31,7 +30,7 @@ fn month_end(edit app: Application) {
   count = 10_000
   letter = json.quote(`{{name}} `.repeat(100))
   for i in 0..count {
-    app.connection.send(batch_request("{i}", `{{include "letter"}}`) + "\n")
+    app.connection.send(requests.render("{i}", `{{include "letter"}}`, batch: true) + "\n")
   }
 
   var texts = Map<Text, Text>(), done_count = 0
@@ -56,19 +55,23 @@ fn month_end(edit app: Application) {
 
 fn most_that_can_wait(edit app: Application) {
   fill_every_place(edit app)
-  for i in 0..=100_000 { app.connection.send(batch_request("{i}", `{{x}}`) + "\n") }
+  for i in 0..=100_000 {
+    app.connection.send(requests.render("{i}", `{{x}}`, batch: true) + "\n")
+  }
+
   expect_failure(edit app, "100000", "overloaded")
   expect_nothing_else(edit app)
 
-  app.send(`{"type":"cancel","render":"50000"}`)
+  app.send(requests.cancel("50000"))
   expect_failure(edit app, "50000", "canceled")
-  app.send(batch_request("50000", `{{x}}`))
+  app.send(requests.render("50000", `{{x}}`, batch: true))
   expect_nothing_else(edit app)
 }
 
 // A request whose line has exactly this size.
 fn padded_request(render: Str, size: Size) -> Text {
-  batch_request(render, "x".repeat(size - batch_request(render, "").size))
+  unpadded = requests.render(render, "", batch: true)
+  requests.render(render, "x".repeat(size - unpadded.size), batch: true)
 }
 
 fn longest_lines_that_can_wait(edit app: Application) {
@@ -79,7 +82,7 @@ fn longest_lines_that_can_wait(edit app: Application) {
   expect_failure(edit app, "over", "overloaded")
   app.send(padded_request("fits", 100))
 
-  app.send(render_request("other", `{{a}} {{b}}`))
+  app.send(requests.render("other", `{{a}} {{b}}`))
   check([app.next_ask().0, app.next_ask().0] == ["a", "b"], "they take none of the renders' room")
 }
 
@@ -87,7 +90,7 @@ fn application_goes_quiet(edit app: Application) {
   template =
     `{{for a in xs}}{{for b in xs}}{{for c in xs}}{{if a == 0}}x{{end}}{{end}}{{end}}{{end}}`
   records = "\{\"xs\":{json.encode(List.filled(1000, 1))}}"
-  for i in 0..100 { app.send(render_request("{i}", template, records)) }
+  for i in 0..100 { app.send(requests.render("{i}", template, records)) }
   closed_at = Clock.monotonic()
   Net.shutdown(app.socket)
 

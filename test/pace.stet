@@ -1,12 +1,8 @@
 // Tries applications that read and answer at a pace of their own, on the built server.
 import json
 import tasks
-import ./application { Application, check, render_request, try_out }
-
-fn batch_request(render: Str, template: Str, records: Str) -> Text {
-  request = json.object().text("type", "render").text("render", render).text("template", template)
-  request.raw("records", records).raw("batch", "true").finish()
-}
+import ./application { Application, check, try_out }
+import ./requests
 
 fn ids(count: Int) -> Text { "\{\"ids\":{json.encode(List.filled_by(count, i => i))}}" }
 
@@ -27,10 +23,7 @@ fn answer_as_read(edit app: Application, renders: Int, page_size: Size) -> List<
     message = app.receive()
     edit size = sizes.get_or_insert(message.at("render").text(), 0)
     match message.at("type").text() {
-      "ask" => {
-        answer = json.object().text("type", "answer").int("ask", message.at("ask").int())
-        send_blocking(app, answer.raw("value", page).finish())
-      }
+      "ask" => send_blocking(app, requests.answer(message.at("ask").int(), page))
       "text" => size += message.at("text").text().size
       "done" => endings.push("{size}")
       else => endings.push(message.at("code").text())
@@ -42,7 +35,10 @@ fn answer_as_read(edit app: Application, renders: Int, page_size: Size) -> List<
 
 fn blocking_batch(edit app: Application) {
   began = Clock.monotonic()
-  for i in 0..100 { send_blocking(app, batch_request("{i}", pages, ids(30))) }
+  for i in 0..100 {
+    send_blocking(app, requests.render("{i}", pages, ids(30), batch: true))
+  }
+
   endings = answer_as_read(edit app, 100, 20_000)
   check(endings.all(ending => ending == "600030"), "each is done, with all of its pages")
   check(Clock.monotonic() - began < 5s, "it takes under five seconds")
@@ -50,22 +46,25 @@ fn blocking_batch(edit app: Application) {
 
 fn blocking_render(edit app: Application) {
   began = Clock.monotonic()
-  send_blocking(app, render_request("a", pages, ids(3000)))
+  send_blocking(app, requests.render("a", pages, ids(3000)))
   check(answer_as_read(edit app, 1, 20_000) == ["60003000"], "it's done, with all of its pages")
   check(Clock.monotonic() - began < 5s, "it takes under five seconds")
 
-  send_blocking(app, render_request("a", pages, ids(3000)))
+  send_blocking(app, requests.render("a", pages, ids(3000)))
   ending = answer_as_read(edit app, 1, 200_000)[0]
   check(ending is ("600003000" | "overloaded"), "600 MB of answers are printed or turned away")
-  send_blocking(app, render_request("b", "Hi"))
+  send_blocking(app, requests.render("b", "Hi"))
   check(app.finish() == ("Hi", "done"), "the connection carries on")
 }
 
 fn cancel_behind_unread_batch(edit app: Application) {
   records = json.object().text("a", "x".repeat(1000)).finish()
-  for i in 1..=20_000 { send_blocking(app, batch_request("r{i}", `{{a}}`, records)) }
-  send_blocking(app, `{"type":"cancel","render":"r20000"}`)
-  send_blocking(app, render_request("now", "Hi"))
+  for i in 1..=20_000 {
+    send_blocking(app, requests.render("r{i}", `{{a}}`, records, batch: true))
+  }
+
+  send_blocking(app, requests.cancel("r20000"))
+  send_blocking(app, requests.render("now", "Hi"))
   _ = tasks.sleep(3s)
 
   var done = Set<Text>(), is_canceled = false
@@ -94,7 +93,7 @@ const never_woken = tasks.Notify.new()
 // Answers each ask 10 ms after it arrives. Returns the text, and how many asks there were.
 fn statement(edit app: Application, template: Str) -> (Text, Int) {
   deadline = Clock.monotonic() + 5s
-  app.send(render_request("a", template, ids(10_000)))
+  app.send(requests.render("a", template, ids(10_000)))
   var due = Deque<(MonotonicTime, Int, Text)>(), text = "", asks = 0
   loop {
     check(Clock.monotonic() < deadline, "it takes under five seconds")

@@ -1,13 +1,14 @@
 // Tries the built server, for what a simulation can't show: real sockets, and the largest sizes.
 import json
 import net
-import ./application { Application, check, max_line_size, render_request, try_out }
+import ./application { Application, check, max_line_size, try_out }
+import ./requests
 
 fn numbers(count: Int) -> Text { json.encode(List.filled_by(count, i => i)) }
 
 fn many_renders_answered_backward(edit app: Application) {
   count = 10_000
-  for i in 0..count { app.send(render_request("{i}", `{{name}}.`)) }
+  for i in 0..count { app.send(requests.render("{i}", `{{name}}.`)) }
   asks = List.filled_by(count, _ => app.receive())
   for ask in reverse asks { app.answer(ask.at("ask").int(), ask.at("render").text()) }
 
@@ -28,38 +29,38 @@ fn many_renders_answered_backward(edit app: Application) {
 fn long_invoice(edit app: Application) {
   count = 100_000
   template = `{{for sku in skus}}{{price(sku)}},{{end}}`
-  app.send(render_request("a", template, "\{\"skus\":{numbers(count)}}"))
+  app.send(requests.render("a", template, "\{\"skus\":{numbers(count)}}"))
   expected = List.filled_by(count, i => "{2 * i},").join("")
   check(app.finish() == (expected, "done"), "every line is there, in order")
 }
 
 fn longest_line(edit app: Application) {
-  room = max_line_size - render_request("a", "").size
+  room = max_line_size - requests.render("a", "").size
   template = `{{1}}`.repeat(room / 5) + "1".repeat(room % 5)
-  app.send(render_request("a", template))
+  app.send(requests.render("a", template))
   check(app.finish() == ("1".repeat(room / 5 + room % 5), "done"), "the longest line is taken")
-  app.send(render_request("a", template + "1"))
+  app.send(requests.render("a", template + "1"))
   check(app.finish() == ("", "error"), "a longer one isn't")
 }
 
 fn runaway_render(edit app: Application) {
   template = `{{for a in list}}`.repeat(4) + `{{end}}`.repeat(4)
-  runaway = render_request("a", template, "\{\"list\":{numbers(1000)}}")
+  runaway = requests.render("a", template, "\{\"list\":{numbers(1000)}}")
   app.send(runaway)
-  app.send(render_request("b", "short"))
+  app.send(requests.render("b", "short"))
   check(app.finish() == ("short", "done"), "another render gets past it")
-  app.send(`{"type":"cancel","render":"a"}`)
+  app.send(requests.cancel("a"))
   check(app.finish() == ("", "canceled"), "it can be canceled")
   app.send(runaway)
   check(app.finish() == ("", "limit"), "it's stopped in the end")
 }
 
 fn room_comes_back(edit app: Application) {
-  app.send(render_request("big", `{{hole}}` + `{{x.abcdefghijklmnop}}`.repeat(100_000)))
+  app.send(requests.render("big", `{{hole}}` + `{{x.abcdefghijklmnop}}`.repeat(100_000)))
   check(app.receive().at("record").text() == "hole", "the big render asks for its first hole")
-  app.send(render_request("small", `{{a}} {{b}}`))
+  app.send(requests.render("small", `{{a}} {{b}}`))
   check(app.receive().at("record").text() == "a", "the small one does too")
-  app.send(`{"type":"cancel","render":"big"}`)
+  app.send(requests.cancel("big"))
   check(app.receive().at("code").opt_text() == "canceled", "neither has room to work ahead")
   check(app.receive().at("record").text() == "b", "the small one goes on once there's room")
 }
@@ -70,7 +71,7 @@ fn sent_text_takes_no_room(edit app: Application) {
   body = "H" + "1,".repeat(4000)
   var feet = List<Int>()
   for i in 0..70 {
-    app.send(render_request("{i}", template, records))
+    app.send(requests.render("{i}", template, records))
     (_, head) = app.next_ask()
     feet.push(app.next_ask().1)
     app.answer(head, `"H"`)
@@ -79,7 +80,7 @@ fn sent_text_takes_no_room(edit app: Application) {
     check(text == body, "each statement sends its rows")
   }
 
-  app.send(render_request("last", `{{a}} {{b}} {{c}}`))
+  app.send(requests.render("last", `{{a}} {{b}} {{c}}`))
   check(List.filled_by(3, _ => app.next_ask().0) == ["a", "b", "c"], "there's room to work ahead")
   for foot in feet {
     app.answer(foot, `"F"`)
@@ -89,14 +90,14 @@ fn sent_text_takes_no_room(edit app: Application) {
 
 fn writes_before_reading(edit app: Application) {
   template = "x".repeat(1 << 20)
-  for i in 0..24 { app.connection.send(render_request("{i}", template) + "\n") }
+  for i in 0..24 { app.connection.send(requests.render("{i}", template) + "\n") }
   sizes = List.filled_by(48, _ => app.receive().at("text").opt_text()?.size else 0)
   check(sizes.sum() == 24 * template.size, "neither side waits for the other")
 }
 
 fn half_close(edit app: Application) {
   template = `{{for a in list}}.{{end}}{{unknown}}`
-  app.send(render_request("a", template, "\{\"list\":{numbers(100_000)}}"))
+  app.send(requests.render("a", template, "\{\"list\":{numbers(100_000)}}"))
   Net.shutdown(app.socket)
   var size = 0, message = app.receive()
   while message.at("type").text() != "failed" {
@@ -108,9 +109,7 @@ fn half_close(edit app: Application) {
 }
 
 fn unfinished_line(edit app: Application) {
-  app.connection.send(
-    render_request("a", `{{name}}`) + "\n" + `{"type":"answer","ask":1,"value":1}`
-  )
+  app.connection.send(requests.render("a", `{{name}}`) + "\n" + requests.answer(1, "1"))
   app.connection.flush()
   Net.shutdown(app.socket)
   check(app.receive().at("type").text() == "ask", "the whole line is taken")

@@ -1,10 +1,11 @@
 // Tries the longest sums, the deepest expressions and the largest columns on the built server.
 import json
-import ./application { Application, check, render_request, try_out }
+import ./application { Application, check, try_out }
+import ./requests
 
 fn start_prices(edit app: Application, count: Int) {
   keys = json.encode(List.filled_by(count, i => i + 1))
-  app.send(render_request("a", `{{sum(price(k) for k in ks)}}`, "\{\"ks\":{keys}}"))
+  app.send(requests.render("a", `{{sum(price(k) for k in ks)}}`, "\{\"ks\":{keys}}"))
 }
 
 fn answered_backward(edit app: Application) {
@@ -27,8 +28,8 @@ fn answered_as_asked(edit app: Application) {
 fn runaway_sum(edit app: Application) {
   template = `{{sum(sum(sum(1 for c in xs) for b in xs) for a in xs)}}`
   began = Clock.monotonic()
-  app.send(render_request("a", template, "\{\"xs\":{json.encode(List.filled(1000, 1))}}"))
-  app.send(render_request("b", "Hi"))
+  app.send(requests.render("a", template, "\{\"xs\":{json.encode(List.filled(1000, 1))}}"))
+  app.send(requests.render("b", "Hi"))
   check(app.finish() == ("Hi", "done"), "another render gets past it")
   check(Clock.monotonic() - began < 1s, "that takes under a second")
   check(app.finish() == ("", "limit"), "it's stopped in the end")
@@ -38,7 +39,7 @@ fn runaway_sum(edit app: Application) {
 fn deepest_expression(edit app: Application) {
   opening = (`{{with n=n` + "+1".repeat(500) + `}}`).repeat(32)
   ending = `{{end}}`.repeat(32)
-  app.send(render_request("a", opening + `{{include "b"}}` + ending))
+  app.send(requests.render("a", opening + `{{include "b"}}` + ending))
   for inside in [`{{include "c"}}`, `{{n}}`] {
     app.answer(app.receive().at("ask").int(), json.quote(opening + inside + ending))
   }
@@ -53,7 +54,7 @@ fn largest_columns(edit app: Application) {
   records = json.object().text("long", "😀".repeat(1_000_000)).raw("xs", xs).finish()
   template = `{{p(100)}}{{for x in xs}}{{right(long, 200)}}{{end}}`
   began = Clock.monotonic()
-  app.send(render_request("a", template, records))
+  app.send(requests.render("a", template, records))
   check(app.finish() == ("200" + "😀".repeat(200 * 20_000), "done"), "each has 200 characters")
   check(Clock.monotonic() - began < 10s, "the rest of the text costs no time")
 }
@@ -61,8 +62,8 @@ fn largest_columns(edit app: Application) {
 // Compares a text of four million digits 50 times in one tag.
 fn longest_numeral(edit app: Application) {
   records = json.object().text("a", "1".repeat(4_000_000)).finish()
-  app.send(render_request("a", `{{if ` + "a < a or ".repeat(50) + `a > 2}}Y{{end}}`, records))
-  app.send(render_request("b", "Hi"))
+  app.send(requests.render("a", `{{if ` + "a < a or ".repeat(50) + `a > 2}}Y{{end}}`, records))
+  app.send(requests.render("b", "Hi"))
   check(app.finish() == ("Hi", "done"), "another render gets past it")
   check(app.finish() == ("Y", "done"), "it counts as a number")
 }
