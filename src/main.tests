@@ -1,9 +1,11 @@
 // These tests run the real main on a simulated network and clock, so a wait takes no time and a
-// race can be repeated.
+// race can be repeated. The helpers come first, and then the tests by subject.
 import json
 import tasks
 import server/scenarios { checkpoint, send_sigterm, wait, write_bytes }
 import /test/requests
+
+// What an application does.
 
 fn with_server(scenario: fn()) {
   scenarios.run(main, settings: ["--listen", "127.0.0.1:8090"], scenario)
@@ -26,38 +28,74 @@ fn answer(connection: Str, ask: Int, value: Str) -> List<Text> {
   send(connection, requests.answer(ask, value))
 }
 
+// The lines of the batch renders r1 to r`count`.
+fn batch_lines(count: Size, template: Str) -> Text {
+  List.filled_by(count, at => requests.render("r{at + 1}", template, batch: true)).join("\n")
+}
+
+// What it hears.
+
 fn text(render: Str, text: Str) -> Text {
   json.object().text("type", "text").text("render", render).text("text", text).finish()
+}
+
+fn ask(render: Str, number: Int, record: Str) -> Text {
+  message = json.object().text("type", "ask").text("render", render)
+  message.int("ask", number).text("record", record).finish()
 }
 
 fn done(render: Str) -> Text {
   json.object().text("type", "done").text("render", render).finish()
 }
 
+fn canceled(render: Str) -> Text {
+  message = json.object().text("type", "failed").text("render", render).text("code", "canceled")
+  message.text("message", "the application canceled this render").finish()
+}
+
+// Each line in short: its text, what it asks for or how it ends.
+fn gist(lines: [Text]) -> List<Text> {
+  lines.map(line => {
+    message = json.parse(line)
+    match message.at("type").text() {
+      "text" => message.at("text").text()
+      "failed" => message.at("code").text()
+      "ask" if message.at("key").has_value() =>
+        "{message.at("record").text()}({message.at("key").json()})?"
+      "ask" => "{message.at("record").text()}?"
+      other => copy other
+    }
+  })
+}
+
+// What the longer tests try.
+
+fn each_order_of_three() -> [Size; 3] {
+  each([0, 1, 2], [0, 2, 1], [1, 0, 2], [1, 2, 0], [2, 0, 1], [2, 1, 0])
+}
+
+fn branch_taken(condition: Str) -> List<Text> {
+  gist(start("app", "a", `{{if ` + condition + `}}Y{{else}}N{{end}}`))
+}
+
+// Is asked for a name, and then neither reads nor writes for `pause`. Meanwhile another render has
+// `unread_size` bytes of text for it, and it has sent `sent_size` bytes of its answer. Returns
+// whether the render is then done.
+fn is_done_after(pause: Duration, unread_size: Size, sent_size: Size) -> Bool {
+  _ = start("app", "slow", `{{name}}`)
+  request = requests.render("other", "x".repeat(unread_size))
+  reply = requests.answer(1, `"Ann"`) + "\n"
+  _ = write_bytes("app", request + "\n" + reply[..sent_size], 0s)
+  wait(pause)
+  exchange("app", reply[sent_size..]).has(done("slow"))
+}
+
+// Renders, asks and answers.
+
 test "a template's text comes back, and then the render is done" with scenarios {
   with_server(() => {
     expect send("app", `{"type":"render","render":"a","template":"Dear Zoë,\n"}`)
       == [`{"type":"text","render":"a","text":"Dear Zoë,\n"}`, `{"type":"done","render":"a"}`]
-  })
-}
-
-test "a line that isn't a request closes the connection" with scenarios {
-  with_server(() => {
-    reply = write_bytes("app", "hello\n", 1s)
-    expect reply.bytes().starts_with(`{"type":"error","message":`)
-    expect reply.is_closed()
-  })
-}
-
-test "a shutdown doesn't wait for an idle application" with scenarios {
-  with_server(() => {
-    _ = start("app", "a", "")
-    since = checkpoint()
-    send_sigterm()
-    expect since.exit_codes() == [0]
-    elapsed_ms = checkpoint().at - since.at
-    expect elapsed_ms < 1000
-    expect receive("app") == [`{"type":"error","message":"the server is shutting down"}`]
   })
 }
 
@@ -76,22 +114,21 @@ test "two renders share a connection, and each has its own records" with scenari
   })
 }
 
+test "applications that use the same names at once each get their own text" with scenarios {
+  with_server(() => {
+    replies = simulate(only: [], () => tasks.map_index(3, i => {
+      _ = start("app-{i}", "a", `{{number}}`)
+      answer("app-{i}", 1, "{i}")
+    }))
+
+    for i, reply in replies { expect reply == [text("a", "{i}"), done("a")] }
+  })
+}
+
 test "records that come with the request aren't asked for" with scenarios {
   with_server(() => {
     expect start("app", "a", `{{price(sku)}}`, `{"sku":7}`)
       == [`{"type":"ask","render":"a","ask":1,"record":"price","key":7}`]
-  })
-}
-
-test "a refusal or a mistake fails one render, and the connection carries on" with scenarios {
-  with_server(() => {
-    _ = start("app", "a", `{{name}}`)
-    expect start("app", "b", "Hello\n\{\{}}")
-      == [`{"type":"failed","render":"b","code":"syntax","message":"expected a name","line":2}`]
-    expect send("app", requests.refuse(1, "private")) == [
-      `{"type":"failed","render":"a","code":"refused","message":"the record name was refused: private","line":1}`,
-    ]
-    expect start("app", "c", "fine") == [text("c", "fine"), done("c")]
   })
 }
 
@@ -108,12 +145,15 @@ test "a late or repeated answer is ignored, even by a new render of the same nam
   })
 }
 
-test "a name that's in use, or an answer to no ask, closes the connection" with scenarios {
+test "a cancel ends a render once, and frees its name" with scenarios {
   with_server(() => {
-    _ = start("one", "a", `{{name}}`)
-    expect answer("two", 1, "1") == [`{"type":"error","message":"there has been no ask 1"}`]
-    expect start("one", "a", "")
-      == [`{"type":"error","message":"the render \"a\" is still running"}`]
+    _ = start("app", "a", `{{name}}`)
+    expect send("app", requests.cancel("a")) == [
+      `{"type":"failed","render":"a","code":"canceled","message":"the application canceled this render"}`,
+    ]
+    expect send("app", requests.cancel("a")) == []
+    expect answer("app", 1, `"Ann"`) == []
+    expect start("app", "a", "new") == [text("a", "new"), done("a")]
   })
 }
 
@@ -125,38 +165,35 @@ test "a render goes on while only part of the next line has arrived" with scenar
   })
 }
 
-test "applications that use the same names at once each get their own text" with scenarios {
+test "a render that takes many rounds goes on while the application is silent" with scenarios {
   with_server(() => {
-    replies = simulate(only: [], () => tasks.map_index(3, i => {
-      _ = start("app-{i}", "a", `{{number}}`)
-      answer("app-{i}", 1, "{i}")
-    }))
-
-    for i, reply in replies { expect reply == [text("a", "{i}"), done("a")] }
+    template = `{{for a in list}}{{for b in list}}{{end}}{{end}}end`
+    records = `{"list":[` + "0,".repeat(149) + "0]}"
+    expect start("app", "a", template, records) == [text("a", "end"), done("a")]
   })
 }
 
-test "a connection that's silent for five minutes is closed" with scenarios {
+// Failures that end one render.
+
+test "a refusal or a mistake fails one render, and the connection carries on" with scenarios {
   with_server(() => {
     _ = start("app", "a", `{{name}}`)
-    wait(298s)
-    expect receive("app") == []
-    wait(2s)
-    expect receive("app") == [`{"type":"error","message":"the connection was silent for too long"}`]
+    expect start("app", "b", "Hello\n\{\{}}")
+      == [`{"type":"failed","render":"b","code":"syntax","message":"expected a name","line":2}`]
+    expect send("app", requests.refuse(1, "private")) == [
+      `{"type":"failed","render":"a","code":"refused","message":"the record name was refused: private","line":1}`,
+    ]
+    expect start("app", "c", "fine") == [text("c", "fine"), done("c")]
   })
 }
 
-test "a shutdown gives a render time to finish" with scenarios {
+test "a record that can't be used fails its render, and not the connection" with scenarios {
   with_server(() => {
-    _ = start("app", "a", `{{name}}`)
-    request = requests.answer(1, `"Ann"`)
-    (_, reply) = tasks.all(send_sigterm, () => {
-      _ = tasks.sleep(500ms)
-      send("app", request)
-    })
-
-    expect reply
-      == [text("a", "Ann"), done("a"), `{"type":"error","message":"the server is shutting down"}`]
+    flawed = [`{"a":1,"a":2}`, "[".repeat(200) + "]".repeat(200), "1".repeat(101)]
+    for at, value in flawed {
+      _ = start("app", "a", `{{record}}`)
+      expect answer("app", at + 1, value)[0].contains(`"render":"a","code":"bad_answer"`)
+    }
   })
 }
 
@@ -175,15 +212,30 @@ test "a fragment that includes itself fails that render alone, and names the loo
   })
 }
 
-test "a cancel ends a render once, and frees its name" with scenarios {
+// Lines that close the connection.
+
+test "a line that isn't a request closes the connection" with scenarios {
   with_server(() => {
-    _ = start("app", "a", `{{name}}`)
-    expect send("app", requests.cancel("a")) == [
-      `{"type":"failed","render":"a","code":"canceled","message":"the application canceled this render"}`,
-    ]
-    expect send("app", requests.cancel("a")) == []
-    expect answer("app", 1, `"Ann"`) == []
-    expect start("app", "a", "new") == [text("a", "new"), done("a")]
+    reply = write_bytes("app", "hello\n", 1s)
+    expect reply.bytes().starts_with(`{"type":"error","message":`)
+    expect reply.is_closed()
+  })
+}
+
+test "a name that's in use, or an answer to no ask, closes the connection" with scenarios {
+  with_server(() => {
+    _ = start("one", "a", `{{name}}`)
+    expect answer("two", 1, "1") == [`{"type":"error","message":"there has been no ask 1"}`]
+    expect start("one", "a", "")
+      == [`{"type":"error","message":"the render \"a\" is still running"}`]
+  })
+}
+
+test "a `batch` that isn't true, false or null closes the connection" with scenarios {
+  with_server(() => {
+    reply =
+      write_bytes("app", requests.render("a", "", batch: true).replace("true", `"yes"`) + "\n", 1s)
+    expect reply.bytes().starts_with(`{"type":"error","message":`) and reply.is_closed()
   })
 }
 
@@ -195,24 +247,6 @@ test "a browser's request starts no render" with scenarios {
   })
 }
 
-test "a record that can't be used fails its render, and not the connection" with scenarios {
-  with_server(() => {
-    flawed = [`{"a":1,"a":2}`, "[".repeat(200) + "]".repeat(200), "1".repeat(101)]
-    for at, value in flawed {
-      _ = start("app", "a", `{{record}}`)
-      expect answer("app", at + 1, value)[0].contains(`"render":"a","code":"bad_answer"`)
-    }
-  })
-}
-
-test "a render that takes many rounds goes on while the application is silent" with scenarios {
-  with_server(() => {
-    template = `{{for a in list}}{{for b in list}}{{end}}{{end}}end`
-    records = `{"list":[` + "0,".repeat(149) + "0]}"
-    expect start("app", "a", template, records) == [text("a", "end"), done("a")]
-  })
-}
-
 test "a render that ended before a bad line is still heard from" with scenarios {
   with_server(() => {
     request = requests.render("a", "Hello")
@@ -221,16 +255,16 @@ test "a render that ended before a bad line is still heard from" with scenarios 
   })
 }
 
-// Is asked for a name, and then neither reads nor writes for `pause`. Meanwhile another render has
-// `unread_size` bytes of text for it, and it has sent `sent_size` bytes of its answer. Returns
-// whether the render is then done.
-fn is_done_after(pause: Duration, unread_size: Size, sent_size: Size) -> Bool {
-  _ = start("app", "slow", `{{name}}`)
-  request = requests.render("other", "x".repeat(unread_size))
-  reply = requests.answer(1, `"Ann"`) + "\n"
-  _ = write_bytes("app", request + "\n" + reply[..sent_size], 0s)
-  wait(pause)
-  exchange("app", reply[sent_size..]).has(done("slow"))
+// Silence and shutting down.
+
+test "a connection that's silent for five minutes is closed" with scenarios {
+  with_server(() => {
+    _ = start("app", "a", `{{name}}`)
+    wait(298s)
+    expect receive("app") == []
+    wait(2s)
+    expect receive("app") == [`{"type":"error","message":"the connection was silent for too long"}`]
+  })
 }
 
 test "an application may take minutes over an answer while another render's text waits"
@@ -248,20 +282,33 @@ test "a pause may last five minutes and no longer, whatever is on its way in eit
   })
 }
 
-// The lines of the batch renders r1 to r`count`.
-fn batch_lines(count: Size, template: Str) -> Text {
-  List.filled_by(count, at => requests.render("r{at + 1}", template, batch: true)).join("\n")
+test "a shutdown doesn't wait for an idle application" with scenarios {
+  with_server(() => {
+    _ = start("app", "a", "")
+    since = checkpoint()
+    send_sigterm()
+    expect since.exit_codes() == [0]
+    elapsed_ms = checkpoint().at - since.at
+    expect elapsed_ms < 1000
+    expect receive("app") == [`{"type":"error","message":"the server is shutting down"}`]
+  })
 }
 
-fn ask(render: Str, number: Int, record: Str) -> Text {
-  message = json.object().text("type", "ask").text("render", render)
-  message.int("ask", number).text("record", record).finish()
+test "a shutdown gives a render time to finish" with scenarios {
+  with_server(() => {
+    _ = start("app", "a", `{{name}}`)
+    request = requests.answer(1, `"Ann"`)
+    (_, reply) = tasks.all(send_sigterm, () => {
+      _ = tasks.sleep(500ms)
+      send("app", request)
+    })
+
+    expect reply
+      == [text("a", "Ann"), done("a"), `{"type":"error","message":"the server is shutting down"}`]
+  })
 }
 
-fn canceled(render: Str) -> Text {
-  message = json.object().text("type", "failed").text("render", render).text("code", "canceled")
-  message.text("message", "the application canceled this render").finish()
-}
+// Batches.
 
 test "a batch runs 100 at a time, while other requests are still acted on" with scenarios {
   with_server(() => {
@@ -278,14 +325,6 @@ test "a batch runs 100 at a time, while other requests are still acted on" with 
     expect reply.bytes().utf8_lossy().trim()
       == `{"type":"error","message":"the render \"r104\" is still waiting"}`
     expect reply.is_closed()
-  })
-}
-
-test "a `batch` that isn't true, false or null closes the connection" with scenarios {
-  with_server(() => {
-    reply =
-      write_bytes("app", requests.render("a", "", batch: true).replace("true", `"yes"`) + "\n", 1s)
-    expect reply.bytes().starts_with(`{"type":"error","message":`) and reply.is_closed()
   })
 }
 
@@ -320,22 +359,7 @@ test "a request doesn't wait for a batch of short renders to run out" with scena
   })
 }
 
-// These are the cases of the ticket on amounts and totals.
-
-// Each line in short: its text, what it asks for or how it ends.
-fn gist(lines: [Text]) -> List<Text> {
-  lines.map(line => {
-    message = json.parse(line)
-    match message.at("type").text() {
-      "text" => message.at("text").text()
-      "failed" => message.at("code").text()
-      "ask" if message.at("key").has_value() =>
-        "{message.at("record").text()}({message.at("key").json()})?"
-      "ask" => "{message.at("record").text()}?"
-      other => copy other
-    }
-  })
-}
+// Amounts and totals.
 
 test "amounts are worked out exactly, and only rounded when asked" with scenarios {
   with_server(() => {
@@ -349,10 +373,6 @@ test "amounts are worked out exactly, and only rounded when asked" with scenario
     expect gist(start("app", "b", rounding)).join("")
       == "2.68 -3 0.00 12.50 84.03 -1.234.567,89 1,000done"
   })
-}
-
-fn each_order_of_three() -> [Size; 3] {
-  each([0, 1, 2], [0, 2, 1], [1, 0, 2], [1, 2, 0], [2, 0, 1], [2, 1, 0])
 }
 
 test "a total asks for all that it needs at once, and is the same in any order" with scenarios {
@@ -414,7 +434,37 @@ test "each mistake in an amount has its code" with scenarios {
   })
 }
 
-// These are the cases of the ticket on columns.
+// Texts that are spelled as numbers.
+
+test "a text that's spelled as a number is tested as one, unless it's matched with another text"
+    with scenarios {
+  with_server(() => {
+    for condition in [`"12.50" == 12.5`, `"9.00" > 5`, `"0.01"`, `"9" > "10 kg"`] {
+      expect branch_taken(condition) == ["Y", "done"]
+    }
+
+    for condition in [
+      `"9.00" > "10.00"`,
+      `"0.00"`,
+      `"0.00" != 0`,
+      `"1.10" == "1.1"`,
+      `"007" == 7`,
+    ] {
+      expect branch_taken(condition) == ["N", "done"]
+    }
+
+    expect branch_taken(`"ten" > 5`) == ["wrong_type"]
+  })
+}
+
+test "a sum's test counts a text as its number too" with scenarios {
+  with_server(() => {
+    template = `{{sum(1 for d in ds if d > "9.00")}}`
+    expect gist(start("app", "a", template, `{"ds":["10.00","8.50",100]}`)) == ["2", "done"]
+  })
+}
+
+// Columns.
 
 test "a column is padded or cut to its width, in characters" with scenarios {
   with_server(() => {
@@ -457,31 +507,6 @@ test "a column asks for both arguments together, and their failures come before 
   })
 }
 
-test "each mistake in a column has its code" with scenarios {
-  with_server(() => {
-    for (template, code) in [
-      (`{{left(null, 3)}}`, "wrong_type"),
-      (`{{right("a", -1)}}`, "wrong_type"),
-      (`{{right("a", 2.5)}}`, "wrong_type"),
-      (`{{left("a", 201)}}`, "wrong_type"),
-      (`{{left("a", 2, 3)}}`, "syntax"),
-    ] {
-      expect gist(start("app", "a", template)) == [code]
-    }
-
-    expect gist(start("app", "a", `{{right("a", 2 * 100.0)}}`)) == [" ".repeat(199) + "a", "done"]
-  })
-}
-
-test "`left` and `right` can still name records, and a column may stand in a test" with scenarios {
-  with_server(() => {
-    template =
-      `{{left(7)}}{{right}}` + `{{if left("Leeds", 2) == "Le"}}{{right(left("ab", 3), 5)}}.{{end}}`
-    expect gist(start("app", "a", template)) == ["left(7)?", "right?"]
-    expect gist(answer("app", 1, `"x"`) + answer("app", 2, `"y"`)).join("") == "xy  ab .done"
-  })
-}
-
 test "an amount that's too wide for its column fails, with the width that it needs" with scenarios {
   with_server(() => {
     template = `Due {{right(money(due, 2, ",", "."), 10)}}`
@@ -514,36 +539,27 @@ test "a column cuts no kind of amount, but does cut padding and other texts" wit
   })
 }
 
-// These are the cases of the ticket on amounts that are sent as texts.
-
-fn branch_taken(condition: Str) -> List<Text> {
-  gist(start("app", "a", `{{if ` + condition + `}}Y{{else}}N{{end}}`))
-}
-
-test "a text that's spelled as a number is tested as one, unless it's matched with another text"
-    with scenarios {
+test "each mistake in a column has its code" with scenarios {
   with_server(() => {
-    for condition in [`"12.50" == 12.5`, `"9.00" > 5`, `"0.01"`, `"9" > "10 kg"`] {
-      expect branch_taken(condition) == ["Y", "done"]
-    }
-
-    for condition in [
-      `"9.00" > "10.00"`,
-      `"0.00"`,
-      `"0.00" != 0`,
-      `"1.10" == "1.1"`,
-      `"007" == 7`,
+    for (template, code) in [
+      (`{{left(null, 3)}}`, "wrong_type"),
+      (`{{right("a", -1)}}`, "wrong_type"),
+      (`{{right("a", 2.5)}}`, "wrong_type"),
+      (`{{left("a", 201)}}`, "wrong_type"),
+      (`{{left("a", 2, 3)}}`, "syntax"),
     ] {
-      expect branch_taken(condition) == ["N", "done"]
+      expect gist(start("app", "a", template)) == [code]
     }
 
-    expect branch_taken(`"ten" > 5`) == ["wrong_type"]
+    expect gist(start("app", "a", `{{right("a", 2 * 100.0)}}`)) == [" ".repeat(199) + "a", "done"]
   })
 }
 
-test "a sum's test counts a text as its number too" with scenarios {
+test "`left` and `right` can still name records, and a column may stand in a test" with scenarios {
   with_server(() => {
-    template = `{{sum(1 for d in ds if d > "9.00")}}`
-    expect gist(start("app", "a", template, `{"ds":["10.00","8.50",100]}`)) == ["2", "done"]
+    template =
+      `{{left(7)}}{{right}}` + `{{if left("Leeds", 2) == "Le"}}{{right(left("ab", 3), 5)}}.{{end}}`
+    expect gist(start("app", "a", template)) == ["left(7)?", "right?"]
+    expect gist(answer("app", 1, `"x"`) + answer("app", 2, `"y"`)).join("") == "xy  ab .done"
   })
 }
