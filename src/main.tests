@@ -62,6 +62,7 @@ fn gist(lines: [Text]) -> List<Text> {
       "failed" => message.at("code").text()
       "ask" if message.at("key").has_value() =>
         "{message.at("record").text()}({message.at("key").json()})?"
+      "ask" if message.at("fragment").has_value() => "include {message.at("fragment").text()}?"
       "ask" => "{message.at("record").text()}?"
       other => copy other
     }
@@ -76,6 +77,10 @@ fn each_order_of_three() -> [Size; 3] {
 
 fn branch_taken(condition: Str) -> List<Text> {
   gist(start("app", "a", `{{if ` + condition + `}}Y{{else}}N{{end}}`))
+}
+
+fn inside_withs(count: Size, inside: Str) -> Text {
+  `{{with a = 1}}`.repeat(count) + inside + `{{end}}`.repeat(count)
 }
 
 // Is asked for a name, and then neither reads nor writes for `pause`. Meanwhile another render has
@@ -132,6 +137,15 @@ test "records that come with the request aren't asked for" with scenarios {
   })
 }
 
+test "keys are told apart by their spelling, and a null key asks for nothing" with scenarios {
+  with_server(() => {
+    template = `{{p}}{{p(7)}}{{p(7.0)}}{{p("7")}}{{p(3 + 4)}}{{if p(null)}}!{{end}}`
+    expect gist(start("app", "a", template, `{"p":"P"}`)) == ["P", "p(7)?", "p(7.0)?", `p("7")?`]
+    heard = answer("app", 1, `"A"`) + answer("app", 2, `"B"`) + answer("app", 3, `"C"`)
+    expect gist(heard).join("") == "ABCAdone"
+  })
+}
+
 test "a late or repeated answer is ignored, even by a new render of the same name" with scenarios {
   with_server(() => {
     _ = start("app", "a", `{{first}}{{name}}`)
@@ -142,6 +156,16 @@ test "a late or repeated answer is ignored, even by a new render of the same nam
     expect answer("app", 4, `"Bo"`) == []
     expect answer("app", 4, `"Cy"`) == []
     expect answer("app", 3, `"Dr"`) == [text("a", "Dr Bo"), done("a")]
+  })
+}
+
+test "a refusal of an answered ask is ignored, and so is a cancel of no render" with scenarios {
+  with_server(() => {
+    expect start("app", "a", `{{a}}{{b}}`) == [ask("a", 1, "a"), ask("a", 2, "b")]
+    expect answer("app", 2, `"B"`) == []
+    expect send("app", requests.refuse(2)) == []
+    expect send("app", requests.cancel("other")) == []
+    expect answer("app", 1, `"A"`) == [text("a", "AB"), done("a")]
   })
 }
 
@@ -212,13 +236,50 @@ test "a fragment that includes itself fails that render alone, and names the loo
   })
 }
 
+test "a render may be 100 levels deep in all, and a template 32" with scenarios {
+  is_too_deep = each(false, true)
+  with_server(() => {
+    expect gist(start("app", "a", inside_withs(32, `{{include "b"}}`))) == ["include b?"]
+    expect gist(answer("app", 1, json.quote(inside_withs(32, `{{include "c"}}`)))) == ["include c?"]
+    expect gist(answer("app", 2, json.quote(inside_withs(32, `{{include "d"}}`)))) == ["include d?"]
+
+    innermost = inside_withs(1, if is_too_deep { "x" + inside_withs(1, "y") } else { "x" })
+    heard = answer("app", 3, json.quote(innermost))
+    expect gist(heard) == ["x", if is_too_deep { "limit" } else { "done" }]
+    if is_too_deep { expect heard[1].ends_with(`"fragment":"d","line":1}`) }
+
+    expect gist(start("app", "a", inside_withs(33, "x"))) == ["syntax"]
+  })
+}
+
+test "a comment ends at its first two braces, and its lines count toward a failure's"
+    with scenarios {
+  with_server(() => {
+    lines = [`{{# one`, `two }}`, `{{if true}}`, `A{{# {{old}} }}`, `{{null}}`, `{{end}}`]
+    heard = start("app", "a", lines.join("\n"))
+    expect gist(heard) == ["A }}\n", "wrong_type"] and heard[1].ends_with(`"line":5}`)
+  })
+}
+
 // Lines that close the connection.
 
 test "a line that isn't a request closes the connection" with scenarios {
+  line = each("hello", "")
   with_server(() => {
-    reply = write_bytes("app", "hello\n", 1s)
+    reply = write_bytes("app", "{line}\n", 1s)
     expect reply.bytes().starts_with(`{"type":"error","message":`)
     expect reply.is_closed()
+  })
+}
+
+test "a name may have 256 bytes, and a longer one closes the connection" with scenarios {
+  with_server(() => {
+    name = "é".repeat(128)
+    with_unknown_field = requests.render(name, "Hi").replace("}", `,"note":1}`)
+    expect exchange("app", with_unknown_field + "\r\n") == [text(name, "Hi"), done(name)]
+
+    reply = write_bytes("app", requests.render(name + "x", "Hi") + "\n", 1s)
+    expect reply.bytes().starts_with(`{"type":"error","message":`) and reply.is_closed()
   })
 }
 
@@ -536,6 +597,16 @@ test "a column cuts no kind of amount, but does cut padding and other texts" wit
     fitting = `[{{left(left(money(1234567.5, 2, ",", "."), 14), 12)}}]`
       + `[{{left("12 High Street", 7)}}][{{left("Ink 250ml", 6)}}][{{right(-12.5, 5)}}]`
     expect gist(start("app", "a", fitting)).join("") == "[1,234,567.50][12 High][Ink 25][-12.5]done"
+  })
+}
+
+test "money and columns are texts, and a column that spells a number is an operand" with scenarios {
+  with_server(() => {
+    template = `{{if money(1234.5, 2, ",", ".") == "1,234.50"}}Y{{end}}`
+      + `{{left(true, 2)}}{{left(5, 1) + 1}}`
+    expect gist(start("app", "a", template)).join("") == "Ytr6done"
+    expect gist(start("app", "a", `{{left(5, 2) + 1}}`)) == ["wrong_type"]
+    expect gist(start("app", "a", `{{left(right(5, 2), 1)}}`)) == ["limit"]
   })
 }
 
