@@ -19,9 +19,16 @@ const max_quiet_time = 10s
 // A round ends at any of these, to send what it made and let other connections run.
 const max_round_turns = 64
 const max_round_time = 2ms
-const max_round_size = 64 << 10
+const max_round_output = 64 << 10
 
+// A longer line is parsed on another thread.
 const max_quick_line_size = 32 << 10
+
+// A whole batch may be abandoned at once, so other connections run after this many of its failures.
+const failures_per_write = 64
+
+// Input that comes after a goodbye is read and dropped, this many bytes at a time.
+const dropped_read_size = 64 << 10
 
 // The listener's wait takes something that another task may wake, and here none does.
 const never_woken = tasks.Notify.new()
@@ -34,117 +41,148 @@ pub const options: listener.Options = listener.Options {
   memory_per_connection: 1 << 20,
 }
 
+// One connection's renders, with its unused input and its unwritten messages.
+type Talk { session: Session, lines: LineReader = LineReader {}, outbox: Outbox, limits: Limits }
+
 pub fn handle_connection(edit connection: Connection, limits: Limits = Limits {}) {
-  var session = Session.new(limits), lines = LineReader {}, outbox = Outbox.new()
-  var quiet_since = Clock.monotonic()  // This only matters while backed up, or after a close.
-  while session.is_input_open or session.has_work() {
-    is_backed_up = not outbox.is_empty()
-    if session.is_input_open and not lines.has_line(connection) {
-      // A shutdown doesn't wait for an idle connection.
-      if session.is_idle() and not is_backed_up { connection.mark_idle() }
-      is_open = if is_backed_up {
-        wait_for_input_or_room(edit connection, edit lines, quiet_since + idle_timeout)
-      } else {
-        wait_for_input(edit connection, edit lines, session.has_work())
-      }
+  var talk = Talk { session: Session.new(limits), outbox: Outbox.new(), limits }
+  {
+    talk.run_until_close(edit connection)
+    talk.finish_after_close(edit connection)
+  } catch Violation(violation) {
+    talk.say_goodbye(edit connection, violation.message)
+  }
+}
 
-      if not is_open {
-        outbox.add(session.close_input())
-        quiet_since = Clock.monotonic()
-      }
+// Messages are backed up when earlier rounds have left some that there was no room to write.
+fn Talk.is_backed_up(self) -> Bool { not @outbox.is_empty() }
+
+// Serves the application until it closes its sending side. One that neither reads its messages nor
+// sends a request has stalled, and is reset after `idle_timeout`.
+fn Talk.run_until_close(edit self, edit connection: Connection) {
+  var stalled_since = Clock.monotonic()
+  loop {
+    @receive(edit connection, stalled_since + idle_timeout) catch :closed { return }
+
+    is_stalled = @is_backed_up() and not @lines.has_line(connection)
+    @run_round(edit connection)
+    has_written = @write_what_fits(edit connection)
+    if has_written or not is_stalled {
+      stalled_since = Clock.monotonic()
+    } else if Clock.monotonic() - stalled_since >= idle_timeout {
+      fail listener.EndReason.aborted
     }
 
-    has_request = lines.has_line(connection)
-    run_round(
-      edit connection,
-      edit lines,
-      edit session,
-      edit outbox,
-      is_backed_up,
-    ) catch Violation(violation) {
-      return say_goodbye(edit connection, edit outbox, violation.message)
+    @let_others_run()
+  }
+}
+
+// Lets each render go as far as it can without answers. The application may still be reading, but
+// if there's nothing to send it for `max_quiet_time`, the renders are abandoned.
+fn Talk.finish_after_close(edit self, edit connection: Connection) {
+  @outbox.add(@session.close_input())
+  var quiet_since = Clock.monotonic()
+  loop {
+    @run_round(edit connection)
+    if not @outbox.is_empty() {
+      @write_all(edit connection)
+      quiet_since = Clock.monotonic()  // Waiting for the application to read doesn't count.
+    } else if Clock.monotonic() - quiet_since >= max_quiet_time {
+      @abandon(edit connection)
     }
 
-    quiet_time = Clock.monotonic() - quiet_since
-    if not outbox.is_empty() {
-      unsent = outbox.size
-      write(edit connection, edit outbox, session, limits)
-      if outbox.size < unsent or has_request or not is_backed_up {
-        quiet_since = Clock.monotonic()  // Waiting for the application to read doesn't count.
-      } else if quiet_time >= idle_timeout {
-        fail listener.EndReason.aborted
-      }
-    } else if not session.is_input_open and quiet_time >= max_quiet_time {
-      // These may be too many to write out in one round.
-      for part in session.abandon().chunks(max_round_turns) {
-        outbox.add(part)
-        write(edit connection, edit outbox, session, limits)
-        if not tasks.yield_now() { fail listener.EndReason.aborted }
-      }
-    }
-
-    is_idle = session.is_idle() and outbox.is_empty()
-    if not tasks.yield_now() and not is_idle { fail listener.EndReason.aborted }
+    @let_others_run()
+    if not @session.has_work() { break }
   }
 
   if connection.buffered_size() > 0 {
-    say_goodbye(edit connection, edit outbox, "the last line has no line break")
+    fail Violation { message: "the last line has no line break" }
   }
 }
 
-// Returns false if the application has closed its sending side. It may still be reading. While
-// there's work to do, this only takes the input that has already arrived.
-fn wait_for_input(edit connection: Connection, edit lines: LineReader, has_work: Bool) -> Bool {
-  timeout = if has_work { 0s } else { idle_timeout }
-  {
-    var event = connection.wait_for_more_input_or(never_woken, timeout, () => false)
-    if event is :timed_out and not has_work { fail listener.EndReason.idle }
+fn Talk.abandon(edit self, edit connection: Connection) {
+  for failures in @session.abandon().chunks(failures_per_write) {
+    @outbox.add(failures)
+    @write_all(edit connection)
+    if not tasks.yield_now() { fail listener.EndReason.aborted }
+  }
+}
 
-    // A line that has arrived may take many reads, and no turns should come between those.
-    while event is :input and not lines.has_line(connection) {
-      event = connection.wait_for_more_input_or(never_woken, 0s, () => false)
+// The yield fails once a shutdown has run out of time, and then a connection that's busy is reset.
+fn Talk.let_others_run(self) {
+  if not tasks.yield_now() and not @is_idle() { fail listener.EndReason.aborted }
+}
+
+fn Talk.is_idle(self) -> Bool { @session.is_idle() and @outbox.is_empty() }
+
+// Reads toward the next line, and only waits if nothing else can be done. While messages are backed
+// up, room to write ends the wait too, and so does `stall_deadline`. Fails with `:closed` if the
+// application has closed its sending side.
+fn Talk.receive(edit self, edit connection: Connection, stall_deadline: MonotonicTime) {
+  if @lines.has_line(connection) { return }
+  if @is_idle() { connection.mark_idle() }  // A shutdown doesn't wait for an idle connection.
+
+  if @is_backed_up() {
+    wait_for_input_or_room(connection, stall_deadline)
+
+    // A message may be half written, so no goodbye can follow it.
+    @lines.read_arrived(edit connection) catch reason {
+      fail if reason is :closed { reason } else { listener.EndReason.aborted }
     }
-  } catch :closed {
-    return false
-  }
+  } else {
+    if not @session.has_work() and not read_more(edit connection, idle_timeout) {
+      fail listener.EndReason.idle
+    }
 
-  true
+    @lines.read_arrived(edit connection)
+  }
 }
 
-// Like `wait_for_input`, but it also ends once there's room to write.
-fn wait_for_input_or_room(
-  edit connection: Connection,
-  edit lines: LineReader,
-  deadline: MonotonicTime,
-) -> Bool {
+fn wait_for_input_or_room(connection: Connection, deadline: MonotonicTime) {
   sockets = [connection.socket]
   _ = tasks.limit_waits(deadline - Clock.monotonic(), () => Net.wait_for_any(sockets, sockets))
-
-  // A message may be half written, so no goodbye can follow it.
-  wait_for_input(edit connection, edit lines, has_work: true) catch _ {
-    fail listener.EndReason.aborted
-  }
 }
 
-// Writes what there's room for. An application may read nothing until its answer has been taken, so
-// this only waits for room if no answer can come, or if failures have filled the outbox.
-fn write(edit connection: Connection, edit outbox: Outbox, session: Session, limits: Limits) {
-  while not outbox.is_empty() {
-    front = outbox.front()
-    if not session.is_input_open or session.is_flooded() or outbox.size > limits.max_unsent {
-      connection.send_while_reading(front, limits.max_unread_input)
-      outbox.skip(front.size)
-    } else {
-      :sent(count) = Net.write_some(connection.socket, front) else fail listener.EndReason.aborted
-      is_full = count < front.size
-      outbox.skip(count)
-      if is_full { return }
+// Returns false if no more input came in this time.
+fn read_more(edit connection: Connection, timeout: Duration) -> Bool {
+  connection.wait_for_more_input_or(never_woken, timeout, () => false) is :input
+}
+
+// Writes what there's room for, and returns whether that was anything. An application may read
+// nothing until its answer has been taken, so this only waits for room if a flood of renders has to
+// be held up, or if failures have filled the outbox.
+fn Talk.write_what_fits(edit self, edit connection: Connection) -> Bool {
+  unsent = @outbox.size
+  while not @outbox.is_empty() {
+    if @session.is_flooded() or @outbox.size > @limits.max_unsent {
+      @write_front(edit connection)
+      continue
     }
+
+    front = @outbox.front()
+    :sent(count) = Net.write_some(connection.socket, front) else fail listener.EndReason.aborted
+    is_full = count < front.size
+    @outbox.skip(count)
+    if is_full { break }
   }
+
+  @outbox.size < unsent
+}
+
+fn Talk.write_all(edit self, edit connection: Connection) {
+  while not @outbox.is_empty() { @write_front(edit connection) }
+}
+
+// Waits for room, and meanwhile keeps up to `max_unread_input` of what the application sends.
+fn Talk.write_front(edit self, edit connection: Connection) {
+  front = @outbox.front()
+  connection.send_while_reading(front, @limits.max_unread_input)
+  @outbox.skip(front.size)
 }
 
 // Writes the last messages, and drops any answers that the application sends before it reads them.
-fn say_goodbye(edit connection: Connection, edit outbox: Outbox, message: Str) {
+fn Talk.say_goodbye(edit self, edit connection: Connection, message: Str) {
+  edit outbox = @outbox
   outbox.add([:error(Goodbye { message })])
   socket = connection.socket
   tasks.cancel_when(
@@ -155,7 +193,7 @@ fn say_goodbye(edit connection: Connection, edit outbox: Outbox, message: Str) {
     },
     () => {
       var input = List<u8>()
-      while Net.read(socket, edit input, max_round_size) is :ok(_) { input.clear() }
+      while Net.read(socket, edit input, dropped_read_size) is :ok(_) { input.clear() }
       _ = tasks.sleep(forever)
     },
   )
@@ -164,36 +202,31 @@ fn say_goodbye(edit connection: Connection, edit outbox: Outbox, message: Str) {
 // Requests and turns alternate, so that neither a flood of one nor the other holds everything up.
 // But a batch has no turns while its own lines, or cancels, are still coming in. And while earlier
 // messages are backed up, requests are still acted on, but no render has a turn.
-fn run_round(
-  edit connection: Connection,
-  edit lines: LineReader,
-  edit session: Session,
-  edit outbox: Outbox,
-  is_backed_up: Bool,
-) {
+fn Talk.run_round(edit self, edit connection: Connection) {
+  is_backed_up = @is_backed_up()
   deadline = Clock.monotonic() + max_round_time
-  full_size = outbox.size + max_round_size
+  full_size = @outbox.size + max_round_output
   var skips_batch = false
   for _ in 0..max_round_turns {
-    if session.take_next() is some(line) {
+    if @session.take_next() is some(line) {
       // No turn follows this, or a batch of short renders would never let a request in.
-      outbox.add(session.apply(prepare(line, () => session.prepare_next(line))))
+      @outbox.add(@session.apply(prepare(line, () => @session.prepare_next(line))))
     } else {
-      if lines.has_line(connection) {
-        line = lines.take_line(edit connection)
-        command = prepare(line, () => session.prepare(line))
+      if @lines.has_line(connection) {
+        line = @lines.take_line(edit connection)
+        command = prepare(line, () => @session.prepare(line))
         skips_batch = command.holds_batch_back()
-        outbox.add(session.apply(command))
+        @outbox.add(@session.apply(command))
       } else if is_backed_up or skips_batch {
         return  // More lines may have arrived.
       }
 
       if not is_backed_up {
-        outbox.add(session.work(() => Clock.monotonic() >= deadline, skips_batch))
+        @outbox.add(@session.work(() => Clock.monotonic() >= deadline, skips_batch))
       }
     }
 
-    if outbox.size >= full_size or Clock.monotonic() >= deadline { return }
+    if @outbox.size >= full_size or Clock.monotonic() >= deadline { return }
   }
 }
 
@@ -212,6 +245,12 @@ fn LineReader.has_line(edit self, connection: Connection) -> Bool {
   input = connection.buffered()
   @searched += input[@searched..].find_or_end('\n')
   @searched < input.size or @searched > protocol.max_line_size
+}
+
+// Takes the input that has already arrived, until there's a whole line. That may take many reads,
+// and no turns should come between those.
+fn LineReader.read_arrived(edit self, edit connection: Connection) {
+  while not @has_line(connection) and read_more(edit connection, 0s) {}
 }
 
 // Call this once `has_line` has returned true.
