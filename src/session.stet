@@ -8,6 +8,7 @@ import ./parse
 import ./problem { Interruption, Problem }
 import ./protocol { Chunk, Done, Message, Start, Violation }
 import ./render { Render }
+import ./turns { Turns }
 
 type Active {
   name: Text,
@@ -31,11 +32,8 @@ pub type Session {
   batch: Set<ActiveId> = Set(),
   backlog: Backlog = Backlog.new(),
 
-  // Whose turn is next. A render that ends while it's here is skipped. The batch has a queue of its
-  // own, and the two alternate, so that no other render waits for all of the batch's turns.
-  queue: Deque<ActiveId> = Deque(),
-  batch_queue: Deque<ActiveId> = Deque(),
-  is_batch_next: Bool = false,
+  // The renders that have work. One that ends while it's here is skipped.
+  queued: Turns<ActiveId> = turns.new(),
 
   // The renders that would work ahead if there were room. Another render may be the one to make it.
   held_back: Set<ActiveId> = Set(),
@@ -53,15 +51,11 @@ pub type Session {
     if (old self).forgets_none() { @forgets_none() }
   }
 
-spec fn Session.is_in_queue(self, id: ActiveId) -> Bool {
-  @queue.items().has(id) or @batch_queue.items().has(id)
-}
-
 // A render that has work is in a queue, or is held back if all that it can do is work ahead.
 // None rests once the input is closed.
 spec fn Session.is_scheduled(self, id: ActiveId) -> Bool {
   active = @renders.get(id) else return true
-  if active.is_queued { return @is_in_queue(id) }
+  if active.is_queued { return @queued.has(id) }
   @is_input_open
     and not active.render.has_work(false)
     and (@held_back.has(id) or not active.render.has_work(true))
@@ -74,7 +68,7 @@ spec fn Session.forgets_none(self) -> Bool {
 spec fn Session.forgets_none_but(self, changed: ActiveId) -> Bool {
   every id: ActiveId {
     if id == changed {
-      @renders.get(id)?.is_queued != true or @is_in_queue(id)
+      @renders.get(id)?.is_queued != true or @queued.has(id)
     } else {
       @is_scheduled(id)
     }
@@ -117,12 +111,12 @@ pub fn Session.has_work(self) -> Bool {
     every id: ActiveId { not @renders.has(id) }
   }
 
-  not (@queue.is_empty() and @batch_queue.is_empty()) or @can_resume_one() or @can_start_next()
+  not @queued.is_empty() or @can_resume_one() or @can_start_next()
 }
 
 fn Session.can_resume_one(self) -> Bool { not @held_back.is_empty() and @has_room_to_work_ahead() }
 
-fn Session.can_start_next(self) -> Bool { not @backlog.is_empty() and @has_room_for_batch() }
+pub fn Session.can_start_next(self) -> Bool { not @backlog.is_empty() and @has_room_for_batch() }
 
 fn Session.has_room_for_batch(self) -> Bool {
   @batch.size < @limits.max_batch_running and @has_room_to_work_ahead()
@@ -138,13 +132,21 @@ pub type Command =
   | cancel_waiting(name: Text)
   | ignore
 
-// Whether the batch should wait for any request that has come after this one. If a turn followed
-// each line of a batch, the batch would be rendered by the time that a later cancel was seen.
+// Whether the batch should have no turn until the next request, if one has come, is acted on too.
+// If a turn followed each line of a batch, the batch would be rendered by the time that a cancel
+// behind it was seen. And if one followed each cancel, the later cancels would come too late.
 pub fn Command.holds_batch_back(self) -> Bool {
   match self {
     :start(_, _, is_batch) => is_batch
+    :wait(_) | :cancel(_) | :cancel_waiting(_) => true
+
+    // A render with a syntax error may be one of a batch's lines. An ignored request may be one of
+    // a run of cancels, whose render had just ended. Neither is told apart from the other cases,
+    // since holding the batch back only puts off one turn.
+    :reject(_, _) | :ignore => true
+
+    // An answer gives its render work, and the batch's own answers mustn't keep it from that.
     :fill(_, _) => false
-    :wait(_) | :reject(_, _) | :cancel(_) | :cancel_waiting(_) | :ignore => true
   }
 }
 
@@ -280,7 +282,7 @@ fn Session.enqueue(edit self, id: ActiveId) {
   claim if (old self).forgets_none_but(id) { @forgets_none() }
 
   if replace(edit @renders.at(id).is_queued, true) { return }
-  if @batch.has(id) { @batch_queue.push_back(id) } else { @queue.push_back(id) }
+  @queued.add(id, if @batch.has(id) { :batch } else { :others })
 }
 
 // The other half is for new renders, and for the answers that let text leave.
@@ -290,7 +292,7 @@ fn Session.has_room_to_work_ahead(self) -> Bool { @weight < @limits.max_weight /
 pub fn Session.work(
   edit self,
   is_time_up: fn() -> Bool,
-  skips_batch: Bool = false,
+  is_batch_held: Bool = false,
 ) -> List<Message> {
   if @can_start_next() { return [] }
 
@@ -302,11 +304,7 @@ pub fn Session.work(
   }
 
   prove if (old self).forgets_none() { @forgets_none() }
-  is_batch =
-    not skips_batch and not @batch_queue.is_empty() and (@is_batch_next or @queue.is_empty())
-  next = if is_batch { @batch_queue.pop_front() } else { @queue.pop_front() }
-  id = next else return []
-  @is_batch_next = not is_batch
+  id = @queued.take_next(is_batch_held) else return []
   may_work_ahead = @has_room_to_work_ahead()
   edit active = @renders.get(id) else return []
   active.is_queued = false

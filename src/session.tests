@@ -660,11 +660,11 @@ test "a batch and the other renders have every second turn, however many each ha
     expect session.send(requests.render(render, `{{1}}`.repeat(1000), batch: batch)) == []
   }
 
-  skips_batch = each(false, true)
+  is_batch_held = each(false, true)
   turns = List.filled_by(6, _ => {
-    [:text(chunk)] = session.work(() => false, skips_batch) else panic("each turn has some text")
+    [:text(chunk)] = session.work(() => false, is_batch_held) else panic("each turn has some text")
     chunk.render
   })
 
-  expect turns.join(" ") == if skips_batch { "p1 p2 p1 p2 p1 p2" } else { "p1 b1 p2 b2 p1 b3" }
+  expect turns.join(" ") == if is_batch_held { "p1 p2 p1 p2 p1 p2" } else { "p1 b1 p2 b2 p1 b3" }
 }

@@ -8,6 +8,7 @@ import ./limits { Limits }
 import ./outbox { Outbox }
 import ./protocol { Goodbye, Message, Violation }
 import ./session { Command, Session }
+import ./turns
 
 // An application may be this slow to answer or to read, or leave a connection unused for this long.
 const idle_timeout = 5m
@@ -17,7 +18,7 @@ const idle_timeout = 5m
 const max_quiet_time = 10s
 
 // A round ends at any of these, to send what it made and let other connections run.
-const max_round_turns = 64
+const max_round_actions = 64
 const max_round_time = 2ms
 const max_round_output = 64 << 10
 
@@ -199,35 +200,45 @@ fn Talk.say_goodbye(edit self, edit connection: Connection, message: Str) {
   )
 }
 
-// Requests and turns alternate, so that neither a flood of one nor the other holds everything up.
-// But a batch has no turns while its own lines, or cancels, are still coming in. And while earlier
-// messages are backed up, requests are still acted on, but no render has a turn.
+// Acts on requests and gives turns, in the order that turns.stet sets, and never waits for input.
 fn Talk.run_round(edit self, edit connection: Connection) {
   is_backed_up = @is_backed_up()
   deadline = Clock.monotonic() + max_round_time
   full_size = @outbox.size + max_round_output
-  var skips_batch = false
-  for _ in 0..max_round_turns {
-    if @session.take_next() is some(line) {
-      // No turn follows this, or a batch of short renders would never let a request in.
-      @outbox.add(@session.apply(prepare(line, () => @session.prepare_next(line))))
-    } else {
-      if @lines.has_line(connection) {
-        line = @lines.take_line(edit connection)
-        command = prepare(line, () => @session.prepare(line))
-        skips_batch = command.holds_batch_back()
-        @outbox.add(@session.apply(command))
-      } else if is_backed_up or skips_batch {
-        return  // More lines may have arrived.
+  var is_batch_held = false
+  for _ in 0..max_round_actions {
+    has_request = @lines.has_line(connection)
+    match turns.next_action(@session.can_start_next(), has_request, is_backed_up, is_batch_held) {
+      :start_waiting => @start_waiting()
+      :request => is_batch_held = @act_on_request(edit connection)
+      :request_then_turn => {
+        is_batch_held = @act_on_request(edit connection)
+        @give_turn(deadline, is_batch_held)
       }
-
-      if not is_backed_up {
-        @outbox.add(@session.work(() => Clock.monotonic() >= deadline, skips_batch))
-      }
+      :turn => @give_turn(deadline, is_batch_held)
+      :end_round => return
     }
 
     if @outbox.size >= full_size or Clock.monotonic() >= deadline { return }
   }
+}
+
+fn Talk.start_waiting(edit self) {
+  line = @session.take_next() else panic("a batch render can start")
+  @outbox.add(@session.apply(prepare(line, () => @session.prepare_next(line))))
+}
+
+// Returns whether the request holds the batch back.
+fn Talk.act_on_request(edit self, edit connection: Connection) -> Bool {
+  line = @lines.take_line(edit connection)
+  command = prepare(line, () => @session.prepare(line))
+  holds_batch_back = command.holds_batch_back()
+  @outbox.add(@session.apply(command))
+  holds_batch_back
+}
+
+fn Talk.give_turn(edit self, deadline: MonotonicTime, is_batch_held: Bool) {
+  @outbox.add(@session.work(() => Clock.monotonic() >= deadline, is_batch_held))
 }
 
 // The longest line can take most of a second to parse, and other connections shouldn't wait for it.
