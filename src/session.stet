@@ -1,5 +1,7 @@
 // The renders of one connection. This routes each answer to the render that asked, gives turns to
 // those that have work, and holds batch renders until there's room for them. It never waits.
+part session_batch, session_memory
+
 import idmap { IdMap }
 import ./answers { Answers, Entry, Need, RecordName, Reply }
 import ./backlog { Backlog, Waiting }
@@ -75,10 +77,6 @@ spec fn Session.forgets_none_but(self, changed: ActiveId) -> Bool {
   }
 }
 
-spec fn Session.is_full_for_batch(self) -> Bool {
-  @batch.size >= @limits.max_batch_running or @weight >= @limits.max_weight / 2
-}
-
 pub fn Session.new(limits: Limits = Limits {}) -> Session {
   claim result.forgets_none()
 
@@ -86,14 +84,6 @@ pub fn Session.new(limits: Limits = Limits {}) -> Session {
 }
 
 pub fn Session.is_idle(self) -> Bool { @renders.size() == 0 and @backlog.is_empty() }
-
-// Whether renders that only wait to be read have filled half of the connection. Further requests
-// can then wait too, and that's better than failing them. They can't while a batch is under way, or
-// once there has been an ask, since an answer may then come at any time, even late or again.
-pub fn Session.is_flooded(self) -> Bool {
-  has_batch = not (@batch.is_empty() and @backlog.is_empty())
-  @last_ask == 0 and not has_batch and not @has_room_to_work_ahead()
-}
 
 pub fn Session.has_work(self) -> Bool {
   // It only rests when every render does, and under half full that includes working ahead.
@@ -114,13 +104,7 @@ pub fn Session.has_work(self) -> Bool {
   not @queued.is_empty() or @can_resume_one() or @can_start_next()
 }
 
-fn Session.can_resume_one(self) -> Bool { not @held_back.is_empty() and @has_room_to_work_ahead() }
-
-pub fn Session.can_start_next(self) -> Bool { not @backlog.is_empty() and @has_room_for_batch() }
-
-fn Session.has_room_for_batch(self) -> Bool {
-  @batch.size < @limits.max_batch_running and @has_room_to_work_ahead()
-}
+fn Session.can_resume_one(self) -> Bool { not @held_back.is_empty() and @may_work_ahead() }
 
 // A request that has been parsed and checked, and is ready to apply.
 pub type Command =
@@ -131,24 +115,6 @@ pub type Command =
   | cancel(ActiveId)
   | cancel_waiting(name: Text)
   | ignore
-
-// Whether the batch should have no turn until the next request, if one has come, is acted on too.
-// If a turn followed each line of a batch, the batch would be rendered by the time that a cancel
-// behind it was seen. And if one followed each cancel, the later cancels would come too late.
-pub fn Command.holds_batch_back(self) -> Bool {
-  match self {
-    :start(_, _, is_batch) => is_batch
-    :wait(_) | :cancel(_) | :cancel_waiting(_) => true
-
-    // A render with a syntax error may be one of a batch's lines. An ignored request may be one of
-    // a run of cancels, whose render had just ended. Neither is told apart from the other cases,
-    // since holding the batch back only puts off one turn.
-    :reject(_, _) | :ignore => true
-
-    // An answer gives its render work, and the batch's own answers mustn't keep it from that.
-    :fill(_, _) => false
-  }
-}
 
 // Does the part of a request that takes time in proportion to its size. This changes nothing, so it
 // can run on another thread. Apply its result before anything else happens to the session.
@@ -182,23 +148,6 @@ fn Session.prepare_render(self, start: Start, line: [u8]) -> Command fails Viola
 
   must_wait = start.batch == true and not (@backlog.is_empty() and @has_room_for_batch())
   if must_wait { :wait(Waiting { name, line }) } else { @prepare_start(start) }
-}
-
-// Takes the line of the batch render that's next, if that can start. Call this before each request,
-// which might use up the room, and pass the line to `prepare_next`.
-pub fn Session.take_next(edit self) -> List<u8>? {
-  spec waiting = (old @backlog).items()
-  claim (result is none) == (waiting.is_empty() or (old self).is_full_for_batch())
-  claim if result is some(line) { line == waiting[0].line and @backlog.items() == waiting[1..] }
-
-  if not @can_start_next() { return none }
-  (try @backlog.pop()).line
-}
-
-// Like `prepare`, for a line that has waited its turn.
-pub fn Session.prepare_next(self, line: [u8]) -> Command fails Violation {
-  :render(start) = protocol.parse_request(line) else panic("only a render waits")
-  @prepare_start(start)
 }
 
 fn Session.prepare_start(self, start: Start) -> Command {
@@ -267,7 +216,7 @@ fn Session.carry_on(edit self, id: ActiveId) -> List<Message> {
   }
 
   render = @renders.at(id).render
-  if render.has_work(@has_room_to_work_ahead()) {
+  if render.has_work(@may_work_ahead()) {
     @enqueue(id)
   } else if not @is_input_open {
     return [@interrupt(id, :unanswered)]
@@ -284,9 +233,6 @@ fn Session.enqueue(edit self, id: ActiveId) {
   if replace(edit @renders.at(id).is_queued, true) { return }
   @queued.add(id, if @batch.has(id) { :batch } else { :others })
 }
-
-// The other half is for new renders, and for the answers that let text leave.
-fn Session.has_room_to_work_ahead(self) -> Bool { @weight < @limits.max_weight / 2 }
 
 // Gives the next render a turn, unless a batch render has to start first.
 pub fn Session.work(
@@ -305,7 +251,7 @@ pub fn Session.work(
 
   prove if (old self).forgets_none() { @forgets_none() }
   id = @queued.take_next(is_batch_held) else return []
-  may_work_ahead = @has_room_to_work_ahead()
+  may_work_ahead = @may_work_ahead()
   edit active = @renders.get(id) else return []
   active.is_queued = false
   turn = active.render.take_turn(may_work_ahead, is_time_up)
