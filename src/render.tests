@@ -139,7 +139,7 @@ test "a fragment is asked for once, and sees the variables of each place that in
   expect render.give_fragment("a", `<{{x}}>`) == Turn { text: "<1> <2>", ending: :done }
 }
 
-test "a loop is named from the first fragment that's part of it" {
+test "a loop of includes is named from the first fragment that's part of it" {
   var render = start(`{{include "outer"}}`)
   _ = render.settle()
   _ = render.give_fragment("outer", `{{include "a"}}`)
@@ -297,7 +297,7 @@ test "waiters that a failure cut off are weighed for as long as their ask lists 
   expect weights[9] - weights[0] >= 9 * 500 * 8
 }
 
-test "they're dropped, along with their weight, when they were most of the render" {
+test "waiters that a failure cut off are dropped and not weighed, if they were most of the render" {
   weights = weights_as_waiters_are_cut_off(kept: 0)
   expect weights[9] - weights[0] < 500 * 8
 }
@@ -339,7 +339,7 @@ test "a `with` neither asks nor fails for an expression until its name is used" 
   expect render.give("a", "1").failure() == "template:2: can't calculate with null"
 }
 
-test "each operation takes a step, and a comparison still takes none" {
+test "each operation takes a step, and a comparison takes none" {
   (source, steps) = each((`{{1 + 2 * -(3)}}`, 4), (`{{if not 1 + 1 < 1 and true}}.{{end}}`, 4))
   var render = start(source, Limits { max_steps: steps })
   expect render.settle().ending == :done
@@ -449,7 +449,7 @@ test "a render stops working ahead once it has taken too many steps, and fails i
   }
 }
 
-test "one that will just fit its steps asks ahead to its end" {
+test "a render that will just fit its steps asks ahead to its end" {
   var render = start(`{{a}}{{1 + 1}}{{b}}`, Limits { max_steps: 4 })
   expect render.settle() == Turn { needs: [record("a"), record("b")] }
   expect render.give("b", "3") == Turn {}

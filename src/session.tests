@@ -237,7 +237,7 @@ test "renders agree with the plain renderer, in whatever order they're answered"
   })
 }
 
-test "they still agree when there's little room to work ahead" (
+test "renders agree with the plain renderer when there's little room to work ahead" (
   documents: u64,
   order: u64,
   room: u8,
@@ -246,7 +246,7 @@ test "they still agree when there's little room to work ahead" (
   _ = play(documents, order, limits, (client, _) => client.expect_up_to_date())
 }
 
-test "a cancel cuts its own render short, and the others still agree" (documents: u64, order: u64) {
+test "a cancel cuts its own render short, and changes no other" (documents: u64, order: u64) {
   _ = play(documents, order, Limits {}, cancels: true, (client, _) => {
     if client.is_canceled { return client.expect_cut_short() }
     client.expect_up_to_date()

@@ -47,7 +47,7 @@ test "batch renders start in order as soon as they can, and agree with the plain
   expect clients.all(client => client.code() != "overloaded")
 }
 
-test "they still do when there's little memory, or little room to wait" (
+test "batch renders start in order and are right, even with little memory or room to wait" (
   documents: u64,
   order: u64,
   max_batch_running: BatchSize,

@@ -178,7 +178,7 @@ test "renders that worked ahead and then wait again stay within the connection's
   pile_up(`{{first}}` + rows_of(".") + `{{never}}`)
 }
 
-test "so do renders that have sent any share of their work ahead, and hold the rest" {
+test "renders that have sent only some of their work ahead stay within the connection's memory" {
   set_time_limit(120s)
   total = each(18, 34, 130, 260)
   sent = total * each(3, 4, 5, 7) / 8
@@ -212,7 +212,7 @@ test "the memory of work ahead is counted, whatever it holds and whatever become
   pile_up(template, record: "9".repeat(100))
 }
 
-test "so is the memory of any template" {
+test "the memory of any template is counted" {
   part = each(
     ".",
     `{{1}}`,
@@ -229,12 +229,12 @@ test "so is the memory of any template" {
   pile_up(`{{never}}{{if false}}` + part.repeat(each(1, 100)) + `{{end}}`)
 }
 
-test "and of any record" {
+test "the memory of any record is counted" {
   item = each("null", "0", `""`, "[]", "[[0]]", `{}`, `{"a":{"b":0}}`, `{"a":0,"a":0}`)
   pile_up(`{{never}}`, record: "[{List.filled(300, item).join(",")}]")
 }
 
-test "even the widest columns stay within the connection's memory, wherever they're kept" {
+test "the widest columns stay within the connection's memory, wherever they're kept" {
   row = each(
     `{{left(record, 200)}}`,
     `{{with c = right(record, 200)}}{{c}}{{c}}{{c}}{{end}}`,

@@ -99,28 +99,28 @@ test "a batch still runs after the sending side is closed" {
     == ["a A", "a x", "a unanswered", "hi Hi", "hi done"]
 }
 
-test "after ten quiet seconds every render is abandoned, running or waiting" {
+test "ten quiet seconds after a close, every render is abandoned, running or waiting" {
   expect converse(batch_of(103, silent(9)))
     == Heard { messages: for_each(103, "abandoned"), seconds: 10 }
 }
 
-test "the ten seconds begin at the close, however long it was quiet before" {
+test "the ten quiet seconds begin at the close, however long it was quiet before" {
   heard = converse([request("a", silent(9))], Habits { close_after: 5s })
   expect heard == Heard { messages: ["a abandoned"], seconds: 10 }
 }
 
-test "each message starts the ten seconds again" {
+test "after a close, each message starts the ten quiet seconds again" {
   heard = converse([request("a", (silent(2).repeat(4) + ".").repeat(8) + silent(4))])
   expect heard.messages == List<Text>.filled(8, "a .") + ["a abandoned"] and heard.seconds > 30
 }
 
-test "waiting for the application to read doesn't count" {
+test "after a close, waiting for the application to read doesn't count as quiet" {
   long = "x".repeat(200_000)
   heard = converse([request("a", long + silent(2) + "." + silent(4))], Habits { read_after: 60s })
   expect heard == Heard { messages: ["a {long}", "a .", "a abandoned"], seconds: 70 }
 }
 
-test "a render has no time limit while the sending side is open" {
+test "a busy render isn't abandoned while the sending side is open" {
   expect converse([request("a", silent(4))], Habits { close_after: 200s }).messages == ["a done"]
 }
 
@@ -214,7 +214,7 @@ test "an application that reads between any two answers never hangs" (
   })
 }
 
-test "nor does one that repeats its answers while an unread render fills half of the memory" {
+test "an application that repeats its answers doesn't hang while its connection is half full" {
   with_plain_application(Limits { max_weight: 300_000, max_unread_input: 100_000 }, app => {
     app.send(request("a", `{{page}}`))
     answer = requests.answer(app.receive().at("ask").int(), json.quote("x".repeat(200_000)))
@@ -223,7 +223,7 @@ test "nor does one that repeats its answers while an unread render fills half of
   })
 }
 
-test "nor does one that has sent a bad line, and has yet to read of it" {
+test "an application that answers before it reads of its bad line doesn't hang" {
   with_plain_application(Limits { max_unread_input: 100_000 }, app => {
     app.send(request("a", pages))
     asks = List.filled_by(10, _ => app.receive().at("ask").int())
@@ -237,7 +237,7 @@ test "nor does one that has sent a bad line, and has yet to read of it" {
 }
 
 // The network shows a reader's progress only in large steps.
-test "one that's still answering isn't reset, however long a message takes to reach it" {
+test "an application that's still answering isn't reset, however long a message takes to reach it" {
   with_plain_application(Limits {}, app => {
     app.send(request("a", pages))
     asks = List.filled_by(10, _ => app.receive().at("ask").int())
@@ -262,7 +262,7 @@ fn Plain.flood(self, template: Str) -> (Size, Text) {
   panic("it's never made to wait")
 }
 
-test "one that keeps sending renders and never reads is made to wait, and loses none" {
+test "an application that keeps sending renders and never reads is made to wait, and loses none" {
   (template, ending) = each(("x".repeat(1000), "done"), (`{{}}`, "syntax"))
   limits = Limits { max_weight: 1 << 20, max_unread_input: 100_000, max_unsent: 50_000 }
   with_plain_application(limits, app => {
