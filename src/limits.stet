@@ -4,8 +4,9 @@ pub data Limits {
   // A render fails once it has taken this many steps, counted in reading order.
   max_steps: Int = 10_000_000,
 
-  // While a render holds this many pieces, it only works ahead near its front.
-  max_pieces: Int = 8192,
+  // A render that holds this many pieces is full, and only works ahead near its front. That can
+  // take it to four times as many (see render_ahead.stet).
+  pieces_when_full: Int = 8192,
 
   // A weight is an estimate of memory, in bytes. Renders stop working ahead once they weigh half of
   // this together, and one that takes them past all of it fails.

@@ -6,11 +6,7 @@
 //
 // The parts of an expression are pieces too. One that's finished hands its values and its steps to
 // the next, and goes.
-//
-// A render works ahead anywhere until it's full. But the pieces that fill it may all be far from
-// the front, so after that it sweeps: it goes through the first pieces in order, and runs those
-// that are ready. It begins a sweep about once in each round trip to the application.
-part proofs/render
+part render_ahead, proofs/render
 
 import ./answers { Answers, Entry, Need }
 import ./calculation { Held, Trace }
@@ -34,15 +30,9 @@ const id_weight = 16
 // A render may have twice as many places as pieces, and this many more, before it gives them back.
 const spare_places = 16
 
-// Sweeps may take a render to this many times `max_pieces`. Each reaches just a share of the room
-// that's left, since what it adds can be pushed far back by the next, which needs room too.
-const max_sweep_factor = 4
-const sweep_share = 8
-
 // A piece keeps the count of its own steps, and the render adds that up as the piece leaves. So the
-// limit on steps is also met at the same place whatever the order. `sweep_count` is the render's,
-// from when the piece last ran.
-type Piece { state: State, steps: Size = 0, sweep_count: Int = 0 }
+// limit on steps is also met at the same place whatever the order.
+type Piece { state: State, steps: Size = 0, last_sweep: SweepNumber = 0 }
 
 // A job that's `waiting` needs an answer, and one that's `blocked` needs the piece before it.
 type State =
@@ -53,9 +43,6 @@ type State =
   | failed(Problem)
 
 type PieceId = sequence.Id<Piece>
-
-// A sweep has got past `count` pieces, of which this is the last.
-type Sweep { last: PieceId, count: Size }
 
 Piece is Weighted {
   fn weight(self) -> Int {
@@ -73,18 +60,17 @@ pub type Render {
   pieces: Sequence<Piece>,
   known: Answers,
   limits: Limits,
-  steps: Int = 0,
 
-  // `steps` is for the pieces that have left, and this is for those that are still here too.
-  steps_taken: Int = 0,
+  // The steps of the pieces that have left from the front, and of those and the present ones
+  // together.
+  passed_steps: Int = 0,
+  total_steps: Int = 0,
 
   // The ready pieces, with the one to run next at the end. Some may have run or gone since they
   // were added, but never the last.
   ready: List<PieceId>,
 
-  // The sweep that's under way, and how many have begun.
-  sweep: Sweep? = none,
-  sweep_count: Int = 0,
+  sweeps: Sweeps = Sweeps {},
 
   // What has been asked for and not answered, and the pieces that wait for each.
   holes: Map<Need, List<PieceId>> = Map(),
@@ -110,20 +96,20 @@ pub type Render {
     }
   }
   claim @dropped.is_empty()
-    or @steps_taken > @limits.max_steps
+    or @total_steps > @limits.max_steps
     or (@pieces.items.last() is some(last) and last.state is :failed(_))
   claim every event in @passed { event is not :needs(_) }
 
   // Both counts are exact, so they hold no step that a reader wouldn't take.
-  claim @steps == reading.step_count(@passed)
-  claim @steps_taken == @steps + steps_of(@pieces.items)
+  claim @passed_steps == reading.step_count(@passed)
+  claim @total_steps == @passed_steps + steps_of(@pieces.items)
 
   // So the application is owed what has been sent, followed by what the pieces will give.
-  claim if @pieces.items.is_empty() { @steps <= @limits.max_steps }
+  claim if @pieces.items.is_empty() { @passed_steps <= @limits.max_steps }
   claim every all: Answers {
     if all.extends(@known) {
       reading.report(reading.of_document(@document, all), @limits.max_steps)
-        == report_of(@pieces.items + @dropped, @limits.max_steps - @steps, all).after(@sent)
+        == report_of(@pieces.items + @dropped, @limits.max_steps - @passed_steps, all).after(@sent)
     }
   }
 
@@ -132,7 +118,7 @@ pub type Render {
   claim every at, piece in @pieces.items {
     if piece.state is :ready(_) {
       @ready.has(@pieces.ids[at])
-        or (at == @pieces.items.size - 1 and @steps_taken > @limits.max_steps)
+        or (at == @pieces.items.size - 1 and @total_steps > @limits.max_steps)
     }
   }
   claim every at, piece in @pieces.items {
@@ -206,10 +192,7 @@ fn Render.compact(edit self) {
   new_ids = @pieces.compact()
   @ready = renamed(@ready, new_ids)
   @own_weight -= rename_waiters(edit @holes, new_ids) * id_weight
-  if @sweep is some(sweep) {
-    @sweep = new_ids.get(sweep.last).map(last => Sweep { last, count: sweep.count })
-  }
-
+  @sweeps.rename(new_ids)
   @places = 0
   @count_places()
 }
@@ -246,7 +229,7 @@ pub fn Render.has_work(self, may_work_ahead: Bool) -> Bool {
 
   // Nor, if it has room, until it has asked for all that a reader can reach before any failure,
   // and within the limit on steps. It's the reader's steps that count, and not the render's.
-  spec has_room = may_work_ahead and @pieces.items.size < @limits.max_pieces
+  spec has_room = may_work_ahead and @pieces.items.size < @limits.pieces_when_full
   spec events = reading.of_document(@document, @known)
   claim if not result and has_room {
     every at, event in events {
@@ -272,9 +255,7 @@ pub fn Render.has_work(self, may_work_ahead: Bool) -> Bool {
   }
 
   first = @pieces.first else return true
-  @pieces.at(first).state is not :waiting(_, _)
-    or @next_ahead(may_work_ahead) is not none
-    or @may_sweep(first, may_work_ahead)
+  @pieces.at(first).state is not :waiting(_, _) or @has_work_ahead(first, may_work_ahead)
 }
 
 // Makes at least one move if there's work, even if time is up.
@@ -314,7 +295,7 @@ pub fn Render.take_turn(edit self, may_work_ahead: Bool, is_time_up: fn() -> Boo
     invariant every at, piece in @pieces.items {
       if piece.state is :ready(_) {
         @ready.has(@pieces.ids[at])
-          or (at == @pieces.items.size - 1 and @steps_taken > @limits.max_steps)
+          or (at == @pieces.items.size - 1 and @total_steps > @limits.max_steps)
       }
     }
 
@@ -329,13 +310,8 @@ pub fn Render.take_turn(edit self, may_work_ahead: Bool, is_time_up: fn() -> Boo
       :blocked(_) => panic("the first piece has been handed all of its values")
       :ready(_) => @advance(first, edit turn.needs)
       :waiting(_, _) => {
-        ahead = if @may_sweep(first, may_work_ahead) {
-          @sweep_on(first) else continue
-        } else {
-          @next_ahead(may_work_ahead) else break
-        }
-
-        @advance(ahead, edit turn.needs)
+        if not @has_work_ahead(first, may_work_ahead) { break }
+        @advance(@next_ahead(first) else continue, edit turn.needs)
       }
     }
 
@@ -353,11 +329,11 @@ fn Render.ending(self) -> Ending? {
       @sent == @report(all).text and ending.tells(@report(all).end, @limits)
     }
   } by {
-    first_piece_reports(@pieces.items + @dropped, @limits.max_steps - @steps, all)
+    first_piece_reports(@pieces.items + @dropped, @limits.max_steps - @passed_steps, all)
   }
 
   piece = @pieces.at(@pieces.first else return :done)
-  if @steps + piece.steps > @limits.max_steps {
+  if @passed_steps + piece.steps > @limits.max_steps {
     return :failed(Problem { fault: :too_many_steps(@limits.max_steps) })
   }
 
@@ -368,80 +344,24 @@ fn Render.ending(self) -> Ending? {
 fn Render.pass_first(edit self) {
   spec piece = (old @pieces.items)[0]
   proved require @pieces.items.size > 0 and piece.state is :text(_, _)
-  proved require @steps + piece.steps <= @limits.max_steps
+  proved require @passed_steps + piece.steps <= @limits.max_steps
   claim piece.state is :text(text, _) and @sent == old @sent + text.value
 
   spec was = @pieces.items + @dropped
   spec text = if piece.state is :text(text, _) { text.value.bytes } else { [] }
   prove every all: Answers {
-    report_of(was, @limits.max_steps - @steps, all)
-      == report_of(was[1..], @limits.max_steps - @steps - piece.steps, all).after(text)
+    report_of(was, @limits.max_steps - @passed_steps, all)
+      == report_of(was[1..], @limits.max_steps - @passed_steps - piece.steps, all).after(text)
   } by {
-    first_piece_reports(was, @limits.max_steps - @steps, all)
+    first_piece_reports(was, @limits.max_steps - @passed_steps, all)
   }
 
   @sent = proof_only(@sent + text)
   @passed = proof_only(@passed + reading.steps(piece.steps) + [:text(text)])
   first = @pieces.first else panic("there's a first piece")
-  @steps += @pieces.at(first).steps
+  @passed_steps += @pieces.at(first).steps
   @pieces.remove(first)
   prove identical(@pieces.items + @dropped, was[1..])
-}
-
-// Returns the piece to work on while the first one waits. The first piece itself is never held
-// back, so a render that's full still gets to its end.
-fn Render.next_ahead(self, may_work_ahead: Bool) -> PieceId? {
-  if may_work_ahead and @pieces.size() < @limits.max_pieces { @ready.last() } else { none }
-}
-
-// A sweep is due once the first piece waits for something that's newer than the last sweep's start.
-// That keeps the asks coming, without a search of the pieces after every answer.
-fn Render.may_sweep(self, first: PieceId, may_work_ahead: Bool) -> Bool {
-  may_work_ahead
-    and @pieces.size() >= @limits.max_pieces
-    and (@sweep is not none or @pieces.at(first).sweep_count == @sweep_count)
-}
-
-// Returns the sweep's next piece if that's ready, and otherwise moves past it or ends the sweep.
-fn Render.sweep_on(edit self, first: PieceId) -> PieceId? {
-  claim if result is not none { @pieces.items.size < max_sweep_factor * @limits.max_pieces }
-
-  sweep = if @sweep.take() is some(begun) and @pieces.has(begun.last) {
-    begun
-  } else {
-    @sweep_count += 1
-    Sweep { last: first, count: 1 }
-  }
-
-  room = max_sweep_factor * @limits.max_pieces - @pieces.size()
-  if sweep.count >= room / sweep_share { return none }
-  next = try @pieces.after(sweep.last)
-  if @is_ready(next) {
-    @sweep = sweep
-    return next
-  }
-
-  @sweep = Sweep { last: next, count: sweep.count + 1 }
-  none
-}
-
-// An expression can run for ever in a few pieces, so those alone don't bound the work ahead. The
-// piece in which the limit on steps falls doesn't run again, and `cut_at_limit` makes it the last.
-fn Render.is_out_of_steps(self, id: PieceId) -> Bool {
-  @steps_taken > @limits.max_steps and @pieces.last == id
-}
-
-// Drops the pieces that begin past the limit on steps, which nobody will read. Those before the
-// limit go on, since one of them may yet fail first, and then the document is within it after all.
-fn Render.cut_at_limit(edit self) {
-  while @steps_taken > @limits.max_steps and @pieces.size() > 1 {
-    last = @pieces.last else panic("it has pieces")
-    steps_before = @steps_taken - @pieces.at(last).steps
-    if steps_before <= @limits.max_steps { break }
-    @dropped = proof_only([@pieces.at(last)] + @dropped)
-    @pieces.remove(last)
-    @steps_taken = steps_before
-  }
 }
 
 // Makes one move of a ready piece, and adds to `needs` if that calls for a new ask.
@@ -450,7 +370,7 @@ fn Render.advance(edit self, id: PieceId, edit needs: List<Need>) {
     @hand_on(id, results)
   } else {
     @run(id, edit needs)
-    @cut_at_limit()
+    @cut_at_step_limit()
   }
 
   @trim_ready()
@@ -487,7 +407,7 @@ fn merged(finished: Piece, results: Stack<Value>, next: Piece) -> Piece {
     :text(_, _) => panic("a tag has no text until it has its value")
   }
 
-  Piece { state, steps: finished.steps + next.steps, sweep_count: next.sweep_count }
+  Piece { state, steps: finished.steps + next.steps, last_sweep: next.last_sweep }
 }
 
 fn Render.run(edit self, id: PieceId, edit needs: List<Need>) {
@@ -519,16 +439,16 @@ fn Render.run(edit self, id: PieceId, edit needs: List<Need>) {
   prove every other, piece in @pieces.items {
     if other != at and piece.state is :ready(_) {
       @ready.has(@pieces.ids[other])
-        or (other == @pieces.items.size - 1 and @steps_taken > @limits.max_steps)
+        or (other == @pieces.items.size - 1 and @total_steps > @limits.max_steps)
     }
   }
 
-  prove @steps_taken == @steps + steps_of(@pieces.items)
+  prove @total_steps == @passed_steps + steps_of(@pieces.items)
   outcome = current.step(@known)
   spec ran = current
   spec reached = outcome
 
-  @steps_taken += Int(outcome.is_step())
+  @total_steps += Int(outcome.is_step())
   steps = @pieces.at(id).steps + Int(outcome.is_step())
   state: State = match take outcome {
     :text(text) => :text(text, current.column_size(text.value))
@@ -554,21 +474,21 @@ fn Render.run(edit self, id: PieceId, edit needs: List<Need>) {
     :failed(problem) => {
       // Nobody will read what follows, so nothing more is asked for on its behalf.
       @dropped = proof_only(@pieces.items[at + 1..] + @dropped)
-      @steps_taken -= @pieces.remove_all_after(id).sum(later => later.steps)
+      @total_steps -= @pieces.remove_all_after(id).sum(later => later.steps)
       :failed(problem)
     }
   }
 
   prove @pieces.position(id) == at
-  prove @steps_taken == @steps + steps_of(@pieces.items) + steps - @pieces.items[at].steps
-  piece = Piece { state, steps, sweep_count: @sweep_count }
+  prove @total_steps == @passed_steps + steps_of(@pieces.items) + steps - @pieces.items[at].steps
+  piece = Piece { state, steps, last_sweep: @sweeps.latest }
   spec stepped = piece
   @pieces.put(id, piece)
-  prove @steps_taken == @steps + steps_of(@pieces.items)
+  prove @total_steps == @passed_steps + steps_of(@pieces.items)
   prove every other, listed in @pieces.items {
     if listed.state is :ready(_) {
       @ready.has(@pieces.ids[other])
-        or (other == @pieces.items.size - 1 and @steps_taken > @limits.max_steps)
+        or (other == @pieces.items.size - 1 and @total_steps > @limits.max_steps)
     }
   }
 
@@ -591,11 +511,7 @@ fn Render.run(edit self, id: PieceId, edit needs: List<Need>) {
 
 // Sees to it that the last piece listed as ready really is, and may run.
 fn Render.trim_ready(edit self) {
-  while @ready.last() is some(last) and not @is_ready(last) { _ = @ready.pop() }
-}
-
-fn Render.is_ready(self, id: PieceId) -> Bool {
-  @pieces.has(id) and @pieces.at(id).state is :ready(_) and not @is_out_of_steps(id)
+  while @ready.last() is some(last) and not @may_run(last) { _ = @ready.pop() }
 }
 
 // Takes the application's reply to one of this render's asks.

@@ -183,7 +183,7 @@ test "an endless chain of different fragments stops at the limit on nesting" {
 }
 
 test "a render that's full stops asking ahead, and goes on as its text leaves" {
-  var render = start(`{{a}}{{b}}{{c}}{{d}}{{e}}`, Limits { max_pieces: 3 })
+  var render = start(`{{a}}{{b}}{{c}}{{d}}{{e}}`, Limits { pieces_when_full: 3 })
   expect render.settle() == Turn { needs: [record("a"), record("b")] }
   expect render.give("b", "2") == Turn {}
   expect render.give("a", "1") == Turn { text: "12", needs: [record("c"), record("d")] }
@@ -304,7 +304,7 @@ test "waiters that a failure cut off are dropped and not weighed, if they were m
 
 test "a render that has given back its places still knows what's ready and what waits" {
   var render =
-    start(`{{a}}` + `{{1}}`.repeat(40) + `{{b}}{{c}}{{b}}{{d}}`, Limits { max_pieces: 44 })
+    start(`{{a}}` + `{{1}}`.repeat(40) + `{{b}}{{c}}{{b}}{{d}}`, Limits { pieces_when_full: 44 })
   expect render.settle() == Turn { needs: [record("a"), record("b"), record("c")] }
 
   // It can't work ahead in this turn, so the rest of the template stays ready.
@@ -530,7 +530,7 @@ test "a long document keeps many asks under way, in any order of answers" (
   order: AnswerOrder,
   seed: u64,
 ) {
-  limits = Limits { max_pieces: 256 }
+  limits = Limits { pieces_when_full: 256 }
   var render = statement(levels, limits), rng = random.new(seed)
   var open = render.settle().needs, asks = 0, round_trips = 0, ending: Ending? = none
   while not open.is_empty() {
@@ -541,11 +541,11 @@ test "a long document keeps many asks under way, in any order of answers" (
       open.extend(turn.needs)
       ending = turn.ending
       asks += 1
-      expect render.pieces.size() <= 4 * limits.max_pieces
+      expect render.pieces.size() <= 4 * limits.pieces_when_full
     }
 
     round_trips += 1
   }
 
-  expect ending == :done and asks / round_trips >= limits.max_pieces / 32
+  expect ending == :done and asks / round_trips >= limits.pieces_when_full / 32
 }

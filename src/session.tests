@@ -242,7 +242,7 @@ test "renders agree with the plain renderer when there's little room to work ahe
   order: u64,
   room: u8,
 ) {
-  limits = Limits { max_pieces: room % 12 }
+  limits = Limits { pieces_when_full: room % 12 }
   _ = play(documents, order, limits, (client, _) => client.expect_up_to_date())
 }
 
@@ -260,7 +260,7 @@ test "the limit on steps cuts a document at the same place in any order" (
   max_steps: u8,
 ) {
   ahead = play(documents, order, Limits { max_steps }, (_, _) => {})
-  one_by_one = play(documents, 0, Limits { max_steps, max_pieces: 0 }, (_, _) => {})
+  one_by_one = play(documents, 0, Limits { max_steps, pieces_when_full: 0 }, (_, _) => {})
   for at, client in ahead {
     expect (client.text, client.ending) == (one_by_one[at].text, one_by_one[at].ending)
   }
@@ -271,7 +271,7 @@ test "a document that fits the limit on steps asks for all that it can reach" (
   order: u64,
   max_steps: u8,
 ) {
-  one_by_one = play(documents, 0, Limits { max_steps, max_pieces: 0 }, (_, _) => {})
+  one_by_one = play(documents, 0, Limits { max_steps, pieces_when_full: 0 }, (_, _) => {})
   fitting = one_by_one.filter(client => client.ending == :done).map(client => client.document)
   _ = play(documents, order, Limits { max_steps }, (client, _) => {
     if fitting.has(client.document) { client.expect_all_asked() }

@@ -236,7 +236,7 @@ proof fn first_hole_stops_text(render: Render) {
     known = render.known
     job.keeps_waiting(waiter, need, Held {}, known, known)
     rest = first.state.trace(Held {}, known).events + events_of(pieces[1..], known)
-    reading.report_after_steps(first.steps, rest, render.limits.max_steps - render.steps)
+    reading.report_after_steps(first.steps, rest, render.limits.max_steps - render.passed_steps)
   }
 }
 
@@ -253,7 +253,7 @@ proof fn steps_are_read(pieces: [Piece], below: Held, known: Answers) {
 
 proof fn count_is_within_limit(render: Render, all: Answers) {
   claim if all.extends(render.known) and render.report(all).end is :done {
-    render.steps_taken <= render.limits.max_steps
+    render.total_steps <= render.limits.max_steps
   }
 
   reading.done_is_within_limit(reading.of_document(render.document, all), render.limits.max_steps)
@@ -266,7 +266,7 @@ proof fn every_hole_is_asked(render: Render) {
   claim if render.ready.is_empty() {
     every at, event in events {
       if event is :needs(need) and not reading.has_failure(events[..at]) {
-        render.holes.has(need) or reading.step_count(events[..at]) >= render.steps_taken > max_steps
+        render.holes.has(need) or reading.step_count(events[..at]) >= render.total_steps > max_steps
       }
     }
   }
@@ -275,7 +275,7 @@ proof fn every_hole_is_asked(render: Render) {
     pieces = render.pieces.items
     known = render.known
     last = pieces.size - 1
-    resting = if render.steps_taken > max_steps { pieces[..last] } else { pieces }
+    resting = if render.total_steps > max_steps { pieces[..last] } else { pieces }
     prove every piece in resting { is_at_rest(piece.trace(Held {}, known), render.holes) } by {
       if piece.state is :waiting(waiter, need) {
         job.keeps_waiting(waiter, need, Held {}, known, known)
@@ -283,7 +283,7 @@ proof fn every_hole_is_asked(render: Render) {
     }
 
     all_are_asked(resting, render.holes, known)
-    if render.steps_taken > max_steps {
+    if render.total_steps > max_steps {
       rest_is_past_count(render.passed, pieces, render.dropped, events, known)
     } else {
       trace_of_join(pieces, render.dropped, Held {}, known)
