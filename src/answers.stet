@@ -5,6 +5,7 @@ import ./problem { Fault }
 import ./tags { SyntaxError }
 import ./template { Template }
 import ./value { Value }
+import ./weights
 
 // A key or a fragment's name may come from data, and is copied into every ask.
 pub const max_name_size = 1024
@@ -27,7 +28,7 @@ pub fn Need.description(self) -> Text {
   }
 }
 
-// Estimates the memory that it takes to remember a need, which a few tables each have a copy of.
+// Estimates the memory that it takes to remember a need.
 pub fn Need.weight(self) -> Int {
   size = match self {
     :fragment(name) => name.size
@@ -36,7 +37,7 @@ pub fn Need.weight(self) -> Int {
     :record(RecordName { name, key: some(:number(number)) }) => name.size + number.source.size
   }
 
-  512 + 2 * size
+  weights.need + weights.need_byte * size
 }
 
 // What the application says to an ask.

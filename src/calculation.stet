@@ -13,6 +13,7 @@ import ./scope { Scope }
 import ./stack { Stack }
 import ./template { Expression, Junction, Operation, Path, Sum }
 import ./value { Value }
+import ./weights
 
 // `task` is done first, and then each of `later` from the top down.
 pub type Calculation { task: Task?, later: Stack<Use> = :empty, values: Stack<Value> = :empty }
@@ -64,9 +65,12 @@ pub fn Calculation.new(expression: Expression, scope: Scope) -> Calculation {
   Calculation { task: :value(expression, scope) }
 }
 
-// Estimates its memory in bytes, if it shares no number with an answer or a template. One that
-// holds nothing but the widest columns takes about twice this.
-pub fn Calculation.weight(self) -> Int { 384 + 128 * @later.size() + 256 * @values.size() }
+// Estimates its memory in bytes, if it shares no value with an answer or a template.
+pub fn Calculation.weight(self) -> Int {
+  weights.calculation
+    + weights.pending_operation * @later.size()
+    + weights.held_value * @values.size()
+}
 
 // Returns none until it's finished.
 pub fn Calculation.results(self) -> Stack<Value>? {

@@ -1,7 +1,6 @@
 // The fragments that a place in a document is inside, from the outermost in.
 
-// `weight` is the bytes of the names that may belong to no template or answer.
-pub type Includes { pub readonly names: Frozen<List<Frozen<Text>>>, pub readonly weight: Int = 0 }
+pub type Includes { pub readonly names: Frozen<List<Frozen<Text>>> }
   // No fragment is ever rendered inside itself.
   claim every later in 0..@names.size {
     every earlier in 0..later { @names[earlier] != @names[later] }
@@ -17,7 +16,7 @@ pub fn Includes.new() -> Includes { Includes { names: Frozen.of(List<Frozen<Text
 // Returns none for the template that the render began with.
 pub fn Includes.innermost(self) -> Frozen<Text>? { @names.last() }
 
-pub fn Includes.enter(self, name: Frozen<Text>, weight: Size) -> Includes fails IncludeLoop {
+pub fn Includes.enter(self, name: Frozen<Text>) -> Includes fails IncludeLoop {
   claim fails == @names.has(name)
   claim if succeeds { result.names.value == @names.value + [name] }
 
@@ -27,5 +26,5 @@ pub fn Includes.enter(self, name: Frozen<Text>, weight: Size) -> Includes fails 
   }
 
   if @names.find(name) is some(at) { fail IncludeLoop { names: @names[at..] + [name] } }
-  Includes { names: Frozen.of(@names.value + [name]), weight: @weight + weight }
+  Includes { names: Frozen.of(@names.value + [name]) }
 }

@@ -6,7 +6,6 @@ part proofs/job
 import json
 import ./answers { Answers, Need }
 import ./calculation { Calculation, Held, Trace }
-import ./column
 import ./evaluate { Stop }
 import ./includes { IncludeLoop, Includes }
 import ./problem { Problem }
@@ -15,12 +14,14 @@ import ./scope { Scope }
 import ./stack { Stack }
 import ./template { Block, Choice, Expression, Loop, Node }
 import ./value { Value }
+import ./weights { Origin }
 
 // Data can name a new fragment at every level, so ruling out loops doesn't bound the nesting.
 pub const max_nesting = 100
 
-// `nesting` counts the loops, withs and includes that the job is inside.
-pub type Job { work: Work, scope: Scope, includes: Includes, nesting: Int }
+// `nesting` counts the loops, withs and includes that the job is inside, and `levels_weight` is
+// what those weigh.
+pub type Job { work: Work, scope: Scope, includes: Includes, nesting: Int, levels_weight: Int = 0 }
   claim @work.is_in_range()
   claim @includes.names.size <= min(@nesting, max_nesting)
 
@@ -46,7 +47,7 @@ spec fn Work.is_in_range(self) -> Bool {
 // What one move turns a job into. After `needs`, the job is as it was. One that's `blocked` has to
 // be given the results of the job before it.
 pub type Outcome =
-  | text(Frozen<Text>)
+  | text(Frozen<Text>, weight: Int)
   | becomes(Job)
   | continues(Job)
   | needs(Need)
@@ -57,7 +58,7 @@ pub type Outcome =
 // those moves don't count toward the limit on steps.
 pub fn Outcome.is_step(self) -> Bool {
   match self {
-    :text(_) | :becomes(_) | :failed(_) => true
+    :text(_, _) | :becomes(_) | :failed(_) => true
     :continues(_) | :needs(_) | :blocked(_) => false
   }
 }
@@ -116,7 +117,7 @@ spec fn Job.next_include(self, known: Answers) -> (Int, Value)? {
 
 pub spec fn Outcome.trace(self, below: Held, known: Answers) -> Trace {
   match self {
-    :text(text) => Trace { events: [:step, :text(text.value.bytes)] }
+    :text(text, _) => Trace { events: [:step, :text(text.value.bytes)] }
     :becomes(job) => job.trace(below, known).after([:step])
     :continues(job) | :blocked(job) => job.trace(below, known)
     :needs(need) => Trace { events: [:needs(need)] }
@@ -137,17 +138,14 @@ pub fn Job.new(block: Block) -> Job {
 pub fn Job.weight(self) -> Int {
   match @work {
     :calculating(pending, _, none) => pending.weight()
-    :calculating(pending, _, some(_)) => pending.weight() + @place_weight()
-    :nodes(_, _, _) | :passes(_, _, _, _) | :branches(_, _) => @place_weight()
+    :calculating(pending, _, some(_)) => pending.weight() + @levels_weight
+    :nodes(_, _, _) | :passes(_, _, _, _) | :branches(_, _) => @levels_weight
   }
 }
 
-fn Job.place_weight(self) -> Int { 192 * @nesting + @includes.weight }
-
-// A column belongs to no template or answer, so whatever keeps one has to weigh it. This is how
-// many bytes of the text that the job has come to may be a column's.
-pub fn Job.column_size(self, text: Str) -> Size {
-  if @work is :calculating(_, _, _) { min(text.size, column.max_size) } else { 0 }
+// Where the value came from that the job is about to act on.
+fn Job.origin(self) -> Origin {
+  if @work is :calculating(_, _, _) { :calculated } else { :found }
 }
 
 // Returns the values for the next job, once this one has nothing left to do but hand them on.
@@ -165,7 +163,7 @@ pub fn Job.given(self, results: Stack<Value>) -> Job {
 fn Job.doing(self, take work: Work) -> Job {
   proved require work.is_in_range()
 
-  Job { work, scope: @scope, includes: @includes, nesting: @nesting }
+  Job { work, scope: @scope, includes: @includes, nesting: @nesting, levels_weight: @levels_weight }
 }
 
 fn all_of(block: Block) -> Work { :nodes(block, 0, block.size) }
@@ -228,7 +226,7 @@ pub fn Job.step(self, known: Answers) -> Outcome {
 
   match @work {
     :nodes(block, from, to) => {
-      if from == to { return :text(Frozen.of("")) }
+      if from == to { return @printing(Frozen.of("")) }
       node = block[from]
       @run_node(node, known) catch stop { @stopped(stop, node.line) }
     }
@@ -238,6 +236,11 @@ pub fn Job.step(self, known: Answers) -> Outcome {
   }
 }
 
+fn Job.printing(self, take text: Frozen<Text>) -> Outcome {
+  weight = weights.of_printed(text.value, @origin())
+  :text(text, weight)
+}
+
 fn Job.continued_with(self, take work: Work) -> Outcome {
   proved require work.is_in_range()
 
@@ -245,7 +248,8 @@ fn Job.continued_with(self, take work: Work) -> Outcome {
 }
 
 fn Job.entering(self, block: Block, take scope: Scope) -> Outcome {
-  :becomes(Job { ..self, work: all_of(block), scope, nesting: @nesting + 1 })
+  levels_weight = @levels_weight + weights.level
+  :becomes(Job { ..self, work: all_of(block), scope, nesting: @nesting + 1, levels_weight })
 }
 
 fn Job.start_pass(self, repeated: Frozen<Loop>, item: Value, position: Int) -> Outcome {
@@ -313,7 +317,7 @@ fn Job.stopped(self, stop: Stop, line: Int) -> Outcome {
 
 fn Job.run_node(self, node: Node, known: Answers) -> Outcome fails Stop {
   match node.action {
-    :text(text) => :text(text)
+    :text(text) => @printing(text)
     :print(expression) | :include(expression) => @work_out(expression, node, known)
     :choose(choice) => @continued_with(:branches(choice, 0))
     :repeat(repeated) => {
@@ -335,7 +339,7 @@ fn Job.work_out(self, expression: Expression, node: Node, known: Answers) -> Out
 
 fn Job.act_on_value(self, node: Node, found: Value, known: Answers) -> Outcome fails Stop {
   match node.action {
-    :print(_) => :text(found.printed() else fail Stop.fault(:unprintable(found.kind())))
+    :print(_) => @printing(found.printed() else fail Stop.fault(:unprintable(found.kind())))
     :repeat(repeated) => {
       :list(items) = found else fail Stop.fault(:not_a_list(found.kind()))
       if items.is_empty() { return @continued_with(all_of(repeated.otherwise)) }
@@ -349,14 +353,16 @@ fn Job.act_on_value(self, node: Node, found: Value, known: Answers) -> Outcome f
 // A fragment sees the variables of the place that includes it.
 fn Job.include(self, value: Value, known: Answers) -> Outcome fails Stop {
   name = evaluate.fragment_name(value)
-  inside = @includes.enter(name, @column_size(name.value)) catch found {
-    fail Stop.fault(:include_loop(found))
-  }
-
+  inside = @includes.enter(name) catch found { fail Stop.fault(:include_loop(found)) }
   @check_nesting()
   match evaluate.fragment(name.value, known) {
-    :parsed(parsed) =>
-      :becomes(Job { ..self, work: all_of(parsed.block), includes: inside, nesting: @nesting + 1 })
+    :parsed(parsed) => :becomes(Job {
+      work: all_of(parsed.block),
+      scope: @scope,
+      includes: inside,
+      nesting: @nesting + 1,
+      levels_weight: @levels_weight + weights.of_include(name.value, @origin()),
+    })
     :malformed(e) => :failed(Problem { fault: :syntax(e.message), line: e.line, fragment: name })
   }
 }

@@ -1,6 +1,7 @@
 // Builds a template's blocks from its tags.
 import ./tags { SyntaxError, Token }
 import ./template { Action, Block, Branch, Choice, Expression, Loop, LoopHeader, Node, Template }
+import ./weights
 
 const max_nesting = 32
 
@@ -22,15 +23,14 @@ pub fn parse(source: Str) -> Template fails SyntaxError {
 fn weight_of(token: Token) -> Int {
   expression = match token.tag {
     :comment => return 0
-    :text(_) => return 256 + token.size
-    :otherwise | :end => return 64 * token.size
+    :text(_) => return weights.text_node + token.size
+    :otherwise | :end => return weights.tag_byte * token.size
     :print(inside) | :include(inside) | :open_if(inside) | :else_if(inside) => inside
     :open_for(header) => header.list
     :open_with(alias) => alias.expression
   }
 
-  // Arithmetic weighs more than its size would suggest, since one byte can make an operation.
-  64 * token.size + 96 * arithmetic_count(expression)
+  weights.tag_byte * token.size + weights.operation * arithmetic_count(expression)
 }
 
 fn arithmetic_count(expression: Expression) -> Int {

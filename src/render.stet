@@ -18,14 +18,11 @@ import ./sequence { Sequence, Weighted }
 import ./stack { Stack }
 import ./template { Block, Template }
 import ./value { Value }
+import ./weights
 
 // A turn ends after this many moves or bytes, to let other renders have theirs.
 const max_turn_moves = 128
 const max_turn_text_size = 32 << 10
-
-// The weights of a piece's place in `pieces` and `ready`, and of its id in an ask's list.
-const place_weight = 256
-const id_weight = 16
 
 // A render may have twice as many places as pieces, and this many more, before it gives them back.
 const spare_places = 16
@@ -39,7 +36,7 @@ type State =
   | ready(Job)
   | waiting(Job, ProofOnly<Need>)
   | blocked(Job)
-  | text(Frozen<Text>, column_size: Size)
+  | text(Frozen<Text>, weight: Int)
   | failed(Problem)
 
 type PieceId = sequence.Id<Piece>
@@ -48,10 +45,8 @@ Piece is Weighted {
   fn weight(self) -> Int {
     match @state {
       :ready(job) | :waiting(job, _) | :blocked(job) => job.weight()
-      // A number, money or a column has a text of its own. Any other is a template's or an
-      // answer's.
-      :text(text, column_size) => 48 + max(min(text.size, value.max_number_size), column_size)
-      :failed(_) => 256
+      :text(_, weight) => weight
+      :failed(_) => weights.failure
     }
   }
 }
@@ -173,13 +168,13 @@ pub fn Render.new(parsed: Template, take known: Answers, limits: Limits) -> Rend
 
   pieces = sequence.of_one(Piece { state: :ready(Job.new(parsed.block)) })
   first = pieces.first else panic("it has one piece")
-  own_weight = 2048 + parsed.weight
+  own_weight = weights.render + parsed.weight
   Render { pieces, known, limits, ready: [first], own_weight, document: proof_only(parsed.block) }
 }
 
 // Estimates the memory that the render holds, in bytes.
 pub fn Render.weight(self) -> Int {
-  @own_weight + @known.weight + @pieces.weight + @pieces.size() * place_weight
+  @own_weight + @known.weight + @pieces.weight + @pieces.size() * weights.piece_place
 }
 
 // Call this whenever `pieces` or `ready` has grown.
@@ -191,7 +186,7 @@ fn Render.compact(edit self) {
 
   new_ids = @pieces.compact()
   @ready = renamed(@ready, new_ids)
-  @own_weight -= rename_waiters(edit @holes, new_ids) * id_weight
+  @own_weight -= rename_waiters(edit @holes, new_ids) * weights.waiter
   @sweeps.rename(new_ids)
   @places = 0
   @count_places()
@@ -451,7 +446,7 @@ fn Render.run(edit self, id: PieceId, edit needs: List<Need>) {
   @total_steps += Int(outcome.is_step())
   steps = @pieces.at(id).steps + Int(outcome.is_step())
   state: State = match take outcome {
-    :text(text) => :text(text, current.column_size(text.value))
+    :text(text, weight) => :text(text, weight)
     :blocked(next) => {
       proof job.starts_blocking(ran, @known)
       :blocked(next)
@@ -467,7 +462,7 @@ fn Render.run(edit self, id: PieceId, edit needs: List<Need>) {
       }
 
       @holes.get_or_insert(need, []).push(id)
-      @own_weight += id_weight
+      @own_weight += weights.waiter
       proof job.starts_waiting(ran, need, @known)
       :waiting(current, proof_only(need))
     }
@@ -523,7 +518,7 @@ pub fn Render.fill(edit self, entry: Entry) {
 
   need = entry.need()
   waiters = @holes.swap_remove(need) else panic("only what was asked for is answered, and once")
-  @own_weight -= need.weight() + waiters.size * id_weight
+  @own_weight -= need.weight() + waiters.size * weights.waiter
   @known.add(entry)
   prove every piece in @pieces.items {
     if piece.state is :waiting(waiter, other) and other != need { waiter.waits_for(other, @known) }

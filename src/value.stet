@@ -1,6 +1,7 @@
 // The data that templates work on. It's JSON whose parts are shared, so that any part can be kept
 // for a later step of a render without being copied.
 import json
+import ./weights
 
 // Comparing numbers takes time in proportion to their length.
 pub const max_number_size = 100
@@ -56,14 +57,14 @@ pub fn Value.kind(self) -> Kind {
 
 // Estimates the memory that a value holds, in bytes.
 pub fn Value.weight(self) -> Int {
-  48 + match self {
+  weights.value_slot + match self {
     :null | :bool(_) => 0
-    :number(number) => 48 + number.source.size
-    :text(text, _) => 48 + text.size
-    :list(items) => 48 + items.sum(item => item.weight())
+    :number(number) => weights.shared_block + number.source.size
+    :text(text, _) => weights.shared_block + text.size
+    :list(items) => weights.shared_block + items.sum(item => item.weight())
     :object(fields) => {
-      var total = 256
-      for name, field in fields { total += 64 + name.size + field.weight() }
+      var total = weights.object
+      for name, field in fields { total += weights.field + name.size + field.weight() }
       total
     }
   }

@@ -6,7 +6,6 @@ import ./answers { Answers, Entry, RecordName }
 import ./limits { Limits }
 import ./parse
 import ./render { Render }
-import ./value
 
 // The weight of a render that has worked ahead of a hole. It has been sent the record `x`, which is
 // 300 bytes long, and a fragment of that name.

@@ -150,7 +150,7 @@ proof fn running_keeps_events(
   require identical(now, was[..at] + [piece] + others + was[at + 1..])
   require piece.steps == was[at].steps + Int(outcome.is_step())
   require match outcome {
-    :text(text) => piece.state is :text(kept, _) and identical(kept, text)
+    :text(text, _) => piece.state is :text(kept, _) and identical(kept, text)
     :blocked(next) => identical(piece.state, :blocked(next))
     :becomes(next) | :continues(next) => identical(piece.state, :ready(next))
     :needs(_) => piece.state is :waiting(kept, _) and identical(kept, ran)
