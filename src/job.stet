@@ -168,19 +168,16 @@ fn Job.doing(self, take work: Work) -> Job {
 
 fn all_of(block: Block) -> Work { :nodes(block, 0, block.size) }
 
-// Leaves this job with just its first part, and returns a job for the others if there are any.
-// That's what lets a render go on past a hole.
-pub fn Job.split_off_rest(edit self) -> Job? {
-  claim @has_one_part()
-  claim if result is none { identical(self, old self) }
-  claim if result is some(rest) { (old self).reads_as(self, rest) }
+// Returns a job for just the first part and one for the others, if there are several. That's what
+// lets a render go on past a hole.
+pub fn Job.split(self) -> (Job, Job)? {
+  claim if result is none { @has_one_part() }
+  claim if result is some((first, rest)) { first.has_one_part() and @reads_as(first, rest) }
 
-  (first, rest) = try @work.split()
-  spec whole = self
-  @work = first
-  others = @doing(rest)
-  proof split_keeps_reading(whole, self, others)
-  others
+  (first_work, other_work) = try @work.split()
+  (first, rest) = (@doing(first_work), @doing(other_work))
+  proof split_keeps_reading(self, first, rest)
+  (first, rest)
 }
 
 fn Work.split(self) -> (Work, Work)? {
@@ -197,7 +194,7 @@ fn Work.split(self) -> (Work, Work)? {
   }
 }
 
-// Makes one move of the job's first part, so call `split_off_rest` first. `step_keeps_reading`
+// Makes one move of the job's first part, so call `split` first. `step_keeps_reading`
 // shows that it neither loses, adds nor reorders anything that a reader would meet.
 pub fn Job.step(self, known: Answers) -> Outcome {
   // A job never waits for an answer that has already come.

@@ -110,12 +110,7 @@ pub type Render {
 
   // No piece is forgotten. It's listed as ready unless it has run out of steps, or else under an
   // ask that it can't do without.
-  claim every at, piece in @pieces.items {
-    if piece.state is :ready(_) {
-      @ready.has(@pieces.ids[at])
-        or (at == @pieces.items.size - 1 and @total_steps > @limits.max_steps)
-    }
-  }
+  claim lists_all_ready(@ready, @pieces, @total_steps > @limits.max_steps)
   claim every at, piece in @pieces.items {
     if piece.state is :waiting(waiter, need) {
       @holes.get(need) is some(waiters)
@@ -138,6 +133,16 @@ pub type Render {
       if (old self).has_asked_or_knows(need) { @has_asked_or_knows(need) }
     }
   }
+
+// Every piece that's ready is listed, but for the last one if the render is past its limit on
+// steps.
+spec fn lists_all_ready(ready: [PieceId], pieces: Sequence<Piece>, is_past_limit: Bool) -> Bool {
+  every at, piece in pieces.items {
+    if piece.state is :ready(_) {
+      ready.has(pieces.ids[at]) or (at == pieces.items.size - 1 and is_past_limit)
+    }
+  }
+}
 
 // What a reader from top to bottom would report of the document, given these answers.
 pub spec fn Render.report(self, all: Answers) -> Report {
@@ -287,12 +292,7 @@ pub fn Render.take_turn(edit self, may_work_ahead: Bool, is_time_up: fn() -> Boo
   var turn = Turn {}
   for _ in 0..max_turn_moves {
     // This is one of Render's own claims, which the prover loses track of in this loop.
-    invariant every at, piece in @pieces.items {
-      if piece.state is :ready(_) {
-        @ready.has(@pieces.ids[at])
-          or (at == @pieces.items.size - 1 and @total_steps > @limits.max_steps)
-      }
-    }
+    invariant lists_all_ready(@ready, @pieces, @total_steps > @limits.max_steps)
 
     if @ending() is some(ending) { return Turn { text: take turn.text, ending } }
     first = @pieces.first else panic("a render with no pieces has ended")
@@ -405,6 +405,7 @@ fn merged(finished: Piece, results: Stack<Value>, next: Piece) -> Piece {
   Piece { state, steps: finished.steps + next.steps, last_sweep: next.last_sweep }
 }
 
+// Makes one move of the first part of a ready piece's job.
 fn Render.run(edit self, id: PieceId, edit needs: List<Need>) {
   claim every need: Need {
     @holes.has(need) == ((old @holes).has(need) or needs[(old needs).size..].has(need))
@@ -416,92 +417,97 @@ fn Render.run(edit self, id: PieceId, edit needs: List<Need>) {
       and not (old self).has_asked_or_knows(need)
       and reading.calls_for(@document, need, @known))
 
-  :ready(whole) = @pieces.at(id).state else panic("only a ready piece is run")
-  spec at = @pieces.position(id)
+  @split(id)
+  outcome = @pieces.at(id).job().step(@known)
+  if outcome is :needs(need) {
+    proof wait_is_called_for(self, @pieces.position(id), need)
+    @ask(need, id, edit needs)
+  }
+
+  has_failed = outcome is :failed(_)
+  @record(id, outcome)
+  if has_failed { @cut_after_failure(id) }
+  @count_places()
+}
+
+fn Piece.job(self) -> read Job {
+  :ready(job) = @state else panic("only a ready piece is run")
+  job
+}
+
+// Leaves a ready piece with just the first part of its job. Any others become the next piece.
+fn Render.split(edit self, id: PieceId) {
+  claim @pieces.items.get(@pieces.position(id)) is some(piece) and piece.has_one_part()
+  claim identical(@holes, old @holes) and identical(@known, old @known)
+
+  (first, rest) = @pieces.at(id).job().split() else return
   spec was = @pieces.items + @dropped
-  spec var others: [Piece] = []
+  spec at = @pieces.position(id)
+  spec (earlier, later) = (first, rest)
 
-  var current = whole
+  @pieces.put(id, Piece { state: :ready(first), steps: @pieces.at(id).steps })
   if @ready.last() == id { _ = @ready.pop() }
-  if current.split_off_rest() is some(rest) {
-    spec others = [Piece { state: :ready(rest) }]
-    @ready.push(@pieces.insert_after(id, Piece { state: :ready(rest) }))
+  @ready.push(@pieces.insert_after(id, Piece { state: :ready(rest) }))
+  @ready.push(id)
+  proof splitting_keeps_events(was, at, earlier, later, @pieces.items + @dropped)
+}
+
+// Lists a piece as waiting for this need, and adds that to `needs` unless it has been asked for.
+fn Render.ask(edit self, need: Need, id: PieceId, edit needs: List<Need>) {
+  if not @holes.has(need) {
+    needs.push(need)
+    @own_weight += need.weight()
   }
 
-  prove @pieces.position(id) == at
-  prove identical(@pieces.items + @dropped, was[..=at] + others + was[at + 1..])
+  @holes.get_or_insert(need, []).push(id)
+  @own_weight += weights.waiter
+}
 
-  prove every other, piece in @pieces.items {
-    if other != at and piece.state is :ready(_) {
-      @ready.has(@pieces.ids[other])
-        or (other == @pieces.items.size - 1 and @total_steps > @limits.max_steps)
-    }
+// Puts what a piece's job has come to in its place, and counts the step.
+fn Render.record(edit self, id: PieceId, take outcome: Outcome) {
+  spec at = (old @pieces).position(id)
+  proved require @pieces.items.get(at) is some(piece) and piece.comes_to(outcome, @known)
+  proved require if outcome is :needs(need) {
+    @holes.get(need) is some(waiters) and waiters.has(id)
   }
 
-  prove @total_steps == @passed_steps + steps_of(@pieces.items)
-  outcome = current.step(@known)
-  spec ran = current
+  claim @pieces.ids == old @pieces.ids and identical(@holes, old @holes)
+  claim if old outcome is :failed(_) { @pieces.items[at].state is :failed(_) }
+
+  spec was = @pieces.items + @dropped
   spec reached = outcome
-
   @total_steps += Int(outcome.is_step())
-  steps = @pieces.at(id).steps + Int(outcome.is_step())
+  piece = @pieces.at(id).after_move(outcome, @sweeps.latest)
+  spec moved = piece
+
+  if @ready.last() == id { _ = @ready.pop() }
+  if piece.state is :ready(_) { @ready.push(id) }
+  @pieces.put(id, piece)
+  proof moving_keeps_events(was, at, reached, moved, @pieces.items + @dropped, @known)
+}
+
+fn Piece.after_move(self, take outcome: Outcome, last_sweep: SweepNumber) -> Piece {
+  steps = @steps + Int(outcome.is_step())
   state: State = match take outcome {
     :text(text, weight) => :text(text, weight)
-    :blocked(next) => {
-      proof job.starts_blocking(ran, @known)
-      :blocked(next)
-    }
-    :becomes(next) | :continues(next) => {
-      @ready.push(id)
-      :ready(next)
-    }
-    :needs(need) => {
-      if not @holes.has(need) {
-        needs.push(need)
-        @own_weight += need.weight()
-      }
-
-      @holes.get_or_insert(need, []).push(id)
-      @own_weight += weights.waiter
-      proof job.starts_waiting(ran, need, @known)
-      :waiting(current, proof_only(need))
-    }
-    :failed(problem) => {
-      // Nobody will read what follows, so nothing more is asked for on its behalf.
-      @dropped = proof_only(@pieces.items[at + 1..] + @dropped)
-      @total_steps -= @pieces.remove_all_after(id).sum(later => later.steps)
-      :failed(problem)
-    }
+    :becomes(next) | :continues(next) => :ready(next)
+    :needs(need) => :waiting(@job(), proof_only(need))
+    :blocked(next) => :blocked(next)
+    :failed(problem) => :failed(problem)
   }
 
-  prove @pieces.position(id) == at
-  prove @total_steps == @passed_steps + steps_of(@pieces.items) + steps - @pieces.items[at].steps
-  piece = Piece { state, steps, last_sweep: @sweeps.latest }
-  spec stepped = piece
-  @pieces.put(id, piece)
-  prove @total_steps == @passed_steps + steps_of(@pieces.items)
-  prove every other, listed in @pieces.items {
-    if listed.state is :ready(_) {
-      @ready.has(@pieces.ids[other])
-        or (other == @pieces.items.size - 1 and @total_steps > @limits.max_steps)
-    }
-  }
+  Piece { state, steps, last_sweep }
+}
 
-  proof running_keeps_events(
-    was,
-    at,
-    ran,
-    reached,
-    stepped,
-    others,
-    @pieces.items + @dropped,
-    @known,
-  )
-  proof if reached is :needs(need) {
-    wait_is_called_for(@document, @passed, was, at, ran, others, need, @known)
-  }
+// Nobody will read what follows a failure, so nothing more is asked for on its behalf.
+fn Render.cut_after_failure(edit self, id: PieceId) {
+  spec at = (old @pieces).position(id)
+  proved require @pieces.items.get(at) is some(piece) and piece.state is :failed(_)
 
-  @count_places()
+  spec was = @pieces.items + @dropped
+  @dropped = proof_only(@pieces.items[at + 1..] + @dropped)
+  @total_steps -= @pieces.remove_all_after(id).sum(later => later.steps)
+  prove identical(@pieces.items + @dropped, was)
 }
 
 // Sees to it that the last piece listed as ready really is, and may run.

@@ -113,47 +113,59 @@ proof fn merged_keeps_trace(
   }
 }
 
-// The job in `piece` reads as `first`, and then any other piece.
-spec fn is_split(piece: Piece, first: Job, others: [Piece]) -> Bool {
-  first.has_one_part() and piece.state is :ready(whole) and match others {
-    [] => identical(whole, first)
-    [Piece { state: :ready(rest), steps: 0, .. }] => whole.reads_as(first, rest)
-    else => false
+// The job of the piece at `at` was split in two, and the first part has kept its steps.
+proof fn splitting_keeps_events(was: [Piece], at: Int, first: Job, rest: Job, now: [Piece]) {
+  spec halves = [
+    Piece { state: :ready(first), steps: was[at].steps },
+    Piece { state: :ready(rest) },
+  ]
+
+  require 0 <= at < was.size and was[at].state is :ready(whole) and whole.reads_as(first, rest)
+  require identical(now, was[..at] + halves + was[at + 1..])
+
+  claim every all: Answers { events_of(now, all) == events_of(was, all) } by {
+    split_keeps_trace(was[at], halves[0], halves[1], held_at(was, at, all), all)
+    replacing_keeps_events(was[..at], [was[at]], halves, was[at + 1..], all)
   }
 }
 
-proof fn split_trace(piece: Piece, first: Job, others: [Piece], below: Held, known: Answers) {
-  require is_split(piece, first, others)
+proof fn split_keeps_trace(piece: Piece, first: Piece, rest: Piece, below: Held, known: Answers) {
+  require (piece.state, first.state, rest.state) is (:ready(whole), :ready(a), :ready(b))
+    and whole.reads_as(a, b)
+  require first.steps == piece.steps and rest.steps == 0
 
-  claim {
-    head = first.trace(below, known).after(reading.steps(piece.steps))
-    identical(
-      trace_of([piece], below, known),
-      trace_of(others, head.held, known).after(head.events),
-    )
-  }
+  claim identical(trace_of([piece], below, known), trace_of([first, rest], below, known))
 }
 
-// The piece at `at` was split, its first part `ran`, and `piece` holds the outcome.
-proof fn running_keeps_events(
+spec fn Piece.has_one_part(self) -> Bool { @state is :ready(job) and job.has_one_part() }
+
+// The piece is ready to make a move, and this is that move's outcome.
+spec fn Piece.comes_to(self, outcome: Outcome, known: Answers) -> Bool {
+  @state is :ready(job)
+    and job.has_one_part()
+    and job.step(known) returns _
+    and identical(job.step(known), outcome)
+}
+
+// The piece at `at` made a move, and `piece` holds the outcome.
+proof fn moving_keeps_events(
   was: [Piece],
   at: Int,
-  ran: Job,
   outcome: Outcome,
   piece: Piece,
-  others: [Piece],
   now: [Piece],
   known: Answers,
 ) {
-  require 0 <= at < was.size and is_split(was[at], ran, others)
-  require ran.step(known) returns _ and identical(ran.step(known), outcome)
-  require identical(now, was[..at] + [piece] + others + was[at + 1..])
+  require 0 <= at < was.size and was[at].comes_to(outcome, known)
+  require identical(now, was[..at] + [piece] + was[at + 1..])
   require piece.steps == was[at].steps + Int(outcome.is_step())
   require match outcome {
     :text(text, _) => piece.state is :text(kept, _) and identical(kept, text)
     :blocked(next) => identical(piece.state, :blocked(next))
     :becomes(next) | :continues(next) => identical(piece.state, :ready(next))
-    :needs(_) => piece.state is :waiting(kept, _) and identical(kept, ran)
+    :needs(need) => piece.state is :waiting(kept, awaited)
+      and identical(was[at].state, :ready(kept))
+      and awaited == need
     :failed(problem) => identical(piece.state, :failed(problem))
   }
 
@@ -161,45 +173,39 @@ proof fn running_keeps_events(
     if all.extends(known) { events_of(now, all) == events_of(was, all) }
   } by {
     below = held_at(was, at, all)
-    job.step_keeps_reading(ran, below, known, all)
-    split_trace(was[at], ran, others, below, all)
-    prove identical(
-      piece.trace(below, all),
-      ran.trace(below, all).after(reading.steps(was[at].steps)),
-    )
-    replacing_keeps_events(was[..at], [was[at]], [piece] + others, was[at + 1..], all)
+    if was[at].state is :ready(ran) { job.step_keeps_reading(ran, below, known, all) }
+    prove identical(piece.trace(below, all), was[at].trace(below, all))
+    replacing_keeps_events(was[..at], [was[at]], [piece], was[at + 1..], all)
+  }
+
+  // If it now waits or is blocked, it really can't go on.
+  claim if piece.state is :waiting(waiter, need) { waiter.waits_for(need, known) }
+  claim if piece.state is :blocked(waiter) { waiter.is_blocked() }
+
+  if was[at].state is :ready(ran) {
+    if outcome is :needs(need) { job.starts_waiting(ran, need, known) }
+    job.starts_blocking(ran, known)
   }
 }
 
 // What one piece can't do without is something that the whole document calls for.
-proof fn wait_is_called_for(
-  document: Block,
-  passed: [Event],
-  pieces: [Piece],
-  at: Int,
-  ran: Job,
-  others: [Piece],
-  need: Need,
-  known: Answers,
-) {
-  require 0 <= at < pieces.size and is_split(pieces[at], ran, others) and ran.waits_for(need, known)
-  require every all: Answers {
-    if all.extends(known) {
-      passed + events_of(pieces, all) == reading.of_document(document, all)
+proof fn wait_is_called_for(render: Render, at: Int, need: Need) {
+  require render.pieces.items.get(at) is some(piece) and piece.comes_to(:needs(need), render.known)
+
+  claim reading.calls_for(render.document, need, render.known)
+
+  pieces = render.pieces.items + render.dropped
+  known = render.known
+  if pieces[at].state is :ready(waiter) {
+    job.starts_waiting(waiter, need, known)
+    prove every all: Answers {
+      if all.extends(known) and not all.has(need) { events_of(pieces, all).has(:needs(need)) }
+    } by {
+      job.keeps_waiting(waiter, need, held_at(pieces, at, all), known, all)
+      trace_of_join(pieces[..at], [pieces[at]], Held {}, all)
+      trace_of_join(pieces[..at] + [pieces[at]], pieces[at + 1..], Held {}, all)
+      prove identical(pieces, pieces[..at] + [pieces[at]] + pieces[at + 1..])
     }
-  }
-
-  claim reading.calls_for(document, need, known)
-
-  prove every all: Answers {
-    if all.extends(known) and not all.has(need) { events_of(pieces, all).has(:needs(need)) }
-  } by {
-    below = held_at(pieces, at, all)
-    job.keeps_waiting(ran, need, below, known, all)
-    split_trace(pieces[at], ran, others, below, all)
-    trace_of_join(pieces[..at], [pieces[at]], Held {}, all)
-    trace_of_join(pieces[..at] + [pieces[at]], pieces[at + 1..], Held {}, all)
-    prove identical(pieces, pieces[..at] + [pieces[at]] + pieces[at + 1..])
   }
 }
 
