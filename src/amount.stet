@@ -39,8 +39,7 @@ pub fn Amount.of(number: json.Number) -> Amount? {
   zeros = if digits.is_empty() { 0 } else { max(shift, 0) }
   if zeros > max_number_size or shift < -max_number_size { return none }
   places = max(-shift, 0)
-  size = Int(is_negative) + max(digits.size + zeros, places + 1) + Int(places > 0)
-  if size > max_number_size { return none }
+  if size_with(is_negative, digits.size + zeros, places) > max_number_size { return none }
 
   if digits.is_empty() { return Amount { units: Integer.from_int(0), places } }
   magnitude = Nat.parse_decimal(digits) else panic("a JSON number is made of digits")
@@ -135,6 +134,17 @@ pub fn Amount.written(self, group: Str = "", point: Str = ".") -> Text {
   }
 
   text
+}
+
+// The size of `written()`.
+pub fn Amount.written_size(self) -> Int {
+  size_with(@units.negative, @units.magnitude.decimal().size, @places)
+}
+
+// How many characters a number has with its sign, its point and any zeros that go before its
+// digits.
+fn size_with(is_negative: Bool, digits: Int, places: Int) -> Int {
+  Int(is_negative) + max(digits, places + 1) + Int(places > 0)
 }
 
 // The library has its own word for a power.

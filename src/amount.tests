@@ -56,3 +56,8 @@ test "what's written reads back the same" (units: Int, places: u8) {
   expect amount(original.written()) == original
   expect amount("{units}e-{original.places}") == original
 }
+
+test "an amount knows its size without being written" (units: Int, places: u8) {
+  measured = Amount { units: Integer.from_int(units), places }
+  expect measured.written_size() == measured.written().size
+}

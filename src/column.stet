@@ -1,12 +1,47 @@
 // Fits a text to a column. A character is one Unicode code point, however wide it looks.
 part proofs/column
 
+import ./problem { Fault }
+import ./value { Value }
+
 pub const max_width = 200
 pub const max_size = 4 * max_width  // in bytes
 
 pub type Width = Int where 0 <= it <= max_width
 
-pub fn left(text: Str, width: Width) -> Text {
+// The side of the column that its text is on.
+pub type Side = left | right
+
+// What's to go in a column.
+pub data Cell { text: Frozen<Text>, may_cut: Bool }
+
+pub fn Cell.of(shown: Value) -> Cell fails Fault {
+  text = shown.printed() else fail Fault.unprintable(shown.kind())
+  Cell { text, may_cut: may_cut(shown) }
+}
+
+// A reader would take what's left of a number for a smaller one. That goes for a text that spells
+// or formats a number too, and README.md calls all of these amounts.
+pub fn may_cut(shown: Value) -> Bool { shown is not (:number(_) | :text(_, :numeral | :formatted)) }
+
+// A cell that may not be cut only ever loses spaces from its end, and its column may not be cut
+// either.
+pub fn fit(cell: Cell, width: Width, side: Side) -> Value fails Fault {
+  text = cell.text.value
+  if not cell.may_cut {
+    needed = needed_width(text)
+    if width < needed { fail Fault.narrow_column(needed) }
+  }
+
+  fitted = match side {
+    :left => left(text, width)
+    :right => right(text, width)
+  }
+
+  value.of_text(fitted, otherwise: if cell.may_cut { :words } else { :formatted })
+}
+
+fn left(text: Str, width: Width) -> Text {
   claim result.char_count() == width
   claim utf8_chars(result) == kept(text, width) + padding(text, width)
 
@@ -16,7 +51,7 @@ pub fn left(text: Str, width: Width) -> Text {
   start.pad_end(width)
 }
 
-pub fn right(text: Str, width: Width) -> Text {
+fn right(text: Str, width: Width) -> Text {
   claim result.char_count() == width
   claim utf8_chars(result) == padding(text, width) + kept(text, width)
 
@@ -27,7 +62,7 @@ pub fn right(text: Str, width: Width) -> Text {
 }
 
 // The narrowest column that keeps all of the text but the spaces at its end.
-pub fn needed_width(text: Str) -> Size {
+fn needed_width(text: Str) -> Size {
   claim every width: Size { loses_only_spaces(text, width) == (width >= result) }
 
   (text.char_list().find_last_where(char => char != ' ') else return 0) + 1

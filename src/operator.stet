@@ -1,7 +1,7 @@
 // What each operator makes of its operands' values.
 import json
 import ./amount { Amount }
-import ./column { Width }
+import ./column { Cell, Width }
 import ./problem { Fault }
 import ./value { Value, max_number_size }
 
@@ -50,12 +50,13 @@ pub fn Operator.is_test(self) -> Bool { self is (:compare(_) | :invert) }
 // The operands are checked from left to right, and then the result.
 pub fn Operator.apply(self, operands: [Value]) -> Value fails Fault {
   // A column is made of any printable value and any width, and has just that many characters. It
-  // only fails where it would cut an amount, and then it names the narrowest width that wouldn't.
+  // only fails where it would cut what it may not, and then it names the narrowest width that
+  // wouldn't.
   claim if self is :call(:left | :right)
       and operands[0].printed() returns some(text)
       and width_of(operands[1]) returns width {
     (kept, padding) = (column.kept(text.value, width), column.padding(text.value, width))
-    if operands[0].is_amount() and not column.loses_only_spaces(text.value, width) {
+    if not column.may_cut(operands[0]) and not column.loses_only_spaces(text.value, width) {
       fails :narrow_column(needed)
         and column.loses_only_spaces(text.value, needed)
         and not column.loses_only_spaces(text.value, needed - 1)
@@ -68,14 +69,15 @@ pub fn Operator.apply(self, operands: [Value]) -> Value fails Fault {
     }
   }
 
-  // Money is an amount, and so is a column of one. That has lost nothing but spaces from its end.
-  claim if self is :call(:money) and succeeds { result.is_amount() }
+  // Money may not be cut. Nor may a column of what may not, which has lost only spaces from its
+  // end.
+  claim if self is :call(:money) and succeeds { not column.may_cut(result) }
   claim if self is :call(:left | :right)
-      and operands[0].is_amount()
+      and not column.may_cut(operands[0])
       and operands[0].printed() returns some(text)
       and width_of(operands[1]) returns width
       and succeeds {
-    result.is_amount() and column.loses_only_spaces(text.value, width)
+    not column.may_cut(result) and column.loses_only_spaces(text.value, width)
   }
 
   match self {
@@ -93,23 +95,13 @@ pub fn Operator.apply(self, operands: [Value]) -> Value fails Fault {
     :call(:money) => {
       rounded = amount_of(operands[0]).rounded(places_of(operands[1]))
       text = rounded.written(group: separator_of(operands[2]), point: separator_of(operands[3]))
-      _ = number_of(rounded)  // It's the number that has to fit, whatever its separators are.
-      value.of_text(text, is_amount: true)
-    }
-    :call(:left | :right) => {
-      (text, width) = (text_of(operands[0]).value, width_of(operands[1]))
-      is_amount = operands[0].is_amount()
-      needed = if is_amount { column.needed_width(text) } else { 0 }
-      if width < needed { fail Fault.narrow_column(needed) }
 
-      fitted = if self is :call(:left) {
-        column.left(text, width)
-      } else {
-        column.right(text, width)
-      }
-
-      value.of_text(fitted, is_amount)
+      // It's the number that has to fit, whatever its separators are.
+      check_size(rounded.written_size())
+      value.of_text(text, otherwise: :formatted)
     }
+    :call(:left) => column.fit(Cell.of(operands[0]), width_of(operands[1]), :left)
+    :call(:right) => column.fit(Cell.of(operands[0]), width_of(operands[1]), :right)
   }
 }
 
@@ -122,10 +114,6 @@ fn places_of(operand: Value) -> Size fails Fault {
   places = amount_of(operand).to_int() else fail Fault.bad_places
   if not 0 <= places <= max_places { fail Fault.bad_places }
   places
-}
-
-fn text_of(operand: Value) -> Frozen<Text> fails Fault {
-  operand.printed() else fail Fault.unprintable(operand.kind())
 }
 
 fn width_of(operand: Value) -> Width fails Fault {
@@ -141,8 +129,12 @@ fn separator_of(operand: Value) -> Text fails Fault {
 
 fn number_of(amount: Amount) -> Value fails Fault {
   written = amount.written()
-  if written.size > max_number_size { fail Fault.long_number }
+  check_size(written.size)
   :number(Frozen.of(json.Number.of(written) else panic("an amount is written as a JSON number")))
+}
+
+fn check_size(written_size: Int) fails Fault {
+  if written_size > max_number_size { fail Fault.long_number }
 }
 
 pub fn compare(a: Value, comparison: Comparison, b: Value) -> Bool fails Fault {

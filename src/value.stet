@@ -13,27 +13,19 @@ pub type Value =
   | null
   | bool(Bool)
   | number(Frozen<json.Number>)
-  | text(Frozen<Text>, Content)
+  | text(Frozen<Text>, TextKind)
   | list(Frozen<List<Value>>)
   | object(Frozen<Map<Text, Value>>)
 
 // A `numeral` is spelled exactly as a JSON number. Any other text is `formatted` if `money` or a
 // column made it of an amount. This is found once, since a text may be megabytes long.
-pub type Content = numeral | formatted | words
+pub type TextKind = numeral | formatted | words
 
-pub fn of_text(take text: Text, is_amount: Bool = false) -> Value {
-  content: Content = if json.Number.of(text) is not none {
-    :numeral
-  } else if is_amount {
-    :formatted
-  } else {
-    :words
-  }
-
-  :text(Frozen.of(text), content)
+// `otherwise` is the text's kind unless it's a numeral.
+pub fn of_text(take text: Text, otherwise: TextKind = :words) -> Value {
+  kind: TextKind = if json.Number.of(text) is none { otherwise } else { :numeral }
+  :text(Frozen.of(text), kind)
 }
-
-pub fn Value.is_amount(self) -> Bool { self is (:number(_) | :text(_, :numeral | :formatted)) }
 
 pub table Kind | phrase: Str {
   null         | "null"
