@@ -84,7 +84,7 @@ pub fn Answers.add(edit self, entry: Entry) {
     if @has(need) { need == entry.need() or (old self).has(need) }
   }
 
-  match entry.content {
+  match entry.reply {
     :record(name, answer) => {
       if @records.has(name) { return }
       @records[name] = answer
@@ -99,26 +99,26 @@ pub fn Answers.add(edit self, entry: Entry) {
 }
 
 // A reply that has been parsed as what was asked for.
-pub type Entry { content: Content, weight: Int }
-type Content = record(RecordName, Answer<Value>) | fragment(Text, Answer<Fragment>)
+pub type Entry { reply: ParsedReply, weight: Int }
+type ParsedReply = record(RecordName, Answer<Value>) | fragment(Text, Answer<Fragment>)
 
 pub fn Entry.new(need: Need, reply: Reply) -> Entry {
   match need {
     :record(name) => {
       answer = record_answer(need, reply)
       weight = if answer is :given(given) { given.weight() } else { reply.size() }
-      Entry { content: :record(name, answer), weight: need.weight() + weight }
+      Entry { reply: :record(name, answer), weight: need.weight() + weight }
     }
     :fragment(name) => {
       answer = fragment_answer(need, reply)
       weight = if answer is :given(:parsed(parsed)) { parsed.weight } else { reply.size() }
-      Entry { content: :fragment(name, answer), weight: need.weight() + weight }
+      Entry { reply: :fragment(name, answer), weight: need.weight() + weight }
     }
   }
 }
 
 pub fn Entry.need(self) -> Need {
-  match @content {
+  match @reply {
     :record(name, _) => :record(name)
     :fragment(name, _) => :fragment(name)
   }

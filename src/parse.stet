@@ -3,7 +3,8 @@ import ./tags { SyntaxError, Token }
 import ./template { Action, Block, Branch, Choice, Expression, Loop, LoopHeader, Node, Template }
 import ./weights
 
-const max_nesting = 32
+// This is for the blocks of one template. `job.max_nesting` is for a render, across its fragments.
+const max_block_depth = 32
 
 // The tokens that haven't been used, with the next one at the end.
 type Parser { tokens: List<Token> }
@@ -54,7 +55,7 @@ fn Parser.block(edit self, depth: Int) -> (Block, Token?) fails SyntaxError {
       :text(text) => :text(Frozen.of(text))
       :print(printed) => :print(printed)
       :include(name) => :include(name)
-      // allow(may-not-terminate): each level uses a token, and `body` stops at max_nesting
+      // allow(may-not-terminate): each level uses a token, and `body` stops at max_block_depth
       :open_if(condition) => :choose(Frozen.of(@choice(condition, line, depth)))
       :open_for(header) => :repeat(Frozen.of(@for_loop(header, line, depth)))
       :open_with(alias) => :bind(alias, @last_body(line, depth))
@@ -69,8 +70,8 @@ fn Parser.block(edit self, depth: Int) -> (Block, Token?) fails SyntaxError {
 
 // Returns the inside of a block that opened on `line`, and the tag that comes after it.
 fn Parser.body(edit self, line: Int, depth: Int) -> (Block, Token) fails SyntaxError {
-  if depth >= max_nesting {
-    fail SyntaxError { line, message: "blocks are nested more than {max_nesting} deep" }
+  if depth >= max_block_depth {
+    fail SyntaxError { line, message: "blocks are nested more than {max_block_depth} deep" }
   }
 
   (block, closer) = @block(depth + 1)
