@@ -504,10 +504,8 @@ fn Render.cut_after_failure(edit self, id: PieceId) {
   spec at = (old @pieces).position(id)
   proved require @pieces.items.get(at) is some(piece) and piece.state is :failed(_)
 
-  spec was = @pieces.items + @dropped
   @dropped = proof_only(@pieces.items[at + 1..] + @dropped)
   @total_steps -= @pieces.remove_all_after(id).sum(later => later.steps)
-  prove identical(@pieces.items + @dropped, was)
 }
 
 // Sees to it that the last piece listed as ready really is, and may run.

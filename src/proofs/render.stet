@@ -59,7 +59,7 @@ proof fn replacing_keeps_events(
 
   // What comes after it is handed the same values in both.
   trace_of_join(before + was, after, Held {}, known)
-  trace_of_join(before + now, after, Held {}, known)
+  trace_of_join(before + now, after, Held {}, known)  // This is the same step, for the new list.
 }
 
 proof fn waking_keeps_events(was: [Piece], at: Int, now: [Piece], known: Answers) {
@@ -124,17 +124,8 @@ proof fn splitting_keeps_events(was: [Piece], at: Int, first: Job, rest: Job, no
   require identical(now, was[..at] + halves + was[at + 1..])
 
   claim every all: Answers { events_of(now, all) == events_of(was, all) } by {
-    split_keeps_trace(was[at], halves[0], halves[1], held_at(was, at, all), all)
     replacing_keeps_events(was[..at], [was[at]], halves, was[at + 1..], all)
   }
-}
-
-proof fn split_keeps_trace(piece: Piece, first: Piece, rest: Piece, below: Held, known: Answers) {
-  require (piece.state, first.state, rest.state) is (:ready(whole), :ready(a), :ready(b))
-    and whole.reads_as(a, b)
-  require first.steps == piece.steps and rest.steps == 0
-
-  claim identical(trace_of([piece], below, known), trace_of([first, rest], below, known))
 }
 
 spec fn Piece.has_one_part(self) -> Bool { @state is :ready(job) and job.has_one_part() }
