@@ -1,5 +1,5 @@
 #!/bin/sh
-# Runs the README's example application against the built server.
+# Runs the README's example application against the built server, and expects what README.md shows.
 set -e
 
 mkfifo ready
@@ -9,16 +9,8 @@ trap 'kill $server; wait $server' EXIT
 exec 3< ready
 read -r _ <&3
 
-python3 "$(dirname "$0")/../examples/invoice.py" "$PORT" > invoice.txt
-diff - invoice.txt <<'END'
-Invoice 1042
-To Ann Lee, Leeds
-
-No. Item             Count     Price     Amount
- 1. Fountain pen         3     12.50      37.50
- 2. Blue ink             1      4.00       4.00
-
-Total                                     41.50
-
-Paid, with thanks.
-END
+project="$(dirname "$0")/.."
+python3 "$project/examples/invoice.py" "$PORT" > invoice.txt
+sed -n '/^    Invoice 1042$/,/^    Paid, with thanks.$/p' "$project/README.md" | sed 's/^    //' > shown.txt
+test -s shown.txt
+diff shown.txt invoice.txt
